@@ -69,15 +69,15 @@ fn add_frame(line: [u8], edit frames: Recording, edit table_indexes: Map<Int, u3
   index = table_indexes.get_or_insert(frame_type.key(), u32(frames.tables.size))
   if index == frames.tables.size { frames.tables.push(Table { frame_type }) }
 
-  edit payloads = frames.tables[index]
+  edit rows = frames.tables[index]
   if not rest.is_empty() {
     if rest[0] != ' ' or size == 0 or rest.size % 2 == 0 { fail :bad_payload }
-    start = payloads.bytes.size
-    payloads.bytes.grow_by(size, 0)
-    if not decode_hex(rest[1..], edit payloads.bytes[start..]) { fail :bad_payload }
+    start = rows.bytes.size
+    rows.bytes.grow_by(size, 0)
+    if not decode_hex(rest[1..], edit rows.bytes[start..]) { fail :bad_payload }
   }
 
-  payloads.rows += 1
+  rows.count += 1
   frames.order.push(index)
   frames.times.push(time)
 }
@@ -104,10 +104,10 @@ inline fn decode_hex(digits: [u8], edit bytes: [u8]) -> Bool {
 
 pub fn format(frames: Recording) -> List<u8> {
   var text = List<u8>(), next_rows = List.filled(frames.tables.size, 0)
-  text.reserve(frames.tables.sum(each => each.rows * max_overhead + 2 * each.bytes.size))
+  text.reserve(frames.tables.sum(rows => rows.count * max_overhead + 2 * rows.bytes.size))
   for i, index in frames.order {
-    payloads = frames.tables[index]
-    put_line(edit text, frames.times[i], payloads.frame_type.id, payloads.row(next_rows[index]))
+    rows = frames.tables[index]
+    put_line(edit text, frames.times[i], rows.frame_type.id, rows.at(next_rows[index]))
     next_rows[index] += 1
   }
 

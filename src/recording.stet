@@ -14,9 +14,9 @@ pub data FrameType { id: u16, size: PayloadSize }
 pub fn FrameType.key(self) -> Int { Int(@id) * (max_payload_size + 1) + @size }
 
 // The payloads of one type's frames, end to end. Each frame is a row.
-pub data Table { frame_type: FrameType, rows: Size = 0, bytes: List<u8> = [] }
+pub data Table { frame_type: FrameType, count: Size = 0, bytes: List<u8> = [] }
 
-pub fn Table.row(self, index: Size) -> [u8] {
+pub fn Table.at(self, index: Size) -> [u8] {
   size = @frame_type.size
   @bytes[index * size..(index + 1) * size]
 }

@@ -1,0 +1,66 @@
+// A recording is packed in blocks that share nothing. That bounds memory, lets every core work, and
+// lets each block have rules of its own when the plant's behavior changes.
+//
+//   the number of frame types
+//   for each type: its identifier, its size, its number of frames, and their payloads
+//   the timeline (timeline.stet)
+import ./lines
+import ./recording { FrameType, Recording, Table, max_payload_size }
+import ./timeline
+import ./wire { Malformed }
+
+// A block holds at most this much of the recording's text.
+pub const max_text_size = 8 << 20
+
+pub fn pack(frames: Recording) -> List<u8> {
+  var out = List<u8>()
+  wire.put_number(edit out, frames.tables.size)
+  for rows in frames.tables {
+    wire.put_number(edit out, rows.frame_type.id)
+    wire.put_number(edit out, rows.frame_type.size)
+    wire.put_number(edit out, rows.count)
+    wire.put_bytes(edit out, rows.bytes)
+  }
+
+  timeline.write(edit out, frames.order, frames.times)
+
+  // The original may be deleted once it's packed, so a bug has to show now.
+  if not unpacks_to(out, frames) { panic("a packed block didn't unpack to the same frames") }
+  out
+}
+
+fn unpacks_to(packed: [u8], frames: Recording) -> Bool {
+  (unpack(packed) == frames) catch _ { false }
+}
+
+pub fn unpack(packed: [u8]) -> Recording fails Malformed {
+  var input = wire.Reader(packed), tables = List<Table>(), text_left = max_text_size
+  for _ in 0..input.number(input.remaining()) {
+    id = u16(input.number(u16.max_value()))
+    frame_type = FrameType { id, size: input.number(max_payload_size) }
+
+    // A few bytes can stand for any number of frames, so the count is checked before it's used.
+    least_line_size = lines.min_line_size + 2 * frame_type.size
+    count = input.number(text_left / least_line_size)
+    if count == 0 { fail Malformed {} }
+    text_left -= count * least_line_size
+
+    bytes = input.bytes()
+    if bytes.size != count * frame_type.size { fail Malformed {} }
+    tables.push(Table { frame_type, count, bytes })
+  }
+
+  (order, times) = timeline.read(edit input, tables.sum(rows => rows.count))
+  if input.remaining() > 0 or not has_row_for_each(order, tables) { fail Malformed {} }
+  Recording { tables, order, times }
+}
+
+fn has_row_for_each(order: [u32], tables: [Table]) -> Bool {
+  var rows_left: List<Int> = tables.map(rows => rows.count)
+  for index in order {
+    if index >= rows_left.size or rows_left[index] == 0 { return false }
+    rows_left[index] -= 1
+  }
+
+  true
+}
