@@ -1,0 +1,49 @@
+// These use tiny blocks, so that a short recording has many.
+import system { FakeDisk }
+
+with Fs, Disk, FileInfo, FileControl = FakeDisk.new()
+
+fn reader_of(bytes: [u8]) -> io.Reader {
+  io.save("input", bytes)
+  io.reader("input")
+}
+
+fn packed_in_blocks(text: [u8], text_size: Size) -> List<u8> {
+  var packed = List<u8>()
+  pack(reader_of(text), text_size, bytes => packed.extend(bytes))
+  packed
+}
+
+fn unpacked(packed: [u8]) -> List<u8> {
+  var text = List<u8>()
+  unpack(reader_of(packed), bytes => text.extend(bytes))
+  text
+}
+
+// Each line has 13 bytes.
+const forty_lines: Text = List.filled_by(40, i => "{1000 + i * i} 000{i % 3} {i + 10}\n").join("")
+
+test "a block can end anywhere in a line" {
+  expect unpacked(packed_in_blocks(forty_lines, each(26..=39))) == forty_lines.bytes
+}
+
+test "the first bad line is numbered from the start of the recording" {
+  expect packed_in_blocks("{forty_lines}x\n{forty_lines}y\n", 30) fails BadLine { number: 41, .. }
+}
+
+test "a block that's missing, repeated or out of place is noticed" {
+  var writer = archive.Writer(), records = List<List<u8>>()
+  for time in 0..3 {
+    records.push(writer.record(block.pack(lines.parse("{time} 0001\n"))))
+  }
+
+  var file = copy archive.signature.bytes
+  for digit in each("12", "02", "01", "0112", "021").bytes { file.extend(records[digit - '0']) }
+  expect unpacked(file + writer.last_record()) fails Damage.corrupt
+}
+
+test "a malformed block with the right checksum is refused" {
+  var writer = archive.Writer()
+  record = writer.record([9, 9, 9])
+  expect unpacked(concat([archive.signature, record, writer.last_record()])) fails Damage.corrupt
+}
