@@ -6,13 +6,15 @@ import ./archive
 import ./block
 import ./commands
 import ./lines
+import ./sample
 
 // Compresses recordings of a polled bus. A recording has a line for each frame, with its time in
 // microseconds, and its identifier and bytes in hex: "1800000000000250 01A0 07F3C210".
 // In place of a file, - is standard input or output.
 type Command =
-  | pack(recording: cli.FileOrDash, packed: cli.FileOrDash)    // compress a recording
+  | pack(recording: cli.FileOrDash, packed: cli.FileOrDash)  // compress a recording
   | unpack(packed: cli.FileOrDash, recording: cli.FileOrDash)  // restore it, byte for byte
+  | sample(seconds: Size)  // print a simulated plant's recording
 
 Command is cli.Cli
 
@@ -28,6 +30,10 @@ fn run(command: Command) {
     })
     :unpack(packed, recording) => io.save_or_print(recording.path(), write => {
       commands.unpack(open_input(packed, recording), write)
+    })
+    :sample(seconds) => io.with_stdout(write => {
+      var plant = sample.Plant(1)
+      for _ in 0..seconds { write(plant.record(1)) }
     })
   }
 }

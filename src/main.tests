@@ -75,3 +75,12 @@ test "after a crash or a failing disk, the output is the old file or the new one
     check_all_or_nothing(command)
   })
 }
+
+test "the sample plant's recording comes back" with scenarios {
+  with_tool(() => {
+    text = run_command("sample 2").stdout
+    expect text.starts_with("1800000000000000 0010 0000\n") and text.lines().size == 340
+    expect run_command("pack - packed", input: text).exit_code == 0
+    expect run_command("unpack packed -") == CommandResult { stdout: text }
+  })
+}
