@@ -1,0 +1,67 @@
+// A field is a run of bits that has the same place in each payload of a type.
+import ./recording { Table }
+
+pub const max_bytes = 4
+
+pub type ByteOrder = little | big
+pub type Shift = Int where 0 <= it < 8
+pub type Width = Int where 1 <= it <= 8 * max_bytes
+
+// Read the bytes from `first` on as a number. The field is `width` bits of it, from bit `shift` up.
+pub data Field { first: u8, order: ByteOrder, shift: Shift, width: Width }
+
+pub fn byte(index: Int) -> Field { word(index, 1, :little) }
+
+pub fn word(first: Int, byte_count: Int, order: ByteOrder) -> Field {
+  Field { first: u8(first), order, shift: 0, width: 8 * byte_count }
+}
+
+pub fn Field.byte_count(self) -> Int { (@shift + @width + 7) / 8 }
+pub fn Field.end(self) -> Int { Int(@first) + @byte_count() }
+pub fn Field.mask(self) -> u64 { (u64(1) << @width) - 1 }
+
+// Where one of the field's bytes is in the payload. Place 0 is the least significant.
+pub fn Field.byte_at(self, place: Int) -> Int {
+  if @order is :little { Int(@first) + place } else { @end() - 1 - place }
+}
+
+// Which bits of that byte are the field's.
+pub fn Field.bits_at(self, place: Int) -> u8 { u8.wrap((@mask() << @shift) >> (8 * place)) }
+
+// The field's bits low..high, as a field. The same bits give an equal field whatever they're from.
+pub fn Field.part(self, low: Int, high: Int) -> Field {
+  require 0 <= low < high <= @width
+
+  low_byte = @byte_at((@shift + low) / 8)
+  high_byte = @byte_at((@shift + high - 1) / 8)
+  Field {
+    first: u8(min(low_byte, high_byte)),
+    order: if low_byte == high_byte { :little } else { @order },
+    shift: (@shift + low) % 8,
+    width: high - low,
+  }
+}
+
+pub fn Field.values(self, rows: Table) -> List<u64> {
+  var values = List.filled(rows.count, u64(0))
+  for place in 0..@byte_count() {
+    column = rows.bytes[@byte_at(place)..]
+    for row in 0..values.size {
+      values[row] |= u64(column[row * rows.frame_type.size]) <<% (8 * place)
+    }
+  }
+
+  for edit value in values { value = (value >> @shift) & @mask() }
+  values
+}
+
+// Fills in the field, whose bits have to be zero so far.
+pub fn Field.fill(self, edit rows: Table, values: [u64]) {
+  size = rows.frame_type.size
+  for place in 0..@byte_count() {
+    edit column = rows.bytes[@byte_at(place)..]
+    for row, value in values {
+      column[row * size] |= u8.wrap((value <<% @shift) >> (8 * place))
+    }
+  }
+}
