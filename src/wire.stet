@@ -25,6 +25,12 @@ pub fn Reader.number(edit self, at_most: Int) -> Int fails Malformed {
   Int(number)
 }
 
+pub fn Reader.le16(edit self) -> Int fails Malformed {
+  number = @input.le16(@at) else fail Malformed {}
+  @at += 2
+  number
+}
+
 pub fn Reader.bytes(edit self) -> [u8] fails Malformed {
   size = @number(@remaining())
   bytes = @input.slice(@at, @at + size) else fail Malformed {}

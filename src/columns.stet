@@ -1,0 +1,112 @@
+// A column is the packed form of the same bits from every payload of a type.
+//
+// A rule's column has its field, its pattern and its coded departures. A plain column has the bits
+// of one byte that no rule covers.
+import ./departures
+import ./fields { ByteOrder, Field }
+import ./recording { PayloadSize, Table }
+import ./rules { Check, Checksum, Counter, Pattern, Rule }
+import ./wire { Malformed }
+
+type Tag = constant | slow | counter | check
+
+// `bytes` is all that the rule adds to the block, so its size is the rule's whole cost.
+pub data Column { rule: Rule, exceptions: Size, bytes: List<u8> }
+
+pub fn encode(rule: Rule, rows: Table) -> Column {
+  series = rule.departures_in(rows)
+  var bytes = describe(rule)
+  wire.put_bytes(edit bytes, departures.encode(series))
+
+  // If a pattern goes by the frame before, its first departure is only a starting value.
+  first = Int(rule.pattern is :slow | :counter(_))
+  Column { rule, exceptions: series[first..].count(departure => departure != 0), bytes }
+}
+
+pub fn describe(rule: Rule) -> List<u8> {
+  field = rule.field
+  var out: List<u8> = [field.first, u8((field.width - 1) * 8 + field.shift)]
+  match rule.pattern {
+    :constant(value) => put_pattern(edit out, field.order, :constant, [value])
+    :slow => put_pattern(edit out, field.order, :slow, [])
+    :counter(Counter { step, low, high }) => {
+      put_pattern(edit out, field.order, :counter, [high, low, step])
+    }
+    :check(Check { checksum, from, to, seed }) => {
+      put_pattern(edit out, field.order, :check, [Int(checksum), to, from, seed])
+    }
+  }
+
+  out
+}
+
+fn put_pattern(edit out: List<u8>, order: ByteOrder, tag: Tag, numbers: [Int]) {
+  wire.put_number(edit out, Int(tag) * 2 + Int(order))
+  for number in numbers { wire.put_number(edit out, number) }
+}
+
+// Reads what `describe` wrote, for payloads of this size.
+pub fn read_rule(edit input: wire.Reader, size: PayloadSize) -> Rule fails Malformed {
+  first = u8(input.number(size))
+  shape = input.number(u8.max_value())
+  kind = input.number(2 * Tag.all.size - 1)
+  field = Field { first, order: ByteOrder.all[kind % 2], shift: shape % 8, width: shape / 8 + 1 }
+  if field.end() > size { fail Malformed {} }
+
+  pattern: Pattern = match Tag.all[kind / 2] {
+    :constant => :constant(u32(input.number(Int(field.mask()))))
+    :slow => :slow
+    :counter => {
+      high = u32(input.number(Int(field.mask())))
+      low = u32(input.number(high))
+      :counter(Counter { step: u32(input.number(high - low)), low, high })
+    }
+    :check => {
+      checksum = Checksum.all[input.number(Checksum.all.size - 1)]
+      to = u8(input.number(size))
+      from = u8(input.number(to))
+      :check(Check { checksum, from, to, seed: u8(input.number(u8.max_value())) })
+    }
+  }
+
+  Rule { field, pattern }
+}
+
+// Noise would grow if it were coded, so it's stored as it is, which a byte for each row signals.
+pub fn encode_plain(rows: Table, index: Int, bits: u8) -> List<u8> {
+  var out = List<u8>()
+  if bits == 0 { return out }
+
+  var values = fields.byte(index).values(rows)
+  for edit value in values { value = (value & bits) >> bits.trailing_zeros() }
+  coded = departures.encode(values)
+  wire.put_bytes(
+    edit out,
+    if coded.size < rows.count { coded } else { values.map(value => u8(value)) },
+  )
+  out
+}
+
+pub fn read_plain(edit input: wire.Reader, edit rows: Table, index: Int, bits: u8) fails Malformed {
+  if bits == 0 { return }
+
+  stored = input.bytes()
+  values = if stored.size == rows.count {
+    stored.map(byte => u64(byte))
+  } else {
+    departures.decode(stored, rows.count)
+  }
+
+  fields.byte(index).part(bits.trailing_zeros(), 8).fill(edit rows, values)
+}
+
+// For each byte of a payload, the bits that none of the rules cover.
+pub fn plain_bits(size: Size, covering: [Rule]) -> List<u8> {
+  var bits = List.filled(size, u8.max_value())
+  for rule in covering {
+    field = rule.field
+    for place in 0..field.byte_count() { bits[field.byte_at(place)] &= ~field.bits_at(place) }
+  }
+
+  bits
+}
