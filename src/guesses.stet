@@ -1,0 +1,89 @@
+// Guesses a field's pattern from a sample of its values, in which 2i and 2i + 1 were neighbors.
+import ./rules { Counter }
+
+// The value that the field has in most frames, if there is one.
+pub fn constant(values: [u64]) -> u32? {
+  var vote = Vote {}
+  for value in values { vote.add(value) }
+  if 2 * values.count(value => value == vote.leader) > values.size {
+    u32(vote.leader)
+  } else {
+    none
+  }
+}
+
+// A counter that's close to right for three pairs in four, if there is one. `mask` has the field's
+// bits.
+pub fn counter(values: [u64], mask: u64) -> Counter? {
+  var best: Counter? = none, needed = (values.size / 2 * 3).ceil_div(4)
+  for guess in [overflowing_counter(values, mask), restarting_counter(values, mask)] {
+    some(candidate) = guess else continue
+    hits = count_near_hits(candidate, values)
+    if hits >= needed and not has_idle_low_bits(candidate) {
+      best = candidate
+      needed = hits + 1
+    }
+  }
+
+  best
+}
+
+// A counter that uses all of its field's values.
+fn overflowing_counter(values: [u64], mask: u64) -> Counter? {
+  var steps = Vote {}
+  each_pair(values, (before, after) => steps.add((after -% before) & mask))
+  if steps.leader == 0 { return none }
+  Counter { step: u32(steps.leader), low: 0, high: u32(mask) }
+}
+
+// A counter such as 0 to 14, or 1 to 10. It always rises by one amount or falls by another, and the
+// two add up to its modulus.
+fn restarting_counter(values: [u64], mask: u64) -> Counter? {
+  var rises = Vote {}, falls = Vote {}
+  each_pair(values, (before, after) => {
+    if after > before { rises.add(after - before) }
+    if after < before { falls.add(before - after) }
+  })
+
+  (rise, fall) = (rises.leader, falls.leader)
+  if rise == 0 or fall == 0 { return none }
+
+  var low = mask
+  each_pair(values, (before, after) => {
+    if after == before + rise or before == after + fall { low = min(low, min(before, after)) }
+  })
+
+  // If it stays well inside one half of the field, the top bits belong to something else.
+  high = low + rise + fall - 1
+  if high > mask or (low > 1 and (low ^ high) <= mask >> 1) { return none }
+  Counter { step: u32(rise), low: u32(low), high: u32(high) }
+}
+
+// A byte that goes up by 16 is really a counter in its high half.
+fn has_idle_low_bits(candidate: Counter) -> Bool {
+  step = candidate.signed_step().abs()
+  step > 1 and step.is_power_of_two() and candidate.modulus() % step == 0
+}
+
+// A large step may be a little off, as in a frame that carries its sender's clock.
+fn count_near_hits(candidate: Counter, values: [u64]) -> Int {
+  slack = candidate.signed_step().abs() / 16
+  var hits = 0
+  each_pair(values, (before, after) => {
+    hits += Int((Int(after) - Int(candidate.after(before))).abs() <= slack)
+  })
+
+  hits
+}
+
+inline fn each_pair(values: [u64], visit: fn(u64, u64)) {
+  for i in 0..values.size / 2 { visit(values[2 * i], values[2 * i + 1]) }
+}
+
+// Boyer and Moore's majority vote. A value that has most of the votes ends up as the leader.
+type Vote { leader: u64 = 0, lead: Int = 0 }
+
+fn Vote.add(edit self, value: u64) {
+  if @lead == 0 { @leader = value }
+  @lead += if value == @leader { 1 } else { -1 }
+}

@@ -1,0 +1,15 @@
+import ./helpers { table_of }
+
+test "flips are counted in every row" {
+  rows = table_of(1_025, row => [row >> 8, row])
+  expect Survey(rows).flips(fields.word(0, 2, :big).part(0, 12))
+    == [1_024, 512, 256, 128, 64, 32, 16, 8, 4, 2, 1, 0]
+}
+
+test "a sampled cost is close to the real one" {
+  var rng = random.new(1)
+  rows = table_of(5_000, _ => [100 + rng.below(5)])
+  rule = Rule { field: fields.byte(0), pattern: :slow }
+  real = columns.encode(rule, rows).bytes.size
+  expect (Survey(rows).rule_cost(rule) - real).abs() < real / 4
+}
