@@ -2,10 +2,14 @@
 // lets each block have rules of its own when the plant's behavior changes.
 //
 //   the number of frame types
-//   for each type: its identifier, its size, its number of frames, and their payloads
+//   for each type: its identifier, its size, its number of frames, and their payloads (payloads.stet)
 //   the timeline (timeline.stet)
+import ./layout
+import ./ledger { Kept }
 import ./lines
+import ./payloads
 import ./recording { FrameType, Recording, Table, max_payload_size }
+import ./survey { Survey }
 import ./timeline
 import ./wire { Malformed }
 
@@ -19,7 +23,7 @@ pub fn pack(frames: Recording) -> List<u8> {
     wire.put_number(edit out, rows.frame_type.id)
     wire.put_number(edit out, rows.frame_type.size)
     wire.put_number(edit out, rows.count)
-    wire.put_bytes(edit out, rows.bytes)
+    payloads.write(edit out, rows, discover(rows))
   }
 
   timeline.write(edit out, frames.order, frames.times)
@@ -27,6 +31,14 @@ pub fn pack(frames: Recording) -> List<u8> {
   // The original may be deleted once it's packed, so a bug has to show now.
   if not unpacks_to(out, frames) { panic("a packed block didn't unpack to the same frames") }
   out
+}
+
+fn discover(rows: Table) -> List<Kept> {
+  if rows.count < payloads.min_frames { return [] }
+
+  facts = Survey(rows)
+  var search = layout.Search(facts)
+  ledger.keep_paying(search.payload([]).rules, rows)
 }
 
 fn unpacks_to(packed: [u8], frames: Recording) -> Bool {
@@ -45,9 +57,8 @@ pub fn unpack(packed: [u8]) -> Recording fails Malformed {
     if count == 0 { fail Malformed {} }
     text_left -= count * least_line_size
 
-    bytes = input.bytes()
-    if bytes.size != count * frame_type.size { fail Malformed {} }
-    tables.push(Table { frame_type, count, bytes })
+    (rows, _) = payloads.read(edit input, frame_type, count)
+    tables.push(rows)
   }
 
   (order, times) = timeline.read(edit input, tables.sum(rows => rows.count))

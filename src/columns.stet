@@ -47,8 +47,8 @@ fn put_pattern(edit out: List<u8>, order: ByteOrder, tag: Tag, numbers: [Int]) {
 
 // Reads what `describe` wrote, for payloads of this size.
 pub fn read_rule(edit input: wire.Reader, size: PayloadSize) -> Rule fails Malformed {
-  first = u8(input.number(size))
-  shape = input.number(u8.max_value())
+  first = input.byte()
+  shape = Int(input.byte())
   kind = input.number(2 * Tag.all.size - 1)
   field = Field { first, order: ByteOrder.all[kind % 2], shift: shape % 8, width: shape / 8 + 1 }
   if field.end() > size { fail Malformed {} }

@@ -65,9 +65,12 @@ fn has_idle_low_bits(candidate: Counter) -> Bool {
   step > 1 and step.is_power_of_two() and candidate.modulus() % step == 0
 }
 
-// A large step may be a little off, as in a frame that carries its sender's clock.
-fn count_near_hits(candidate: Counter, values: [u64]) -> Int {
-  slack = candidate.signed_step().abs() / 16
+// A large step may be a little off, as in a frame that carries its sender's clock. But steps
+// that scatter around a power of two come from an exact counter with another field below it.
+pub fn count_near_hits(candidate: Counter, values: [u64]) -> Int {
+  step = candidate.signed_step().abs()
+  power_above = 1 << step.bit_width()
+  slack = min(step / 16, min(power_above - step, step - power_above / 2) / 2)
   var hits = 0
   each_pair(values, (before, after) => {
     hits += Int((Int(after) - Int(candidate.after(before))).abs() <= slack)

@@ -25,11 +25,13 @@ pub fn Reader.number(edit self, at_most: Int) -> Int fails Malformed {
   Int(number)
 }
 
-pub fn Reader.le16(edit self) -> Int fails Malformed {
-  number = @input.le16(@at) else fail Malformed {}
-  @at += 2
-  number
+pub fn Reader.byte(edit self) -> u8 fails Malformed {
+  byte = @input.get(@at) else fail Malformed {}
+  @at += 1
+  byte
 }
+
+pub fn Reader.le16(edit self) -> Int fails Malformed { Int(@byte()) + 256 * Int(@byte()) }
 
 pub fn Reader.bytes(edit self) -> [u8] fails Malformed {
   size = @number(@remaining())

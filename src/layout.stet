@@ -1,0 +1,128 @@
+// Divides a payload into fields, and proposes a rule for each.
+//
+// A payload is taken to be a series of words, each of one to four bytes in either order. A word is
+// one field, or is cut where the flips of its bits suggest. Dynamic programming finds the cheapest.
+import ./fields { ByteOrder, Field }
+import ./guesses
+import ./rules { Pattern, Rule }
+import ./survey { Survey }
+
+// `cost` estimates the bytes for the rules and for the bits that they leave plain.
+pub data Layout { rules: List<Rule> = [], cost: Int = 0 }
+
+fn Layout.joined(take self, other: Layout) -> Layout {
+  @rules.extend(other.rules)
+  @cost += other.cost
+  self
+}
+
+fn Layout.consider(edit self, take other: Layout) {
+  if other.cost < @cost { self = other }
+}
+
+// Many words share a field, so what's best for each field is remembered.
+pub type Search { facts: read Survey, known: Map<Field, Layout> }
+
+pub fn Search.new(facts: Survey) -> Search { Search { facts, known: Map() } }
+
+// Lays out all the bytes but those at the `taken` positions.
+pub fn Search.payload(edit self, taken: [Int]) -> Layout {
+  var best: List<Layout> = [Layout {}]  // best[n] is for the first n bytes.
+  for last in 0..@facts.rows.frame_type.size {
+    if taken.has(last) {
+      best.push(best[last])
+      continue
+    }
+
+    var cheapest = best[last].joined(@word(fields.byte(last)))
+    for first in reverse max(0, last + 1 - fields.max_bytes)..last {
+      if taken.has(first) { break }
+      for order in ByteOrder.all {
+        word = fields.word(first, last + 1 - first, order)
+        if @has_carries(word) { cheapest.consider(best[first].joined(@word(word))) }
+      }
+    }
+
+    best.push(cheapest)
+  }
+
+  best[best.size - 1]
+}
+
+// Bytes only belong together if changes reach each higher one, which flips its lowest bit.
+fn Search.has_carries(self, word: Field) -> Bool {
+  flips = @facts.flips(word)
+  (word.byte_count() - 1).all_below(place => flips[8 * (place + 1)] > 0)
+}
+
+pub fn Search.word(edit self, word: Field) -> Layout {
+  whole = @field(word)
+  var cut_up = Layout {}, low = 0
+  while low < word.width {
+    high = @counter_end(word, low) else @number_end(word, low)
+    if high % 8 == 0 and high < word.width { return whole }  // That would be two shorter words.
+    cut_up = cut_up.joined(@field(word.part(low, high)))
+    low = high
+  }
+
+  if cut_up.cost + min_gain_from_cuts <= whole.cost { cut_up } else { whole }
+}
+
+// A whole word is likelier to be what the sender meant, so it wins a near tie.
+const min_gain_from_cuts = 4
+
+// A number's higher bits flip less than its lower ones, so a bit that flips far more than the one
+// below it begins another field. So does a counter.
+fn Search.number_end(self, word: Field, low: Int) -> Int {
+  flips = @facts.flips(word)
+  for bit in low + 1..word.width {
+    if flips[bit] > 2 * flips[bit - 1] + stray_flips or @counter_end(word, bit) is not none {
+      return bit
+    }
+  }
+
+  word.width
+}
+
+// Garbled frames flip even a constant bit now and then.
+const stray_flips = 8
+
+// If a counter begins at bit `low`, which then flips more than noise would, returns where it ends.
+fn Search.counter_end(self, word: Field, low: Int) -> Int? {
+  flips = @facts.flips(word)
+  if 5 * flips[low] < 3 * @facts.rows.count { return none }
+
+  var end: Int? = none, most_hits = 0
+  for top in low..word.width {
+    // Each of a counter's bits flips at least half as often as the one below, give or take.
+    if top > low and 4 * flips[top] < flips[top - 1] { break }
+    field = word.part(low, top + 1)
+    values = field.values(@facts.pairs)
+    counter = guesses.counter(values, field.mask()) else continue
+    hits = guesses.count_near_hits(counter, values)
+    if hits + 1 >= most_hits { end = top + 1 }
+    most_hits = max(most_hits, hits)
+  }
+
+  end
+}
+
+fn Search.field(edit self, field: Field) -> Layout {
+  @known.get_or_insert_by(field, () => best_rule(@facts, field))
+}
+
+fn best_rule(facts: Survey, field: Field) -> Layout {
+  values = field.values(facts.pairs)
+  var patterns = List<Pattern>()
+  if guesses.constant(values) is some(value) { patterns.push(:constant(value)) }
+  if guesses.counter(values, field.mask()) is some(counter) { patterns.push(:counter(counter)) }
+  patterns.push(:slow)
+
+  var best = Layout { cost: facts.plain_cost(field) }
+  for pattern in patterns {
+    rule = Rule { field, pattern }
+    best.consider(Layout { rules: [rule], cost: facts.rule_cost(rule) })
+  }
+
+  best
+}
