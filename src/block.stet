@@ -4,6 +4,7 @@
 //   the number of frame types
 //   for each type: its identifier, its size, its number of frames, and their payloads (payloads.stet)
 //   the timeline (timeline.stet)
+import ./checks
 import ./layout
 import ./ledger { Kept }
 import ./lines
@@ -38,7 +39,11 @@ fn discover(rows: Table) -> List<Kept> {
 
   facts = Survey(rows)
   var search = layout.Search(facts)
-  ledger.keep_paying(search.payload([]).rules, rows)
+  found = checks.find(edit search)
+  others = search.payload(found.map(check => check.position)).rules
+
+  // Checks go last, since they're worked out from the other fields.
+  ledger.keep_paying(others + found.map(check => check.rule()), rows)
 }
 
 fn unpacks_to(packed: [u8], frames: Recording) -> Bool {

@@ -21,7 +21,7 @@ fn Layout.consider(edit self, take other: Layout) {
 }
 
 // Many words share a field, so what's best for each field is remembered.
-pub type Search { facts: read Survey, known: Map<Field, Layout> }
+pub type Search { pub readonly facts: read Survey, known: Map<Field, Layout> }
 
 pub fn Search.new(facts: Survey) -> Search { Search { facts, known: Map() } }
 

@@ -41,7 +41,7 @@ pub fn Checksum.add(self, total: u8, byte: u8) -> u8 {
 }
 
 // What the check byte at `position` should be in each row.
-fn Check.expected(self, position: Int, rows: Table) -> List<u8> {
+pub fn Check.expected(self, position: Int, rows: Table) -> List<u8> {
   var totals = List.filled(rows.count, @seed)
   for index in Int(@from)..@to {
     if index == position { continue }

@@ -1,0 +1,161 @@
+// Finds check bytes.
+//
+// Whatever its seed, a check byte changes between two frames by as much as the total of the bytes
+// that it covers. The search compares such changes for 32 pairs of frames at once, one in each lane
+// of a vector, and gets the total of any range from two running totals.
+import ./fields
+import ./layout
+import ./recording { Table }
+import ./rules { Check, Checksum, Rule }
+
+const lane_count = 32
+type Lanes = [u8; lane_count]
+
+// A check may skip this many bytes, such as a counter, next to itself or at the payload's start.
+const max_skipped = 2
+
+pub data Found { position: Int, check: Check }
+
+pub fn Found.rule(self) -> Rule {
+  Rule { field: fields.byte(@position), pattern: :check(@check) }
+}
+
+fn Found.covers(self, other: Found) -> Bool { @check.from <= other.position < @check.to }
+
+// Returns the checks that beat any other rule for their bytes. Each comes after those it covers.
+pub fn find(edit search: layout.Search) -> List<Found> {
+  var ranked = List<(Int, Found)>()
+  for found in candidates(search.facts.pairs) {
+    saving = search.word(fields.byte(found.position)).cost - search.facts.rule_cost(found.rule())
+
+    // Any byte under an XOR can be worked out from the others. In a near tie, it's the last.
+    bonus = if found.position >= found.check.to { saving / 8 } else { 0 }
+    if saving > 0 { ranked.push((saving + bonus, found)) }
+  }
+
+  ranked.sort_by(((score, found)) => (-score, -found.position))
+  var chosen = List<Found>()
+  for (_, found) in ranked {
+    at = if chosen.find_last_where(other => found.covers(other)) is some(last) {
+      last + 1
+    } else {
+      0
+    }
+
+    if not chosen[..at].any(other => other.covers(found)) { chosen.insert(at, found) }
+  }
+
+  chosen
+}
+
+// The likeliest check for each byte that has one.
+fn candidates(sample: Table) -> List<Found> {
+  all_changes = Checksum.all.map(checksum => Changes(sample, checksum))
+  var found = List<Found>()
+  for position in 0..sample.frame_type.size {
+    fits = all_changes.filter_map(changes => changes.best_fit(position))
+    if fits.max_by(fit => fit.rank) is some(fit) {
+      found.push(with_commonest_seed(Found { position, check: fit.check }, sample))
+    }
+  }
+
+  found
+}
+
+fn with_commonest_seed(found: Found, sample: Table) -> Found {
+  var votes = [0; 256]
+  for row, total in found.check.expected(found.position, sample) {
+    votes[change(found.check.checksum, total, sample.at(row)[found.position])] += 1
+  }
+
+  seed = votes.find_max_by(count => count) else panic("there are 256 seeds")
+  Found { ..found, check: Check { ..found.check, seed: u8(seed) } }
+}
+
+inline fn change(checksum: Checksum, from: u8, to: u8) -> u8 {
+  if checksum is :xor { to ^ from } else { to -% from }
+}
+
+type Changes {
+  checksum: Checksum,
+  bytes: List<Lanes>,   // How each byte changed.
+  totals: List<Lanes>,  // How the total of the first n bytes changed.
+  moving: List<Int>,    // How many of the first n bytes changed in more than one lane.
+}
+
+fn Changes.new(sample: Table, checksum: Checksum) -> Changes {
+  var changes = Changes { checksum, bytes: [], totals: [[0; lane_count]], moving: [0] }
+  for index in 0..sample.frame_type.size {
+    var lanes: Lanes = [0; lane_count], total = changes.totals[index]
+    for lane in 0..lane_count {
+      // The two frames are far apart, so that even slow fields differ.
+      row = lane * sample.count / lane_count
+      other = (row + sample.count / 2 + lane) % sample.count
+      lanes[lane] = change(checksum, sample.at(row)[index], sample.at(other)[index])
+      total[lane] = checksum.add(total[lane], lanes[lane])
+    }
+
+    changes.bytes.push(lanes)
+    changes.totals.push(total)
+    changes.moving.push(changes.moving[index] + Int(lanes.count(step => step != 0) > 1))
+  }
+
+  changes
+}
+
+// A better range agrees in more lanes, then needs fewer moving bytes, and then is wider, since
+// bytes that seem constant are most often covered.
+data Fit { check: Check, rank: (Int, Int, Int) }
+
+simd fn Changes.best_fit(self, position: Int) -> Fit? {
+  size = @bytes.size
+  wanted = @bytes[position]
+  moved = wanted.count(step => step != 0)
+  if moved < 2 { return none }
+
+  // A range around the check byte has the byte's own change in its total.
+  var wanted_around = wanted
+  for lane in 0..lane_count {
+    wanted_around[lane] = @checksum.add(wanted[lane], wanted[lane])
+  }
+
+  var best: Fit? = none, needed = lane_count - moved + max(2, moved / 3)
+  for from in 0..min(size, position + max_skipped + 2) {
+    (least_to, most_to) = ends_to_try(from, position, size)
+    for to in least_to..=most_to {
+      target = if from < position < to { wanted_around } else { wanted }
+      hits = count_agreeing(@checksum, @totals[from], @totals[to], target)
+      if hits < needed or from == position or to == position + 1 { continue }
+
+      rank = (hits, @moving[from] - @moving[to] + Int(from < position < to), to - from)
+      if best is some(fit) and fit.rank >= rank { continue }
+      best = Fit { check: Check { checksum: @checksum, from: u8(from), to: u8(to), seed: 0 }, rank }
+      needed = hits
+    }
+  }
+
+  best
+}
+
+// A range has to begin near the payload's start or just after the check byte, or end just before
+// it.
+fn ends_to_try(from: Int, position: Int, size: Int) -> (Int, Int) {
+  if from <= max_skipped or from > position {
+    (from + 1, size)
+  } else {
+    (max(from + 1, position - max_skipped), position)
+  }
+}
+
+inline fn count_agreeing(checksum: Checksum, before: Lanes, after: Lanes, wanted: Lanes) -> Int {
+  var agreeing = u32(0)
+  for lane in 0..lane_count {
+    agreeing |= if change(checksum, before[lane], after[lane]) == wanted[lane] {
+      u32(1) << lane
+    } else {
+      0
+    }
+  }
+
+  agreeing.count_ones()
+}

@@ -1,0 +1,51 @@
+import random
+import ./helpers { table_of }
+import ./survey { Survey }
+
+// The checks in 100 payloads of six random bytes, each of which `seal` has then changed.
+fn checks_in(seal: fn(Int, edit List<Int>)) -> List<Found> {
+  var rng = random.new(1)
+  rows = table_of(100, row => {
+    var payload = List.filled_by(6, _ => rng.below(256))
+    seal(row, edit payload)
+    payload
+  })
+
+  facts = Survey(rows)
+  var search = layout.Search(facts)
+  find(edit search)
+}
+
+fn check_at(position: Int, checksum: Checksum, from: u8, to: u8, seed: u8) -> Found {
+  Found { position, check: Check { checksum, from, to, seed } }
+}
+
+test "a check byte is found after, before or among the bytes that it covers" {
+  expect checks_in((_, edit p) => { p[5] = p[1..4].sum() + 7 }) == [check_at(5, :sum, 1, 4, 7)]
+  expect checks_in((_, edit p) => { p[0] = p[2..].sum() }) == [check_at(0, :sum, 2, 6, 0)]
+  expect checks_in((_, edit p) => { p[2] = p.sum() - p[2] }) == [check_at(2, :sum, 0, 6, 0)]
+}
+
+test "of bytes that each follow from the others, only the last is the check" {
+  expect checks_in((_, edit p) => { p[3] = p[0] ^ p[1] ^ p[2] ^ 0x5a })
+    == [check_at(3, :xor, 0, 3, 0x5a)]
+  expect checks_in((_, edit p) => { p[5] = ~p[..5].sum() })
+    == [check_at(5, :negated_sum, 0, 5, 0xff)]
+}
+
+test "a check is found though one frame in five has it wrong" {
+  expect checks_in((row, edit p) => {
+    if row % 5 > 0 { p[5] = p[..5].sum() }
+  }) == [check_at(5, :sum, 0, 5, 0)]
+}
+
+test "a check comes after another that it covers" {
+  found = checks_in((_, edit p) => {
+    p[5] = p[3] ^ p[4]
+    p[0] = p[1..].sum()
+  })
+
+  expect found == [check_at(5, :xor, 3, 5, 0), check_at(0, :sum, 1, 6, 0)]
+}
+
+expect checks_in((_, edit _) => {}) == []
