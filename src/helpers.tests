@@ -1,8 +1,30 @@
-import ./recording { FrameType, Table }
+import ./lines
+import ./recording { FrameType, Recording, Table, Time }
 
 // A table whose rows are the payloads that `payload` gives for 0..count.
 pub fn table_of(count: Size, payload: fn(Int) -> List<Int>) -> Table {
   var bytes = List<u8>()
   for row in 0..count { bytes.extend(payload(row).map(number => u8.wrap(number))) }
   Table { frame_type: FrameType { id: 1, size: bytes.size / count }, count, bytes }
+}
+
+pub data Poll { time: Time, id: u16 }
+
+// Laps of a cycle, which is given as each slot's identifier and the gap before it.
+pub fn polls_of(cycle: [(u16, Int)], laps: Size) -> List<Poll> {
+  var polls = List<Poll>(), time = 1_000_000
+  for _ in 0..laps {
+    for (id, gap) in cycle {
+      time += gap
+      polls.push(Poll { time, id })
+    }
+  }
+
+  polls
+}
+
+pub fn recording_of(polls: [Poll]) -> Recording {
+  var text = List<u8>()
+  for poll in polls { lines.put_line(edit text, poll.time, poll.id, []) }
+  lines.parse(text)
 }

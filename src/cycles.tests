@@ -1,0 +1,44 @@
+import random
+import ./helpers { Poll, polls_of, recording_of }
+
+// The best candidate's identifiers and gaps, turned to begin as `cycle` does.
+fn learned(polls: [Poll], cycle: [(u16, Int)]) -> List<(u16, Int)> {
+  frames = recording_of(polls)
+  var slots: List<(u16, Int)> =
+    candidates(frames)[0].map(slot => (frames.tables[slot.index].frame_type.id, slot.gap))
+  for _ in 0..slots.size {
+    if slots != cycle { slots = slots[1..] + slots[..1] }
+  }
+
+  slots
+}
+
+const simple: List<(u16, Int)> = [(1, 700), (2, 100), (3, 200)]
+
+// Type 1 comes every 20 ms and type 2 every 50 ms, so neither is polled just once.
+const two_rates: List<(u16, Int)> = [
+  (1, 20_000),
+  (2, 500),
+  (1, 19_500),
+  (1, 20_000),
+  (2, 10_500),
+  (1, 9_500),
+  (1, 20_000),
+]
+
+test "the order and spacing are learned from a few laps" {
+  cycle = each(simple, two_rates, [(9, 0)])
+  expect learned(polls_of(cycle, 10), cycle) == cycle
+}
+
+test "missed polls and stray frames don't change what's learned" (seed: u8) {
+  var rng = random.new(seed), polls = List<Poll>()
+  for poll in polls_of(two_rates, 200) {
+    if rng.below(30) > 0 { polls.push(poll) }
+    if rng.below(30) == 0 { polls.push(Poll { time: poll.time + 50, id: 7 }) }
+  }
+
+  expect learned(polls, two_rates) == two_rates
+}
+
+expect candidates(recording_of(polls_of(simple, 1))) == []
