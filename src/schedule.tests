@@ -1,0 +1,34 @@
+import ./helpers { Poll, polls_of, recording_of }
+
+// Type 2 is polled in every other round. The identifiers are also the tables' indexes.
+const cycle: List<(u16, Int)> = [(0, 900), (1, 100), (2, 100), (0, 800), (1, 100)]
+const steady: List<Poll> = polls_of(cycle, 8)
+
+// Each frame that isn't simply next in turn, by its position.
+fn surprises(polls: [Poll]) -> List<(Int, Step)> {
+  var found = List<(Int, Step)>(), at = 0
+  align(cycle.map(((index, gap)) => Slot { index, gap }), recording_of(polls), step => {
+    if step != :skip(0) { found.push((at, step)) }
+    at += 1
+  })
+
+  found
+}
+
+expect surprises(steady) == []
+
+test "a run of missed polls is one step, even if it's longer than the cycle" {
+  (at, missed) = (each(5..10), each(1..=12))
+  expect surprises(steady[..at] + steady[at + missed..]) == [(at, :skip(missed))]
+}
+
+test "a repeated or unknown frame is an extra" {
+  at = each(5..10)
+  stray = Poll { time: steady[at - 1].time + 5, id: each(steady[at - 1].id, 9) }
+  expect surprises(steady[..at] + [stray] + steady[at..]) == [(at, :extra)]
+}
+
+test "after a restart at any slot, the order shows which" {
+  resumed = steady[each(10..15)..].map(poll => Poll { ..poll, time: poll.time - 500_000 })
+  expect surprises(steady[..7] + resumed).all(((at, _)) => at == 7)
+}
