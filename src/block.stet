@@ -27,7 +27,7 @@ pub fn pack(frames: Recording) -> List<u8> {
     payloads.write(edit out, rows, discover(rows))
   }
 
-  timeline.write(edit out, frames.order, frames.times)
+  out.extend(timeline.discover(frames).bytes)
 
   // The original may be deleted once it's packed, so a bug has to show now.
   if not unpacks_to(out, frames) { panic("a packed block didn't unpack to the same frames") }
@@ -66,7 +66,8 @@ pub fn unpack(packed: [u8]) -> Recording fails Malformed {
     tables.push(rows)
   }
 
-  (order, times) = timeline.read(edit input, tables.sum(rows => rows.count))
+  timeline.Decoded { order, times, .. } =
+    timeline.read(edit input, tables.size, tables.sum(rows => rows.count))
   if input.remaining() > 0 or not has_row_for_each(order, tables) { fail Malformed {} }
   Recording { tables, order, times }
 }
@@ -74,7 +75,7 @@ pub fn unpack(packed: [u8]) -> Recording fails Malformed {
 fn has_row_for_each(order: [u32], tables: [Table]) -> Bool {
   var rows_left: List<Int> = tables.map(rows => rows.count)
   for index in order {
-    if index >= rows_left.size or rows_left[index] == 0 { return false }
+    if rows_left[index] == 0 { return false }
     rows_left[index] -= 1
   }
 

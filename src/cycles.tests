@@ -5,7 +5,7 @@ import ./helpers { Poll, polls_of, recording_of }
 fn learned(polls: [Poll], cycle: [(u16, Int)]) -> List<(u16, Int)> {
   frames = recording_of(polls)
   var slots: List<(u16, Int)> =
-    candidates(frames)[0].map(slot => (frames.tables[slot.index].frame_type.id, slot.gap))
+    candidates(frames)[0].slots.map(slot => (frames.tables[slot.index].frame_type.id, slot.gap))
   for _ in 0..slots.size {
     if slots != cycle { slots = slots[1..] + slots[..1] }
   }
@@ -42,3 +42,11 @@ test "missed polls and stray frames don't change what's learned" (seed: u8) {
 }
 
 expect candidates(recording_of(polls_of(simple, 1))) == []
+
+type FewIds = u16 where it < 3
+
+test "a cycle begins at the first of its rotations" (ids: List<FewIds>) {
+  frames = recording_of(ids.map(id => Poll { time: 0, id }))
+  rotations = List.filled_by(ids.size + 1, at => (ids[at..] + ids[..at]).map(id => u16(id)))
+  expect rotations.min() == rotations[first_in_order(frames.order, frames)]
+}

@@ -6,10 +6,10 @@ const steady: List<Poll> = polls_of(cycle, 8)
 
 // Each frame that isn't simply next in turn, by its position.
 fn surprises(polls: [Poll]) -> List<(Int, Step)> {
-  var found = List<(Int, Step)>(), at = 0
-  align(cycle.map(((index, gap)) => Slot { index, gap }), recording_of(polls), step => {
+  var found = List<(Int, Step)>()
+  slots = cycle.map(((index, gap)) => Slot { index, gap })
+  align(Cycle { slots, slack: 20 }, recording_of(polls), (at, step, _) => {
     if step != :skip(0) { found.push((at, step)) }
-    at += 1
   })
 
   found

@@ -1,0 +1,46 @@
+// Predicts when a polled frame comes.
+//
+// On some buses each frame waits for the one before, and on others they jitter around a fixed
+// timetable. So the clock follows only a share of each small error, which each block chooses. It
+// follows all of a large one, so that a pause or a reset is paid for once.
+
+pub type Tolerance = Int where 0 <= it <= max_tolerance
+pub type Smoothing = Int where 0 <= it <= max_smoothing
+
+pub const max_tolerance = 1 << 42
+pub const max_smoothing = 6
+
+// The clock follows 1 / 2^smoothing of an error that's at most `tolerance`.
+pub data Tracking { tolerance: Tolerance = 0, smoothing: Smoothing = 0 }
+
+// `owed` is the sum of the small errors that `now` hasn't followed yet.
+pub type BusClock { tracking: Tracking, now: u64, owed: Int }
+
+pub fn BusClock.new(tracking: Tracking) -> BusClock { BusClock { tracking, now: 0, owed: 0 } }
+
+// Returns the predicted time. It may wrap around, which only makes it a poor prediction.
+pub inline fn BusClock.advance(edit self, wait: u64) -> u64 {
+  @now = @now +% wait
+  @now
+}
+
+pub inline fn BusClock.observe(edit self, time: u64) {
+  error = Int.wrap(time -% @now)
+  if -@tracking.tolerance <= error <= @tracking.tolerance {
+    @owed += error
+    followed = (@owed + (1 << @tracking.smoothing) / 2) >> @tracking.smoothing
+    @owed -= followed * (1 << @tracking.smoothing)
+    @now = @now +% u64.wrap(followed)
+  } else {
+    @now = time
+    @owed = 0
+  }
+}
+
+test "jitter doesn't move a smooth clock, but a pause does" {
+  var clock = BusClock(Tracking { tolerance: 9, smoothing: 6 })
+  for (due, actual) in [(100, 103), (200, 198), (300, 5_000), (5_100, 5_100)] {
+    expect clock.advance(100) == u64(due)
+    clock.observe(u64(actual))
+  }
+}

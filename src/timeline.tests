@@ -1,0 +1,101 @@
+import random
+import ./helpers { Poll, polls_of, recording_of }
+
+// Checks that the frames come back.
+fn timeline_of(polls: [Poll]) -> Timeline {
+  frames = recording_of(polls)
+  found = discover(frames)
+  var input = wire.Reader(found.bytes)
+  expect read(edit input, frames.tables.size, polls.size)
+    == Decoded { slots: found.slots, order: frames.order, times: frames.times }
+  found
+}
+
+type FewIds = u16 where it < 5
+type ShortGap = Int where 50 <= it <= 5_000
+type ShortCycle = List<(FewIds, ShortGap)> where 1 <= it.size <= 8
+
+const plant: List<(u16, Int)> = [(1, 900), (2, 100), (3, 100), (1, 800), (2, 100)]
+
+test "a perfect cycle takes the same few bytes however long it runs" {
+  expect timeline_of(polls_of(plant, 1_000)) == timeline_of(polls_of(plant, 50))
+  expect timeline_of(polls_of(plant, 50)).bytes.size < 32
+}
+
+test "in any cycle, one missed poll costs a few bytes" (cycle: ShortCycle, position: u16) {
+  var polls = polls_of(cycle.map(((id, gap)) => (u16(id), Int(gap))), 150)
+  undisturbed = timeline_of(polls)
+  at = Int(position) % (polls.size - 1)
+  _ = polls.remove(at)
+  found = timeline_of(polls)
+  cost = found.bytes.size - undisturbed.bytes.size
+  if at > cycle.size {
+    expect cost <= 8 and found.missed_polls == 1 and found.extra_frames == 0
+  } else {
+    // A hole in the first lap can hide which slot the block began at, which takes a step to mend.
+    expect cost <= 16
+  }
+}
+
+test "equal rounds with uneven spacing are one cycle, whichever round comes first" {
+  cycle: List<(u16, Int)> = each(
+    [(0, 74), (0, 60)],
+    [(0, 51), (0, 50)],
+    [(0, 50), (1, 50), (0, 178), (1, 2_098)],
+    [(0, 72), (0, 50), (0, 50), (0, 50)],
+    [(0, 50), (0, 351)],
+    [(0, 50), (0, 400)],
+    [(1, 5_000), (2, 90), (1, 900), (2, 90), (1, 900), (2, 90)],
+  )
+  var polls = copy polls_of(cycle, 60)[each(0..6)..]
+  _ = polls.remove(each(1, 4, 57))
+  found = timeline_of(polls)
+  expect found.slots.size == cycle.size and found.bytes.size < 50
+}
+
+test "a block that's begun at the wrong slot doesn't stay out of step" {
+  var polls = polls_of([(0, 50), (0, 50), (1, 50), (1, 50)], 150)
+  _ = polls.remove(1)
+  expect timeline_of(polls).extra_frames <= 1
+}
+
+test "a cycle wins over fragments of it that hold the types in the same proportions" {
+  ids: List<u16> = [1, 0, 0, 1, 1, 0, 1, 0]
+  var polls = polls_of(ids.map(id => (id, 70)), 150)
+  _ = polls.remove(15)
+  expect timeline_of(polls).slots.size == 8
+}
+
+fn with_jitter(polls: [Poll]) -> List<Poll> {
+  var rng = random.new(1)
+  polls.map(poll => Poll { ..poll, time: poll.time + rng.below(8) })
+}
+
+test "amid jitter too, a missed poll or a pause costs a few bytes" {
+  polls = with_jitter(polls_of(plant, 200))
+  at = each(0, 1, 2, 500, 501, 502, 503, 504, 999)
+  undisturbed = timeline_of(polls).bytes.size
+  expect timeline_of(polls[..at] + polls[at + 1..]).bytes.size <= undisturbed + 8
+
+  resumed = polls[at..].map(poll => Poll { ..poll, time: poll.time + 3_600_000_333 })
+  expect timeline_of(polls[..at] + resumed).bytes.size <= undisturbed + 16
+}
+
+test "three bits of jitter cost little more, whether or not it adds up" {
+  var rng = random.new(1), delay = 0
+  steady = polls_of(plant, 1_000)
+  drifting = steady.map(poll => {
+    delay += rng.below(8)
+    Poll { ..poll, time: poll.time + delay }
+  })
+
+  for polls in [with_jitter(steady), drifting] {
+    expect 8 * timeline_of(polls).bytes.size < polls.size * 34 / 10
+  }
+}
+
+test "a cycle that doesn't pay for itself isn't kept" {
+  polls = polls_of([(1, 0)], 4)
+  expect cycles.candidates(recording_of(polls)).size == 1
+  expect timeline_of(polls).slots == []
+}
