@@ -21,9 +21,10 @@ pub table Damage | message: Str {
   trailing_bytes | "there's more data after the end of the packed recording"
 }
 
-pub type Writer { checksum: u32 }
+// `size` counts the file's bytes so far, with its signature.
+pub type Writer { checksum: u32, pub readonly size: Int }
 
-pub fn Writer.new() -> Writer { Writer { checksum: 0 } }
+pub fn Writer.new() -> Writer { Writer { checksum: 0, size: signature.size } }
 
 pub fn Writer.record(edit self, packed: [u8]) -> List<u8> {
   require packed.size <= max_block_size
@@ -33,6 +34,7 @@ pub fn Writer.record(edit self, packed: [u8]) -> List<u8> {
   record.extend(packed)
   @checksum = crc.crc32(@checksum, record)
   record.put_le32(@checksum)
+  @size += record.size
   record
 }
 

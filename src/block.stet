@@ -17,21 +17,28 @@ import ./wire { Malformed }
 // A block holds at most this much of the recording's text.
 pub const max_text_size = 8 << 20
 
-pub fn pack(frames: Recording) -> List<u8> {
-  var out = List<u8>()
+pub data Packed { bytes: List<u8>, types: List<PackedType>, timeline: timeline.Timeline }
+pub data PackedType { frame_type: FrameType, frames: Int, rules: List<Kept> }
+
+pub fn pack(frames: Recording) -> Packed {
+  var out = List<u8>(), types = List<PackedType>()
   wire.put_number(edit out, frames.tables.size)
   for rows in frames.tables {
     wire.put_number(edit out, rows.frame_type.id)
     wire.put_number(edit out, rows.frame_type.size)
     wire.put_number(edit out, rows.count)
-    payloads.write(edit out, rows, discover(rows))
+
+    rules = discover(rows)
+    payloads.write(edit out, rows, rules)
+    types.push(PackedType { frame_type: rows.frame_type, frames: rows.count, rules })
   }
 
-  out.extend(timeline.discover(frames).bytes)
+  found = timeline.discover(frames)
+  out.extend(found.bytes)
 
   // The original may be deleted once it's packed, so a bug has to show now.
   if not unpacks_to(out, frames) { panic("a packed block didn't unpack to the same frames") }
-  out
+  Packed { bytes: out, types, timeline: found }
 }
 
 fn discover(rows: Table) -> List<Kept> {
@@ -62,8 +69,7 @@ pub fn unpack(packed: [u8]) -> Recording fails Malformed {
     if count == 0 { fail Malformed {} }
     text_left -= count * least_line_size
 
-    (rows, _) = payloads.read(edit input, frame_type, count)
-    tables.push(rows)
+    tables.push(payloads.read(edit input, frame_type, count))
   }
 
   timeline.Decoded { order, times, .. } =

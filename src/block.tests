@@ -7,16 +7,16 @@ type ShortPayload = List<u8> where it.size <= 3
 test "any frames come back, with times in any order" (frames: List<(Time, FewIds, ShortPayload)>) {
   var text = List<u8>()
   for (time, id, payload) in frames { lines.put_line(edit text, time, id, payload) }
-  expect lines.format(unpack(pack(lines.parse(text)))) == text
+  expect lines.format(unpack(pack(lines.parse(text)).bytes)) == text
 }
 
 test "the earliest and latest times come back" {
   text = "9223372036854775807 0001\n0 0001\n0 0001\n9223372036854775807 0001\n".repeat(20)
-  expect lines.format(unpack(pack(lines.parse(text)))) == text.bytes
+  expect lines.format(unpack(pack(lines.parse(text)).bytes)) == text.bytes
 }
 
 test "the check before writing notices other frames" {
-  packed = pack(lines.parse("5 0001 AA\n"))
+  packed = pack(lines.parse("5 0001 AA\n")).bytes
   expect not unpacks_to(packed, lines.parse(each("6 0001 AA\n", "5 0002 AA\n", "5 0001 AB\n", "")))
   expect not unpacks_to(packed[1..], lines.parse("5 0001 AA\n"))
 }

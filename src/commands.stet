@@ -4,29 +4,32 @@ import io
 import ./archive { Damage }
 import ./block
 import ./lines { BadLine }
+import ./report { Report }
 
 // A bad line's number is within its block, which can't know how many lines came before it.
-type Outcome = packed(List<u8>, frame_count: Size) | refused(BadLine)
+type Outcome = packed(block.Packed) | refused(BadLine)
 
-pub fn pack(take input: io.Reader, text_size: Size, write: fn([u8]) fails io.Error) {
-  var writer = archive.Writer(), lines_done = 0
+// Packs `text_size` bytes at most in each block, and returns the list of what was discovered.
+pub fn pack(take input: io.Reader, text_size: Size, write: fn([u8]) fails io.Error) -> Text {
+  var writer = archive.Writer(), found = Report()
   write(archive.signature)
   in_batches(
     () => next_lines(edit input, text_size),
     texts => {
       for outcome in cores.map(texts, text => pack_text(text)) {
         match outcome {
-          :packed(packed, frame_count) => {
-            write(writer.record(packed))
-            lines_done += frame_count
+          :packed(packed) => {
+            write(writer.record(packed.bytes))
+            found.add(packed)
           }
-          :refused(line) => fail BadLine { ..line, number: lines_done + line.number }
+          :refused(line) => fail BadLine { ..line, number: found.frames + line.number }
         }
       }
     },
   )
 
   write(writer.last_record())
+  found.text(writer.size)
 }
 
 // Returns as many whole lines as fit in `size` bytes. If there's no line feed in them, it returns
@@ -42,7 +45,7 @@ fn next_lines(edit input: io.Reader, size: Size) -> List<u8>? {
 
 fn pack_text(text: [u8]) -> Outcome {
   frames = lines.parse(text) catch line { return :refused(line) }
-  :packed(block.pack(frames), frames.times.size)
+  :packed(block.pack(frames))
 }
 
 pub fn unpack(take input: io.Reader, write: fn([u8]) fails io.Error) {

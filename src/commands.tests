@@ -10,7 +10,7 @@ fn reader_of(bytes: [u8]) -> io.Reader {
 
 fn packed_in_blocks(text: [u8], text_size: Size) -> List<u8> {
   var packed = List<u8>()
-  pack(reader_of(text), text_size, bytes => packed.extend(bytes))
+  _ = pack(reader_of(text), text_size, bytes => packed.extend(bytes))
   packed
 }
 
@@ -34,7 +34,7 @@ test "the first bad line is numbered from the start of the recording" {
 test "a block that's missing, repeated or out of place is noticed" {
   var writer = archive.Writer(), records = List<List<u8>>()
   for time in 0..3 {
-    records.push(writer.record(block.pack(lines.parse("{time} 0001\n"))))
+    records.push(writer.record(block.pack(lines.parse("{time} 0001\n")).bytes))
   }
 
   var file = copy archive.signature.bytes

@@ -12,7 +12,7 @@ import ./sample
 // microseconds, and its identifier and bytes in hex: "1800000000000250 01A0 07F3C210".
 // In place of a file, - is standard input or output.
 type Command =
-  | pack(recording: cli.FileOrDash, packed: cli.FileOrDash)  // compress a recording
+  | pack(recording: cli.FileOrDash, packed: cli.FileOrDash)  // compress, and list the rules
   | unpack(packed: cli.FileOrDash, recording: cli.FileOrDash)  // restore it, byte for byte
   | sample(seconds: Size)  // print a simulated plant's recording
 
@@ -25,9 +25,7 @@ const cannot_run: u8 = 2
 
 fn run(command: Command) {
   match command {
-    :pack(recording, packed) => io.save_or_print(packed.path(), write => {
-      commands.pack(open_input(recording, packed), block.max_text_size, write)
-    })
+    :pack(recording, packed) => pack(recording, packed)
     :unpack(packed, recording) => io.save_or_print(recording.path(), write => {
       commands.unpack(open_input(packed, recording), write)
     })
@@ -36,6 +34,19 @@ fn run(command: Command) {
       for _ in 0..seconds { write(plant.record(1)) }
     })
   }
+}
+
+fn pack(recording: cli.FileOrDash, packed: cli.FileOrDash) {
+  var list = ""
+  io.save_or_print(packed.path(), write => {
+    list = commands.pack(open_input(recording, packed), block.max_text_size, write)
+  })
+
+  if may_be_stdout(packed.text()) { io.print_error(list.trim_end()) } else { io.write_stdout(list) }
+}
+
+fn may_be_stdout(name: Str) -> Bool {
+  name == "-" or name.starts_with("/dev/") or name.starts_with("/proc/")
 }
 
 fn open_input(input: cli.FileOrDash, output: cli.FileOrDash) -> io.Reader {

@@ -76,11 +76,15 @@ test "after a crash or a failing disk, the output is the old file or the new one
   })
 }
 
-test "the sample plant's recording comes back" with scenarios {
+test "the sample plant's rules are listed, and its recording comes back" with scenarios {
   with_tool(() => {
     text = run_command("sample 2").stdout
     expect text.starts_with("1800000000000000 0010 0000\n") and text.lines().size == 340
-    expect run_command("pack - packed", input: text).exit_code == 0
+    list = run_command("pack - packed", input: text).stdout
     expect run_command("unpack packed -") == CommandResult { stdout: text }
+
+    expect list.starts_with("340 frames in {read_file_bytes("packed")?.size else 0} bytes")
+    expect list.contains("Cycle of 17 polls every 100,000 us")
+    expect list.contains("sum of bytes 0-6, seed 0x11") and list.contains("counter 0..14, step 1")
   })
 }

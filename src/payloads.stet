@@ -25,13 +25,12 @@ pub fn write(edit out: List<u8>, rows: Table, kept: [Kept]) {
   }
 }
 
-pub fn read(edit input: wire.Reader, frame_type: FrameType, count: Size) -> (Table, List<Rule>)
-    fails Malformed {
+pub fn read(edit input: wire.Reader, frame_type: FrameType, count: Size) -> Table fails Malformed {
   size = frame_type.size
   if count < min_frames {
     bytes = input.bytes()
     if bytes.size != count * size { fail Malformed {} }
-    return (Table { frame_type, count, bytes }, [])
+    return Table { frame_type, count, bytes }
   }
 
   rule_count = input.le16()
@@ -49,5 +48,5 @@ pub fn read(edit input: wire.Reader, frame_type: FrameType, count: Size) -> (Tab
   }
 
   for i, rule in kept { rule.restore(edit rows, departures.decode(coded[i], count)) }
-  (rows, kept)
+  rows
 }

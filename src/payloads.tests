@@ -47,7 +47,7 @@ test "the payloads come back, and would be larger without any one of the kept ru
   kept = ledger.keep_paying(proposals, rows)
   packed = written(rows, kept)
   var input = wire.Reader(packed)
-  expect read(edit input, rows.frame_type, rows.count) == (rows, kept.map(each => each.column.rule))
+  expect read(edit input, rows.frame_type, rows.count) == rows
 
   for i, each in kept {
     growth = written(rows, kept[..i] + kept[i + 1..]).size - packed.size

@@ -16,12 +16,22 @@ const all_bits = u64.max_value()
 // How many frames each way of tracking the clock is tried on.
 const trial_size = 8_192
 
-pub data Timeline { slots: List<Slot>, missed_polls: i128, extra_frames: Int, bytes: List<u8> }
+// `spared` is the size that the timeline would have with no cycle.
+pub data Timeline {
+  slots: List<Slot>,
+  missed_polls: i128,
+  extra_frames: Int,
+  bytes: List<u8>,
+  spared: Int = 0,
+}
 
 pub fn discover(frames: Recording) -> Timeline {
   without_cycle = encode(Cycle {}, frames)
   cycle = best_cycle(frames) else return without_cycle
-  keep_if_it_pays(encode(cycle, frames), without_cycle)
+  keep_if_it_pays(
+    Timeline { ..encode(cycle, frames), spared: without_cycle.bytes.size },
+    without_cycle,
+  )
 }
 
 fn keep_if_it_pays(take with_cycle: Timeline, take without: Timeline) -> Timeline {
@@ -162,7 +172,7 @@ fn best_tracking(walk: Walk, frames: Recording) -> Tracking {
     else panic("there are three choices")
 }
 
-pub data Decoded { slots: List<Slot>, order: List<u32>, times: List<Time> }
+pub data Decoded { order: List<u32>, times: List<Time> }
 
 pub fn read(edit input: wire.Reader, type_count: Size, count: Size) -> Decoded fails Malformed {
   var slots = List<Slot>(), tracking = Tracking {}
@@ -181,7 +191,7 @@ pub fn read(edit input: wire.Reader, type_count: Size, count: Size) -> Decoded f
 
   (order, walk) = read_order(edit input, slots, codes, type_count)
   times = read_times(edit input, order, walk, tracking, type_count)
-  Decoded { slots, order, times }
+  Decoded { order, times }
 }
 
 fn read_order(

@@ -7,7 +7,7 @@ fn timeline_of(polls: [Poll]) -> Timeline {
   found = discover(frames)
   var input = wire.Reader(found.bytes)
   expect read(edit input, frames.tables.size, polls.size)
-    == Decoded { slots: found.slots, order: frames.order, times: frames.times }
+    == Decoded { order: frames.order, times: frames.times }
   found
 }
 
@@ -18,7 +18,7 @@ type ShortCycle = List<(FewIds, ShortGap)> where 1 <= it.size <= 8
 const plant: List<(u16, Int)> = [(1, 900), (2, 100), (3, 100), (1, 800), (2, 100)]
 
 test "a perfect cycle takes the same few bytes however long it runs" {
-  expect timeline_of(polls_of(plant, 1_000)) == timeline_of(polls_of(plant, 50))
+  expect timeline_of(polls_of(plant, 1_000)).bytes == timeline_of(polls_of(plant, 50)).bytes
   expect timeline_of(polls_of(plant, 50)).bytes.size < 32
 }
 

@@ -1,0 +1,37 @@
+import ./lines
+
+// Two types are polled every 1,000 us, and one poll is missed.
+fn block_with(setting: u8) -> block.Packed {
+  var text = List<u8>()
+  for round in 0..100 {
+    if round != 50 { lines.put_line(edit text, 1_000 * round, 0xb, []) }
+    lines.put_line(edit text, 1_000 * round + 300, 0xa, [0x55, setting, u8(7 - round % 8) << 2])
+  }
+
+  block.pack(lines.parse(text))
+}
+
+test "blocks are added up" {
+  var found = Report()
+  found.add(block_with(0x66))
+  found.add(block_with(0x77))
+  expect found.text(100) == """
+    398 frames in 100 bytes, 2.01 bits a frame
+
+    Cycle of 2 polls every 1,000 us, over 398 frames
+      2 missed, 0 extra; costs 42 bytes, saves 504
+      at         0 us  000A/3
+      at       700 us  000B/0
+
+    Type 000A/3, 200 frames
+      field                    rule                                 frames  exceptions       costs       saves
+      byte 0                   constant 0x55                           200           0          10          22
+      byte 1                   constant for a block at a time          200           0          10          21
+      byte 2 bits 2-4          counter 0..7, step -1                   200           0          14          96
+
+    Type 000B/0, 198 frames
+
+    """
+}
+
+expect Report().text(12) == "0 frames in 12 bytes\n\nNo polling cycle paid for itself.\n"
