@@ -15,6 +15,11 @@ test "the earliest and latest times come back" {
   expect lines.format(unpack(pack(lines.parse(text)).bytes)) == text.bytes
 }
 
+test "time may run backward inside a cycle" {
+  text = "0 0001\n0 0000\n0 0001\n1 0000\n0 0001\n"
+  expect lines.format(unpack(pack(lines.parse(text)).bytes)) == text.bytes
+}
+
 test "the check before writing notices other frames" {
   packed = pack(lines.parse("5 0001 AA\n")).bytes
   expect not unpacks_to(packed, lines.parse(each("6 0001 AA\n", "5 0002 AA\n", "5 0001 AB\n", "")))

@@ -156,7 +156,12 @@ fn unevenly_spaced(laps: Laps, round: Int, times: [Time]) -> Laps? {
     })
   })
 
-  if 2 * rounds * starts.size > laps.starts.size { Laps { starts, size: laps.size } } else { none }
+  // About one lap in `rounds` should have it. If nearly all do, it was only jitter.
+  if 2 * rounds * starts.size > laps.starts.size and 3 * starts.size < 2 * laps.starts.size {
+    Laps { starts, size: laps.size }
+  } else {
+    none
+  }
 }
 
 // The sum of the gaps before `count` frames.
@@ -178,18 +183,20 @@ fn misfits(types: [u32], frames: Recording) -> Int {
   total
 }
 
-// Each gap is the mean of the middle half of those seen, which ignores late frames and pauses. What
-// rounding loses is carried into the next gap, so that the period is right.
+// Each gap is the mean of those seen, in which one that's far out, as after a pause, counts as the
+// median. What rounding loses is carried into the next gap, so that errors don't add up along a
+// lap.
 fn timed(laps: Laps, first: Int, frames: Recording) -> Cycle {
-  (quarter, outliers) = (laps.starts.size / 4, laps.starts.size / 16)
-  count = laps.starts.size - 2 * quarter
+  count = laps.starts.size
   var slots = List<Slot>(), carried = count / 2, spread = 0
   for i, index in laps.types(frames.order) {
     gaps = laps.starts.map(start => duration(start + i, 1, frames.times)).sorted()
-    total = gaps[quarter..quarter + count].sum() + carried
+    median = gaps[count / 2]
+    far_out = 4 * (gaps[count - 1 - count / 4] - gaps[count / 4] + 1)
+    total = carried + gaps.sum(gap => if (gap - median).abs() < far_out { gap } else { median })
     slots.push(Slot { index, gap: total / count })
     carried = total % count
-    spread = max(spread, gaps[gaps.size - 1 - outliers] - gaps[outliers])
+    spread = max(spread, gaps[count - 1 - count / 16] - gaps[count / 16])
   }
 
   mean_gap = slots.sum(slot => slot.gap) / slots.size

@@ -59,18 +59,19 @@ fn restarting_counter(values: [u64], mask: u64) -> Counter? {
   Counter { step: u32(rise), low: u32(low), high: u32(high) }
 }
 
-// A byte that goes up by 16 is really a counter in its high half.
+// A byte that goes up by 16, or by 48, is really a counter in its high half.
 fn has_idle_low_bits(candidate: Counter) -> Bool {
   step = candidate.signed_step().abs()
-  step > 1 and step.is_power_of_two() and candidate.modulus() % step == 0
+  unit = 1 << step.trailing_zeros()
+  step / unit < unit and candidate.modulus() % unit == 0
 }
 
 // A large step may be a little off, as in a frame that carries its sender's clock. But steps
-// that scatter around a power of two come from an exact counter with another field below it.
+// that scatter around a round binary number come from an exact counter with another field below it.
 pub fn count_near_hits(candidate: Counter, values: [u64]) -> Int {
   step = candidate.signed_step().abs()
-  power_above = 1 << step.bit_width()
-  slack = min(step / 16, min(power_above - step, step - power_above / 2) / 2)
+  round = 1 << max(0, step.bit_width() - 3)
+  slack = min(step % round, round - step % round) / 2
   var hits = 0
   each_pair(values, (before, after) => {
     hits += Int((Int(after) - Int(candidate.after(before))).abs() <= slack)

@@ -10,6 +10,7 @@ test counter_in {
   [3, 2, 1, 3, 2, 1], 255   => Counter { step: 2, low: 1, high: 3 }
   [7, 7, 7, 8, 8], 255      => none
   [0x10, 0x20, 0x30], 255   => none
+  [0x30, 0x60, 0x90], 255   => none
   [9, 200, 31, 77, 5], 255  => none
 }
 

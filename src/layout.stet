@@ -49,10 +49,14 @@ pub fn Search.payload(edit self, taken: [Int]) -> Layout {
   best[best.size - 1]
 }
 
-// Bytes only belong together if changes reach each higher one, which flips its lowest bit.
+// Bytes only belong together if changes reach each higher one. Its lowest bit then has both values
+// more often than garbled frames would explain.
 fn Search.has_carries(self, word: Field) -> Bool {
-  flips = @facts.flips(word)
-  (word.byte_count() - 1).all_below(place => flips[8 * (place + 1)] > 0)
+  (word.byte_count() - 1).all_below(place => {
+    bits = word.part(8 * place + 8, 8 * place + 9).values(@facts.pairs)
+    ones = bits.count(bit => bit == 1)
+    100 * min(ones, bits.size - ones) > bits.size
+  })
 }
 
 pub fn Search.word(edit self, word: Field) -> Layout {
@@ -116,7 +120,7 @@ fn best_rule(facts: Survey, field: Field) -> Layout {
   var patterns = List<Pattern>()
   if guesses.constant(values) is some(value) { patterns.push(:constant(value)) }
   if guesses.counter(values, field.mask()) is some(counter) { patterns.push(:counter(counter)) }
-  patterns.push(:slow)
+  if facts.flips(field).any(count => count > 0) { patterns.push(:slow) }
 
   var best = Layout { cost: facts.plain_cost(field) }
   for pattern in patterns {

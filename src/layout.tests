@@ -47,6 +47,33 @@ test "a counter and a slow reading can share a word" {
   expect found == [slow(word(0, 2, :big).part(0, 12)), counting(byte(0).part(4, 8), 1, 0, 15)]
 }
 
+test "a garbled frame doesn't join a constant to its neighbor" {
+  expect rules_for(row => [if row == 99 { 0x54 } else { 0x55 }, 0xff]) == [
+    Rule { field: byte(0), pattern: :constant(0x55) },
+    Rule { field: byte(1), pattern: :constant(0xff) },
+  ]
+}
+
+test "a reading below a counter isn't taken for jitter in its step" {
+  var rng = random.new(1), reading = 128
+  found = rules_for(row => {
+    reading += rng.between(-1, 1)
+    [reading, 3 * row]
+  })
+
+  expect found == [slow(byte(0)), counting(byte(1), 3, 0, 255)]
+}
+
+test "a sender's clock is a counter, though it jitters" {
+  var rng = random.new(1), clock = 0
+  found = rules_for(_ => {
+    clock += 1_000 + if rng.below(3) == 0 { rng.between(-2, 2) } else { 0 }
+    [clock >> 8, clock]
+  })
+
+  expect found == [counting(word(0, 2, :big), 1_000, 0, 0xffff)]
+}
+
 test "noise gets no rule" {
   var rng = random.new(1)
   expect rules_for(_ => List.filled_by(4, _ => rng.below(256))) == []
