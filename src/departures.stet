@@ -6,7 +6,7 @@
 //   0 to 13  the number itself
 //   14       a byte, whose two hex digits follow
 //   15       a wider number: how many hex digits follow its first, that digit, and then the others
-import ./range_coder { Decoder, Encoder, Model }
+import ./range_coder { Context, Decoder, Encoder, Models }
 import ./wire { Malformed }
 
 const byte_follows = 14
@@ -34,29 +34,26 @@ pub proof fn any_value_comes_back(predicted: u64, actual: u64, mask: u64) {
   claim (between(predicted, actual, mask) == 0) == (predicted & mask == actual) by bits
 }
 
-// The models for what follows a number's first symbol.
-type Digits { high: Model, low: [Model; 16], length: Model, leading: [Model; 16] }
-
-fn Digits.new() -> Digits {
-  Digits { high: fresh, low: [fresh; 16], length: fresh, leading: [fresh; 16] }
-}
-
-const fresh = Model()
-
-// A departure's first symbol is modeled by the direction of the one before, which catches trends,
-// and by whether a run lies between them, since a run can't follow another.
+// A departure's first symbol has one of four contexts. They go by the direction of the one before,
+// which catches trends, and by whether a run lies between them, since a run can't follow another.
 const after_run = 2
-const context_count = 4
+const run_context = 4
+
+// The contexts for what follows a number's first symbol.
+data Digits { high: Context, length: Context, low: Context, leading: Context }
+
+// `low` and `leading` each begin sixteen contexts, one for each value of the symbol before.
+const departure_digits = Digits { high: 5, length: 6, low: 16, leading: 32 }
+const run_digits = Digits { high: 7, length: 8, low: 48, leading: 64 }
 
 fn direction(departure: u64) -> Int { Int(departure & 1) }
 
 pub simd fn encode(series: [u64]) -> List<u8> {
-  var coder = Encoder(), firsts = [fresh; context_count], digits = Digits()
-  var run_first = fresh, run_digits = Digits()
+  var coder = Encoder(), models = Models()
   var at = 0, context = 0
   while at < series.size {
     departure = series[at]
-    put_number(edit coder, edit firsts[context], edit digits, departure)
+    put_number(edit coder, edit models, context, departure_digits, departure)
     if departure != 0 {
       context = direction(departure)
       at += 1
@@ -64,7 +61,7 @@ pub simd fn encode(series: [u64]) -> List<u8> {
       start = at
       while at < series.size and series[at] == 0 { at += 1 }
       run = if at == series.size { to_the_end } else { at - start }
-      put_number(edit coder, edit run_first, edit run_digits, u64(run))
+      put_number(edit coder, edit models, run_context, run_digits, u64(run))
       context |= after_run
     }
   }
@@ -73,17 +70,16 @@ pub simd fn encode(series: [u64]) -> List<u8> {
 }
 
 pub simd fn decode(coded: [u8], count: Size) -> List<u64> fails Malformed {
-  var coder = Decoder(coded), firsts = [fresh; context_count], digits = Digits()
-  var run_first = fresh, run_digits = Digits()
+  var coder = Decoder(coded), models = Models()
   var series = List.filled(count, u64(0)), at = 0, context = 0
   while at < count {
-    departure = get_number(edit coder, edit firsts[context], edit digits)
+    departure = get_number(edit coder, edit models, context, departure_digits)
     if departure != 0 {
       series[at] = departure
       context = direction(departure)
       at += 1
     } else {
-      run = get_number(edit coder, edit run_first, edit run_digits)
+      run = get_number(edit coder, edit models, run_context, run_digits)
       if run == to_the_end { break }
       if run >= u64(count - at) { fail Malformed {} }
       at += Int(run)
@@ -94,32 +90,43 @@ pub simd fn decode(coded: [u8], count: Size) -> List<u64> fails Malformed {
   series
 }
 
-inline fn put_number(edit coder: Encoder, edit first: Model, edit digits: Digits, number: u64) {
+inline fn put_number(
+  edit coder: Encoder,
+  edit models: Models,
+  first: Context,
+  digits: Digits,
+  number: u64,
+) {
   if number < byte_follows {
-    coder.put(edit first, Int(number))
+    coder.put(edit models, first, Int(number))
   } else if number <= 0xff {
-    coder.put(edit first, byte_follows)
-    coder.put(edit digits.high, Int(number) / 16)
-    coder.put(edit digits.low[Int(number) / 16], Int(number) % 16)
+    coder.put(edit models, first, byte_follows)
+    coder.put(edit models, digits.high, Int(number) / 16)
+    coder.put(edit models, digits.low + Int(number) / 16, Int(number) % 16)
   } else {
     length = (number.bit_width() - 1) / 4
-    coder.put(edit first, wide_follows)
-    coder.put(edit digits.length, length)
-    coder.put(edit digits.leading[length], Int(number >> (4 * length)))
+    coder.put(edit models, first, wide_follows)
+    coder.put(edit models, digits.length, length)
+    coder.put(edit models, digits.leading + length, Int(number >> (4 * length)))
     coder.put_bits(number, 4 * length)
   }
 }
 
-inline fn get_number(edit coder: Decoder, edit first: Model, edit digits: Digits) -> u64 {
-  symbol = coder.get(edit first)
+inline fn get_number(
+  edit coder: Decoder,
+  edit models: Models,
+  first: Context,
+  digits: Digits,
+) -> u64 {
+  symbol = coder.get(edit models, first)
   if symbol < byte_follows {
     u64(symbol)
   } else if symbol == byte_follows {
-    high = coder.get(edit digits.high)
-    u64(high * 16 + coder.get(edit digits.low[high]))
+    high = coder.get(edit models, digits.high)
+    u64(high * 16 + coder.get(edit models, digits.low + high))
   } else {
-    length = coder.get(edit digits.length)
-    leading = u64(coder.get(edit digits.leading[length]))
+    length = coder.get(edit models, digits.length)
+    leading = u64(coder.get(edit models, digits.leading + length))
     (leading << (4 * length)) | coder.get_bits(4 * length)
   }
 }

@@ -15,13 +15,18 @@ const memory = 125
 
 pub type Symbol = Int where 0 <= it < symbol_count
 
-// Symbol s has the share starts[s]..starts[s + 1] of the total, which is never empty.
-pub type Model { starts: [u16; symbol_count + 1], seen: u8 }
+// Each symbol is coded in a context that the caller picks, and each context learns separately.
+const context_count = 80
+pub type Context = Int where 0 <= it < context_count
 
-pub fn Model.new() -> Model {
-  var starts = [u16(0); symbol_count + 1]
-  for k in 0..=symbol_count { starts[k] = u16(k * total / symbol_count) }
-  Model { starts, seen: 0 }
+// In context c, symbol s has the share starts[c][s]..starts[c][s + 1] of the total, which is never
+// empty. These are one record because a small one for each context would be copied for each symbol.
+pub type Models { starts: [[u16; symbol_count + 1]; context_count], seen: [u8; context_count] }
+
+pub fn Models.new() -> Models {
+  var even = [u16(0); symbol_count + 1]
+  for k in 0..=symbol_count { even[k] = u16(k * total / symbol_count) }
+  Models { starts: [even; context_count], seen: [0; context_count] }
 }
 
 // The starts of a model that's certain of one symbol. Each other symbol keeps a share of 1.
@@ -34,25 +39,25 @@ const certain_starts: List<[i16; symbol_count]> = List.filled_by(symbol_count, s
   starts
 })
 
-inline fn Model.learn(edit self, symbol: Symbol) {
-  rate = (Int(@seen) + 2).bit_width()
+inline fn Models.learn(edit self, context: Context, symbol: Symbol) {
+  rate = (Int(@seen[context]) + 2).bit_width()
   target = certain_starts[symbol]
   var moved = [i16(0); symbol_count]
-  for k in 0..symbol_count { moved[k] = i16.wrap(@starts[k]) }
+  for k in 0..symbol_count { moved[k] = i16.wrap(@starts[context][k]) }
   for k in 0..symbol_count { moved[k] = moved[k] +% ((target[k] -% moved[k]) >> rate) }
-  for k in 0..symbol_count { @starts[k] = u16.wrap(moved[k]) }
-  if @seen < memory { @seen += 1 }
+  for k in 0..symbol_count { @starts[context][k] = u16.wrap(moved[k]) }
+  if @seen[context] < memory { @seen[context] += 1 }
 }
 
 pub type Encoder { low: u64, range: u64, output: List<u8> }
 
 pub fn Encoder.new() -> Encoder { Encoder { low: 0, range: u64.max_value(), output: [] } }
 
-pub inline fn Encoder.put(edit self, edit model: Model, symbol: Symbol) {
+pub inline fn Encoder.put(edit self, edit models: Models, context: Context, symbol: Symbol) {
   unit = @range >> precision
-  start = model.starts[symbol]
-  @narrow(unit *% u64(start), unit *% u64(model.starts[symbol + 1] - start))
-  model.learn(symbol)
+  start = models.starts[context][symbol]
+  @narrow(unit *% u64(start), unit *% u64(models.starts[context][symbol + 1] - start))
+  models.learn(context, symbol)
 }
 
 // Writes the lowest bits of a number, all of whose values are equally likely.
@@ -111,18 +116,18 @@ fn word_at(input: [u8], at: Size) -> u64 {
   input[at..].load_le64_padded().swap_bytes() >> word_bits
 }
 
-pub inline fn Decoder.get(edit self, edit model: Model) -> Symbol {
+pub inline fn Decoder.get(edit self, edit models: Models, context: Context) -> Symbol {
   unit = @range >> precision
   point = u16.wrap(@offset / unit)
   var reached = u32(0)
   for k in 0..symbol_count {
-    reached |= if model.starts[k] <= point { u32(1) << k } else { 0 }
+    reached |= if models.starts[context][k] <= point { u32(1) << k } else { 0 }
   }
 
   symbol: Symbol = reached.count_ones() - 1
-  start = model.starts[symbol]
-  @narrow(unit *% u64(start), unit *% u64(model.starts[symbol + 1] - start))
-  model.learn(symbol)
+  start = models.starts[context][symbol]
+  @narrow(unit *% u64(start), unit *% u64(models.starts[context][symbol + 1] - start))
+  models.learn(context, symbol)
   symbol
 }
 

@@ -4,20 +4,20 @@ type Width = Int where 0 <= it <= 64
 type Item = repeated(Symbol, u8) | bits(u64, Width)
 
 test "symbols and bits come back in order" (items: List<Item>) {
-  var encoder = Encoder(), model = Model()
+  var encoder = Encoder(), models = Models()
   for item in items {
     match item {
-      :repeated(symbol, count) => for _ in 0..count { encoder.put(edit model, symbol) }
+      :repeated(symbol, count) => for _ in 0..count { encoder.put(edit models, 0, symbol) }
       :bits(number, width) => encoder.put_bits(number, width)
     }
   }
 
   coded = encoder.finish()
   var decoder = Decoder(coded)
-  model = Model()
+  models = Models()
   for item in items {
     match item {
-      :repeated(symbol, count) => for _ in 0..count { expect decoder.get(edit model) == symbol }
+      :repeated(symbol, count) => for _ in 0..count { expect decoder.get(edit models, 0) == symbol }
       :bits(number, width) => expect decoder.get_bits(width) == i128(number) % (i128(1) << width)
     }
   }
@@ -25,13 +25,13 @@ test "symbols and bits come back in order" (items: List<Item>) {
 
 // Checks the round trip, and returns the coded size.
 fn coded_size(symbols: [Symbol]) -> Int {
-  var encoder = Encoder(), model = Model()
-  for symbol in symbols { encoder.put(edit model, symbol) }
+  var encoder = Encoder(), models = Models()
+  for symbol in symbols { encoder.put(edit models, 0, symbol) }
   coded = encoder.finish()
 
   var decoder = Decoder(coded)
-  model = Model()
-  for symbol in symbols { expect decoder.get(edit model) == symbol }
+  models = Models()
+  for symbol in symbols { expect decoder.get(edit models, 0) == symbol }
   coded.size
 }
 
@@ -49,11 +49,11 @@ test "a certain symbol is almost free, and any other can still follow it" {
 }
 
 test "no symbol's share is ever empty" (runs: List<(Symbol, u8)>) {
-  var model = Model()
+  var models = Models()
   for (symbol, count) in runs {
-    for _ in 0..8 * Int(count) { model.learn(symbol) }
-    for k in 0..symbol_count { expect model.starts[k] < model.starts[k + 1] }
-    expect model.starts[0] == 0
+    for _ in 0..8 * Int(count) { models.learn(0, symbol) }
+    for k in 0..symbol_count { expect models.starts[0][k] < models.starts[0][k + 1] }
+    expect models.starts[0][0] == 0
   }
 }
 
@@ -64,9 +64,9 @@ test "a carry runs back through full bytes" {
 }
 
 test "any bytes can be decoded" (input: List<u8>, width: Width) {
-  var decoder = Decoder(input), model = Model()
+  var decoder = Decoder(input), models = Models()
   for _ in 0..50 {
-    _ = decoder.get(edit model)
+    _ = decoder.get(edit models, 0)
     expect decoder.get_bits(width).bit_width() <= width
   }
 }
