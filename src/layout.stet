@@ -94,7 +94,7 @@ const stray_flips = 8
 // If a counter begins at bit `low`, which then flips more than noise would, returns where it ends.
 fn Search.counter_end(self, word: Field, low: Int) -> Int? {
   flips = @facts.flips(word)
-  if 5 * flips[low] < 3 * @facts.rows.count { return none }
+  if flips[low] < @facts.rows.count * 3 / 5 + 3 { return none }
 
   var end: Int? = none, most_hits = 0
   for top in low..word.width {

@@ -73,9 +73,7 @@ inline fn Schedule.step_for(
 ) -> Step {
   if places.is_empty() { return :extra }
 
-  some(last_time) = last_filled else return :skip(
-    @skip_by_spacing(places, frames, current) else @skip_by_order(places, frames, current).0
-  )
+  some(last_time) = last_filled else return :skip(@first_slot(places, frames, current))
 
   elapsed = gap_between(last_time, frames.times[current])
   is_in_turn = @slots[@next].index == frames.order[current]
@@ -123,13 +121,17 @@ fn Schedule.skip_by_time(self, places: [Int], elapsed: Int) -> Int? {
   best
 }
 
-// The skip after which the most of the coming frames are on time, or failing that in turn, and how
-// many are in turn.
-fn Schedule.skip_by_order(self, places: [Int], frames: Recording, current: Int) -> (Int, Int) {
-  best = @nearest(places).max_by(at => {
+// A block begins at the slot after which the most frames are on time, or failing that in turn.
+fn Schedule.first_slot(self, places: [Int], frames: Recording, current: Int) -> Int {
+  @nearest(places).max_by(at => {
     (@frames_on_time(@after(at), frames, current), @frames_in_turn(@after(at), frames, current))
   }) else panic("the type has a slot")
+}
 
+// The least skip after which the most of the coming frames are in turn, and how many that is.
+fn Schedule.skip_by_order(self, places: [Int], frames: Recording, current: Int) -> (Int, Int) {
+  best = @nearest(places).max_by(at => @frames_in_turn(@after(at), frames, current))
+    else panic("the type has a slot")
   (@skip_to(best), @frames_in_turn(@after(best), frames, current))
 }
 

@@ -99,3 +99,15 @@ test "a cycle that doesn't pay for itself isn't kept" {
   expect cycles.candidates(recording_of(polls)).size == 1
   expect timeline_of(polls).slots == []
 }
+
+test "heavy jitter doesn't make a missed poll look like many" {
+  var cycle: List<(u16, Int)> = [(9, 1_000)], rng = random.new(1), polls = List<Poll>()
+  for _ in 0..10 { cycle.extend([(1, 1_000), (2, 1_000), (3, 1_000)]) }
+  for i, poll in polls_of(cycle, 100) {
+    if i % 310 != 155 {
+      polls.push(Poll { ..poll, time: poll.time + rng.below(700) })
+    }
+  }
+
+  expect timeline_of(polls).missed_polls == 10
+}
