@@ -88,3 +88,13 @@ test "the sample plant's rules are listed, and its recording comes back" with sc
     expect list.contains("sum of bytes 0-6, seed 0x11") and list.contains("counter 0..14, step 1")
   })
 }
+
+// A round trip can't show a change that both directions share. Never write these files again.
+const golden_packed: [u8] = embed "../test/golden/plant.cbr"
+const golden_text: [u8] = embed "../test/golden/plant.txt"
+
+test "a file that the first version packed still unpacks" with scenarios {
+  with_tool(() => {
+    expect run_command("unpack - -", input: golden_packed).stdout.bytes == golden_text
+  })
+}
