@@ -1,0 +1,65 @@
+#!/usr/bin/env python3
+"""Packs more than a full block of each of several buses that are nothing like the sample plant."""
+import itertools
+import os
+import random
+import subprocess
+
+PROGRAM = os.environ["PROGRAM"]
+TEXT_SIZE = 9 << 20
+rng = random.Random(1)
+
+
+def no_pattern():
+    while True:
+        yield rng.getrandbits(63), rng.getrandbits(16), rng.randbytes(rng.randrange(9))
+
+
+def shortest_lines():
+    while True:
+        yield rng.randrange(10), rng.getrandbits(1), b""
+
+
+def longest_frames():
+    for time in itertools.count():
+        yield time, time % 3, rng.randbytes(255)
+
+
+def three_rates():
+    """Polls at 10 ms, 100 ms and 1 s, with a drifting clock, jitter and missed polls."""
+    for lap in itertools.count():
+        ids = [1, 2, 3, 4, 5] + [6, 7] * (lap % 10 == 3) + [8, 9, 10] * (lap % 100 == 17)
+        for place, frame_id in enumerate(ids):
+            if rng.random() > 0.001:
+                yield int(1e15 + lap * 10_000.37 + place * 300 + rng.gauss(0, 3)), frame_id, b""
+
+
+def many_devices():
+    """Each of 300 devices answers in turn, with a counter, a noisy byte and a sum."""
+    time = 10**15
+    for lap in itertools.count():
+        for frame_id in range(300):
+            time += 200 + rng.randrange(3)
+            payload = bytes([lap % 256, rng.randrange(256)])
+            yield time, frame_id, payload + bytes([sum(payload) % 256])
+
+
+def round_trip(frames):
+    """Returns the list of what was discovered."""
+    text = bytearray()
+    while len(text) < TEXT_SIZE:
+        time, frame_id, payload = next(frames)
+        text += f"{time} {frame_id:04X} {payload.hex().upper()}".rstrip().encode() + b"\n"
+
+    found = subprocess.check_output([PROGRAM, "pack", "-", "packed"], input=text)
+    assert subprocess.check_output([PROGRAM, "unpack", "packed", "-"]) == text
+    assert os.path.getsize("packed") < 0.6 * len(text)
+    return found.decode()
+
+
+assert "No polling cycle" in round_trip(no_pattern())
+round_trip(shortest_lines())
+assert "field" not in round_trip(longest_frames())
+assert "Cycle of 523 polls" in round_trip(three_rates())
+found = round_trip(many_devices())
+assert "Cycle of 300 polls" in found and found.count("sum of bytes 0-1") == 300
