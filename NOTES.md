@@ -16,3 +16,21 @@
 5. A command that fails leaves my files as they were.
 6. A recording unpacks far faster than it was recorded, and weeks of it need no more memory than
    hours do.
+
+## Other rules
+- A line in any other spelling (lower case, CR LF, a leading zero in its time, no final LF) or a
+  blank one is refused by its number, since it couldn't come back byte for byte.
+- Times go from 0 to 2^63 - 1, and may repeat or run backward.
+- An existing output file is replaced, unless the command also names it as the input.
+- If the packed recording goes to `-`, or to a name under /dev/ or /proc/, the list goes to standard
+  error.
+- The list is printed after the packed file is saved, so that file stays even if printing fails.
+- Output to a pipe can't be taken back. A failed command may have sent some earlier, intact blocks.
+- Nothing after a damaged block is unpacked.
+- A type with fewer than 8 frames in a block gets no rules there. Bits that are always zero need
+  none, and aren't listed.
+- Fields of up to 32 bits are looked for, and cycles in which some type is polled at most 12 times.
+  What isn't found costs space, and still comes back exactly.
+- A long cycle is only found if two of its laps in a block are undisturbed. Otherwise a shorter one
+  is used, and its rarer types count as extra frames.
+- A pause after which the bus is back on its timetable counts as missed polls.
