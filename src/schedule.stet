@@ -114,7 +114,7 @@ fn Schedule.skip_by_time(self, places: [Int], elapsed: Int) -> Int? {
     error = (laps * @period() + @offsets[at + 1] - target).abs()
     if error < least_error {
       least_error = error
-      best = laps * @slots.size + at - @next
+      best = try Size.of(laps * @slots.size + at - @next)
     }
   }
 

@@ -32,3 +32,11 @@ test "after a restart at any slot, the order shows which" {
   resumed = steady[each(10..15)..].map(poll => Poll { ..poll, time: poll.time - 500_000 })
   expect surprises(steady[..7] + resumed).all(((at, _)) => at == 7)
 }
+
+test "a pause of more polls than a step can count is left to the clock" {
+  var slots = List.filled(100_000, Slot { index: 0, gap: 0 }), steps = List<Step>()
+  slots[0].gap = 1
+  frames = recording_of([Poll { time: 0, id: 0 }, Poll { time: 1 << 40, id: 0 }])
+  align(Cycle { slots }, frames, (_, step, _) => steps.push(step))
+  expect steps == [:skip(0), :skip(0)]
+}
