@@ -50,8 +50,8 @@ slowest input that we found, with thousands of types of 255 bytes, packs at 0.5 
 Proved:
 - A value is recovered exactly from any prediction and its departure, and the departure is zero just
   when the prediction was right.
-- A field's rule is kept exactly when its coded size is less than its measured saving. A cycle is
-  kept only if the order and times take fewer bytes with it. Measuring a rule's saving is only tested.
+- A field's rule is kept only if its coded size is less than its measured saving, and a cycle only
+  if the order and times were coded in fewer bytes with it. Making those measurements is only tested.
 - A counter that's in its range is predicted to take one step, wrapping around within that range.
 
 Checked on every run: `pack` unpacks each block and compares the frames before it writes that block,
