@@ -2,6 +2,7 @@
 import server/scenarios {
   CommandResult, check_all_or_nothing, read_file, read_file_bytes, run_command, write_file,
 }
+import ./lines
 
 const three_frames = "100 0010 01FF\n350 0020\n1100 0010 02FE\n"
 
@@ -87,6 +88,69 @@ test "the sample plant's rules are listed, and its recording comes back" with sc
     expect list.contains("Cycle of 17 polls every 100,000 us")
     expect list.contains("sum of bytes 0-6, seed 0x11") and list.contains("counter 0..14, step 1")
   })
+}
+
+// Packs one type that's polled every 1,000 us, checks that it comes back, and returns each listed
+// field with its rule, frames and exceptions.
+fn listed_for(polls: Size, missed: [Int], payload: fn(Int) -> List<Int>) -> List<Text> {
+  var text = List<u8>(), listed = List<Text>()
+  for poll in 0..polls {
+    if missed.has(poll) { continue }
+    lines.put_line(edit text, 1_000 * poll, 0x100, payload(poll).map(number => u8.wrap(number)))
+  }
+
+  with_tool(() => {
+    list = run_command("pack - packed", input: text).stdout
+    expect run_command("unpack packed -").stdout.bytes == text
+    for line in list.lines().filter(line => line.starts_with("  byte")) {
+      words = line.words().list()
+      listed.push(words[..words.size - 2].join(" "))
+    }
+  })
+
+  listed
+}
+
+test "a counter is listed as one though polls are missed" with scenarios {
+  expect listed_for(300, [99, 199, 299], poll => [poll]) == ["byte 0 counter 0..255, step 1 297 2"]
+  expect listed_for(300, [199], poll => [(0xff78 + poll) >> 8, 0xff78 + poll])
+    == ["bytes 0-1 BE counter 0..65535, step 1 299 1"]
+}
+
+test "a counter that counts down is listed as one" with scenarios {
+  expect listed_for(300, [], poll => [-poll]) == ["byte 0 counter 0..255, step -1 300 0"]
+}
+
+test "a counter isn't joined to the reading beside it" with scenarios {
+  changes = [
+    (0, 0xd7),
+    (195, 0xd5),
+    (213, 0xd3),
+    (246, 0xd5),
+    (292, 0xd6),
+    (397, 0xd7),
+    (479, 0xd5),
+    (594, 0xd4),
+  ]
+  expect listed_for(600, [], poll => [poll, changes[changes.count(((at, _)) => at <= poll) - 1].1])
+    == ["byte 0 counter 0..255, step 1 600 0", "byte 1 slowly changing 600 7"]
+}
+
+test "a counter under a sum is listed as a counter, and the sum as a sum" with scenarios {
+  listed = listed_for(300, [99, 199, 299], poll => {
+    reading = 0x40 + poll / 70
+    [3 * poll, reading, 3 * poll + reading + Int(poll == 150)]
+  })
+
+  expect listed == [
+    "byte 0 counter 0..255, step 3 297 2",
+    "byte 1 slowly changing 297 4",
+    "byte 2 sum of bytes 0-1 297 1",
+  ]
+}
+
+test "a reading that rises now and then is listed as slowly changing" with scenarios {
+  expect listed_for(300, [], poll => [100 + poll / 30]) == ["byte 0 slowly changing 300 9"]
 }
 
 // A round trip can't show a change that both directions share. Never write these files again.
