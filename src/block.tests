@@ -1,5 +1,8 @@
 import random
+import ./fields { ByteOrder }
+import ./helpers { table_of }
 import ./recording { Time }
+import ./rules { Counter }
 import ./sample
 
 // With few identifiers and sizes, a type often has several frames.
@@ -104,4 +107,117 @@ test "a damaged block is refused or decoded, and never panics" {
       expect lines.format(frames).count(byte => byte == '\n') == frames.times.size
     }
   }
+}
+
+// A device's payload is one number, in either byte order, with a counter somewhere in the middle.
+// On each side of the counter is a constant, a reading or noise.
+data Device { size: Int, order: ByteOrder, shift: Int, width: Int, counter: Counter }
+
+// What can happen to a counter in place of its step.
+type Upset = missed_poll | repeat | reset | any_value
+
+type Neighbor = zero | constant | reading | noise
+
+fn draw_device(edit rng: random.Rng, max_width: Int) -> Device {
+  width = rng.between(3, max_width)
+  shift = 8 + if rng.below(2) == 0 { 0 } else { rng.below(min(8, 33 - width)) }
+  values = 1 << width
+  modulus = if rng.below(2) == 0 { values } else { rng.between(values / 2 + 1, values) }
+  low = if rng.below(2) == 0 { 0 } else { rng.between(0, values - modulus) }
+
+  // An odd step, up or down, that passes through all of the counter's values.
+  var pace = 2 * rng.below(min(4, modulus / 4)) + 1
+  if pace.gcd(modulus) > 1 { pace = 1 }
+  step = if rng.below(2) == 0 { pace } else { modulus - pace }
+  Device {
+    size: (shift + width + 15) / 8,
+    order: ByteOrder.all[rng.below(2)],
+    shift,
+    width,
+    counter: Counter { step: u32(step), low: u32(low), high: u32(low + modulus - 1) },
+  }
+}
+
+fn Device.payload(self, number: Int) -> List<Int> {
+  bytes = List.filled_by(@size, place => (number >> (8 * place)) % 256)
+  if @order is :little { bytes } else { bytes.reversed() }
+}
+
+// The rules that are kept for frames in which the counter takes these values.
+fn Device.rules_for(self, edit rng: random.Rng, values: [Int], sides: [Neighbor; 2]) -> List<Kept> {
+  widths = [@shift, 8 * @size - @shift - @width]
+  var beside = [0, 0]
+  discover(table_of(values.size, row => {
+    for i, side in sides {
+      if side is :noise or (row == 0 and side is not :zero) {
+        beside[i] = rng.below(1 << widths[i])
+      }
+
+      if side is :reading and rng.below(30) == 0 {
+        beside[i] = (beside[i] + rng.between(-2, 2)).floor_mod(1 << widths[i])
+      }
+    }
+
+    @payload(beside[0] | (values[row] << @shift) | (beside[1] << (@shift + @width)))
+  }))
+}
+
+// Whether the rule covers that bit of the counter.
+fn Device.has_bit_under(self, kept: Kept, bit: Int) -> Bool {
+  field = kept.column.rule.field
+  marked = @payload(1 << (@shift + bit))
+  any place in 0..field.byte_count() { marked[field.byte_at(place)] & field.bits_at(place) != 0 }
+}
+
+// The counter's values, with an upset in place of every so many steps.
+fn Device.counts(self, edit rng: random.Rng, frames: Int, upset: Upset, one_in: Int) -> List<Int> {
+  (step, modulus) = (Int(@counter.step), @counter.modulus())
+  var count = rng.below(modulus)
+  List.filled_by(frames, row => {
+    count = if row == 0 or row % one_in != 0 {
+      (count + step) % modulus
+    } else {
+      match upset {
+        :missed_poll => (count + 2 * step) % modulus
+        :repeat => count
+        :reset => 0
+        :any_value => rng.below(modulus)
+      }
+    }
+
+    count + @counter.low
+  })
+}
+
+test "a field that takes one step nine times in ten never counts under a slow rule" (
+  seed: Int,
+  sides: [Neighbor; 2],
+  upset: Upset,
+) {
+  var rng = random.new(seed)
+  device = draw_device(edit rng, 32)
+  one_in = [10, 11, 100, 1_000][rng.below(4)]
+  frames = rng.between(payloads.min_frames, 700)
+  values = device.counts(edit rng, frames, upset, one_in)
+  for kept in device.rules_for(edit rng, values, sides) {
+    if kept.column.rule.pattern is :slow { expect not device.has_bit_under(kept, 0) }
+  }
+}
+
+test "a counter that wraps often is kept whole, and apart from the bytes beside it" (
+  seed: Int,
+  sides: [Neighbor; 2],
+) {
+  var rng = random.new(seed)
+  device = draw_device(edit rng, 10)
+  one_in = rng.between(10, 1_000)
+  frames = max(400, 6 * device.counter.modulus())
+  values = device.counts(edit rng, frames, each(Upset.missed_poll, Upset.repeat), one_in)
+  found = device.rules_for(edit rng, values, sides).filter(kept => device.has_bit_under(kept, 0))
+
+  expect found.size == 1
+  column = found[0].column
+  expect column.rule.pattern is :counter(_)
+  expect device.width.all_below(bit => device.has_bit_under(found[0], bit))
+  expect column.rule.field.byte_count() == (device.shift % 8 + device.width).ceil_div(8)
 }

@@ -44,6 +44,19 @@ def many_devices():
             yield time, frame_id, payload + bytes([sum(payload) % 256])
 
 
+def lossy_counters():
+    """Each of 60 devices has a counter beside a reading, and one poll in 100 is missed."""
+    readings = [rng.randrange(256) for _ in range(60)]
+    for lap in itertools.count():
+        for frame_id in range(60):
+            if rng.random() < 0.01:
+                readings[frame_id] += rng.choice([-2, -1, 1, 2])
+            count = 7 * frame_id + lap * [1, -1, 3][frame_id % 3]
+            if rng.random() > 0.01:
+                payload = bytes([count % 256, readings[frame_id] % 256])
+                yield 12_000 * lap + 200 * frame_id, frame_id, payload
+
+
 def round_trip(frames):
     """Returns the list of what was discovered."""
     text = bytearray()
@@ -63,3 +76,7 @@ assert "field" not in round_trip(longest_frames())
 assert "Cycle of 523 polls" in round_trip(three_rates())
 found = round_trip(many_devices())
 assert "Cycle of 300 polls" in found and found.count("sum of bytes 0-1") == 300
+
+found = round_trip(lossy_counters())
+fields = [" ".join(line.split()[:4]) for line in found.splitlines() if line.startswith("  byte")]
+assert fields == ["byte 0 counter 0..255,", "byte 1 slowly changing"] * 60, found
