@@ -5,6 +5,8 @@
 //   for each type: its identifier, its size, its number of frames, and their payloads (payloads.stet)
 //   the timeline (timeline.stet)
 import ./checks
+import ./columns
+import ./counters
 import ./layout
 import ./ledger { Kept }
 import ./lines
@@ -46,11 +48,12 @@ fn discover(rows: Table) -> List<Kept> {
 
   facts = Survey(rows)
   var search = layout.Search(facts)
-  found = checks.find(edit search)
-  others = search.payload(found.map(check => check.position)).rules
+  check_rules = checks.find(edit search).map(check => check.rule())
+  unchecked = columns.plain_bits(rows.frame_type.size, check_rules)
 
   // Checks go last, since they're worked out from the other fields.
-  ledger.keep_paying(others + found.map(check => check.rule()), rows)
+  settled = counters.find(facts, unchecked).map(fit => fit.rule()) + check_rules
+  ledger.keep_paying(search.payload(settled).rules + settled, rows)
 }
 
 fn unpacks_to(packed: [u8], frames: Recording) -> Bool {

@@ -3,10 +3,15 @@
 // Whatever its seed, a check byte changes between two frames by as much as the total of the bytes
 // that it covers. The search compares such changes for 32 pairs of frames at once, one in each lane
 // of a vector, and gets the total of any range from two running totals.
+import ./counters
 import ./fields
+import ./fits
+import ./guesses
 import ./layout
 import ./recording { Table }
 import ./rules { Check, Checksum, Rule }
+import ./steps
+import ./survey { Survey }
 
 const lane_count = 32
 type Lanes = [u8; lane_count]
@@ -30,7 +35,9 @@ pub fn find(edit search: layout.Search) -> List<Found> {
 
     // Any byte under an XOR can be worked out from the others. In a near tie, it's the last.
     bonus = if found.position >= found.check.to { saving / 8 } else { 0 }
-    if saving > 0 { ranked.push((saving + bonus, found)) }
+    if saving > 0 and not found.is_just_a_counter(search.facts) {
+      ranked.push((saving + bonus, found))
+    }
   }
 
   ranked.sort_by(((score, found)) => (-score, -found.position))
@@ -48,13 +55,37 @@ pub fn find(edit search: layout.Search) -> List<Found> {
   chosen
 }
 
+// Counters that keep pace with each other look like sums of each other, and a sum over a counter
+// and a reading looks like a counter. So a byte that only counts needs more to show that it's a
+// check.
+fn Found.is_just_a_counter(self, facts: Survey) -> Bool {
+  var own_bits = List.filled(facts.rows.frame_type.size, u8(0))
+  own_bits[@position] = u8.max_value()
+  [counter] = counters.find(facts, own_bits) else return false
+  if facts.flips(counter.field).sum() < facts.flips(fields.byte(@position)).sum() { return false }
+
+  var nonzero_bytes = 0
+  for index in Int(@check.from)..@check.to {
+    if index == @position { continue }
+    covered = fields.byte(index)
+    nonzero_bytes += Int(guesses.constant(covered.values(facts.pairs)) != 0)
+
+    // A real sum also jumps when the reading changes.
+    step = steps.usual(covered, facts) else continue
+    if fits.best(covered, facts.rows, step).jumps < counter.jumps { return false }
+  }
+
+  // A second counter would be the exact total of several bytes only by chance.
+  not (@check.seed == 0 and nonzero_bytes > 1)
+}
+
 // The likeliest check for each byte that has one.
 fn candidates(sample: Table) -> List<Found> {
   all_changes = Checksum.all.map(checksum => Changes(sample, checksum))
   var found = List<Found>()
   for position in 0..sample.frame_type.size {
-    fits = all_changes.filter_map(changes => changes.best_fit(position))
-    if fits.max_by(fit => fit.rank) is some(fit) {
+    matches = all_changes.filter_map(changes => changes.best_fit(position))
+    if matches.max_by(fit => fit.rank) is some(fit) {
       found.push(with_commonest_seed(Found { position, check: fit.check }, sample))
     }
   }

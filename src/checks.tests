@@ -1,6 +1,5 @@
 import random
 import ./helpers { table_of }
-import ./survey { Survey }
 
 // The checks in 100 payloads of six random bytes, each of which `seal` has then changed.
 fn checks_in(seal: fn(Int, edit List<Int>)) -> List<Found> {
@@ -49,3 +48,23 @@ test "a check comes after another that it covers" {
 }
 
 expect checks_in((_, edit _) => {}) == []
+
+// The checks in so many polls, of which every hundredth is missed.
+fn checks_in_polls(polls: Size, payload: fn(Int) -> List<Int>) -> List<Found> {
+  rows = table_of(polls, row => payload(row + row / 100))
+  facts = Survey(rows)
+  var search = layout.Search(facts)
+  find(edit search)
+}
+
+test "a counter that keeps pace with another isn't its check" {
+  expect checks_in_polls(300, poll => [poll, poll + 5]) == []
+  expect checks_in_polls(300, poll => [poll, 0x40, -poll]) == []
+  expect checks_in_polls(300, poll => [poll, 0, poll, poll >> 8]) == []
+}
+
+test "a sum that counts is still a check if it follows a reading too, or needs no seed" {
+  expect checks_in_polls(each(150, 300), poll => [poll, poll / 70, poll + poll / 70 + 9])
+    == [check_at(2, :sum, 0, 2, 9)]
+  expect checks_in_polls(300, poll => [poll, 0x40, poll + 0x40]) == [check_at(2, :sum, 0, 2, 0)]
+}

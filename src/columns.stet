@@ -103,10 +103,6 @@ pub fn read_plain(edit input: wire.Reader, edit rows: Table, index: Int, bits: u
 // For each byte of a payload, the bits that none of the rules cover.
 pub fn plain_bits(size: Size, covering: [Rule]) -> List<u8> {
   var bits = List.filled(size, u8.max_value())
-  for rule in covering {
-    field = rule.field
-    for place in 0..field.byte_count() { bits[field.byte_at(place)] &= ~field.bits_at(place) }
-  }
-
+  for rule in covering { rule.field.remove_from(edit bits) }
   bits
 }

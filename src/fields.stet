@@ -42,6 +42,28 @@ pub fn Field.part(self, low: Int, high: Int) -> Field {
   }
 }
 
+// The field with `more` bits below its lowest, if a word in that order, in a payload of `size`
+// bytes, has them all.
+pub fn Field.extended_down(self, more: Int, order: ByteOrder, size: Int) -> Field? {
+  more_bytes = (more - @shift).ceil_div(8)
+  byte_count = @byte_count() + more_bytes
+  first = if order is :little { @first - more_bytes } else { Int(@first) }
+  if first < 0 or first + byte_count > size or byte_count > max_bytes { return none }
+  if @byte_count() > 1 and order != @order { return none }
+
+  low = 8 * more_bytes + @shift - more
+  word(first, byte_count, order).part(low, low + more + @width)
+}
+
+// `bits` has a set of bits for each byte of a payload.
+pub fn Field.is_within(self, bits: [u8]) -> Bool {
+  @byte_count().all_below(place => @bits_at(place) & ~bits[@byte_at(place)] == 0)
+}
+
+pub fn Field.remove_from(self, edit bits: [u8]) {
+  for place in 0..@byte_count() { bits[@byte_at(place)] &= ~@bits_at(place) }
+}
+
 pub fn Field.values(self, rows: Table) -> List<u64> {
   var values = List.filled(rows.count, u64(0))
   for place in 0..@byte_count() {

@@ -2,6 +2,10 @@
 //
 // A payload is taken to be a series of words, each of one to four bytes in either order. A word is
 // one field, or is cut where the flips of its bits suggest. Dynamic programming finds the cheapest.
+//
+// Steady counters are settled beforehand, in counters.stet. Those that are proposed here skip or
+// jitter too often for that, and have to win on cost.
+import ./columns
 import ./fields { ByteOrder, Field }
 import ./guesses
 import ./rules { Pattern, Rule }
@@ -25,21 +29,24 @@ pub type Search { pub readonly facts: read Survey, known: Map<Field, Layout> }
 
 pub fn Search.new(facts: Survey) -> Search { Search { facts, known: Map() } }
 
-// Lays out all the bytes but those at the `taken` positions.
-pub fn Search.payload(edit self, taken: [Int]) -> Layout {
+// Lays out all the bits but those that the `settled` rules cover.
+pub fn Search.payload(edit self, settled: [Rule]) -> Layout {
+  free = columns.plain_bits(@facts.rows.frame_type.size, settled)
   var best: List<Layout> = [Layout {}]  // best[n] is for the first n bytes.
-  for last in 0..@facts.rows.frame_type.size {
-    if taken.has(last) {
+  for last in 0..free.size {
+    if free[last] == 0 {
       best.push(best[last])
       continue
     }
 
-    var cheapest = best[last].joined(@word(fields.byte(last)))
+    var cheapest = best[last].joined(@free_parts(fields.byte(last), free))
     for first in reverse max(0, last + 1 - fields.max_bytes)..last {
-      if taken.has(first) { break }
+      if free[first] == 0 { break }
       for order in ByteOrder.all {
         word = fields.word(first, last + 1 - first, order)
-        if @has_carries(word) { cheapest.consider(best[first].joined(@word(word))) }
+        if @has_carries(word) {
+          cheapest.consider(best[first].joined(@free_parts(word, free)))
+        }
       }
     }
 
@@ -59,12 +66,26 @@ fn Search.has_carries(self, word: Field) -> Bool {
   })
 }
 
+// Lays out each run of the word's free bits by itself.
+fn Search.free_parts(edit self, word: Field, free: [u8]) -> Layout {
+  var parts = Layout {}, low = 0
+  for high in 0..=word.width {
+    if high < word.width and word.part(high, high + 1).is_within(free) { continue }
+    if low < high { parts = parts.joined(@word(word.part(low, high))) }
+    low = high + 1
+  }
+
+  parts
+}
+
 pub fn Search.word(edit self, word: Field) -> Layout {
   whole = @field(word)
   var cut_up = Layout {}, low = 0
   while low < word.width {
     high = @counter_end(word, low) else @number_end(word, low)
-    if high % 8 == 0 and high < word.width { return whole }  // That would be two shorter words.
+
+    // A cut between bytes would make two shorter words.
+    if (word.shift + high) % 8 == 0 and high < word.width { return whole }
     cut_up = cut_up.joined(@field(word.part(low, high)))
     low = high
   }
@@ -93,9 +114,9 @@ const stray_flips = 8
 
 // If a counter begins at bit `low`, which then flips more than noise would, returns where it ends.
 fn Search.counter_end(self, word: Field, low: Int) -> Int? {
-  flips = @facts.flips(word)
-  if flips[low] < @facts.rows.count * 3 / 5 + 3 { return none }
+  if @facts.flips_at(word, low) < @facts.rows.count * 3 / 5 + 3 { return none }
 
+  flips = @facts.flips(word)
   var end: Int? = none, most_hits = 0
   for top in low..word.width {
     // Each of a counter's bits flips at least half as often as the one below, give or take.

@@ -149,6 +149,15 @@ test "a counter under a sum is listed as a counter, and the sum as a sum" with s
   ]
 }
 
+test "a counter isn't joined to the XOR over it" with scenarios {
+  expect listed_for(40, [], poll => [poll, 0x7b, 0x5c, poll ^ 0x7b ^ 0x5c ^ 0x26]) == [
+    "byte 0 counter 0..255, step 1 40 0",
+    "byte 1 constant 0x7B 40 0",
+    "byte 2 constant 0x5C 40 0",
+    "byte 3 XOR of bytes 0-2, seed 0x26 40 0",
+  ]
+}
+
 test "a reading that rises now and then is listed as slowly changing" with scenarios {
   expect listed_for(300, [], poll => [100 + poll / 30]) == ["byte 0 slowly changing 300 9"]
 }

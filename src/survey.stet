@@ -65,10 +65,12 @@ fn count_flips(rows: Table) -> List<Int> {
 
 // How often each of a field's bits flips, from the lowest up.
 pub fn Survey.flips(self, field: Field) -> List<Int> {
-  List.filled_by(field.width, bit => {
-    at = field.shift + bit
-    @flip_counts[8 * field.byte_at(at / 8) + at % 8]
-  })
+  List.filled_by(field.width, bit => @flips_at(field, bit))
+}
+
+pub inline fn Survey.flips_at(self, field: Field, bit: Int) -> Int {
+  at = field.shift + bit
+  @flip_counts[8 * field.byte_at(at / 8) + at % 8]
 }
 
 pub fn Survey.rule_cost(self, rule: Rule) -> Int {
