@@ -1,11 +1,12 @@
 # Notes
 
 ## Open questions
-- **What does a recording look like?** SPEC.md gives no format, so this program defines one: a line
-  of text for each frame, with a time in microseconds, a 16-bit identifier and the frame's bytes.
-- **How short is a short frame?** We took it to have a one-byte length, so 0 to 255 bytes.
-- **What does a rule save against?** We took it to be the same bits, range-coded a byte at a time
-  with no prediction. That's harder to beat than the raw bits would be.
+- **Is a check byte that counts a counter?** A sum over a counter and a slow reading takes one step
+  nine times in ten. We kept it a check wherever the frames show that it's one (README.md, Counters).
+- **Is the lowest bit of a reading a field?** If a reading goes up or down by 1 in every frame, that
+  bit alone is a counter from 0 to 1. We took the reading to be the field, so it stays whole.
+- **Nine times in ten, over what?** We took it to be each block, since blocks are learned separately.
+  So a counter can still be listed as slowly changing for a block that lost over a tenth of its polls.
 
 ## Rules that must always hold
 1. Every frame comes back with its exact bytes and time, in its place, even if its check byte was
@@ -16,6 +17,8 @@
 5. A command that fails leaves my files as they were.
 6. A recording unpacks far faster than it was recorded, and weeks of it need no more memory than
    hours do.
+7. A counter is never listed as slowly changing, alone or joined to the bytes beside it. README.md
+   says what a counter is, and where the frames can hide one.
 
 ## Other rules
 - A line in any other spelling (lower case, CR LF, a leading zero in its time, no final LF) or a

@@ -36,15 +36,42 @@ An excerpt for that hour, whose 19 MB of text `xz -9` packs to 1,856,784 bytes:
       byte 3                   XOR of bytes 0-2                    179,927          26         112     160,775
 
 A type is an identifier and a size. `costs` is the bytes for a rule and its exceptions, and `saves`
-is the bytes that would be needed in their place. LE and BE are byte orders, and bit 0 is the lowest.
+is the bytes that would be needed in their place, for the same bits range-coded a byte at a time
+with no prediction. LE and BE are byte orders, and bit 0 is the lowest.
 
 Each block of 8 MiB of text is learned separately, so a field may have different rules for different
 stretches. A block has one cycle, and one in which the schedule changes packs less well.
 
+## Counters
+A field that takes the same nonzero step, allowing for its wrap, at least nine times in ten from one
+frame of its type to the next is a counter. It's listed as one if a counter pays for itself, even
+where another rule would cost a few bytes less. If it doesn't pay, it isn't listed. Either way it
+isn't called slowly changing, alone or joined to the bytes beside it.
+
+The rule has these limits:
+- **It's applied to each block.** A missed poll is one exception, and a garbled frame is two. In a
+  block with few of a type's frames, a counter of three bits or more may have two exceptions, if
+  that's at most one step in four. A field that falls short gets whichever rule costs least, which
+  may still be a counter, as for a sender's clock that jitters.
+- **A counter lies within four neighboring bytes,** in either order, and its range has to fit its
+  bits. 0, 50 … 250, 0 in one byte doesn't, so its wraps are exceptions.
+- **Width and range are read from the wraps.** Where the frames can't settle them, the list gives a
+  reading that fits. A byte that goes up by 2 may be listed as bits 1-7 going up by 1, and a counter
+  that hasn't wrapped may take in quiet bits above it.
+- **Some of a counter's bits can be listed apart from it,** even as slowly changing. That happens to
+  top bits if jumps or garbled frames hide the few carries into them, and to the low bits of an even
+  step if only rare wraps or slips change them. An even step that doesn't begin at a byte's bit 0 is
+  judged mainly without those bits, so it can be missed when it's close to nine in ten.
+- **A check byte comes first.** A sum over a counter counts too. It's listed as a check if it also
+  follows another field's changes, or is the total of several nonzero bytes with no seed. Otherwise
+  it can't be told from a second counter, and is listed as one.
+- **A bit that toggles is a counter from 0 to 1,** unless it's the lowest bit of a reading that keeps
+  going up and down by one amount.
+
 ## Speed
-On four cores, three weeks of the sample plant (308 million frames, 9.8 GB) pack to 90 MB in 38 s,
-and unpack in 11 s, in under 200 MB of memory. `PROGRAM=tmp/cbr slow/weeks.sh` repeats that. The
-slowest input that we found, with thousands of types of 255 bytes, packs at 0.5 MB/s on each core.
+On four cores, three weeks of the sample plant (308 million frames, 9.8 GB) pack to 90 MB in 58 s,
+and unpack in 17 s, in under 200 MB of memory. `PROGRAM=tmp/cbr slow/weeks.sh` repeats that. The
+slowest input that we found, with thousands of types of 255 bytes, packs at 0.4 MB/s on each core.
 
 ## What's proved, checked and tested
 Proved:
@@ -58,8 +85,9 @@ Checked on every run: `pack` unpacks each block and compares the frames before i
 and `unpack` checks a running CRC-32 before it decodes one.
 
 Only tested: the round trip of the text, the range coder and whole files; which rules and cycles are
-found; that a missed poll costs a few bytes; that damage is refused without a crash; that a failed
-command leaves the old output file; and speed.
+found, including that a counter is listed as one and never as slowly changing; that a missed poll
+costs a few bytes; that damage is refused without a crash; that a failed command leaves the old
+output file; and speed.
 
 ## The code
 src/block.stet is the place to start. Each format is described at the top of its module.
@@ -68,6 +96,6 @@ src/block.stet is the place to start. Each format is described at the top of its
 |-|-|
 | Commands, files and text | main, commands, archive, lines, recording, report, sample |
 | Order and times | cycles, schedule, bus_clock, timeline |
-| Finding rules | survey, guesses, layout, checks, ledger |
+| Finding rules | survey, checks, counters, steps, fits, guesses, layout, ledger |
 | Applying them | fields, rules, columns, payloads |
 | Coding | departures, range_coder, wire |
