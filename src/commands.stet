@@ -1,30 +1,28 @@
-// Streams a recording through the cores, a batch of blocks at a time.
-import cores
+// Streams a recording through the workers, a block at a time. These run inside
+// `workers.standing_by`.
 import io
 import ./archive { Damage }
-import ./block
 import ./lines { BadLine }
 import ./report { Report }
-
-// A bad line's number is within its block, which can't know how many lines came before it.
-type Outcome = packed(block.Packed) | refused(BadLine)
+import ./workers
 
 // Packs `text_size` bytes at most in each block, and returns the list of what was discovered.
 pub fn pack(take input: io.Reader, text_size: Size, write: fn([u8]) fails io.Error) -> Text {
-  var writer = archive.Writer(), found = Report()
+  var writer = archive.Writer(), found = Report(), lines_read = 0
   write(archive.signature)
-  in_batches(
-    () => next_lines(edit input, text_size),
-    texts => {
-      for outcome in cores.map(texts, text => pack_text(text)) {
-        match outcome {
-          :packed(packed) => {
-            write(writer.record(packed.bytes))
-            found.add(packed)
-          }
-          :refused(line) => fail BadLine { ..line, number: found.frames + line.number }
-        }
+  workers.in_order(
+    () => {
+      frames = lines.parse(try next_lines(edit input, text_size)) catch BadLine(line) {
+        fail BadLine { ..line, number: lines_read + line.number }
       }
+
+      lines_read += frames.times.size
+      :pack(frames)
+    },
+    outcome => {
+      :packed(packed) = outcome else panic("any frames can be packed")
+      write(writer.record(packed.bytes))
+      found.add(packed)
     },
   )
 
@@ -43,34 +41,13 @@ fn next_lines(edit input: io.Reader, size: Size) -> List<u8>? {
   text
 }
 
-fn pack_text(text: [u8]) -> Outcome {
-  frames = lines.parse(text) catch line { return :refused(line) }
-  :packed(block.pack(frames))
-}
-
 pub fn unpack(take input: io.Reader, write: fn([u8]) fails io.Error) {
   var reader = archive.Reader(input)
-  in_batches(
-    () => reader.next_block(),
-    blocks => {
-      for text in cores.map(blocks, packed => unpack_text(packed)) { write(text) }
+  workers.in_order(
+    () => :unpack(try reader.next_block()),
+    outcome => {
+      :unpacked(frames) = outcome else fail Damage.corrupt
+      write(lines.format(frames))
     },
   )
-}
-
-fn unpack_text(packed: [u8]) -> List<u8> {
-  lines.format(block.unpack(packed) catch _ { fail Damage.corrupt })
-}
-
-fn in_batches<E>(next: fn() -> List<u8>? fails E, handle: fn([List<u8>]) fails E) {
-  var batch = List<List<u8>>()
-  while next() is some(item) {
-    batch.push(item)
-    if batch.size == cores.count() {
-      handle(batch)
-      batch.clear()
-    }
-  }
-
-  handle(batch)
 }

@@ -1,5 +1,6 @@
 // These use tiny blocks, so that a short recording has many.
 import system { FakeDisk }
+import ./block
 
 with Fs, Disk, FileInfo, FileControl = FakeDisk.new()
 
@@ -9,15 +10,21 @@ fn reader_of(bytes: [u8]) -> io.Reader {
 }
 
 fn packed_in_blocks(text: [u8], text_size: Size) -> List<u8> {
-  var packed = List<u8>()
-  _ = pack(reader_of(text), text_size, bytes => packed.extend(bytes))
-  packed
+  with workers.Work = workers.Queues() {
+    workers.standing_by(() => {
+      io.save_with("output", write => { _ = pack(reader_of(text), text_size, write) })
+    })
+  }
+
+  io.read("output")
 }
 
 fn unpacked(packed: [u8]) -> List<u8> {
-  var text = List<u8>()
-  unpack(reader_of(packed), bytes => text.extend(bytes))
-  text
+  with workers.Work = workers.Queues() {
+    workers.standing_by(() => io.save_with("output", write => unpack(reader_of(packed), write)))
+  }
+
+  io.read("output")
 }
 
 // Each line has 13 bytes.

@@ -7,6 +7,7 @@ import ./block
 import ./commands
 import ./lines
 import ./sample
+import ./workers
 
 // Compresses recordings of a polled bus. A recording has a line for each frame, with its time in
 // microseconds, and its identifier and bytes in hex: "1800000000000250 01A0 07F3C210".
@@ -25,10 +26,12 @@ const cannot_run: u8 = 2
 
 fn run(command: Command) {
   match command {
-    :pack(recording, packed) => pack(recording, packed)
-    :unpack(packed, recording) => io.save_or_print(recording.path(), write => {
-      commands.unpack(open_input(packed, recording), write)
-    })
+    :pack(recording, packed) => with workers.Work = workers.Queues() {
+      workers.standing_by(() => pack(recording, packed))
+    }
+    :unpack(packed, recording) => with workers.Work = workers.Queues() {
+      workers.standing_by(() => unpack(packed, recording))
+    }
     :sample(seconds) => io.with_stdout(write => {
       var plant = sample.Plant(1)
       for _ in 0..seconds { write(plant.record(1)) }
@@ -43,6 +46,10 @@ fn pack(recording: cli.FileOrDash, packed: cli.FileOrDash) {
   })
 
   if may_be_stdout(packed.text()) { io.print_error(list.trim_end()) } else { io.write_stdout(list) }
+}
+
+fn unpack(packed: cli.FileOrDash, recording: cli.FileOrDash) {
+  io.save_or_print(recording.path(), write => commands.unpack(open_input(packed, recording), write))
 }
 
 fn may_be_stdout(name: Str) -> Bool {
