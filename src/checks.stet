@@ -96,7 +96,7 @@ fn candidates(sample: Table) -> List<Found> {
 fn with_commonest_seed(found: Found, sample: Table) -> Found {
   var votes = [0; 256]
   for row, total in found.check.expected(found.position, sample) {
-    votes[change(found.check.checksum, total, sample.at(row)[found.position])] += 1
+    votes[change(found.check.checksum, total, sample.column(found.position)[row])] += 1
   }
 
   seed = votes.find_max_by(count => count) else panic("there are 256 seeds")
@@ -116,13 +116,19 @@ type Changes {
 
 fn Changes.new(sample: Table, checksum: Checksum) -> Changes {
   var changes = Changes { checksum, bytes: [], totals: [[0; lane_count]], moving: [0] }
+
+  // The two frames are far apart, so that even slow fields differ.
+  compared = List.filled_by(lane_count, lane => {
+    row = lane * sample.count / lane_count
+    (row, (row + sample.count / 2 + lane) % sample.count)
+  })
+
   for index in 0..sample.frame_type.size {
+    column = sample.column(index)
     var lanes: Lanes = [0; lane_count], total = changes.totals[index]
     for lane in 0..lane_count {
-      // The two frames are far apart, so that even slow fields differ.
-      row = lane * sample.count / lane_count
-      other = (row + sample.count / 2 + lane) % sample.count
-      lanes[lane] = change(checksum, sample.at(row)[index], sample.at(other)[index])
+      (row, other) = compared[lane]
+      lanes[lane] = change(checksum, column[row], column[other])
       total[lane] = checksum.add(total[lane], lanes[lane])
     }
 

@@ -77,8 +77,7 @@ pub fn encode_plain(rows: Table, index: Int, bits: u8) -> List<u8> {
   var out = List<u8>()
   if bits == 0 { return out }
 
-  var values = fields.byte(index).values(rows)
-  for edit value in values { value = (value & bits) >> bits.trailing_zeros() }
+  values = rows.column(index).map(byte => u64((byte & bits) >> bits.trailing_zeros()))
   coded = departures.encode(values)
   wire.put_bytes(
     edit out,
@@ -92,9 +91,9 @@ pub fn read_plain(edit input: wire.Reader, edit rows: Table, index: Int, bits: u
 
   stored = input.bytes()
   values = if stored.size == rows.count {
-    stored.map(byte => u64(byte))
+    stored.map(byte => u32(byte))
   } else {
-    departures.decode(stored, rows.count)
+    departures.decode(stored, rows.count).map(value => u32.wrap(value))
   }
 
   fields.byte(index).part(bits.trailing_zeros(), 8).fill(edit rows, values)

@@ -58,9 +58,9 @@ fn windows(facts: Survey, free: [u8]) -> List<Field> {
 
 // `free` has the bits of each byte that no counter has taken. Windows overlap, so fits are
 // remembered.
-type Search { facts: read Survey, free: List<u8>, known: Map<(Field, u64), Fit> = Map() }
+type Search { facts: read Survey, free: List<u8>, known: Map<(Field, u32), Fit> = Map() }
 
-fn Search.fit(edit self, field: Field, step: u64) -> Fit {
+fn Search.fit(edit self, field: Field, step: u32) -> Fit {
   @known.get_or_insert_by((field, step), () => fits.best(field, @facts.rows, step))
 }
 
@@ -158,9 +158,10 @@ fn is_low_bit_of_reading(window: Field, facts: Survey) -> Bool {
 
   reading = window.part(0, min(window.width, 8))
   moves = steps.sampled(reading, facts)
-  size = guesses.constant(moves.map(step => min(step, reading.mask() + 1 - step))) else return false
+  values = u32(reading.mask()) + 1
+  size = guesses.constant(moves.map(step => min(step, values - step))) else return false
   rises = moves.count(step => step == size)
-  falls = moves.count(step => step + size == reading.mask() + 1)
+  falls = moves.count(step => step + size == values)
   10 * (rises + falls) >= 9 * moves.size and 4 * max(rises, falls) < 3 * moves.size
 }
 

@@ -64,26 +64,39 @@ pub fn Field.remove_from(self, edit bits: [u8]) {
   for place in 0..@byte_count() { bits[@byte_at(place)] &= ~@bits_at(place) }
 }
 
-pub fn Field.values(self, rows: Table) -> List<u64> {
-  var values = List.filled(rows.count, u64(0))
-  for place in 0..@byte_count() {
-    column = rows.bytes[@byte_at(place)..]
-    for row in 0..values.size {
-      values[row] |= u64(column[row * rows.frame_type.size]) <<% (8 * place)
+pub simd fn Field.values(self, rows: Table) -> List<u32> {
+  (shift, mask) = (@shift, u32(@mask()))
+  low = rows.column(@byte_at(0))
+  if @byte_count() == 1 { return low.map(byte => (u32(byte) >> shift) & mask) }
+
+  second = rows.column(@byte_at(1))[..low.size]
+  var values = List<u32>()
+  if @byte_count() == 2 {
+    for row in 0..low.size {
+      values.push(((u32(low[row]) | (u32(second[row]) << 8)) >> shift) & mask)
     }
+
+    return values
   }
 
-  for edit value in values { value = (value >> @shift) & @mask() }
+  // With three bytes, the mask drops the repeat of the third.
+  third = rows.column(@byte_at(2))[..low.size]
+  top = rows.column(@byte_at(@byte_count() - 1))[..low.size]
+  for row in 0..low.size {
+    number =
+      u32(low[row]) | (u32(second[row]) << 8) | (u32(third[row]) << 16) | (u32(top[row]) << 24)
+    values.push((number >> shift) & mask)
+  }
+
   values
 }
 
 // Fills in the field, whose bits have to be zero so far.
-pub fn Field.fill(self, edit rows: Table, values: [u64]) {
-  size = rows.frame_type.size
+pub simd fn Field.fill(self, edit rows: Table, values: [u32]) {
+  shift = @shift
   for place in 0..@byte_count() {
-    edit column = rows.bytes[@byte_at(place)..]
-    for row, value in values {
-      column[row * size] |= u8.wrap((value <<% @shift) >> (8 * place))
-    }
+    edit column = rows.column(@byte_at(place))[..values.size]
+    down = (8 * place) & 31
+    for row in 0..values.size { column[row] |= u8.wrap((values[row] <<% shift) >> down) }
   }
 }

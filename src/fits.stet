@@ -35,7 +35,7 @@ fn Fit.is_one_step_short(self) -> Bool {
 // Whether it's wrong at a step where `low_part`, a counter in its low bits, wraps.
 pub fn Fit.drops_a_carry(self, low_part: Fit, rows: Table) -> Bool {
   values = @field.values(rows)
-  mask = low_part.field.mask()
+  mask = u32(low_part.field.mask())
   counts_down = low_part.counter.signed_step() < 0
   not @steps.all_below(row => {
     (before, after) = (values[row], values[row + 1])
@@ -51,9 +51,9 @@ pub fn Fit.misses_beyond(self, slack: Int, rows: Table) -> Int {
 }
 
 // The counter with the fewest misses, of those that usually add `step` in the field's width.
-pub fn best(field: Field, rows: Table, step: u64) -> Fit {
+pub fn best(field: Field, rows: Table, step: u32) -> Fit {
   values = field.values(rows)
-  overflowing = Counter { step: u32(step), low: 0, high: u32(field.mask()) }
+  overflowing = Counter { step, low: 0, high: u32(field.mask()) }
   var jump_rows = List<Int>()
   var found = measure(field, values, overflowing, row => jump_rows.push(row))
   can_do_without_range = found.is_counter()
@@ -74,15 +74,23 @@ pub fn lasting_changes(field: Field, rows: Table) -> Int {
   measure(field, field.values(rows), standing, _ => {}).jumps
 }
 
-simd fn measure(field: Field, values: [u64], counter: Counter, on_jump: fn(Int)) -> Fit {
+simd fn measure(field: Field, values: [u32], counter: Counter, on_jump: fn(Int)) -> Fit {
   var fit = Fit { field, counter, steps: values.size - 1, misses: 0, jumps: 0 }
-  for start in 1..values.size by 64 {
+  for start in 1..values.size by 32 {
     // Misses are rare, so a whole run of rows is compared without a branch.
-    end = min(start + 64, values.size)
-    (befores, afters) = (values[start - 1..end - 1], values[start..end])
-    var missed = u64(0)
-    for i in 0..afters.size {
-      missed |= u64(not follows(befores[i], afters[i], counter)) <<% i
+    var missed = u32(0)
+    if start + 32 <= values.size {
+      for k in 0..32 {
+        missed |= if follows(values[start - 1 + k], values[start + k], counter) {
+          0
+        } else {
+          u32(1) << k
+        }
+      }
+    } else {
+      for row in start..values.size {
+        missed |= u32(not follows(values[row - 1], values[row], counter)) << (row - start)
+      }
     }
 
     fit.misses += missed.count_ones()
@@ -99,15 +107,12 @@ simd fn measure(field: Field, values: [u64], counter: Counter, on_jump: fn(Int))
   fit
 }
 
-inline fn follows(before: u64, after: u64, counter: Counter) -> Bool {
-  (low, high) = (u64(counter.low), u64(counter.high))
-  next = before +% u64(counter.step)
-  expected = if next > high { next -% (high -% low +% 1) } else { next }
-  before -% low <= high -% low and after == expected
+inline fn follows(before: u32, after: u32, counter: Counter) -> Bool {
+  (before -% counter.low <= counter.high -% counter.low) & (after == counter.after(before))
 }
 
 // Whether the counter runs on from the row before this one to the row after, whatever lies between.
-fn is_garbled(values: [u64], row: Int, counter: Counter) -> Bool {
+fn is_garbled(values: [u32], row: Int, counter: Counter) -> Bool {
   0 < row < values.size - 1
     and counter.low <= values[row - 1] <= counter.high
     and values[row + 1] == counter.after(counter.after(values[row - 1]))
@@ -117,7 +122,7 @@ fn is_garbled(values: [u64], row: Int, counter: Counter) -> Bool {
 // its modulus. One is the overflowing counter's step, and the other shows among its jumps.
 fn restarting_counters(
   overflowing: Counter,
-  values: [u64],
+  values: [u32],
   jump_rows: [Int],
 ) -> List<(Counter, Int)> {
   size = overflowing.modulus()

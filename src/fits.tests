@@ -1,11 +1,11 @@
 import ./fields { byte }
 import ./helpers { table_of }
 
-fn fit_for(values: [Int], step: u64) -> Fit {
+fn fit_for(values: [Int], step: u32) -> Fit {
   best(byte(0), table_of(values.size, row => [values[row]]), step)
 }
 
-fn range_in(values: [Int], step: u64) -> (u32, u32) {
+fn range_in(values: [Int], step: u32) -> (u32, u32) {
   counter = fit_for(values, step).counter
   (counter.low, counter.high)
 }

@@ -2,19 +2,15 @@
 import ./rules { Counter }
 
 // The value that the field has in most frames, if there is one.
-pub fn constant(values: [u64]) -> u32? {
+pub fn constant(values: [u32]) -> u32? {
   var vote = Vote {}
   for value in values { vote.add(value) }
-  if 2 * values.count(value => value == vote.leader) > values.size {
-    u32(vote.leader)
-  } else {
-    none
-  }
+  if 2 * values.count(value => value == vote.leader) > values.size { vote.leader } else { none }
 }
 
 // A counter that's close to right for three pairs in four, if there is one. `mask` has the field's
 // bits.
-pub fn counter(values: [u64], mask: u64) -> Counter? {
+pub fn counter(values: [u32], mask: u32) -> Counter? {
   var best: Counter? = none, needed = (values.size / 2 * 3).ceil_div(4)
   for guess in [overflowing_counter(values, mask), restarting_counter(values, mask)] {
     some(candidate) = guess else continue
@@ -29,16 +25,16 @@ pub fn counter(values: [u64], mask: u64) -> Counter? {
 }
 
 // A counter that uses all of its field's values.
-fn overflowing_counter(values: [u64], mask: u64) -> Counter? {
+fn overflowing_counter(values: [u32], mask: u32) -> Counter? {
   var steps = Vote {}
   each_pair(values, (before, after) => steps.add((after -% before) & mask))
   if steps.leader == 0 { return none }
-  Counter { step: u32(steps.leader), low: 0, high: u32(mask) }
+  Counter { step: steps.leader, low: 0, high: mask }
 }
 
 // A counter such as 0 to 14, or 1 to 10. It always rises by one amount or falls by another, and the
 // two add up to its modulus.
-fn restarting_counter(values: [u64], mask: u64) -> Counter? {
+fn restarting_counter(values: [u32], mask: u32) -> Counter? {
   var rises = Vote {}, falls = Vote {}
   each_pair(values, (before, after) => {
     if after > before { rises.add(after - before) }
@@ -50,13 +46,15 @@ fn restarting_counter(values: [u64], mask: u64) -> Counter? {
 
   var low = mask
   each_pair(values, (before, after) => {
-    if after == before + rise or before == after + fall { low = min(low, min(before, after)) }
+    if Int(after) - before == rise or Int(before) - after == fall {
+      low = min(low, min(before, after))
+    }
   })
 
   // If it stays well inside one half of the field, the top bits belong to something else.
-  high = low + rise + fall - 1
-  if high > mask or (low > 1 and (low ^ high) <= mask >> 1) { return none }
-  Counter { step: u32(rise), low: u32(low), high: u32(high) }
+  high = u64(low) + rise + fall - 1
+  if high > mask or (low > 1 and (u64(low) ^ high) <= mask >> 1) { return none }
+  Counter { step: rise, low, high: u32(high) }
 }
 
 // A byte that goes up by 16, or by 48, is really a counter in its high half.
@@ -68,7 +66,7 @@ fn has_idle_low_bits(candidate: Counter) -> Bool {
 
 // A large step may be a little off, as in a frame that carries its sender's clock. But steps
 // that scatter around a round binary number come from an exact counter with another field below it.
-pub fn count_near_hits(candidate: Counter, values: [u64]) -> Int {
+pub fn count_near_hits(candidate: Counter, values: [u32]) -> Int {
   step = candidate.signed_step().abs()
   round = 1 << max(0, step.bit_width() - 3)
   slack = min(step % round, round - step % round) / 2
@@ -80,14 +78,14 @@ pub fn count_near_hits(candidate: Counter, values: [u64]) -> Int {
   hits
 }
 
-inline fn each_pair(values: [u64], visit: fn(u64, u64)) {
+inline fn each_pair(values: [u32], visit: fn(u32, u32)) {
   for i in 0..values.size / 2 { visit(values[2 * i], values[2 * i + 1]) }
 }
 
 // Boyer and Moore's majority vote. A value that has most of the votes ends up as the leader.
-type Vote { leader: u64 = 0, lead: Int = 0 }
+type Vote { leader: u32 = 0, lead: Int = 0 }
 
-fn Vote.add(edit self, value: u64) {
+fn Vote.add(edit self, value: u32) {
   if @lead == 0 { @leader = value }
   @lead += if value == @leader { 1 } else { -1 }
 }

@@ -1,5 +1,5 @@
-fn counter_in(series: [u64], mask: u64) -> Counter? {
-  var pairs = List<u64>()
+fn counter_in(series: [u32], mask: u32) -> Counter? {
+  var pairs = List<u32>()
   for i in 1..series.size { pairs.extend(series[i - 1..=i]) }
   counter(pairs, mask)
 }

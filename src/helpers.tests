@@ -5,7 +5,7 @@ import ./recording { FrameType, Recording, Table, Time }
 pub fn table_of(count: Size, payload: fn(Int) -> List<Int>) -> Table {
   var bytes = List<u8>()
   for row in 0..count { bytes.extend(payload(row).map(number => u8.wrap(number))) }
-  Table { frame_type: FrameType { id: 1, size: bytes.size / count }, count, bytes }
+  Table.of_rows(FrameType { id: 1, size: bytes.size / count }, count, bytes)
 }
 
 pub data Poll { time: Time, id: u16 }

@@ -123,7 +123,7 @@ fn Search.counter_end(self, word: Field, low: Int) -> Int? {
     if top > low and 4 * flips[top] < flips[top - 1] { break }
     field = word.part(low, top + 1)
     values = field.values(@facts.pairs)
-    counter = guesses.counter(values, field.mask()) else continue
+    counter = guesses.counter(values, u32(field.mask())) else continue
     hits = guesses.count_near_hits(counter, values)
     if hits + 1 >= most_hits { end = top + 1 }
     most_hits = max(most_hits, hits)
@@ -140,7 +140,10 @@ fn best_rule(facts: Survey, field: Field) -> Layout {
   values = field.values(facts.pairs)
   var patterns = List<Pattern>()
   if guesses.constant(values) is some(value) { patterns.push(:constant(value)) }
-  if guesses.counter(values, field.mask()) is some(counter) { patterns.push(:counter(counter)) }
+  if guesses.counter(values, u32(field.mask())) is some(counter) {
+    patterns.push(:counter(counter))
+  }
+
   if facts.flips(field).any(count => count > 0) { patterns.push(:slow) }
 
   var best = Layout { cost: facts.plain_cost(field) }

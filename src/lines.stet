@@ -52,6 +52,10 @@ pub fn parse(text: [u8]) -> Recording fails BadLine {
     at = end + 1
   }
 
+  for edit rows in frames.tables {
+    rows = Table.of_rows(rows.frame_type, rows.count, rows.bytes)
+  }
+
   frames
 }
 
@@ -105,9 +109,10 @@ inline fn decode_hex(digits: [u8], edit bytes: [u8]) -> Bool {
 pub fn format(frames: Recording) -> List<u8> {
   var text = List<u8>(), next_rows = List.filled(frames.tables.size, 0)
   text.reserve(frames.tables.sum(rows => rows.count * max_overhead + 2 * rows.bytes.size))
+  payloads = frames.tables.map(rows => rows.payloads())
   for i, index in frames.order {
-    rows = frames.tables[index]
-    put_line(edit text, frames.times[i], rows.frame_type.id, rows.at(next_rows[index]))
+    FrameType { id, size } = frames.tables[index].frame_type
+    put_line(edit text, frames.times[i], id, payloads[index].chunk(next_rows[index], size))
     next_rows[index] += 1
   }
 

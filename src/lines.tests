@@ -2,7 +2,7 @@ test "frames are grouped by identifier and size" {
   frames = parse("5 01A0 00FF\n9 01A0\n7 01A0 1234\n")
   expect frames.times == [5, 9, 7] and frames.order == [0, 1, 0]
   expect frames.tables == [
-    Table { frame_type: FrameType { id: 0x1a0, size: 2 }, count: 2, bytes: [0, 0xff, 0x12, 0x34] },
+    Table { frame_type: FrameType { id: 0x1a0, size: 2 }, count: 2, bytes: [0, 0x12, 0xff, 0x34] },
     Table { frame_type: FrameType { id: 0x1a0, size: 0 }, count: 1 },
   ]
 }

@@ -13,7 +13,7 @@ pub const min_frames = 8
 
 pub fn write(edit out: List<u8>, rows: Table, kept: [Kept]) {
   if rows.count < min_frames {
-    wire.put_bytes(edit out, rows.bytes)
+    wire.put_bytes(edit out, rows.payloads())
     return
   }
 
@@ -30,7 +30,7 @@ pub fn read(edit input: wire.Reader, frame_type: FrameType, count: Size) -> Tabl
   if count < min_frames {
     bytes = input.bytes()
     if bytes.size != count * size { fail Malformed {} }
-    return Table { frame_type, count, bytes }
+    return Table.of_rows(frame_type, count, bytes)
   }
 
   rule_count = input.le16()

@@ -1,5 +1,6 @@
 // A stretch of bus traffic in memory. Payloads are grouped by frame type, since rules are found
 // and applied for one type at a time.
+import ./transpose
 
 pub const max_payload_size = 255
 
@@ -13,13 +14,22 @@ pub data FrameType { id: u16, size: PayloadSize }
 // A number that's different for each type, and sorts types by identifier and then by size.
 pub fn FrameType.key(self) -> Int { Int(@id) * (max_payload_size + 1) + @size }
 
-// The payloads of one type's frames, end to end. Each frame is a row.
+// The payloads of one type's frames, each of which is a row. `bytes` has a column at a time: the
+// first byte of every payload, then the second, and so on.
 pub data Table { frame_type: FrameType, count: Size = 0, bytes: List<u8> = [] }
 
-pub fn Table.at(self, index: Size) -> [u8] {
-  size = @frame_type.size
-  @bytes[index * size..(index + 1) * size]
+// `payloads` has them end to end.
+pub fn Table.of_rows(frame_type: FrameType, count: Size, payloads: [u8]) -> Table {
+  Table { frame_type, count, bytes: transpose.to_columns(payloads, count, frame_type.size) }
 }
+
+pub fn Table.payloads(self) -> List<u8> {
+  var payloads = List.filled(@bytes.size, u8(0))
+  transpose.to_rows(@bytes, @count, @frame_type.size, edit payloads)
+  payloads
+}
+
+pub inline fn Table.column(self, index: Int) -> edit [u8] { @bytes.chunk(index, @count) }
 
 // Frame i passed at times[i], and its payload is the next unused row of tables[order[i]].
 pub data Recording { tables: List<Table> = [], order: List<u32> = [], times: List<Time> = [] }

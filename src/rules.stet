@@ -25,14 +25,16 @@ pub fn Counter.signed_step(self) -> Int {
   if 2 * Int(@step) > @modulus() { @step - @modulus() } else { @step }
 }
 
-pub fn Counter.after(self, value: u64) -> u64 {
-  claim if @low <= value <= @high { result == @low + (value - @low + @step) % @modulus() }
+// The modulus may be 2^32, but the result always fits.
+pub inline fn Counter.after(self, value: u32) -> u32 {
+  tested claim if @low <= value <= @high {
+    result == @low + (Int(value) - @low + @step) % @modulus()
+  }
 
-  next = value + @step
-  if next > @high { next - u64(@modulus()) } else { next }
+  value +% if value > @high -% @step { @step -% (@high -% @low +% 1) } else { @step }
 }
 
-pub fn Checksum.add(self, total: u8, byte: u8) -> u8 {
+pub inline fn Checksum.add(self, total: u8, byte: u8) -> u8 {
   match self {
     :sum => total +% byte
     :negated_sum => total -% byte
@@ -41,17 +43,25 @@ pub fn Checksum.add(self, total: u8, byte: u8) -> u8 {
 }
 
 // What the check byte at `position` should be in each row.
-pub fn Check.expected(self, position: Int, rows: Table) -> List<u8> {
+pub simd fn Check.expected(self, position: Int, rows: Table) -> List<u8> {
   var totals = List.filled(rows.count, @seed)
   for index in Int(@from)..@to {
     if index == position { continue }
-    column = rows.bytes[index..]
-    for row in 0..totals.size {
-      totals[row] = @checksum.add(totals[row], column[row * rows.frame_type.size])
+    column = rows.column(index)[..totals.size]
+    match @checksum {
+      :sum => add_column(:sum, column, edit totals)
+      :negated_sum => add_column(:negated_sum, column, edit totals)
+      :xor => add_column(:xor, column, edit totals)
     }
   }
 
   totals
+}
+
+inline fn add_column(checksum: Checksum, column: [u8], edit totals: [u8]) {
+  require column.size == totals.size
+
+  for row in 0..totals.size { totals[row] = checksum.add(totals[row], column[row]) }
 }
 
 // Passes each row and its prediction to `actual`, which returns the field's real value there.
@@ -61,13 +71,13 @@ inline fn Rule.predict(self, rows: Table, actual: fn(Int, u64) -> u64) {
   match @pattern {
     :constant(value) => for row in 0..rows.count { _ = actual(row, value) }
     :slow => for row in 0..rows.count { last = actual(row, last) }
-    :counter(counter) => for row in 0..rows.count { last = actual(row, counter.after(last)) }
+    :counter(counter) => for row in 0..rows.count { last = actual(row, counter.after(u32(last))) }
     :check(check) => for row, total in check.expected(@field.first, rows) { _ = actual(row, total) }
   }
 }
 
 pub fn Rule.departures_in(self, rows: Table) -> List<u64> {
-  var series = @field.values(rows)
+  var series = @field.values(rows).map(value => u64(value))
   mask = @field.mask()
   @predict(rows, (row, predicted) => {
     value = series[row]
@@ -86,5 +96,5 @@ pub fn Rule.restore(self, edit rows: Table, take series: List<u64>) {
     series[row]
   })
 
-  @field.fill(edit rows, series)
+  @field.fill(edit rows, series.map(value => u32(value)))
 }

@@ -4,27 +4,28 @@ import ./fields { Field }
 import ./guesses
 import ./survey { Survey }
 
-pub fn sampled(field: Field, facts: Survey) -> List<u64> {
+pub simd fn sampled(field: Field, facts: Survey) -> List<u32> {
   values = field.values(facts.pairs)
-  List.filled_by(values.size / 2, i => (values[2 * i + 1] -% values[2 * i]) & field.mask())
+  mask = u32(field.mask())
+  List.filled_by(values.size / 2, i => (values[2 * i + 1] -% values[2 * i]) & mask)
 }
 
-pub fn median(field: Field, facts: Survey) -> u64 {
+pub fn median(field: Field, facts: Survey) -> u32 {
   steps = sampled(field, facts).sorted()
   steps[steps.size / 2]
 }
 
 // The nonzero step that the field takes two times in three, if there is one.
-pub fn usual(field: Field, facts: Survey) -> u64? {
+pub fn usual(field: Field, facts: Survey) -> u32? {
   steps = sampled(field, facts)
-  step = u64(try guesses.constant(steps))
+  step = try guesses.constant(steps)
   if step != 0 and 3 * steps.count(each => each == step) >= 2 * steps.size { step } else { none }
 }
 
 // The two commonest steps of a field's lowest bits. Its tests ask for three steps in four, and not
 // nine in ten, so that chance in the sample doesn't hide a counter.
-pub type Tally { steps: List<u64>, odd: Int, width: Int, pub readonly usual: Share, second: Share }
-pub data Share { step: u64, count: Int }
+pub type Tally { steps: List<u32>, odd: Int, width: Int, pub readonly usual: Share, second: Share }
+pub data Share { step: u32, count: Int }
 
 // It begins with none of the field's bits.
 pub fn Tally.new(field: Field, facts: Survey) -> Tally {
@@ -34,16 +35,13 @@ pub fn Tally.new(field: Field, facts: Survey) -> Tally {
   Tally { steps, odd, width: 0, usual, second: Share { step: 0, count: 0 } }
 }
 
-pub fn Tally.add_bit(edit self) {
-  bit = u64(1) << @width
+pub simd fn Tally.add_bit(edit self) {
+  bit = u32(1) << @width
+  mask = bit | (bit - 1)
   var shares = [@usual, @usual, @second, @second]
   for i in [1, 3] {
     step = shares[i].step + bit
-    count = if shares[i].count == 0 {
-      0
-    } else {
-      @steps.count(each => each & (2 * bit - 1) == step)
-    }
+    count = if shares[i].count == 0 { 0 } else { @steps.count(each => each & mask == step) }
 
     shares[i] = Share { step, count }
     shares[i - 1].count -= count

@@ -28,15 +28,63 @@ pub fn Survey.new(rows: Table) -> Survey {
 fn sample_pairs(rows: Table) -> Table {
   available = rows.count - 1
   count = min(sample_size, available)
-  var rng = random.new(0), bytes = List<u8>()
+  var rng = random.new(0), picked = List<Int>()
   for i in 0..count {
-    row = rng.between(i * available / count, (i + 1) * available / count - 1)
-    bytes.extend(rows.at(row))
-    bytes.extend(rows.at(row + 1))
+    picked.push(rng.between(i * available / count, (i + 1) * available / count - 1))
   }
 
-  Table { frame_type: rows.frame_type, count: 2 * count, bytes }
+  var pairs = Table { frame_type: rows.frame_type, count: 2 * count }
+  pairs.bytes.grow_by(pairs.count * rows.frame_type.size, 0)
+  for index in 0..rows.frame_type.size {
+    column = rows.column(index)
+    edit sampled = pairs.column(index)
+    for i, row in picked { sampled.store_le16(2 * i, column.load_le16(row)) }
+  }
+
+  pairs
 }
+
+const lane_count = 32
+
+// A lane counts in one byte, which holds this many flips.
+const max_lane_count = 255
+
+simd fn count_flips(rows: Table) -> List<Int> {
+  var counts = List.filled(8 * rows.frame_type.size, 0)
+  for index in 0..rows.frame_type.size {
+    column = rows.column(index)
+    if is_constant(column) { continue }
+
+    var row: Size = 0
+    while row + lane_count < column.size {
+      var flips = [[u8(0); lane_count]; 8]
+      for _ in 0..max_lane_count {
+        if row + lane_count >= column.size { break }
+        var changed = [u8(0); lane_count]
+        for k in 0..lane_count { changed[k] = column[row + k] ^ column[row + 1 + k] }
+        for bit in 0..8 {
+          for k in 0..lane_count { flips[bit][k] = flips[bit][k] +% ((changed[k] >> bit) & 1) }
+        }
+
+        row += lane_count
+      }
+
+      for bit in 0..8 {
+        var total = u16(0)
+        for k in 0..lane_count { total = total +% u16(flips[bit][k]) }
+        counts[8 * index + bit] += total
+      }
+    }
+
+    var last_flips = u64(0)
+    for at in row + 1..column.size { last_flips += spread_bits[column[at] ^ column[at - 1]] }
+    for bit, count in last_flips.le_bytes() { counts[8 * index + bit] += count }
+  }
+
+  counts
+}
+
+fn is_constant(column: [u8]) -> Bool { column[1..] == column[..column.size - 1] }
 
 // Each bit of the index in a byte of its own, so that one addition counts all eight.
 const spread_bits: List<u64> = List.filled_by(256, byte => {
@@ -44,24 +92,6 @@ const spread_bits: List<u64> = List.filled_by(256, byte => {
   for bit in 0..8 { spread |= u64((byte >> bit) & 1) << (8 * bit) }
   spread
 })
-
-fn count_flips(rows: Table) -> List<Int> {
-  size = rows.frame_type.size
-  var counts = List.filled(8 * size, 0)
-  for start in 1..rows.count by 255 {
-    for index in 0..size {
-      var packed = u64(0)
-      for row in start..min(start + 255, rows.count) {
-        at = row * size + index
-        packed += spread_bits[rows.bytes[at] ^ rows.bytes[at - size]]
-      }
-
-      for bit, count in packed.le_bytes() { counts[8 * index + bit] += count }
-    }
-  }
-
-  counts
-}
 
 // How often each of a field's bits flips, from the lowest up.
 pub fn Survey.flips(self, field: Field) -> List<Int> {
