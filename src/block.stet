@@ -11,7 +11,7 @@ import ./layout
 import ./ledger { Kept }
 import ./lines
 import ./payloads
-import ./recording { FrameType, Recording, Table, max_payload_size }
+import ./recording { FrameType, Recording, Table, Time, max_payload_size }
 import ./survey { Survey }
 import ./timeline
 import ./wire { Malformed }
@@ -56,12 +56,41 @@ fn discover(rows: Table) -> List<Kept> {
   ledger.keep_paying(search.payload(settled).rules + settled, rows)
 }
 
-fn unpacks_to(packed: [u8], frames: Recording) -> Bool {
-  (unpack(packed) == frames) catch _ { false }
+// This compares each part as it's decoded, so that the block isn't in memory twice.
+simd fn unpacks_to(packed: [u8], frames: Recording) -> Bool {
+  var input = wire.Reader(packed), is_same = true, tables_seen = 0
+  (order, times) = (frames.order[..], frames.times[..frames.order.size])
+  {
+    counts = read_tables(edit input, rows => {
+      is_same = is_same and frames.tables.get(tables_seen) == rows
+      tables_seen += 1
+    })
+
+    if not is_same or counts.size != frames.tables.size { return false }
+    timeline.read(edit input, counts, (at, index, time) => {
+      if index != order[at] or time != times[at] { is_same = false }
+    })
+  } catch _ {
+    return false
+  }
+
+  is_same and input.remaining() == 0
 }
 
-pub fn unpack(packed: [u8]) -> Recording fails Malformed {
-  var input = wire.Reader(packed), tables = List<Table>(), text_left = max_text_size
+pub simd fn unpack(packed: [u8]) -> Recording fails Malformed {
+  var input = wire.Reader(packed), tables = List<Table>()
+  counts = read_tables(edit input, rows => tables.push(rows))
+
+  count = counts.sum(each => Int(each))
+  var order = List.filled(count, u32(0)), times = List<Time>.filled(count, 0)
+  timeline.read(edit input, counts, (at, index, time) => { (order[at], times[at]) = (index, time) })
+  if input.remaining() > 0 { fail Malformed {} }
+  Recording { tables, order, times }
+}
+
+// Passes each table to `keep`, and returns how many frames each has.
+fn read_tables(edit input: wire.Reader, keep: fn(take Table)) -> List<Size> fails Malformed {
+  var counts = List<Size>(), text_left = max_text_size
   for _ in 0..input.number(input.remaining()) {
     id = u16(input.number(u16.max_value()))
     frame_type = FrameType { id, size: input.number(max_payload_size) }
@@ -72,21 +101,9 @@ pub fn unpack(packed: [u8]) -> Recording fails Malformed {
     if count == 0 { fail Malformed {} }
     text_left -= count * least_line_size
 
-    tables.push(payloads.read(edit input, frame_type, count))
+    keep(payloads.read(edit input, frame_type, count))
+    counts.push(count)
   }
 
-  timeline.Decoded { order, times, .. } =
-    timeline.read(edit input, tables.size, tables.sum(rows => rows.count))
-  if input.remaining() > 0 or not has_row_for_each(order, tables) { fail Malformed {} }
-  Recording { tables, order, times }
-}
-
-fn has_row_for_each(order: [u32], tables: [Table]) -> Bool {
-  var rows_left: List<Int> = tables.map(rows => rows.count)
-  for index in order {
-    if rows_left[index] == 0 { return false }
-    rows_left[index] -= 1
-  }
-
-  true
+  counts
 }

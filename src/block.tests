@@ -1,7 +1,6 @@
 import random
 import ./fields { ByteOrder }
 import ./helpers { table_of }
-import ./recording { Time }
 import ./rules { Counter }
 import ./sample
 

@@ -20,7 +20,7 @@ pub fn encode(rule: Rule, rows: Table) -> Column {
 
   // If a pattern goes by the frame before, its first departure is only a starting value.
   first = Int(rule.pattern is :slow | :counter(_))
-  Column { rule, exceptions: series[first..].count(departure => departure != 0), bytes }
+  Column { rule, exceptions: series.count_nonzero(first), bytes }
 }
 
 pub fn describe(rule: Rule) -> List<u8> {
@@ -73,30 +73,22 @@ pub fn read_rule(edit input: wire.Reader, size: PayloadSize) -> Rule fails Malfo
 }
 
 // Noise would grow if it were coded, so it's stored as it is, which a byte for each row signals.
-pub fn encode_plain(rows: Table, index: Int, bits: u8) -> List<u8> {
+pub simd fn encode_plain(rows: Table, index: Int, bits: u8) -> List<u8> {
   var out = List<u8>()
   if bits == 0 { return out }
 
-  values = rows.column(index).map(byte => u64((byte & bits) >> bits.trailing_zeros()))
-  coded = departures.encode(values)
-  wire.put_bytes(
-    edit out,
-    if coded.size < rows.count { coded } else { values.map(value => u8(value)) },
-  )
+  shift = bits.trailing_zeros() & 7
+  values = rows.column(index).map(byte => (byte & bits) >> shift)
+  coded = departures.encode_bytes(values)
+  wire.put_bytes(edit out, if coded.size < rows.count { coded } else { values })
   out
 }
 
-pub fn read_plain(edit input: wire.Reader, edit rows: Table, index: Int, bits: u8) fails Malformed {
-  if bits == 0 { return }
-
-  stored = input.bytes()
-  values = if stored.size == rows.count {
-    stored.map(byte => u32(byte))
-  } else {
-    departures.decode(stored, rows.count).map(value => u32.wrap(value))
-  }
-
-  fields.byte(index).part(bits.trailing_zeros(), 8).fill(edit rows, values)
+// Fills in the bits of a plain column from its values.
+pub simd fn restore_plain(edit rows: Table, index: Int, bits: u8, values: [u8]) {
+  shift = bits.trailing_zeros() & 7
+  edit column = rows.column(index)[..values.size]
+  for row, value in values { column[row] = value <<% shift }
 }
 
 // For each byte of a payload, the bits that none of the rules cover.

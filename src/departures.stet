@@ -6,7 +6,11 @@
 //   0 to 13  the number itself
 //   14       a byte, whose two hex digits follow
 //   15       a wider number: how many hex digits follow its first, that digit, and then the others
-import ./range_coder { Context, Decoder, Encoder, Models }
+part decoding
+
+import hint
+import ./range_coder { Context, Decoder, Encoder, Models, context_count }
+import ./series { Series, escape }
 import ./wire { Malformed }
 
 const byte_follows = 14
@@ -26,12 +30,29 @@ pub inline fn apply(predicted: u64, departure: u64, mask: u64) -> u64 {
   (predicted +% ((departure >> 1) ^ (u64(0) -% (departure & 1)))) & mask
 }
 
+// The same for a field, which has 32 bits at most, so that a vector holds twice as many.
+pub inline fn between32(predicted: u32, actual: u32, mask: u32) -> u32 {
+  difference = (actual -% predicted) & mask
+  ((difference <<% 1) ^ if difference > mask >> 1 { u32.max_value() } else { 0 }) & mask
+}
+
+pub inline fn apply32(predicted: u32, departure: u32, mask: u32) -> u32 {
+  (predicted +% ((departure >> 1) ^ (u32(0) -% (departure & 1)))) & mask
+}
+
 // However wrong a prediction is, the value comes back, and only a wrong one counts as an exception.
 pub proof fn any_value_comes_back(predicted: u64, actual: u64, mask: u64) {
   require mask & (mask +% 1) == 0, actual <= mask
 
   claim apply(predicted, between(predicted, actual, mask), mask) == actual by bits
   claim (between(predicted, actual, mask) == 0) == (predicted & mask == actual) by bits
+}
+
+pub proof fn any_field_comes_back(predicted: u32, actual: u32, mask: u32) {
+  require mask & (mask +% 1) == 0, actual <= mask
+
+  claim apply32(predicted, between32(predicted, actual, mask), mask) == actual by bits
+  claim (between32(predicted, actual, mask) == 0) == (predicted & mask == actual) by bits
 }
 
 // A departure's first symbol has one of four contexts. They go by the direction of the one before,
@@ -46,48 +67,60 @@ data Digits { high: Context, length: Context, low: Context, leading: Context }
 const departure_digits = Digits { high: 5, length: 6, low: 16, leading: 32 }
 const run_digits = Digits { high: 7, length: 8, low: 48, leading: 64 }
 
-fn direction(departure: u64) -> Int { Int(departure & 1) }
+inline fn direction(departure: u64) -> Int { Int(departure & 1) }
 
-pub simd fn encode(series: [u64]) -> List<u8> {
+pub simd fn encode(series: Series) -> List<u8> {
+  var larges = 0
+  encode_with(series.small, _ => {
+    larges += 1
+    series.large[larges - 1]
+  })
+}
+
+pub simd fn encode_bytes(bytes: [u8]) -> List<u8> { encode_with(bytes, _ => escape) }
+
+// Codes a series whose large numbers aren't in a list, since `large_at` can work them out.
+pub inline fn encode_with(small: [u8], large_at: fn(Int) -> u64) -> List<u8> {
   var coder = Encoder(), models = Models()
-  var at = 0, context = 0
-  while at < series.size {
-    departure = series[at]
-    put_number(edit coder, edit models, context, departure_digits, departure)
-    if departure != 0 {
-      context = direction(departure)
+  var at: Size = 0, context: Context = 0
+  while at < small.size {
+    byte = small[at]
+    if byte == 0 {
+      start = at
+      at = end_of_zeros(small, at)
+      run = if at == small.size { to_the_end } else { at - start }
+      coder.put(edit models, context, 0)
+      put_number(edit coder, edit models, run_context, run_digits, u64(run))
+      context = (context & 1) + after_run
+    } else if byte < escape {
+      put_number(edit coder, edit models, context, departure_digits, byte)
+      context = direction(byte)
       at += 1
     } else {
-      start = at
-      while at < series.size and series[at] == 0 { at += 1 }
-      run = if at == series.size { to_the_end } else { at - start }
-      put_number(edit coder, edit models, run_context, run_digits, u64(run))
-      context |= after_run
+      departure = large_at(at)
+      put_number(edit coder, edit models, context, departure_digits, departure)
+      context = direction(departure)
+      at += 1
     }
   }
 
   coder.finish()
 }
 
-pub simd fn decode(coded: [u8], count: Size) -> List<u64> fails Malformed {
-  var coder = Decoder(coded), models = Models()
-  var series = List.filled(count, u64(0)), at = 0, context = 0
-  while at < count {
-    departure = get_number(edit coder, edit models, context, departure_digits)
-    if departure != 0 {
-      series[at] = departure
-      context = direction(departure)
-      at += 1
-    } else {
-      run = get_number(edit coder, edit models, run_context, run_digits)
-      if run == to_the_end { break }
-      if run >= u64(count - at) { fail Malformed {} }
-      at += Int(run)
-      context |= after_run
+inline fn end_of_zeros(bytes: [u8], start: Size) -> Size {
+  var at = start
+  while at + 32 <= bytes.size {
+    var found = u32(0)
+    for k in 0..32 {
+      found |= if bytes[at + k] != 0 { u32(1) << k } else { 0 }
     }
+
+    if found != 0 { return at + found.trailing_zeros() }
+    at += 32
   }
 
-  series
+  while at < bytes.size and bytes[at] == 0 { at += 1 }
+  at
 }
 
 inline fn put_number(
@@ -101,32 +134,13 @@ inline fn put_number(
     coder.put(edit models, first, Int(number))
   } else if number <= 0xff {
     coder.put(edit models, first, byte_follows)
-    coder.put(edit models, digits.high, Int(number) / 16)
-    coder.put(edit models, digits.low + Int(number) / 16, Int(number) % 16)
+    coder.put(edit models, digits.high, Int(number >> 4))
+    coder.put(edit models, digits.low + Int(number >> 4), Int(number & 15))
   } else {
     length = (number.bit_width() - 1) / 4
     coder.put(edit models, first, wide_follows)
     coder.put(edit models, digits.length, length)
     coder.put(edit models, digits.leading + length, Int(number >> (4 * length)))
     coder.put_bits(number, 4 * length)
-  }
-}
-
-inline fn get_number(
-  edit coder: Decoder,
-  edit models: Models,
-  first: Context,
-  digits: Digits,
-) -> u64 {
-  symbol = coder.get(edit models, first)
-  if symbol < byte_follows {
-    u64(symbol)
-  } else if symbol == byte_follows {
-    high = coder.get(edit models, digits.high)
-    u64(high * 16 + coder.get(edit models, digits.low + high))
-  } else {
-    length = coder.get(edit models, digits.length)
-    leading = u64(coder.get(edit models, digits.leading + length))
-    (leading << (4 * length)) | coder.get_bits(4 * length)
   }
 }

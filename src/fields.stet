@@ -64,19 +64,28 @@ pub fn Field.remove_from(self, edit bits: [u8]) {
   for place in 0..@byte_count() { bits[@byte_at(place)] &= ~@bits_at(place) }
 }
 
-pub simd fn Field.values(self, rows: Table) -> List<u32> {
+pub fn Field.values(self, rows: Table) -> List<u32> {
+  var values = List<u32>()
+  @append_values(rows, edit values)
+  values
+}
+
+pub simd fn Field.append_values(self, rows: Table, edit values: List<u32>) {
   (shift, mask) = (@shift, u32(@mask()))
+  values.reserve_exact(rows.count)
   low = rows.column(@byte_at(0))
-  if @byte_count() == 1 { return low.map(byte => (u32(byte) >> shift) & mask) }
+  if @byte_count() == 1 {
+    for byte in low { values.push((u32(byte) >> shift) & mask) }
+    return
+  }
 
   second = rows.column(@byte_at(1))[..low.size]
-  var values = List<u32>()
   if @byte_count() == 2 {
     for row in 0..low.size {
       values.push(((u32(low[row]) | (u32(second[row]) << 8)) >> shift) & mask)
     }
 
-    return values
+    return
   }
 
   // With three bytes, the mask drops the repeat of the third.
@@ -87,8 +96,6 @@ pub simd fn Field.values(self, rows: Table) -> List<u32> {
       u32(low[row]) | (u32(second[row]) << 8) | (u32(third[row]) << 16) | (u32(top[row]) << 24)
     values.push((number >> shift) & mask)
   }
-
-  values
 }
 
 // Fills in the field, whose bits have to be zero so far.

@@ -47,7 +47,7 @@ pub fn Fit.drops_a_carry(self, low_part: Fit, rows: Table) -> Bool {
 
 // The steps that it got wrong by more than `slack`.
 pub fn Fit.misses_beyond(self, slack: Int, rows: Table) -> Int {
-  @rule().departures_in(rows)[1..].count(departure => departure > u64(2 * slack))
+  @rule().departures_in(rows).words()[1..].count(departure => departure > 2 * slack)
 }
 
 // The counter with the fewest misses, of those that usually add `step` in the field's width.

@@ -1,7 +1,7 @@
 // The payloads of one type, in a block: the number of rules, each rule's column, and a plain column
 // for each byte that has bits left over.
 import ./columns
-import ./departures
+import ./departures { Coded }
 import ./ledger { Kept }
 import ./recording { FrameType, Table }
 import ./rules { Rule }
@@ -35,18 +35,32 @@ pub fn read(edit input: wire.Reader, frame_type: FrameType, count: Size) -> Tabl
 
   rule_count = input.le16()
   if rule_count > 8 * size { fail Malformed {} }
-  var kept = List<Rule>(), coded = List<[u8]>()
+  var kept = List<Rule>(), coded = List<Coded>()
   for _ in 0..rule_count {
     kept.push(columns.read_rule(edit input, size))
-    coded.push(input.bytes())
+    coded.push(Coded { bytes: input.bytes(), count })
   }
 
   // Plain bits go in first, since a check may cover them.
   var rows = Table { frame_type, count, bytes: List.filled(count * size, u8(0)) }
+  var coded_plain = List<(Int, u8)>()
   for index, bits in columns.plain_bits(size, kept) {
-    columns.read_plain(edit input, edit rows, index, bits)
+    if bits == 0 { continue }
+    bytes = input.bytes()
+    if bytes.size == count {
+      columns.restore_plain(edit rows, index, bits, bytes)
+    } else {
+      coded.push(Coded { bytes, count })
+      coded_plain.push((index, bits))
+    }
   }
 
-  for i, rule in kept { rule.restore(edit rows, departures.decode(coded[i], count)) }
+  var decoded = departures.decode_all(coded)
+  for i, plain in take decoded.split_off(rule_count) {
+    (index, bits) = coded_plain[i]
+    columns.restore_plain(edit rows, index, bits, plain.into_bytes())
+  }
+
+  for i, rule in kept { rule.restore(edit rows, decoded[i]) }
   rows
 }

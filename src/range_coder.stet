@@ -2,6 +2,7 @@
 //
 // Sixteen symbols fit one vector, so a model is searched and updated in a few instructions, and a
 // small number takes one step where a binary coder would take several.
+import hint
 
 const symbol_count = 16
 const precision = 15
@@ -9,75 +10,117 @@ const total = 1 << precision
 
 // The coder moves this many bits to or from the stream whenever its range has shrunk by as many.
 const word_bits = 32
+const max_word: u64 = (1 << word_bits) - 1
 
 // After this many symbols, a model forgets at a steady rate.
-const memory = 125
+const memory = 62
+const steady_rate = 7
 
 pub type Symbol = Int where 0 <= it < symbol_count
 
+pub type BitCount = Int where 0 <= it <= 64
+
 // Each symbol is coded in a context that the caller picks, and each context learns separately.
-const context_count = 80
+pub const context_count = 80
 pub type Context = Int where 0 <= it < context_count
 
 // In context c, symbol s has the share starts[c][s]..starts[c][s + 1] of the total, which is never
 // empty. These are one record because a small one for each context would be copied for each symbol.
-pub type Models { starts: [[u16; symbol_count + 1]; context_count], seen: [u8; context_count] }
+// The rows are padded so that none of them lies across two cache lines.
+pub type Models { starts: [[u16; 32]; context_count], seen: [u8; 128] }
 
-pub fn Models.new() -> Models {
-  var even = [u16(0); symbol_count + 1]
+pub inline fn Models.new() -> Models {
+  var even = [u16(0); 32]
   for k in 0..=symbol_count { even[k] = u16(k * total / symbol_count) }
-  Models { starts: [even; context_count], seen: [0; context_count] }
+  Models { starts: [even; context_count], seen: [0; 128] }
 }
 
 // The starts of a model that's certain of one symbol. Each other symbol keeps a share of 1.
-const certain_starts: List<[i16; symbol_count]> = List.filled_by(symbol_count, symbol => {
-  var starts = [i16(0); symbol_count]
-  for k in 0..symbol_count {
-    starts[k] = i16(if k > symbol { total - symbol_count + k } else { k })
+const certain_starts: [[i16; symbol_count]; symbol_count] = starts_when_certain()
+
+fn starts_when_certain() -> [[i16; symbol_count]; symbol_count] {
+  var starts = [[i16(0); symbol_count]; symbol_count]
+  for symbol in 0..symbol_count {
+    for k in 0..symbol_count {
+      starts[symbol][k] = i16(if k > symbol { total - symbol_count + k } else { k })
+    }
   }
 
   starts
-})
-
-inline fn Models.learn(edit self, context: Context, symbol: Symbol) {
-  rate = (Int(@seen[context]) + 2).bit_width()
-  target = certain_starts[symbol]
-  var moved = [i16(0); symbol_count]
-  for k in 0..symbol_count { moved[k] = i16.wrap(@starts[context][k]) }
-  for k in 0..symbol_count { moved[k] = moved[k] +% ((target[k] -% moved[k]) >> rate) }
-  for k in 0..symbol_count { @starts[context][k] = u16.wrap(moved[k]) }
-  if @seen[context] < memory { @seen[context] += 1 }
 }
 
-pub type Encoder { low: u64, range: u64, output: List<u8> }
+inline fn Models.learn(edit self, context: Context, symbol: Symbol) {
+  seen = @seen[context]
+  if seen >= memory {
+    @move_toward(context, symbol, steady_rate)
+  } else {
+    @seen[context] = seen + 1
+    @move_toward(context, symbol, (seen + 2).bit_width())
+  }
+}
 
-pub fn Encoder.new() -> Encoder { Encoder { low: 0, range: u64.max_value(), output: [] } }
+inline fn Models.move_toward(edit self, context: Context, symbol: Symbol, rate: Int) {
+  var moved = [i16(0); symbol_count]
+  for k in 0..symbol_count { moved[k] = i16.wrap(@starts[context][k]) }
+  for k in 0..symbol_count {
+    moved[k] = moved[k] +% ((certain_starts[symbol][k] -% moved[k]) >> rate)
+  }
+
+  for k in 0..symbol_count { @starts[context][k] = u16.wrap(moved[k]) }
+}
+
+// The start and size of a symbol's share.
+inline fn Models.share(self, context: Context, symbol: Symbol) -> (u64, u64) {
+  start = u64(@starts[context][symbol])
+  (start, u64(@starts[context][symbol + 1]) -% start)
+}
+
+// `low` wraps around at most once between words, so it has carried if it's below `base`, which is
+// what it was just after the last word.
+pub type Encoder { low: u64, base: u64, range: u64, output: List<u8> }
+
+pub fn Encoder.new() -> Encoder {
+  Encoder { low: 0, base: 0, range: u64.max_value(), output: [] }
+}
 
 pub inline fn Encoder.put(edit self, edit models: Models, context: Context, symbol: Symbol) {
   unit = @range >> precision
-  start = models.starts[context][symbol]
-  @narrow(unit *% u64(start), unit *% u64(models.starts[context][symbol + 1] - start))
+  (start, size) = models.share(context, symbol)
+  @narrow(unit *% start, unit *% size)
   models.learn(context, symbol)
 }
 
 // Writes the lowest bits of a number, all of whose values are equally likely.
-pub fn Encoder.put_bits(edit self, number: u64, count: Int) {
+pub inline fn Encoder.put_bits(edit self, number: u64, count: BitCount) {
   for done in 0..count by 16 {
     width = min(16, count - done)
     unit = @range >> width
-    @narrow(unit * ((number >> done) & ((u64(1) << width) - 1)), unit)
+    @narrow(unit *% ((number >> done) & ((u64(1) << width) - 1)), unit)
   }
 }
 
 inline fn Encoder.narrow(edit self, offset: u64, range: u64) {
   @low = @low +% offset
-  if @low < offset { carry(edit @output) }
   @range = range
-  if range >> word_bits == 0 {
-    @output.put_be32(u32(@low >> word_bits))
+  if range <= max_word {
+    hint.cold_path()
+    put_word(edit @output, u32(@low >> word_bits), @low < @base)
     @low = @low <<% word_bits
-    @range = range <<% word_bits
+    @base = @low
+    @range = range << word_bits
   }
+}
+
+// Carries are common and random, so they're added without a branch.
+inline fn put_word(edit output: List<u8>, word: u32, has_carried: Bool) {
+  end = output.size
+  if end >= 4 {
+    before = output.load_be32(end - 4)
+    output.store_be32(end - 4, before +% u32(has_carried))
+    if before == u32.max_value() and has_carried { carry(edit output[..end - 4]) }
+  }
+
+  output.put_be32(word)
 }
 
 fn carry(edit digits: [u8]) {
@@ -91,7 +134,8 @@ fn carry(edit digits: [u8]) {
 
 // The decoder reads zeros past the end, so this picks the number in the final range that ends with
 // the most zero bytes, and leaves them off.
-pub fn Encoder.finish(take self) -> List<u8> {
+pub inline fn Encoder.finish(take self) -> List<u8> {
+  if @low < @base { carry(edit @output) }
   var zeros = u64.max_value()
   while (u64(0) -% @low) & zeros >= @range { zeros >>= 8 }
   last = @low +% ((u64(0) -% @low) & zeros)
@@ -110,8 +154,11 @@ pub fn Decoder.new(input: [u8]) -> Decoder {
   Decoder { input, next: 8, offset, range: u64.max_value() }
 }
 
-fn word_at(input: [u8], at: Size) -> u64 {
-  if input.be32(at) is some(word) { return word }
+inline fn word_at(input: [u8], at: Size) -> u64 {
+  if input.be32(at) is some(word) { word } else { last_word(input, at) }
+}
+
+fn last_word(input: [u8], at: Size) -> u64 {
   if at >= input.size { return 0 }
   input[at..].load_le64_padded().swap_bytes() >> word_bits
 }
@@ -124,14 +171,15 @@ pub inline fn Decoder.get(edit self, edit models: Models, context: Context) -> S
     reached |= if models.starts[context][k] <= point { u32(1) << k } else { 0 }
   }
 
-  symbol: Symbol = reached.count_ones() - 1
-  start = models.starts[context][symbol]
-  @narrow(unit *% u64(start), unit *% u64(models.starts[context][symbol + 1] - start))
+  // The first start is 0, so it's always reached.
+  symbol: Symbol = (reached.count_ones() - 1) & 15
+  (start, size) = models.share(context, symbol)
+  @narrow(unit *% start, unit *% size)
   models.learn(context, symbol)
   symbol
 }
 
-pub fn Decoder.get_bits(edit self, count: Int) -> u64 {
+pub inline fn Decoder.get_bits(edit self, count: BitCount) -> u64 {
   var number = u64(0)
   for done in 0..count by 16 {
     width = min(16, count - done)
@@ -145,9 +193,10 @@ pub fn Decoder.get_bits(edit self, count: Int) -> u64 {
 }
 
 inline fn Decoder.narrow(edit self, offset: u64, range: u64) {
-  @offset -= offset
+  @offset = @offset -% offset
   @range = range
-  if range >> word_bits == 0 {
+  if range <= max_word {
+    hint.cold_path()
     @offset = (@offset <<% word_bits) | word_at(@input, @next)
     @range = range <<% word_bits
     @next += 4

@@ -1,8 +1,9 @@
 // The ways to predict a field. A rule never has to be right: where it isn't, the departure from its
 // prediction is recorded.
-import ./departures
+import ./departures { apply32, between32 }
 import ./fields { Field }
 import ./recording { Table }
+import ./series { Series }
 
 // Counts from low to high, and then starts over. One that counts down by 1 has a step of one less
 // than its modulus.
@@ -64,37 +65,80 @@ inline fn add_column(checksum: Checksum, column: [u8], edit totals: [u8]) {
   for row in 0..totals.size { totals[row] = checksum.add(totals[row], column[row]) }
 }
 
-// Passes each row and its prediction to `actual`, which returns the field's real value there.
-// Predictions start from real values, so a counter that skips is wrong just once.
-inline fn Rule.predict(self, rows: Table, actual: fn(Int, u64) -> u64) {
-  var last = u64(0)
+// Predictions start from real values, so a counter that skips is wrong just once. Before the first
+// row, a field is taken to have been 0.
+pub simd fn Rule.departures_in(self, rows: Table) -> Series {
+  var padded: List<u32> = [0]
+  @field.append_values(rows, edit padded)
+  values = padded[1..]
+  lasts = padded[..values.size]
+  mask = u32(@field.mask())
   match @pattern {
-    :constant(value) => for row in 0..rows.count { _ = actual(row, value) }
-    :slow => for row in 0..rows.count { last = actual(row, last) }
-    :counter(counter) => for row in 0..rows.count { last = actual(row, counter.after(u32(last))) }
-    :check(check) => for row, total in check.expected(@field.first, rows) { _ = actual(row, total) }
+    :constant(value) => Series.of(values.size, row => between32(value, values[row], mask))
+    :slow => Series.of(values.size, row => between32(lasts[row], values[row], mask))
+    :counter(counter) => {
+      Series.of(values.size, row => between32(counter.after(lasts[row]), values[row], mask))
+    }
+    :check(check) => {
+      totals = check.expected(@field.first, rows)
+      expected = totals[..values.size]
+      Series.of(values.size, row => between32(expected[row], values[row], mask))
+    }
   }
 }
 
-pub fn Rule.departures_in(self, rows: Table) -> List<u64> {
-  var series = @field.values(rows).map(value => u64(value))
-  mask = @field.mask()
-  @predict(rows, (row, predicted) => {
-    value = series[row]
-    series[row] = departures.between(predicted, value, mask)
-    value
-  })
+// Fills in the field from its departures. The bytes that a check covers have to be there already.
+pub simd fn Rule.restore(self, edit rows: Table, series: Series) {
+  var values = series.words()
+  mask = u32(@field.mask())
+  match @pattern {
+    :constant(constant) => for edit value in values { value = apply32(constant, value, mask) }
+    :slow => add_up(edit values, 0, mask)
+    :counter(counter) if counter.low == 0 and counter.high == mask => {
+      add_up(edit values, counter.step, mask)
+    }
+    :counter(counter) => {
+      var last = u32(0)
+      for edit value in values {
+        last = apply32(counter.after(last), value, mask)
+        value = last
+      }
+    }
+    :check(check) => {
+      totals = check.expected(@field.first, rows)
+      expected = totals[..values.size]
+      for row, edit value in values { value = apply32(expected[row], value, mask) }
+    }
+  }
 
-  series
+  @field.fill(edit rows, values)
 }
 
-// Fills in the field from its departures. The bytes that a check covers have to be there already.
-pub fn Rule.restore(self, edit rows: Table, take series: List<u64>) {
-  mask = @field.mask()
-  @predict(rows, (row, predicted) => {
-    series[row] = departures.apply(predicted, series[row], mask)
-    series[row]
-  })
+// Turns departures into values, each of which was predicted to be `step` more than the last. Such a
+// value is a running total, which takes three additions for eight rows.
+inline fn add_up(edit values: [u32], step: u32, mask: u32) {
+  var last = u32(0), start: Size = 0
+  while start + 8 <= values.size {
+    var totals = [u32(0); 8]
+    for k in 0..8 {
+      totals[k] = apply32(step, values[start + k], u32.max_value())
+    }
 
-  @field.fill(edit rows, series.map(value => u32(value)))
+    totals = add_earlier(add_earlier(add_earlier(totals, 1), 2), 4)
+    for k in 0..8 { values[start + k] = (last +% totals[k]) & mask }
+    last = last +% totals[7]
+    start += 8
+  }
+
+  for edit value in values[start..] {
+    last = apply32(last +% step, value, mask)
+    value = last
+  }
+}
+
+inline fn add_earlier(totals: [u32; 8], distance: Int) -> [u32; 8] {
+  var earlier = [u32(0); 8], sums = totals
+  for k in distance..8 { earlier[k] = totals[k - distance] }
+  for k in 0..8 { sums[k] = sums[k] +% earlier[k] }
+  sums
 }

@@ -1,3 +1,4 @@
+import random
 import ./helpers { table_of }
 
 fn last_byte_rule(pattern: Pattern) -> Rule { Rule { field: fields.byte(2), pattern } }
@@ -5,7 +6,7 @@ fn last_byte_rule(pattern: Pattern) -> Rule { Rule { field: fields.byte(2), patt
 test "a counter that skips a value departs once" {
   rows = table_of(7, i => [0, 0, [1, 2, 3, 1, 3, 1, 2][i]])
   rule = last_byte_rule(:counter(Counter { step: 1, low: 1, high: 3 }))
-  expect rule.departures_in(rows) == [0, 0, 0, 0, 2, 0, 0]
+  expect rule.departures_in(rows).words() == [0, 0, 0, 0, 2, 0, 0]
 }
 
 fn check_byte(checksum: Checksum, seed: u8) -> u8 {
@@ -27,4 +28,60 @@ test "a field comes back however badly its rule fits" (values: List<u8>, any_pat
   rule = last_byte_rule(pattern)
   rule.restore(edit rebuilt, rule.departures_in(rows))
   expect rebuilt == rows
+}
+
+// A row at a time, as the first version did it.
+fn plain_departures(rule: Rule, rows: Table) -> List<u32> {
+  field = rule.field
+  var last = 0
+  List.filled_by(rows.count, row => {
+    word = List
+      .filled_by(field.byte_count(), place => {
+        Int(rows.column(field.byte_at(place))[row]) << (8 * place)
+      })
+      .sum()
+
+    value = (word >> field.shift) % (1 << field.width)
+    predicted = match rule.pattern {
+      :constant(constant) => Int(constant)
+      :slow => last
+      :counter(counter) => last
+        + counter.step
+        - if last + counter.step > counter.high { counter.modulus() } else { 0 }
+      :check(check) => Int(check.expected(field.first, rows)[row])
+    }
+
+    last = value
+    u32(departures.between(u64(predicted), u64(value), field.mask()))
+  })
+}
+
+test "a field of any shape departs as it would a row at a time, and comes back" (
+  seed: Int,
+  count: u8,
+) {
+  var rng = random.new(seed), number = 0
+  low = rng.below(32)
+  field = fields.word(0, 4, fields.ByteOrder.all[rng.below(2)]).part(low, rng.between(low + 1, 32))
+  top = Int(field.mask())
+  high = rng.between(1, top)
+  pattern: Pattern = each(
+    Pattern.constant(u32(high)),
+    Pattern.slow,
+    Pattern.counter(Counter { step: u32(high), low: 0, high: u32(top) }),
+    Pattern.counter(Counter { step: 1, low: u32(high / 2), high: u32(high) }),
+  )
+
+  rows = table_of(Int(count) + 1, _ => {
+    number += if rng.below(4) == 0 { rng.below(1 << rng.below(33)) } else { 1 << low }
+    [number, number >> 8, number >> 16, number >> 24]
+  })
+
+  rule = Rule { field, pattern }
+  series = rule.departures_in(rows)
+  expect series.words() == plain_departures(rule, rows)
+
+  var rebuilt = table_of(rows.count, _ => [0, 0, 0, 0])
+  rule.restore(edit rebuilt, series)
+  expect field.values(rebuilt) == field.values(rows)
 }

@@ -6,6 +6,7 @@ import ./departures
 import ./fields { Field }
 import ./recording { Table }
 import ./rules { Rule }
+import ./series { Series }
 
 const sample_size = 256
 
@@ -105,15 +106,18 @@ pub inline fn Survey.flips_at(self, field: Field, bit: Int) -> Int {
 
 pub fn Survey.rule_cost(self, rule: Rule) -> Int {
   if @is_worth_sampling() {
-    both = rule.departures_in(@pairs)
-    series = List.filled_by(sample_size, i => both[2 * i + 1])
-    if series.count(departure => departure != 0) >= min_sampled_exceptions {
+    series = second_of_each_pair(rule.departures_in(@pairs).words())
+    if series.count_nonzero() >= min_sampled_exceptions {
       return columns.describe(rule).size
         + departures.encode(series).size * @rows.count / sample_size
     }
   }
 
   columns.encode(rule, @rows).bytes.size
+}
+
+simd fn second_of_each_pair(both: [u32]) -> Series {
+  Series.of(both.size / 2, i => both[2 * i + 1])
 }
 
 pub fn Survey.plain_cost(self, field: Field) -> Int {

@@ -4,11 +4,13 @@
 //   if there are any: each one's type and gap, how the clock tracks, and each frame's step
 //   the extra frames' types, and their times since the frame before
 //   for each type that filled a slot: how far each such frame was from its predicted time
+import hint
 import ./bus_clock { BusClock, Tracking, max_smoothing, max_tolerance }
 import ./cycles { Cycle, Slot }
-import ./departures
+import ./departures { Coded }
 import ./recording { Recording, Time }
 import ./schedule { Schedule, Step }
+import ./series { Cursor, Series, escape }
 import ./wire { Malformed }
 
 const all_bits = u64.max_value()
@@ -26,7 +28,7 @@ pub data Timeline {
 }
 
 pub fn discover(frames: Recording) -> Timeline {
-  without_cycle = encode(Cycle {}, frames)
+  without_cycle = encode_without_cycle(frames)
   cycle = best_cycle(frames) else return without_cycle
   keep_if_it_pays(
     Timeline { ..encode(cycle, frames), spared: without_cycle.bytes.size },
@@ -87,79 +89,122 @@ fn step_of(code: u64) -> Step? {
   if code == extra_code { :extra } else { :skip(try Size.of(code - 1)) }
 }
 
-// Each frame's step, and for one that fills a slot, how long after the last such frame it's due.
-data Walk { codes: List<u64>, waits: List<u64> }
+// Follows the frames' steps through a cycle. `larges` counts the large codes so far.
+type Walk { position: Schedule, large_codes: [u64], larges: Size }
+
+fn Walk.new(slots: [Slot], codes: Series) -> Walk {
+  Walk { position: Schedule(slots), large_codes: codes.large, larges: 0 }
+}
+
+// Takes the next frame's entry in `codes.small`. If it fills a slot, this returns its type's index,
+// and how long after the last such frame it's due.
+inline fn Walk.next(edit self, small_code: u8) -> (u32, u64)? {
+  if small_code == 0 { return @position.advance(0) }
+
+  hint.cold_path()
+  code = if small_code < escape { u64(small_code) } else { @large_codes[@larges] }
+  @larges += Int(small_code == escape)
+  match step_of(code) else panic("codes are checked as they're read") {
+    :skip(count) => @position.advance(count)
+    :extra => none
+  }
+}
+
+// Every frame is then an extra.
+simd fn encode_without_cycle(frames: Recording) -> Timeline {
+  (order, times) = (frames.order[..], frames.times[..])
+  var out = List<u8>()
+  wire.put_number(edit out, 0)
+  wire.put_bytes(edit out, departures.encode(Series.of(order.size, at => order[at])))
+
+  var small = List.filled(times.size, u8(0))
+  if not times.is_empty() { small[0] = u8(min(delay_before(0, times), escape)) }
+  for at in 1..times.size { small[at] = u8(min(delay(times[at - 1], times[at]), escape)) }
+  wire.put_bytes(edit out, departures.encode_with(small, at => delay_before(at, times)))
+  Timeline { slots: [], missed_polls: 0, extra_frames: order.size, bytes: out }
+}
+
+inline fn delay(earlier: Time, later: Time) -> u64 {
+  departures.between(u64(earlier), u64(later), all_bits)
+}
+
+inline fn delay_before(at: Int, times: [Time]) -> u64 {
+  delay(if at == 0 { 0 } else { times[at - 1] }, times[at])
+}
 
 fn encode(cycle: Cycle, frames: Recording) -> Timeline {
   slots = cycle.slots
-  var walk = Walk { codes: [], waits: [] }, missed_polls = i128(0)
-  var extra_types = List<u64>(), extra_delays = List<u64>()
-  schedule.align(cycle, frames, (at, step, wait) => {
-    walk.waits.push(wait)
-    walk.codes.push(code_of(step))
+  var codes = Series.zeros(frames.order.size), missed_polls = i128(0)
+  var extra_types = Series {}, extra_delays = Series {}
+  schedule.align(cycle, frames, (at, step, _) => {
+    codes.set(at, code_of(step))
     if step is :skip(count) {
       // The first step only says where in the cycle the block begins.
-      if at > extra_types.size { missed_polls += count }
+      if at > extra_types.small.size { missed_polls += count }
     } else {
       extra_types.push(frames.order[at])
-      extra_delays.push(
-        departures.between(time_before(at, frames.times), u64(frames.times[at]), all_bits)
-      )
+      extra_delays.push(delay_before(at, frames.times))
     }
   })
 
-  var out = List<u8>(), tracking = Tracking {}
+  var out = List<u8>()
   wire.put_number(edit out, slots.size)
-  if not slots.is_empty() {
-    for slot in slots {
-      wire.put_number(edit out, slot.index)
-      wire.put_number(edit out, slot.gap)
-    }
-
-    tracking = best_tracking(walk, frames)
-    wire.put_number(edit out, tracking.tolerance)
-    wire.put_number(edit out, tracking.smoothing)
-    wire.put_bytes(edit out, departures.encode(walk.codes))
+  for slot in slots {
+    wire.put_number(edit out, slot.index)
+    wire.put_number(edit out, slot.gap)
   }
 
-  wire.put_bytes(edit out, departures.encode(extra_types))
-  wire.put_bytes(edit out, departures.encode(extra_delays))
-  out.extend(encode_lateness(walk, frames, frames.times.size, tracking))
-  Timeline { slots, missed_polls, extra_frames: extra_types.size, bytes: out }
-}
+  tracking = best_tracking(slots, codes, frames)
+  wire.put_number(edit out, tracking.tolerance)
+  wire.put_number(edit out, tracking.smoothing)
+  for series in [codes, extra_types, extra_delays] {
+    wire.put_bytes(edit out, departures.encode(series))
+  }
 
-fn time_before(at: Int, times: [Time]) -> u64 {
-  if at == 0 { 0 } else { u64(times[at - 1]) }
+  out.extend(encode_lateness(slots, codes, frames, frames.times.size, tracking))
+  Timeline { slots, missed_polls, extra_frames: extra_types.small.size, bytes: out }
 }
 
 // Codes the times of those of the first `count` frames that fill a slot. Each type has a series of
 // its own, since a controller's requests jitter less than a device's replies.
-fn encode_lateness(walk: Walk, frames: Recording, count: Size, tracking: Tracking) -> List<u8> {
-  var clock = BusClock(tracking), by_type = List.filled(frames.tables.size, List<u64>())
-  for at in 0..count {
-    if walk.codes[at] == extra_code { continue }
-    time = u64(frames.times[at])
-    by_type[frames.order[at]].push(
-      departures.between(clock.advance(walk.waits[at]), time, all_bits)
-    )
+simd fn encode_lateness(
+  slots: [Slot],
+  codes: Series,
+  frames: Recording,
+  count: Size,
+  tracking: Tracking,
+) -> List<u8> {
+  var clock = BusClock(tracking), by_type = List.filled(frames.tables.size, Series {})
+  for index, edit series in by_type {
+    series.small.reserve_exact(min(count, frames.tables[index].count))
+  }
+
+  times = frames.times[..count]
+  var walk = Walk(slots, codes)
+  for at, code in codes.small[..count] {
+    (index, wait) = walk.next(code) else continue
+    time = u64(times[at])
+    by_type[index].push(departures.between(clock.advance(wait), time, all_bits))
     clock.observe(time)
   }
 
   var out = List<u8>()
   for series in by_type {
-    if not series.is_empty() { wire.put_bytes(edit out, departures.encode(series)) }
+    if not series.small.is_empty() { wire.put_bytes(edit out, departures.encode(series)) }
   }
 
   out
 }
 
-fn best_tracking(walk: Walk, frames: Recording) -> Tracking {
+fn best_tracking(slots: [Slot], codes: Series, frames: Recording) -> Tracking {
   count = min(frames.times.size, trial_size)
   var errors: List<Int> = [0]
-  for at in 1..count {
-    if walk.codes[at] == 0 and walk.codes[at - 1] != extra_code {
+  var walk = Walk(slots, codes)
+  for at, code in codes.small[..count] {
+    (_, wait) = walk.next(code) else continue
+    if at > 0 and code == 0 and codes.small[at - 1] != extra_code {
       gap = cycles.gap_between(frames.times[at - 1], frames.times[at])
-      errors.push((gap - Int(walk.waits[at])).abs())
+      errors.push((gap - Int(wait)).abs())
     }
   }
 
@@ -168,91 +213,87 @@ fn best_tracking(walk: Walk, frames: Recording) -> Tracking {
   tolerance = 2 * errors[errors.size * 98 / 100]
   choices =
     [0, max_smoothing / 2, max_smoothing].map(smoothing => Tracking { tolerance, smoothing })
-  choices.min_by(tracking => encode_lateness(walk, frames, count, tracking).size)
+  choices.min_by(tracking => encode_lateness(slots, codes, frames, count, tracking).size)
     else panic("there are three choices")
 }
 
-pub data Decoded { order: List<u32>, times: List<Time> }
+// Passes `visit` each frame's position, its type's index and its time. `counts` has the number of
+// frames of each type, and no type is visited more often than that.
+pub inline fn read(edit input: wire.Reader, counts: [Size], visit: fn(Int, u32, Time))
+    fails Malformed {
+  Parts { slots, tracking, codes, extra_types, extra_delays, lateness } =
+    take read_parts(edit input, counts)
+  var clock = BusClock(tracking), time = u64(0), extras = 0
+  var delays = extra_delays, by_type = lateness
+  var walk = Walk(slots, codes)
+  for at, code in codes.small {
+    if walk.next(code) is some((index, wait)) {
+      departure = by_type[index].next() else fail Malformed {}
+      time = departures.apply(clock.advance(wait), departure, all_bits)
+      clock.observe(time)
+      visit(at, index, Time.of(time) else fail Malformed {})
+    } else {
+      time = departures.apply(time, delays.next() else panic("each extra has a delay"), all_bits)
+      visit(at, extra_types[extras], Time.of(time) else fail Malformed {})
+      extras += 1
+    }
+  }
+}
 
-pub fn read(edit input: wire.Reader, type_count: Size, count: Size) -> Decoded fails Malformed {
+data Parts {
+  slots: List<Slot>,
+  tracking: Tracking,
+  codes: Series,
+  extra_types: List<u32>,
+  extra_delays: Cursor,
+  lateness: List<Cursor>,
+}
+
+simd fn read_parts(edit input: wire.Reader, counts: [Size]) -> Parts fails Malformed {
+  count: Size = counts.sum(each => Int(each))
   var slots = List<Slot>(), tracking = Tracking {}
   for _ in 0..input.number(count) {
-    index = u32(input.number(type_count - 1))
+    index = u32(input.number(counts.size - 1))
     slots.push(Slot { index, gap: input.number(cycles.max_gap) })
   }
 
   codes = if slots.is_empty() {
-    List.filled(count, extra_code)
+    Series { small: List.filled(count, u8(extra_code)) }
   } else {
     tracking.tolerance = input.number(max_tolerance)
     tracking.smoothing = input.number(max_smoothing)
     departures.decode(input.bytes(), count)
   }
 
-  (order, walk) = read_order(edit input, slots, codes, type_count)
-  times = read_times(edit input, order, walk, tracking, type_count)
-  Decoded { order, times }
-}
+  if codes.large.any(code => step_of(code) is none) { fail Malformed {} }
 
-fn read_order(
-  edit input: wire.Reader,
-  slots: [Slot],
-  take codes: List<u64>,
-  type_count: Size,
-) -> (List<u32>, Walk) fails Malformed {
-  var extra_types = Series.read(edit input, codes.count(code => code == extra_code))
-  var order = List.filled(codes.size, u32(0)), waits = List.filled(codes.size, u64(0))
-  var position = Schedule(slots)
-  for at, code in codes {
-    match step_of(code) else fail Malformed {} {
-      :skip(count) => (order[at], waits[at]) = position.advance(count)
-      :extra => {
-        index = extra_types.next()
-        if index >= u64(type_count) { fail Malformed {} }
-        order[at] = u32(index)
-      }
-    }
+  extra_count = codes.small.count(code => code == extra_code)
+  types = departures.decode(input.bytes(), extra_count)
+  if types.large.any(index => index >= u64(counts.size)) { fail Malformed {} }
+  extra_types = types.words()
+
+  var filling = counts.list()
+  for index in extra_types {
+    if index >= filling.size or filling[index] == 0 { fail Malformed {} }
+    filling[index] -= 1
   }
 
-  (order, Walk { codes, waits })
-}
-
-fn read_times(
-  edit input: wire.Reader,
-  order: [u32],
-  walk: Walk,
-  tracking: Tracking,
-  type_count: Size,
-) -> List<Time> fails Malformed {
-  var filled = List.filled(type_count, 0)
-  for at, index in order { filled[index] += Int(walk.codes[at] != extra_code) }
-
-  var extra_delays = Series.read(edit input, order.size - filled.sum())
-  var lateness =
-    filled.map(count => if count > 0 { Series.read(edit input, count) } else { Series {} })
-  var times = List<Time>.filled(order.size, 0), clock = BusClock(tracking), time = u64(0)
-  for at, index in order {
-    if walk.codes[at] == extra_code {
-      time = departures.apply(time, extra_delays.next(), all_bits)
-    } else {
-      time = departures.apply(clock.advance(walk.waits[at]), lateness[index].next(), all_bits)
-      clock.observe(time)
-    }
-
-    times[at] = Time.of(time) else fail Malformed {}
+  extra_delays = Coded { bytes: input.bytes(), count: extra_count }
+  var coded = List<Coded>()
+  for frames in filling {
+    coded.push(Coded { bytes: if frames > 0 { input.bytes() } else { [] }, count: frames })
   }
 
-  times
-}
+  coded.push(extra_delays)
 
-// Decoded departures, to be used in order.
-type Series { items: List<u64> = [], used: Size = 0 }
-
-fn Series.read(edit input: wire.Reader, count: Size) -> Series fails Malformed {
-  Series { items: departures.decode(input.bytes(), count) }
-}
-
-inline fn Series.next(edit self) -> u64 {
-  @used += 1
-  @items[@used - 1]
+  var cursors = List<Cursor>()
+  for series in take departures.decode_all(coded) { cursors.push(Cursor(series)) }
+  Parts {
+    slots,
+    tracking,
+    codes,
+    extra_types,
+    extra_delays: cursors.remove(counts.size),
+    lateness: cursors,
+  }
 }

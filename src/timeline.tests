@@ -5,9 +5,13 @@ import ./helpers { Poll, polls_of, recording_of }
 fn timeline_of(polls: [Poll]) -> Timeline {
   frames = recording_of(polls)
   found = discover(frames)
-  var input = wire.Reader(found.bytes)
-  expect read(edit input, frames.tables.size, polls.size)
-    == Decoded { order: frames.order, times: frames.times }
+  var input = wire.Reader(found.bytes), order = List<u32>(), times = List<Time>()
+  read(edit input, frames.tables.map(rows => rows.count), (_, index, time) => {
+    order.push(index)
+    times.push(time)
+  })
+
+  expect order == frames.order and times == frames.times
   found
 }
 
