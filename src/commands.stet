@@ -2,23 +2,17 @@
 // `workers.standing_by`.
 import io
 import ./archive { Damage }
-import ./lines { BadLine }
+import ./lines
+import ./recording { Recording }
 import ./report { Report }
 import ./workers
 
 // Packs `text_size` bytes at most in each block, and returns the list of what was discovered.
 pub fn pack(take input: io.Reader, text_size: Size, write: fn([u8]) fails io.Error) -> Text {
-  var writer = archive.Writer(), found = Report(), lines_read = 0
+  var writer = archive.Writer(), found = Report(), parser = lines.Parser()
   write(archive.signature)
   workers.in_order(
-    () => {
-      frames = lines.parse(try next_lines(edit input, text_size)) catch BadLine(line) {
-        fail BadLine { ..line, number: lines_read + line.number }
-      }
-
-      lines_read += frames.times.size
-      :pack(frames)
-    },
+    () => :pack(try next_block(edit input, edit parser, text_size)),
     outcome => {
       :packed(packed) = outcome else panic("any frames can be packed")
       write(writer.record(packed.bytes))
@@ -30,15 +24,27 @@ pub fn pack(take input: io.Reader, text_size: Size, write: fn([u8]) fails io.Err
   found.text(writer.size)
 }
 
-// Returns as many whole lines as fit in `size` bytes. If there's no line feed in them, it returns
-// them all, for the parser to refuse.
-fn next_lines(edit input: io.Reader, size: Size) -> List<u8>? {
-  if input.fill(size) == 0 { return none }
-  available = input.buffered().first_items(size)
-  end = if available.find_last('\n') is some(last) { last + 1 } else { available.size }
-  text = copy available[..end]
-  input.skip(end)
-  text
+// Reads as many whole lines as fit in `size` bytes. If there's no line feed in them, the parser
+// gets them all, and refuses them.
+fn next_block(edit input: io.Reader, edit parser: lines.Parser, size: Size) -> Recording? {
+  var left = size, wanted = 1
+  while left > 0 {
+    is_all = input.fill(min(wanted, left)) < wanted or left <= wanted
+    available = input.buffered().first_items(left)
+    if available.find_last('\n') is some(last) {
+      parser.add(available[..=last])
+      wanted = available.size - last
+      input.skip(last + 1)
+      left -= last + 1
+    } else if not is_all {
+      wanted = 2 * available.size
+    } else {
+      if left == size { parser.add(available) }
+      break
+    }
+  }
+
+  if left == size { none } else { parser.finish() }
 }
 
 pub fn unpack(take input: io.Reader, write: fn([u8]) fails io.Error) {
@@ -47,7 +53,7 @@ pub fn unpack(take input: io.Reader, write: fn([u8]) fails io.Error) {
     () => :unpack(try reader.next_block()),
     outcome => {
       :unpacked(frames) = outcome else fail Damage.corrupt
-      write(lines.format(frames))
+      lines.format_with(frames, write)
     },
   )
 }

@@ -1,6 +1,7 @@
 // These use tiny blocks, so that a short recording has many.
 import system { FakeDisk }
 import ./block
+import ./lines { BadLine }
 
 with Fs, Disk, FileInfo, FileControl = FakeDisk.new()
 

@@ -3,6 +3,10 @@
 //   1800000000000250 01A0 07F3C210
 //
 // A frame has just one spelling, so text that's accepted comes back byte for byte.
+part parsing, formatting
+
+import hint
+import ./transpose
 import ./recording { FrameType, PayloadSize, Recording, Table, Time, max_payload_size }
 
 const max_time_digits = 19
@@ -32,91 +36,28 @@ const hex_pairs: List<u16> = List.filled_by(256, byte => {
   (u16(hex_digits[byte / 16]) << 8) | u16(hex_digits[byte % 16])
 })
 
-pub fn parse(text: [u8]) -> Recording fails BadLine {
-  var frames = Recording {}, table_indexes = Map<Int, u32>(), at = 0
-  while at < text.size {
-    number = frames.times.size + 1
-    end = at + text[at..].find_or_end('\n')
-    line = text[at..end]
-    if end == text.size and line.size < max_line_size {
-      fail BadLine { number, problem: :unfinished }
-    }
+// Payloads are converted this many bytes at a time.
+const piece_size = 16
 
-    add_frame(line, edit frames, edit table_indexes) catch problem {
-      fail BadLine {
-        number,
-        problem: if line.ends_with("\r") { :carriage_return } else { problem },
-      }
-    }
+const hex_row: [u8; 16] = [
+  '0', '1', '2', '3', '4', '5', '6', '7', '8', '9', 'A', 'B', 'C', 'D', 'E', 'F',
+]
 
-    at = end + 1
-  }
+// A time's last eight digits are its tail. Those before them, its head, only change every 100 s.
+const tail_digits = 8
+const tail_values = 100_000_000
 
-  for edit rows in frames.tables {
-    rows = Table.of_rows(rows.frame_type, rows.count, rows.bytes)
-  }
+// A label is the six characters after the time, as a number with the first one lowest: a space, the
+// identifier, and another space or a line feed.
+const label_size = 6
 
-  frames
-}
-
-fn add_frame(line: [u8], edit frames: Recording, edit table_indexes: Map<Int, u32>) fails Problem {
-  time_end = line.find_or_end(' ')
-  time = parse_time(line[..time_end]) else fail :bad_time
-
-  var id = [u8(0); 2]
-  id_digits = line.slice(time_end + 1, time_end + 5) else fail :bad_id
-  if not decode_hex(id_digits, edit id) { fail :bad_id }
-
-  rest = line[time_end + 5..]
-  size = PayloadSize.of(rest.size / 2) else fail :too_long
-  frame_type = FrameType { id: id.load_be16(0), size }
-  index = table_indexes.get_or_insert(frame_type.key(), u32(frames.tables.size))
-  if index == frames.tables.size { frames.tables.push(Table { frame_type }) }
-
-  edit rows = frames.tables[index]
-  if not rest.is_empty() {
-    if rest[0] != ' ' or size == 0 or rest.size % 2 == 0 { fail :bad_payload }
-    start = rows.bytes.size
-    rows.bytes.grow_by(size, 0)
-    if not decode_hex(rest[1..], edit rows.bytes[start..]) { fail :bad_payload }
-  }
-
-  rows.count += 1
-  frames.order.push(index)
-  frames.times.push(time)
-}
-
-fn parse_time(digits: [u8]) -> Time? {
-  if digits.size > 1 and digits[0] == '0' { return none }
-  Time.of(try digits.parse_digits(10))
-}
-
-// Returns false if any of the digits isn't one.
-inline fn decode_hex(digits: [u8], edit bytes: [u8]) -> Bool {
-  require digits.size == 2 * bytes.size
-
-  var seen = u8(0)
-  for i in 0..bytes.size {
-    high = hex_values[digits[2 * i]]
-    low = hex_values[digits[2 * i + 1]]
-    seen |= high | low
-    bytes[i] = (high <<% 4) | low
-  }
-
-  seen != not_hex
-}
-
-pub fn format(frames: Recording) -> List<u8> {
-  var text = List<u8>(), next_rows = List.filled(frames.tables.size, 0)
-  text.reserve(frames.tables.sum(rows => rows.count * max_overhead + 2 * rows.bytes.size))
-  payloads = frames.tables.map(rows => rows.payloads())
-  for i, index in frames.order {
-    FrameType { id, size } = frames.tables[index].frame_type
-    put_line(edit text, frames.times[i], id, payloads[index].chunk(next_rows[index], size))
-    next_rows[index] += 1
-  }
-
-  text
+fn label_of(frame_type: FrameType) -> u64 {
+  var label = [u8(0); 8]
+  label[0] = ' '
+  label.store_be16(1, hex_pairs[frame_type.id >> 8])
+  label.store_be16(3, hex_pairs[frame_type.id & 0xff])
+  label[5] = if frame_type.size == 0 { '\n' } else { ' ' }
+  label.load_le64(0)
 }
 
 pub inline fn put_line(edit text: List<u8>, time: Time, id: u16, payload: [u8]) {

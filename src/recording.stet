@@ -1,6 +1,5 @@
 // A stretch of bus traffic in memory. Payloads are grouped by frame type, since rules are found
 // and applied for one type at a time.
-import ./transpose
 
 pub const max_payload_size = 255
 
@@ -20,13 +19,14 @@ pub data Table { frame_type: FrameType, count: Size = 0, bytes: List<u8> = [] }
 
 // `payloads` has them end to end.
 pub fn Table.of_rows(frame_type: FrameType, count: Size, payloads: [u8]) -> Table {
-  Table { frame_type, count, bytes: transpose.to_columns(payloads, count, frame_type.size) }
+  size = frame_type.size
+  bytes = List.filled_by(count * size, at => payloads[at % count * size + at / count])
+  Table { frame_type, count, bytes }
 }
 
 pub fn Table.payloads(self) -> List<u8> {
-  var payloads = List.filled(@bytes.size, u8(0))
-  transpose.to_rows(@bytes, @count, @frame_type.size, edit payloads)
-  payloads
+  size = @frame_type.size
+  List.filled_by(@bytes.size, at => @bytes[at % size * @count + at / size])
 }
 
 pub inline fn Table.column(self, index: Int) -> edit [u8] { @bytes.chunk(index, @count) }
