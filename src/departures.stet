@@ -10,7 +10,7 @@ part decoding
 
 import hint
 import ./range_coder { Context, Decoder, Encoder, Models, context_count }
-import ./series { Series, escape }
+import ./series { Series, end_of_zeros, escape }
 import ./wire { Malformed }
 
 const byte_follows = 14
@@ -105,22 +105,6 @@ pub inline fn encode_with(small: [u8], large_at: fn(Int) -> u64) -> List<u8> {
   }
 
   coder.finish()
-}
-
-inline fn end_of_zeros(bytes: [u8], start: Size) -> Size {
-  var at = start
-  while at + 32 <= bytes.size {
-    var found = u32(0)
-    for k in 0..32 {
-      found |= if bytes[at + k] != 0 { u32(1) << k } else { 0 }
-    }
-
-    if found != 0 { return at + found.trailing_zeros() }
-    at += 32
-  }
-
-  while at < bytes.size and bytes[at] == 0 { at += 1 }
-  at
 }
 
 inline fn put_number(

@@ -3,11 +3,31 @@
 // Each frame is placed from the last one that filled a slot, and never by counting from the start.
 // So a missed poll is one step that skips a slot, and the frames after it are as predicted.
 import ./cycles { Cycle, Slot, gap_between }
+import ./departures
 import ./recording { Recording, Time }
+import ./series { Series }
 
 // A frame fills a slot, after skipping this many, or is an extra that leaves the cycle where it
 // was.
 pub type Step = skip(Size) | extra
+
+// A step's code is 0 if the frame is next in turn.
+pub const extra_code: u64 = 1
+
+fn code_of(step: Step) -> u64 {
+  claim step_of(result) == step
+
+  match step {
+    :skip(0) => 0
+    :extra => extra_code
+    :skip(count) => u64(count) + 1
+  }
+}
+
+pub fn step_of(code: u64) -> Step? {
+  if code == 0 { return :skip(0) }
+  if code == extra_code { :extra } else { :skip(try Size.of(code - 1)) }
+}
 
 // offsets[i] is the sum of the first i gaps. A frame is on time if it's within `slack` of its slot.
 pub type Schedule { pub readonly slots: List<Slot>, offsets: List<Int>, slack: Int, next: Size }
@@ -43,37 +63,149 @@ fn Schedule.after(self, at: Size) -> Size {
 const max_slots_tried = 32
 const max_lookahead = 256
 
-// Calls `visit` with each frame's position and step, and for one that fills a slot, how long after
-// the last such frame it was due.
-pub inline fn align<E>(cycle: Cycle, frames: Recording, visit: fn(Int, Step, u64) fails E) fails E {
+// `codes` has each frame's step, and `bits` is a rough size for the cycle and the departures from
+// it.
+pub data Alignment { codes: Series, bits: Int }
+
+// Roughly what it takes to describe a slot, and to code a frame that's out of turn.
+const slot_bits = 24
+const step_bits = 12
+
+// Returns none if the bits would reach `budget`. `gaps` are the frames' `short_gaps`.
+pub fn align(cycle: Cycle, frames: Recording, gaps: [i32], budget: Int) -> Alignment? {
   var schedule = Schedule(cycle.slots, cycle.slack)
   var places = List.filled(frames.tables.size, List<Int>())
   for at, slot in cycle.slots { places[slot.index].push(at) }
 
-  var last_filled: Time? = none
-  for i, index in frames.order {
-    step = schedule.step_for(places[index], frames, i, last_filled)
-    var wait = u64(0)
-    if step is :skip(count) {
-      wait = schedule.advance(count).1
-      last_filled = frames.times[i]
+  expected = Timetable(cycle)
+  var codes = Series.zeros(frames.order.size), bits = slot_bits * cycle.slots.size
+  var last_filled: Time? = none, i = 0
+  while i < frames.order.size {
+    step = schedule.step_for(places[frames.order[i]], expected.types, frames, i, last_filled)
+    wait = if step is :skip(count) { schedule.advance(count).1 } else { 0 }
+    due = u64(last_filled else 0) +% wait
+    bits += departures.between(due, u64(frames.times[i]), u64.max_value()).bit_width()
+    if step != :skip(0) {
+      bits += step_bits
+      codes.set(i, code_of(step))
     }
 
-    visit(i, step, wait)
+    i += 1
+    if step != :extra {
+      (count, error_bits) = expected.count_on_time(schedule.next, frames.order[i..], gaps[i..])
+      schedule.next = (schedule.next + count) % cycle.slots.size
+      bits += error_bits
+      i += count
+      last_filled = frames.times[i - 1]
+    }
+
+    if bits >= budget { return none }
   }
+
+  Alignment { codes, bits }
 }
 
-// `places` are the slots of frame `current`'s type.
+// Longer gaps, and those that run backward, are left to `step_for`.
+const max_short_gap = 1 << 29
+
+// The time from the frame before to each frame, or more than `max_short_gap` if that isn't short.
+pub simd fn short_gaps(times: [Time]) -> List<i32> {
+  var gaps = List.filled(times.size, i32(max_short_gap + 1))
+  for at in 1..times.size {
+    gaps[at] = i32(min(u64.wrap(times[at] - times[at - 1]), max_short_gap + 1))
+  }
+
+  gaps
+}
+
+const lane_count = 16
+
+// A cycle's slots in a form for vectors, which go on past its end into the next laps. A frame is on
+// time if its gap is from `least` to `most`.
+type Timetable { size: Size, types: List<u32>, gaps: List<i32>, least: List<i32>, most: List<i32> }
+
+fn Timetable.new(cycle: Cycle) -> Timetable {
+  size = cycle.slots.size
+  var expected = Timetable { size, types: [], gaps: [], least: [], most: [] }
+  for at, slot in cycle.slots {
+    gap_after = cycle.slots[if at + 1 < size { at + 1 } else { 0 }].gap
+    expected.types.push(slot.index)
+    expected.gaps.push(i32(min(slot.gap, max_short_gap)))
+    expected.least.push(
+      i32(if slot.gap > max_short_gap { i32.max_value() } else { max(0, slot.gap - cycle.slack) })
+    )
+    expected.most.push(i32(min(slot.gap + min(cycle.slack, gap_after / 2), max_short_gap)))
+  }
+
+  // Laps are added until a vector can't pass a whole one, and then as far as a frame looks ahead.
+  expected.size = lane_count.round_up(size)
+  for at in 0..expected.size - size + max_lookahead {
+    expected.types.push(expected.types[at])
+    expected.gaps.push(expected.gaps[at])
+    expected.least.push(expected.least[at])
+    expected.most.push(expected.most[at])
+  }
+
+  expected
+}
+
+// How many of these frames in a row are in turn and on time from slot `start` on, and the bits in
+// their errors. It may leave out the last few.
+simd fn Timetable.count_on_time(self, start: Size, order: [u32], gaps: [i32]) -> (Int, Int) {
+  require gaps.size == order.size
+
+  size = @size
+  (types, due) = (@types[..size + lane_count], @gaps[..size + lane_count])
+  (least, most) = (@least[..size + lane_count], @most[..size + lane_count])
+  var at: Size = 0, slot = start, bits = [u32(0); lane_count], widths = [u32(0); lane_count]
+  while at + lane_count <= order.size {
+    if slot >= size { slot -= size }
+    if slot >= size { panic("a vector doesn't pass a whole lap") }
+
+    var fitting = u32(0)
+    for k in 0..lane_count {
+      gap = gaps[at + k]
+      fits = (order[at + k] == types[slot + k]) & (gap >= least[slot + k]) & (gap <= most[slot + k])
+      fitting |= if fits { u32(1) << k } else { 0 }
+    }
+
+    for k in 0..lane_count {
+      error = gaps[at + k] -% due[slot + k]
+      widths[k] = u32(u32.wrap((error <<% 1) ^ (error >> 31)).bit_width())
+    }
+
+    if fitting != 0xffff {
+      count = u32((~fitting).trailing_zeros())
+      for k in 0..lane_count {
+        bits[k] = bits[k] +% if u32(k) < count { widths[k] } else { 0 }
+      }
+
+      at += count
+      break
+    }
+
+    for k in 0..lane_count { bits[k] = bits[k] +% widths[k] }
+    at += lane_count
+    slot += lane_count
+  }
+
+  var total = u32(0)
+  for k in 0..lane_count { total = total +% bits[k] }
+  (at, total)
+}
+
+// `places` are the slots of frame `current`'s type, and `types` are a timetable's.
 inline fn Schedule.step_for(
   self,
   places: [Int],
+  types: [u32],
   frames: Recording,
   current: Int,
   last_filled: Time?,
 ) -> Step {
   if places.is_empty() { return :extra }
 
-  some(last_time) = last_filled else return :skip(@first_slot(places, frames, current))
+  some(last_time) = last_filled else return :skip(@first_slot(places, types, frames, current))
 
   elapsed = gap_between(last_time, frames.times[current])
   is_in_turn = @slots[@next].index == frames.order[current]
@@ -87,8 +219,8 @@ inline fn Schedule.step_for(
     return :skip(@skip_by_spacing(places, frames, current) else 0)
   }
 
-  (count, if_moved) = @skip_by_order(places, frames, current)
-  if_stayed = @frames_in_turn(@next, frames, current)
+  (count, if_moved) = @skip_by_order(places, types, frames, current)
+  if_stayed = frames_in_turn(types[@next..], frames, current)
   if if_moved > if_stayed { return :skip(count) }
   if if_moved < if_stayed or if_stayed == 0 { return :extra }
 
@@ -122,17 +254,26 @@ fn Schedule.skip_by_time(self, places: [Int], elapsed: Int) -> Int? {
 }
 
 // A block begins at the slot after which the most frames are on time, or failing that in turn.
-fn Schedule.first_slot(self, places: [Int], frames: Recording, current: Int) -> Int {
+fn Schedule.first_slot(self, places: [Int], types: [u32], frames: Recording, current: Int) -> Int {
   @nearest(places).max_by(at => {
-    (@frames_on_time(@after(at), frames, current), @frames_in_turn(@after(at), frames, current))
+    (
+      @frames_on_time(@after(at), frames, current),
+      frames_in_turn(types[@after(at)..], frames, current),
+    )
   }) else panic("the type has a slot")
 }
 
 // The least skip after which the most of the coming frames are in turn, and how many that is.
-fn Schedule.skip_by_order(self, places: [Int], frames: Recording, current: Int) -> (Int, Int) {
-  best = @nearest(places).max_by(at => @frames_in_turn(@after(at), frames, current))
+fn Schedule.skip_by_order(
+  self,
+  places: [Int],
+  types: [u32],
+  frames: Recording,
+  current: Int,
+) -> (Int, Int) {
+  best = @nearest(places).max_by(at => frames_in_turn(types[@after(at)..], frames, current))
     else panic("the type has a slot")
-  (@skip_to(best), @frames_in_turn(@after(best), frames, current))
+  (@skip_to(best), frames_in_turn(types[@after(best)..], frames, current))
 }
 
 // The first skip after which a whole lap of frames is on time.
@@ -157,23 +298,35 @@ fn coming(frames: Recording, current: Int) -> [u32] {
   frames.order[current + 1..].first_items(max_lookahead)
 }
 
-// How many frames after `current` have the types of the slots from `start` on.
-fn Schedule.frames_in_turn(self, start: Size, frames: Recording, current: Int) -> Int {
-  @count_matching(start, coming(frames, current), (_, _) => true)
+// How many frames after `current` have these types.
+simd fn frames_in_turn(types: [u32], frames: Recording, current: Int) -> Int {
+  actual = coming(frames, current)
+  expected = types[..actual.size]
+  var at: Size = 0
+  while at + 8 <= actual.size {
+    var differing = u32(0)
+    for k in 0..8 {
+      differing |= if actual[at + k] != expected[at + k] { u32(1) << k } else { 0 }
+    }
+
+    if differing != 0 { return at + differing.trailing_zeros() }
+    at += 8
+  }
+
+  while at < actual.size and actual[at] == expected[at] { at += 1 }
+  at
 }
 
-// How many have those slots' gaps as well.
+// How many have the types of the slots from `start` on, and their gaps as well.
 fn Schedule.frames_on_time(self, start: Size, frames: Recording, current: Int) -> Int {
-  times = frames.times[current..]
-  @count_matching(start, coming(frames, current), (i, slot) => {
-    (gap_between(times[i], times[i + 1]) - slot.gap).abs() <= @slack
-  })
-}
-
-fn Schedule.count_matching(self, start: Size, types: [u32], fits: fn(Int, Slot) -> Bool) -> Int {
+  (types, times) = (coming(frames, current), frames.times[current..])
   var at = start
   for i, index in types {
-    if @slots[at].index != index or not fits(i, @slots[at]) { return i }
+    slot = @slots[at]
+    if slot.index != index or (gap_between(times[i], times[i + 1]) - slot.gap).abs() > @slack {
+      return i
+    }
+
     at = @after(at)
   }
 

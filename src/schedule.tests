@@ -1,18 +1,46 @@
+import random
 import ./helpers { Poll, polls_of, recording_of }
 
 // Type 2 is polled in every other round. The identifiers are also the tables' indexes.
 const cycle: List<(u16, Int)> = [(0, 900), (1, 100), (2, 100), (0, 800), (1, 100)]
 const steady: List<Poll> = polls_of(cycle, 8)
 
-// Each frame that isn't simply next in turn, by its position.
-fn surprises(polls: [Poll]) -> List<(Int, Step)> {
-  var found = List<(Int, Step)>()
-  slots = cycle.map(((index, gap)) => Slot { index, gap })
-  align(Cycle { slots, slack: 20 }, recording_of(polls), (at, step, _) => {
-    if step != :skip(0) { found.push((at, step)) }
-  })
+// Aligns every frame by itself, as the first version did.
+fn plain_alignment(polled: Cycle, frames: Recording) -> Alignment {
+  var schedule = Schedule(polled.slots, polled.slack), last_filled: Time? = none
+  var found = Alignment { codes: Series {}, bits: slot_bits * polled.slots.size }
+  types = List.filled_by(
+    polled.slots.size + max_lookahead,
+    at => polled.slots[at % polled.slots.size].index,
+  )
+  for i, index in frames.order {
+    places = List.filled_by(polled.slots.size, at => at).filter(at => types[at] == index)
+    step = schedule.step_for(places, types, frames, i, last_filled)
+    wait = if step is :skip(count) { schedule.advance(count).1 } else { 0 }
+    error =
+      departures.between(u64(last_filled else 0) +% wait, u64(frames.times[i]), u64.max_value())
+    found.bits += error.bit_width() + if step == :skip(0) { 0 } else { step_bits }
+    found.codes.push(code_of(step))
+    if step != :extra { last_filled = frames.times[i] }
+  }
 
   found
+}
+
+fn steps_for(polled: Cycle, polls: [Poll]) -> List<(Int, Step)> {
+  frames = recording_of(polls)
+  plain = plain_alignment(polled, frames)
+  expect align(polled, frames, short_gaps(frames.times), plain.bits + 1) == plain
+  expect align(polled, frames, short_gaps(frames.times), plain.bits) is none
+
+  var found = List<(Int, Step)>()
+  plain.codes.each_nonzero((at, code) => found.push((at, step_of(code) else panic("it's a step"))))
+  found
+}
+
+// Each frame that isn't simply next in turn, by its position.
+fn surprises(polls: [Poll]) -> List<(Int, Step)> {
+  steps_for(Cycle { slots: cycle.map(((index, gap)) => Slot { index, gap }), slack: 20 }, polls)
 }
 
 expect surprises(steady) == []
@@ -34,9 +62,27 @@ test "after a restart at any slot, the order shows which" {
 }
 
 test "a pause of more polls than a step can count is left to the clock" {
-  var slots = List.filled(100_000, Slot { index: 0, gap: 0 }), steps = List<Step>()
+  var slots = List.filled(100_000, Slot { index: 0, gap: 0 })
   slots[0].gap = 1
-  frames = recording_of([Poll { time: 0, id: 0 }, Poll { time: 1 << 40, id: 0 }])
-  align(Cycle { slots }, frames, (_, step, _) => steps.push(step))
-  expect steps == [:skip(0), :skip(0)]
+  expect steps_for(Cycle { slots }, [Poll { time: 0, id: 0 }, Poll { time: 1 << 40, id: 0 }]) == []
+}
+
+test "frames are aligned in vectors just as they are one at a time" (seed: Int) {
+  var rng = random.new(seed), polls = List<Poll>()
+  unit = [0, 1, 100, max_short_gap / 2][rng.below(4)]
+  polled: List<(u16, Int)> =
+    List.filled_by(rng.between(1, 20), at => (u16(at % 3), unit * rng.below(4)))
+  jitter = rng.between(1, 9)
+  for at, poll in polls_of(polled, 200 / polled.size) {
+    if at < 3 or rng.below(40) > 0 {
+      polls.push(Poll { ..poll, time: poll.time + rng.below(jitter) })
+    }
+
+    if at > 3 and rng.below(60) == 0 { polls.push(Poll { time: poll.time, id: u16(rng.below(4)) }) }
+  }
+
+  _ = steps_for(
+    Cycle { slots: polled.map(((index, gap)) => Slot { index, gap }), slack: rng.below(12) },
+    polls,
+  )
 }

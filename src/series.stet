@@ -34,6 +34,32 @@ pub simd fn Series.count_nonzero(self, start: Size = 0) -> Int {
   @small[start..].count(byte => byte != 0)
 }
 
+// Visits the position and value of each number that isn't zero.
+pub inline fn Series.each_nonzero(self, visit: fn(Int, u64)) {
+  var at = end_of_zeros(@small, 0), larges = 0
+  while at < @small.size {
+    visit(at, if @small[at] < escape { @small[at] } else { @large[larges] })
+    larges += Int(@small[at] == escape)
+    at = end_of_zeros(@small, at + 1)
+  }
+}
+
+pub inline fn end_of_zeros(bytes: [u8], start: Size) -> Size {
+  var at = start
+  while at + 32 <= bytes.size {
+    var found = u32(0)
+    for k in 0..32 {
+      found |= if bytes[at + k] != 0 { u32(1) << k } else { 0 }
+    }
+
+    if found != 0 { return at + found.trailing_zeros() }
+    at += 32
+  }
+
+  while at < bytes.size and bytes[at] == 0 { at += 1 }
+  at
+}
+
 // Each number's lowest 32 bits.
 pub simd fn Series.words(self) -> List<u32> {
   var words = @small.map(byte => u32(byte)), larges = 0

@@ -6,10 +6,10 @@
 //   for each type that filled a slot: how far each such frame was from its predicted time
 import hint
 import ./bus_clock { BusClock, Tracking, max_smoothing, max_tolerance }
-import ./cycles { Cycle, Slot }
+import ./cycles { Slot }
 import ./departures { Coded }
 import ./recording { Recording, Time }
-import ./schedule { Schedule, Step }
+import ./schedule { Schedule, extra_code, step_of }
 import ./series { Cursor, Series, escape }
 import ./wire { Malformed }
 
@@ -28,10 +28,11 @@ pub data Timeline {
 }
 
 pub fn discover(frames: Recording) -> Timeline {
+  best = best_cycle(frames)
   without_cycle = encode_without_cycle(frames)
-  cycle = best_cycle(frames) else return without_cycle
+  (slots, codes) = best else return without_cycle
   keep_if_it_pays(
-    Timeline { ..encode(cycle, frames), spared: without_cycle.bytes.size },
+    Timeline { ..encode(slots, codes, frames), spared: without_cycle.bytes.size },
     without_cycle,
   )
 }
@@ -42,51 +43,18 @@ fn keep_if_it_pays(take with_cycle: Timeline, take without: Timeline) -> Timelin
   if with_cycle.bytes.size < without.bytes.size { with_cycle } else { without }
 }
 
-fn best_cycle(frames: Recording) -> Cycle? {
-  var best: Cycle? = none, fewest_bits = Int.max_value()
-  for cycle in cycles.candidates(frames) {
-    fewest_bits = estimate_bits(cycle, frames, fewest_bits) catch _ { continue }
-    best = cycle
+// Returns its slots, and the codes of the frames' steps through them.
+fn best_cycle(frames: Recording) -> (List<Slot>, Series)? {
+  candidates = cycles.candidates(frames)
+  gaps = schedule.short_gaps(frames.times)
+  var best: (List<Slot>, Series)? = none, fewest_bits = Int.max_value()
+  for cycle in take candidates {
+    aligned = schedule.align(cycle, frames, gaps, fewest_bits) else continue
+    fewest_bits = aligned.bits
+    best = (cycle.slots, aligned.codes)
   }
 
   best
-}
-
-// Roughly what it takes to describe a slot, and to code a frame that's out of turn.
-const slot_bits = 24
-const step_bits = 12
-
-data OverBudget {}
-
-fn estimate_bits(cycle: Cycle, frames: Recording, budget: Int) -> Int fails OverBudget {
-  var bits = slot_bits * cycle.slots.size, last_filled = u64(0)
-  schedule.align(cycle, frames, (at, step, wait) => {
-    time = u64(frames.times[at])
-    bits += departures.between(last_filled +% wait, time, all_bits).bit_width()
-    if step != :skip(0) { bits += step_bits }
-    if step != :extra { last_filled = time }
-    if bits >= budget { fail OverBudget {} }
-  })
-
-  bits
-}
-
-// A step's code is 0 if the frame is next in turn.
-const extra_code: u64 = 1
-
-fn code_of(step: Step) -> u64 {
-  claim step_of(result) == step
-
-  match step {
-    :skip(0) => 0
-    :extra => extra_code
-    :skip(count) => u64(count) + 1
-  }
-}
-
-fn step_of(code: u64) -> Step? {
-  if code == 0 { return :skip(0) }
-  if code == extra_code { :extra } else { :skip(try Size.of(code - 1)) }
 }
 
 // Follows the frames' steps through a cycle. `larges` counts the large codes so far.
@@ -132,13 +100,10 @@ inline fn delay_before(at: Int, times: [Time]) -> u64 {
   delay(if at == 0 { 0 } else { times[at - 1] }, times[at])
 }
 
-fn encode(cycle: Cycle, frames: Recording) -> Timeline {
-  slots = cycle.slots
-  var codes = Series.zeros(frames.order.size), missed_polls = i128(0)
-  var extra_types = Series {}, extra_delays = Series {}
-  schedule.align(cycle, frames, (at, step, _) => {
-    codes.set(at, code_of(step))
-    if step is :skip(count) {
+simd fn encode(slots: [Slot], codes: Series, frames: Recording) -> Timeline {
+  var missed_polls = i128(0), extra_types = Series {}, extra_delays = Series {}
+  codes.each_nonzero((at, code) => {
+    if step_of(code) is some(:skip(count)) {
       // The first step only says where in the cycle the block begins.
       if at > extra_types.small.size { missed_polls += count }
     } else {
