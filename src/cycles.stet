@@ -4,6 +4,8 @@
 // whole cycle, unless something disturbed them. Disturbed laps differ from each other, so the
 // commonest lap is a candidate. A good one holds the types in the proportions that the block has.
 import random
+import sorted/numbers
+import ./gap_samples
 import ./recording { Recording, Time }
 
 // Nearly 13 days. A longer gap is predicted as this, and the rest of it is a departure.
@@ -24,22 +26,47 @@ const max_laps_compared = 512
 const max_candidates = 16
 
 // Laps of the same frame types, by the positions of their first frames.
-data Laps { starts: List<Int>, size: Int }
+data Laps { starts: List<u32>, size: Int }
 
 fn Laps.types(self, order: [u32]) -> [u32] {
   from order
 
-  order[@starts[0]..@starts[0] + @size]
+  order[@starts[0]..][..@size]
 }
 
-// Returns the cycles that are worth measuring, likeliest first.
-pub fn candidates(frames: Recording) -> List<Cycle> {
+// Returns the cycles that are worth measuring, likeliest first. `gaps` are the frames'
+// `short_gaps`.
+pub fn candidates(frames: Recording, gaps: [i32]) -> List<Cycle> {
+  var scored = scored_laps(frames)
+  scored.sort_by(((score, _)) => score)
+  var best = List<Cycle>(), seen = List<List<u32>>()
+  for (score, laps) in scored {
+    if best.size == max_candidates or score > max_polls_per_lap * scored[0].0 { break }
+    types = laps.types(frames.order)
+    if seen.any(earlier => earlier == types) { continue }
+
+    start = first_in_order(types, frames)
+    turned = types[start..] + types[..start]
+    if not seen.has(turned) { best.push(timed(laps, start, frames, gaps)) }
+    seen.extend([copy types, turned])
+  }
+
+  best
+}
+
+// A lower score is better.
+fn scored_laps(frames: Recording) -> List<(Int, Laps)> {
   hashes = Hashes(frames.order)
-  var scored = List<(Int, Laps)>()
-  for polls in anchors(frames) {
+  var scored = List<(Int, Laps)>(), samples = Map<Int, List<u32>>()
+  for index in anchors(frames) {
+    ends = frame_ends(frames.order, index, frames.tables[index].count)
     for polls_per_lap in 1..=max_polls_per_lap {
-      var laps = commonest_lap(polls, polls_per_lap, hashes) else break
-      if not is_typical(laps, polls, polls_per_lap, frames.times) { continue }
+      available = ends.size - polls_per_lap
+      sample = samples.get_or_insert_by(available, () => spread_over(available))
+      spans = sample.map(poll => Span { start: ends[poll], end: ends[poll + polls_per_lap] })
+
+      var laps = commonest_lap(spans, hashes) else break
+      if not is_typical(laps, spans, frames.times) { continue }
       types = laps.types(frames.order)
       if round_size(types) is some(size) {
         laps = unevenly_spaced(laps, size, frames.times) else continue
@@ -49,76 +76,108 @@ pub fn candidates(frames: Recording) -> List<Cycle> {
     }
   }
 
-  scored.sort_by(((score, _)) => score)
-  var best = List<Cycle>(), seen = Set<List<u32>>()
-  for (score, laps) in scored {
-    if best.size == max_candidates or score > max_polls_per_lap * scored[0].0 { break }
-    types = laps.types(frames.order)
-    start = first_in_order(types, frames)
-    turned = types[start..] + types[..start]
-    if not seen.has(turned) { best.push(timed(laps, start, frames)) }
-    seen.add(turned)
+  scored
+}
+
+// The indexes of a few types from each rate of polling.
+fn anchors(frames: Recording) -> List<u32> {
+  var chosen = List<u32>(), seen_by_rate = [0; 64]
+  for index, rows in frames.tables {
+    edit seen = seen_by_rate[rows.count.bit_width()]
+    seen += 1
+    if seen <= max_anchors_per_rate { chosen.push(u32(index)) }
   }
 
-  best
+  chosen
 }
 
-// The positions of the frames of a few types from each rate of polling.
-fn anchors(frames: Recording) -> List<List<u32>> {
-  var positions = List.filled(frames.tables.size, List<u32>())
-  for at, index in frames.order { positions[index].push(u32(at)) }
+// The position after each of a type's frames, of which there are `count`.
+simd fn frame_ends(order: [u32], index: u32, count: Size) -> List<u32> {
+  var ends = List.filled(count, u32(0)), found = 0, start: Size = 0
+  while start + 64 <= order.size {
+    var matching = u64(0)
+    for k in 0..64 {
+      matching |= if order[start + k] == index { u64(1) << k } else { 0 }
+    }
 
-  var chosen_by_rate = [0; 64]
-  positions.retain(polls => {
-    edit chosen = chosen_by_rate[polls.size.bit_width()]
-    chosen += 1
-    chosen <= max_anchors_per_rate
-  })
+    while matching != 0 {
+      ends[found] = u32.wrap(start + matching.trailing_zeros() + 1)
+      found += 1
+      matching &= matching - 1
+    }
 
-  positions
-}
-
-// Visits the start and end of each lap, or of a spread of them that can't fall in step with a
-// cycle.
-fn each_lap(polls: [u32], polls_per_lap: Int, visit: fn(Int, Int)) {
-  available = polls.size - polls_per_lap
-  count = min(available, max_laps_compared)
-  var rng = random.new(0)
-  for i in 0..count {
-    poll = rng.between(i * available / count, (i + 1) * available / count - 1)
-    visit(Int(polls[poll]) + 1, Int(polls[poll + polls_per_lap]) + 1)
+    start += 64
   }
-}
 
-// Returns none if no lap comes twice.
-fn commonest_lap(polls: [u32], polls_per_lap: Int, hashes: Hashes) -> Laps? {
-  var starts_by_lap = Map<(u64, Int), List<Int>>()
-  each_lap(polls, polls_per_lap, (start, end) => {
-    starts_by_lap.get_or_insert((hashes.of(start, end), end - start), []).push(start)
-  })
-
-  var best: Laps? = none, most = 1
-  for (_, size), starts in starts_by_lap {
-    if starts.size > most {
-      most = starts.size
-      best = Laps { starts, size }
+  for at in start..order.size {
+    if order[at] == index {
+      ends[found] = u32(at + 1)
+      found += 1
     }
   }
 
-  best
+  ends
+}
+
+// Each of so many polls, or a spread of them that can't fall in step with a cycle.
+fn spread_over(available: Int) -> List<u32> {
+  if available <= max_laps_compared { return List.filled_by(max(0, available), poll => u32(poll)) }
+
+  var rng = random.new(0)
+  List.filled_by(max_laps_compared, i => {
+    u32(rng.between(i * available / max_laps_compared, (i + 1) * available / max_laps_compared - 1))
+  })
+}
+
+// The positions of a lap's first frame, and of the one after its last.
+data Span { start: u32, end: u32 }
+
+inline fn Span.size(self) -> u32 { @end - @start }
+
+// Returns none if no lap comes twice. Of those that tie, it takes the one that came first.
+fn commonest_lap(spans: [Span], hashes: Hashes) -> Laps? {
+  require spans.size <= max_laps_compared
+
+  keys = spans.map(span => hashes.of(span))
+
+  // Each lap is counted under the first one like it. The table holds those, counting from 1.
+  var firsts = [u16(0); 4 * max_laps_compared], counts = [u16(0); max_laps_compared]
+  for i, key in keys {
+    var at = Int(((key +% u64(spans[i].size())) *% hash_base) >> 53)
+    while firsts[at] != 0
+        and (keys[firsts[at] - 1] != key or spans[firsts[at] - 1].size() != spans[i].size()) {
+      at = (at + 1) % firsts.size
+    }
+
+    if firsts[at] == 0 { firsts[at] = u16(i + 1) }
+    counts[firsts[at] - 1] += 1
+  }
+
+  most = counts.max() else panic("the array isn't empty")
+  if most < 2 { return none }
+
+  best = counts.find(most) else panic("the maximum is one of them")
+  size = spans[best].size()
+  var starts = List.filled(Int(most) + 1, u32(0)), found = 0
+  for i, span in spans {
+    starts[found] = span.start
+    found += Int((keys[i] == keys[best]) & (span.size() == size))
+  }
+
+  starts.truncate(most)
+  Laps { starts, size }
 }
 
 // An alarm's laps may match by chance, but most are then far from that size and that duration.
-fn is_typical(laps: Laps, polls: [u32], polls_per_lap: Int, times: [Time]) -> Bool {
+fn is_typical(laps: Laps, spans: [Span], times: [Time]) -> Bool {
+  if 2 * laps.starts.size >= spans.size { return true }
+
   usual = duration(laps.starts[0], laps.size, times)
-  var balance = 0
-  each_lap(polls, polls_per_lap, (start, end) => {
-    is_alike =
-      is_near(end - start, laps.size) or is_near(duration(start, end - start, times), usual)
-    balance += if is_alike { 1 } else { -1 }
+  alike = spans.count(span => {
+    is_near(span.size(), laps.size) or is_near(duration(span.start, span.size(), times), usual)
   })
 
-  balance >= 0
+  2 * alike >= spans.size
 }
 
 fn is_near(number: Int, target: Int) -> Bool { 8 * (number - target).abs() <= target }
@@ -137,9 +196,12 @@ fn round_size(types: [u32]) -> Int? {
 // fourth. Laps that begin with different rounds then differ, and this returns those of one kind.
 fn unevenly_spaced(laps: Laps, round: Int, times: [Time]) -> Laps? {
   // The example has the median duration, so that it isn't a lap with a pause or a missed round.
-  timed_laps = laps.starts.map(start => (duration(start, laps.size, times), start)).sorted()
-  (_, example) = timed_laps[timed_laps.size / 2]
-  jitter = 3 * (timed_laps[timed_laps.size * 3 / 4].0 - timed_laps[timed_laps.size / 4].0)
+  count = laps.starts.size
+  var ranks =
+    List.filled_by(count, i => duration(laps.starts[i], laps.size, times) * max_laps_compared + i)
+  numbers.sort_ints(edit ranks)
+  example = Int(laps.starts[ranks[count / 2] % max_laps_compared])
+  jitter = 3 * (ranks[count * 3 / 4] / max_laps_compared - ranks[count / 4] / max_laps_compared)
 
   rounds = laps.size / round
   rhythm = List.filled_by(rounds, i => duration(example + i * round, round, times))
@@ -150,7 +212,8 @@ fn unevenly_spaced(laps: Laps, round: Int, times: [Time]) -> Laps? {
   }
 
   // The rhythm has to hold for the next lap too, or it's only part of a longer one.
-  starts = laps.starts.filter(start => {
+  starts = laps.starts.filter(first => {
+    start = Int(first)
     start + 2 * laps.size <= times.size and (2 * rounds).all_below(i => {
       (duration(start + i * round, round, times) - rhythm[i % rounds]).abs() <= jitter
     })
@@ -183,20 +246,23 @@ fn misfits(types: [u32], frames: Recording) -> Int {
   total
 }
 
-// Each gap is the mean of those seen, in which one that's far out, as after a pause, counts as the
-// median. What rounding loses is carried into the next gap, so that errors don't add up along a
-// lap.
-fn timed(laps: Laps, first: Int, frames: Recording) -> Cycle {
+// Each gap is the mean of those seen. What rounding loses is carried into the next gap, so that
+// errors don't add up along a lap.
+fn timed(laps: Laps, first: Int, frames: Recording, gaps: [i32]) -> Cycle {
   count = laps.starts.size
   var slots = List<Slot>(), carried = count / 2, spread = 0
-  for i, index in laps.types(frames.order) {
-    gaps = laps.starts.map(start => duration(start + i, 1, frames.times)).sorted()
-    median = gaps[count / 2]
-    far_out = 4 * (gaps[count - 1 - count / 4] - gaps[count / 4] + 1)
-    total = carried + gaps.sum(gap => if (gap - median).abs() < far_out { gap } else { median })
-    slots.push(Slot { index, gap: total / count })
-    carried = total % count
-    spread = max(spread, gaps[count - 1 - count / 16] - gaps[count / 16])
+  for group, types in laps.types(frames.order).chunks(gap_samples.lane_count) {
+    offset = group * gap_samples.lane_count
+    summaries = gap_samples.summarize_group(gaps, laps.starts, offset)
+    for i, index in types {
+      summary = summaries.get(i) else gap_samples.summarize(
+        laps.starts.map(start => Int(duration(Int(start) + offset + i, 1, frames.times)))
+      )
+      total = carried + summary.total
+      slots.push(Slot { index, gap: total / count })
+      carried = total % count
+      spread = max(spread, summary.spread)
+    }
   }
 
   mean_gap = slots.sum(slot => slot.gap) / slots.size
@@ -206,9 +272,10 @@ fn timed(laps: Laps, first: Int, frames: Recording) -> Cycle {
 // A cycle begins where its types sort first, so that it reads the same however it was found.
 fn first_in_order(types: [u32], frames: Recording) -> Int {
   keys = types.map(index => frames.tables[index].frame_type.key())
+  twice = keys + keys
   var start = 0, rival = 1, equal = 0
   while rival < keys.size and equal < keys.size {
-    (ours, theirs) = (keys[(start + equal) % keys.size], keys[(rival + equal) % keys.size])
+    (ours, theirs) = (twice[start + equal], twice[rival + equal])
     if ours == theirs {
       equal += 1
     } else if ours < theirs {
@@ -223,21 +290,38 @@ fn first_in_order(types: [u32], frames: Recording) -> Int {
 
 pub fn gap_between(earlier: Time, later: Time) -> Gap { (later - earlier).clamp(0, max_gap) }
 
-// A polynomial hash of each prefix, from which that of any stretch follows.
-type Hashes { prefixes: List<u64>, powers: List<u64> }
+// A polynomial hash of every other prefix, from which that of any stretch follows. The base's nth
+// power is low_powers[n % 1_024] times high_powers[n / 1_024].
+type Hashes { order: [u32], prefixes: List<u64>, high_powers: List<u64> }
 
 const hash_base: u64 = 0x9e37_79b9_7f4a_7c15
+const low_powers: List<u64> = powers_of(hash_base, 1_025)
 
-fn Hashes.new(order: [u32]) -> Hashes {
-  var prefixes = List.filled(order.size + 1, u64(0)), powers = List.filled(order.size + 1, u64(1))
-  for at, index in order {
-    prefixes[at + 1] = prefixes[at] *% hash_base +% u64(index)
-    powers[at + 1] = powers[at] *% hash_base
-  }
-
-  Hashes { prefixes, powers }
+fn powers_of(base: u64, count: Size) -> List<u64> {
+  var powers = List.filled(count, u64(1))
+  for n in 1..count { powers[n] = powers[n - 1] *% base }
+  powers
 }
 
-fn Hashes.of(self, start: Int, end: Int) -> u64 {
-  @prefixes[end] -% @prefixes[start] *% @powers[end - start]
+fn Hashes.new(order: [u32]) -> Hashes {
+  var prefixes = List.filled(order.size / 2 + 1, u64(0)), hash = u64(0)
+  for pair in 0..order.size / 2 {
+    both = u64(order[2 * pair]) *% hash_base +% u64(order[2 * pair + 1])
+    hash = hash *% (hash_base *% hash_base) +% both
+    prefixes[pair + 1] = hash
+  }
+
+  Hashes { order, prefixes, high_powers: powers_of(low_powers[1_024], order.size / 1_024 + 1) }
+}
+
+inline fn Hashes.of(self, span: Span) -> u64 {
+  power = low_powers[span.size() % 1_024] *% @high_powers[span.size() / 1_024]
+  @prefix(span.end) -% @prefix(span.start) *% power
+}
+
+// A lap begins after a frame, so `end` isn't 0.
+inline fn Hashes.prefix(self, end: u32) -> u64 {
+  even = @prefixes[end / 2]
+  odd = even *% hash_base +% u64(@order[end - 1])
+  even +% u64(end % 2) *% (odd -% even)
 }

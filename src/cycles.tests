@@ -1,11 +1,15 @@
 import random
 import ./helpers { Poll, polls_of, recording_of }
 
+fn candidates_in(frames: Recording) -> List<Cycle> {
+  candidates(frames, gap_samples.short_gaps(frames.times))
+}
+
 // The best candidate's identifiers and gaps, turned to begin as `cycle` does.
 fn learned(polls: [Poll], cycle: [(u16, Int)]) -> List<(u16, Int)> {
   frames = recording_of(polls)
   var slots: List<(u16, Int)> =
-    candidates(frames)[0].slots.map(slot => (frames.tables[slot.index].frame_type.id, slot.gap))
+    candidates_in(frames)[0].slots.map(slot => (frames.tables[slot.index].frame_type.id, slot.gap))
   for _ in 0..slots.size {
     if slots != cycle { slots = slots[1..] + slots[..1] }
   }
@@ -41,7 +45,7 @@ test "missed polls and stray frames don't change what's learned" (seed: u8) {
   expect learned(polls, two_rates) == two_rates
 }
 
-expect candidates(recording_of(polls_of(simple, 1))) == []
+expect candidates_in(recording_of(polls_of(simple, 1))) == []
 
 type FewIds = u16 where it < 3
 
@@ -49,4 +53,36 @@ test "a cycle begins at the first of its rotations" (ids: List<FewIds>) {
   frames = recording_of(ids.map(id => Poll { time: 0, id }))
   rotations = List.filled_by(ids.size + 1, at => (ids[at..] + ids[..at]).map(id => u16(id)))
   expect rotations.min() == rotations[first_in_order(frames.order, frames)]
+}
+
+fn plain_commonest_lap(spans: [Span], order: [u32]) -> Laps? {
+  var starts_by_lap = Map<List<u32>, List<u32>>(), best: Laps? = none, most = 1
+  for span in spans {
+    starts_by_lap.get_or_insert(order[span.start..span.end], []).push(span.start)
+  }
+
+  for types, starts in starts_by_lap {
+    if starts.size > most {
+      most = starts.size
+      best = Laps { starts, size: types.size }
+    }
+  }
+
+  best
+}
+
+test "hashes find the lap that comparing them whole does" (seed: Int, polls_per_lap: FewIds) {
+  var rng = random.new(seed)
+  (kinds, stray) = (rng.between(1, 9), rng.between(1, 30))
+  order = List.filled_by(
+    rng.below(500),
+    at => u32(if rng.below(stray) == 0 { rng.below(kinds) } else { at % kinds }),
+  )
+  ends = frame_ends(order, 0, order.count(index => index == 0))
+  expect ends == List.filled_by(order.size, at => u32(at + 1)).filter(end => order[end - 1] == 0)
+
+  polls = Int(polls_per_lap) + 1
+  spans =
+    spread_over(ends.size - polls).map(poll => Span { start: ends[poll], end: ends[poll + polls] })
+  expect commonest_lap(spans, Hashes(order)) == plain_commonest_lap(spans, order)
 }

@@ -4,6 +4,7 @@
 // So a missed poll is one step that skips a slot, and the frames after it are as predicted.
 import ./cycles { Cycle, Slot, gap_between }
 import ./departures
+import ./gap_samples { max_short_gap }
 import ./recording { Recording, Time }
 import ./series { Series }
 
@@ -103,19 +104,6 @@ pub fn align(cycle: Cycle, frames: Recording, gaps: [i32], budget: Int) -> Align
   }
 
   Alignment { codes, bits }
-}
-
-// Longer gaps, and those that run backward, are left to `step_for`.
-const max_short_gap = 1 << 29
-
-// The time from the frame before to each frame, or more than `max_short_gap` if that isn't short.
-pub simd fn short_gaps(times: [Time]) -> List<i32> {
-  var gaps = List.filled(times.size, i32(max_short_gap + 1))
-  for at in 1..times.size {
-    gaps[at] = i32(min(u64.wrap(times[at] - times[at - 1]), max_short_gap + 1))
-  }
-
-  gaps
 }
 
 const lane_count = 16

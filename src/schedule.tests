@@ -1,4 +1,5 @@
 import random
+import ./gap_samples { short_gaps }
 import ./helpers { Poll, polls_of, recording_of }
 
 // Type 2 is polled in every other round. The identifiers are also the tables' indexes.

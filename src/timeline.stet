@@ -8,6 +8,7 @@ import hint
 import ./bus_clock { BusClock, Tracking, max_smoothing, max_tolerance }
 import ./cycles { Slot }
 import ./departures { Coded }
+import ./gap_samples
 import ./recording { Recording, Time }
 import ./schedule { Schedule, extra_code, step_of }
 import ./series { Cursor, Series, escape }
@@ -45,10 +46,9 @@ fn keep_if_it_pays(take with_cycle: Timeline, take without: Timeline) -> Timelin
 
 // Returns its slots, and the codes of the frames' steps through them.
 fn best_cycle(frames: Recording) -> (List<Slot>, Series)? {
-  candidates = cycles.candidates(frames)
-  gaps = schedule.short_gaps(frames.times)
+  gaps = gap_samples.short_gaps(frames.times)
   var best: (List<Slot>, Series)? = none, fewest_bits = Int.max_value()
-  for cycle in take candidates {
+  for cycle in take cycles.candidates(frames, gaps) {
     aligned = schedule.align(cycle, frames, gaps, fewest_bits) else continue
     fewest_bits = aligned.bits
     best = (cycle.slots, aligned.codes)

@@ -100,7 +100,8 @@ test "three bits of jitter cost little more, whether or not it adds up" {
 
 test "a cycle that doesn't pay for itself isn't kept" {
   polls = polls_of([(1, 0)], 4)
-  expect cycles.candidates(recording_of(polls)).size == 1
+  frames = recording_of(polls)
+  expect cycles.candidates(frames, gap_samples.short_gaps(frames.times)).size == 1
   expect timeline_of(polls).slots == []
 }
 
