@@ -11,7 +11,7 @@ import ./layout
 import ./ledger { Kept }
 import ./lines
 import ./payloads
-import ./recording { FrameType, Recording, Table, Time, max_payload_size }
+import ./recording { FrameType, Recording, Table, max_payload_size }
 import ./survey { Survey }
 import ./timeline
 import ./wire { Malformed }
@@ -57,9 +57,8 @@ fn discover(rows: Table) -> List<Kept> {
 }
 
 // This compares each part as it's decoded, so that the block isn't in memory twice.
-simd fn unpacks_to(packed: [u8], frames: Recording) -> Bool {
-  var input = wire.Reader(packed), is_same = true, tables_seen = 0
-  (order, times) = (frames.order[..], frames.times[..frames.order.size])
+fn unpacks_to(packed: [u8], frames: Recording) -> Bool {
+  var input = wire.Reader(packed), is_same = true, tables_seen = 0, frames_seen = 0
   {
     counts = read_tables(edit input, rows => {
       is_same = is_same and frames.tables.get(tables_seen) == rows
@@ -67,30 +66,37 @@ simd fn unpacks_to(packed: [u8], frames: Recording) -> Bool {
     })
 
     if not is_same or counts.size != frames.tables.size { return false }
-    timeline.read(edit input, counts, (at, index, time) => {
-      if index != order[at] or time != times[at] { is_same = false }
+    timeline.read(edit input, counts, (order, times) => {
+      (start, end) = (frames_seen, frames_seen + order.size)
+      is_same = is_same and frames.order[start..end] == order and frames.times[start..end] == times
+      frames_seen = end
     })
   } catch _ {
     return false
   }
 
-  is_same and input.remaining() == 0
+  is_same and frames_seen == frames.order.size and input.remaining() == 0
 }
 
-pub simd fn unpack(packed: [u8]) -> Recording fails Malformed {
-  var input = wire.Reader(packed), tables = List<Table>()
-  counts = read_tables(edit input, rows => tables.push(rows))
+pub fn unpack(packed: [u8]) -> Recording fails Malformed {
+  var input = wire.Reader(packed), frames = Recording {}
+  counts = read_tables(edit input, rows => frames.tables.push(rows))
 
   count = counts.sum(each => Int(each))
-  var order = List.filled(count, u32(0)), times = List<Time>.filled(count, 0)
-  timeline.read(edit input, counts, (at, index, time) => { (order[at], times[at]) = (index, time) })
+  frames.order.reserve_exact(count)
+  frames.times.reserve_exact(count)
+  timeline.read(edit input, counts, (order, times) => {
+    frames.order.extend(order)
+    frames.times.extend(times)
+  })
+
   if input.remaining() > 0 { fail Malformed {} }
-  Recording { tables, order, times }
+  frames
 }
 
 // Passes each table to `keep`, and returns how many frames each has.
 fn read_tables(edit input: wire.Reader, keep: fn(take Table)) -> List<Size> fails Malformed {
-  var counts = List<Size>(), text_left = max_text_size
+  var stored = List<payloads.Stored>(), text_left = max_text_size
   for _ in 0..input.number(input.remaining()) {
     id = u16(input.number(u16.max_value()))
     frame_type = FrameType { id, size: input.number(max_payload_size) }
@@ -101,9 +107,9 @@ fn read_tables(edit input: wire.Reader, keep: fn(take Table)) -> List<Size> fail
     if count == 0 { fail Malformed {} }
     text_left -= count * least_line_size
 
-    keep(payloads.read(edit input, frame_type, count))
-    counts.push(count)
+    stored.push(payloads.read(edit input, frame_type, count))
   }
 
-  counts
+  payloads.restore_all(stored, keep)
+  stored.map(each => each.count)
 }

@@ -1,6 +1,7 @@
 import random
 import ./fields { ByteOrder }
 import ./helpers { table_of }
+import ./recording { Time }
 import ./rules { Counter }
 import ./sample
 

@@ -5,6 +5,7 @@ import ./departures { Coded }
 import ./ledger { Kept }
 import ./recording { FrameType, Table }
 import ./rules { Rule }
+import ./series { Series }
 import ./wire { Malformed }
 
 // With fewer frames, the columns' own sizes would outweigh any saving, so the bytes go in as they
@@ -25,42 +26,82 @@ pub fn write(edit out: List<u8>, rows: Table, kept: [Kept]) {
   }
 }
 
-pub fn read(edit input: wire.Reader, frame_type: FrameType, count: Size) -> Table fails Malformed {
+// A type's payloads as a block has them. `raw` is for those of too few frames to have columns.
+pub type Stored {
+  frame_type: FrameType,
+  pub readonly count: Size,
+  raw: [u8] = [],
+  parts: List<(Part, [u8])> = [],
+}
+
+type Part = plain(index: Int, bits: u8) | rule(Rule)
+
+pub fn read(edit input: wire.Reader, frame_type: FrameType, count: Size) -> Stored fails Malformed {
   size = frame_type.size
   if count < min_frames {
-    bytes = input.bytes()
-    if bytes.size != count * size { fail Malformed {} }
-    return Table.of_rows(frame_type, count, bytes)
+    raw = input.bytes()
+    if raw.size != count * size { fail Malformed {} }
+    return Stored { frame_type, count, raw }
   }
 
   rule_count = input.le16()
   if rule_count > 8 * size { fail Malformed {} }
-  var kept = List<Rule>(), coded = List<Coded>()
-  for _ in 0..rule_count {
+  var kept = List<Rule>(), ruled = List<(Part, [u8])>()
+  for i in 0..rule_count {
     kept.push(columns.read_rule(edit input, size))
-    coded.push(Coded { bytes: input.bytes(), count })
+    ruled.push((:rule(kept[i]), input.bytes()))
   }
 
   // Plain bits go in first, since a check may cover them.
-  var rows = Table { frame_type, count, bytes: List.filled(count * size, u8(0)) }
-  var coded_plain = List<(Int, u8)>()
+  var parts = List<(Part, [u8])>()
   for index, bits in columns.plain_bits(size, kept) {
-    if bits == 0 { continue }
-    bytes = input.bytes()
-    if bytes.size == count {
-      columns.restore_plain(edit rows, index, bits, bytes)
-    } else {
-      coded.push(Coded { bytes, count })
-      coded_plain.push((index, bits))
+    if bits != 0 { parts.push((:plain(index, bits), input.bytes())) }
+  }
+
+  parts.append(ruled)
+  Stored { frame_type, count, parts }
+}
+
+// Whether there's anything to decode. A plain column may be stored as it is, and no bytes at all
+// stand for zeros.
+fn Stored.is_coded(self, part: Part, bytes: [u8]) -> Bool {
+  not bytes.is_empty() and not (part is :plain(_, _) and bytes.size == @count)
+}
+
+// Passes each type's table to `keep`. They're decoded together, which is quicker.
+pub fn restore_all(all: [Stored], keep: fn(take Table)) fails Malformed {
+  var coded = List<Coded>()
+  for stored in all {
+    for (part, bytes) in stored.parts {
+      if stored.is_coded(part, bytes) { coded.push(Coded { bytes, count: stored.count }) }
     }
   }
 
   var decoded = departures.decode_all(coded)
-  for i, plain in take decoded.split_off(rule_count) {
-    (index, bits) = coded_plain[i]
-    columns.restore_plain(edit rows, index, bits, plain.into_bytes())
+  decoded.reverse()
+  for stored in all { keep(stored.restore(edit decoded)) }
+}
+
+// Takes the series of its coded parts from the end of `decoded`.
+fn Stored.restore(self, edit decoded: List<Series>) -> Table {
+  if @count < min_frames { return Table.of_rows(@frame_type, @count, @raw) }
+
+  var rows = Table {
+    frame_type: @frame_type,
+    count: @count,
+    bytes: List.filled(@count * @frame_type.size, u8(0)),
   }
 
-  for i, rule in kept { rule.restore(edit rows, decoded[i]) }
+  for (part, bytes) in @parts {
+    series = if @is_coded(part, bytes) { decoded.pop() } else { none }
+    match part {
+      :plain(index, bits) => match take series {
+        some(values) => columns.restore_plain(edit rows, index, bits, values.into_bytes())
+        none => columns.restore_plain(edit rows, index, bits, bytes)
+      }
+      :rule(rule) => rule.restore(edit rows, series else Series.zeros(@count))
+    }
+  }
+
   rows
 }

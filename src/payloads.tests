@@ -46,8 +46,9 @@ test "the payloads come back, and would be larger without any one of the kept ru
   rows = noisy_rows(min_frames + Int(extra_rows), noise, seed)
   kept = ledger.keep_paying(proposals, rows)
   packed = written(rows, kept)
-  var input = wire.Reader(packed)
-  expect read(edit input, rows.frame_type, rows.count) == rows
+  var input = wire.Reader(packed), restored = List<Table>()
+  restore_all([read(edit input, rows.frame_type, rows.count)], each => restored.push(each))
+  expect restored == [rows]
 
   for i, each in kept {
     growth = written(rows, kept[..i] + kept[i + 1..]).size - packed.size

@@ -6,7 +6,7 @@ import ./cycles { Cycle, Slot, gap_between }
 import ./departures
 import ./gap_samples { max_short_gap }
 import ./recording { Recording, Time }
-import ./series { Series }
+import ./series { Series, end_of_zeros, escape }
 
 // A frame fills a slot, after skipping this many, or is an extra that leaves the cycle where it
 // was.
@@ -31,9 +31,9 @@ pub fn step_of(code: u64) -> Step? {
 }
 
 // offsets[i] is the sum of the first i gaps. A frame is on time if it's within `slack` of its slot.
-pub type Schedule { pub readonly slots: List<Slot>, offsets: List<Int>, slack: Int, next: Size }
+type Schedule { slots: List<Slot>, offsets: List<Int>, slack: Int, next: Size }
 
-pub fn Schedule.new(take slots: List<Slot>, slack: Int = 0) -> Schedule {
+fn Schedule.new(take slots: List<Slot>, slack: Int = 0) -> Schedule {
   var offsets: List<Int> = [0]
   for i, slot in slots { offsets.push(offsets[i] + slot.gap) }
   Schedule { slots, offsets, slack, next: 0 }
@@ -43,7 +43,7 @@ fn Schedule.period(self) -> Int { @offsets[@slots.size] }
 
 // Fills a slot, and returns its type's index and how long after the last filled slot it's due. That
 // wraps around as all predictions of time do.
-pub inline fn Schedule.advance(edit self, skipped: Size) -> (u32, u64) {
+inline fn Schedule.advance(edit self, skipped: Size) -> (u32, u64) {
   var at = @next + skipped, wait = u64(0)
   if at >= @slots.size {
     wait = u64(at / @slots.size) *% u64(@period())
@@ -57,6 +57,36 @@ pub inline fn Schedule.advance(edit self, skipped: Size) -> (u32, u64) {
 
 fn Schedule.after(self, at: Size) -> Size {
   if at + 1 == @slots.size { 0 } else { at + 1 }
+}
+
+pub const max_stretch = 512
+
+// Follows the first `count` of the frames' steps through a cycle, a stretch of frames at a time.
+// `visit` gets the first one's position, the time for any slots that it skipped, and the slots that
+// they fill. An extra frame is a stretch by itself, with no slots.
+pub inline fn each_stretch<E>(
+  slots: [Slot],
+  codes: Series,
+  count: Size,
+  visit: fn(Int, u64, [Slot]) fails E,
+) fails E {
+  var schedule = Schedule(slots), at: Size = 0, larges = 0
+  laps = if slots.is_empty() { [] } else { slots.repeat(1 + max_stretch.ceil_div(slots.size)) }
+  while at < count {
+    code = if codes.small[at] < escape { u64(codes.small[at]) } else { codes.large[larges] }
+    larges += Int(codes.small[at] == escape)
+    var first = 0, size = 0, skipped_time = u64(0)
+    if (step_of(code) else panic("codes are checked as they're read")) is :skip(skipped) {
+      (_, wait) = schedule.advance(skipped)
+      first = if schedule.next == 0 { slots.size - 1 } else { schedule.next - 1 }
+      skipped_time = wait -% u64(slots[first].gap)
+      size = end_of_zeros(codes.small[..min(count, at + max_stretch)], at + 1) - at
+      schedule.next = (first + size) % slots.size
+    }
+
+    visit(at, skipped_time, laps[first..first + size])
+    at += max(size, 1)
+  }
 }
 
 // A frame that's out of turn is tried in this many of its type's slots, against this many of the

@@ -1,4 +1,5 @@
 // A series of numbers, most of which are expected to fit in a byte.
+import hint
 
 // In `small`, this stands for the next of `large`.
 pub const escape = 255
@@ -26,8 +27,13 @@ pub inline fn Series.push(edit self, number: u64) {
 
 // Sets a number that's zero so far, and comes after all the large ones.
 pub inline fn Series.set(edit self, at: Int, number: u64) {
-  @small[at] = u8(min(number, escape))
-  if number >= escape { @large.push(number) }
+  if number < escape {
+    @small[at] = u8(number)
+  } else {
+    hint.cold_path()
+    @small[at] = escape
+    @large.push(number)
+  }
 }
 
 pub simd fn Series.count_nonzero(self, start: Size = 0) -> Int {
@@ -99,15 +105,32 @@ inline fn each_escape(small: [u8], visit: fn(Int)) {
   }
 }
 
-// Takes a series' numbers in order.
-pub type Cursor { series: Series, at: Size, larges: Size }
+// Reads or writes a series' numbers in order.
+pub type Cursor { series: Series, at: Int, larges: Size }
 
 pub fn Cursor.new(take series: Series) -> Cursor { Cursor { series, at: 0, larges: 0 } }
 
 pub inline fn Cursor.next(edit self) -> u64? {
-  byte = try @series.small.get(@at)
-  @at += 1
+  at = @at
+  if not (0 <= at < @series.small.size) { return none }
+  @at = at + 1
+  byte = @series.small[at]
   if byte < escape { return byte }
+
+  hint.cold_path()
   @larges += 1
   @series.large[@larges - 1]
+}
+
+// The series has to have room.
+pub inline fn Cursor.put(edit self, number: u64) {
+  at = @at
+  @series.set(at, number)
+  @at = at + 1
+}
+
+// The numbers that were put.
+pub fn Cursor.finish(take self) -> Series {
+  @series.small.truncate(@at)
+  @series
 }

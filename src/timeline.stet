@@ -5,12 +5,13 @@
 //   the extra frames' types, and their times since the frame before
 //   for each type that filled a slot: how far each such frame was from its predicted time
 import hint
+import sorted/numbers
 import ./bus_clock { BusClock, Tracking, max_smoothing, max_tolerance }
 import ./cycles { Slot }
 import ./departures { Coded }
 import ./gap_samples
 import ./recording { Recording, Time }
-import ./schedule { Schedule, extra_code, step_of }
+import ./schedule { each_stretch, extra_code, max_stretch, step_of }
 import ./series { Cursor, Series, escape }
 import ./wire { Malformed }
 
@@ -55,27 +56,6 @@ fn best_cycle(frames: Recording) -> (List<Slot>, Series)? {
   }
 
   best
-}
-
-// Follows the frames' steps through a cycle. `larges` counts the large codes so far.
-type Walk { position: Schedule, large_codes: [u64], larges: Size }
-
-fn Walk.new(slots: [Slot], codes: Series) -> Walk {
-  Walk { position: Schedule(slots), large_codes: codes.large, larges: 0 }
-}
-
-// Takes the next frame's entry in `codes.small`. If it fills a slot, this returns its type's index,
-// and how long after the last such frame it's due.
-inline fn Walk.next(edit self, small_code: u8) -> (u32, u64)? {
-  if small_code == 0 { return @position.advance(0) }
-
-  hint.cold_path()
-  code = if small_code < escape { u64(small_code) } else { @large_codes[@larges] }
-  @larges += Int(small_code == escape)
-  match step_of(code) else panic("codes are checked as they're read") {
-    :skip(count) => @position.advance(count)
-    :extra => none
-  }
 }
 
 // Every frame is then an extra.
@@ -139,42 +119,55 @@ simd fn encode_lateness(
   count: Size,
   tracking: Tracking,
 ) -> List<u8> {
-  var clock = BusClock(tracking), by_type = List.filled(frames.tables.size, Series {})
-  for index, edit series in by_type {
-    series.small.reserve_exact(min(count, frames.tables[index].count))
-  }
-
-  times = frames.times[..count]
-  var walk = Walk(slots, codes)
-  for at, code in codes.small[..count] {
-    (index, wait) = walk.next(code) else continue
-    time = u64(times[at])
-    by_type[index].push(departures.between(clock.advance(wait), time, all_bits))
-    clock.observe(time)
-  }
+  var clock = BusClock(tracking)
+  var by_type = frames.tables.map(rows => Cursor(Series.zeros(min(count, rows.count))))
+  each_stretch(slots, codes, count, (at, skipped_time, filled) => {
+    _ = clock.advance(skipped_time)
+    clock = put_lateness(clock, filled, frames.times[at..at + filled.size], edit by_type)
+  })
 
   var out = List<u8>()
-  for series in by_type {
+  for cursor in take by_type {
+    series = cursor.finish()
     if not series.small.is_empty() { wire.put_bytes(edit out, departures.encode(series)) }
   }
 
   out
 }
 
+simd fn put_lateness(
+  start: BusClock,
+  slots: [Slot],
+  times: [Time],
+  edit by_type: [Cursor],
+) -> BusClock {
+  require times.size == slots.size
+
+  hint.no_inline()
+  var clock = start
+  for i, slot in slots {
+    time = u64(times[i])
+    by_type[slot.index].put(departures.between(clock.advance(u64(slot.gap)), time, all_bits))
+    clock.observe(time)
+  }
+
+  clock
+}
+
 fn best_tracking(slots: [Slot], codes: Series, frames: Recording) -> Tracking {
   count = min(frames.times.size, trial_size)
   var errors: List<Int> = [0]
-  var walk = Walk(slots, codes)
-  for at, code in codes.small[..count] {
-    (_, wait) = walk.next(code) else continue
-    if at > 0 and code == 0 and codes.small[at - 1] != extra_code {
-      gap = cycles.gap_between(frames.times[at - 1], frames.times[at])
-      errors.push((gap - Int(wait)).abs())
+  each_stretch(slots, codes, count, (start, _, filled) => {
+    for i, slot in filled {
+      at = start + i
+      if at > 0 and codes.small[at] == 0 and codes.small[at - 1] != extra_code {
+        errors.push((cycles.gap_between(frames.times[at - 1], frames.times[at]) - slot.gap).abs())
+      }
     }
-  }
+  })
 
   // Jitter is whatever is within twice the error that 98% of the gaps stay under.
-  errors.sort_by_int(error => error)
+  numbers.sort_ints(edit errors)
   tolerance = 2 * errors[errors.size * 98 / 100]
   choices =
     [0, max_smoothing / 2, max_smoothing].map(smoothing => Tracking { tolerance, smoothing })
@@ -182,27 +175,52 @@ fn best_tracking(slots: [Slot], codes: Series, frames: Recording) -> Tracking {
     else panic("there are three choices")
 }
 
-// Passes `visit` each frame's position, its type's index and its time. `counts` has the number of
-// frames of each type, and no type is visited more often than that.
-pub inline fn read(edit input: wire.Reader, counts: [Size], visit: fn(Int, u32, Time))
-    fails Malformed {
+// Passes `visit` the types' indexes and the times of some frames at a time. `counts` has the number
+// of frames of each type, and no type comes more often than that.
+pub fn read(edit input: wire.Reader, counts: [Size], visit: fn([u32], [Time])) fails Malformed {
   Parts { slots, tracking, codes, extra_types, extra_delays, lateness } =
     take read_parts(edit input, counts)
-  var clock = BusClock(tracking), time = u64(0), extras = 0
+  var clock = BusClock(tracking), last_time: Time = 0, extras = 0
   var delays = extra_delays, by_type = lateness
-  var walk = Walk(slots, codes)
-  for at, code in codes.small {
-    if walk.next(code) is some((index, wait)) {
-      departure = by_type[index].next() else fail Malformed {}
-      time = departures.apply(clock.advance(wait), departure, all_bits)
-      clock.observe(time)
-      visit(at, index, Time.of(time) else fail Malformed {})
-    } else {
-      time = departures.apply(time, delays.next() else panic("each extra has a delay"), all_bits)
-      visit(at, extra_types[extras], Time.of(time) else fail Malformed {})
+  var order = [u32(0); max_stretch], times: [Time; max_stretch] = [0; max_stretch]
+  each_stretch(slots, codes, codes.small.size, (_, skipped_time, filled) => {
+    size = max(filled.size, 1)
+    if filled.is_empty() {
+      departure = delays.next() else panic("each extra has a delay")
+      times[0] = Time.of(departures.apply(u64(last_time), departure, all_bits))
+        else fail Malformed {}
+      order[0] = extra_types[extras]
       extras += 1
+    } else {
+      _ = clock.advance(skipped_time)
+      clock = take_lateness(clock, filled, edit by_type, edit order[..size], edit times[..size])
     }
+
+    last_time = times[size - 1]
+    visit(order[..size], times[..size])
+  })
+}
+
+simd fn take_lateness(
+  start: BusClock,
+  slots: [Slot],
+  edit by_type: [Cursor],
+  edit order: [u32],
+  edit times: [Time],
+) -> BusClock fails Malformed {
+  require order.size == slots.size, times.size == slots.size
+
+  hint.no_inline()
+  var clock = start
+  for i, slot in slots {
+    departure = by_type[slot.index].next() else fail Malformed {}
+    time = departures.apply(clock.advance(u64(slot.gap)), departure, all_bits)
+    clock.observe(time)
+    times[i] = Time.of(time) else fail Malformed {}
+    order[i] = slot.index
   }
+
+  clock
 }
 
 data Parts {

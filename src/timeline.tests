@@ -6,9 +6,9 @@ fn timeline_of(polls: [Poll]) -> Timeline {
   frames = recording_of(polls)
   found = discover(frames)
   var input = wire.Reader(found.bytes), order = List<u32>(), times = List<Time>()
-  read(edit input, frames.tables.map(rows => rows.count), (_, index, time) => {
-    order.push(index)
-    times.push(time)
+  read(edit input, frames.tables.map(rows => rows.count), (indexes, more_times) => {
+    order.extend(indexes)
+    times.extend(more_times)
   })
 
   expect order == frames.order and times == frames.times
