@@ -1,5 +1,6 @@
 // Measures how well a counter fits a field, and finds its range. It reads all of a type's frames,
 // since a sample would miss a rare wrap.
+import hint
 import ./fields { Field }
 import ./recording { Table }
 import ./rules { Counter, Rule }
@@ -39,9 +40,9 @@ pub fn Fit.drops_a_carry(self, low_part: Fit, rows: Table) -> Bool {
   counts_down = low_part.counter.signed_step() < 0
   not @steps.all_below(row => {
     (before, after) = (values[row], values[row + 1])
-    wraps = follows(before & mask, after & mask, low_part.counter)
+    wraps = leads(low_part.counter, before & mask, after & mask, 1)
       and (after & mask > before & mask) == counts_down
-    not wraps or follows(before, after, @counter)
+    not wraps or leads(@counter, before, after, 1)
   })
 }
 
@@ -52,13 +53,13 @@ pub fn Fit.misses_beyond(self, slack: Int, rows: Table) -> Int {
 
 // The counter with the fewest misses, of those that usually add `step` in the field's width.
 pub fn best(field: Field, rows: Table, step: u32) -> Fit {
-  values = field.values(rows)
+  values = Values(field, rows)
   overflowing = Counter { step, low: 0, high: u32(field.mask()) }
-  var jump_rows = List<Int>()
-  var found = measure(field, values, overflowing, row => jump_rows.push(row))
+  var jump_rows = List<u32>()
+  var found = values.measure(overflowing, edit jump_rows)
   can_do_without_range = found.is_counter()
   for (counter, restarts) in restarting_counters(overflowing, values, jump_rows) {
-    fit = Fit { ..measure(field, values, counter, _ => {}), restarts }
+    fit = Fit { ..values.measure(counter, edit jump_rows), restarts }
 
     // One restart isn't enough to go on, unless it's a typical one.
     is_fluke = restarts == 1 and (counter.low > 1 or fit.is_one_step_short())
@@ -71,82 +72,174 @@ pub fn best(field: Field, rows: Table, step: u32) -> Fit {
 // How often the field changes, apart from garbled frames.
 pub fn lasting_changes(field: Field, rows: Table) -> Int {
   standing = Counter { step: 0, low: 0, high: u32(field.mask()) }
-  measure(field, field.values(rows), standing, _ => {}).jumps
+  var jump_rows = List<u32>()
+  Values(field, rows).measure(standing, edit jump_rows).jumps
 }
 
-simd fn measure(field: Field, values: [u32], counter: Counter, on_jump: fn(Int)) -> Fit {
-  var fit = Fit { field, counter, steps: values.size - 1, misses: 0, jumps: 0 }
-  for start in 1..values.size by 32 {
-    // Misses are rare, so a whole run of rows is compared without a branch.
-    var missed = u32(0)
-    if start + 32 <= values.size {
-      for k in 0..32 {
-        missed |= if follows(values[start - 1 + k], values[start + k], counter) {
-          0
-        } else {
-          u32(1) << k
-        }
-      }
-    } else {
-      for row in start..values.size {
-        missed |= u32(not follows(values[row - 1], values[row], counter)) << (row - start)
-      }
-    }
+// A field in each row. One that's within a byte is read where it is, 32 rows to a vector.
+type Values { field: Field, count: Size, column: [u8], words: List<u32> }
 
-    fit.misses += missed.count_ones()
-    while missed != 0 {
-      row = start + missed.trailing_zeros()
-      missed &= missed - 1
-      if not is_garbled(values, row, counter) and not is_garbled(values, row - 1, counter) {
-        fit.jumps += 1
-        on_jump(row)
-      }
-    }
+fn Values.new(field: Field, rows: Table) -> Values {
+  words = if field.byte_count() == 1 { [] } else { field.values(rows) }
+  Values { field, count: rows.count, column: rows.column(field.first), words }
+}
+
+inline fn Values.at(self, row: Int) -> Int {
+  if @words.is_empty() {
+    (Int(@column[row]) >> @field.shift) & Int(@field.mask())
+  } else {
+    @words[row]
+  }
+}
+
+// How much it changed from the row before, at each of these.
+inline fn Values.changes_at(self, rows: [u32]) -> List<Int> {
+  if not @words.is_empty() { return rows.map(row => Int(@words[row]) - @words[row - 1]) }
+  (column, bits, shift) = (@column, @field.bits_at(0), @field.shift)
+  rows.map(row => (Int(column[row] & bits) - (column[row - 1] & bits)) >> shift)
+}
+
+// Replaces `jump_rows` with the row after each jump.
+simd fn Values.measure(self, counter: Counter, edit jump_rows: List<u32>) -> Fit {
+  jump_rows.clear()
+  misses = if @words.is_empty() {
+    (bytes, in_place) = (@column, ByteCounter(counter, @field))
+    find_misses(
+      bytes,
+      edit jump_rows,
+      (before, after, steps) => in_place.leads(before, after, steps),
+    )
+  } else {
+    find_misses(
+      @words,
+      edit jump_rows,
+      (before, after, steps) => leads(counter, before, after, steps),
+    )
   }
 
-  fit
+  Fit { field: @field, counter, steps: @count - 1, misses, jumps: jump_rows.size }
 }
 
-inline fn follows(before: u32, after: u32, counter: Counter) -> Bool {
-  (before -% counter.low <= counter.high -% counter.low) & (after == counter.after(before))
+// Whether the counter is in its range at `before`, and is at `after` one or two steps later.
+inline fn leads(counter: Counter, before: u32, after: u32, steps: Int) -> Bool {
+  next = counter.after(before)
+  (before -% counter.low <= counter.high -% counter.low)
+    & (after == if steps == 1 { next } else { counter.after(next) })
 }
 
-// Whether the counter runs on from the row before this one to the row after, whatever lies between.
-fn is_garbled(values: [u32], row: Int, counter: Counter) -> Bool {
-  0 < row < values.size - 1
-    and counter.low <= values[row - 1] <= counter.high
-    and values[row + 1] == counter.after(counter.after(values[row - 1]))
+// A counter with all its numbers shifted up to its `bits` of a byte. Above `last`, it wraps.
+data ByteCounter { bits: u8, low: u8, span: u8, last: u8, step: u8, wrap: u8 }
+
+fn ByteCounter.new(counter: Counter, field: Field) -> ByteCounter {
+  Counter { step, low, high } = counter
+  shift = field.shift
+  ByteCounter {
+    bits: field.bits_at(0),
+    low: u8(low << shift),
+    span: u8((high - low) << shift),
+    last: u8((high - step) << shift),
+    step: u8(step << shift),
+    wrap: u8.wrap((Int(step) - counter.modulus()) * (1 << shift)),
+  }
+}
+
+inline fn ByteCounter.after(self, value: u8) -> u8 {
+  value +% if value > @last { @wrap } else { @step }
+}
+
+inline fn ByteCounter.leads(self, before: u8, after: u8, steps: Int) -> Bool {
+  next = @after(before & @bits)
+  ((before & @bits) -% @low <= @span)
+    & (after & @bits == if steps == 1 { next } else { @after(next) })
+}
+
+// Returns the number of steps that a counter got wrong. A miss is a jump unless the frame at either
+// end was garbled, which means that the counter ran on from the row before it to the row after.
+inline fn find_misses<T: Plain>(
+  values: [T],
+  edit jump_rows: List<u32>,
+  leads_to: fn(T, T, Int) -> Bool,
+) -> Int {
+  var misses = 0, row = 1
+  while row < values.size {
+    var missed = u32(0), explained = u32(0), count = 1
+    if 2 <= row < values.size - 1 and values.size >= 35 {
+      // The last run overlaps the one before.
+      start = min(row, values.size - 33)
+      near = values[start - 2..start + 33]
+      for k in 0..32 {
+        missed |= if leads_to(near[k + 1], near[k + 2], 1) { 0 } else { u32(1) << k }
+      }
+
+      if missed == 0 {
+        row = start + 32
+        continue
+      }
+
+      for k in 0..32 {
+        is_explained = leads_to(near[k], near[k + 2], 2) | leads_to(near[k + 1], near[k + 3], 2)
+        explained |= if is_explained { u32(1) << k } else { 0 }
+      }
+
+      (missed, explained, count) =
+        (missed >> (row - start), explained >> (row - start), start + 32 - row)
+    } else {
+      missed = u32(not leads_to(values[row - 1], values[row], 1))
+      explained = u32(
+        (row >= 2 and leads_to(values[row - 2], values[row], 2))
+          or (row + 1 < values.size and leads_to(values[row - 1], values[row + 1], 2))
+      )
+    }
+
+    misses += missed.count_ones()
+    var jumped = missed & ~explained
+    while jumped != 0 {
+      jump_rows.push(u32(row + jumped.trailing_zeros()))
+      jumped &= jumped - 1
+    }
+
+    row += count
+  }
+
+  misses
 }
 
 // A counter such as 0 to 14 always rises by one amount or falls by another, and the two add up to
 // its modulus. One is the overflowing counter's step, and the other shows among its jumps.
-fn restarting_counters(
+simd fn restarting_counters(
   overflowing: Counter,
-  values: [u32],
-  jump_rows: [Int],
+  values: Values,
+  jump_rows: [u32],
 ) -> List<(Counter, Int)> {
   size = overflowing.modulus()
   step = Int(overflowing.step)
-  var restarts = Map<(Int, Int), List<Int>>()  // The lower value of each, by its rise and modulus.
-  for row in jump_rows {
-    (before, after) = (Int(values[row - 1]), Int(values[row]))
-    (rise, fall) = if after < before {
-      (step, before - after)
+  if size == 2 or jump_rows.is_empty() { return [] }
+  changes = values.changes_at(jump_rows)
+
+  // The real restart is the one whose laps account for most of the counting.
+  var change = 0, restarts = 0, rise = 0, modulus = 0
+  for (each, count) in tally(changes) {
+    (up, down, usual) = if each < 0 {
+      (step, -each, step)
     } else {
-      (after - before, size - step)
+      (each, size - step, size - step)
     }
 
-    usual = if after < before { rise } else { fall }
-    if 0 < usual < 2 * (rise + fall - usual) and rise + fall < size {
-      restarts.get_or_insert((rise, rise + fall), []).push(min(before, after))
+    is_restart = 0 < usual < 2 * each.abs() and up + down < size
+    if is_restart and count * (up + down) > restarts * modulus {
+      (change, restarts, rise, modulus) = (each, count, up, up + down)
     }
   }
 
-  // The real restart is the one whose laps account for most of the counting.
-  (rise, modulus) = restarts.keys().max_by(key => restarts[key].size * key.1) else return []
   pace = min(rise, modulus - rise)
-  lowest = restarts[(rise, modulus)].sorted()
-  if 2 * (lowest.size + 1) * modulus < (values.size - 1) * pace { return [] }
+  if restarts == 0 or 2 * (restarts + 1) * modulus < (values.count - 1) * pace { return [] }
+
+  var lowest = List<Int>()
+  for i, row in jump_rows {
+    if changes[i] == change { lowest.push(values.at(row) - max(change, 0)) }
+  }
+
+  if not lowest.is_sorted() { lowest.sort() }
 
   // A lap's lowest value is less than a step above `low`. Of the ranges that allow, those from 0
   // and 1 are the likeliest.
@@ -165,4 +258,25 @@ fn restarting_counters(
   }
 
   counters.map(counter => (counter, lowest.size))
+}
+
+// Each different number and how often it comes, in the order that they first do.
+fn tally(numbers: [Int]) -> List<(Int, Int)> {
+  var counts = List<(Int, Int)>(), places = Map<Int, Int>()
+
+  // The place of the last number with each remainder saves most lookups.
+  var recent = [u32(0); 256]
+  for number in numbers {
+    var place = Int(recent[number & 255])
+    if place >= counts.size or counts[place].0 != number {
+      hint.cold_path()
+      place = places.get_or_insert(number, counts.size)
+      if place == counts.size { counts.push((number, 0)) }
+      recent[number & 255] = u32(place)
+    }
+
+    counts[place].1 += 1
+  }
+
+  counts
 }

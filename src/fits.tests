@@ -1,3 +1,4 @@
+import random
 import ./fields { byte }
 import ./helpers { table_of }
 
@@ -39,4 +40,99 @@ test "nine steps in ten make a counter, and fewer don't" {
   expect fit_for(List.filled_by(101, row => row + row / 10), 1).is_counter()
   expect not fit_for(List.filled_by(100, row => row + (row + 1) / 10), 1).is_counter()
   expect not fit_for(List.filled(100, 7), 0).is_counter()
+}
+
+// The first version's measurements, a row at a time.
+fn plain_measure(field: Field, values: [u32], counter: Counter) -> (Fit, List<Int>) {
+  var misses = 0, jump_rows = List<Int>()
+  for row in 1..values.size {
+    before = values[row - 1]
+    if counter.low <= before <= counter.high and values[row] == counter.after(before) { continue }
+    misses += 1
+    if not is_garbled(values, row, counter) and not is_garbled(values, row - 1, counter) {
+      jump_rows.push(row)
+    }
+  }
+
+  (Fit { field, counter, steps: values.size - 1, misses, jumps: jump_rows.size }, jump_rows)
+}
+
+fn is_garbled(values: [u32], row: Int, counter: Counter) -> Bool {
+  0 < row < values.size - 1
+    and counter.low <= values[row - 1] <= counter.high
+    and values[row + 1] == counter.after(counter.after(values[row - 1]))
+}
+
+fn plain_restarting_counters(
+  overflowing: Counter,
+  values: [u32],
+  jump_rows: [Int],
+) -> List<(Counter, Int)> {
+  size = overflowing.modulus()
+  step = Int(overflowing.step)
+  var restarts = Map<(Int, Int), List<Int>>()  // The lower value of each, by its rise and modulus.
+  for row in jump_rows {
+    (before, after) = (Int(values[row - 1]), Int(values[row]))
+    (rise, fall) = if after < before {
+      (step, before - after)
+    } else {
+      (after - before, size - step)
+    }
+
+    usual = if after < before { rise } else { fall }
+    if 0 < usual < 2 * (rise + fall - usual) and rise + fall < size {
+      restarts.get_or_insert((rise, rise + fall), []).push(min(before, after))
+    }
+  }
+
+  (rise, modulus) = restarts.keys().max_by(key => restarts[key].size * key.1) else return []
+  pace = min(rise, modulus - rise)
+  lowest = restarts[(rise, modulus)].sorted()
+  if 2 * (lowest.size + 1) * modulus < (values.size - 1) * pace { return [] }
+
+  var distinct = copy lowest
+  distinct.dedup()
+  highest_low = distinct.max_by(low => {
+    lowest.partition_point(each => each < low + pace) - lowest.partition_point(each => each < low)
+  }) else panic("each kind of restart was seen")
+
+  limit = min(highest_low, size - modulus)
+  var counters = List<Counter>()
+  for low in [0, 1, limit] {
+    if highest_low - pace < low <= limit {
+      counters.push_unique(Counter { step: u32(rise), low: u32(low), high: u32(low + modulus - 1) })
+    }
+  }
+
+  counters.map(counter => (counter, lowest.size))
+}
+
+test "a field of any shape is measured as it would be a row at a time" (seed: Int, count: u8) {
+  var rng = random.new(seed)
+  shift = rng.below(8)
+  field = fields.word(0, 4, :little).part(shift, shift + rng.between(1, each(8, 32) - shift))
+  size = Int(field.mask()) + 1
+  modulus = rng.between(2, size)
+  (low, step) = (rng.below(size - modulus + 1), rng.below(modulus))
+  var position = 0
+  rows = table_of(Int(count) + 2, _ => {
+    position = (position + step * if rng.below(9) == 0 { rng.below(3) } else { 1 }) % modulus
+    number = if rng.below(20) == 0 { rng.below(1 << 32) } else { (low + position) << shift }
+    [number, number >> 8, number >> 16, number >> 24]
+  })
+
+  var jump_rows = List<u32>()
+  values = Values(field, rows)
+  overflowing = Counter { step: u32(step), low: 0, high: u32(size - 1) }
+  for counter in [
+    Counter { step: u32(step), low: u32(low), high: u32(low + modulus - 1) },
+    overflowing,
+  ] {
+    fit = values.measure(counter, edit jump_rows)
+    expect (fit, jump_rows.map(row => Int(row)))
+      == plain_measure(field, field.values(rows), counter)
+  }
+
+  expect restarting_counters(overflowing, values, jump_rows)
+    == plain_restarting_counters(overflowing, field.values(rows), jump_rows.map(row => Int(row)))
 }
