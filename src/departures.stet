@@ -71,40 +71,97 @@ inline fn direction(departure: u64) -> Int { Int(departure & 1) }
 
 pub simd fn encode(series: Series) -> List<u8> {
   var larges = 0
-  encode_with(series.small, _ => {
+  encode_with(series.small, escape - 1, _ => {
     larges += 1
     series.large[larges - 1]
   })
 }
 
-pub simd fn encode_bytes(bytes: [u8]) -> List<u8> { encode_with(bytes, _ => escape) }
+pub simd fn encode_bytes(bytes: [u8]) -> List<u8> {
+  encode_with(bytes, 0xff, _ => panic("no byte is large"))
+}
 
-// Codes a series whose large numbers aren't in a list, since `large_at` can work them out.
-pub inline fn encode_with(small: [u8], large_at: fn(Int) -> u64) -> List<u8> {
+// Each byte above `most_small` stands for a number that isn't zero, which `large_at` gives.
+pub inline fn encode_with(small: [u8], most_small: u8, large_at: fn(Int) -> u64) -> List<u8> {
   var coder = Encoder(), models = Models()
   var at: Size = 0, context: Context = 0
   while at < small.size {
-    byte = small[at]
-    if byte == 0 {
-      start = at
-      at = end_of_zeros(small, at)
-      run = if at == small.size { to_the_end } else { at - start }
-      coder.put(edit models, context, 0)
-      put_number(edit coder, edit models, run_context, run_digits, u64(run))
-      context = (context & 1) + after_run
-    } else if byte < escape {
-      put_number(edit coder, edit models, context, departure_digits, byte)
-      context = direction(byte)
-      at += 1
-    } else {
-      departure = large_at(at)
-      put_number(edit coder, edit models, context, departure_digits, departure)
-      context = direction(departure)
-      at += 1
+    if 0 < small[at] <= most_small and is_settled(models, context, small[at..]) {
+      at += put_settled(edit coder, models, context, small[at..])
+    }
+
+    end = min(at + check_interval, small.size)
+    while at < end {
+      byte = small[at]
+      if byte == 0 {
+        start = at
+        at = end_of_zeros(small, at)
+        run = if at == small.size { to_the_end } else { at - start }
+        coder.put(edit models, context, 0)
+        put_number(edit coder, edit models, run_context, run_digits, u64(run))
+        context = (context & 1) + after_run
+      } else {
+        departure = if byte <= most_small { u64(byte) } else { large_at(at) }
+        put_number(edit coder, edit models, context, departure_digits, departure)
+        context = direction(departure)
+        at += 1
+      }
     }
   }
 
   coder.finish()
+}
+
+// A plain column often has one byte for so long that the models stop changing. Then only the coder
+// has work to do. The encoder looks for that once in this many bytes.
+const check_interval = 64
+
+inline fn is_settled(models: Models, context: Context, coming: [u8]) -> Bool {
+  if coming.size < check_interval { return false }
+  byte = coming[0]
+  if not is_all(coming[..check_interval], byte) or context != direction(byte) { return false }
+  if byte < byte_follows { return models.is_settled(context, Int(byte)) }
+
+  models.is_settled(context, byte_follows)
+    and models.is_settled(departure_digits.high, Int(byte >> 4))
+    and models.is_settled(departure_digits.low + Int(byte >> 4), Int(byte & 15))
+}
+
+inline fn is_all(bytes: [u8], byte: u8) -> Bool {
+  require bytes.size == check_interval
+
+  var differing = u64(0)
+  for k in 0..check_interval {
+    differing |= if bytes[k] != byte { u64(1) << k } else { 0 }
+  }
+
+  differing == 0
+}
+
+// Codes most of the run that `coming` begins with, and returns how many bytes that was.
+inline fn put_settled(edit coder: Encoder, models: Models, context: Context, coming: [u8]) -> Size {
+  byte = coming[0]
+  var count: Size = check_interval
+  while count + check_interval <= coming.size
+      and is_all(coming[count..count + check_interval], byte) {
+    count += check_interval
+  }
+
+  if byte < byte_follows {
+    share = models.share(context, Int(byte))
+    for _ in 0..count { coder.put_share(share) }
+  } else {
+    first = models.share(context, byte_follows)
+    high = models.share(departure_digits.high, Int(byte >> 4))
+    low = models.share(departure_digits.low + Int(byte >> 4), Int(byte & 15))
+    for _ in 0..count {
+      coder.put_share(first)
+      coder.put_share(high)
+      coder.put_share(low)
+    }
+  }
+
+  count
 }
 
 inline fn put_number(
@@ -121,10 +178,10 @@ inline fn put_number(
     coder.put(edit models, digits.high, Int(number >> 4))
     coder.put(edit models, digits.low + Int(number >> 4), Int(number & 15))
   } else {
-    length = (number.bit_width() - 1) / 4
+    length = (63 - number.leading_zeros()) >> 2
     coder.put(edit models, first, wide_follows)
     coder.put(edit models, digits.length, length)
-    coder.put(edit models, digits.leading + length, Int(number >> (4 * length)))
+    coder.put(edit models, digits.leading + length, Int((number >> (4 * length)) & 15))
     coder.put_bits(number, 4 * length)
   }
 }

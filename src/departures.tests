@@ -65,3 +65,11 @@ test "any bytes decode as they do in the plain coder" (bytes: List<u8>, count: u
   plain: Series? = series_of(plain_coder.decode(bytes, count)) catch _ { none }
   expect fast == plain
 }
+
+test "a byte that stays until the models settle is coded as in the plain coder" {
+  byte = each(1, 13, 14, 0x80, 0xff)
+  var bytes = List.filled(1_500, u8(byte))
+  bytes.extend([each(0, 2, 0x81)])
+  bytes.grow_by(1_100, u8(byte))
+  expect encode_bytes(bytes) == coded(bytes.map(each => u64(each)))
+}

@@ -59,6 +59,17 @@ inline fn Models.learn(edit self, context: Context, symbol: Symbol) {
   }
 }
 
+// Whether this symbol has come so often that the context learns nothing more from it.
+pub inline fn Models.is_settled(self, context: Context, symbol: Symbol) -> Bool {
+  var moving = u32(0)
+  for k in 0..symbol_count {
+    distance = certain_starts[symbol][k] -% i16.wrap(@starts[context][k])
+    moving |= if distance >> steady_rate != 0 { u32(1) << k } else { 0 }
+  }
+
+  moving == 0 and @seen[context] == memory
+}
+
 inline fn Models.move_toward(edit self, context: Context, symbol: Symbol, rate: Int) {
   var moved = [i16(0); symbol_count]
   for k in 0..symbol_count { moved[k] = i16.wrap(@starts[context][k]) }
@@ -69,34 +80,45 @@ inline fn Models.move_toward(edit self, context: Context, symbol: Symbol, rate: 
   for k in 0..symbol_count { @starts[context][k] = u16.wrap(moved[k]) }
 }
 
-// The start and size of a symbol's share.
-inline fn Models.share(self, context: Context, symbol: Symbol) -> (u64, u64) {
+pub data Share { start: u64, size: u64 }
+
+pub inline fn Models.share(self, context: Context, symbol: Symbol) -> Share {
   start = u64(@starts[context][symbol])
-  (start, u64(@starts[context][symbol + 1]) -% start)
+  Share { start, size: u64(@starts[context][symbol + 1]) -% start }
 }
 
 // `low` wraps around at most once between words, so it has carried if it's below `base`, which is
-// what it was just after the last word.
-pub type Encoder { low: u64, base: u64, range: u64, output: List<u8> }
+// what it was just after the last word. The first of `words` is a 0 that isn't part of the output.
+pub type Encoder { low: u64, base: u64, range: u64, words: List<u32> }
 
-pub fn Encoder.new() -> Encoder {
-  Encoder { low: 0, base: 0, range: u64.max_value(), output: [] }
+pub inline fn Encoder.new() -> Encoder {
+  var words = List<u32>()
+  words.reserve(64)
+  words.push(0)
+  Encoder { low: 0, base: 0, range: u64.max_value(), words }
 }
 
 pub inline fn Encoder.put(edit self, edit models: Models, context: Context, symbol: Symbol) {
-  unit = @range >> precision
-  (start, size) = models.share(context, symbol)
-  @narrow(unit *% start, unit *% size)
+  @put_share(models.share(context, symbol))
   models.learn(context, symbol)
+}
+
+pub inline fn Encoder.put_share(edit self, share: Share) {
+  unit = @range >> precision
+  @narrow(unit *% share.start, unit *% share.size)
 }
 
 // Writes the lowest bits of a number, all of whose values are equally likely.
 pub inline fn Encoder.put_bits(edit self, number: u64, count: BitCount) {
-  for done in 0..count by 16 {
-    width = min(16, count - done)
-    unit = @range >> width
-    @narrow(unit *% ((number >> done) & ((u64(1) << width) - 1)), unit)
-  }
+  if count <= 16 { return @put_piece(number, count) }
+
+  hint.cold_path()
+  for done in 0..count by 16 { @put_piece(number >> done, min(16, count - done)) }
+}
+
+inline fn Encoder.put_piece(edit self, number: u64, width: BitCount) {
+  unit = @range >> width
+  @narrow(unit *% (number & ((u64(1) << width) - 1)), unit)
 }
 
 inline fn Encoder.narrow(edit self, offset: u64, range: u64) {
@@ -104,46 +126,39 @@ inline fn Encoder.narrow(edit self, offset: u64, range: u64) {
   @range = range
   if range <= max_word {
     hint.cold_path()
-    put_word(edit @output, u32(@low >> word_bits), @low < @base)
+    add_carry(edit @words, @low < @base)
+    @words.push(u32(@low >> word_bits))
     @low = @low <<% word_bits
     @base = @low
     @range = range << word_bits
   }
 }
 
-// Carries are common and random, so they're added without a branch.
-inline fn put_word(edit output: List<u8>, word: u32, has_carried: Bool) {
-  end = output.size
-  if end >= 4 {
-    before = output.load_be32(end - 4)
-    output.store_be32(end - 4, before +% u32(has_carried))
-    if before == u32.max_value() and has_carried { carry(edit output[..end - 4]) }
+// Carries are common and random, so the first word takes one without a branch.
+inline fn add_carry(edit words: [u32], has_carried: Bool) {
+  var at = words.size - 1, carry = u32(has_carried)
+  loop {
+    words[at] = words[at] +% carry
+    if words[at] >= carry { return }
+    at -= 1
   }
-
-  output.put_be32(word)
 }
 
-fn carry(edit digits: [u8]) {
-  for at in reverse 0..digits.size {
-    digits[at] = digits[at] +% 1
-    if digits[at] != 0 { return }
-  }
-
-  panic("the coded number never reaches 1")
-}
+pub inline fn Encoder.finish(take self) -> List<u8> { finish_words(@words, @low, @base, @range) }
 
 // The decoder reads zeros past the end, so this picks the number in the final range that ends with
 // the most zero bytes, and leaves them off.
-pub inline fn Encoder.finish(take self) -> List<u8> {
-  if @low < @base { carry(edit @output) }
+simd fn finish_words(take words: List<u32>, low: u64, base: u64, range: u64) -> List<u8> {
   var zeros = u64.max_value()
-  while (u64(0) -% @low) & zeros >= @range { zeros >>= 8 }
-  last = @low +% ((u64(0) -% @low) & zeros)
-  if last < @low { carry(edit @output) }
+  while (u64(0) -% low) & zeros >= range { zeros >>= 8 }
+  last = low +% ((u64(0) -% low) & zeros)
+  add_carry(edit words, last < base)
+  words.extend([u32(last >> word_bits), u32.wrap(last)])
 
-  @output.put_be64(last)
-  while @output.last() == 0 { _ = @output.pop() }
-  @output
+  var bytes = List<u8>()
+  bytes.put_le32s(words[1..], word => word.swap_bytes())
+  while bytes.last() == 0 { _ = bytes.pop() }
+  bytes
 }
 
 // Any bytes decode to some symbols, so damage has to be caught by a checksum.
@@ -173,7 +188,7 @@ pub inline fn Decoder.get(edit self, edit models: Models, context: Context) -> S
 
   // The first start is 0, so it's always reached.
   symbol: Symbol = (reached.count_ones() - 1) & 15
-  (start, size) = models.share(context, symbol)
+  Share { start, size } = models.share(context, symbol)
   @narrow(unit *% start, unit *% size)
   models.learn(context, symbol)
   symbol

@@ -57,10 +57,11 @@ test "no symbol's share is ever empty" (runs: List<(Symbol, u8)>) {
   }
 }
 
-test "a carry runs back through full bytes" {
-  var digits: List<u8> = [1, 2, 0xff, 0xff]
-  carry(edit digits)
-  expect digits == [1, 3, 0, 0]
+test "a carry runs back through full words" {
+  var words: List<u32> = [1, 2, 0xffff_ffff, 0xffff_ffff]
+  add_carry(edit words, false)
+  add_carry(edit words, true)
+  expect words == [1, 3, 0, 0]
 }
 
 test "any bytes can be decoded" (input: List<u8>, width: Width) {

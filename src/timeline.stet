@@ -9,7 +9,7 @@ import sorted/numbers
 import ./bus_clock { BusClock, Tracking, max_smoothing, max_tolerance }
 import ./cycles { Slot }
 import ./departures { Coded }
-import ./gap_samples
+import ./gap_samples { max_short_gap }
 import ./recording { Recording, Time }
 import ./schedule { each_stretch, extra_code, max_stretch, step_of }
 import ./series { Cursor, Series, escape }
@@ -30,8 +30,9 @@ pub data Timeline {
 }
 
 pub fn discover(frames: Recording) -> Timeline {
-  best = best_cycle(frames)
-  without_cycle = encode_without_cycle(frames)
+  gaps = gap_samples.short_gaps(frames.times)
+  best = best_cycle(frames, gaps)
+  without_cycle = encode_without_cycle(frames, gaps)
   (slots, codes) = best else return without_cycle
   keep_if_it_pays(
     Timeline { ..encode(slots, codes, frames), spared: without_cycle.bytes.size },
@@ -46,8 +47,7 @@ fn keep_if_it_pays(take with_cycle: Timeline, take without: Timeline) -> Timelin
 }
 
 // Returns its slots, and the codes of the frames' steps through them.
-fn best_cycle(frames: Recording) -> (List<Slot>, Series)? {
-  gaps = gap_samples.short_gaps(frames.times)
+fn best_cycle(frames: Recording, gaps: [i32]) -> (List<Slot>, Series)? {
   var best: (List<Slot>, Series)? = none, fewest_bits = Int.max_value()
   for cycle in take cycles.candidates(frames, gaps) {
     aligned = schedule.align(cycle, frames, gaps, fewest_bits) else continue
@@ -59,25 +59,27 @@ fn best_cycle(frames: Recording) -> (List<Slot>, Series)? {
 }
 
 // Every frame is then an extra.
-simd fn encode_without_cycle(frames: Recording) -> Timeline {
+simd fn encode_without_cycle(frames: Recording, gaps: [i32]) -> Timeline {
   (order, times) = (frames.order[..], frames.times[..])
   var out = List<u8>()
   wire.put_number(edit out, 0)
   wire.put_bytes(edit out, departures.encode(Series.of(order.size, at => order[at])))
 
-  var small = List.filled(times.size, u8(0))
-  if not times.is_empty() { small[0] = u8(min(delay_before(0, times), escape)) }
-  for at in 1..times.size { small[at] = u8(min(delay(times[at - 1], times[at]), escape)) }
-  wire.put_bytes(edit out, departures.encode_with(small, at => delay_before(at, times)))
+  // A short gap's departure is twice the gap.
+  var small = gaps.map(gap => u8.wrap(min(gap, 127) * 2 + i32(gap > 127)))
+  if times.first() == 0 { small[0] = 0 }
+  delays = departures.encode_with(small, escape - 1, at => {
+    if gaps[at] <= max_short_gap { return 2 * u64(gaps[at]) }
+    hint.cold_path()
+    delay_before(at, times)
+  })
+
+  wire.put_bytes(edit out, delays)
   Timeline { slots: [], missed_polls: 0, extra_frames: order.size, bytes: out }
 }
 
-inline fn delay(earlier: Time, later: Time) -> u64 {
-  departures.between(u64(earlier), u64(later), all_bits)
-}
-
 inline fn delay_before(at: Int, times: [Time]) -> u64 {
-  delay(if at == 0 { 0 } else { times[at - 1] }, times[at])
+  departures.between(if at == 0 { 0 } else { u64(times[at - 1]) }, u64(times[at]), all_bits)
 }
 
 simd fn encode(slots: [Slot], codes: Series, frames: Recording) -> Timeline {
