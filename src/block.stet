@@ -10,6 +10,7 @@ import ./counters
 import ./layout
 import ./ledger { Kept }
 import ./lines
+import ./meter { Constants }
 import ./payloads
 import ./recording { FrameType, Recording, Table, max_payload_size }
 import ./survey { Survey }
@@ -22,7 +23,8 @@ pub const max_text_size = 8 << 20
 pub data Packed { bytes: List<u8>, types: List<PackedType>, timeline: timeline.Timeline }
 pub data PackedType { frame_type: FrameType, frames: Int, rules: List<Kept> }
 
-pub fn pack(frames: Recording) -> Packed {
+// `known` only saves time.
+pub fn pack(frames: Recording, edit known: Constants) -> Packed {
   var out = List<u8>(), types = List<PackedType>()
   wire.put_number(edit out, frames.tables.size)
   for rows in frames.tables {
@@ -30,7 +32,7 @@ pub fn pack(frames: Recording) -> Packed {
     wire.put_number(edit out, rows.frame_type.size)
     wire.put_number(edit out, rows.count)
 
-    rules = discover(rows)
+    rules = discover(rows, edit known)
     payloads.write(edit out, rows, rules)
     types.push(PackedType { frame_type: rows.frame_type, frames: rows.count, rules })
   }
@@ -43,17 +45,19 @@ pub fn pack(frames: Recording) -> Packed {
   Packed { bytes: out, types, timeline: found }
 }
 
-fn discover(rows: Table) -> List<Kept> {
+fn discover(rows: Table, edit known: Constants) -> List<Kept> {
   if rows.count < payloads.min_frames { return [] }
 
   facts = Survey(rows)
   var search = layout.Search(facts)
+  search.costs.recall(edit known)
   check_rules = checks.find(edit search).map(check => check.rule())
   unchecked = columns.plain_bits(rows.frame_type.size, check_rules)
 
   // Checks go last, since they're worked out from the other fields.
   settled = counters.find(facts, unchecked).map(fit => fit.rule()) + check_rules
-  ledger.keep_paying(search.payload(settled).rules + settled, rows)
+  proposed = search.payload(settled).rules + settled
+  ledger.keep_paying(proposed, edit search.costs.whole)
 }
 
 // This compares each part as it's decoded, so that the block isn't in memory twice.

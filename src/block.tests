@@ -1,6 +1,6 @@
 import random
 import ./fields { ByteOrder }
-import ./helpers { table_of }
+import ./helpers { pack_alone, table_of }
 import ./recording { Time }
 import ./rules { Counter }
 import ./sample
@@ -12,21 +12,21 @@ type ShortPayload = List<u8> where it.size <= 3
 test "any frames come back, with times in any order" (frames: List<(Time, FewIds, ShortPayload)>) {
   var text = List<u8>()
   for (time, id, payload) in frames { lines.put_line(edit text, time, id, payload) }
-  expect lines.format(unpack(pack(lines.parse(text)).bytes)) == text
+  expect lines.format(unpack(pack_alone(lines.parse(text)).bytes)) == text
 }
 
 test "the earliest and latest times come back" {
   text = "9223372036854775807 0001\n0 0001\n0 0001\n9223372036854775807 0001\n".repeat(20)
-  expect lines.format(unpack(pack(lines.parse(text)).bytes)) == text.bytes
+  expect lines.format(unpack(pack_alone(lines.parse(text)).bytes)) == text.bytes
 }
 
 test "time may run backward inside a cycle" {
   text = "0 0001\n0 0000\n0 0001\n1 0000\n0 0001\n"
-  expect lines.format(unpack(pack(lines.parse(text)).bytes)) == text.bytes
+  expect lines.format(unpack(pack_alone(lines.parse(text)).bytes)) == text.bytes
 }
 
 test "the check before writing notices other frames" {
-  packed = pack(lines.parse("5 0001 AA\n")).bytes
+  packed = pack_alone(lines.parse("5 0001 AA\n")).bytes
   expect not unpacks_to(packed, lines.parse(each("6 0001 AA\n", "5 0002 AA\n", "5 0001 AB\n", "")))
   expect not unpacks_to(packed[1..], lines.parse("5 0001 AA\n"))
 }
@@ -45,7 +45,7 @@ fn plant_text(seed: Int, seconds: Size) -> List<u8> {
 
 fn packed_lines(text: [[u8]]) -> Packed {
   whole = concat([text.join("\n"), "\n"])
-  packed = pack(lines.parse(whole))
+  packed = pack_alone(lines.parse(whole))
   expect lines.format(unpack(packed.bytes)) == whole
   packed
 }
@@ -92,12 +92,12 @@ test "payloads of any make-up come back" (recipes: Recipes, count: u8, seed: u8)
     lines.put_line(edit text, 1_000 * row + rng.below(9), 1, payload)
   }
 
-  expect lines.format(unpack(pack(lines.parse(text)).bytes)) == text
+  expect lines.format(unpack(pack_alone(lines.parse(text)).bytes)) == text
 }
 
 // Someone could give a damaged block the right checksum.
 test "a damaged block is refused or decoded, and never panics" {
-  packed = pack(lines.parse(concat([plant_text(1, 1), "7 07F0 AA\n"]))).bytes
+  packed = pack_alone(lines.parse(concat([plant_text(1, 1), "7 07F0 AA\n"]))).bytes
   for at in 0..packed.size {
     expect unpack(packed[..at]) fails Malformed {}
     for change in [0x01, 0x02, 0x04, 0x08, 0x10, 0x20, 0x40, 0x80, 0xff] {
@@ -147,7 +147,7 @@ fn Device.payload(self, number: Int) -> List<Int> {
 fn Device.rules_for(self, edit rng: random.Rng, values: [Int], sides: [Neighbor; 2]) -> List<Kept> {
   widths = [@shift, 8 * @size - @shift - @width]
   var beside = [0, 0]
-  discover(table_of(values.size, row => {
+  rows = table_of(values.size, row => {
     for i, side in sides {
       if side is :noise or (row == 0 and side is not :zero) {
         beside[i] = rng.below(1 << widths[i])
@@ -159,7 +159,10 @@ fn Device.rules_for(self, edit rng: random.Rng, values: [Int], sides: [Neighbor;
     }
 
     @payload(beside[0] | (values[row] << @shift) | (beside[1] << (@shift + @width)))
-  }))
+  })
+
+  var known = Constants()
+  discover(rows, edit known)
 }
 
 // Whether the rule covers that bit of the counter.

@@ -31,7 +31,7 @@ fn Found.covers(self, other: Found) -> Bool { @check.from <= other.position < @c
 pub fn find(edit search: layout.Search) -> List<Found> {
   var ranked = List<(Int, Found)>()
   for found in candidates(search.facts.pairs) {
-    saving = search.word(fields.byte(found.position)).cost - search.facts.rule_cost(found.rule())
+    saving = search.word(fields.byte(found.position)).cost - search.costs.of_rule(found.rule())
 
     // Any byte under an XOR can be worked out from the others. In a near tie, it's the last.
     bonus = if found.position >= found.check.to { saving / 8 } else { 0 }

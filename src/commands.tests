@@ -1,6 +1,7 @@
+import ./helpers { pack_alone }
+
 // These use tiny blocks, so that a short recording has many.
 import system { FakeDisk }
-import ./block
 import ./lines { BadLine }
 
 with Fs, Disk, FileInfo, FileControl = FakeDisk.new()
@@ -42,7 +43,7 @@ test "the first bad line is numbered from the start of the recording" {
 test "a block that's missing, repeated or out of place is noticed" {
   var writer = archive.Writer(), records = List<List<u8>>()
   for time in 0..3 {
-    records.push(writer.record(block.pack(lines.parse("{time} 0001\n")).bytes))
+    records.push(writer.record(pack_alone(lines.parse("{time} 0001\n")).bytes))
   }
 
   var file = copy archive.signature.bytes

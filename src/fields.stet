@@ -60,6 +60,10 @@ pub fn Field.is_within(self, bits: [u8]) -> Bool {
   @byte_count().all_below(place => @bits_at(place) & ~bits[@byte_at(place)] == 0)
 }
 
+pub fn Field.add_to(self, edit bits: [u8]) {
+  for place in 0..@byte_count() { bits[@byte_at(place)] |= @bits_at(place) }
+}
+
 pub fn Field.remove_from(self, edit bits: [u8]) {
   for place in 0..@byte_count() { bits[@byte_at(place)] &= ~@bits_at(place) }
 }

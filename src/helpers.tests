@@ -1,4 +1,6 @@
+import ./block { Packed }
 import ./lines
+import ./meter { Constants }
 import ./recording { FrameType, Recording, Table, Time }
 
 // A table whose rows are the payloads that `payload` gives for 0..count.
@@ -27,4 +29,9 @@ pub fn recording_of(polls: [Poll]) -> Recording {
   var text = List<u8>()
   for poll in polls { lines.put_line(edit text, poll.time, poll.id, []) }
   lines.parse(text)
+}
+
+pub fn pack_alone(frames: Recording) -> Packed {
+  var known = Constants()
+  block.pack(frames, edit known)
 }

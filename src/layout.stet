@@ -9,7 +9,7 @@ import ./columns
 import ./fields { ByteOrder, Field }
 import ./guesses
 import ./rules { Pattern, Rule }
-import ./survey { Survey }
+import ./survey { Costs, Survey }
 
 // `cost` estimates the bytes for the rules and for the bits that they leave plain.
 pub data Layout { rules: List<Rule> = [], cost: Int = 0 }
@@ -25,9 +25,9 @@ fn Layout.consider(edit self, take other: Layout) {
 }
 
 // Many words share a field, so what's best for each field is remembered.
-pub type Search { pub readonly facts: read Survey, known: Map<Field, Layout> }
+pub type Search { pub readonly facts: read Survey, pub costs: Costs, known: Map<Field, Layout> }
 
-pub fn Search.new(facts: Survey) -> Search { Search { facts, known: Map() } }
+pub fn Search.new(facts: Survey) -> Search { Search { facts, costs: Costs(facts), known: Map() } }
 
 // Lays out all the bits but those that the `settled` rules cover.
 pub fn Search.payload(edit self, settled: [Rule]) -> Layout {
@@ -133,10 +133,10 @@ fn Search.counter_end(self, word: Field, low: Int) -> Int? {
 }
 
 fn Search.field(edit self, field: Field) -> Layout {
-  @known.get_or_insert_by(field, () => best_rule(@facts, field))
+  @known.get_or_insert_by(field, () => best_rule(@facts, edit @costs, field))
 }
 
-fn best_rule(facts: Survey, field: Field) -> Layout {
+fn best_rule(facts: Survey, edit costs: Costs, field: Field) -> Layout {
   values = field.values(facts.pairs)
   var patterns = List<Pattern>()
   if guesses.constant(values) is some(value) { patterns.push(:constant(value)) }
@@ -146,10 +146,10 @@ fn best_rule(facts: Survey, field: Field) -> Layout {
 
   if facts.flips(field).any(count => count > 0) { patterns.push(:slow) }
 
-  var best = Layout { cost: facts.plain_cost(field) }
+  var best = Layout { cost: costs.of_plain(field) }
   for pattern in patterns {
     rule = Rule { field, pattern }
-    best.consider(Layout { rules: [rule], cost: facts.rule_cost(rule) })
+    best.consider(Layout { rules: [rule], cost: costs.of_rule(rule) })
   }
 
   best

@@ -1,12 +1,18 @@
 import random
 import ./fields
 import ./helpers { table_of }
+import ./meter { Meter }
 import ./rules { Check, Counter }
 
 fn written(rows: Table, kept: [Kept]) -> List<u8> {
   var out = List<u8>()
   write(edit out, rows, kept)
   out
+}
+
+fn keep_paying(proposed: [Rule], rows: Table) -> List<Kept> {
+  var meter = Meter(rows)
+  ledger.keep_paying(proposed, edit meter)
 }
 
 const proposals: List<Rule> = [
@@ -44,7 +50,7 @@ test "the payloads come back, and would be larger without any one of the kept ru
   seed: Int,
 ) {
   rows = noisy_rows(min_frames + Int(extra_rows), noise, seed)
-  kept = ledger.keep_paying(proposals, rows)
+  kept = keep_paying(proposals, rows)
   packed = written(rows, kept)
   var input = wire.Reader(packed), restored = List<Table>()
   restore_all([read(edit input, rows.frame_type, rows.count)], each => restored.push(each))
@@ -57,18 +63,18 @@ test "the payloads come back, and would be larger without any one of the kept ru
 }
 
 test "rules that hold are kept, and those that don't are dropped" {
-  expect ledger.keep_paying(proposals, noisy_rows(200, [2; 5], 1)).size == 4
-  expect ledger.keep_paying(proposals, noisy_rows(200, [100; 5], 1)).size == 0
+  expect keep_paying(proposals, noisy_rows(200, [2; 5], 1)).size == 4
+  expect keep_paying(proposals, noisy_rows(200, [100; 5], 1)).size == 0
 }
 
 test "a rule that always holds is dropped if it has too few frames to pay for itself" {
-  expect ledger.keep_paying(proposals[3..], noisy_rows(7, [0; 5], 1)).size == 0
-  expect ledger.keep_paying(proposals[3..], noisy_rows(8, [0; 5], 1)).size == 1
+  expect keep_paying(proposals[3..], noisy_rows(7, [0; 5], 1)).size == 0
+  expect keep_paying(proposals[3..], noisy_rows(8, [0; 5], 1)).size == 1
 }
 
 test "a rule is dropped if the rest of its byte already tells its bits" {
   var rng = random.new(1)
   rows = table_of(2_000, _ => if rng.below(10) == 0 { [0x11] } else { [0] })
   mostly_zero = Rule { field: fields.byte(0).part(0, 4), pattern: :constant(0) }
-  expect ledger.keep_paying([mostly_zero], rows).size == 0
+  expect keep_paying([mostly_zero], rows).size == 0
 }

@@ -33,3 +33,9 @@ pub inline fn Table.column(self, index: Int) -> edit [u8] { @bytes.chunk(index, 
 
 // Frame i passed at times[i], and its payload is the next unused row of tables[order[i]].
 pub data Recording { tables: List<Table> = [], order: List<u32> = [], times: List<Time> = [] }
+
+// The value of a byte that's the same in every row.
+pub fn Table.constant_at(self, index: Int) -> u8? {
+  column = @column(index)
+  if not column.is_empty() and column[1..] == column[..column.size - 1] { column[0] } else { none }
+}

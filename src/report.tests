@@ -1,3 +1,4 @@
+import ./helpers { pack_alone }
 import ./lines
 
 // Two types are polled every 1,000 us, and one poll is missed.
@@ -8,7 +9,7 @@ fn block_with(setting: u8) -> block.Packed {
     lines.put_line(edit text, 1_000 * round + 300, 0xa, [0x55, setting, u8(7 - round % 8) << 2])
   }
 
-  block.pack(lines.parse(text))
+  pack_alone(lines.parse(text))
 }
 
 test "blocks are added up" {

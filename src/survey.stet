@@ -4,6 +4,7 @@ import random
 import ./columns
 import ./departures
 import ./fields { Field }
+import ./meter { Constants, Meter }
 import ./recording { Table }
 import ./rules { Rule }
 import ./series { Series }
@@ -53,9 +54,9 @@ const max_lane_count = 255
 simd fn count_flips(rows: Table) -> List<Int> {
   var counts = List.filled(8 * rows.frame_type.size, 0)
   for index in 0..rows.frame_type.size {
-    column = rows.column(index)
-    if is_constant(column) { continue }
+    if rows.constant_at(index) is not none { continue }
 
+    column = rows.column(index)
     var row: Size = 0
     while row + lane_count < column.size {
       var flips = [[u8(0); lane_count]; 8]
@@ -85,8 +86,6 @@ simd fn count_flips(rows: Table) -> List<Int> {
   counts
 }
 
-fn is_constant(column: [u8]) -> Bool { column[1..] == column[..column.size - 1] }
-
 // Each bit of the index in a byte of its own, so that one addition counts all eight.
 const spread_bits: List<u64> = List.filled_by(256, byte => {
   var spread = u64(0)
@@ -104,34 +103,46 @@ pub inline fn Survey.flips_at(self, field: Field, bit: Int) -> Int {
   @flip_counts[8 * field.byte_at(at / 8) + at % 8]
 }
 
-pub fn Survey.rule_cost(self, rule: Rule) -> Int {
+// The costs of a survey's columns. What `whole` has measured is of use to the ledger too.
+pub type Costs { pub whole: Meter, pairs: Meter }
+
+pub fn Costs.new(facts: Survey) -> Costs {
+  Costs { whole: Meter(facts.rows), pairs: Meter(facts.pairs) }
+}
+
+pub fn Costs.recall(edit self, edit known: Constants) {
+  @whole.recall(edit known)
+  if @is_worth_sampling() { @pairs.recall(edit known) }
+}
+
+pub fn Costs.of_rule(edit self, rule: Rule) -> Int {
   if @is_worth_sampling() {
-    series = second_of_each_pair(rule.departures_in(@pairs).words())
+    series = second_of_each_pair(rule.departures_in(@pairs.rows).words())
     if series.count_nonzero() >= min_sampled_exceptions {
       return columns.describe(rule).size
-        + departures.encode(series).size * @rows.count / sample_size
+        + departures.encode(series).size * @whole.rows.count / sample_size
     }
   }
 
-  columns.encode(rule, @rows).bytes.size
+  @whole.rule_size(rule)
 }
 
 simd fn second_of_each_pair(both: [u32]) -> Series {
   Series.of(both.size / 2, i => both[2 * i + 1])
 }
 
-pub fn Survey.plain_cost(self, field: Field) -> Int {
+pub fn Costs.of_plain(edit self, field: Field) -> Int {
   var cost = 0
   for place in 0..field.byte_count() {
     (index, bits) = (field.byte_at(place), field.bits_at(place))
     cost += if @is_worth_sampling() {
-      (columns.encode_plain(@pairs, index, bits).size - 1) * @rows.count / @pairs.count
+      (@pairs.plain_size(index, bits) - 1) * @whole.rows.count / @pairs.rows.count
     } else {
-      columns.encode_plain(@rows, index, bits).size
+      @whole.plain_size(index, bits)
     }
   }
 
   cost
 }
 
-fn Survey.is_worth_sampling(self) -> Bool { @rows.count > 2 * sample_size }
+fn Costs.is_worth_sampling(self) -> Bool { @whole.rows.count > 2 * sample_size }

@@ -11,5 +11,7 @@ test "a sampled cost is close to the real one" {
   rows = table_of(5_000, _ => [100 + rng.below(5)])
   rule = Rule { field: fields.byte(0), pattern: :slow }
   real = columns.encode(rule, rows).bytes.size
-  expect (Survey(rows).rule_cost(rule) - real).abs() < real / 4
+  facts = Survey(rows)
+  var costs = Costs(facts)
+  expect (costs.of_rule(rule) - real).abs() < real / 4
 }

@@ -2,6 +2,7 @@
 import cores
 import queue
 import ./block
+import ./meter { Constants }
 import ./recording { Recording }
 
 pub type Job = pack(Recording) | unpack(List<u8>)
@@ -57,14 +58,15 @@ pub fn standing_by<E: Copy>(body: concurrent fn() fails E) fails E {
 }
 
 fn work() {
+  var known = Constants()
   while take queue.pop(jobs) is :ok((number, job)) {
-    if not queue.put(outcomes, (number, outcome_of(job))) { return }
+    if not queue.put(outcomes, (number, outcome_of(job, edit known))) { return }
   }
 }
 
-fn outcome_of(take job: Job) -> Outcome {
+fn outcome_of(take job: Job, edit known: Constants) -> Outcome {
   match take job {
-    :pack(frames) => :packed(block.pack(frames))
+    :pack(frames) => :packed(block.pack(frames, edit known))
     :unpack(packed) => :unpacked(block.unpack(packed) catch _ { return :malformed })
   }
 }

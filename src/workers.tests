@@ -1,3 +1,4 @@
+import ./helpers { pack_alone }
 import ./lines
 
 // The first block is by far the largest, so that others finish before it.
@@ -13,7 +14,7 @@ test "outcomes come in the order of their jobs, however the workers take turns" 
         () => {
           if started == 7 { return none }
           started += 1
-          :unpack(block.pack(lines.parse(text_of(started - 1)) catch _ { panic("bad line") }).bytes)
+          :unpack(pack_alone(lines.parse(text_of(started - 1)) catch _ { panic("bad line") }).bytes)
         },
         outcome => {
           expect outcome is :unpacked(frames) and lines.format(frames) == text_of(finished).bytes
