@@ -2,16 +2,30 @@
 import ./rules { Counter }
 
 // The value that the field has in most frames, if there is one.
-pub fn constant(values: [u32]) -> u32? {
+pub simd fn constant(values: [u32]) -> u32? {
+  // A guess is quicker to check than a vote is to take.
+  first = try values.first()
+  if is_majority(first, values) { return first }
+
   var vote = Vote {}
   for value in values { vote.add(value) }
-  if 2 * values.count(value => value == vote.leader) > values.size { vote.leader } else { none }
+  if is_majority(vote.leader, values) { vote.leader } else { none }
+}
+
+inline fn is_majority(candidate: u32, values: [u32]) -> Bool {
+  2 * values.count(value => value == candidate) > values.size
 }
 
 // A counter that's close to right for three pairs in four, if there is one. `mask` has the field's
 // bits.
-pub fn counter(values: [u32], mask: u32) -> Counter? {
+pub simd fn counter(values: [u32], mask: u32) -> Counter? {
   var best: Counter? = none, needed = (values.size / 2 * 3).ceil_div(4)
+
+  // No counter is close to right for a pair that doesn't move.
+  var moves = 0
+  each_pair(values, (before, after) => { moves += Int(before != after) })
+  if moves < needed { return none }
+
   for guess in [overflowing_counter(values, mask), restarting_counter(values, mask)] {
     some(candidate) = guess else continue
     hits = count_near_hits(candidate, values)
