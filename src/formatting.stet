@@ -1,12 +1,6 @@
 // Each part of a line is stored as whole words or vectors, and the next part overwrites the excess.
 part of lines
 
-pub fn format(frames: Recording) -> List<u8> {
-  var text = List<u8>()
-  format_with(frames, piece => text.extend(piece))
-  text
-}
-
 // Text is passed on while it's still in the core's cache.
 const buffer_size = 256 << 10
 

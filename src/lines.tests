@@ -1,5 +1,17 @@
 import random
 
+pub fn parse(text: [u8]) -> Recording fails BadLine {
+  var parser = Parser()
+  parser.add(text)
+  parser.finish()
+}
+
+pub fn format(frames: Recording) -> List<u8> {
+  var text = List<u8>()
+  format_with(frames, piece => text.extend(piece))
+  text
+}
+
 test "frames are grouped by identifier and size" {
   frames = parse("5 01A0 00FF\n9 01A0\n7 01A0 1234\n")
   expect frames.times == [5, 9, 7] and frames.order == [0, 1, 0]

@@ -2,12 +2,6 @@
 // in its tail. Vector code takes those. Any other line goes to `add_line`, which alone finds fault.
 part of lines
 
-pub fn parse(text: [u8]) -> Recording fails BadLine {
-  var parser = Parser()
-  parser.add(text)
-  parser.finish()
-}
-
 // Room is planned by how many frames the last recording had, of each type and in all.
 pub type Parser {
   types: List<Rows> = [],

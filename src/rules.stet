@@ -28,9 +28,7 @@ pub fn Counter.signed_step(self) -> Int {
 
 // The modulus may be 2^32, but the result always fits.
 pub inline fn Counter.after(self, value: u32) -> u32 {
-  claim if @low <= value <= @high {
-    result == @low + (Int(value) - @low + @step) % @modulus()
-  }
+  claim if @low <= value <= @high { result == @low + (Int(value) - @low + @step) % @modulus() }
 
   value +% if value > @high -% @step { @step -% (@high -% @low +% 1) } else { @step }
 }
