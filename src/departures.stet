@@ -40,6 +40,12 @@ pub inline fn apply32(predicted: u32, departure: u32, mask: u32) -> u32 {
   (predicted +% ((departure >> 1) ^ (u32(0) -% (departure & 1)))) & mask
 }
 
+// The departure of 32 bits that moves a field as far as this one. Only a forged block has one
+// wider.
+pub inline fn narrowed(departure: u64) -> u32 {
+  between32(0, u32.wrap(apply(0, departure, u64.max_value())), u32.max_value())
+}
+
 // However wrong a prediction is, the value comes back, and only a wrong one counts as an exception.
 pub proof fn any_value_comes_back(predicted: u64, actual: u64, mask: u64) {
   require mask & (mask +% 1) == 0, actual <= mask

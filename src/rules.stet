@@ -87,7 +87,7 @@ pub simd fn Rule.departures_in(self, rows: Table) -> Series {
 
 // Fills in the field from its departures. The bytes that a check covers have to be there already.
 pub simd fn Rule.restore(self, edit rows: Table, series: Series) {
-  var values = series.words()
+  var values = series.words_by(departures.narrowed)
   mask = u32(@field.mask())
   match @pattern {
     :constant(constant) => for edit value in values { value = apply32(constant, value, mask) }

@@ -85,3 +85,11 @@ test "a field of any shape departs as it would a row at a time, and comes back" 
   rule.restore(edit rebuilt, series)
   expect field.values(rebuilt) == field.values(rows)
 }
+
+test "a departure of any width moves a field as it did in the first version" (departure: u64) {
+  field = fields.word(0, 4, :little)
+  var series = Series {}, rows = table_of(1, _ => [0, 0, 0, 0])
+  series.push(departure)
+  Rule { field, pattern: :constant(7) }.restore(edit rows, series)
+  expect field.values(rows) == [u32(departures.apply(7, departure, field.mask()))]
+}

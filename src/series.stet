@@ -67,12 +67,15 @@ pub inline fn end_of_zeros(bytes: [u8], start: Size) -> Size {
 }
 
 // Each number's lowest 32 bits.
-pub simd fn Series.words(self) -> List<u32> {
+pub simd fn Series.words(self) -> List<u32> { @words_by(number => u32.wrap(number)) }
+
+// `word_for` is only asked about the large numbers.
+pub inline fn Series.words_by(self, word_for: fn(u64) -> u32) -> List<u32> {
   var words = @small.map(byte => u32(byte)), larges = 0
   if @large.is_empty() { return words }
 
   each_escape(@small, at => {
-    words[at] = u32.wrap(@large[larges])
+    words[at] = word_for(@large[larges])
     larges += 1
   })
 
