@@ -69,14 +69,26 @@ The rule has these limits:
   going up and down by one amount.
 
 ## Speed
-On four cores, three weeks of the sample plant (308 million frames, 9.8 GB) pack to 90 MB in 58 s,
-and unpack in 17 s, in under 200 MB of memory. `PROGRAM=tmp/cbr slow/weeks.sh` repeats that. The
-slowest input that we found, with thousands of types of 255 bytes, packs at 0.4 MB/s on each core.
+On four cores, by `PROGRAM=tmp/cbr slow/load.sh FOLDER`:
+
+| Recording | Pack | Unpack to /dev/null | Unpack to a file |
+|-|-|-|-|
+| A week of the sample plant, 3.3 GB | 5.1 s | 1.2 s | 3.4 s |
+| 30 million frames of 60 devices, 1.4 GB | 4.1 s | 0.9 s | 1.9 s |
+
+Packing those takes about 65 MB of memory, and unpacking under 50 MB. Memory goes by the number of
+cores, and not by a recording's length: slow/weeks.sh streams three weeks (9.8 GB) through as little.
+Writing and syncing take about two thirds of the time to unpack to a file. One thread reads and writes
+all the text, which limits what more cores can add.
+
+The slowest input that we found, with thousands of types of 255 bytes, packs at 0.4 MB/s on each core.
+Frames with random identifiers take about 200 MB.
 
 ## What's proved, checked and tested
 Proved:
 - A value is recovered exactly from any prediction and its departure, and the departure is zero just
-  when the prediction was right.
+  when the prediction was right. That's for one value. The vector code that works through a whole
+  column is only tested.
 - A field's rule is kept only if its coded size is less than its measured saving, and a cycle only
   if the order and times were coded in fewer bytes with it. Making those measurements is only tested.
 - A counter that's in its range is predicted to take one step, wrapping around within that range.
@@ -89,13 +101,18 @@ found, including that a counter is listed as one and never as slowly changing; t
 costs a few bytes; that damage is refused without a crash; that a failed command leaves the old
 output file; and speed.
 
+That the fast code gives the same answers as the plain code it replaced is also only tested. The tests
+keep plain versions of the parser, the coder, the rules and parts of the search to compare with, and
+test/answers.py pins the packed files and lists that the plain program gave for many made-up buses.
+
 ## The code
 src/block.stet is the place to start. Each format is described at the top of its module.
 
 | Job | Modules in src/ |
 |-|-|
-| Commands, files and text | main, commands, archive, lines, recording, report, sample |
-| Order and times | cycles, schedule, bus_clock, timeline |
-| Finding rules | survey, checks, counters, steps, fits, guesses, layout, ledger |
+| Commands, files and threads | main, commands, workers, archive, report, sample |
+| Text and frames | lines, parsing, formatting, transpose, recording |
+| Order and times | cycles, gap_samples, schedule, bus_clock, timeline |
+| Finding rules | survey, meter, checks, counters, steps, fits, guesses, layout, ledger |
 | Applying them | fields, rules, columns, payloads |
-| Coding | departures, range_coder, wire |
+| Coding | series, departures, decoding, range_coder, wire |
