@@ -3,7 +3,6 @@
 // On some buses each frame waits for the one before, and on others they jitter around a fixed
 // timetable. So the clock follows only a share of each small error, which each block chooses. It
 // follows all of a large one, so that a pause or a reset is paid for once.
-import hint
 
 pub type Tolerance = Int where 0 <= it <= max_tolerance
 pub type Smoothing = Int where 0 <= it <= max_smoothing
@@ -38,7 +37,6 @@ pub inline fn BusClock.observe(edit self, time: u64) {
     @now = @now +% u64.wrap(steps >> @tracking.smoothing)
     @fraction = steps & ((1 << @tracking.smoothing) - 1)
   } else {
-    hint.cold_path()
     @now = time
     @fraction = @tracking.half()
   }

@@ -121,7 +121,6 @@ simd fn run_until_one_ends(edit lanes: [Lane], edit models: [Models; lane_count]
     fails Malformed {
   require 0 < lanes.size <= lane_count
 
-  hint.no_inline()
   loop {
     for k in 0..lanes.size {
       if not lanes[k].step(edit models[k]) { return k }
@@ -134,10 +133,7 @@ inline fn Lane.step(edit self, edit models: Models) -> Bool fails Malformed {
   state = @state
   symbol = @coder.get(edit models, Int(state >> 1))
   move = moves[state][symbol]
-  if move.unusual is not :no {
-    hint.cold_path()
-    return @step_unusually(state, symbol)
-  }
+  if move.unusual is not :no { return @step_unusually(state, symbol) }
 
   @make(move)
 }
@@ -154,7 +150,6 @@ inline fn Lane.make(edit self, move: Move) -> Bool fails Malformed {
 }
 
 simd fn Lane.step_unusually(edit self, state: State, symbol: Int) -> Bool fails Malformed {
-  hint.no_inline()
   move = moves[state][symbol]
   last_direction = Int(state & 1)
   match move.unusual {

@@ -8,7 +8,6 @@
 //   15       a wider number: how many hex digits follow its first, that digit, and then the others
 part decoding
 
-import hint
 import ./range_coder { Context, Decoder, Encoder, Models, context_count }
 import ./series { Series, end_of_zeros, escape }
 import ./wire { Malformed }

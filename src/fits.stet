@@ -1,6 +1,5 @@
 // Measures how well a counter fits a field, and finds its range. It reads all of a type's frames,
 // since a sample would miss a rare wrap.
-import hint
 import ./fields { Field }
 import ./recording { Table }
 import ./rules { Counter, Rule }
@@ -269,7 +268,6 @@ fn tally(numbers: [Int]) -> List<(Int, Int)> {
   for number in numbers {
     var place = Int(recent[number & 255])
     if place >= counts.size or counts[place].0 != number {
-      hint.cold_path()
       place = places.get_or_insert(number, counts.size)
       if place == counts.size { counts.push((number, 0)) }
       recent[number & 255] = u32(place)

@@ -57,7 +57,6 @@ simd fn put_lines(
 ) -> (Int, Int) {
   require order.size == times.size
 
-  hint.no_inline()
   var at: Size = 0
   for i, index in order {
     from_least = u64(times[i]) -% head.least

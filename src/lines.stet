@@ -5,7 +5,6 @@
 // A frame has just one spelling, so text that's accepted comes back byte for byte.
 part parsing, formatting
 
-import hint
 import ./transpose
 import ./recording { FrameType, PayloadSize, Recording, Table, Time, max_payload_size }
 

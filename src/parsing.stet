@@ -179,7 +179,6 @@ simd fn read_lines(
   edit types: [Rows],
   edit batch: Batch,
 ) -> (Size, Size) {
-  hint.no_inline()
   (digits, least, spans) = (shape.digits, shape.least, shape.spans)
   head_size = max(0, digits - tail_digits)
   missing_bits = 8 * max(0, tail_digits - digits)
@@ -303,7 +302,6 @@ inline fn Labels.get(self, key: u64) -> u32? {
   (found, index) = @entries[@home_of(key)]
   if found == key { return index }
 
-  hint.cold_path()
   (later, later_index) = @entries[@place_of(key)]
   if later == key { later_index } else { none }
 }

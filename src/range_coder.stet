@@ -2,7 +2,6 @@
 //
 // Sixteen symbols fit one vector, so a model is searched and updated in a few instructions, and a
 // small number takes one step where a binary coder would take several.
-import hint
 
 const symbol_count = 16
 const precision = 15
@@ -112,7 +111,6 @@ pub inline fn Encoder.put_share(edit self, share: Share) {
 pub inline fn Encoder.put_bits(edit self, number: u64, count: BitCount) {
   if count <= 16 { return @put_piece(number, count) }
 
-  hint.cold_path()
   for done in 0..count by 16 { @put_piece(number >> done, min(16, count - done)) }
 }
 
@@ -125,7 +123,6 @@ inline fn Encoder.narrow(edit self, offset: u64, range: u64) {
   @low = @low +% offset
   @range = range
   if range <= max_word {
-    hint.cold_path()
     add_carry(edit @words, @low < @base)
     @words.push(u32(@low >> word_bits))
     @low = @low <<% word_bits
@@ -211,7 +208,6 @@ inline fn Decoder.narrow(edit self, offset: u64, range: u64) {
   @offset = @offset -% offset
   @range = range
   if range <= max_word {
-    hint.cold_path()
     @offset = (@offset <<% word_bits) | word_at(@input, @next)
     @range = range <<% word_bits
     @next += 4

@@ -1,5 +1,4 @@
 // A series of numbers, most of which are expected to fit in a byte.
-import hint
 
 // In `small`, this stands for the next of `large`.
 pub const escape = 255
@@ -30,7 +29,6 @@ pub inline fn Series.set(edit self, at: Int, number: u64) {
   if number < escape {
     @small[at] = u8(number)
   } else {
-    hint.cold_path()
     @small[at] = escape
     @large.push(number)
   }
@@ -120,7 +118,6 @@ pub inline fn Cursor.next(edit self) -> u64? {
   byte = @series.small[at]
   if byte < escape { return byte }
 
-  hint.cold_path()
   @larges += 1
   @series.large[@larges - 1]
 }

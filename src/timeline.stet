@@ -4,7 +4,6 @@
 //   if there are any: each one's type and gap, how the clock tracks, and each frame's step
 //   the extra frames' types, and their times since the frame before
 //   for each type that filled a slot: how far each such frame was from its predicted time
-import hint
 import sorted/numbers
 import ./bus_clock { BusClock, Tracking, max_smoothing, max_tolerance }
 import ./cycles { Slot }
@@ -70,7 +69,6 @@ simd fn encode_without_cycle(frames: Recording, gaps: [i32]) -> Timeline {
   if times.first() == 0 { small[0] = 0 }
   delays = departures.encode_with(small, escape - 1, at => {
     if gaps[at] <= max_short_gap { return 2 * u64(gaps[at]) }
-    hint.cold_path()
     delay_before(at, times)
   })
 
@@ -145,7 +143,6 @@ simd fn put_lateness(
 ) -> BusClock {
   require times.size == slots.size
 
-  hint.no_inline()
   var clock = start
   for i, slot in slots {
     time = u64(times[i])
@@ -212,7 +209,6 @@ simd fn take_lateness(
 ) -> BusClock fails Malformed {
   require order.size == slots.size, times.size == slots.size
 
-  hint.no_inline()
   var clock = start
   for i, slot in slots {
     departure = by_type[slot.index].next() else fail Malformed {}
