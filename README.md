@@ -84,6 +84,9 @@ all the text, which limits what more cores can add.
 The slowest input that we found, with thousands of types of 255 bytes, packs at 0.4 MB/s on each core.
 Frames with random identifiers take about 200 MB.
 
+src/main.counts guides the compiler, and saves about 3%. It's from `stet build --profile`, on packing and
+unpacking the start of both recordings and of each bus in test/shapes.py.
+
 ## What's proved, checked and tested
 Proved:
 - A value is recovered exactly from any prediction and its departure, and the departure is zero just
