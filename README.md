@@ -76,7 +76,7 @@ On four cores, by `PROGRAM=tmp/cbr slow/load.sh FOLDER`:
 | A week of the sample plant, 3.3 GB | 5.1 s | 1.2 s | 3.4 s |
 | 30 million frames of 60 devices, 1.4 GB | 4.1 s | 0.9 s | 1.9 s |
 
-Packing those takes about 65 MB of memory, and unpacking under 50 MB. Memory goes by the number of
+Packing those takes about 65 MB of memory, and unpacking about 50 MB. Memory goes by the number of
 cores, and not by a recording's length: slow/weeks.sh streams three weeks (9.8 GB) through as little.
 Writing and syncing take about two thirds of the time to unpack to a file. One thread reads and writes
 all the text, which limits what more cores can add.
