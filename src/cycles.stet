@@ -23,6 +23,7 @@ pub data Cycle { slots: List<Slot> = [], slack: Int = 0 }
 const max_polls_per_lap = 12
 const max_anchors_per_rate = 8
 const max_laps_compared = 512
+const max_laps_for_jitter = 7
 const max_candidates = 16
 
 // Laps of the same frame types, by the positions of their first frames.
@@ -203,10 +204,44 @@ fn unevenly_spaced(laps: Laps, round: Int, times: [Time]) -> Laps? {
   example = Int(laps.starts[ranks[count / 2] % max_laps_compared])
   jitter = 3 * (ranks[count * 3 / 4] / max_laps_compared - ranks[count / 4] / max_laps_compared)
 
-  rounds = laps.size / round
-  rhythm = List.filled_by(rounds, i => duration(example + i * round, round, times))
-  for shift in 1..rounds {
-    if rounds.all_below(i => (rhythm[(i + shift) % rounds] - rhythm[i]).abs() <= jitter) {
+  by_rounds = with_rhythm(laps, example, round, times, Beat { frames: round, jitter })
+  if by_rounds is not none or round == 1 { return by_rounds }
+
+  // Rounds of the same length can still differ in the gaps inside them.
+  with_rhythm(laps, example, round, times, Beat { frames: 1, jitter: try gap_jitter(laps, times) })
+}
+
+// Twice the most that a gap usually changes from one lap to the next. A lap's duration can't show
+// that, since replies may jitter inside a round that's always on time.
+fn gap_jitter(laps: Laps, times: [Time]) -> Int? {
+  var changes = List<Int>()
+  for i in 0..laps.starts.size by laps.starts.size.ceil_div(max_laps_for_jitter) {
+    start = Int(laps.starts[i])
+    if start + 2 * laps.size > times.size { break }
+
+    var most = 0
+    for at in start..start + laps.size {
+      most = max(most, (duration(at + laps.size, 1, times) - duration(at, 1, times)).abs())
+    }
+
+    changes.push(most)
+  }
+
+  changes.sort()
+  2 * (try changes.get(changes.size / 2))
+}
+
+// A rhythm is the durations of so many frames at a time, give or take the jitter.
+data Beat { frames: Int, jitter: Int }
+
+// The laps with the rhythm of the one at `example`, if it takes that whole lap to repeat.
+fn with_rhythm(laps: Laps, example: Int, round: Int, times: [Time], beat: Beat) -> Laps? {
+  Beat { frames, jitter } = beat
+  (rounds, beats) = (laps.size / round, laps.size / frames)
+  rhythm = List.filled_by(beats, i => duration(example + i * frames, frames, times))
+  for turn in 1..rounds {
+    shift = turn * round / frames
+    if beats.all_below(i => (rhythm[(i + shift) % beats] - rhythm[i]).abs() <= jitter) {
       return none  // A shorter lap has the same rhythm.
     }
   }
@@ -214,8 +249,8 @@ fn unevenly_spaced(laps: Laps, round: Int, times: [Time]) -> Laps? {
   // The rhythm has to hold for the next lap too, or it's only part of a longer one.
   starts = laps.starts.filter(first => {
     start = Int(first)
-    start + 2 * laps.size <= times.size and (2 * rounds).all_below(i => {
-      (duration(start + i * round, round, times) - rhythm[i % rounds]).abs() <= jitter
+    start + 2 * laps.size <= times.size and (2 * beats).all_below(i => {
+      (duration(start + i * frames, frames, times) - rhythm[i % beats]).abs() <= jitter
     })
   })
 

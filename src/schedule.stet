@@ -271,13 +271,12 @@ fn Schedule.skip_by_time(self, places: [Int], elapsed: Int) -> Int? {
   best
 }
 
-// A block begins at the slot after which the most frames are on time, or failing that in turn.
+// A block begins at the slot after which the most frames are on time, or failing that in turn. A
+// missed poll can end several such runs at once, and then the closest fit wins.
 fn Schedule.first_slot(self, places: [Int], types: [u32], frames: Recording, current: Int) -> Int {
   @nearest(places).max_by(at => {
-    (
-      @frames_on_time(@after(at), frames, current),
-      frames_in_turn(types[@after(at)..], frames, current),
-    )
+    run = @frames_on_time(@after(at), frames, current)
+    (run.count, frames_in_turn(types[@after(at)..], frames, current), -run.error)
   }) else panic("the type has a slot")
 }
 
@@ -298,7 +297,7 @@ fn Schedule.skip_by_order(
 fn Schedule.skip_by_spacing(self, places: [Int], frames: Recording, current: Int) -> Int? {
   lap = min(@slots.size, coming(frames, current).size)
   for at in @nearest(places) {
-    if @frames_on_time(@after(at), frames, current) >= lap { return @skip_to(at) }
+    if @frames_on_time(@after(at), frames, current).count >= lap { return @skip_to(at) }
   }
 
   none
@@ -335,18 +334,21 @@ simd fn frames_in_turn(types: [u32], frames: Recording, current: Int) -> Int {
   at
 }
 
-// How many have the types of the slots from `start` on, and their gaps as well.
-fn Schedule.frames_on_time(self, start: Size, frames: Recording, current: Int) -> Int {
+// `error` is the total of how far the frames' gaps are from their slots'.
+data Run { count: Int = 0, error: Int = 0 }
+
+// Those that have the types of the slots from `start` on, and their gaps as well.
+fn Schedule.frames_on_time(self, start: Size, frames: Recording, current: Int) -> Run {
   (types, times) = (coming(frames, current), frames.times[current..])
-  var at = start
+  var at = start, run = Run {}
   for i, index in types {
     slot = @slots[at]
-    if slot.index != index or (gap_between(times[i], times[i + 1]) - slot.gap).abs() > @slack {
-      return i
-    }
+    error = (gap_between(times[i], times[i + 1]) - slot.gap).abs()
+    if slot.index != index or error > @slack { break }
 
+    run = Run { count: i + 1, error: run.error + error }
     at = @after(at)
   }
 
-  types.size
+  run
 }

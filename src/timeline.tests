@@ -26,10 +26,10 @@ test "a perfect cycle takes the same few bytes however long it runs" {
   expect timeline_of(polls_of(plant, 50)).bytes.size < 32
 }
 
-test "in any cycle, one missed poll costs a few bytes" (cycle: ShortCycle, position: u16) {
-  var polls = polls_of(cycle.map(((id, gap)) => (u16(id), Int(gap))), 150)
+fn expect_cheap_missed_poll(cycle: [(u16, Int)], position: Int) {
+  var polls = polls_of(cycle, 150)
   undisturbed = timeline_of(polls)
-  at = Int(position) % (polls.size - 1)
+  at = position % (polls.size - 1)
   _ = polls.remove(at)
   found = timeline_of(polls)
   cost = found.bytes.size - undisturbed.bytes.size
@@ -39,6 +39,72 @@ test "in any cycle, one missed poll costs a few bytes" (cycle: ShortCycle, posit
     // A hole in the first lap can hide which slot the block began at, which takes a step to mend.
     expect cost <= 16
   }
+}
+
+test "in any cycle, one missed poll costs a few bytes" (cycle: ShortCycle, position: u16) {
+  expect_cheap_missed_poll(cycle.map(((id, gap)) => (u16(id), Int(gap))), position)
+}
+
+// Rounds of the same types and length, each with gaps of its own. Drawing every gap by itself would
+// seldom give these.
+fn equally_long_rounds(edit rng: random.Rng) -> List<(u16, Int)> {
+  ids = List.filled_by(rng.between(2, 4), _ => u16(rng.below(3)))
+  spare_time = [2, 100, 5_000][rng.below(3)]
+  var cycle = List<(u16, Int)>()
+  for _ in 0..rng.between(2, 8 / ids.size) {
+    var left = spare_time
+    for id in ids {
+      more = [0, left / 2, rng.between(0, left)][rng.below(3)]
+      cycle.push((id, 50 + more))
+      left -= more
+    }
+
+    cycle[cycle.size - 1].1 += left
+  }
+
+  cycle
+}
+
+test "a missed poll costs as little if the rounds are equally long" (seed: Int, position: u16) {
+  var rng = random.new(seed)
+  expect_cheap_missed_poll(equally_long_rounds(edit rng), position)
+}
+
+// Each of these once lost its cycle, at a cost of 133 to 1,092 bytes.
+test "rounds that differ only in their inner gaps are one cycle, wherever a poll is missed" {
+  cycle: List<(u16, Int)> = each(
+    [(1, 50), (1, 50), (4, 900), (1, 50), (1, 475), (4, 475)],
+    [(1, 50), (0, 2_475), (0, 2_475), (1, 50), (0, 50), (0, 4_900)],
+    [(0, 50), (1, 50), (1, 2_450), (1, 2_450), (0, 50), (1, 1_819), (1, 2_081), (1, 1_050)],
+  )
+  expect timeline_of(polls_of(cycle, 150)).slots.size == cycle.size
+  expect timeline_of(with_jitter(polls_of(cycle, 150))).slots.size == cycle.size
+  expect_cheap_missed_poll(cycle, each(4, 503, 613, 895))
+}
+
+test "amid jitter, the frames after a missed poll stay in their slots" (seed: Int, position: u16) {
+  var rng = random.new(seed)
+  cycle = equally_long_rounds(edit rng)
+  var polls = with_jitter(polls_of(cycle, 150))
+  _ = polls.remove(cycle.size + 1 + Int(position) % (polls.size - cycle.size - 2))
+  found = timeline_of(polls)
+  expect found.missed_polls == 1 and found.extra_frames == 0
+}
+
+test "an early missed poll doesn't begin a block at a round that's only nearly right" {
+  cycle: List<(u16, Int)> = [
+    (2, 106),
+    (2, 60),
+    (2, 67),
+    (1, 67),
+    (2, 100),
+    (2, 52),
+    (2, 74),
+    (1, 74),
+  ]
+  polls = with_jitter(polls_of(cycle, 150))
+  found = timeline_of(polls[..9] + polls[10..])
+  expect found.missed_polls == 1 and found.bytes.size <= timeline_of(polls).bytes.size + 8
 }
 
 test "equal rounds with uneven spacing are one cycle, whichever round comes first" {

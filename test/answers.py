@@ -1,6 +1,7 @@
 #!/usr/bin/env python3
 """Packs many made-up buses, and expects the packed files and lists that the plain version gave.
 
+Only seed 105 has changed since, when ties for a block's first slot came to go to the closest fit.
 A change that's only meant to be faster leaves the digests alone. With $OTHER naming another build,
 `answers.py FIRST LAST` compares the two on those seeds instead.
 """
@@ -17,7 +18,7 @@ DIGESTS = {
     25: "f43d0d7546b1ecb9",
     50: "b61b9464d17e77b2",
     75: "05d4bc8c52b4782f",
-    100: "49492ab1af8e4747",
+    100: "cbf9f3a647411b1a",
     125: "ba188b828a416478",
     150: "6769723416ca69e8",
     175: "44c32f455fc016aa",
