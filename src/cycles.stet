@@ -38,7 +38,7 @@ fn Laps.types(self, order: [u32]) -> [u32] {
 // Returns the cycles that are worth measuring, likeliest first. `gaps` are the frames'
 // `short_gaps`.
 pub fn candidates(frames: Recording, gaps: [i32]) -> List<Cycle> {
-  var scored = scored_laps(frames)
+  var scored = scored_laps(frames, gaps)
   scored.sort_by(((score, _)) => score)
   var best = List<Cycle>(), seen = List<List<u32>>()
   for (score, laps) in scored {
@@ -56,7 +56,7 @@ pub fn candidates(frames: Recording, gaps: [i32]) -> List<Cycle> {
 }
 
 // A lower score is better.
-fn scored_laps(frames: Recording) -> List<(Int, Laps)> {
+fn scored_laps(frames: Recording, gaps: [i32]) -> List<(Int, Laps)> {
   hashes = Hashes(frames.order)
   var scored = List<(Int, Laps)>(), samples = Map<Int, List<u32>>()
   for index in anchors(frames) {
@@ -70,7 +70,7 @@ fn scored_laps(frames: Recording) -> List<(Int, Laps)> {
       if not is_typical(laps, spans, frames.times) { continue }
       types = laps.types(frames.order)
       if round_size(types) is some(size) {
-        laps = unevenly_spaced(laps, size, frames.times) else continue
+        laps = unevenly_spaced(laps, size, frames.times, gaps) else continue
       }
 
       scored.push((types.size + misfits(types, frames), laps))
@@ -195,7 +195,7 @@ fn round_size(types: [u32]) -> Int? {
 
 // Equal rounds make a longer cycle if they're unevenly spaced, as when the bus rests after every
 // fourth. Laps that begin with different rounds then differ, and this returns those of one kind.
-fn unevenly_spaced(laps: Laps, round: Int, times: [Time]) -> Laps? {
+fn unevenly_spaced(laps: Laps, round: Int, times: [Time], gaps: [i32]) -> Laps? {
   // The example has the median duration, so that it isn't a lap with a pause or a missed round.
   count = laps.starts.size
   var ranks =
@@ -208,20 +208,21 @@ fn unevenly_spaced(laps: Laps, round: Int, times: [Time]) -> Laps? {
   if by_rounds is not none or round == 1 { return by_rounds }
 
   // Rounds of the same length can still differ in the gaps inside them.
-  with_rhythm(laps, example, round, times, Beat { frames: 1, jitter: try gap_jitter(laps, times) })
+  with_rhythm(laps, example, round, times, Beat { frames: 1, jitter: try gap_jitter(laps, gaps) })
 }
 
 // Twice the most that a gap usually changes from one lap to the next. A lap's duration can't show
 // that, since replies may jitter inside a round that's always on time.
-fn gap_jitter(laps: Laps, times: [Time]) -> Int? {
+simd fn gap_jitter(laps: Laps, gaps: [i32]) -> Int? {
   var changes = List<Int>()
   for i in 0..laps.starts.size by laps.starts.size.ceil_div(max_laps_for_jitter) {
     start = Int(laps.starts[i])
-    if start + 2 * laps.size > times.size { break }
+    if start + 2 * laps.size > gaps.size { break }
 
-    var most = 0
-    for at in start..start + laps.size {
-      most = max(most, (duration(at + laps.size, 1, times) - duration(at, 1, times)).abs())
+    (lap, next_lap) = (gaps[start..][..laps.size], gaps[start + laps.size..][..laps.size])
+    var most = i32(0)
+    for at in 0..lap.size {
+      most = max(most, max(lap[at] -% next_lap[at], next_lap[at] -% lap[at]))
     }
 
     changes.push(most)
