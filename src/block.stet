@@ -7,6 +7,7 @@
 import ./checks
 import ./columns
 import ./counters
+import ./fingerprint { Fingerprint }
 import ./layout
 import ./ledger { Kept }
 import ./lines
@@ -20,11 +21,26 @@ import ./wire { Malformed }
 // A block holds at most this much of the recording's text.
 pub const max_text_size = 8 << 20
 
-pub data Packed { bytes: List<u8>, types: List<PackedType>, timeline: timeline.Timeline }
+// `text` is what the frames were read from.
+pub type Packed {
+  pub readonly bytes: List<u8>,
+  pub readonly text: Fingerprint,
+  pub readonly types: List<PackedType>,
+  pub readonly timeline: timeline.Timeline,
+}
+  // The original may be deleted once it's packed, so a block that wouldn't come back can't be made.
+  claim comes_back_as(@bytes, @text)
+
+spec fn comes_back_as(packed: [u8], text: Fingerprint) -> Bool {
+  unpack(packed) returns frames and lines.fingerprint_of(frames) == text
+}
+
 pub data PackedType { frame_type: FrameType, frames: Int, rules: List<Kept> }
 
 // `known` only saves time.
-pub fn pack(frames: Recording, edit known: Constants) -> Packed {
+pub fn pack(frames: Recording, text: Fingerprint, edit known: Constants) -> Packed {
+  claim result.text == text and unpack(result.bytes) == frames
+
   var out = List<u8>(), types = List<PackedType>()
   wire.put_number(edit out, frames.tables.size)
   for rows in frames.tables {
@@ -40,9 +56,8 @@ pub fn pack(frames: Recording, edit known: Constants) -> Packed {
   found = timeline.discover(frames)
   out.extend(found.bytes)
 
-  // The original may be deleted once it's packed, so a bug has to show now.
-  if not unpacks_to(out, frames) { panic("a packed block didn't unpack to the same frames") }
-  Packed { bytes: out, types, timeline: found }
+  if not unpacks_to(out, frames, text) { panic("a packed block didn't unpack to the same text") }
+  Packed { bytes: out, text, types, timeline: found }
 }
 
 fn discover(rows: Table, edit known: Constants) -> List<Kept> {
@@ -60,26 +75,13 @@ fn discover(rows: Table, edit known: Constants) -> List<Kept> {
   ledger.keep_paying(proposed, edit search.costs.whole)
 }
 
-// This compares each part as it's decoded, so that the block isn't in memory twice.
-fn unpacks_to(packed: [u8], frames: Recording) -> Bool {
-  var input = wire.Reader(packed), is_same = true, tables_seen = 0, frames_seen = 0
-  {
-    counts = read_tables(edit input, rows => {
-      is_same = is_same and frames.tables.get(tables_seen) == rows
-      tables_seen += 1
-    })
+// This runs the code that the `unpack` command does, so it covers reading and printing the text
+// too.
+fn unpacks_to(packed: [u8], frames: Recording, text: Fingerprint) -> Bool {
+  claim if result { unpack(packed) == frames and comes_back_as(packed, text) }
 
-    if not is_same or counts.size != frames.tables.size { return false }
-    timeline.read(edit input, counts, (order, times) => {
-      (start, end) = (frames_seen, frames_seen + order.size)
-      is_same = is_same and frames.order[start..end] == order and frames.times[start..end] == times
-      frames_seen = end
-    })
-  } catch _ {
-    return false
-  }
-
-  is_same and frames_seen == frames.order.size and input.remaining() == 0
+  restored = unpack(packed) catch _ { return false }
+  restored == frames and lines.fingerprint_of(restored) == text
 }
 
 pub fn unpack(packed: [u8]) -> Recording fails Malformed {

@@ -25,10 +25,19 @@ test "time may run backward inside a cycle" {
   expect lines.format(unpack(pack_alone(lines.parse(text)).bytes)) == text.bytes
 }
 
-test "the check before writing notices other frames" {
-  packed = pack_alone(lines.parse("5 0001 AA\n")).bytes
-  expect not unpacks_to(packed, lines.parse(each("6 0001 AA\n", "5 0002 AA\n", "5 0001 AB\n", "")))
-  expect not unpacks_to(packed[1..], lines.parse("5 0001 AA\n"))
+fn fingerprint_of(text: Str) -> Fingerprint {
+  var found = Fingerprint {}
+  found.add(text)
+  found
+}
+
+test "the check before writing notices other frames, and text that was read or printed wrongly" {
+  (text, other) = ("5 0001 AA\n", each("6 0001 AA\n", "5 0002 AA\n", "5 0001 AB\n", ""))
+  packed = pack_alone(lines.parse(text)).bytes
+  expect unpacks_to(packed, lines.parse(text), fingerprint_of(text))
+  expect not unpacks_to(packed, lines.parse(other), fingerprint_of(text))
+  expect not unpacks_to(packed, lines.parse(text), fingerprint_of(other))
+  expect not unpacks_to(packed[1..], lines.parse(text), fingerprint_of(text))
 }
 
 test "a block that claims more frames than a block can hold is refused" {

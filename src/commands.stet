@@ -1,9 +1,10 @@
 // Streams a recording through the workers, a block at a time. These run inside
 // `workers.standing_by`.
+import crc
 import io
 import ./archive { Damage }
+import ./fingerprint { Fingerprint }
 import ./lines
-import ./recording { Recording }
 import ./report { Report }
 import ./workers
 
@@ -12,7 +13,7 @@ pub fn pack(take input: io.Reader, text_size: Size, write: fn([u8]) fails io.Err
   var writer = archive.Writer(), found = Report(), parser = lines.Parser()
   write(archive.signature)
   workers.in_order(
-    () => :pack(try next_block(edit input, edit parser, text_size)),
+    () => next_block(edit input, edit parser, text_size),
     outcome => {
       :packed(packed) = outcome else panic("any frames can be packed")
       write(writer.record(packed.bytes))
@@ -26,25 +27,67 @@ pub fn pack(take input: io.Reader, text_size: Size, write: fn([u8]) fails io.Err
 
 // Reads as many whole lines as fit in `size` bytes. If there's no line feed in them, the parser
 // gets them all, and refuses them.
-fn next_block(edit input: io.Reader, edit parser: lines.Parser, size: Size) -> Recording? {
-  var left = size, wanted = 1
-  while left > 0 {
-    is_all = input.fill(min(wanted, left)) < wanted or left <= wanted
-    available = input.buffered().first_items(left)
-    if available.find_last('\n') is some(last) {
-      parser.add(available[..=last])
-      wanted = available.size - last
-      input.skip(last + 1)
-      left -= last + 1
-    } else if not is_all {
-      wanted = 2 * available.size
-    } else {
-      if left == size { parser.add(available) }
-      break
+fn next_block(edit input: io.Reader, edit parser: lines.Parser, size: Size) -> workers.Job? {
+  spec start = (old input).position()
+  require size > 0
+  claim never uses files except [files.read]
+
+  // A job's fingerprint is of all the bytes that were taken from the input, and there's another job
+  // until the input ends.
+  claim every contents: List<u8> {
+    if succeeds and io.holds(input.name, contents) and start <= contents.size <= input.end {
+      match result {
+        some(job) => job is :pack(_, text)
+          and start < input.position() <= contents.size
+          and text.is_of(contents[start..input.position()])
+        none => start == contents.size
+      }
     }
   }
 
-  if left == size { none } else { parser.finish() }
+  var text = Fingerprint {}, wanted = 1
+  while text.size < size {
+    invariant input.name == (old input).name and input.end == (old input).end
+    invariant wanted > 0 and text.size >= 0 and input.position() == start + text.size
+    invariant every contents: List<u8> {
+      if io.holds(input.name, contents) and start <= contents.size <= input.end {
+        input.position() <= contents.size and text.is_of(contents[start..input.position()])
+      }
+    }
+
+    left = size - text.size
+    is_all = input.fill(min(wanted, left)) < wanted or left <= wanted
+    available = input.buffered().first_items(left)
+    taken = if available.find_last('\n') is some(last) {
+      available[..=last]
+    } else if not is_all {
+      wanted = 2 * available.size
+      continue
+    } else if text.size == 0 and not available.is_empty() {
+      available
+    } else {
+      break
+    }
+
+    prove every contents: List<u8> {
+      if io.holds(input.name, contents) and start <= contents.size <= input.end {
+        input.position() + taken.size <= contents.size
+          and crc.crc32_of(text.checksum, taken)
+            == crc.crc32_of(0, contents[start..input.position() + taken.size])
+      }
+    } by {
+      prove contents[start..input.position()] + taken
+        == contents[start..input.position() + taken.size]
+      crc.crc32_of_concatenation(0, contents[start..input.position()], taken)
+    }
+
+    parser.add(taken)
+    text.add(taken)
+    wanted = available.size - taken.size + 1
+    input.skip(taken.size)
+  }
+
+  if text.size == 0 { none } else { :pack(parser.finish(), text) }
 }
 
 pub fn unpack(take input: io.Reader, write: fn([u8]) fails io.Error) {

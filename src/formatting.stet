@@ -41,6 +41,12 @@ pub fn format_with<E>(frames: Recording, write: fn([u8]) fails E) fails E {
   }
 }
 
+pub fn fingerprint_of(frames: Recording) -> Fingerprint {
+  var printed = Fingerprint {}
+  format_with(frames, piece => printed.add(piece))
+  printed
+}
+
 // `next` is where the type's next payload begins, and `end` is how far its line feed is from its
 // time.
 data Source { label: u64, next: u32, stride: u16, end: u16 }

@@ -33,5 +33,5 @@ pub fn recording_of(polls: [Poll]) -> Recording {
 
 pub fn pack_alone(frames: Recording) -> Packed {
   var known = Constants()
-  block.pack(frames, edit known)
+  block.pack(frames, lines.fingerprint_of(frames), edit known)
 }

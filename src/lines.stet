@@ -5,6 +5,7 @@
 // A frame has just one spelling, so text that's accepted comes back byte for byte.
 part parsing, formatting
 
+import ./fingerprint { Fingerprint }
 import ./transpose
 import ./recording { FrameType, PayloadSize, Recording, Table, Time, max_payload_size }
 

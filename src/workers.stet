@@ -2,10 +2,11 @@
 import cores
 import queue
 import ./block
+import ./fingerprint { Fingerprint }
 import ./meter { Constants }
 import ./recording { Recording }
 
-pub type Job = pack(Recording) | unpack(List<u8>)
+pub type Job = pack(Recording, Fingerprint) | unpack(List<u8>)
 pub type Outcome = packed(block.Packed) | unpacked(Recording) | malformed
 
 // Jobs are numbered, since they finish in any order.
@@ -66,7 +67,7 @@ fn work() {
 
 fn outcome_of(take job: Job, edit known: Constants) -> Outcome {
   match take job {
-    :pack(frames) => :packed(block.pack(frames, edit known))
+    :pack(frames, text) => :packed(block.pack(frames, text, edit known))
     :unpack(packed) => :unpacked(block.unpack(packed) catch _ { return :malformed })
   }
 }
