@@ -56,3 +56,11 @@ test "a malformed block with the right checksum is refused" {
   record = writer.record([9, 9, 9])
   expect unpacked(concat([archive.signature, record, writer.last_record()])) fails Damage.corrupt
 }
+
+test "blocks are written once and in their places, however the workers take turns" {
+  packed = packed_in_blocks(forty_lines, 100)
+  simulate(only: [], () => {
+    expect packed_in_blocks(forty_lines, 100) == packed
+    expect unpacked(packed) == forty_lines.bytes
+  })
+}

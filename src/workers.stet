@@ -59,13 +59,37 @@ pub fn standing_by<E: Copy>(body: concurrent fn() fails E) fails E {
 }
 
 fn work() {
+  // Each outcome goes back under the number of the job that it's for.
+  claim before report(number, outcome) {
+    last take_job returned some((taken, job))
+      and number == taken
+      and last outcome_of(done, _) returned found
+      and identical(done, job)
+      and identical(found, outcome)
+  }
+
   var known = Constants()
-  while take queue.pop(jobs) is :ok((number, job)) {
-    if not queue.put(outcomes, (number, outcome_of(job, edit known))) { return }
+  while take take_job() is some((number, job)) {
+    if not report(number, outcome_of(job, edit known)) { return }
   }
 }
 
+fn take_job() -> (Int, Job)? {
+  if take queue.pop(jobs) is :ok(numbered) { numbered } else { none }
+}
+
+fn report(number: Int, take outcome: Outcome) -> Bool { queue.put(outcomes, (number, outcome)) }
+
 fn outcome_of(take job: Job, edit known: Constants) -> Outcome {
+  claim match old job {
+    :pack(_, text) => result is :packed(packed) and packed.text == text
+    :unpack(packed) => if block.unpack(packed) returns frames {
+      result is :unpacked(found) and found == frames
+    } else {
+      result is :malformed
+    }
+  }
+
   match take job {
     :pack(frames, text) => :packed(block.pack(frames, text, edit known))
     :unpack(packed) => :unpacked(block.unpack(packed) catch _ { return :malformed })
@@ -74,23 +98,65 @@ fn outcome_of(take job: Job, edit known: Constants) -> Outcome {
 
 // Has the jobs from `next` done, and passes their outcomes to `finish` in the same order.
 pub fn in_order<E>(next: fn() -> Job? fails E, finish: fn(take Outcome) fails E) fails E {
+  // Jobs are numbered from 0 as they come, and none is left out.
+  claim before hand_out(number, job) {
+    number == hand_out.calls.size
+      and ask.calls.size == number + 1
+      and last ask returned some(asked)
+      and identical(asked, job)
+  }
+
+  // The nth outcome to be passed on is one that came back under the number n.
+  claim before pass_on(outcome, _) {
+    any collect() returned back { back.0 == pass_on.calls.size and identical(back.1, outcome) }
+  }
+
+  // It only ends once the jobs have run out, and each has had its outcome passed on.
+  claim if succeeds {
+    last ask returned none
+      and ask.calls.size == hand_out.calls.size + 1
+      and pass_on.calls.size == hand_out.calls.size
+  }
+
   var early = Map<Int, Outcome>(), started = 0, finished = 0, has_more = true
   in_hand = jobs_in_hand()
   while has_more or finished < started {
+    invariant finished <= started
+      and started == hand_out.calls.size
+      and finished == pass_on.calls.size
+    invariant ask.calls.size == started + Int(not has_more)
+    invariant has_more or last ask returned none
+    invariant every number, outcome in early {
+      any collect() returned back { back.0 == number and identical(back.1, outcome) }
+    }
+
     if has_more and started - finished < in_hand {
-      some(job) = next() else {
+      some(job) = ask(next) else {
         has_more = false
         continue
       }
 
-      if not queue.put(jobs, (started, job)) { panic("jobs are taken") }
+      hand_out(started, job)
       started += 1
     } else if early.swap_remove(finished) is some(outcome) {
-      finish(outcome)
+      pass_on(outcome, finish)
       finished += 1
     } else {
-      :ok((number, outcome)) = queue.pop(outcomes) else panic("each job has an outcome")
+      (number, outcome) = collect()
       early[number] = outcome
     }
   }
+}
+
+// A claim can only speak of calls to functions that have names.
+fn ask<E>(next: fn() -> Job? fails E) -> Job? fails E { next() }
+fn pass_on<E>(take outcome: Outcome, finish: fn(take Outcome) fails E) fails E { finish(outcome) }
+
+fn hand_out(number: Int, take job: Job) {
+  if not queue.put(jobs, (number, job)) { panic("jobs are taken") }
+}
+
+fn collect() -> (Int, Outcome) {
+  :ok(numbered) = take queue.pop(outcomes) else panic("each job has an outcome")
+  numbered
 }
