@@ -14,6 +14,8 @@ type Tag = constant | slow | counter | check
 pub data Column { rule: Rule, exceptions: Size, bytes: List<u8> }
 
 pub fn encode(rule: Rule, rows: Table) -> Column {
+  claim result.rule == rule
+
   series = rule.departures_in(rows)
   var bytes = describe(rule)
   wire.put_bytes(edit bytes, departures.encode(series))
@@ -73,15 +75,19 @@ pub fn read_rule(edit input: wire.Reader, size: PayloadSize) -> Rule fails Malfo
 }
 
 // Noise would grow if it were coded, so it's stored as it is, which a byte for each row signals.
-pub simd fn encode_plain(rows: Table, index: Int, bits: u8) -> List<u8> {
+pub simd fn encode_plain(column: [u8], bits: u8) -> List<u8> {
   var out = List<u8>()
   if bits == 0 { return out }
 
   shift = bits.trailing_zeros() & 7
-  values = rows.column(index).map(byte => (byte & bits) >> shift)
+  values = column.map(byte => (byte & bits) >> shift)
   coded = departures.encode_bytes(values)
-  wire.put_bytes(edit out, if coded.size < rows.count { coded } else { values })
+  wire.put_bytes(edit out, if coded.size < column.size { coded } else { values })
   out
+}
+
+pub fn plain_size(rows: Table, index: Int, bits: u8) -> Int {
+  encode_plain(rows.column(index), bits).size
 }
 
 // Fills in the bits of a plain column from its values.

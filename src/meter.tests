@@ -10,7 +10,7 @@ test "what's remembered from other tables changes no size" (tables: List<(u8, u8
     meter.recall(edit known)
     for index in 0..2 {
       for bits in [u8(0xff), 0x02, 0xff] {
-        expect meter.plain_size(index, bits) == columns.encode_plain(rows, index, bits).size
+        expect meter.plain_size(index, bits) == columns.encode_plain(rows.column(index), bits).size
       }
     }
   }

@@ -22,7 +22,7 @@ pub fn write(edit out: List<u8>, rows: Table, kept: [Kept]) {
   out.put_le16(u16(kept.size))
   for each in kept { out.extend(each.column.bytes) }
   for index, bits in columns.plain_bits(rows.frame_type.size, kept.map(each => each.column.rule)) {
-    out.extend(columns.encode_plain(rows, index, bits))
+    out.extend(columns.encode_plain(rows.column(index), bits))
   }
 }
 

@@ -36,6 +36,12 @@ pub data Recording { tables: List<Table> = [], order: List<u32> = [], times: Lis
 
 // The value of a byte that's the same in every row.
 pub fn Table.constant_at(self, index: Int) -> u8? {
+  claim if result is some(value) { @column(index) == repeated_byte(value, @count) }
+
   column = @column(index)
-  if not column.is_empty() and column[1..] == column[..column.size - 1] { column[0] } else { none }
+  if column.is_empty() or column[1..] != column[..column.size - 1] { return none }
+
+  prove every row in 1..column.size { column[1..][row - 1] == column[..column.size - 1][row - 1] }
+  prove every row in 0..column.size { column[row] == column[0] }
+  column[0]
 }
