@@ -14,6 +14,7 @@ import ./lines
 import ./meter { Constants }
 import ./payloads
 import ./recording { FrameType, Recording, Table, max_payload_size }
+import ./rules { are_apart, covering }
 import ./survey { Survey }
 import ./timeline
 import ./wire { Malformed }
@@ -48,9 +49,9 @@ pub fn pack(frames: Recording, text: Fingerprint, edit known: Constants) -> Pack
     wire.put_number(edit out, rows.frame_type.size)
     wire.put_number(edit out, rows.count)
 
-    rules = discover(rows, edit known)
-    payloads.write(edit out, rows, rules)
-    types.push(PackedType { frame_type: rows.frame_type, frames: rows.count, rules })
+    kept = discover(rows, edit known)
+    payloads.write(edit out, rows, kept)
+    types.push(PackedType { frame_type: rows.frame_type, frames: rows.count, rules: kept })
   }
 
   found = timeline.discover(frames)
@@ -61,17 +62,39 @@ pub fn pack(frames: Recording, text: Fingerprint, edit known: Constants) -> Pack
 }
 
 fn discover(rows: Table, edit known: Constants) -> List<Kept> {
+  // No other rule, such as a slowly changing one, has a bit of a counter that was found.
+  claim rows.count < payloads.min_frames
+    or (last counters.find(_, _) returned found and every fit in found {
+      every kept in result {
+        kept.column.rule == fit.rule() or not kept.column.rule.field.overlaps(fit.field)
+      }
+    })
+
   if rows.count < payloads.min_frames { return [] }
 
   facts = Survey(rows)
   var search = layout.Search(facts)
   search.costs.recall(edit known)
-  check_rules = checks.find(edit search).map(check => check.rule())
+  check_rules = checks.rules_of(checks.find(edit search))
   unchecked = columns.plain_bits(rows.frame_type.size, check_rules)
 
   // Checks go last, since they're worked out from the other fields.
-  settled = counters.find(facts, unchecked).map(fit => fit.rule()) + check_rules
+  found = counters.find(facts, unchecked)
+  counter_rules = found.map(fit => fit.rule())
+  prove every at: Size {
+    covering(counter_rules, at) <= Int(covering(check_rules, at) == 0)
+  }
+
+  settled = counter_rules + check_rules
   proposed = search.payload(settled).rules + settled
+  prove are_apart(proposed)
+  prove every fit in found { proposed.has(fit.rule()) }
+  prove every a in proposed {
+    every b in proposed { a == b or not a.field.overlaps(b.field) }
+  } by {
+    rules.none_overlap(proposed, a, b)
+  }
+
   ledger.keep_paying(proposed, edit search.costs.whole)
 }
 

@@ -9,7 +9,7 @@ import ./fits
 import ./guesses
 import ./layout
 import ./recording { Table }
-import ./rules { Check, Checksum, Rule }
+import ./rules { Check, Checksum, Rule, covering }
 import ./steps
 import ./survey { Survey }
 
@@ -21,16 +21,44 @@ const max_skipped = 2
 
 pub data Found { position: Int, check: Check }
 
-pub fn Found.rule(self) -> Rule {
+fn Found.rule(self) -> Rule {
+  claim every at: Size { result.field.has(at) == (@position == at / 8) }
+
   Rule { field: fields.byte(@position), pattern: :check(@check) }
+}
+
+pub spec fn count_at(all: [Found], position: Int) -> Int {
+  all.count(found => found.position == position)
+}
+
+pub fn rules_of(all: [Found]) -> List<Rule> {
+  proved require every at: Int { count_at(all, at) <= 1 }
+  claim rules.are_apart(result)
+
+  var made = List<Rule>()
+  for done, found in all {
+    invariant every at: Size { covering(made, at) == count_at(all[..done], at / 8) }
+
+    made.push(found.rule())
+  }
+
+  prove every at: Size { covering(made, at) <= 1 } by { prove count_at(all, at / 8) <= 1 }
+  made
 }
 
 fn Found.covers(self, other: Found) -> Bool { @check.from <= other.position < @check.to }
 
 // Returns the checks that beat any other rule for their bytes. Each comes after those it covers.
 pub fn find(edit search: layout.Search) -> List<Found> {
+  claim every at: Int { count_at(result, at) <= 1 }
+
   var ranked = List<(Int, Found)>()
-  for found in candidates(search.facts.pairs) {
+  possible = candidates(search.facts.pairs)
+  for done, found in possible {
+    invariant every at: Int {
+      ranked.count(each => each.1.position == at) <= count_at(possible[..done], at)
+    }
+
     saving = search.word(fields.byte(found.position)).cost - search.costs.of_rule(found.rule())
 
     // Any byte under an XOR can be worked out from the others. In a near tie, it's the last.
@@ -42,7 +70,11 @@ pub fn find(edit search: layout.Search) -> List<Found> {
 
   ranked.sort_by(((score, found)) => (-score, -found.position))
   var chosen = List<Found>()
-  for (_, found) in ranked {
+  for done, (_, found) in ranked {
+    invariant every at: Int {
+      count_at(chosen, at) <= ranked[..done].count(each => each.1.position == at)
+    }
+
     at = if chosen.find_last_where(other => found.covers(other)) is some(last) {
       last + 1
     } else {
@@ -81,9 +113,13 @@ fn Found.is_just_a_counter(self, facts: Survey) -> Bool {
 
 // The likeliest check for each byte that has one.
 fn candidates(sample: Table) -> List<Found> {
+  claim every at: Int { count_at(result, at) <= 1 }
+
   all_changes = Checksum.all.map(checksum => Changes(sample, checksum))
   var found = List<Found>()
   for position in 0..sample.frame_type.size {
+    invariant every at: Int { count_at(found, at) <= Int(at < position) }
+
     matches = all_changes.filter_map(changes => changes.best_fit(position))
     if matches.max_by(fit => fit.rank) is some(fit) {
       found.push(with_commonest_seed(Found { position, check: fit.check }, sample))
@@ -94,6 +130,8 @@ fn candidates(sample: Table) -> List<Found> {
 }
 
 fn with_commonest_seed(found: Found, sample: Table) -> Found {
+  claim result.position == found.position
+
   var votes = [0; 256]
   for row, total in found.check.expected(found.position, sample) {
     votes[change(found.check.checksum, total, sample.column(found.position)[row])] += 1

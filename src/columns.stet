@@ -3,9 +3,9 @@
 // A rule's column has its field, its pattern and its coded departures. A plain column has the bits
 // of one byte that no rule covers.
 import ./departures
-import ./fields { ByteOrder, Field }
+import ./fields { ByteOrder, Field, is_set }
 import ./recording { PayloadSize, Table }
-import ./rules { Check, Checksum, Counter, Pattern, Rule }
+import ./rules { Check, Checksum, Counter, Pattern, Rule, covering }
 import ./wire { Malformed }
 
 type Tag = constant | slow | counter | check
@@ -98,8 +98,21 @@ pub simd fn restore_plain(edit rows: Table, index: Int, bits: u8, values: [u8]) 
 }
 
 // For each byte of a payload, the bits that none of the rules cover.
-pub fn plain_bits(size: Size, covering: [Rule]) -> List<u8> {
+pub fn plain_bits(size: Size, all: [Rule]) -> List<u8> {
+  claim result.size == size
+  claim every at: Size {
+    is_set(result, at) == (at < 8 * size and covering(all, at) == 0)
+  }
+
   var bits = List.filled(size, u8.max_value())
-  for rule in covering { rule.field.remove_from(edit bits) }
+  for done, rule in all {
+    invariant bits.size == size
+    invariant every at: Size {
+      is_set(bits, at) == (at < 8 * size and covering(all[..done], at) == 0)
+    }
+
+    rule.field.remove_from(edit bits)
+  }
+
   bits
 }

@@ -7,7 +7,7 @@
 //
 // Many overlapping fields may pass that test, such as a counter's low bits, or a counter with the
 // reading beside it. Carries show where it really ends.
-import ./fields { ByteOrder, Field }
+import ./fields { ByteOrder, Field, is_set }
 import ./fits { Fit }
 import ./guesses
 import ./recording { Table }
@@ -16,10 +16,19 @@ import ./survey { Survey }
 
 // Looks among the `free` bits of each byte. No two of the counters share a bit.
 pub fn find(facts: Survey, take free: List<u8>) -> List<Fit> {
+  claim every at: Size {
+    result.count(fit => fit.field.has(at)) <= Int(is_set(old free, at))
+  }
+
   all_windows = windows(facts, free)
   var search = Search { facts, free }
   var found = List<Fit>()
   for window in search.likeliest_first(all_windows) {
+    invariant every at: Size {
+      found.count(fit => fit.field.has(at)) + Int(is_set(search.free, at))
+        == Int(is_set(old free, at))
+    }
+
     core = search.core_in(window) else continue
     whole = search.with_top_bits(search.with_low_bits(core.fit))
     if core.has_counter or whole.is_counter() or is_counter_of_short_block(core.fit, whole) {
@@ -59,8 +68,17 @@ fn windows(facts: Survey, free: [u8]) -> List<Field> {
 // `free` has the bits of each byte that no counter has taken. Windows overlap, so fits are
 // remembered.
 type Search { facts: read Survey, free: List<u8>, known: Map<(Field, u32), Fit> = Map() }
+  claim every key, fit in @known { fit.field == key.0 }
+
+spec fn is_free(field: Field, free: [u8]) -> Bool {
+  every at: Size {
+    if field.has(at) { is_set(free, at) }
+  }
+}
 
 fn Search.fit(edit self, field: Field, step: u32) -> Fit {
+  claim result.field == field and @free == old @free
+
   @known.get_or_insert_by((field, step), () => fits.best(field, @facts.rows, step))
 }
 
@@ -92,10 +110,16 @@ data Core { fit: Fit, has_counter: Bool }
 
 // Widens a counter from the window's lowest bit, a bit at a time.
 fn Search.core_in(edit self, window: Field) -> Core? {
+  claim @free == old @free
+  claim if result is some(core) { is_free(core.fit.field, @free) }
+
   if is_low_bit_of_reading(window, @facts) { return none }
 
   var best: Fit? = none, has_counter = false, tally = Tally(window, @facts)
   for width in 1..=window.width {
+    invariant @free == old @free
+    invariant if best is some(fit) { is_free(fit.field, @free) }
+
     field = window.part(0, width)
     tally.add_bit()
     if not tally.has_two_steps() or not field.is_within(@free) { break }
@@ -168,6 +192,9 @@ fn is_low_bit_of_reading(window: Field, facts: Survey) -> Bool {
 // A counter whose step is even, or jitters, begins below the first bit that flips at each step.
 // Tries the rest of its low byte, and then the byte below.
 fn Search.with_low_bits(edit self, core: Fit) -> Fit {
+  proved require is_free(core.field, @free)
+  claim is_free(result.field, @free) and @free == old @free
+
   shift = core.field.shift
   var best = core
   for more in List.filled_by(shift, bit => bit + 1) + [shift + 8] {
@@ -212,6 +239,9 @@ fn owns_low_bits(wider: Fit, core: Fit, rows: Table) -> Bool {
 
 // A counter that begins a byte gets the whole of its top byte, if nothing else happens there.
 fn Search.with_top_bits(edit self, core: Fit) -> Fit {
+  proved require is_free(core.field, @free)
+  claim is_free(result.field, @free) and @free == old @free
+
   field = Field { ..core.field, width: 8 * core.field.byte_count() }
   if field.shift > 0 or field == core.field or not field.is_within(@free) { return core }
 

@@ -52,6 +52,8 @@ pub fn Fit.misses_beyond(self, slack: Int, rows: Table) -> Int {
 
 // The counter with the fewest misses, of those that usually add `step` in the field's width.
 pub fn best(field: Field, rows: Table, step: u32) -> Fit {
+  claim result.field == field
+
   values = Values(field, rows)
   overflowing = Counter { step, low: 0, high: u32(field.mask()) }
   var jump_rows = List<u32>()

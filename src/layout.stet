@@ -6,15 +6,31 @@
 // Steady counters are settled beforehand, in counters.stet. Those that are proposed here skip or
 // jitter too often for that, and have to win on cost.
 import ./columns
-import ./fields { ByteOrder, Field }
+import ./fields { ByteOrder, Field, is_set }
 import ./guesses
-import ./rules { Pattern, Rule }
+import ./rules { Pattern, Rule, covering }
 import ./survey { Costs, Survey }
 
 // `cost` estimates the bytes for the rules and for the bits that they leave plain.
 pub data Layout { rules: List<Rule> = [], cost: Int = 0 }
 
+// No two of its rules share a bit, and none has a bit outside the field.
+spec fn Layout.is_inside(self, field: Field) -> Bool {
+  every at: Size { covering(@rules, at) <= Int(field.has(at)) }
+}
+
+// The same, for the free bits in a stretch of the payload's bytes.
+spec fn Layout.is_among(self, free: [u8], first: Int, end: Int) -> Bool {
+  every at: Size {
+    covering(@rules, at) <= Int(8 * first <= at < 8 * end and is_set(free, at))
+  }
+}
+
 fn Layout.joined(take self, other: Layout) -> Layout {
+  claim every at: Size {
+    covering(result.rules, at) == covering((old self).rules, at) + covering(other.rules, at)
+  }
+
   @rules.extend(other.rules)
   @cost += other.cost
   self
@@ -26,14 +42,21 @@ fn Layout.consider(edit self, take other: Layout) {
 
 // Many words share a field, so what's best for each field is remembered.
 pub type Search { pub readonly facts: read Survey, pub costs: Costs, known: Map<Field, Layout> }
+  claim every field, found in @known { found.is_inside(field) }
 
 pub fn Search.new(facts: Survey) -> Search { Search { facts, costs: Costs(facts), known: Map() } }
 
 // Lays out all the bits but those that the `settled` rules cover.
 pub fn Search.payload(edit self, settled: [Rule]) -> Layout {
+  claim every at: Size {
+    covering(result.rules, at) <= Int(covering(settled, at) == 0)
+  }
+
   free = columns.plain_bits(@facts.rows.frame_type.size, settled)
   var best: List<Layout> = [Layout {}]  // best[n] is for the first n bytes.
   for last in 0..free.size {
+    invariant best.size == last + 1 and every n in 0..=last { best[n].is_among(free, 0, n) }
+
     if free[last] == 0 {
       best.push(best[last])
       continue
@@ -41,8 +64,12 @@ pub fn Search.payload(edit self, settled: [Rule]) -> Layout {
 
     var cheapest = best[last].joined(@free_parts(fields.byte(last), free))
     for first in reverse max(0, last + 1 - fields.max_bytes)..last {
+      invariant cheapest.is_among(free, 0, last + 1)
+
       if free[first] == 0 { break }
       for order in ByteOrder.all {
+        invariant cheapest.is_among(free, 0, last + 1)
+
         word = fields.word(first, last + 1 - first, order)
         if @has_carries(word) {
           cheapest.consider(best[first].joined(@free_parts(word, free)))
@@ -68,8 +95,21 @@ fn Search.has_carries(self, word: Field) -> Bool {
 
 // Lays out each run of the word's free bits by itself.
 fn Search.free_parts(edit self, word: Field, free: [u8]) -> Layout {
+  claim every at: Size {
+    covering(result.rules, at) <= Int(word.has(at) and is_set(free, at))
+  }
+
   var parts = Layout {}, low = 0
-  for high in 0..=word.width {
+  for high in 0..word.width + 1 {
+    invariant 0 <= low <= high and (high <= word.width or low == high)
+    invariant every at: Size {
+      if word.has(at) and low <= word.rank_of(at) < high { is_set(free, at) }
+    }
+
+    invariant every at: Size {
+      covering(parts.rules, at) <= Int(word.has(at) and word.rank_of(at) < low and is_set(free, at))
+    }
+
     if high < word.width and word.part(high, high + 1).is_within(free) { continue }
     if low < high { parts = parts.joined(@word(word.part(low, high))) }
     low = high + 1
@@ -79,9 +119,16 @@ fn Search.free_parts(edit self, word: Field, free: [u8]) -> Layout {
 }
 
 pub fn Search.word(edit self, word: Field) -> Layout {
+  claim result.is_inside(word)
+
   whole = @field(word)
   var cut_up = Layout {}, low = 0
   while low < word.width {
+    invariant low >= 0
+    invariant every at: Size {
+      covering(cut_up.rules, at) <= Int(word.has(at) and word.rank_of(at) < low)
+    }
+
     high = @counter_end(word, low) else @number_end(word, low)
 
     // A cut between bytes would make two shorter words.
@@ -133,10 +180,14 @@ fn Search.counter_end(self, word: Field, low: Int) -> Int? {
 }
 
 fn Search.field(edit self, field: Field) -> Layout {
+  claim result.is_inside(field)
+
   @known.get_or_insert_by(field, () => best_rule(@facts, edit @costs, field))
 }
 
 fn best_rule(facts: Survey, edit costs: Costs, field: Field) -> Layout {
+  claim result.is_inside(field)
+
   values = field.values(facts.pairs)
   var patterns = List<Pattern>()
   if guesses.constant(values) is some(value) { patterns.push(:constant(value)) }
@@ -148,6 +199,8 @@ fn best_rule(facts: Survey, edit costs: Costs, field: Field) -> Layout {
 
   var best = Layout { cost: costs.of_plain(field) }
   for pattern in patterns {
+    invariant best.is_inside(field)
+
     rule = Rule { field, pattern }
     best.consider(Layout { rules: [rule], cost: costs.of_rule(rule) })
   }

@@ -3,7 +3,7 @@
 import ./columns { Column }
 import ./fields { Field }
 import ./meter { Meter }
-import ./rules { Rule }
+import ./rules { Rule, are_apart }
 
 // A rule can only be written as a Kept, and only this module can make one. `spared` is how much the
 // plain columns would grow if the rule were dropped.
@@ -17,17 +17,29 @@ fn keep_if_it_pays(take column: Column, spared: Int) -> Kept? {
   if column.bytes.size < spared { Kept { column, spared } } else { none }
 }
 
-// No two of the rules may cover the same bit. Those that are kept stay in their order.
+// Those that are kept stay in their order.
 pub fn keep_paying(proposed: [Rule], edit meter: Meter) -> List<Kept> {
+  proved require are_apart(proposed)
+  claim every kept in result { proposed.has(kept.column.rule) }
+
   var plain_bits = columns.plain_bits(meter.rows.frame_type.size, proposed)
-  var candidates = proposed.map(rule => meter.take_column(rule))
+  var candidates = List<Column>()
+  for rule in proposed {
+    invariant every column in candidates { proposed.has(column.rule) }
+
+    candidates.push(meter.take_column(rule))
+  }
 
   // Dropping a rule changes what another in the same byte spares, so then the rest are judged
   // again.
   loop {
+    invariant every column in candidates { proposed.has(column.rule) }
+
     var kept = List<Kept>()
     judged = candidates.size
     for column in take candidates {
+      invariant every paying in kept { proposed.has(paying.column.rule) }
+
       field = column.rule.field
       match keep_if_it_pays(column, growth_with(field, plain_bits, edit meter)) {
         some(paying) => kept.push(paying)

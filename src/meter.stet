@@ -11,7 +11,9 @@ pub type Meter {
 }
   // What it remembers is what coding the column again would give.
   claim every key, size in @plain_sizes { size == columns.plain_size(@rows, key.0, key.1) }
-  claim every rule, column in @ruled { column == columns.encode(rule, @rows) }
+  claim every rule, column in @ruled {
+    column.rule == rule and column == columns.encode(rule, @rows)
+  }
 
 pub fn Meter.new(rows: Table) -> Meter { Meter { rows, plain_sizes: Map(), ruled: Map() } }
 
@@ -29,7 +31,7 @@ pub fn Meter.rule_size(edit self, rule: Rule) -> Int {
 }
 
 pub fn Meter.take_column(edit self, rule: Rule) -> Column {
-  claim result == columns.encode(rule, @rows) and @rows == old @rows
+  claim result.rule == rule and result == columns.encode(rule, @rows) and @rows == old @rows
 
   @ruled.swap_remove(rule) else columns.encode(rule, @rows)
 }

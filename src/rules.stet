@@ -20,6 +20,18 @@ pub type Pattern = constant(u32) | slow | counter(Counter) | check(Check)
 
 pub data Rule { field: Field, pattern: Pattern }
 
+// How many of the rules have this bit of the payload in their fields.
+pub spec fn covering(all: [Rule], at: Int) -> Int { all.count(rule => rule.field.has(at)) }
+
+pub spec fn are_apart(all: [Rule]) -> Bool {
+  every at: Size { covering(all, at) <= 1 }
+}
+
+pub proof fn none_overlap(all: [Rule], a: Rule, b: Rule) {
+  require are_apart(all), all.has(a), all.has(b)
+  claim a == b or not a.field.overlaps(b.field)
+}
+
 pub fn Counter.modulus(self) -> Int { Int(@high) - @low + 1 }
 
 pub fn Counter.signed_step(self) -> Int {
