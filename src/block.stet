@@ -62,6 +62,8 @@ pub fn pack(frames: Recording, text: Fingerprint, edit known: Constants) -> Pack
 }
 
 fn discover(rows: Table, edit known: Constants) -> List<Kept> {
+  claim ledger.are_measured(result, rows)
+
   // No other rule, such as a slowly changing one, has a bit of a counter that was found.
   claim rows.count < payloads.min_frames
     or (last counters.find(_, _) returned found and every fit in found {

@@ -86,8 +86,59 @@ pub simd fn encode_plain(column: [u8], bits: u8) -> List<u8> {
   out
 }
 
-pub fn plain_size(rows: Table, index: Int, bits: u8) -> Int {
-  encode_plain(rows.column(index), bits).size
+// These results are optional only so that claims can add them up.
+pub fn plain_size(rows: Table, index: Int, bits: u8) -> Int? {
+  plain_size_of(rows.column(index), bits)
+}
+
+pub fn plain_size_of(column: [u8], bits: u8) -> Int? { encode_plain(column, bits).size }
+
+// The size of all the plain columns, if they have these bits.
+pub spec fn plain_total(rows: Table, bits: [u8]) -> Int {
+  range_list(0, bits.size).sum(index => plain_size(rows, index, bits[index]) else 0)
+}
+
+pub proof fn one_more_plain(rows: Table, bits: [u8], index: Int) {
+  require 0 <= index < bits.size
+  claim plain_total(rows, bits[..index + 1])
+    == plain_total(rows, bits[..index]) + (plain_size(rows, index, bits[index]) else 0)
+}
+
+// For each byte of a payload, the bits that none of the rules cover.
+pub spec fn uncovered(size: Int, all: [Rule]) -> [u8] {
+  range_list(0, size).map(index => uncovered_in(all, index))
+}
+
+spec fn uncovered_in(all: [Rule], index: Int) -> u8 {
+  opaque
+
+  claim every bit in 0..8 {
+    fields.byte_has(result, bit) == (covering(all, 8 * index + bit) == 0)
+  }
+
+  var bits = u8(0)
+  for bit in 0..8 {
+    if covering(all, 8 * index + bit) == 0 { bits |= u8(1) << bit }
+  }
+
+  bits
+}
+
+pub proof fn is_uncovered(bits: [u8], all: [Rule]) {
+  require bits.size <= 255
+  require every at: Size {
+    if at < 8 * bits.size { is_set(bits, at) == (covering(all, at) == 0) }
+  }
+
+  claim bits == uncovered(bits.size, all)
+
+  prove every index in 0..bits.size { bits[index] == uncovered_in(all, index) } by {
+    prove every bit in 0..8 {
+      is_set(bits, 8 * index + bit) == fields.byte_has(bits[index], bit)
+    }
+
+    fields.same_bits_make_same_byte(bits[index], uncovered_in(all, index))
+  }
 }
 
 // Fills in the bits of a plain column from its values.

@@ -44,6 +44,11 @@ pub spec fn is_set(bits: [u8], at: Int) -> Bool {
 
 pub spec fn byte_has(bits: u8, bit: Int) -> Bool { 0 <= bit < 8 and (bits >> bit) & 1 == 1 }
 
+pub proof fn same_bits_make_same_byte(a: u8, b: u8) {
+  require every bit in 0..8 { byte_has(a, bit) == byte_has(b, bit) }
+  claim a == b by bits
+}
+
 // Where one of the field's bytes is in the payload. Place 0 is the least significant.
 pub fn Field.byte_at(self, place: Int) -> Int {
   if @order is :little { Int(@first) + place } else { @end() - 1 - place }
@@ -109,7 +114,17 @@ pub fn Field.is_within(self, bits: [u8]) -> Bool {
 }
 
 pub fn Field.add_to(self, edit bits: [u8]) {
-  for place in 0..@byte_count() { bits[@byte_at(place)] |= @bits_at(place) }
+  claim bits.size == old bits.size
+  claim every at: Size { is_set(bits, at) == (is_set(old bits, at) or @has(at)) }
+
+  for place in 0..@byte_count() {
+    invariant bits.size == old bits.size
+    invariant every at: Size {
+      is_set(bits, at) == (is_set(old bits, at) or (@has(at) and @rank_of(at) + @shift < 8 * place))
+    }
+
+    bits[@byte_at(place)] |= @bits_at(place)
+  }
 }
 
 pub fn Field.remove_from(self, edit bits: [u8]) {

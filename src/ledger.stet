@@ -1,9 +1,9 @@
 // Decides which of the proposed rules are kept. Nothing here is an estimate: each rule is coded,
 // and so are the plain columns that would take its place, and their real sizes are compared.
-import ./columns { Column }
-import ./fields { Field }
+import ./columns { Column, plain_total, uncovered }
 import ./meter { Meter }
-import ./rules { Rule, are_apart }
+import ./recording { Table }
+import ./rules { Rule, are_apart, covering }
 
 // A rule can only be written as a Kept, and only this module can make one. `spared` is how much the
 // plain columns would grow if the rule were dropped.
@@ -17,15 +17,33 @@ fn keep_if_it_pays(take column: Column, spared: Int) -> Kept? {
   if column.bytes.size < spared { Kept { column, spared } } else { none }
 }
 
+pub spec fn rules_of(kept: [Kept]) -> [Rule] { kept.map(each => each.column.rule) }
+
+// How much larger the plain columns would be without one of the rules.
+spec fn true_growth(rows: Table, all: [Rule], dropped: Int) -> Int {
+  size = rows.frame_type.size
+  plain_total(rows, uncovered(size, all.without(dropped))) - plain_total(rows, uncovered(size, all))
+}
+
+// Each rule's column is the real one, and what it spares is what the others leave to it.
+pub spec fn are_measured(kept: [Kept], rows: Table) -> Bool {
+  every i, each in kept {
+    each.column == columns.encode(each.column.rule, rows)
+      and each.spared == true_growth(rows, rules_of(kept), i)
+  }
+}
+
 // Those that are kept stay in their order.
 pub fn keep_paying(proposed: [Rule], edit meter: Meter) -> List<Kept> {
   proved require are_apart(proposed)
+  claim are_measured(result, old meter.rows)
   claim every kept in result { proposed.has(kept.column.rule) }
 
-  var plain_bits = columns.plain_bits(meter.rows.frame_type.size, proposed)
   var candidates = List<Column>()
-  for rule in proposed {
-    invariant every column in candidates { proposed.has(column.rule) }
+  for done, rule in proposed {
+    invariant meter.rows == old meter.rows
+      and candidates.map(column => column.rule) == proposed[..done]
+    invariant every column in candidates { column == columns.encode(column.rule, meter.rows) }
 
     candidates.push(meter.take_column(rule))
   }
@@ -33,33 +51,84 @@ pub fn keep_paying(proposed: [Rule], edit meter: Meter) -> List<Kept> {
   // Dropping a rule changes what another in the same byte spares, so then the rest are judged
   // again.
   loop {
-    invariant every column in candidates { proposed.has(column.rule) }
-
-    var kept = List<Kept>()
-    judged = candidates.size
-    for column in take candidates {
-      invariant every paying in kept { proposed.has(paying.column.rule) }
-
-      field = column.rule.field
-      match keep_if_it_pays(column, growth_with(field, plain_bits, edit meter)) {
-        some(paying) => kept.push(paying)
-        none => field.add_to(edit plain_bits)
-      }
+    invariant meter.rows == old meter.rows and are_apart(candidates.map(column => column.rule))
+    invariant every column in candidates {
+      proposed.has(column.rule) and column == columns.encode(column.rule, meter.rows)
     }
 
+    judged = candidates.size
+    kept = judge(candidates, edit meter)
     if kept.size == judged { return kept }
     candidates = kept.map(paying => paying.column)
   }
 }
 
-// `plain_bits` has the bits of each byte that have no rule.
-fn growth_with(field: Field, plain_bits: [u8], edit meter: Meter) -> Int {
-  var growth = 0
-  for place in 0..field.byte_count() {
-    index = field.byte_at(place)
-    bits = plain_bits[index]
-    growth += meter.plain_size(index, bits | field.bits_at(place)) - meter.plain_size(index, bits)
+fn judge(take candidates: List<Column>, edit meter: Meter) -> List<Kept> {
+  spec all = (old candidates).map(column => column.rule)
+  proved require are_apart(all)
+  claim meter.rows == old meter.rows and are_apart(rules_of(result))
+  claim every kept in result { (old candidates).has(kept.column) }
+  claim if result.size == all.size {
+    rules_of(result) == all
+      and every i, kept in result { kept.spared == true_growth(meter.rows, all, i) }
   }
 
-  growth
+  size = meter.rows.frame_type.size
+  var plain_bits = columns.plain_bits(size, candidates.map(column => column.rule))
+  spec at_first = plain_bits
+  proof columns.is_uncovered(plain_bits, all)
+
+  var kept = List<Kept>()
+  for done, column in take candidates {
+    invariant meter.rows == old meter.rows and plain_bits.size == size and kept.size <= done
+    invariant every paying in kept { (old candidates).has(paying.column) }
+    invariant every at: Size { covering(rules_of(kept), at) <= covering(all[..done], at) }
+    invariant if kept.size == done {
+      plain_bits == at_first
+        and rules_of(kept) == all[..done]
+        and every i, paying in kept { paying.spared == true_growth(meter.rows, all, i) }
+    }
+
+    var wider = copy plain_bits
+    column.rule.field.add_to(edit wider)
+    proof if kept.size == done {
+      prove every at: Size {
+        covering(all.without(done), at) == covering(all, at) - Int(all[done].field.has(at))
+      }
+
+      columns.is_uncovered(wider, all.without(done))
+    }
+
+    match keep_if_it_pays(column, growth(plain_bits, wider, edit meter)) {
+      some(paying) => kept.push(paying)
+      none => plain_bits = wider
+    }
+  }
+
+  kept
+}
+
+// How much the plain columns grow if they take in more of each byte's bits.
+fn growth(bits: [u8], wider: [u8], edit meter: Meter) -> Int {
+  require wider.size == bits.size
+  claim meter.rows == old meter.rows
+  claim result == plain_total(meter.rows, wider) - plain_total(meter.rows, bits)
+
+  var total = 0
+  for index in 0..bits.size {
+    invariant meter.rows == old meter.rows
+    invariant total
+      == plain_total(meter.rows, wider[..index]) - plain_total(meter.rows, bits[..index])
+
+    proof {
+      columns.one_more_plain(meter.rows, bits, index)
+      columns.one_more_plain(meter.rows, wider, index)
+    }
+
+    if wider[index] != bits[index] {
+      total += meter.plain_size(index, wider[index]) - meter.plain_size(index, bits[index])
+    }
+  }
+
+  total
 }

@@ -10,7 +10,7 @@ pub type Meter {
   ruled: Map<Rule, Column>,
 }
   // What it remembers is what coding the column again would give.
-  claim every key, size in @plain_sizes { size == columns.plain_size(@rows, key.0, key.1) }
+  claim every key, size in @plain_sizes { columns.plain_size(@rows, key.0, key.1) == some(size) }
   claim every rule, column in @ruled {
     column.rule == rule and column == columns.encode(rule, @rows)
   }
@@ -18,9 +18,12 @@ pub type Meter {
 pub fn Meter.new(rows: Table) -> Meter { Meter { rows, plain_sizes: Map(), ruled: Map() } }
 
 pub fn Meter.plain_size(edit self, index: Int, bits: u8) -> Int {
-  claim result == columns.plain_size(@rows, index, bits) and @rows == old @rows
+  claim columns.plain_size(@rows, index, bits) == some(result) and @rows == old @rows
 
-  @plain_sizes.get_or_insert_by((index, bits), () => columns.plain_size(@rows, index, bits))
+  @plain_sizes.get_or_insert_by(
+    (index, bits),
+    () => columns.plain_size(@rows, index, bits) else panic("it has a size"),
+  )
 }
 
 pub fn Meter.rule_size(edit self, rule: Rule) -> Int {
@@ -40,7 +43,7 @@ pub fn Meter.take_column(edit self, rule: Rule) -> Column {
 // rows alone. The same ones come up in block after block, so each worker keeps them.
 pub type Constants { sizes: Map<(u8, u32), Int> }
   claim every key, size in @sizes {
-    size == columns.encode_plain(repeated_byte(key.0, key.1), 0xff).size
+    columns.plain_size_of(repeated_byte(key.0, key.1), 0xff) == some(size)
   }
 
 pub fn Constants.new() -> Constants { Constants { sizes: Map() } }

@@ -12,7 +12,27 @@ import ./wire { Malformed }
 // are.
 pub const min_frames = 8
 
+pub spec fn size_with(rows: Table, kept: [Kept]) -> Int {
+  2
+    + kept.sum(each => each.column.bytes.size)
+    + columns.plain_total(rows, columns.uncovered(rows.frame_type.size, ledger.rules_of(kept)))
+}
+
+// The payloads would take more room without any one of their rules, by just what the list says.
+pub proof fn each_rule_pays(rows: Table, kept: [Kept], i: Int) {
+  spec loss = size_with(rows, kept.without(i)) - size_with(rows, kept)
+
+  require ledger.are_measured(kept, rows), 0 <= i < kept.size
+
+  claim loss > 0 and loss == kept[i].spared - kept[i].column.bytes.size
+
+  prove ledger.rules_of(kept.without(i)) == ledger.rules_of(kept).without(i)
+}
+
 pub fn write(edit out: List<u8>, rows: Table, kept: [Kept]) {
+  proved require ledger.are_measured(kept, rows)
+  claim if rows.count >= min_frames { out.size == old out.size + size_with(rows, kept) }
+
   if rows.count < min_frames {
     wire.put_bytes(edit out, rows.payloads())
     return
@@ -20,8 +40,19 @@ pub fn write(edit out: List<u8>, rows: Table, kept: [Kept]) {
 
   // The count always takes two bytes, so that no rule has a cost outside its own column.
   out.put_le16(u16(kept.size))
-  for each in kept { out.extend(each.column.bytes) }
-  for index, bits in columns.plain_bits(rows.frame_type.size, kept.map(each => each.column.rule)) {
+  for done, each in kept {
+    invariant out.size == old out.size + 2 + kept[..done].sum(one => one.column.bytes.size)
+
+    out.extend(each.column.bytes)
+  }
+
+  plain_bits = columns.plain_bits(rows.frame_type.size, kept.map(each => each.column.rule))
+  proof columns.is_uncovered(plain_bits, ledger.rules_of(kept))
+  spec start = out.size
+  for index, bits in plain_bits {
+    invariant out.size == start + columns.plain_total(rows, plain_bits[..index])
+
+    proof columns.one_more_plain(rows, plain_bits, index)
     out.extend(columns.encode_plain(rows.column(index), bits))
   }
 }

@@ -29,6 +29,12 @@ pub data Timeline {
 }
 
 pub fn discover(frames: Recording) -> Timeline {
+  spec without = encode_without_cycle(frames, gap_samples.short_gaps(frames.times))
+
+  // A cycle is only kept if the same frames really take more bytes without it.
+  claim result == without
+    or (result.spared == without.bytes.size and result.bytes.size < result.spared)
+
   gaps = gap_samples.short_gaps(frames.times)
   best = best_cycle(frames, gaps)
   without_cycle = encode_without_cycle(frames, gaps)
@@ -40,7 +46,12 @@ pub fn discover(frames: Recording) -> Timeline {
 }
 
 fn keep_if_it_pays(take with_cycle: Timeline, take without: Timeline) -> Timeline {
-  claim result == old without or result.bytes.size < (old without).bytes.size
+  claim result
+    == if (old with_cycle).bytes.size < (old without).bytes.size {
+      old with_cycle
+    } else {
+      old without
+    }
 
   if with_cycle.bytes.size < without.bytes.size { with_cycle } else { without }
 }
