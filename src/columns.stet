@@ -2,6 +2,8 @@
 //
 // A rule's column has its field, its pattern and its coded departures. A plain column has the bits
 // of one byte that no rule covers.
+part proofs/columns
+
 import ./departures
 import ./fields { ByteOrder, Field, is_set }
 import ./recording { PayloadSize, Table }
@@ -98,12 +100,6 @@ pub spec fn plain_total(rows: Table, bits: [u8]) -> Int {
   range_list(0, bits.size).sum(index => plain_size(rows, index, bits[index]) else 0)
 }
 
-pub proof fn one_more_plain(rows: Table, bits: [u8], index: Int) {
-  require 0 <= index < bits.size
-  claim plain_total(rows, bits[..index + 1])
-    == plain_total(rows, bits[..index]) + (plain_size(rows, index, bits[index]) else 0)
-}
-
 // For each byte of a payload, the bits that none of the rules cover.
 pub spec fn uncovered(size: Int, all: [Rule]) -> [u8] {
   range_list(0, size).map(index => uncovered_in(all, index))
@@ -122,23 +118,6 @@ spec fn uncovered_in(all: [Rule], index: Int) -> u8 {
   }
 
   bits
-}
-
-pub proof fn is_uncovered(bits: [u8], all: [Rule]) {
-  require bits.size <= 255
-  require every at: Size {
-    if at < 8 * bits.size { is_set(bits, at) == (covering(all, at) == 0) }
-  }
-
-  claim bits == uncovered(bits.size, all)
-
-  prove every index in 0..bits.size { bits[index] == uncovered_in(all, index) } by {
-    prove every bit in 0..8 {
-      is_set(bits, 8 * index + bit) == fields.byte_has(bits[index], bit)
-    }
-
-    fields.same_bits_make_same_byte(bits[index], uncovered_in(all, index))
-  }
 }
 
 // Fills in the bits of a plain column from its values.

@@ -45,6 +45,11 @@ pub inline fn narrowed(departure: u64) -> u32 {
   between32(0, u32.wrap(apply(0, departure, u64.max_value())), u32.max_value())
 }
 
+pub proof fn narrowing_keeps(departure: u32) { claim narrowed(departure) == departure by bits }
+
+// Whether its bits are all the lowest ones, up to some width.
+pub spec fn is_mask(mask: u32) -> Bool { mask & (mask +% 1) == 0 }
+
 // However wrong a prediction is, the value comes back, and only a wrong one counts as an exception.
 pub proof fn any_value_comes_back(predicted: u64, actual: u64, mask: u64) {
   require mask & (mask +% 1) == 0, actual <= mask

@@ -1,4 +1,6 @@
 // A field is a run of bits that has the same place in each payload of a type.
+part proofs/fields
+
 import ./recording { Table }
 
 pub const max_bytes = 4
@@ -43,11 +45,6 @@ pub spec fn is_set(bits: [u8], at: Int) -> Bool {
 }
 
 pub spec fn byte_has(bits: u8, bit: Int) -> Bool { 0 <= bit < 8 and (bits >> bit) & 1 == 1 }
-
-pub proof fn same_bits_make_same_byte(a: u8, b: u8) {
-  require every bit in 0..8 { byte_has(a, bit) == byte_has(b, bit) }
-  claim a == b by bits
-}
 
 // Where one of the field's bytes is in the payload. Place 0 is the least significant.
 pub fn Field.byte_at(self, place: Int) -> Int {
@@ -142,13 +139,40 @@ pub fn Field.remove_from(self, edit bits: [u8]) {
   }
 }
 
+// The field's bytes in a row, as a number.
+spec fn Field.word_in(self, rows: Table, row: Int) -> u32 {
+  u32(@byte_in(rows, row, 0))
+    | (u32(@byte_in(rows, row, 1)) << 8)
+    | (u32(@byte_in(rows, row, 2)) << 16)
+    | (u32(@byte_in(rows, row, 3)) << 24)
+}
+
+spec fn Field.byte_in(self, rows: Table, row: Int, place: Int) -> u8 {
+  if 0 <= place < @byte_count() { rows.byte(@byte_at(place), row) } else { 0 }
+}
+
+pub spec fn Field.value_in(self, rows: Table, row: Int) -> u32 {
+  (@word_in(rows, row) >> @shift) & u32(@mask())
+}
+
 pub fn Field.values(self, rows: Table) -> List<u32> {
+  claim result.size == rows.count
+  claim if @byte_count() <= max_bytes {
+    every row in 0..rows.count { result[row] == @value_in(rows, row) }
+  }
+
   var values = List<u32>()
   @append_values(rows, edit values)
   values
 }
 
 pub simd fn Field.append_values(self, rows: Table, edit values: List<u32>) {
+  spec start = old values.size
+  claim values.size == start + rows.count and values[..start] == old values
+  claim if @byte_count() <= max_bytes {
+    every row in 0..rows.count { values[start + row] == @value_in(rows, row) }
+  }
+
   (shift, mask) = (@shift, u32(@mask()))
   values.reserve_exact(rows.count)
   low = rows.column(@byte_at(0))
@@ -170,18 +194,95 @@ pub simd fn Field.append_values(self, rows: Table, edit values: List<u32>) {
   third = rows.column(@byte_at(2))[..low.size]
   top = rows.column(@byte_at(@byte_count() - 1))[..low.size]
   for row in 0..low.size {
+    invariant values.size == start + row and values[..start] == old values
+    invariant if @byte_count() <= max_bytes {
+      every done in 0..row { values[start + done] == @value_in(rows, done) }
+    }
+
     number =
       u32(low[row]) | (u32(second[row]) << 8) | (u32(third[row]) << 16) | (u32(top[row]) << 24)
+    proof if @byte_count() <= max_bytes {
+      prove low[row] == @byte_in(rows, row, 0) and second[row] == @byte_in(rows, row, 1)
+      prove third[row] == @byte_in(rows, row, 2)
+      prove @byte_in(rows, row, 3) == if @byte_count() == 4 { top[row] } else { 0 }
+      prove (number >> shift) & mask == @value_in(rows, row)
+    }
+
     values.push((number >> shift) & mask)
   }
 }
 
+// Which of the field's bytes has this index in the payload.
+spec fn Field.place_of(self, index: Int) -> Int {
+  if @order is :little { index - @first } else { @end() - 1 - index }
+}
+
+// What a value puts in the payload's byte with this index.
+pub spec fn Field.share_of(self, value: u32, index: Int) -> u8 {
+  place = @place_of(index)
+  if 0 <= place < min(@byte_count(), max_bytes) {
+    u8.wrap((value <<% @shift) >> (8 * place))
+  } else {
+    0
+  }
+}
+
+// The bits of that byte which are the field's.
+pub spec fn Field.bits_in(self, index: Int) -> u8 {
+  place = @place_of(index)
+  if 0 <= place < @byte_count() { @bits_at(place) } else { 0 }
+}
+
 // Fills in the field, whose bits have to be zero so far.
 pub simd fn Field.fill(self, edit rows: Table, values: [u32]) {
+  spec before = old rows
+  claim rows.count == before.count and rows.frame_type == before.frame_type
+  claim if @byte_count() <= max_bytes and values.size == rows.count {
+    every index: Size {
+      every row in 0..rows.count {
+        rows.byte(index, row) == before.byte(index, row) | @share_of(values[row], index)
+      }
+    }
+  }
+
   shift = @shift
   for place in 0..@byte_count() {
-    edit column = rows.column(@byte_at(place))[..values.size]
-    down = (8 * place) & 31
-    for row in 0..values.size { column[row] |= u8.wrap((values[row] <<% shift) >> down) }
+    invariant rows.count == before.count and rows.frame_type == before.frame_type
+    invariant if @byte_count() <= max_bytes and values.size == rows.count {
+      every index: Size {
+        every row in 0..rows.count {
+          rows.byte(index, row)
+            == before.byte(index, row)
+              | if @place_of(index) < place { @share_of(values[row], index) } else { 0 }
+        }
+      }
+    }
+
+    fill_column(edit rows, @byte_at(place), values, shift, (8 * place) & 31)
+  }
+}
+
+inline fn fill_column(edit rows: Table, filled: Int, values: [u32], up: Shift, down: Int) {
+  spec before = old rows
+  require 0 <= down < 32
+  claim rows.count == before.count and rows.frame_type == before.frame_type
+  claim if values.size == rows.count {
+    every index: Size {
+      every row in 0..rows.count {
+        rows.byte(index, row)
+          == if index == filled {
+            before.byte(index, row) | u8.wrap((values[row] <<% up) >> down)
+          } else {
+            before.byte(index, row)
+          }
+      }
+    }
+  }
+
+  edit column = rows.column(filled)[..values.size]
+  for row in 0..values.size { column[row] |= u8.wrap((values[row] <<% up) >> down) }
+  prove every index: Size {
+    (index >= filled or (index + 1) * rows.count <= filled * rows.count)
+      and (index <= filled or (filled + 1) * rows.count <= index * rows.count)
   }
 }

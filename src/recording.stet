@@ -31,6 +31,8 @@ pub fn Table.payloads(self) -> List<u8> {
 
 pub inline fn Table.column(self, index: Int) -> edit [u8] { @bytes.chunk(index, @count) }
 
+pub spec fn Table.byte(self, index: Int, row: Int) -> u8 { @bytes.get(index * @count + row) else 0 }
+
 // Frame i passed at times[i], and its payload is the next unused row of tables[order[i]].
 pub data Recording { tables: List<Table> = [], order: List<u32> = [], times: List<Time> = [] }
 

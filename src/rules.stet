@@ -1,9 +1,11 @@
 // The ways to predict a field. A rule never has to be right: where it isn't, the departure from its
 // prediction is recorded.
+part proofs/rules
+
 import ./departures { apply32, between32 }
 import ./fields { Field }
 import ./recording { Table }
-import ./series { Series }
+import ./series { Series, escape }
 
 // Counts from low to high, and then starts over. One that counts down by 1 has a step of one less
 // than its modulus.
@@ -27,11 +29,6 @@ pub spec fn are_apart(all: [Rule]) -> Bool {
   every at: Size { covering(all, at) <= 1 }
 }
 
-pub proof fn none_overlap(all: [Rule], a: Rule, b: Rule) {
-  require are_apart(all), all.has(a), all.has(b)
-  claim a == b or not a.field.overlaps(b.field)
-}
-
 pub fn Counter.modulus(self) -> Int { Int(@high) - @low + 1 }
 
 pub fn Counter.signed_step(self) -> Int {
@@ -53,10 +50,25 @@ pub inline fn Checksum.add(self, total: u8, byte: u8) -> u8 {
   }
 }
 
+// The seed, and the bytes that it covers before `end`.
+spec fn Check.total(self, position: Int, rows: Table, row: Int, end: Int) -> u8 {
+  decreases end - @from
+
+  if end <= @from { return @seed }
+  so_far = @total(position, rows, row, end - 1)
+  if end - 1 == position { so_far } else { @checksum.add(so_far, rows.byte(end - 1, row)) }
+}
+
 // What the check byte at `position` should be in each row.
 pub simd fn Check.expected(self, position: Int, rows: Table) -> List<u8> {
+  claim result.size == rows.count
+  claim every row in 0..rows.count { result[row] == @total(position, rows, row, @to) }
+
   var totals = List.filled(rows.count, @seed)
   for index in Int(@from)..@to {
+    invariant totals.size == rows.count
+    invariant every row in 0..rows.count { totals[row] == @total(position, rows, row, index) }
+
     if index == position { continue }
     column = rows.column(index)[..totals.size]
     match @checksum {
@@ -71,13 +83,39 @@ pub simd fn Check.expected(self, position: Int, rows: Table) -> List<u8> {
 
 inline fn add_column(checksum: Checksum, column: [u8], edit totals: [u8]) {
   require column.size == totals.size
+  claim totals.size == old totals.size
+  claim every row in 0..totals.size { totals[row] == checksum.add((old totals)[row], column[row]) }
 
   for row in 0..totals.size { totals[row] = checksum.add(totals[row], column[row]) }
+}
+
+// What a row's value should be, if the row before it had `last`.
+spec fn Rule.prediction(self, last: u32, rows: Table, row: Int) -> u32 {
+  match @pattern {
+    :constant(value) => value
+    :slow => last
+    :counter(counter) => counter.after(last)
+    :check(check) => check.total(@field.first, rows, row, check.to)
+  }
+}
+
+// It goes by this row and the one before, and by no other.
+spec fn Rule.departure_at(self, rows: Table, row: Int) -> u32 {
+  last = if row == 0 { 0 } else { @field.value_in(rows, row - 1) }
+  between32(@prediction(last, rows, row), @field.value_in(rows, row), u32(@field.mask()))
+}
+
+pub spec fn Rule.departs_by(self, series: Series, rows: Table) -> Bool {
+  series.is_whole()
+    and series.small.size == rows.count
+    and every row in 0..rows.count { series.number(row) == @departure_at(rows, row) }
 }
 
 // Predictions start from real values, so a counter that skips is wrong just once. Before the first
 // row, a field is taken to have been 0.
 pub simd fn Rule.departures_in(self, rows: Table) -> Series {
+  claim if @field.byte_count() <= fields.max_bytes { @departs_by(result, rows) }
+
   var padded: List<u32> = [0]
   @field.append_values(rows, edit padded)
   values = padded[1..]
@@ -97,19 +135,80 @@ pub simd fn Rule.departures_in(self, rows: Table) -> Series {
   }
 }
 
+// Whether the tables are alike in all that the rule reads, apart from its own field.
+spec fn Rule.reads_the_same(self, rows: Table, original: Table) -> Bool {
+  rows.count == original.count
+    and if @pattern is :check(check) {
+      every index in Int(check.from)..check.to {
+        every row in 0..rows.count {
+          index == @field.first or rows.byte(index, row) == original.byte(index, row)
+        }
+      }
+    }
+}
+
 // Fills in the field from its departures. The bytes that a check covers have to be there already.
 pub simd fn Rule.restore(self, edit rows: Table, series: Series) {
+  // Each row gets back the bits that the field had, and nothing else changes.
+  claim every original: Table {
+    if @field.byte_count() <= fields.max_bytes
+        and @departs_by(series, original)
+        and @reads_the_same(old rows, original) {
+      every index: Size {
+        every row in 0..original.count {
+          rows.byte(index, row)
+            == (old rows).byte(index, row) | (original.byte(index, row) & @field.bits_in(index))
+        }
+      }
+    }
+  }
+
   var values = series.words_by(departures.narrowed)
+  spec moves = values
+  @apply_all(edit values, rows)
+  prove every original: Table {
+    if @field.byte_count() <= fields.max_bytes
+        and @departs_by(series, original)
+        and @reads_the_same(rows, original) {
+      every index: Size {
+        every row in 0..original.count {
+          @field.share_of(values[row], index) == original.byte(index, row) & @field.bits_in(index)
+        }
+      }
+    }
+  } by {
+    bits_come_back(self, values, moves, rows, original, series)
+  }
+
+  @field.fill(edit rows, values)
+}
+
+// Turns departures into values.
+inline fn Rule.apply_all(self, edit values: [u32], rows: Table) {
+  claim if values.size == rows.count { @follows(values, old values, rows) }
+  claim values.size == old values.size
+
   mask = u32(@field.mask())
   match @pattern {
     :constant(constant) => for edit value in values { value = apply32(constant, value, mask) }
     :slow => add_up(edit values, 0, mask)
     :counter(counter) if counter.low == 0 and counter.high == mask => {
       add_up(edit values, counter.step, mask)
+      prove every row in 0..values.size {
+        values[row] == apply32(counter.after(last_before(values, row)), (old values)[row], mask)
+      } by {
+        overflowing_adds(counter, last_before(values, row), (old values)[row])
+      }
     }
     :counter(counter) => {
       var last = u32(0)
-      for edit value in values {
+      for row, edit value in values {
+        invariant last == last_before(values, row) and values[row..] == (old values)[row..]
+        invariant every done in 0..row {
+          values[done]
+            == apply32(counter.after(last_before(values, done)), (old values)[done], mask)
+        }
+
         last = apply32(counter.after(last), value, mask)
         value = last
       }
@@ -120,30 +219,54 @@ pub simd fn Rule.restore(self, edit rows: Table, series: Series) {
       for row, edit value in values { value = apply32(expected[row], value, mask) }
     }
   }
-
-  @field.fill(edit rows, values)
 }
 
 // Turns departures into values, each of which was predicted to be `step` more than the last. Such a
 // value is a running total, which takes three additions for eight rows.
 inline fn add_up(edit values: [u32], step: u32, mask: u32) {
+  proved require departures.is_mask(mask)
+  claim add_up_to(values, old values, step, mask, values.size)
+
   var last = u32(0), start: Size = 0
   while start + 8 <= values.size {
+    invariant add_up_to(values, old values, step, mask, start)
+      and last & mask == last_before(values, start)
+
     var totals = [u32(0); 8]
     for k in 0..8 {
       totals[k] = apply32(step, values[start + k], u32.max_value())
     }
 
-    totals = add_earlier(add_earlier(add_earlier(totals, 1), 2), 4)
+    spec rises = totals
+    totals = running_totals(totals)
     for k in 0..8 { values[start + k] = (last +% totals[k]) & mask }
+    prove every row in start..start + 8 {
+      values[row] == apply32(last_before(values, row) +% step, (old values)[row], mask)
+    } by {
+      k = row - start
+      before = if k == 0 { last } else { last +% totals[k - 1] }
+      prove last +% totals[k] == before +% rises[k]
+      masking_can_wait(before, step, (old values)[row], mask)
+    }
+
     last = last +% totals[7]
     start += 8
   }
 
-  for edit value in values[start..] {
-    last = apply32(last +% step, value, mask)
-    value = last
+  for row in start..values.size {
+    invariant add_up_to(values, old values, step, mask, row)
+      and last & mask == last_before(values, row)
+
+    proof masking_can_wait(last, step, values[row], mask)
+    last = apply32(last +% step, values[row], mask)
+    values[row] = last
   }
+}
+
+inline fn running_totals(rises: [u32; 8]) -> [u32; 8] {
+  claim result[0] == rises[0] and every k in 1..8 { result[k] == result[k - 1] +% rises[k] }
+
+  add_earlier(add_earlier(add_earlier(rises, 1), 2), 4)
 }
 
 inline fn add_earlier(totals: [u32; 8], distance: Int) -> [u32; 8] {

@@ -1,21 +1,42 @@
 // A series of numbers, most of which are expected to fit in a byte.
+part proofs/series
 
 // In `small`, this stands for the next of `large`.
 pub const escape = 255
 
 pub data Series { small: List<u8> = [], large: List<u64> = [] }
 
+spec fn escapes_before(small: [u8], at: Int) -> Int {
+  small[..at.clamp(0, small.size)].count(byte => byte == escape)
+}
+
+pub spec fn Series.is_whole(self) -> Bool { @large.size == escapes_before(@small, @small.size) }
+
+pub spec fn Series.number(self, at: Int) -> u64 {
+  byte = @small.get(at) else 0
+  if byte < escape { u64(byte) } else { @large.get(escapes_before(@small, at)) else 0 }
+}
+
 pub fn Series.zeros(count: Size) -> Series { Series { small: List.filled(count, u8(0)) } }
 
 // The numbers that `number_at` gives for 0..count. It's asked again for those that are large.
 pub inline fn Series.of(count: Size, number_at: fn(Int) -> u32) -> Series {
+  claim result.small.size == count and result.is_whole()
+  claim every at in 0..count { result.number(at) == number_at(at) }
+
   var series = Series.zeros(count)
   edit small = series.small[..count]
   for at in 0..count { small[at] = u8(min(number_at(at), escape)) }
 
-  var larges = List<u64>()
-  each_escape(small, at => larges.push(number_at(at)))
-  series.large = larges
+  prove every at in 0..count { small[at] == min(number_at(at), escape) }
+  places = escapes_in(small)
+  series.large = places.map(at => u64(number_at(at)))
+  prove every at in 0..count {
+    if series.small[at] == escape {
+      series.large.get(escapes_before(series.small, at)) == u64(number_at(at))
+    }
+  }
+
   series
 }
 
@@ -49,8 +70,13 @@ pub inline fn Series.each_nonzero(self, visit: fn(Int, u64)) {
 }
 
 pub inline fn end_of_zeros(bytes: [u8], start: Size) -> Size {
+  claim start <= result <= max(start, bytes.size) and every at in start..result { bytes[at] == 0 }
+  claim result >= bytes.size or bytes[result] != 0
+
   var at = start
   while at + 32 <= bytes.size {
+    invariant start <= at and every zero in start..at { bytes[zero] == 0 }
+
     var found = u32(0)
     for k in 0..32 {
       found |= if bytes[at + k] != 0 { u32(1) << k } else { 0 }
@@ -69,13 +95,29 @@ pub simd fn Series.words(self) -> List<u32> { @words_by(number => u32.wrap(numbe
 
 // `word_for` is only asked about the large numbers.
 pub inline fn Series.words_by(self, word_for: fn(u64) -> u32) -> List<u32> {
-  var words = @small.map(byte => u32(byte)), larges = 0
+  claim result.size == @small.size
+  claim every at in 0..@small.size {
+    if @is_whole() {
+      result[at] == if @small[at] < escape { u32(@small[at]) } else { word_for(@number(at)) }
+    }
+  }
+
+  var words = @small.map(byte => u32(byte))
   if @large.is_empty() { return words }
 
-  each_escape(@small, at => {
-    words[at] = word_for(@large[larges])
-    larges += 1
-  })
+  for nth, at in escapes_in(@small) {
+    invariant words.size == @small.size
+    invariant every other in 0..@small.size {
+      words[other]
+        == if @small[other] == escape and escapes_before(@small, other) < nth {
+          word_for(@number(other))
+        } else {
+          u32(@small[other])
+        }
+    }
+
+    words[at] = word_for(@large[nth])
+  }
 
   words
 }
@@ -85,25 +127,53 @@ pub fn Series.into_bytes(take self) -> List<u8> {
   if @large.all(number => number == escape) { @small } else { @words().map(word => u8.wrap(word)) }
 }
 
-inline fn each_escape(small: [u8], visit: fn(Int)) {
-  var start: Size = 0
+inline fn escapes_in(small: [u8]) -> List<Int> {
+  claim are_escapes(result, small, small.size)
+
+  var places = List<Int>(), start: Size = 0
   while start + 32 <= small.size {
+    invariant start <= small.size and are_escapes(places, small, start)
+
     var found = u32(0)
     for k in 0..32 {
       found |= if small[start + k] == escape { u32(1) << k } else { 0 }
     }
 
+    spec var done = 0
     while found != 0 {
-      visit(start + found.trailing_zeros())
+      invariant 0 <= done <= 32 and are_escapes(places, small, start + done)
+      invariant every k in 0..32 {
+        has_bit32(found, k) == (k >= done and small[start + k] == escape)
+      }
+
+      lowest = found.trailing_zeros()
+      proof {
+        prove every at in start + done..start + lowest { not has_bit32(found, at - start) }
+        no_more_escapes(places, small, start + done, start + lowest)
+        one_more_byte(places, small, start + lowest)
+      }
+
+      places.push(start + lowest)
       found &= found - 1
+      spec done = lowest + 1
+    }
+
+    proof {
+      prove every at in start + done..start + 32 { not has_bit32(found, at - start) }
+      no_more_escapes(places, small, start + done, start + 32)
     }
 
     start += 32
   }
 
   for at in start..small.size {
-    if small[at] == escape { visit(at) }
+    invariant are_escapes(places, small, at)
+
+    proof one_more_byte(places, small, at)
+    if small[at] == escape { places.push(at) }
   }
+
+  places
 }
 
 // Reads or writes a series' numbers in order.

@@ -1,0 +1,25 @@
+// Lemmas for series.stet.
+part of series
+
+// Whether these are the positions of the escapes before `end`, in order.
+spec fn are_escapes(places: [Int], small: [u8], end: Int) -> Bool {
+  places.size == escapes_before(small, end)
+    and (every nth, at in places {
+      0 <= at < end and small.get(at) == escape and escapes_before(small, at) == nth
+    })
+    and every at in 0..end {
+      if small.get(at) == escape { places.get(escapes_before(small, at)) == at }
+    }
+}
+
+// Those before `at` are all in `places`, once it has been pushed if it's one.
+proof fn one_more_byte(places: [Int], small: [u8], at: Int) {
+  require 0 <= at < small.size, are_escapes(places, small, at)
+  claim are_escapes(if small[at] == escape { places + [at] } else { places }, small, at + 1)
+}
+
+proof fn no_more_escapes(places: [Int], small: [u8], from: Int, to: Int) {
+  require 0 <= from <= to <= small.size, are_escapes(places, small, from)
+  require every at in from..to { small[at] != escape }
+  claim are_escapes(places, small, to)
+}
