@@ -1,5 +1,7 @@
 // Measures how well a counter fits a field, and finds its range. It reads all of a type's frames,
 // since a sample would miss a rare wrap.
+part proofs/fits
+
 import ./fields { Field }
 import ./recording { Table }
 import ./rules { Counter, Rule }
@@ -50,9 +52,26 @@ pub fn Fit.misses_beyond(self, slack: Int, rows: Table) -> Int {
   @rule().departures_in(rows).words()[1..].count(departure => departure > 2 * slack)
 }
 
+// In how many of the rows up to `end` the field doesn't take the counter's step.
+pub spec fn true_misses(field: Field, counter: Counter, rows: Table, end: Int) -> Int {
+  range_list(1, end)
+    .count(row => not counter.steps(field.value_in(rows, row - 1), field.value_in(rows, row)))
+}
+
+pub spec fn Fit.is_true_of(self, rows: Table) -> Bool {
+  @steps == rows.count - 1 and @misses == true_misses(@field, @counter, rows, rows.count)
+}
+
 // The counter with the fewest misses, of those that usually add `step` in the field's width.
 pub fn best(field: Field, rows: Table, step: u32) -> Fit {
   claim result.field == field
+  claim if field.byte_count() <= fields.max_bytes { result.is_true_of(rows) }
+
+  // It's never worse than the plain counter that uses all of the field's values.
+  claim if field.byte_count() <= fields.max_bytes {
+    result.misses
+      <= true_misses(field, Counter { step, low: 0, high: u32(field.mask()) }, rows, rows.count)
+  }
 
   values = Values(field, rows)
   overflowing = Counter { step, low: 0, high: u32(field.mask()) }
@@ -60,6 +79,11 @@ pub fn best(field: Field, rows: Table, step: u32) -> Fit {
   var found = values.measure(overflowing, edit jump_rows)
   can_do_without_range = found.is_counter()
   for (counter, restarts) in restarting_counters(overflowing, values, jump_rows) {
+    invariant found.field == field
+    invariant if field.byte_count() <= fields.max_bytes {
+      found.is_true_of(rows) and found.misses <= true_misses(field, overflowing, rows, rows.count)
+    }
+
     fit = Fit { ..values.measure(counter, edit jump_rows), restarts }
 
     // One restart isn't enough to go on, unless it's a typical one.
@@ -80,7 +104,21 @@ pub fn lasting_changes(field: Field, rows: Table) -> Int {
 // A field in each row. One that's within a byte is read where it is, 32 rows to a vector.
 type Values { field: Field, count: Size, column: [u8], words: List<u32> }
 
+spec fn Values.are_from(self, rows: Table) -> Bool {
+  @count == rows.count
+    and @column.size == @count
+    and (every row in 0..@count { @column[row] == rows.byte(@field.first, row) })
+    and if @field.byte_count() == 1 {
+      @words.is_empty()
+    } else {
+      @words.size == @count and every row in 0..@count { @words[row] == @field.value_in(rows, row) }
+    }
+}
+
 fn Values.new(field: Field, rows: Table) -> Values {
+  claim result.field == field
+    and if field.byte_count() <= fields.max_bytes { result.are_from(rows) }
+
   words = if field.byte_count() == 1 { [] } else { field.values(rows) }
   Values { field, count: rows.count, column: rows.column(field.first), words }
 }
@@ -102,27 +140,63 @@ inline fn Values.changes_at(self, rows: [u32]) -> List<Int> {
 
 // Replaces `jump_rows` with the row after each jump.
 simd fn Values.measure(self, counter: Counter, edit jump_rows: List<u32>) -> Fit {
+  claim result.field == @field and result.counter == counter
+  claim every rows: Table {
+    if @are_from(rows) { result.is_true_of(rows) }
+  }
+
   jump_rows.clear()
-  misses = if @words.is_empty() {
-    (bytes, in_place) = (@column, ByteCounter(counter, @field))
-    find_misses(
-      bytes,
-      edit jump_rows,
-      (before, after, steps) => in_place.leads(before, after, steps),
-    )
+  misses = if @field.byte_count() == 1 {
+    byte_misses(@column, @field, counter, edit jump_rows)
   } else {
-    find_misses(
-      @words,
-      edit jump_rows,
-      (before, after, steps) => leads(counter, before, after, steps),
-    )
+    word_misses(@words, counter, edit jump_rows)
+  }
+
+  prove every rows: Table {
+    if @are_from(rows) { misses == true_misses(@field, counter, rows, rows.count) }
+  } by {
+    misses_agree(self, counter, rows)
   }
 
   Fit { field: @field, counter, steps: @count - 1, misses, jumps: jump_rows.size }
 }
 
+inline fn byte_misses(
+  bytes: [u8],
+  field: Field,
+  counter: Counter,
+  edit jump_rows: List<u32>,
+) -> Int {
+  require field.byte_count() == 1, counter.high <= field.mask()
+  claim result == range_list(1, bytes.size)
+    .count(row => not counter.steps(in_byte(field, bytes[row - 1]), in_byte(field, bytes[row])))
+
+  in_place = ByteCounter(counter, field)
+  prove every before: u8 {
+    every after: u8 {
+      in_place.leads(before, after, 1)
+        == counter.steps(in_byte(field, before), in_byte(field, after))
+    }
+  } by {
+    steps_in_place(in_place, counter, field, before, after)
+  }
+
+  find_misses(bytes, edit jump_rows, (before, after, steps) => in_place.leads(before, after, steps))
+}
+
+inline fn word_misses(words: [u32], counter: Counter, edit jump_rows: List<u32>) -> Int {
+  claim result
+    == range_list(1, words.size).count(row => not counter.steps(words[row - 1], words[row]))
+
+  find_misses(words, edit jump_rows, (before, after, steps) => leads(counter, before, after, steps))
+}
+
+spec fn in_byte(field: Field, byte: u8) -> u32 { (u32(byte) >> field.shift) & u32(field.mask()) }
+
 // Whether the counter is in its range at `before`, and is at `after` one or two steps later.
 inline fn leads(counter: Counter, before: u32, after: u32, steps: Int) -> Bool {
+  claim if steps == 1 { result == counter.steps(before, after) }
+
   next = counter.after(before)
   (before -% counter.low <= counter.high -% counter.low)
     & (after == if steps == 1 { next } else { counter.after(next) })
@@ -130,6 +204,50 @@ inline fn leads(counter: Counter, before: u32, after: u32, steps: Int) -> Bool {
 
 // A counter with all its numbers shifted up to its `bits` of a byte. Above `last`, it wraps.
 data ByteCounter { bits: u8, low: u8, span: u8, last: u8, step: u8, wrap: u8 }
+
+// Stepping a counter where it lies in its byte is the same as stepping its value.
+proof fn steps_in_place(
+  in_place: ByteCounter,
+  counter: Counter,
+  field: Field,
+  before: u8,
+  after: u8,
+) {
+  require field.byte_count() == 1,
+    counter.high <= field.mask(),
+    in_place == ByteCounter(counter, field)
+  claim in_place.leads(before, after, 1)
+    == counter.steps(in_byte(field, before), in_byte(field, after))
+  claim in_place.leads(before, after, 2)
+    == leads(counter, in_byte(field, before), in_byte(field, after), 2)
+
+  value = in_byte(field, before)
+  byte_is_shifted(field, before)
+  byte_is_shifted(field, after)
+  prove ((before & in_place.bits) -% in_place.low <= in_place.span)
+      == (counter.low <= value <= counter.high) by {
+    cases field.shift
+  }
+
+  if counter.low <= value <= counter.high {
+    one_step_in_place(in_place, counter, field, value, before & in_place.bits)
+    one_step_in_place(
+      in_place,
+      counter,
+      field,
+      counter.after(value),
+      in_place.after(before & in_place.bits),
+    )
+    prove in_place.leads(before, after, 1) == (in_byte(field, after) == counter.after(value)) by {
+      cases field.shift
+    }
+
+    prove in_place.leads(before, after, 2)
+        == (in_byte(field, after) == counter.after(counter.after(value))) by {
+      cases field.shift
+    }
+  }
+}
 
 fn ByteCounter.new(counter: Counter, field: Field) -> ByteCounter {
   Counter { step, low, high } = counter
@@ -161,8 +279,14 @@ inline fn find_misses<T: Plain>(
   edit jump_rows: List<u32>,
   leads_to: fn(T, T, Int) -> Bool,
 ) -> Int {
+  claim result
+    == range_list(1, values.size).count(at => not leads_to(values[at - 1], values[at], 1))
+
   var misses = 0, row = 1
   while row < values.size {
+    invariant 1 <= row <= max(1, values.size)
+    invariant misses == range_list(1, row).count(at => not leads_to(values[at - 1], values[at], 1))
+
     var missed = u32(0), explained = u32(0), count = 1
     if 2 <= row < values.size - 1 and values.size >= 35 {
       // The last run overlaps the one before.
@@ -170,6 +294,10 @@ inline fn find_misses<T: Plain>(
       near = values[start - 2..start + 33]
       for k in 0..32 {
         missed |= if leads_to(near[k + 1], near[k + 2], 1) { 0 } else { u32(1) << k }
+      }
+
+      prove every at in start..start + 32 {
+        has_bit32(missed, at - start) == not leads_to(values[at - 1], values[at], 1)
       }
 
       if missed == 0 {
@@ -192,6 +320,14 @@ inline fn find_misses<T: Plain>(
       )
     }
 
+    prove every at in row..row + 32 {
+      has_bit32(missed, at - row)
+        == (at < row + count and not leads_to(values[at - 1], values[at], 1))
+    }
+
+    proof ones_are_bits(missed, row, count)
+    prove missed.count_ones()
+      == range_list(row, row + count).count(at => not leads_to(values[at - 1], values[at], 1))
     misses += missed.count_ones()
     var jumped = missed & ~explained
     while jumped != 0 {

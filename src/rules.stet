@@ -35,6 +35,11 @@ pub fn Counter.signed_step(self) -> Int {
   if 2 * Int(@step) > @modulus() { @step - @modulus() } else { @step }
 }
 
+// Whether it's in its range, and takes one step from there.
+pub spec fn Counter.steps(self, before: u32, after: u32) -> Bool {
+  @low <= before <= @high and after == @low + (Int(before) - @low + @step) % @modulus()
+}
+
 // The modulus may be 2^32, but the result always fits.
 pub inline fn Counter.after(self, value: u32) -> u32 {
   claim if @low <= value <= @high { result == @low + (Int(value) - @low + @step) % @modulus() }
@@ -109,6 +114,15 @@ pub spec fn Rule.departs_by(self, series: Series, rows: Table) -> Bool {
   series.is_whole()
     and series.small.size == rows.count
     and every row in 0..rows.count { series.number(row) == @departure_at(rows, row) }
+}
+
+// Whatever polls were missed earlier, a frame in which a counter takes its step is no exception.
+pub proof fn a_counter_recovers_at_once(field: Field, counter: Counter, rows: Table, row: Int) {
+  spec rule = Rule { field, pattern: :counter(counter) }
+
+  require row > 0, counter.steps(field.value_in(rows, row - 1), field.value_in(rows, row))
+
+  claim rule.departure_at(rows, row) == 0
 }
 
 // Predictions start from real values, so a counter that skips is wrong just once. Before the first
