@@ -2,7 +2,7 @@ import random
 import ./fields { ByteOrder }
 import ./helpers { pack_alone, table_of }
 import ./recording { Time }
-import ./rules { Counter }
+import ./rules { Checksum, Counter }
 import ./sample
 
 // With few identifiers and sizes, a type often has several frames.
@@ -232,4 +232,59 @@ test "a counter that wraps often is kept whole, and apart from the bytes beside 
   expect column.rule.pattern is :counter(_)
   expect device.width.all_below(bit => device.has_bit_under(found[0], bit))
   expect column.rule.field.byte_count() == (device.shift % 8 + device.width).ceil_div(8)
+}
+
+// One to four whole bytes. It counts by `step`, or if that's 0, wanders now and then.
+data Word { size: Int, order: ByteOrder, step: Int, value: Int }
+
+fn draw_word(edit rng: random.Rng) -> Word {
+  size = rng.between(1, 4)
+  values = 1 << (8 * size)
+  pace = [0, 0, 1, rng.between(1, 20), rng.between(1, 1_000), rng.below(values)][rng.below(6)]
+  Word {
+    size,
+    order: ByteOrder.all[rng.below(2)],
+    step: (if rng.below(3) == 0 { -pace } else { pace }).floor_mod(values),
+    value: rng.below(values),
+  }
+}
+
+test "counters of any step, side by side and under a check byte, aren't under slow rules" (
+  seed: Int,
+  checksum: Checksum?,
+) {
+  var rng = random.new(seed)
+  var words = List.filled_by(rng.between(1, 4), _ => draw_word(edit rng))
+  one_missed_in = [10, 11, 30, 1_000][rng.below(4)]
+  rows = table_of(rng.between(payloads.min_frames, 700), row => {
+    var payload = List<Int>()
+    for edit word in words {
+      word.value += word.step * if row % one_missed_in == 0 { 2 } else { 1 }
+      if word.step == 0 and rng.below(20) == 0 { word.value += rng.between(-3, 3) }
+      bytes = List.filled_by(word.size, place => (word.value >> (8 * place)) & 0xff)
+      payload.extend(if word.order is :little { bytes } else { bytes.reversed() })
+    }
+
+    if checksum is some(kind) {
+      var total = u8(0)
+      for byte in payload { total = kind.add(total, u8(byte)) }
+      payload.push(total)
+    }
+
+    payload
+  })
+
+  var known = Constants(), not_slow = List.filled(rows.frame_type.size, u8.max_value()), first = 0
+  for kept in discover(rows, edit known) {
+    if kept.column.rule.pattern is :slow { kept.column.rule.field.remove_from(edit not_slow) }
+  }
+
+  for word in words {
+    if word.step != 0 {
+      lowest = word.step.trailing_zeros()
+      expect fields.word(first, word.size, word.order).part(lowest, lowest + 1).is_within(not_slow)
+    }
+
+    first += word.size
+  }
 }
