@@ -2,6 +2,8 @@
 //
 // Each frame is placed from the last one that filled a slot, and never by counting from the start.
 // So a missed poll is one step that skips a slot, and the frames after it are as predicted.
+part proofs/schedule
+
 import ./cycles { Cycle, Slot, gap_between }
 import ./departures
 import ./gap_samples { max_short_gap }
@@ -30,12 +32,65 @@ pub fn step_of(code: u64) -> Step? {
   if code == extra_code { :extra } else { :skip(try Size.of(code - 1)) }
 }
 
+// The sum of the first so many gaps.
+spec fn offset(slots: [Slot], count: Int) -> Int {
+  slots[..count.clamp(0, slots.size)].sum(slot => Int(slot.gap))
+}
+
+// When a slot is due. Slots are numbered on from the first lap through the later ones.
+spec fn due(slots: [Slot], number: Int) -> Int {
+  if slots.is_empty() { return 0 }
+  number / slots.size * offset(slots, slots.size) + offset(slots, number % slots.size + 1)
+}
+
+// Whether jitter can't make one slot's time look like another's.
+spec fn is_well_spaced(slots: [Slot], slack: Int) -> Bool {
+  slack >= 0 and every slot in slots { slot.gap > 2 * slack }
+}
+
+// Whether a frame of this type, so long after the last one, is on time for the slot that comes
+// after `missed` others from slot `next` on.
+spec fn is_on_time(
+  slots: [Slot],
+  slack: Int,
+  next: Int,
+  missed: Int,
+  index: u32,
+  elapsed: Int,
+) -> Bool {
+  0 <= next < slots.size
+    and missed >= 0
+    and slots[(next + missed) % slots.size].index == index
+    and -slack <= due(slots, next + missed) - offset(slots, next) - elapsed <= slack
+}
+
+// Whether these are all of a type's slots, in order.
+spec fn are_places(places: [Int], slots: [Slot], index: u32) -> Bool {
+  (every at in places { 0 <= at < slots.size and slots[at].index == index })
+    and (every j in 0..places.size {
+      every i in 0..j { places[i] < places[j] }
+    })
+    and every at in 0..slots.size {
+      if slots[at].index == index { places.has(at) }
+    }
+}
+
 // offsets[i] is the sum of the first i gaps. A frame is on time if it's within `slack` of its slot.
 type Schedule { slots: List<Slot>, offsets: List<Int>, slack: Int, next: Size }
+  claim @offsets.size == @slots.size + 1
+  claim every count, total in @offsets { total == offset(@slots, count) }
 
 fn Schedule.new(take slots: List<Slot>, slack: Int = 0) -> Schedule {
+  claim result.slots == old slots and result.slack == slack and result.next == 0
+
   var offsets: List<Int> = [0]
-  for i, slot in slots { offsets.push(offsets[i] + slot.gap) }
+  for i, slot in slots {
+    invariant offsets.size == i + 1
+      and every count, total in offsets { total == offset(slots, count) }
+
+    offsets.push(offsets[i] + slot.gap)
+  }
+
   Schedule { slots, offsets, slack, next: 0 }
 }
 
@@ -44,6 +99,11 @@ fn Schedule.period(self) -> Int { @offsets[@slots.size] }
 // Fills a slot, and returns its type's index and how long after the last filled slot it's due. That
 // wraps around as all predictions of time do.
 inline fn Schedule.advance(edit self, skipped: Size) -> (u32, u64) {
+  spec number = old @next + skipped
+  claim @slots == old @slots and @slack == old @slack
+  claim @slots.size > 0 and @next == (number + 1) % @slots.size
+  claim result.0 == @slots[number % @slots.size].index
+
   var at = @next + skipped, wait = u64(0)
   if at >= @slots.size {
     wait = u64(at / @slots.size) *% u64(@period())
@@ -221,6 +281,26 @@ inline fn Schedule.step_for(
   current: Int,
   last_filled: Time?,
 ) -> Step {
+  proved require 0 <= current < frames.order.size
+
+  // However many polls were just missed, a frame that's on time gets its own slot.
+  claim every missed: Size {
+    if last_filled is some(time)
+        and current < frames.times.size
+        and is_well_spaced(@slots, @slack)
+        and are_places(places, @slots, frames.order[current])
+        and is_on_time(
+          @slots,
+          @slack,
+          @next,
+          missed,
+          frames.order[current],
+          gap_between(time, frames.times[current]),
+        ) {
+      result == :skip(missed)
+    }
+  }
+
   if places.is_empty() { return :extra }
 
   some(last_time) = last_filled else return :skip(@first_slot(places, types, frames, current))
@@ -228,6 +308,15 @@ inline fn Schedule.step_for(
   elapsed = gap_between(last_time, frames.times[current])
   is_in_turn = @slots[@next].index == frames.order[current]
   late = elapsed - @slots[@next].gap
+  prove every missed: Size {
+    if is_well_spaced(@slots, @slack)
+        and is_on_time(@slots, @slack, @next, missed, frames.order[current], elapsed) {
+      if missed == 0 { is_in_turn and -@slack <= late <= @slack } else { late > @slack }
+    }
+  } by {
+    next_is_due_first(@slots, @slack, @next, missed)
+  }
+
   if is_in_turn and -@slack <= late <= min(@slack, @slots[@after(@next)].gap / 2) {
     return :skip(0)
   }
@@ -249,6 +338,17 @@ inline fn Schedule.step_for(
 
 // The skip to whichever of these slots, in any lap, is due nearest to `elapsed`, if that's on time.
 fn Schedule.skip_by_time(self, places: [Int], elapsed: Int) -> Int? {
+  claim every missed: Size {
+    every index: u32 {
+      if is_well_spaced(@slots, @slack)
+          and are_places(places, @slots, index)
+          and is_on_time(@slots, @slack, @next, missed, index, elapsed) {
+        result == missed
+      }
+    }
+  }
+
+  proof if is_well_spaced(@slots, @slack) { offsets_rise(@slots, @slack, 0, @slots.size) }
   if @period() == 0 { return none }
 
   // Turns count the type's slots through all laps, from the start of this one.
@@ -258,17 +358,52 @@ fn Schedule.skip_by_time(self, places: [Int], elapsed: Int) -> Int? {
   not_early =
     lap * places.size + places.partition_point(at => lap * @period() + @offsets[at + 1] < target)
 
-  var best: Int? = none, least_error = @slack + 1
-  for turn in max(earliest, not_early - 1)..=max(earliest, not_early) {
-    (laps, at) = (turn / places.size, places[turn % places.size])
-    error = (laps * @period() + @offsets[at + 1] - target).abs()
-    if error < least_error {
-      least_error = error
-      best = try Size.of(laps * @slots.size + at - @next)
+  first = max(earliest, not_early - 1)
+  last = max(earliest, not_early)
+  (early_slot, early_error) = @slot_at_turn(places, first, target)
+  (late_slot, late_error) = @slot_at_turn(places, last, target)
+  prove every missed: Size {
+    every index: u32 {
+      if is_well_spaced(@slots, @slack)
+          and are_places(places, @slots, index)
+          and is_on_time(@slots, @slack, @next, missed, index, elapsed) {
+        (early_slot == @next + missed or late_slot == @next + missed)
+          and (early_slot == @next + missed or early_error > @slack)
+          and (late_slot == @next + missed or late_error > @slack)
+      }
     }
+  } by {
+    turn_is_near(
+      @slots,
+      @slack,
+      places,
+      index,
+      @next,
+      @next + missed,
+      target,
+      lap,
+      earliest,
+      not_early - lap * places.size,
+    )
+    times_differ(@slots, @slack, early_slot, @next + missed)
+    times_differ(@slots, @slack, late_slot, @next + missed)
   }
 
-  best
+  if min(early_error, late_error) > @slack { return none }
+  Size.of((if late_error < early_error { late_slot } else { early_slot }) - @next)
+}
+
+// The slot's number, and how far from `target` it's due.
+fn Schedule.slot_at_turn(self, places: [Int], turn: Int, target: Int) -> (Int, Int) {
+  claim if turn >= 0 and every at in places { 0 <= at < @slots.size } {
+    result.0 >= 0
+      and result.0 == number_at_turn(places, @slots.size, turn)
+      and result.1 == (due(@slots, result.0) - target).abs()
+  }
+
+  (laps, at) = (turn / places.size, places[turn % places.size])
+  proof if turn >= 0 and 0 <= at < @slots.size { splits(laps, at, @slots.size) }
+  (laps * @slots.size + at, (laps * @period() + @offsets[at + 1] - target).abs())
 }
 
 // A block begins at the slot after which the most frames are on time, or failing that in turn. A
