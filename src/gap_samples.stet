@@ -4,8 +4,16 @@ import ./recording { Time }
 // Longer gaps, and those that run backward, are left out of vector code.
 pub const max_short_gap = 1 << 29
 
+pub spec fn are_gaps(gaps: [i32], times: [Time]) -> Bool {
+  gaps.size == times.size and every at in 1..times.size {
+    gaps[at] > max_short_gap or (gaps[at] >= 0 and gaps[at] == times[at] - times[at - 1])
+  }
+}
+
 // The time from the frame before to each frame, or more than `max_short_gap` if that isn't short.
 pub simd fn short_gaps(times: [Time]) -> List<i32> {
+  claim are_gaps(result, times)
+
   var gaps = List.filled(times.size, i32(max_short_gap + 1))
   for at in 1..times.size {
     gaps[at] = i32(min(u64.wrap(times[at] - times[at - 1]), max_short_gap + 1))

@@ -162,17 +162,63 @@ pub data Alignment { codes: Series, bits: Int }
 const slot_bits = 24
 const step_bits = 12
 
+// The slot that's next in turn after so many frames' steps.
+spec fn next_after(codes: Series, slot_count: Int, frames: Int) -> Int {
+  if frames <= 0 or slot_count <= 0 { return 0 }
+  next = next_after(codes, slot_count, frames - 1)
+  code = codes.number(frames - 1)
+  if code == extra_code { next } else { (next + max(code, 1)) % slot_count }
+}
+
+// If frame i is on time for some slot, counting from the frame before it, then its step is to that
+// slot.
+spec fn is_well_placed(cycle: Cycle, frames: Recording, i: Int, next: Int, code: u64) -> Bool {
+  opaque
+
+  0 < i < min(frames.order.size, frames.times.size) and every missed: Size {
+    elapsed = gap_between(frames.times[i - 1], frames.times[i])
+    if is_on_time(cycle.slots, cycle.slack, next, missed, frames.order[i], elapsed) {
+      step_of(code) == :skip(missed)
+    }
+  }
+}
+
+spec fn are_well_placed(cycle: Cycle, frames: Recording, codes: Series, count: Int) -> Bool {
+  every i in 1..count {
+    codes.number(i - 1) == extra_code
+      or is_well_placed(cycle, frames, i, next_after(codes, cycle.slots.size, i), codes.number(i))
+  }
+}
+
 // Returns none if the bits would reach `budget`. `gaps` are the frames' `short_gaps`.
 pub fn align(cycle: Cycle, frames: Recording, gaps: [i32], budget: Int) -> Alignment? {
-  var schedule = Schedule(cycle.slots, cycle.slack)
-  var places = List.filled(frames.tables.size, List<Int>())
-  for at, slot in cycle.slots { places[slot.index].push(at) }
+  require frames.times.size == frames.order.size, cycle.slots.size > 0
+  proved require gap_samples.are_gaps(gaps, frames.times)
 
+  // Missed polls are one step, at the frame after them, and every frame that's on time after that
+  // is simply next in turn.
+  claim if result is some(aligned) and is_well_spaced(cycle.slots, cycle.slack) {
+    are_well_placed(cycle, frames, aligned.codes, frames.order.size)
+  }
+
+  var schedule = Schedule(cycle.slots, cycle.slack)
+  places = places_by_type(cycle.slots, frames.tables.size)
   expected = Timetable(cycle)
   var codes = Series.zeros(frames.order.size), bits = slot_bits * cycle.slots.size
   var last_filled: Time? = none, i = 0
   while i < frames.order.size {
+    invariant schedule.slots == cycle.slots and schedule.slack == cycle.slack
+    invariant 0 <= i <= frames.order.size and codes.small.size == frames.order.size
+    invariant codes.is_whole() and codes.is_zero_from(i)
+    invariant schedule.next == next_after(codes, cycle.slots.size, i)
+      and schedule.next < cycle.slots.size
+    invariant i == 0 or codes.number(i - 1) == extra_code or last_filled == frames.times[i - 1]
+    invariant if is_well_spaced(cycle.slots, cycle.slack) {
+      are_well_placed(cycle, frames, codes, i)
+    }
+
     step = schedule.step_for(places[frames.order[i]], expected.types, frames, i, last_filled)
+    spec (earlier, next) = (codes, schedule.next)
     wait = if step is :skip(count) { schedule.advance(count).1 } else { 0 }
     due = u64(last_filled else 0) +% wait
     bits += departures.between(due, u64(frames.times[i]), u64.max_value()).bit_width()
@@ -181,9 +227,25 @@ pub fn align(cycle: Cycle, frames: Recording, gaps: [i32], budget: Int) -> Align
       codes.set(i, code_of(step))
     }
 
+    prove step_of(codes.number(i)) == step
+    proof {
+      if is_well_spaced(cycle.slots, cycle.slack)
+          and i > 0
+          and earlier.number(i - 1) != extra_code {
+        prove is_well_placed(cycle, frames, i, next, codes.number(i)) by {
+          unfold is_well_placed(cycle, frames, i, next, codes.number(i))
+        }
+      }
+
+      one_more_step(cycle, frames, earlier, codes, i)
+    }
+
+    prove schedule.next == next_after(codes, cycle.slots.size, i + 1)
     i += 1
     if step != :extra {
       (count, error_bits) = expected.count_on_time(schedule.next, frames.order[i..], gaps[i..])
+      prove every k in 0..count { gaps[i + k] <= latest(cycle, schedule.next + k) }
+      proof a_run_in_turn(cycle, frames, gaps, codes, i, count, schedule.next)
       schedule.next = (schedule.next + count) % cycle.slots.size
       bits += error_bits
       i += count
@@ -196,47 +258,107 @@ pub fn align(cycle: Cycle, frames: Recording, gaps: [i32], budget: Int) -> Align
   Alignment { codes, bits }
 }
 
+fn places_by_type(slots: [Slot], type_count: Size) -> List<List<Int>> {
+  claim result.size == type_count
+  claim every index: u32 {
+    if index < type_count { are_places(result[index], slots, index) }
+  }
+
+  var places = List.filled(type_count, List<Int>())
+  for at, slot in slots {
+    invariant places.size == type_count
+    invariant every index: u32 {
+      if index < type_count { are_places(places[index], slots[..at], index) }
+    }
+
+    spec before = places
+    places[slot.index].push(at)
+    prove every index: u32 {
+      if index < type_count { are_places(places[index], slots[..at + 1], index) }
+    } by {
+      one_more_place(before[index], slots, at, index)
+    }
+  }
+
+  places
+}
+
 const lane_count = 16
 
 // A cycle's slots in a form for vectors, which go on past its end into the next laps. A frame is on
 // time if its gap is from `least` to `most`.
-type Timetable { size: Size, types: List<u32>, gaps: List<i32>, least: List<i32>, most: List<i32> }
+type Timetable {
+  size: Size,
+  types: List<u32>,
+  gaps: List<i32>,
+  least: List<i32>,
+  most: List<i32>,
+  cycle: ProofOnly<Cycle>,
+}
+  claim @cycle.slots.size > 0 and @size > 0 and @size % @cycle.slots.size == 0
+  claim every number, gap in @most { gap <= latest(@cycle, number) }
+
+// The longest short gap that can be on time for a slot.
+spec fn latest(cycle: Cycle, number: Int) -> Int {
+  if cycle.slots.is_empty() or number < 0 { return 0 }
+  min(cycle.slots[number % cycle.slots.size].gap + cycle.slack, max_short_gap)
+}
 
 fn Timetable.new(cycle: Cycle) -> Timetable {
-  size = cycle.slots.size
-  var expected = Timetable { size, types: [], gaps: [], least: [], most: [] }
+  require cycle.slots.size > 0
+  claim result.cycle == cycle
+
+  lap = cycle.slots.size
+  var types = List<u32>(), gaps = List<i32>(), least = List<i32>(), most = List<i32>()
   for at, slot in cycle.slots {
-    gap_after = cycle.slots[if at + 1 < size { at + 1 } else { 0 }].gap
-    expected.types.push(slot.index)
-    expected.gaps.push(i32(min(slot.gap, max_short_gap)))
-    expected.least.push(
+    invariant most.size == at and every number, gap in most { gap <= latest(cycle, number) }
+
+    gap_after = cycle.slots[if at + 1 < lap { at + 1 } else { 0 }].gap
+    types.push(slot.index)
+    gaps.push(i32(min(slot.gap, max_short_gap)))
+    least.push(
       i32(if slot.gap > max_short_gap { i32.max_value() } else { max(0, slot.gap - cycle.slack) })
     )
-    expected.most.push(i32(min(slot.gap + min(cycle.slack, gap_after / 2), max_short_gap)))
+    most.push(i32(min(slot.gap + min(cycle.slack, gap_after / 2), max_short_gap)))
+    proof splits(0, at, lap)
   }
 
   // Laps are added until a vector can't pass a whole one, and then as far as a frame looks ahead.
-  expected.size = lane_count.round_up(size)
-  for at in 0..expected.size - size + max_lookahead {
-    expected.types.push(expected.types[at])
-    expected.gaps.push(expected.gaps[at])
-    expected.least.push(expected.least[at])
-    expected.most.push(expected.most[at])
+  size = lane_count.round_up(lap)
+  for at in 0..size - lap + max_lookahead {
+    invariant most.size == lap + at and every number, gap in most { gap <= latest(cycle, number) }
+
+    types.push(types[at])
+    gaps.push(gaps[at])
+    least.push(least[at])
+    most.push(most[at])
+    proof whole_laps_later(at, lap, lap)
   }
 
-  expected
+  Timetable { size, types, gaps, least, most, cycle: proof_only(cycle) }
 }
 
 // How many of these frames in a row are in turn and on time from slot `start` on, and the bits in
 // their errors. It may leave out the last few.
 simd fn Timetable.count_on_time(self, start: Size, order: [u32], gaps: [i32]) -> (Int, Int) {
   require gaps.size == order.size
+  claim 0 <= result.0 <= order.size
+    and every k in 0..result.0 { gaps[k] <= latest(@cycle, start + k) }
 
   size = @size
   (types, due) = (@types[..size + lane_count], @gaps[..size + lane_count])
   (least, most) = (@least[..size + lane_count], @most[..size + lane_count])
   var at: Size = 0, slot = start, bits = [u32(0); lane_count], widths = [u32(0); lane_count]
+  spec var passed = 0
   while at + lane_count <= order.size {
+    invariant at <= order.size and every k in 0..at { gaps[k] <= latest(@cycle, start + k) }
+    invariant slot >= 0
+      and passed >= 0
+      and slot + passed == start + at
+      and passed % @cycle.slots.size == 0
+
+    proof whole_laps_later(passed, size, @cycle.slots.size)
+    spec passed += if slot >= size { size } else { 0 }
     if slot >= size { slot -= size }
     if slot >= size { panic("a vector doesn't pass a whole lap") }
 
@@ -245,6 +367,13 @@ simd fn Timetable.count_on_time(self, start: Size, order: [u32], gaps: [i32]) ->
       gap = gaps[at + k]
       fits = (order[at + k] == types[slot + k]) & (gap >= least[slot + k]) & (gap <= most[slot + k])
       fitting |= if fits { u32(1) << k } else { 0 }
+    }
+
+    prove every k in at..at + lane_count {
+      if has_bit32(fitting, k - at) { gaps[k] <= latest(@cycle, start + k) }
+    } by {
+      prove gaps[k] <= @most[slot + k - at]
+      whole_laps_later(slot + k - at, passed, @cycle.slots.size)
     }
 
     for k in 0..lane_count {
@@ -258,11 +387,13 @@ simd fn Timetable.count_on_time(self, start: Size, order: [u32], gaps: [i32]) ->
         bits[k] = bits[k] +% if u32(k) < count { widths[k] } else { 0 }
       }
 
+      prove count < lane_count and every k in at..at + count { has_bit32(fitting, k - at) }
       at += count
       break
     }
 
     for k in 0..lane_count { bits[k] = bits[k] +% widths[k] }
+    prove every k in at..at + lane_count { has_bit32(fitting, k - at) }
     at += lane_count
     slot += lane_count
   }

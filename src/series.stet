@@ -17,7 +17,15 @@ pub spec fn Series.number(self, at: Int) -> u64 {
   if byte < escape { u64(byte) } else { @large.get(escapes_before(@small, at)) else 0 }
 }
 
-pub fn Series.zeros(count: Size) -> Series { Series { small: List.filled(count, u8(0)) } }
+pub spec fn Series.is_zero_from(self, start: Int) -> Bool {
+  every at in 0..@small.size { at < start or @small[at] == 0 }
+}
+
+pub fn Series.zeros(count: Size) -> Series {
+  claim result.small.size == count and result.is_whole() and result.is_zero_from(0)
+
+  Series { small: List.filled(count, u8(0)) }
+}
 
 // The numbers that `number_at` gives for 0..count. It's asked again for those that are large.
 pub inline fn Series.of(count: Size, number_at: fn(Int) -> u32) -> Series {
@@ -47,12 +55,25 @@ pub inline fn Series.push(edit self, number: u64) {
 
 // Sets a number that's zero so far, and comes after all the large ones.
 pub inline fn Series.set(edit self, at: Int, number: u64) {
+  spec before = old self
+  claim @small.size == before.small.size
+    and every other in 0..@small.size { other == at or @small[other] == before.small[other] }
+  claim if before.is_whole() and before.is_zero_from(at) {
+    @is_whole()
+      and @is_zero_from(at + 1)
+      and @number(at) == number
+      and every other in 0..at { @number(other) == before.number(other) }
+  }
+
+  spec was = self
   if number < escape {
     @small[at] = u8(number)
   } else {
     @small[at] = escape
     @large.push(number)
   }
+
+  proof if was.is_whole() and was.is_zero_from(at) { setting_keeps_the_rest(was.small, @small, at) }
 }
 
 pub simd fn Series.count_nonzero(self, start: Size = 0) -> Int {

@@ -58,6 +58,8 @@ fn keep_if_it_pays(take with_cycle: Timeline, take without: Timeline) -> Timelin
 
 // Returns its slots, and the codes of the frames' steps through them.
 fn best_cycle(frames: Recording, gaps: [i32]) -> (List<Slot>, Series)? {
+  proved require gap_samples.are_gaps(gaps, frames.times)
+
   var best: (List<Slot>, Series)? = none, fewest_bits = Int.max_value()
   for cycle in take cycles.candidates(frames, gaps) {
     aligned = schedule.align(cycle, frames, gaps, fewest_bits) else continue

@@ -116,3 +116,110 @@ proof fn turn_is_near(
     }
   }
 }
+
+proof fn whole_laps_later(number: Int, more: Int, size: Int) {
+  require size > 0, number >= 0, more >= 0, more % size == 0
+  claim (number + more) % size == number % size
+
+  splits(number / size + more / size, number % size, size)
+}
+
+proof fn one_more_place(places: [Int], slots: [Slot], at: Int, index: u32) {
+  require 0 <= at < slots.size, are_places(places, slots[..at], index)
+  claim are_places(
+    if slots[at].index == index { places + [at] } else { places },
+    slots[..at + 1],
+    index,
+  )
+}
+
+proof fn same_steps(a: Series, b: Series, slot_count: Int, frames: Int) {
+  require every i in 0..frames { a.number(i) == b.number(i) }
+  decreases frames
+  claim next_after(a, slot_count, frames) == next_after(b, slot_count, frames)
+
+  if frames > 0 { same_steps(a, b, slot_count, frames - 1) }
+}
+
+proof fn one_more_step(
+  cycle: Cycle,
+  frames: Recording,
+  earlier: Series,
+  codes: Series,
+  count: Int,
+) {
+  spec next = next_after(earlier, cycle.slots.size, count)
+
+  require count >= 0, every i in 0..count { earlier.number(i) == codes.number(i) }
+
+  claim next_after(codes, cycle.slots.size, count) == next
+  claim if are_well_placed(cycle, frames, earlier, count)
+      and (count == 0
+        or codes.number(count - 1) == extra_code
+        or is_well_placed(cycle, frames, count, next, codes.number(count))) {
+    are_well_placed(cycle, frames, codes, count + 1)
+  }
+
+  same_steps(earlier, codes, cycle.slots.size, count)
+  prove every i in 0..count {
+    next_after(codes, cycle.slots.size, i) == next_after(earlier, cycle.slots.size, i)
+  } by {
+    same_steps(earlier, codes, cycle.slots.size, i)
+  }
+}
+
+// No poll can have been missed before a frame that isn't late.
+proof fn a_run_in_turn(
+  cycle: Cycle,
+  frames: Recording,
+  gaps: [i32],
+  codes: Series,
+  start: Int,
+  count: Int,
+  next: Int,
+) {
+  spec size = cycle.slots.size
+
+  require gap_samples.are_gaps(gaps, frames.times),
+    frames.order.size == gaps.size,
+    codes.small.size == gaps.size
+  require start > 0, count >= 0, start + count <= gaps.size, codes.is_zero_from(start)
+  require 0 <= next < size, next == next_after(codes, size, start)
+  require every k in 0..count { gaps[start + k] <= latest(cycle, next + k) }
+  decreases count
+
+  claim next_after(codes, size, start + count) == (next + count) % size
+  claim if is_well_spaced(cycle.slots, cycle.slack)
+      and are_well_placed(cycle, frames, codes, start) {
+    are_well_placed(cycle, frames, codes, start + count)
+  }
+
+  if count == 0 {
+    splits(0, next, size)
+  } else {
+    a_run_in_turn(cycle, frames, gaps, codes, start, count - 1, next)
+    (i, slot) = (start + count - 1, (next + count - 1) % size)
+    prove codes.number(i) == 0 and gaps[i] <= latest(cycle, next + count - 1)
+    whole_laps_later(slot + 1, (next + count - 1) - slot, size)
+    if is_well_spaced(cycle.slots, cycle.slack) { not_late_is_in_turn(cycle, frames, i, slot) }
+  }
+}
+
+proof fn not_late_is_in_turn(cycle: Cycle, frames: Recording, i: Int, next: Int) {
+  spec elapsed = gap_between(frames.times[i - 1], frames.times[i])
+
+  require is_well_spaced(cycle.slots, cycle.slack),
+    0 <= next < cycle.slots.size,
+    0 < i < min(frames.order.size, frames.times.size)
+  require elapsed <= cycle.slots[next].gap + cycle.slack
+
+  claim is_well_placed(cycle, frames, i, next, 0)
+
+  prove every missed: Size {
+    if is_on_time(cycle.slots, cycle.slack, next, missed, frames.order[i], elapsed) { missed == 0 }
+  } by {
+    next_is_due_first(cycle.slots, cycle.slack, next, missed)
+  }
+
+  unfold is_well_placed(cycle, frames, i, next, 0)
+}

@@ -23,3 +23,23 @@ proof fn no_more_escapes(places: [Int], small: [u8], from: Int, to: Int) {
   require every at in from..to { small[at] != escape }
   claim are_escapes(places, small, to)
 }
+
+proof fn setting_keeps_the_rest(before: [u8], after: [u8], at: Int) {
+  require 0 <= at < before.size, after.size == before.size
+  require every other in 0..before.size {
+    (other == at or after[other] == before[other]) and (other < at or before[other] == 0)
+  }
+
+  claim every other in 0..=at {
+    escapes_before(after, other) == escapes_before(before, other)
+  }
+
+  claim every other in 0..at {
+    before[other] != escape or escapes_before(before, other) < escapes_before(before, at)
+  }
+
+  claim escapes_before(before, before.size) == escapes_before(before, at)
+  claim escapes_before(after, after.size) == escapes_before(before, at) + Int(after[at] == escape)
+
+  prove every other in 0..=at { after[..other] == before[..other] }
+}
