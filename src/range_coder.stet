@@ -2,6 +2,7 @@
 //
 // Sixteen symbols fit one vector, so a model is searched and updated in a few instructions, and a
 // small number takes one step where a binary coder would take several.
+part proofs/range_coder
 
 const symbol_count = 16
 const precision = 15
@@ -27,6 +28,13 @@ pub type Context = Int where 0 <= it < context_count
 // empty. These are one record because a small one for each context would be copied for each symbol.
 // The rows are padded so that none of them lies across two cache lines.
 pub type Models { starts: [[u16; 32]; context_count], seen: [u8; 128] }
+  claim every context in 0..context_count { are_starts(@starts[context]) }
+
+spec fn are_starts(starts: [u16; 32]) -> Bool {
+  starts[0] == 0
+    and starts[symbol_count] == total
+    and every k in 0..symbol_count { starts[k] < starts[k + 1] }
+}
 
 pub inline fn Models.new() -> Models {
   var even = [u16(0); 32]
@@ -70,18 +78,43 @@ pub inline fn Models.is_settled(self, context: Context, symbol: Symbol) -> Bool 
 }
 
 inline fn Models.move_toward(edit self, context: Context, symbol: Symbol, rate: Int) {
+  proved require 1 <= rate <= steady_rate
+
+  spec was = @starts[context]
   var moved = [i16(0); symbol_count]
   for k in 0..symbol_count { moved[k] = i16.wrap(@starts[context][k]) }
   for k in 0..symbol_count {
     moved[k] = moved[k] +% ((certain_starts[symbol][k] -% moved[k]) >> rate)
   }
 
+  prove every k in 0..symbol_count {
+    moved[k] == toward(was[k], certain_start(symbol, k), rate)
+  } by {
+    starts_are_in_range(was, k)
+    certain_starts_are_right(symbol, k)
+    moves_without_wrapping(was[k], certain_starts[symbol][k], rate)
+  }
+
+  proof moving_keeps_the_order(was, symbol, rate)
+  spec all_before = @starts
   for k in 0..symbol_count { @starts[context][k] = u16.wrap(moved[k]) }
+  prove @starts[context][symbol_count] == total
+  prove every k in 0..symbol_count {
+    @starts[context][k] == toward(was[k], certain_start(symbol, k), rate)
+  }
+
+  prove are_starts(@starts[context])
+  prove every other in 0..context_count { other == context or @starts[other] == all_before[other] }
 }
 
 pub data Share { start: u64, size: u64 }
 
 pub inline fn Models.share(self, context: Context, symbol: Symbol) -> Share {
+  claim result.start == @starts[context][symbol]
+    and result.start + result.size == @starts[context][symbol + 1]
+  claim result.size > 0 and result.start + result.size <= total
+
+  proof starts_are_in_range(@starts[context], symbol)
   start = u64(@starts[context][symbol])
   Share { start, size: u64(@starts[context][symbol + 1]) -% start }
 }
