@@ -71,3 +71,6 @@ test "any bytes can be decoded" (input: List<u8>, width: Width) {
     expect decoder.get_bits(width).bit_width() <= width
   }
 }
+
+// The claim is only about calls that return.
+test "coding symbols in any contexts never panics" (all: List<Sent>) { expect all_come_back(all) }
