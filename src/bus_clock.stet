@@ -15,7 +15,7 @@ pub data Tracking { tolerance: Tolerance = 0, smoothing: Smoothing = 0 }
 
 // `fraction` is how far the clock is past `now`, in steps of 1 / 2^smoothing. It starts at a half,
 // so that `now` is rounded.
-pub type BusClock { tracking: Tracking, now: u64, fraction: Fraction }
+pub type BusClock { tracking: Tracking, pub readonly now: u64, fraction: Fraction }
 type Fraction = Int where 0 <= it < 1 << max_smoothing
 
 pub fn BusClock.new(tracking: Tracking) -> BusClock {
@@ -31,6 +31,12 @@ pub inline fn BusClock.advance(edit self, wait: u64) -> u64 {
 }
 
 pub inline fn BusClock.observe(edit self, time: u64) {
+  // A frame that's just on time, or is far off, leaves no error for the next one to pay for.
+  claim if old @fraction < 1 << @tracking.smoothing
+      and (time == old @now or Int.wrap(time -% old @now).abs() > @tracking.tolerance) {
+    @now == time
+  }
+
   error = Int.wrap(time -% @now)
   if -@tracking.tolerance <= error <= @tracking.tolerance {
     steps = @fraction + error

@@ -104,6 +104,11 @@ inline fn Schedule.advance(edit self, skipped: Size) -> (u32, u64) {
   claim @slots.size > 0 and @next == (number + 1) % @slots.size
   claim result.0 == @slots[number % @slots.size].index
 
+  // The wait is for all the slots that were skipped, so the frame isn't also late.
+  claim if old @next < @slots.size and due(@slots, number) < 1 << 63 {
+    result.1 == due(@slots, number) - offset(@slots, old @next)
+  }
+
   var at = @next + skipped, wait = u64(0)
   if at >= @slots.size {
     wait = u64(at / @slots.size) *% u64(@period())

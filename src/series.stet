@@ -198,11 +198,32 @@ inline fn escapes_in(small: [u8]) -> List<Int> {
 }
 
 // Reads or writes a series' numbers in order.
-pub type Cursor { series: Series, at: Int, larges: Size }
+pub type Cursor { pub readonly series: Series, pub readonly at: Int, larges: Size }
+
+pub spec fn Cursor.number(self, at: Int) -> u64 { @series.number(at) }
+
+pub spec fn Cursor.has(self, at: Int, number: u64) -> Bool {
+  0 <= at < @series.small.size and @series.number(at) == number
+}
+
+pub spec fn Cursor.is_reading(self) -> Bool {
+  @at >= 0 and @series.is_whole() and @larges == escapes_before(@series.small, @at)
+}
+
+pub spec fn Cursor.is_writing(self) -> Bool {
+  @at >= 0 and @series.is_whole() and @series.is_zero_from(@at)
+}
 
 pub fn Cursor.new(take series: Series) -> Cursor { Cursor { series, at: 0, larges: 0 } }
 
 pub inline fn Cursor.next(edit self) -> u64? {
+  spec before = old self
+  claim @series == before.series
+  claim (result is not none) == (0 <= before.at < @series.small.size)
+  claim if before.is_reading() and result is some(number) {
+    number == @number(before.at) and @at == before.at + 1 and @is_reading()
+  }
+
   at = @at
   if not (0 <= at < @series.small.size) { return none }
   @at = at + 1
@@ -215,6 +236,16 @@ pub inline fn Cursor.next(edit self) -> u64? {
 
 // The series has to have room.
 pub inline fn Cursor.put(edit self, number: u64) {
+  spec before = old self
+  claim if before.is_writing() {
+    @is_writing()
+      and @at == before.at + 1
+      and @has(before.at, number)
+      and every earlier in 0..before.at { @number(earlier) == before.number(earlier) }
+  }
+
+  claim @series.small.size == before.series.small.size
+
   at = @at
   @series.set(at, number)
   @at = at + 1

@@ -148,16 +148,75 @@ simd fn encode_lateness(
   out
 }
 
+// The clock once it has seen so many of a stretch's frames.
+spec fn clock_after(start: BusClock, slots: [Slot], times: [Time], count: Int) -> BusClock {
+  if not (0 < count <= min(slots.size, times.size)) { return start }
+  var clock = clock_after(start, slots, times, count - 1)
+  _ = clock.advance(u64(slots[count - 1].gap))
+  clock.observe(u64(times[count - 1]))
+  clock
+}
+
+spec fn lateness_at(start: BusClock, slots: [Slot], times: [Time], i: Int) -> u64 {
+  if not (0 <= i < min(slots.size, times.size)) { return 0 }
+  var clock = clock_after(start, slots, times, i)
+  predicted = clock.advance(u64(slots[i].gap))
+  departures.between(predicted, u64(times[i]), all_bits)
+}
+
+spec fn times_polled(slots: [Slot], count: Int, index: Int) -> Int {
+  slots[..count.clamp(0, slots.size)].count(slot => slot.index == index)
+}
+
+// Whether each type's series has the lateness of its frames among the first `count`, in order from
+// where its cursor in `from` is.
+spec fn have_lateness(
+  by_type: [Cursor],
+  from: [Cursor],
+  start: BusClock,
+  slots: [Slot],
+  times: [Time],
+  count: Int,
+) -> Bool {
+  from.size == by_type.size and count <= slots.size and every i in 0..count {
+    index = slots[i].index
+    index < from.size
+      and by_type[index].has(
+        from[index].at + times_polled(slots, i, index),
+        lateness_at(start, slots, times, i),
+      )
+  }
+}
+
 simd fn put_lateness(
   start: BusClock,
   slots: [Slot],
   times: [Time],
   edit by_type: [Cursor],
 ) -> BusClock {
+  spec are_ready = every cursor in old by_type { cursor.is_writing() }
   require times.size == slots.size
+  claim result == clock_after(start, slots, times, slots.size)
+  claim if are_ready {
+    have_lateness(by_type, old by_type, start, slots, times, slots.size)
+  }
 
   var clock = start
   for i, slot in slots {
+    invariant clock == clock_after(start, slots, times, i) and by_type.size == old by_type.size
+    invariant if are_ready {
+      every index, cursor in by_type {
+        cursor.is_writing() and cursor.at == (old by_type)[index].at + times_polled(slots, i, index)
+      }
+    }
+
+    invariant if are_ready { have_lateness(by_type, old by_type, start, slots, times, i) }
+
+    prove every earlier in 0..i {
+      times_polled(slots, earlier, slots[earlier].index)
+        < times_polled(slots, i, slots[earlier].index)
+    }
+
     time = u64(times[i])
     by_type[slot.index].put(departures.between(clock.advance(u64(slot.gap)), time, all_bits))
     clock.observe(time)
@@ -220,10 +279,60 @@ simd fn take_lateness(
   edit order: [u32],
   edit times: [Time],
 ) -> BusClock fails Malformed {
+  spec are_ready = every cursor in old by_type { cursor.is_reading() }
   require order.size == slots.size, times.size == slots.size
+
+  // What `put_lateness` wrote gives back the exact times, and leaves the clock as it did.
+  claim every sent: List<Time> {
+    if are_ready
+        and sent.size == slots.size
+        and have_lateness(old by_type, old by_type, start, slots, sent, slots.size) {
+      succeeds and times == sent and result == clock_after(start, slots, sent, slots.size)
+    }
+  }
+
+  claim if succeeds {
+    every i, slot in slots { order[i] == slot.index }
+  }
 
   var clock = start
   for i, slot in slots {
+    invariant by_type.size == old by_type.size
+      and times.size == slots.size
+      and order.size == slots.size
+    invariant every done in 0..i { order[done] == slots[done].index }
+    invariant every index, cursor in by_type { cursor.series == (old by_type)[index].series }
+    invariant if are_ready {
+      every index, cursor in by_type {
+        cursor.is_reading() and cursor.at == (old by_type)[index].at + times_polled(slots, i, index)
+      }
+    }
+
+    invariant every sent: List<Time> {
+      if are_ready
+          and sent.size == slots.size
+          and have_lateness(old by_type, old by_type, start, slots, sent, slots.size) {
+        clock == clock_after(start, slots, sent, i)
+          and every done in 0..i { times[done] == sent[done] }
+      }
+    }
+
+    prove every sent: List<Time> {
+      if are_ready
+          and sent.size == slots.size
+          and have_lateness(old by_type, old by_type, start, slots, sent, slots.size) {
+        slot.index < by_type.size
+          and by_type[slot.index].has(by_type[slot.index].at, lateness_at(start, slots, sent, i))
+          and departures.apply(
+            clock.now +% u64(slot.gap),
+            lateness_at(start, slots, sent, i),
+            all_bits,
+          ) == sent[i]
+      }
+    } by {
+      departures.any_value_comes_back(clock.now +% u64(slot.gap), u64(sent[i]), all_bits)
+    }
+
     departure = by_type[slot.index].next() else fail Malformed {}
     time = departures.apply(clock.advance(u64(slot.gap)), departure, all_bits)
     clock.observe(time)
