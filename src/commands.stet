@@ -32,6 +32,8 @@ fn next_block(edit input: io.Reader, edit parser: lines.Parser, size: Size) -> w
   require size > 0
   claim never uses files except [files.read]
 
+  claim if succeeds { input.position() <= start + size }
+
   // A job's fingerprint is of all the bytes that were taken from the input, and there's another job
   // until the input ends.
   claim every contents: List<u8> {
@@ -48,7 +50,7 @@ fn next_block(edit input: io.Reader, edit parser: lines.Parser, size: Size) -> w
   var text = Fingerprint {}, wanted = 1
   while text.size < size {
     invariant input.name == (old input).name and input.end == (old input).end
-    invariant wanted > 0 and text.size >= 0 and input.position() == start + text.size
+    invariant wanted > 0 and 0 <= text.size <= size and input.position() == start + text.size
     invariant every contents: List<u8> {
       if io.holds(input.name, contents) and start <= contents.size <= input.end {
         input.position() <= contents.size and text.is_of(contents[start..input.position()])

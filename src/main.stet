@@ -24,6 +24,9 @@ data SameFile {}
 const bad_input: u8 = 1
 const cannot_run: u8 = 2
 
+// A command only changes a file by a save that's all or nothing.
+claim never uses files except [files.read, io.is_same_file, io.save_or_print]
+
 fn run(command: Command) {
   match command {
     :pack(recording, packed) => with workers.Work = workers.Queues() {
@@ -57,6 +60,10 @@ fn may_be_stdout(name: Str) -> Bool {
 }
 
 fn open_input(input: cli.FileOrDash, output: cli.FileOrDash) -> io.Reader {
+  claim if succeeds and input.path() is not none and output.path() is not none {
+    last io.is_same_file returned false
+  }
+
   if input.path() is some(from) and output.path() is some(to) and io.is_same_file(from, to) {
     fail SameFile {}
   }

@@ -106,6 +106,11 @@ pub fn in_order<E>(next: fn() -> Job? fails E, finish: fn(take Outcome) fails E)
       and identical(asked, job)
   }
 
+  // However long the recording is, only so many jobs are held at once.
+  claim before hand_out(_, _) {
+    last jobs_in_hand returned most and hand_out.calls.size - pass_on.calls.size < most
+  }
+
   // The nth outcome to be passed on is one that came back under the number n.
   claim before pass_on(outcome, _) {
     any collect() returned back { back.0 == pass_on.calls.size and identical(back.1, outcome) }
@@ -125,6 +130,7 @@ pub fn in_order<E>(next: fn() -> Job? fails E, finish: fn(take Outcome) fails E)
       and started == hand_out.calls.size
       and finished == pass_on.calls.size
     invariant ask.calls.size == started + Int(not has_more)
+    invariant last jobs_in_hand returned most and most == in_hand
     invariant has_more or last ask returned none
     invariant every number, outcome in early {
       any collect() returned back { back.0 == number and identical(back.1, outcome) }
