@@ -40,11 +40,9 @@ pub proof fn a_changed_byte_shows(record: [u8], before: u32, packed: [u8], at: I
 
   end = 4 + packed.size
   if at < end {
-    prove damaged[..end] == record[..end].with_item_at(at, byte) and damaged[end..] == record[end..]
     crc.crc32_shows_change(before, record[..end], at, byte)
   } else {
     prove damaged[..end] == record[..end] and damaged[end..][at - end] != record[end..][at - end]
-    little_endian_same(damaged[end..], record[end..])
   }
 }
 
@@ -63,11 +61,7 @@ pub fn Writer.record(edit self, packed: [u8]) -> List<u8> {
   record.extend(packed)
   @checksum = crc.crc32(@checksum, record)
   record.put_le32(@checksum)
-  proof {
-    loads_32(record, 0)
-    loads_32(record, 4 + packed.size)
-  }
-
+  proof loads_32(record, 4 + packed.size)
   @size += record.size
   record
 }

@@ -80,22 +80,17 @@ fn discover(rows: Table, edit known: Constants) -> List<Kept> {
   check_rules = checks.rules_of(checks.find(edit search))
   unchecked = columns.plain_bits(rows.frame_type.size, check_rules)
 
-  // Checks go last, since they're worked out from the other fields.
   found = counters.find(facts, unchecked)
   counter_rules = found.map(fit => fit.rule())
   prove every at: Size {
     covering(counter_rules, at) <= Int(covering(check_rules, at) == 0)
   }
 
+  // Checks go last, since they're worked out from the other fields.
   settled = counter_rules + check_rules
   proposed = search.payload(settled).rules + settled
   prove are_apart(proposed)
   prove every fit in found { proposed.has(fit.rule()) }
-  prove every a in proposed {
-    every b in proposed { a == b or not a.field.overlaps(b.field) }
-  } by {
-    rules.none_overlap(proposed, a, b)
-  }
 
   ledger.keep_paying(proposed, edit search.costs.whole)
 }

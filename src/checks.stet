@@ -42,7 +42,6 @@ pub fn rules_of(all: [Found]) -> List<Rule> {
     made.push(found.rule())
   }
 
-  prove every at: Size { covering(made, at) <= 1 } by { prove count_at(all, at / 8) <= 1 }
   made
 }
 

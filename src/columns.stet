@@ -136,7 +136,6 @@ pub fn plain_bits(size: Size, all: [Rule]) -> List<u8> {
 
   var bits = List.filled(size, u8.max_value())
   for done, rule in all {
-    invariant bits.size == size
     invariant every at: Size {
       is_set(bits, at) == (at < 8 * size and covering(all[..done], at) == 0)
     }

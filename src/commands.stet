@@ -1,6 +1,5 @@
 // Streams a recording through the workers, a block at a time. These run inside
 // `workers.standing_by`.
-import crc
 import io
 import ./archive { Damage }
 import ./fingerprint { Fingerprint }
@@ -49,8 +48,9 @@ fn next_block(edit input: io.Reader, edit parser: lines.Parser, size: Size) -> w
 
   var text = Fingerprint {}, wanted = 1
   while text.size < size {
-    invariant input.name == (old input).name and input.end == (old input).end
     invariant wanted > 0 and 0 <= text.size <= size and input.position() == start + text.size
+
+    // The fingerprint keeps up with the input, a piece at a time.
     invariant every contents: List<u8> {
       if io.holds(input.name, contents) and start <= contents.size <= input.end {
         input.position() <= contents.size and text.is_of(contents[start..input.position()])
@@ -69,18 +69,6 @@ fn next_block(edit input: io.Reader, edit parser: lines.Parser, size: Size) -> w
       available
     } else {
       break
-    }
-
-    prove every contents: List<u8> {
-      if io.holds(input.name, contents) and start <= contents.size <= input.end {
-        input.position() + taken.size <= contents.size
-          and crc.crc32_of(text.checksum, taken)
-            == crc.crc32_of(0, contents[start..input.position() + taken.size])
-      }
-    } by {
-      prove contents[start..input.position()] + taken
-        == contents[start..input.position() + taken.size]
-      crc.crc32_of_concatenation(0, contents[start..input.position()], taken)
     }
 
     parser.add(taken)

@@ -117,9 +117,6 @@ fn Search.core_in(edit self, window: Field) -> Core? {
 
   var best: Fit? = none, has_counter = false, tally = Tally(window, @facts)
   for width in 1..=window.width {
-    invariant @free == old @free
-    invariant if best is some(fit) { is_free(fit.field, @free) }
-
     field = window.part(0, width)
     tally.add_bit()
     if not tally.has_two_steps() or not field.is_within(@free) { break }

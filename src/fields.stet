@@ -102,9 +102,6 @@ pub fn Field.is_within(self, bits: [u8]) -> Bool {
     }
 
     if @bits_at(place) & ~bits[@byte_at(place)] != 0 { return false }
-    prove every bit in 0..8 {
-      if byte_has(@bits_at(place), bit) { byte_has(bits[@byte_at(place)], bit) }
-    }
   }
 
   true
@@ -115,7 +112,6 @@ pub fn Field.add_to(self, edit bits: [u8]) {
   claim every at: Size { is_set(bits, at) == (is_set(old bits, at) or @has(at)) }
 
   for place in 0..@byte_count() {
-    invariant bits.size == old bits.size
     invariant every at: Size {
       is_set(bits, at) == (is_set(old bits, at) or (@has(at) and @rank_of(at) + @shift < 8 * place))
     }
@@ -129,7 +125,6 @@ pub fn Field.remove_from(self, edit bits: [u8]) {
   claim every at: Size { is_set(bits, at) == (is_set(old bits, at) and not @has(at)) }
 
   for place in 0..@byte_count() {
-    invariant bits.size == old bits.size
     invariant every at: Size {
       is_set(bits, at)
         == (is_set(old bits, at) and not (@has(at) and @rank_of(at) + @shift < 8 * place))
@@ -194,11 +189,6 @@ pub simd fn Field.append_values(self, rows: Table, edit values: List<u32>) {
   third = rows.column(@byte_at(2))[..low.size]
   top = rows.column(@byte_at(@byte_count() - 1))[..low.size]
   for row in 0..low.size {
-    invariant values.size == start + row and values[..start] == old values
-    invariant if @byte_count() <= max_bytes {
-      every done in 0..row { values[start + done] == @value_in(rows, done) }
-    }
-
     number =
       u32(low[row]) | (u32(second[row]) << 8) | (u32(third[row]) << 16) | (u32(top[row]) << 24)
     proof if @byte_count() <= max_bytes {
@@ -247,7 +237,6 @@ pub simd fn Field.fill(self, edit rows: Table, values: [u32]) {
 
   shift = @shift
   for place in 0..@byte_count() {
-    invariant rows.count == before.count and rows.frame_type == before.frame_type
     invariant if @byte_count() <= max_bytes and values.size == rows.count {
       every index: Size {
         every row in 0..rows.count {
@@ -281,8 +270,4 @@ inline fn fill_column(edit rows: Table, filled: Int, values: [u32], up: Shift, d
 
   edit column = rows.column(filled)[..values.size]
   for row in 0..values.size { column[row] |= u8.wrap((values[row] <<% up) >> down) }
-  prove every index: Size {
-    (index >= filled or (index + 1) * rows.count <= filled * rows.count)
-      and (index <= filled or (filled + 1) * rows.count <= index * rows.count)
-  }
 }

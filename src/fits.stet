@@ -79,11 +79,6 @@ pub fn best(field: Field, rows: Table, step: u32) -> Fit {
   var found = values.measure(overflowing, edit jump_rows)
   can_do_without_range = found.is_counter()
   for (counter, restarts) in restarting_counters(overflowing, values, jump_rows) {
-    invariant found.field == field
-    invariant if field.byte_count() <= fields.max_bytes {
-      found.is_true_of(rows) and found.misses <= true_misses(field, overflowing, rows, rows.count)
-    }
-
     fit = Fit { ..values.measure(counter, edit jump_rows), restarts }
 
     // One restart isn't enough to go on, unless it's a typical one.
@@ -225,9 +220,7 @@ proof fn steps_in_place(
   byte_is_shifted(field, before)
   byte_is_shifted(field, after)
   prove ((before & in_place.bits) -% in_place.low <= in_place.span)
-      == (counter.low <= value <= counter.high) by {
-    cases field.shift
-  }
+    == (counter.low <= value <= counter.high)
 
   if counter.low <= value <= counter.high {
     one_step_in_place(in_place, counter, field, value, before & in_place.bits)
@@ -238,14 +231,10 @@ proof fn steps_in_place(
       counter.after(value),
       in_place.after(before & in_place.bits),
     )
-    prove in_place.leads(before, after, 1) == (in_byte(field, after) == counter.after(value)) by {
-      cases field.shift
-    }
+    prove in_place.leads(before, after, 1) == (in_byte(field, after) == counter.after(value))
 
     prove in_place.leads(before, after, 2)
-        == (in_byte(field, after) == counter.after(counter.after(value))) by {
-      cases field.shift
-    }
+      == (in_byte(field, after) == counter.after(counter.after(value)))
   }
 }
 

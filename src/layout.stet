@@ -64,8 +64,6 @@ pub fn Search.payload(edit self, settled: [Rule]) -> Layout {
 
     var cheapest = best[last].joined(@free_parts(fields.byte(last), free))
     for first in reverse max(0, last + 1 - fields.max_bytes)..last {
-      invariant cheapest.is_among(free, 0, last + 1)
-
       if free[first] == 0 { break }
       for order in ByteOrder.all {
         invariant cheapest.is_among(free, 0, last + 1)
@@ -124,7 +122,6 @@ pub fn Search.word(edit self, word: Field) -> Layout {
   whole = @field(word)
   var cut_up = Layout {}, low = 0
   while low < word.width {
-    invariant low >= 0
     invariant every at: Size {
       covering(cut_up.rules, at) <= Int(word.has(at) and word.rank_of(at) < low)
     }
@@ -199,8 +196,6 @@ fn best_rule(facts: Survey, edit costs: Costs, field: Field) -> Layout {
 
   var best = Layout { cost: costs.of_plain(field) }
   for pattern in patterns {
-    invariant best.is_inside(field)
-
     rule = Rule { field, pattern }
     best.consider(Layout { rules: [rule], cost: costs.of_rule(rule) })
   }

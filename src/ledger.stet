@@ -43,7 +43,6 @@ pub fn keep_paying(proposed: [Rule], edit meter: Meter) -> List<Kept> {
   for done, rule in proposed {
     invariant meter.rows == old meter.rows
       and candidates.map(column => column.rule) == proposed[..done]
-    invariant every column in candidates { column == columns.encode(column.rule, meter.rows) }
 
     candidates.push(meter.take_column(rule))
   }
@@ -51,6 +50,7 @@ pub fn keep_paying(proposed: [Rule], edit meter: Meter) -> List<Kept> {
   // Dropping a rule changes what another in the same byte spares, so then the rest are judged
   // again.
   loop {
+    // Dropping rules can't make the rest overlap.
     invariant meter.rows == old meter.rows and are_apart(candidates.map(column => column.rule))
     invariant every column in candidates {
       proposed.has(column.rule) and column == columns.encode(column.rule, meter.rows)
@@ -80,8 +80,6 @@ fn judge(take candidates: List<Column>, edit meter: Meter) -> List<Kept> {
 
   var kept = List<Kept>()
   for done, column in take candidates {
-    invariant meter.rows == old meter.rows and plain_bits.size == size and kept.size <= done
-    invariant every paying in kept { (old candidates).has(paying.column) }
     invariant every at: Size { covering(rules_of(kept), at) <= covering(all[..done], at) }
     invariant if kept.size == done {
       plain_bits == at_first
@@ -91,13 +89,7 @@ fn judge(take candidates: List<Column>, edit meter: Meter) -> List<Kept> {
 
     var wider = copy plain_bits
     column.rule.field.add_to(edit wider)
-    proof if kept.size == done {
-      prove every at: Size {
-        covering(all.without(done), at) == covering(all, at) - Int(all[done].field.has(at))
-      }
-
-      columns.is_uncovered(wider, all.without(done))
-    }
+    proof if kept.size == done { columns.is_uncovered(wider, all.without(done)) }
 
     match keep_if_it_pays(column, growth(plain_bits, wider, edit meter)) {
       some(paying) => kept.push(paying)
@@ -116,7 +108,6 @@ fn growth(bits: [u8], wider: [u8], edit meter: Meter) -> Int {
 
   var total = 0
   for index in 0..bits.size {
-    invariant meter.rows == old meter.rows
     invariant total
       == plain_total(meter.rows, wider[..index]) - plain_total(meter.rows, bits[..index])
 

@@ -93,11 +93,9 @@ inline fn Models.move_toward(edit self, context: Context, symbol: Symbol, rate: 
   } by {
     starts_are_in_range(was, k)
     certain_starts_are_right(symbol, k)
-    moves_without_wrapping(was[k], certain_starts[symbol][k], rate)
   }
 
   proof moving_keeps_the_order(was, symbol, rate)
-  spec all_before = @starts
   for k in 0..symbol_count { @starts[context][k] = u16.wrap(moved[k]) }
   prove @starts[context][symbol_count] == total
   prove every k in 0..symbol_count {
@@ -105,7 +103,6 @@ inline fn Models.move_toward(edit self, context: Context, symbol: Symbol, rate: 
   }
 
   prove are_starts(@starts[context])
-  prove every other in 0..context_count { other == context or @starts[other] == all_before[other] }
 }
 
 pub data Share { start: u64, size: u64 }
@@ -205,7 +202,6 @@ pub inline fn Encoder.put_share(edit self, share: Share) {
   proved require share.size > 0 and share.start + share.size <= total
   claim @interval() == (old self).interval().cut(precision, share.start, share.size)
 
-  proof a_cut_fits(@range, precision, share.start, share.size)
   unit = @range >> precision
   @narrow(unit *% share.start, unit *% share.size)
 }
@@ -235,7 +231,6 @@ inline fn Encoder.narrow(edit self, offset: u64, range: u64) {
     add_carry(edit @words, @low < @base)
     spec carried = @words
     @words.push(u32(@low >> word_bits))
-    prove @words[..@words.size - 1] == carried
     prove value_of(@words) == value_of(carried) * word_values + (@low >> word_bits)
     @low = @low <<% word_bits
     @base = @low
@@ -249,7 +244,6 @@ inline fn add_carry(edit words: [u32], has_carried: Bool) {
 
   var at = words.size - 1, carry = u32(has_carried)
   loop {
-    invariant words.size == old words.size and at < words.size
     invariant value_of(words) + carry * values_in(words.size - 1 - at)
       == value_of(old words) + carry
 
@@ -281,28 +275,15 @@ simd fn finish_words(take words: List<u32>, low: u64, base: u64, range: u64) -> 
   add_carry(edit words, last < base)
   spec carried = words
   words.extend([u32(last >> word_bits), u32.wrap(last)])
-  prove words[..words.size - 1][..words.size - 2] == carried
-  prove value_of(words[..words.size - 1]) == value_of(carried) * word_values + (last >> word_bits)
   prove value_of(words) == value_of(carried) * (1 << 64) + last
   prove value_of(words) == start + ((u64(0) -% low) & zeros)
   proof first_word_is_zero(words)
 
   var bytes = List<u8>()
   bytes.put_le32s(words[1..], word => word.swap_bytes())
-  prove every k in 1..words.size { word_in(bytes, 4 * (k - 1)) == words[k] } by {
-    prove words[1..][k - 1] == words[k]
-    swapped_word_reads_back(bytes, 4 * (k - 1), words[k])
-  }
 
-  spec whole = bytes
-  while bytes.last() == 0 {
-    invariant bytes.size <= whole.size
-      and every at in 0..whole.size { byte_in(bytes, at) == whole[at] }
+  while bytes.last() == 0 { _ = bytes.pop() }
 
-    _ = bytes.pop()
-  }
-
-  prove every k in 1..words.size { word_in(bytes, 4 * (k - 1)) == word_in(whole, 4 * (k - 1)) }
   proof words_read_back(words, bytes, words.size - 1)
   bytes
 }
@@ -321,10 +302,6 @@ spec fn Decoder.is_at(self, interval: Interval) -> Bool {
 pub fn Decoder.new(input: [u8]) -> Decoder {
   claim result.input == input and result.is_at(first_interval())
 
-  prove number_in(input, 2) == word_in(input, 0) * word_values + word_in(input, 4) by {
-    unfold number_in(input, 2) 3
-  }
-
   offset = (word_at(input, 0) << word_bits) | word_at(input, 4)
   Decoder { input, next: 8, offset, range: u64.max_value() }
 }
@@ -339,7 +316,6 @@ fn last_word(input: [u8], at: Size) -> u64 {
   claim result == word_in(input, at)
 
   if at >= input.size { return 0 }
-  proof first_bytes_swapped(input[at..].load_le64_padded())
   input[at..].load_le64_padded().swap_bytes() >> word_bits
 }
 
@@ -379,7 +355,6 @@ pub inline fn Decoder.get(edit self, edit models: Models, context: Context) -> S
       }
     }
   } by {
-    starts_are_in_range(models.starts[context], sent)
     first = Int(models.starts[context][sent])
     the_point_is_in_the_cut(
       self,

@@ -43,7 +43,6 @@ pub fn Table.constant_at(self, index: Int) -> u8? {
   column = @column(index)
   if column.is_empty() or column[1..] != column[..column.size - 1] { return none }
 
-  prove every row in 1..column.size { column[1..][row - 1] == column[..column.size - 1][row - 1] }
   prove every row in 0..column.size { column[row] == column[0] }
   column[0]
 }

@@ -71,9 +71,6 @@ pub simd fn Check.expected(self, position: Int, rows: Table) -> List<u8> {
 
   var totals = List.filled(rows.count, @seed)
   for index in Int(@from)..@to {
-    invariant totals.size == rows.count
-    invariant every row in 0..rows.count { totals[row] == @total(position, rows, row, index) }
-
     if index == position { continue }
     column = rows.column(index)[..totals.size]
     match @checksum {

@@ -84,12 +84,7 @@ fn Schedule.new(take slots: List<Slot>, slack: Int = 0) -> Schedule {
   claim result.slots == old slots and result.slack == slack and result.next == 0
 
   var offsets: List<Int> = [0]
-  for i, slot in slots {
-    invariant offsets.size == i + 1
-      and every count, total in offsets { total == offset(slots, count) }
-
-    offsets.push(offsets[i] + slot.gap)
-  }
+  for i, slot in slots { offsets.push(offsets[i] + slot.gap) }
 
   Schedule { slots, offsets, slack, next: 0 }
 }
@@ -212,8 +207,6 @@ pub fn align(cycle: Cycle, frames: Recording, gaps: [i32], budget: Int) -> Align
   var codes = Series.zeros(frames.order.size), bits = slot_bits * cycle.slots.size
   var last_filled: Time? = none, i = 0
   while i < frames.order.size {
-    invariant schedule.slots == cycle.slots and schedule.slack == cycle.slack
-    invariant 0 <= i <= frames.order.size and codes.small.size == frames.order.size
     invariant codes.is_whole() and codes.is_zero_from(i)
     invariant schedule.next == next_after(codes, cycle.slots.size, i)
       and schedule.next < cycle.slots.size
@@ -245,11 +238,9 @@ pub fn align(cycle: Cycle, frames: Recording, gaps: [i32], budget: Int) -> Align
       one_more_step(cycle, frames, earlier, codes, i)
     }
 
-    prove schedule.next == next_after(codes, cycle.slots.size, i + 1)
     i += 1
     if step != :extra {
       (count, error_bits) = expected.count_on_time(schedule.next, frames.order[i..], gaps[i..])
-      prove every k in 0..count { gaps[i + k] <= latest(cycle, schedule.next + k) }
       proof a_run_in_turn(cycle, frames, gaps, codes, i, count, schedule.next)
       schedule.next = (schedule.next + count) % cycle.slots.size
       bits += error_bits
@@ -270,20 +261,7 @@ fn places_by_type(slots: [Slot], type_count: Size) -> List<List<Int>> {
   }
 
   var places = List.filled(type_count, List<Int>())
-  for at, slot in slots {
-    invariant places.size == type_count
-    invariant every index: u32 {
-      if index < type_count { are_places(places[index], slots[..at], index) }
-    }
-
-    spec before = places
-    places[slot.index].push(at)
-    prove every index: u32 {
-      if index < type_count { are_places(places[index], slots[..at + 1], index) }
-    } by {
-      one_more_place(before[index], slots, at, index)
-    }
-  }
+  for at, slot in slots { places[slot.index].push(at) }
 
   places
 }
@@ -316,8 +294,6 @@ fn Timetable.new(cycle: Cycle) -> Timetable {
   lap = cycle.slots.size
   var types = List<u32>(), gaps = List<i32>(), least = List<i32>(), most = List<i32>()
   for at, slot in cycle.slots {
-    invariant most.size == at and every number, gap in most { gap <= latest(cycle, number) }
-
     gap_after = cycle.slots[if at + 1 < lap { at + 1 } else { 0 }].gap
     types.push(slot.index)
     gaps.push(i32(min(slot.gap, max_short_gap)))
@@ -325,19 +301,15 @@ fn Timetable.new(cycle: Cycle) -> Timetable {
       i32(if slot.gap > max_short_gap { i32.max_value() } else { max(0, slot.gap - cycle.slack) })
     )
     most.push(i32(min(slot.gap + min(cycle.slack, gap_after / 2), max_short_gap)))
-    proof splits(0, at, lap)
   }
 
   // Laps are added until a vector can't pass a whole one, and then as far as a frame looks ahead.
   size = lane_count.round_up(lap)
   for at in 0..size - lap + max_lookahead {
-    invariant most.size == lap + at and every number, gap in most { gap <= latest(cycle, number) }
-
     types.push(types[at])
     gaps.push(gaps[at])
     least.push(least[at])
     most.push(most[at])
-    proof whole_laps_later(at, lap, lap)
   }
 
   Timetable { size, types, gaps, least, most, cycle: proof_only(cycle) }
@@ -356,13 +328,11 @@ simd fn Timetable.count_on_time(self, start: Size, order: [u32], gaps: [i32]) ->
   var at: Size = 0, slot = start, bits = [u32(0); lane_count], widths = [u32(0); lane_count]
   spec var passed = 0
   while at + lane_count <= order.size {
-    invariant at <= order.size and every k in 0..at { gaps[k] <= latest(@cycle, start + k) }
     invariant slot >= 0
       and passed >= 0
       and slot + passed == start + at
       and passed % @cycle.slots.size == 0
 
-    proof whole_laps_later(passed, size, @cycle.slots.size)
     spec passed += if slot >= size { size } else { 0 }
     if slot >= size { slot -= size }
     if slot >= size { panic("a vector doesn't pass a whole lap") }
@@ -376,9 +346,6 @@ simd fn Timetable.count_on_time(self, start: Size, order: [u32], gaps: [i32]) ->
 
     prove every k in at..at + lane_count {
       if has_bit32(fitting, k - at) { gaps[k] <= latest(@cycle, start + k) }
-    } by {
-      prove gaps[k] <= @most[slot + k - at]
-      whole_laps_later(slot + k - at, passed, @cycle.slots.size)
     }
 
     for k in 0..lane_count {
@@ -392,13 +359,11 @@ simd fn Timetable.count_on_time(self, start: Size, order: [u32], gaps: [i32]) ->
         bits[k] = bits[k] +% if u32(k) < count { widths[k] } else { 0 }
       }
 
-      prove count < lane_count and every k in at..at + count { has_bit32(fitting, k - at) }
       at += count
       break
     }
 
     for k in 0..lane_count { bits[k] = bits[k] +% widths[k] }
-    prove every k in at..at + lane_count { has_bit32(fitting, k - at) }
     at += lane_count
     slot += lane_count
   }
@@ -449,8 +414,6 @@ inline fn Schedule.step_for(
         and is_on_time(@slots, @slack, @next, missed, frames.order[current], elapsed) {
       if missed == 0 { is_in_turn and -@slack <= late <= @slack } else { late > @slack }
     }
-  } by {
-    next_is_due_first(@slots, @slack, @next, missed)
   }
 
   if is_in_turn and -@slack <= late <= min(@slack, @slots[@after(@next)].gap / 2) {
@@ -484,7 +447,6 @@ fn Schedule.skip_by_time(self, places: [Int], elapsed: Int) -> Int? {
     }
   }
 
-  proof if is_well_spaced(@slots, @slack) { offsets_rise(@slots, @slack, 0, @slots.size) }
   if @period() == 0 { return none }
 
   // Turns count the type's slots through all laps, from the start of this one.
@@ -538,7 +500,6 @@ fn Schedule.slot_at_turn(self, places: [Int], turn: Int, target: Int) -> (Int, I
   }
 
   (laps, at) = (turn / places.size, places[turn % places.size])
-  proof if turn >= 0 and 0 <= at < @slots.size { splits(laps, at, @slots.size) }
   (laps * @slots.size + at, (laps * @period() + @offsets[at + 1] - target).abs())
 }
 

@@ -127,7 +127,6 @@ pub inline fn Series.words_by(self, word_for: fn(u64) -> u32) -> List<u32> {
   if @large.is_empty() { return words }
 
   for nth, at in escapes_in(@small) {
-    invariant words.size == @small.size
     invariant every other in 0..@small.size {
       words[other]
         == if @small[other] == escape and escapes_before(@small, other) < nth {
@@ -168,29 +167,17 @@ inline fn escapes_in(small: [u8]) -> List<Int> {
       }
 
       lowest = found.trailing_zeros()
-      proof {
-        prove every at in start + done..start + lowest { not has_bit32(found, at - start) }
-        no_more_escapes(places, small, start + done, start + lowest)
-        one_more_byte(places, small, start + lowest)
-      }
+      proof no_more_escapes(places, small, start + done, start + lowest)
 
       places.push(start + lowest)
       found &= found - 1
       spec done = lowest + 1
     }
 
-    proof {
-      prove every at in start + done..start + 32 { not has_bit32(found, at - start) }
-      no_more_escapes(places, small, start + done, start + 32)
-    }
-
     start += 32
   }
 
   for at in start..small.size {
-    invariant are_escapes(places, small, at)
-
-    proof one_more_byte(places, small, at)
     if small[at] == escape { places.push(at) }
   }
 

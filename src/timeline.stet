@@ -297,10 +297,6 @@ simd fn take_lateness(
 
   var clock = start
   for i, slot in slots {
-    invariant by_type.size == old by_type.size
-      and times.size == slots.size
-      and order.size == slots.size
-    invariant every done in 0..i { order[done] == slots[done].index }
     invariant every index, cursor in by_type { cursor.series == (old by_type)[index].series }
     invariant if are_ready {
       every index, cursor in by_type {

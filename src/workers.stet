@@ -130,7 +130,6 @@ pub fn in_order<E>(next: fn() -> Job? fails E, finish: fn(take Outcome) fails E)
       and started == hand_out.calls.size
       and finished == pass_on.calls.size
     invariant ask.calls.size == started + Int(not has_more)
-    invariant last jobs_in_hand returned most and most == in_hand
     invariant has_more or last ask returned none
     invariant every number, outcome in early {
       any collect() returned back { back.0 == number and identical(back.1, outcome) }

@@ -15,11 +15,5 @@ pub proof fn is_uncovered(bits: [u8], all: [Rule]) {
 
   claim bits == uncovered(bits.size, all)
 
-  prove every index in 0..bits.size { bits[index] == uncovered_in(all, index) } by {
-    prove every bit in 0..8 {
-      is_set(bits, 8 * index + bit) == fields.byte_has(bits[index], bit)
-    }
-
-    fields.same_bits_make_same_byte(bits[index], uncovered_in(all, index))
-  }
+  prove every index in 0..bits.size { bits[index] == uncovered_in(all, index) }
 }

@@ -1,11 +1,6 @@
 // Lemmas for fields.stet.
 part of fields
 
-pub proof fn same_bits_make_same_byte(a: u8, b: u8) {
-  require every bit in 0..8 { byte_has(a, bit) == byte_has(b, bit) }
-  claim a == b by bits
-}
-
 pub proof fn a_value_has_its_bits(field: Field, rows: Table, index: Int, row: Int) {
   require field.byte_count() <= max_bytes
   claim field.share_of(field.value_in(rows, row), index)
@@ -14,8 +9,6 @@ pub proof fn a_value_has_its_bits(field: Field, rows: Table, index: Int, row: In
   place = field.place_of(index)
   if 0 <= place < field.byte_count() {
     word = field.word_in(rows, row)
-    prove rows.byte(index, row) == field.byte_in(rows, row, place)
-    prove field.byte_in(rows, row, place) == u8.wrap(word >> (8 * place)) by { cases place }
     in_and_out(word, field.shift, field.width, place)
   }
 }

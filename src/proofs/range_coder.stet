@@ -10,19 +10,12 @@ spec fn toward(start: Int, target: Int, rate: Int) -> Int {
 }
 
 proof fn certain_starts_are_right(symbol: Symbol, k: Symbol) {
-  claim certain_starts[symbol][k] == certain_start(symbol, k) by { cases symbol }
+  claim certain_starts[symbol][k] == certain_start(symbol, k)
 }
 
 proof fn starts_are_in_range(starts: [u16; 32], k: Symbol) {
   require are_starts(starts)
-  claim starts[k] < starts[k + 1] <= total by { cases k }
-}
-
-proof fn moves_without_wrapping(start: u16, target: i16, rate: Int) {
-  require start < total, target >= 0, 1 <= rate <= steady_rate
-  claim i16.wrap(start) +% ((target -% i16.wrap(start)) >> rate) == toward(start, target, rate) by {
-    cases rate
-  }
+  claim starts[k] < starts[k + 1] <= total
 }
 
 proof fn moving_keeps_the_order(starts: [u16; 32], symbol: Symbol, rate: Int) {
@@ -36,36 +29,6 @@ proof fn moving_keeps_the_order(starts: [u16; 32], symbol: Symbol, rate: Int) {
     toward(starts[k - 1], certain_start(symbol, k - 1), rate)
       < toward(starts[k], certain_start(symbol, k), rate)
   }
-
-  prove every k in 0..symbol_count {
-    0 <= toward(starts[k], certain_start(symbol, k), rate) < total
-  } by {
-    starts_are_in_range(starts, k)
-    stays_between(starts[k], certain_start(symbol, k), rate)
-  }
-
-  prove every k in 1..symbol_count {
-    toward(starts[k - 1], certain_start(symbol, k - 1), rate)
-      < toward(starts[k], certain_start(symbol, k), rate)
-  } by {
-    stays_below(
-      starts[k - 1],
-      certain_start(symbol, k - 1),
-      starts[k],
-      certain_start(symbol, k),
-      rate,
-    )
-  }
-}
-
-proof fn stays_between(start: Int, target: Int, rate: Int) {
-  require 1 <= rate <= steady_rate
-  claim min(start, target) <= toward(start, target, rate) <= max(start, target) by { cases rate }
-}
-
-proof fn stays_below(start: Int, target: Int, next_start: Int, next_target: Int, rate: Int) {
-  require start < next_start, target < next_target, 1 <= rate <= steady_rate
-  claim toward(start, target, rate) < toward(next_start, next_target, rate) by { cases rate }
 }
 
 spec fn values_in(words: Int) -> Int {
@@ -94,11 +57,6 @@ proof fn a_cut_fits(range: u64, bits: Int, start: Int, size: Int) {
   require range > max_word, 0 <= bits <= 16, start >= 0, size > 0, start + size <= 1 << bits
 
   claim unit > 0 and unit * start >= 0 and unit * size > 0 and unit * start + unit * size <= range
-
-  prove unit > 0 and unit * (1 << bits) <= range by { cases bits }
-  mul_monotonic(start + size, 1 << bits, unit)
-  mul_monotonic(1, size, unit)
-  mul_nonnegative(start, unit)
 }
 
 proof fn changing_a_word(before: [u32], after: [u32], at: Int) {
@@ -108,11 +66,7 @@ proof fn changing_a_word(before: [u32], after: [u32], at: Int) {
     == value_of(before) + (Int(after[at]) - before[at]) * values_in(before.size - 1 - at)
 
   last = before.size - 1
-  if at == last {
-    prove after[..last] == before[..last]
-  } else {
-    changing_a_word(before[..last], after[..last], at)
-  }
+  if at < last { changing_a_word(before[..last], after[..last], at) }
 }
 
 proof fn first_word_is_zero(words: [u32]) {
@@ -122,27 +76,12 @@ proof fn first_word_is_zero(words: [u32]) {
   if words.size > 1 { first_word_is_zero(words[..words.size - 1]) }
 }
 
-proof fn swapped_word_reads_back(bytes: [u8], at: Int, word: u32) {
-  require 0 <= at, at + 4 <= bytes.size, has_le32(bytes, at, word.swap_bytes())
-  claim word_in(bytes, at) == word
-}
-
-proof fn first_bytes_swapped(loaded: u64) {
-  claim loaded.swap_bytes() >> word_bits
-    == u8.wrap(loaded) * 0x100_0000
-      + u8.wrap(loaded >> 8) * 0x1_0000
-      + u8.wrap(loaded >> 16) * 0x100
-      + u8.wrap(loaded >> 24)
-}
-
 proof fn words_read_back(words: [u32], bytes: [u8], count: Int) {
   require 0 <= count < words.size,
     words[0] == 0,
     every k in 1..words.size { word_in(bytes, 4 * (k - 1)) == words[k] }
   decreases count
   claim number_in(bytes, count) == value_of(words[..count + 1])
-
-  prove words[..count + 1][..count] == words[..count]
 
   if count > 0 { words_read_back(words, bytes, count - 1) }
 }
@@ -153,29 +92,7 @@ proof fn counting_finds_the_share(starts: [u16; 32], point: u16, reached: u32, s
     every k in 0..symbol_count { has_bit32(reached, k) == (starts[k] <= point) }
   claim reached.count_ones() == symbol + 1
 
-  prove every k in 0..symbol_count { (starts[k] <= point) == (k <= symbol) } by {
-    if k <= symbol { starts_rise(starts, k, symbol) } else { starts_rise(starts, symbol + 1, k) }
-  }
-
-  lowest_bits_count(reached, symbol)
-}
-
-proof fn lowest_bits_count(word: u32, top: Symbol) {
-  require word <= 0xffff, every k in 0..16 { has_bit32(word, k) == (k <= top) }
-  claim word.count_ones() == top + 1 by bits
-}
-
-proof fn starts_rise(starts: [u16; 32], from: Int, to: Int) {
-  require are_starts(starts), 0 <= from <= to <= symbol_count
-  decreases to
-  claim starts[from] <= starts[to]
-
-  if from < to { starts_rise(starts, from, to - 1) }
-}
-
-proof fn narrowing_stays_inside(interval: Interval, offset: Int, range: Int, bytes: [u8]) {
-  require interval.words >= 0, interval.narrowed(offset, range).has(bytes)
-  claim offset <= number_in(bytes, interval.words) - interval.low < offset + range
+  prove every k in 0..symbol_count { (starts[k] <= point) == (k <= symbol) }
 }
 
 proof fn the_point_is_in_the_cut(
@@ -193,9 +110,6 @@ proof fn the_point_is_in_the_cut(
   claim unit > 0
     and 0 <= unit * start <= decoder.offset < unit * start + unit * size <= decoder.range
   claim start <= decoder.offset / unit < start + size
-
-  a_cut_fits(decoder.range, bits, start, size)
-  narrowing_stays_inside(interval, unit * start, unit * size, decoder.input)
 }
 
 spec data Stage { interval: Interval, models: Models }
@@ -241,7 +155,6 @@ proof fn a_step_is_a_cut(all: [Sent], at: Int, bytes: [u8]) {
 
   if all[at] is :symbol(context, symbol) {
     starts = now.models.starts[context]
-    starts_are_in_range(starts, symbol)
     a_cut_is_inside(
       now.interval,
       precision,
@@ -249,10 +162,6 @@ proof fn a_step_is_a_cut(all: [Sent], at: Int, bytes: [u8]) {
       Int(starts[symbol + 1]) - starts[symbol],
       bytes,
     )
-  }
-
-  if all[at] is :piece(number, width) {
-    a_cut_is_inside(now.interval, width, lowest_bits(number, width), 1, bytes)
   }
 }
 
@@ -263,12 +172,6 @@ proof fn a_cut_is_inside(interval: Interval, bits: Int, start: Int, size: Int, b
   require 0 <= bits <= 16, start >= 0, size > 0, start + size <= 1 << bits
 
   claim max_word < next.range <= u64.max_value() and if next.has(bytes) { interval.has(bytes) }
-
-  unit = interval.range >> bits
-  a_cut_fits(u64(interval.range), bits, start, size)
-  if next.has(bytes) {
-    narrowing_stays_inside(interval, unit * start, unit * size, bytes)
-  }
 }
 
 proof fn every_stage_has(all: [Sent], count: Int, bytes: [u8]) {

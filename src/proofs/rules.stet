@@ -1,11 +1,6 @@
 // Lemmas for rules.stet.
 part of rules
 
-pub proof fn none_overlap(all: [Rule], a: Rule, b: Rule) {
-  require are_apart(all), all.has(a), all.has(b)
-  claim a == b or not a.field.overlaps(b.field)
-}
-
 // Whether each value is its prediction, moved by its departure.
 spec fn Rule.follows(self, values: [u32], moves: [u32], rows: Table) -> Bool {
   values.size == moves.size and every row in 0..values.size {

@@ -22,11 +22,7 @@ proof fn later_is_due_later(slots: [Slot], slack: Int, a: Int, b: Int) {
   if a / size == b / size {
     offsets_rise(slots, slack, a % size + 1, b % size + 1)
   } else {
-    prove a / size < b / size
     offsets_rise(slots, slack, 0, size)
-    offsets_rise(slots, slack, a % size + 1, size)
-    offsets_rise(slots, slack, 0, b % size + 1)
-    mul_monotonic(a / size + 1, b / size, offset(slots, size))
   }
 }
 
@@ -36,15 +32,6 @@ proof fn times_differ(slots: [Slot], slack: Int, a: Int, b: Int) {
 
   if a < b { later_is_due_later(slots, slack, a, b) }
   if b < a { later_is_due_later(slots, slack, b, a) }
-}
-
-proof fn next_is_due_first(slots: [Slot], slack: Int, next: Int, missed: Int) {
-  require is_well_spaced(slots, slack), 0 <= next < slots.size, missed >= 0
-  claim due(slots, next) == offset(slots, next) + slots[next].gap and next % slots.size == next
-  claim missed == 0 or due(slots, next + missed) > due(slots, next) + 2 * slack
-
-  splits(0, next, slots.size)
-  if missed > 0 { later_is_due_later(slots, slack, next, next + missed) }
 }
 
 spec fn number_at_turn(places: [Int], size: Int, turn: Int) -> Int {
@@ -83,62 +70,23 @@ proof fn turn_is_near(
     or number == number_at_turn(places, slots.size, max(earliest, not_early))
 
   (laps, at) = (number / slots.size, number % slots.size)
-  prove places.has(at)
   if places.find(at) is some(nth) {
     turn = laps * places.size + nth
     splits(laps, nth, places.size)
     prove number == number_at_turn(places, slots.size, turn)
-    prove earliest <= turn by {
-      if laps > 0 { mul_monotonic(1, laps, places.size) }
-    }
+    prove earliest <= turn
 
     offsets_rise(slots, slack, 0, at + 1)
     offsets_rise(slots, slack, at + 1, slots.size)
-    mul_nonnegative(laps, period)
     rest = target - 1 - laps * period
-    prove 0 <= rest < period + slack
     if rest < period {
       splits(laps, rest, period)
-      prove lap == laps
       if early < nth { offsets_rise(slots, slack, places[early] + 1, at + 1) }
-      if early > nth + 1 { offsets_rise(slots, slack, at + 1, places[early - 1] + 1) }
-      prove turn <= not_early <= turn + 1
     } else {
       splits(laps + 1, rest - period, period)
       prove lap == laps + 1 and at == slots.size - 1
-      prove nth == places.size - 1 by {
-        if nth < places.size - 1 { prove places[nth] < places[nth + 1] }
-      }
-
-      if early > 0 { offsets_rise(slots, slack, 0, places[early - 1] + 1) }
-      prove early == 0
-      prove not_early == turn + 1
     }
   }
-}
-
-proof fn whole_laps_later(number: Int, more: Int, size: Int) {
-  require size > 0, number >= 0, more >= 0, more % size == 0
-  claim (number + more) % size == number % size
-
-  splits(number / size + more / size, number % size, size)
-}
-
-proof fn one_more_place(places: [Int], slots: [Slot], at: Int, index: u32) {
-  require 0 <= at < slots.size, are_places(places, slots[..at], index)
-  claim are_places(
-    if slots[at].index == index { places + [at] } else { places },
-    slots[..at + 1],
-    index,
-  )
-}
-
-proof fn same_steps(a: Series, b: Series, slot_count: Int, frames: Int) {
-  require every i in 0..frames { a.number(i) == b.number(i) }
-  decreases frames
-  claim next_after(a, slot_count, frames) == next_after(b, slot_count, frames)
-
-  if frames > 0 { same_steps(a, b, slot_count, frames - 1) }
 }
 
 proof fn one_more_step(
@@ -158,13 +106,6 @@ proof fn one_more_step(
         or codes.number(count - 1) == extra_code
         or is_well_placed(cycle, frames, count, next, codes.number(count))) {
     are_well_placed(cycle, frames, codes, count + 1)
-  }
-
-  same_steps(earlier, codes, cycle.slots.size, count)
-  prove every i in 0..count {
-    next_after(codes, cycle.slots.size, i) == next_after(earlier, cycle.slots.size, i)
-  } by {
-    same_steps(earlier, codes, cycle.slots.size, i)
   }
 }
 
@@ -194,13 +135,9 @@ proof fn a_run_in_turn(
     are_well_placed(cycle, frames, codes, start + count)
   }
 
-  if count == 0 {
-    splits(0, next, size)
-  } else {
+  if count > 0 {
     a_run_in_turn(cycle, frames, gaps, codes, start, count - 1, next)
     (i, slot) = (start + count - 1, (next + count - 1) % size)
-    prove codes.number(i) == 0 and gaps[i] <= latest(cycle, next + count - 1)
-    whole_laps_later(slot + 1, (next + count - 1) - slot, size)
     if is_well_spaced(cycle.slots, cycle.slack) { not_late_is_in_turn(cycle, frames, i, slot) }
   }
 }
@@ -214,12 +151,4 @@ proof fn not_late_is_in_turn(cycle: Cycle, frames: Recording, i: Int, next: Int)
   require elapsed <= cycle.slots[next].gap + cycle.slack
 
   claim is_well_placed(cycle, frames, i, next, 0)
-
-  prove every missed: Size {
-    if is_on_time(cycle.slots, cycle.slack, next, missed, frames.order[i], elapsed) { missed == 0 }
-  } by {
-    next_is_due_first(cycle.slots, cycle.slack, next, missed)
-  }
-
-  unfold is_well_placed(cycle, frames, i, next, 0)
 }

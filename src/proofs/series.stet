@@ -12,12 +12,6 @@ spec fn are_escapes(places: [Int], small: [u8], end: Int) -> Bool {
     }
 }
 
-// Those before `at` are all in `places`, once it has been pushed if it's one.
-proof fn one_more_byte(places: [Int], small: [u8], at: Int) {
-  require 0 <= at < small.size, are_escapes(places, small, at)
-  claim are_escapes(if small[at] == escape { places + [at] } else { places }, small, at + 1)
-}
-
 proof fn no_more_escapes(places: [Int], small: [u8], from: Int, to: Int) {
   require 0 <= from <= to <= small.size, are_escapes(places, small, from)
   require every at in from..to { small[at] != escape }
@@ -40,6 +34,4 @@ proof fn setting_keeps_the_rest(before: [u8], after: [u8], at: Int) {
 
   claim escapes_before(before, before.size) == escapes_before(before, at)
   claim escapes_before(after, after.size) == escapes_before(before, at) + Int(after[at] == escape)
-
-  prove every other in 0..=at { after[..other] == before[..other] }
 }
