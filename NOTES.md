@@ -7,6 +7,12 @@
   bit alone is a counter from 0 to 1. We took the reading to be the field, so it stays whole.
 - **Nine times in ten, over what?** We took it to be each block, since blocks are learned separately.
   So a counter can still be listed as slowly changing for a block that lost over a tenth of its polls.
+- **How much may a missed poll cost on a bus that jitters?** We took "throws off" to mean that later
+  frames lose their slots. A block's cycle is learned from a sample of its laps, though, and any change
+  to the block changes the sample. That seldom moves the size of its times by more than 5%, either way.
+  But if equal rounds differ in spacing by only two or three times the jitter, it can decide whether
+  they're taken for one round or several. That tipped about one such bus in 1,000 by over 10%, and the
+  worst by 60%.
 
 ## Rules that must always hold
 1. Every frame comes back with its exact bytes and time, in its place, even if its check byte was
@@ -27,6 +33,8 @@
 - An existing output file is replaced, unless the command also names it as the input.
 - If the packed recording goes to `-`, or to a name under /dev/ or /proc/, the list goes to standard
   error.
+- If a block wouldn't come back as the text that was read, which would be a bug, `pack` stops with
+  exit code 101 before it writes that block.
 - The list is printed after the packed file is saved, so that file stays even if printing fails.
 - Output to a pipe can't be taken back. A failed command may have sent some earlier, intact blocks.
 - Nothing after a damaged block is unpacked.

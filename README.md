@@ -73,48 +73,86 @@ On four cores, by `PROGRAM=tmp/cbr slow/load.sh FOLDER`:
 
 | Recording | Pack | Unpack to /dev/null | Unpack to a file |
 |-|-|-|-|
-| A week of the sample plant, 3.3 GB | 5.1 s | 1.2 s | 3.4 s |
-| 30 million frames of 60 devices, 1.4 GB | 4.1 s | 0.9 s | 1.9 s |
+| A week of the sample plant, 3.3 GB | 6.7 s | 1.4 s | 4.4 s |
+| 30 million frames of 60 devices, 1.4 GB | 6.1 s | 1.1 s | 2.6 s |
 
-Packing those takes about 65 MB of memory, and unpacking about 50 MB. Memory goes by the number of
+Packing those takes about 75 MB of memory, and unpacking about 50 MB. Memory goes by the number of
 cores, and not by a recording's length: slow/weeks.sh streams three weeks (9.8 GB) through as little.
 Writing and syncing take about two thirds of the time to unpack to a file. One thread reads and writes
-all the text, which limits what more cores can add.
+all the text, which limits what more cores can add. Checking each block against its text takes about
+8% of the time to pack.
 
 The slowest input that we found, with thousands of types of 255 bytes, packs at 0.4 MB/s on each core.
-Frames with random identifiers take about 200 MB.
+Frames with random identifiers take about 260 MB.
 
 src/main.counts guides the compiler, and saves about 3%. It's from `stet build --profile`, on packing and
 unpacking the start of both recordings and of each bus in test/shapes.py.
 
 ## What's proved, checked and tested
-Proved:
-- A value is recovered exactly from any prediction and its departure, and the departure is zero just
-  when the prediction was right. That's for one value. The vector code that works through a whole
-  column is only tested.
-- A field's rule is kept only if its coded size is less than its measured saving, and a cycle only
-  if the order and times were coded in fewer bytes with it. Making those measurements is only tested.
-- A counter that's in its range is predicted to take one step, wrapping around within that range.
+A proof is about calls that return, so none of them rules out a panic. `stet prove --list-claims` has
+their exact words.
 
-Checked on every run: `pack` unpacks each block and compares the frames before it writes that block,
-and `unpack` checks a running CRC-32 before it decodes one.
+**Every frame comes back.** This is checked on every run. Before `pack` writes a block, it unpacks
+and prints it with the code that `unpack` runs. The frames have to be the same, and the text has to
+have the size and CRC-32 of what was read, or `pack` stops.
+- Proved: no packed block can be made without passing that check, and the blocks' sizes and CRCs are
+  of all the input's bytes, in order, if the input doesn't change meanwhile.
+- Proved: a rule's departures give back its field's bits in every row, and change no others. For a
+  check byte, that's once the bytes that it covers are back.
+- Proved: the range coder gives back any symbols, and raw bits up to 16 at a time.
+- Proved: the lateness that's recorded for a stretch of polled frames gives back their exact times.
+- Only checked, and tested: reading and printing the text, turning departures into symbols and back,
+  plain columns, extra frames, and putting the parts of a block together.
 
-Only tested: the round trip of the text, the range coder and whole files; which rules and cycles are
-found, including that a counter is listed as one and never as slowly changing; that a missed poll
-costs a few bytes; that damage is refused without a crash; that a failed command leaves the old
-output file; and speed.
+**Each block is written once, in its place.**
+- Proved: jobs are numbered as they're read, a worker reports each outcome under its job's number,
+  and the outcomes are passed on by number, with none repeated or left out. Only a fixed number of
+  blocks are held at once.
+- Only tested: that the queues between the threads deliver what's put in them, and the few lines
+  that write an outcome to the file.
 
-That the fast code gives the same answers as the plain code it replaced is also only tested. The tests
-keep plain versions of the parser, the coder, the rules and parts of the search to compare with, and
-test/answers.py pins the packed files and lists that the plain program gave for many made-up buses.
+**A rule is kept only if it pays.**
+- Proved: a type's payloads, as they're really written, would be larger without any one of their kept
+  rules, by that rule's saving less its cost. A size that's remembered, within a block or from an
+  earlier one, is what coding the column again would give. A cycle is kept only if the order and
+  times really take more bytes without it.
+- Only tested: that rules and cycles which pay are found and kept, and adding up the list.
+
+**A missed poll doesn't throw off the rest.**
+- Proved: if a frame fills a slot, and the next is on time for a later slot of its type, it gets that
+  slot, however many polls were missed between them. That's for a cycle whose gaps are all more than
+  twice the jitter that it allows. The wait that's predicted covers all the slots that were skipped.
+  A counter's next good step is no exception.
+- Only tested: learning the cycle, choosing a block's first slot, following the steps when times are
+  coded, and the cost in bytes. Over 150 steady laps of up to 8 polls, that's at most 8 bytes, or 16 in
+  the first lap. With jitter it can be more, as NOTES.md says.
+
+**A counter isn't listed as slowly changing.**
+- Proved: no other rule has a bit of a counter that was found. The misses that the test of nine in
+  ten goes by are the true number, whether the field is within a byte or wider.
+- Only tested: that the search finds every counter, and where it begins and ends.
+
+**Damage is refused, and a failed command leaves your files.**
+- Proved: a block is only read from a whole record with the right running CRC-32, and the last record
+  has to end the file. Such a record is never called damaged, and one with a changed byte in its block
+  or checksum always is. Files are only changed through std's all-or-nothing save, and an input that's
+  also the output is refused.
+- Only tested: other damage, which a CRC-32 misses about once in four billion times; that a forged
+  block doesn't crash `unpack`; and that a crash or a failing disk leaves the old output file.
+
+Speed is only tested, and memory is measured by hand. That the tuned search makes the same choices as
+the plain one it replaced is only tested too. The tests keep plain versions of the parser, the coder,
+the rules and parts of the search to compare with, and test/answers.py pins the packed files and lists
+for many made-up buses.
 
 ## The code
-src/block.stet is the place to start. Each format is described at the top of its module.
+src/block.stet is the place to start. Each format is described at the top of its module. Claims are
+beside the code, and most lemmas are in src/proofs.
 
 | Job | Modules in src/ |
 |-|-|
 | Commands, files and threads | main, commands, workers, archive, report, sample |
-| Text and frames | lines, parsing, formatting, transpose, recording |
+| Text and frames | lines, parsing, formatting, transpose, recording, fingerprint |
 | Order and times | cycles, gap_samples, schedule, bus_clock, timeline |
 | Finding rules | survey, meter, checks, counters, steps, fits, guesses, layout, ledger |
 | Applying them | fields, rules, columns, payloads |
