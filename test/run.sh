@@ -25,6 +25,16 @@ cmp in out
 
 "$PROGRAM" pack - - < in | "$PROGRAM" unpack - - | cmp in -
 
+# The list stays out of a packed recording that goes to standard output by way of a link.
+ln -s /dev/stdout link
+"$PROGRAM" pack in link | "$PROGRAM" unpack - - | cmp in -
+
+# A packed file isn't unpacked onto its own end.
+code=0
+"$PROGRAM" unpack packed - >> packed 2> err || code=$?
+test "$code" = 2
+"$PROGRAM" unpack packed - | cmp in -
+
 expect_exit 1 "$PROGRAM" unpack in restored
 expect_text err "isn't a packed recording"
 test ! -e restored
