@@ -30,9 +30,10 @@
 - A line in any other spelling (lower case, CR LF, a leading zero in its time, no final LF) or a
   blank one is refused by its number, since it couldn't come back byte for byte.
 - Times go from 0 to 2^63 - 1, and may repeat or run backward.
-- An existing output file is replaced, unless the command also names it as the input.
-- If the packed recording goes to `-`, or to a name under /dev/ or /proc/, the list goes to standard
-  error.
+- An existing output file is replaced, unless it's also the input, by any name or by redirection.
+- If the packed recording goes to standard output, or to a name under /dev/ or /proc/, the list goes
+  to standard error. But it never shares the packed recording's stream: it takes the other one, and
+  isn't printed if both lead there, as with `2>&1`.
 - If a block wouldn't come back as the text that was read, which would be a bug, `pack` stops with
   exit code 101 before it writes that block.
 - The list is printed after the packed file is saved, so that file stays even if printing fails.

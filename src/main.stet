@@ -43,33 +43,55 @@ fn run(command: Command) {
 }
 
 fn pack(recording: cli.FileOrDash, packed: cli.FileOrDash) {
+  // This is asked first, since saving makes the name lead to a new file.
+  stream = stream_for_list(packed)
   var list = ""
   io.save_or_print(packed.path(), write => {
     list = commands.pack(open_input(recording, packed), block.max_text_size, write)
   })
 
-  if may_be_stdout(packed.text()) { io.print_error(list.trim_end()) } else { io.write_stdout(list) }
+  match stream {
+    :stdout => io.write_stdout(list)
+    :stderr => io.print_error(list.trim_end())
+    :neither => {}
+  }
 }
 
 fn unpack(packed: cli.FileOrDash, recording: cli.FileOrDash) {
   io.save_or_print(recording.path(), write => commands.unpack(open_input(packed, recording), write))
 }
 
-fn may_be_stdout(name: Str) -> Bool {
-  name == "-" or name.starts_with("/dev/") or name.starts_with("/proc/")
+type Stream = stdout | stderr | neither
+
+// The list would spoil the packed recording if they shared a stream.
+fn stream_for_list(packed: cli.FileOrDash) -> Stream {
+  to = packed.path() else "/dev/stdout"
+  is_stdout = packed.path() is none or io.is_same_file(to, "/dev/stdout")
+  if io.is_same_file(to, "/dev/stderr") {
+    return if is_stdout { :neither } else { :stdout }
+  }
+
+  is_device = packed.text().starts_with("/dev/") or packed.text().starts_with("/proc/")
+  if is_stdout or is_device { :stderr } else { :stdout }
 }
 
 fn open_input(input: cli.FileOrDash, output: cli.FileOrDash) -> io.Reader {
-  claim if succeeds and input.path() is not none and output.path() is not none {
+  claim if succeeds {
     last io.is_same_file returned false
+      or (last is_plain_file returned false and (input.path() is none or output.path() is none))
   }
 
-  if input.path() is some(from) and output.path() is some(to) and io.is_same_file(from, to) {
-    fail SameFile {}
+  from = input.path() else "/dev/stdin"
+  if io.is_same_file(from, output.path() else "/dev/stdout") {
+    // A terminal or a socket can be read and written at once.
+    are_named = input.path() is not none and output.path() is not none
+    if are_named or is_plain_file(from) { fail SameFile {} }
   }
 
   io.reader_or_stdin(input.path())
 }
+
+fn is_plain_file(path: Path) -> Bool { io.stat(path)?.kind == :file }
 
 fn complain(exit_code: u8, message: Str) -> u8 {
   io.report(exit_code, "cbr: {system.unquoted_line(message)}")
