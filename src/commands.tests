@@ -64,3 +64,20 @@ test "blocks are written once and in their places, however the workers take turn
     expect unpacked(packed) == forty_lines.bytes
   })
 }
+
+// What `unpack` passes on before it refuses the file.
+fn unpacked_before_damage(packed: [u8]) -> List<u8> {
+  io.save("output", "")
+  with workers.Work = workers.Queues() {
+    expect workers.standing_by(
+      () => unpack(reader_of(packed), text => io.append_lines("output", text))
+    ) fails Damage
+  }
+
+  io.read("output")
+}
+
+test "a file that has only lost its last byte still gives all its frames" {
+  packed = packed_in_blocks(forty_lines, 100)
+  expect unpacked_before_damage(packed[..packed.size - 1]) == forty_lines.bytes
+}
