@@ -81,3 +81,21 @@ test "a file that has only lost its last byte still gives all its frames" {
   packed = packed_in_blocks(forty_lines, 100)
   expect unpacked_before_damage(packed[..packed.size - 1]) == forty_lines.bytes
 }
+
+test "wherever a file is cut or damaged, just the blocks before that are passed on" (
+  at: u16,
+  is_cut: Bool,
+) {
+  var writer = archive.Writer(), file = copy archive.signature.bytes, ends = List<Int>()
+  texts = forty_lines.bytes.chunks(4 * 13).map(text => copy text)
+  for text in texts {
+    file.extend(writer.record(pack_alone(lines.parse(text)).bytes))
+    ends.push(file.size)
+  }
+
+  file.extend(writer.last_record())
+  harmed = Int(at) % file.size
+  if is_cut { file.truncate(harmed) } else { file[harmed] ^= 1 }
+  expect unpacked_before_damage(file)
+    == forty_lines.bytes[..4 * 13 * ends.count(end => end <= harmed)]
+}

@@ -123,6 +123,9 @@ pub fn in_order<E>(next: fn() -> Job? fails E, finish: fn(take Outcome) fails E)
       and pass_on.calls.size == hand_out.calls.size
   }
 
+  // If the input fails, the jobs that came before the failure aren't lost.
+  claim pass_on.calls.size == hand_out.calls.size or pass_on failed
+
   var early = Map<Int, Outcome>(), started = 0, finished = 0, has_more = true
   in_hand = jobs_in_hand()
   while has_more or finished < started {
