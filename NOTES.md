@@ -37,7 +37,8 @@
 - If a block wouldn't come back as the text that was read, which would be a bug, `pack` stops with
   exit code 101 before it writes that block.
 - The list is printed after the packed file is saved, so that file stays even if printing fails.
-- Output to a pipe can't be taken back. A failed command may have sent some earlier, intact blocks.
+- Output to a pipe or to `-` can't be taken back, so it gets all the blocks before a bad line, damage
+  or a failed read. `unpack FILE -` rescues them from a damaged file, and still fails.
 - Nothing after a damaged block is unpacked.
 - A type with fewer than 8 frames in a block gets no rules there. Bits that are always zero need
   none, and aren't listed.

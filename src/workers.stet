@@ -127,19 +127,25 @@ pub fn in_order<E>(next: fn() -> Job? fails E, finish: fn(take Outcome) fails E)
   claim pass_on.calls.size == hand_out.calls.size or pass_on failed
 
   var early = Map<Int, Outcome>(), started = 0, finished = 0, has_more = true
+  var failure: E? = none
   in_hand = jobs_in_hand()
   while has_more or finished < started {
     invariant finished <= started
       and started == hand_out.calls.size
       and finished == pass_on.calls.size
     invariant ask.calls.size == started + Int(not has_more)
-    invariant has_more or last ask returned none
+    invariant has_more or failure is not none or last ask returned none
     invariant every number, outcome in early {
       any collect() returned back { back.0 == number and identical(back.1, outcome) }
     }
 
     if has_more and started - finished < in_hand {
-      some(job) = ask(next) else {
+      asked = ask(next) catch e {
+        failure = e
+        none
+      }
+
+      some(job) = asked else {
         has_more = false
         continue
       }
@@ -154,6 +160,8 @@ pub fn in_order<E>(next: fn() -> Job? fails E, finish: fn(take Outcome) fails E)
       early[number] = outcome
     }
   }
+
+  if take failure is some(e) { fail e }
 }
 
 // A claim can only speak of calls to functions that have names.
