@@ -182,3 +182,23 @@ test "heavy jitter doesn't make a missed poll look like many" {
 
   expect timeline_of(polls).missed_polls == 10
 }
+
+// A round every 10 ms polls each device whose turn it is. A device is given as the number of rounds
+// between its polls, and the first of them.
+fn timetable(devices: [(Int, Int)], rounds: Size) -> List<Poll> {
+  var polls = List<Poll>()
+  for round in 0..rounds {
+    for id, (every_so_many, first) in devices {
+      if round % every_so_many == first {
+        polls.push(Poll { time: 10_000 * round + 250 * id, id: u16(id) })
+      }
+    }
+  }
+
+  polls
+}
+
+test "a recording that begins far into a long cycle has no missed polls" {
+  found = timeline_of(timetable([(1, 0), (100, 40), (100, 41), (100, 42)], 5_000))
+  expect found.slots.size == 103 and found.missed_polls == 0 and found.extra_frames == 0
+}
