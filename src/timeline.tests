@@ -202,3 +202,35 @@ test "a recording that begins far into a long cycle has no missed polls" {
   found = timeline_of(timetable([(1, 0), (100, 40), (100, 41), (100, 42)], 5_000))
   expect found.slots.size == 103 and found.missed_polls == 0 and found.extra_frames == 0
 }
+
+// Devices at several rates, of which the slowest are polled once in the cycle.
+fn draw_devices(edit rng: random.Rng) -> List<(Int, Int)> {
+  var devices = List.filled(rng.between(1, 3), (1, 0))
+  slowest = [10, 50, 100][rng.below(3)]
+  for _ in 0..rng.below(3) { devices.push((10, rng.below(10))) }
+  for _ in 0..rng.between(1, 4) { devices.push((slowest, rng.below(slowest))) }
+  devices
+}
+
+// The bus's own cycle is used, whether or not it would pay in so few laps.
+fn on_whole_cycle(polls: [Poll]) -> Timeline {
+  frames = recording_of(polls)
+  gaps = gap_samples.short_gaps(frames.times)
+  cycle = cycles.candidates(frames, gaps).first_where(found => {
+    Set.of(found.slots.map(slot => slot.index)).size == frames.tables.size
+  }) else panic("a cycle has every type")
+
+  aligned = schedule.align(cycle, frames, gaps, Int.max_value()) else panic("there's no budget")
+  encode(cycle.slots, aligned.codes, frames)
+}
+
+test "wherever a recording begins, just the polls that were missed are counted" (seed: Int) {
+  var rng = random.new(seed)
+  var polls = timetable(draw_devices(edit rng), 1_000)
+  if rng.below(2) == 0 { polls = with_jitter(polls) }
+  polls = copy polls[rng.below(polls.size / 10)..]
+  missed = rng.below(3)
+  for _ in 0..missed { _ = polls.remove(rng.between(1, [5, 50, 500][rng.below(3)])) }
+  found = on_whole_cycle(polls)
+  expect found.missed_polls == missed and found.extra_frames == 0
+}
