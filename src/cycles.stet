@@ -16,14 +16,18 @@ pub type Gap = Int where 0 <= it <= max_gap
 // A frame of the type whose table has this index, `gap` microseconds after the slot before.
 pub data Slot { index: u32, gap: Gap }
 
+// The frame at this position is known to fill this slot.
+pub data Mark { frame: Size = 0, slot: Size = 0 }
+
 // A gap that's within `slack` of its slot's is only jitter.
-pub data Cycle { slots: List<Slot> = [], slack: Int = 0 }
+pub data Cycle { slots: List<Slot> = [], slack: Int = 0, mark: Mark = Mark {} }
 
 // These limit the search, and not what can be packed.
 const max_polls_per_lap = 12
 const max_anchors_per_rate = 8
 const max_laps_compared = 512
 const max_laps_for_jitter = 7
+const max_laps_for_mark = 16
 const max_candidates = 16
 
 // Laps of the same frame types, by the positions of their first frames.
@@ -302,7 +306,26 @@ fn timed(laps: Laps, first: Int, frames: Recording, gaps: [i32]) -> Cycle {
   }
 
   mean_gap = slots.sum(slot => slot.gap) / slots.size
-  Cycle { slots: slots[first..] + slots[..first], slack: min(spread, mean_gap / 4) }
+  Cycle {
+    slots: slots[first..] + slots[..first],
+    slack: min(spread, mean_gap / 4),
+    mark: Mark { frame: early_example(laps, slots, frames) + first, slot: 0 },
+  }
+}
+
+// Where one of the first laps begins. If its rounds have the same types, jitter may have let in a
+// lap that begins at another round, so this takes the one that's closest to the slots' gaps.
+fn early_example(laps: Laps, slots: [Slot], frames: Recording) -> Int {
+  if round_size(laps.types(frames.order)) is none { return laps.starts[0] }
+
+  laps.starts.first_items(max_laps_for_mark).min_by(start => {
+    var error = 0
+    for i, slot in slots {
+      error += (duration(Int(start) + i, 1, frames.times) - slot.gap).abs()
+    }
+
+    error
+  }) else panic("a cycle has laps")
 }
 
 // A cycle begins where its types sort first, so that it reads the same however it was found.

@@ -4,11 +4,11 @@
 // So a missed poll is one step that skips a slot, and the frames after it are as predicted.
 part proofs/schedule
 
-import ./cycles { Cycle, Slot, gap_between }
+import ./cycles { Cycle, Mark, Slot, gap_between }
 import ./departures
 import ./gap_samples { max_short_gap }
-import ./recording { Recording, Time }
-import ./series { Series, end_of_zeros, escape }
+import ./recording { Recording, Table, Time }
+import ./series { Cursor, Series, end_of_zeros, escape }
 
 // A frame fills a slot, after skipping this many, or is an extra that leaves the cycle where it
 // was.
@@ -201,6 +201,56 @@ pub fn align(cycle: Cycle, frames: Recording, gaps: [i32], budget: Int) -> Align
     are_well_placed(cycle, frames, aligned.codes, frames.order.size)
   }
 
+  align_from(try earliest_mark(cycle, frames, budget), cycle, frames, gaps, budget)
+}
+
+// A long cycle's rounds look alike, so a block's first frames don't show where in it they are. This
+// finds out by aligning them backward from the cycle's own mark.
+fn earliest_mark(cycle: Cycle, frames: Recording, budget: Int) -> Mark? {
+  (mark, size) = (cycle.mark, cycle.slots.size)
+  if mark.frame == 0 { return mark }
+
+  slots = List.filled_by(size, back => Slot {
+    index: cycle.slots[(mark.slot - back).floor_mod(size)].index,
+    gap: cycle.slots[(mark.slot - back + 1).floor_mod(size)].gap,
+  })
+
+  times = frames.times[..=mark.frame].reversed()
+  latest_time = times.max() else panic("the marked frame has a time")
+  mirrored = Recording {
+    tables: frames.tables.map(rows => Table { frame_type: rows.frame_type }),
+    order: frames.order[..=mark.frame].reversed(),
+    times: times.map(time => latest_time - time),
+  }
+
+  gaps = gap_samples.short_gaps(mirrored.times)
+  aligned = try align_from(Mark {}, Cycle { slots, slack: cycle.slack }, mirrored, gaps, budget)
+
+  var codes = Cursor(aligned.codes), earliest = mark, slot = mark.slot + 1
+  for frame in reverse 0..=mark.frame {
+    if step_of(codes.next() else panic("each frame has a step")) is some(:skip(count)) {
+      slot = (slot - 1 - count).floor_mod(size)
+      earliest = Mark { frame, slot }
+    }
+  }
+
+  earliest
+}
+
+// Any frames before `start` are extras.
+fn align_from(
+  start: Mark,
+  cycle: Cycle,
+  frames: Recording,
+  gaps: [i32],
+  budget: Int,
+) -> Alignment? {
+  require frames.times.size == frames.order.size, cycle.slots.size > 0
+  proved require gap_samples.are_gaps(gaps, frames.times)
+  claim if result is some(aligned) and is_well_spaced(cycle.slots, cycle.slack) {
+    are_well_placed(cycle, frames, aligned.codes, frames.order.size)
+  }
+
   var schedule = Schedule(cycle.slots, cycle.slack)
   places = places_by_type(cycle.slots, frames.tables.size)
   expected = Timetable(cycle)
@@ -215,7 +265,7 @@ pub fn align(cycle: Cycle, frames: Recording, gaps: [i32], budget: Int) -> Align
       are_well_placed(cycle, frames, codes, i)
     }
 
-    step = schedule.step_for(places[frames.order[i]], expected.types, frames, i, last_filled)
+    step = schedule.step_for(places[frames.order[i]], expected.types, frames, i, last_filled, start)
     spec (earlier, next) = (codes, schedule.next)
     wait = if step is :skip(count) { schedule.advance(count).1 } else { 0 }
     due = u64(last_filled else 0) +% wait
@@ -381,6 +431,7 @@ inline fn Schedule.step_for(
   frames: Recording,
   current: Int,
   last_filled: Time?,
+  start: Mark,
 ) -> Step {
   proved require 0 <= current < frames.order.size
 
@@ -404,7 +455,9 @@ inline fn Schedule.step_for(
 
   if places.is_empty() { return :extra }
 
-  some(last_time) = last_filled else return :skip(@first_slot(places, types, frames, current))
+  some(last_time) = last_filled else {
+    return if current < start.frame { :extra } else { :skip(start.slot) }
+  }
 
   elapsed = gap_between(last_time, frames.times[current])
   is_in_turn = @slots[@next].index == frames.order[current]
@@ -503,15 +556,6 @@ fn Schedule.slot_at_turn(self, places: [Int], turn: Int, target: Int) -> (Int, I
   (laps * @slots.size + at, (laps * @period() + @offsets[at + 1] - target).abs())
 }
 
-// A block begins at the slot after which the most frames are on time, or failing that in turn. A
-// missed poll can end several such runs at once, and then the closest fit wins.
-fn Schedule.first_slot(self, places: [Int], types: [u32], frames: Recording, current: Int) -> Int {
-  @nearest(places).max_by(at => {
-    run = @frames_on_time(@after(at), frames, current)
-    (run.count, frames_in_turn(types[@after(at)..], frames, current), -run.error)
-  }) else panic("the type has a slot")
-}
-
 // The least skip after which the most of the coming frames are in turn, and how many that is.
 fn Schedule.skip_by_order(
   self,
@@ -529,7 +573,7 @@ fn Schedule.skip_by_order(
 fn Schedule.skip_by_spacing(self, places: [Int], frames: Recording, current: Int) -> Int? {
   lap = min(@slots.size, coming(frames, current).size)
   for at in @nearest(places) {
-    if @frames_on_time(@after(at), frames, current).count >= lap { return @skip_to(at) }
+    if @frames_on_time(@after(at), frames, current) >= lap { return @skip_to(at) }
   }
 
   none
@@ -566,21 +610,17 @@ simd fn frames_in_turn(types: [u32], frames: Recording, current: Int) -> Int {
   at
 }
 
-// `error` is the total of how far the frames' gaps are from their slots'.
-data Run { count: Int = 0, error: Int = 0 }
-
-// Those that have the types of the slots from `start` on, and their gaps as well.
-fn Schedule.frames_on_time(self, start: Size, frames: Recording, current: Int) -> Run {
+// How many have the types of the slots from `start` on, and their gaps as well.
+fn Schedule.frames_on_time(self, start: Size, frames: Recording, current: Int) -> Int {
   (types, times) = (coming(frames, current), frames.times[current..])
-  var at = start, run = Run {}
+  var at = start
   for i, index in types {
     slot = @slots[at]
     error = (gap_between(times[i], times[i + 1]) - slot.gap).abs()
-    if slot.index != index or error > @slack { break }
+    if slot.index != index or error > @slack { return i }
 
-    run = Run { count: i + 1, error: run.error + error }
     at = @after(at)
   }
 
-  run
+  types.size
 }

@@ -33,12 +33,9 @@ fn expect_cheap_missed_poll(cycle: [(u16, Int)], position: Int) {
   _ = polls.remove(at)
   found = timeline_of(polls)
   cost = found.bytes.size - undisturbed.bytes.size
-  if at > cycle.size {
-    expect cost <= 8 and found.missed_polls == 1 and found.extra_frames == 0
-  } else {
-    // A hole in the first lap can hide which slot the block began at, which takes a step to mend.
-    expect cost <= 16
-  }
+
+  // A poll before the first frame can't be seen to be missing.
+  expect cost <= 8 and found.missed_polls == Int(at > 0) and found.extra_frames == 0
 }
 
 test "in any cycle, one missed poll costs a few bytes" (cycle: ShortCycle, position: u16) {
@@ -82,13 +79,21 @@ test "rounds that differ only in their inner gaps are one cycle, wherever a poll
   expect_cheap_missed_poll(cycle, each(4, 503, 613, 895))
 }
 
-test "amid jitter, the frames after a missed poll stay in their slots" (seed: Int, position: u16) {
+fn expect_slots_kept_amid_jitter(seed: Int, position: u16) {
   var rng = random.new(seed)
   cycle = equally_long_rounds(edit rng)
   var polls = with_jitter(polls_of(cycle, 150))
   _ = polls.remove(cycle.size + 1 + Int(position) % (polls.size - cycle.size - 2))
   found = timeline_of(polls)
   expect found.missed_polls == 1 and found.extra_frames == 0
+}
+
+test "amid jitter, the frames after a missed poll stay in their slots" (seed: Int, position: u16) {
+  expect_slots_kept_amid_jitter(seed, position)
+}
+
+test "a block doesn't begin at the wrong round though jitter makes its first lap look like one" {
+  expect_slots_kept_amid_jitter(1_417, 9_842)
 }
 
 test "an early missed poll doesn't begin a block at a round that's only nearly right" {
@@ -203,34 +208,29 @@ test "a recording that begins far into a long cycle has no missed polls" {
   expect found.slots.size == 103 and found.missed_polls == 0 and found.extra_frames == 0
 }
 
-// Devices at several rates, of which the slowest are polled once in the cycle.
-fn draw_devices(edit rng: random.Rng) -> List<(Int, Int)> {
+// Devices at several rates, polled for long enough that their whole cycle pays. Returns the polls,
+// and how many make a lap.
+fn draw_long_cycle(edit rng: random.Rng) -> (List<Poll>, Int) {
   var devices = List.filled(rng.between(1, 3), (1, 0))
-  slowest = [10, 50, 100][rng.below(3)]
+  (rounds, slowest) = ([10, 50, 100][rng.below(3)], rng.between(1, 4))
   for _ in 0..rng.below(3) { devices.push((10, rng.below(10))) }
-  for _ in 0..rng.between(1, 4) { devices.push((slowest, rng.below(slowest))) }
-  devices
-}
+  for _ in 0..slowest { devices.push((rounds, rng.below(rounds))) }
 
-// The bus's own cycle is used, whether or not it would pay in so few laps.
-fn on_whole_cycle(polls: [Poll]) -> Timeline {
-  frames = recording_of(polls)
-  gaps = gap_samples.short_gaps(frames.times)
-  cycle = cycles.candidates(frames, gaps).first_where(found => {
-    Set.of(found.slots.map(slot => slot.index)).size == frames.tables.size
-  }) else panic("a cycle has every type")
-
-  aligned = schedule.align(cycle, frames, gaps, Int.max_value()) else panic("there's no budget")
-  encode(cycle.slots, aligned.codes, frames)
+  lap = timetable(devices, rounds).size
+  polls = timetable(devices, rounds * (2 * lap / slowest + 10))
+  (if rng.below(2) == 0 { polls } else { with_jitter(polls) }, lap)
 }
 
 test "wherever a recording begins, just the polls that were missed are counted" (seed: Int) {
+  set_time_limit(120s)
   var rng = random.new(seed)
-  var polls = timetable(draw_devices(edit rng), 1_000)
-  if rng.below(2) == 0 { polls = with_jitter(polls) }
-  polls = copy polls[rng.below(polls.size / 10)..]
+  (all, lap) = draw_long_cycle(edit rng)
+  var polls = copy all[rng.below(lap)..]
   missed = rng.below(3)
-  for _ in 0..missed { _ = polls.remove(rng.between(1, [5, 50, 500][rng.below(3)])) }
-  found = on_whole_cycle(polls)
+  for _ in 0..missed {
+    _ = polls.remove(rng.between(1, [5, lap, 3 * lap][rng.below(3)]))
+  }
+
+  found = timeline_of(polls)
   expect found.missed_polls == missed and found.extra_frames == 0
 }
