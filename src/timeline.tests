@@ -234,3 +234,14 @@ test "wherever a recording begins, just the polls that were missed are counted" 
   found = timeline_of(polls)
   expect found.missed_polls == missed and found.extra_frames == 0
 }
+
+// The controller waits for the reply that doesn't come, and then carries on.
+fn with_timeout(polls: [Poll], at: Int, wait: Int) -> List<Poll> {
+  polls[..at] + polls[at + 1..].map(poll => Poll { ..poll, time: poll.time + wait })
+}
+
+test "a missed poll that holds the bus up for a round doesn't lose a long cycle" {
+  polls = timetable([(1, 0), (1, 0), (1, 0), (100, 40)], 60_000)
+  found = timeline_of(with_timeout(polls, 800, 10_000))
+  expect found.slots.size == 301 and found.bytes.size <= timeline_of(polls).bytes.size + 24
+}
