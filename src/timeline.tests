@@ -245,3 +245,23 @@ test "a missed poll that holds the bus up for a round doesn't lose a long cycle"
   found = timeline_of(with_timeout(polls, 800, 10_000))
   expect found.slots.size == 301 and found.bytes.size <= timeline_of(polls).bytes.size + 24
 }
+
+test "however long a missed poll holds the bus up, it's back in step within a lap" (seed: Int) {
+  var rng = random.new(seed)
+  rounds = rng.between(2, 100)
+  var devices = List.filled(rng.between(1, 30), (1, 0))
+  for _ in 0..rng.between(1, 2) { devices.push((rounds, rng.below(rounds))) }
+  (polls, lap) = (timetable(devices, 6 * rounds), timetable(devices, rounds).size)
+  wait = [rng.below(30_000), 10_000 * rng.between(1, 3), 10_000 * rng.below(200)][rng.below(3)]
+  at = lap + rng.below(lap)
+  frames = recording_of(with_timeout(polls, at, wait))
+
+  slots = List.filled_by(lap, i => Slot {
+    index: frames.order[i],
+    gap: polls[lap + i].time - polls[lap + i - 1].time,
+  })
+
+  gaps = gap_samples.short_gaps(frames.times)
+  aligned = schedule.align(cycles.Cycle { slots }, frames, gaps, Int.max_value())
+  expect aligned?.codes.count_nonzero(at + lap + 1) == 0
+}
