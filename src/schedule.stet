@@ -149,10 +149,13 @@ pub inline fn each_stretch<E>(
   }
 }
 
-// A frame that's out of turn is tried in this many of its type's slots, against this many of the
-// frames after it.
+// A frame that's out of turn is tried in this many of its type's slots, against the frames after
+// it.
 const max_slots_tried = 32
-const max_lookahead = 256
+const lookahead = 256
+
+// Their types are compared for at least a lap, since nothing less may show which round it is.
+fn types_compared(lap: Size) -> Size { max(lap, lookahead) }
 
 // `codes` has each frame's step, and `bits` is a rough size for the cycle and the departures from
 // it.
@@ -355,7 +358,7 @@ fn Timetable.new(cycle: Cycle) -> Timetable {
 
   // Laps are added until a vector can't pass a whole one, and then as far as a frame looks ahead.
   size = lane_count.round_up(lap)
-  for at in 0..size - lap + max_lookahead {
+  for at in 0..size - lap + types_compared(lap) {
     types.push(types[at])
     gaps.push(gaps[at])
     least.push(least[at])
@@ -479,7 +482,7 @@ inline fn Schedule.step_for(
   }
 
   (count, if_moved) = @skip_by_order(places, types, frames, current)
-  if_stayed = frames_in_turn(types[@next..], frames, current)
+  if_stayed = @frames_in_turn(@next, types, frames, current)
   if if_moved > if_stayed { return :skip(count) }
   if if_moved < if_stayed or if_stayed == 0 { return :extra }
 
@@ -564,9 +567,9 @@ fn Schedule.skip_by_order(
   frames: Recording,
   current: Int,
 ) -> (Int, Int) {
-  best = @nearest(places).max_by(at => frames_in_turn(types[@after(at)..], frames, current))
+  best = @nearest(places).max_by(at => @frames_in_turn(@after(at), types, frames, current))
     else panic("the type has a slot")
-  (@skip_to(best), frames_in_turn(types[@after(best)..], frames, current))
+  (@skip_to(best), @frames_in_turn(@after(best), types, frames, current))
 }
 
 // The first skip after which a whole lap of frames is on time.
@@ -588,13 +591,19 @@ fn Schedule.nearest(self, places: [Int]) -> List<Int> {
 }
 
 fn coming(frames: Recording, current: Int) -> [u32] {
-  frames.order[current + 1..].first_items(max_lookahead)
+  frames.order[current + 1..].first_items(lookahead)
 }
 
-// How many frames after `current` have these types.
-simd fn frames_in_turn(types: [u32], frames: Recording, current: Int) -> Int {
-  actual = coming(frames, current)
-  expected = types[..actual.size]
+// How many frames after `current` have the types of the slots from `start` on.
+simd fn Schedule.frames_in_turn(
+  self,
+  start: Size,
+  types: [u32],
+  frames: Recording,
+  current: Int,
+) -> Int {
+  actual = frames.order[current + 1..].first_items(types_compared(@slots.size))
+  expected = types[start..][..actual.size]
   var at: Size = 0
   while at + 8 <= actual.size {
     var differing = u32(0)

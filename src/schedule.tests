@@ -11,7 +11,7 @@ fn plain_alignment(polled: Cycle, frames: Recording) -> Alignment {
   var schedule = Schedule(polled.slots, polled.slack), last_filled: Time? = none
   var found = Alignment { codes: Series {}, bits: slot_bits * polled.slots.size }
   types = List.filled_by(
-    polled.slots.size + max_lookahead,
+    polled.slots.size + types_compared(polled.slots.size),
     at => polled.slots[at % polled.slots.size].index,
   )
   for i, index in frames.order {
