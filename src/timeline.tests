@@ -265,3 +265,10 @@ test "however long a missed poll holds the bus up, it's back in step within a la
   aligned = schedule.align(cycles.Cycle { slots }, frames, gaps, Int.max_value())
   expect aligned?.codes.count_nonzero(at + lap + 1) == 0
 }
+
+test "finding the right round again doesn't count as a lap of missed polls" {
+  polls = timetable([(1, 0), (100, 40), (100, 41), (100, 42)], 5_000)
+
+  // The one that was missed, the round that the wait took, and the slow polls that came late.
+  expect timeline_of(with_timeout(polls, 300, 10_000)).missed_polls <= 5
+}
