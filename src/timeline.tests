@@ -262,8 +262,12 @@ test "however long a missed poll holds the bus up, it's back in step within a la
   })
 
   gaps = gap_samples.short_gaps(frames.times)
-  aligned = schedule.align(cycles.Cycle { slots }, frames, gaps, Int.max_value())
-  expect aligned?.codes.count_nonzero(at + lap + 1) == 0
+  codes = schedule.align(cycles.Cycle { slots }, frames, gaps, Int.max_value())?.codes
+    else panic("there's no budget")
+  expect codes.count_nonzero(at + lap + 1) == 0
+
+  // Only the polls that the wait had time for count as missed, give or take two rounds.
+  expect encode(slots, codes, frames).missed_polls <= (wait / 10_000 + 2) * devices.size + 1
 }
 
 test "finding the right round again doesn't count as a lap of missed polls" {
