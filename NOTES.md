@@ -46,4 +46,8 @@
   What isn't found costs space, and still comes back exactly.
 - A long cycle is only found if two of its laps in a block are undisturbed. Otherwise a shorter one
   is used, and its rarer types count as extra frames.
-- A pause after which the bus is back on its timetable counts as missed polls.
+- A pause after which the bus is back on its timetable counts as missed polls. Slots that are passed
+  over to find the right round after a slip or a restart don't, unless they're no more than the
+  cycle has types.
+- Missed polls are counted within each block, against the cycle that's listed. If that's shorter than
+  the bus's own, a type that isn't in every lap of it counts as missed in the others.

@@ -119,6 +119,33 @@ fn Schedule.after(self, at: Size) -> Size {
   if at + 1 == @slots.size { 0 } else { at + 1 }
 }
 
+// The slots that the frames' steps skip. The first step only says where in the cycle the block
+// begins. Nor does it count if a step passes more slots than there are types, in under half of
+// their time: that's only finding the right round again, after the bus has slipped or restarted.
+pub fn count_missed(slots: [Slot], codes: Series, times: [Time]) -> i128 {
+  type_count = Set.of(slots.map(slot => slot.index)).size
+  var schedule = Schedule(slots), missed = i128(0), last_filled: Time? = none, done = 0
+  codes.each_nonzero((at, code) => {
+    if at > done {
+      _ = schedule.advance(at - done - 1)
+      last_filled = times[at - 1]
+    }
+
+    done = at + 1
+    if step_of(code) is some(:skip(count)) {
+      (_, wait) = schedule.advance(count)
+      if last_filled is some(time)
+          and (count <= type_count or u64(gap_between(time, times[at])) >= wait / 2) {
+        missed += count
+      }
+
+      last_filled = times[at]
+    }
+  })
+
+  missed
+}
+
 pub const max_stretch = 512
 
 // Follows the first `count` of the frames' steps through a cycle, a stretch of frames at a time.

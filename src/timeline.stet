@@ -94,12 +94,9 @@ inline fn delay_before(at: Int, times: [Time]) -> u64 {
 }
 
 simd fn encode(slots: [Slot], codes: Series, frames: Recording) -> Timeline {
-  var missed_polls = i128(0), extra_types = Series {}, extra_delays = Series {}
+  var extra_types = Series {}, extra_delays = Series {}
   codes.each_nonzero((at, code) => {
-    if step_of(code) is some(:skip(count)) {
-      // The first step only says where in the cycle the block begins.
-      if at > extra_types.small.size { missed_polls += count }
-    } else {
+    if code == extra_code {
       extra_types.push(frames.order[at])
       extra_delays.push(delay_before(at, frames.times))
     }
@@ -120,6 +117,7 @@ simd fn encode(slots: [Slot], codes: Series, frames: Recording) -> Timeline {
   }
 
   out.extend(encode_lateness(slots, codes, frames, frames.times.size, tracking))
+  missed_polls = schedule.count_missed(slots, codes, frames.times)
   Timeline { slots, missed_polls, extra_frames: extra_types.small.size, bytes: out }
 }
 

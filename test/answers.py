@@ -13,14 +13,14 @@ import subprocess
 import sys
 
 DIGESTS = {
-    0: "44bcf9860a9e1f99",
-    25: "2bd5bb34bcc9fe9f",
-    50: "ed7172990f2e7a38",
-    75: "0f9d2dca8e762f58",
-    100: "a1ec4d9b5a65e25c",
-    125: "dd8fc03e1fc828e8",
-    150: "6769723416ca69e8",
-    175: "78f2e564b479edb5",
+    0: "c3507d198be737f2",
+    25: "237c4732a772c026",
+    50: "3118b1ba76fcb772",
+    75: "c72b527a54113fa2",
+    100: "cc44de946aab424a",
+    125: "3662c6c6cc5173c9",
+    150: "42e293b01990aae5",
+    175: "7e5b63ad21b37b1e",
 }
 
 
