@@ -1,4 +1,4 @@
-import ./helpers { pack_alone }
+import ./helpers { pack_alone, polls_of, recording_of }
 import ./lines
 
 // Two types are polled every 1,000 us, and one poll is missed.
@@ -36,3 +36,19 @@ test "blocks are added up" {
 }
 
 expect Report().text(12) == "0 frames in 12 bytes\n\nNo polling cycle paid for itself.\n"
+
+fn cycle_lines(found: Report) -> List<Text> {
+  found.text(0).lines().filter(line => line.starts_with("Cycle")).map(line => copy line)
+}
+
+test "a bus that slows down is listed at both speeds" {
+  var found = Report()
+  for gap in [500, 2_500, 500] {
+    found.add(pack_alone(recording_of(polls_of([(1, gap), (2, gap)], 100))))
+  }
+
+  expect cycle_lines(found) == [
+    "Cycle of 2 polls every 1,000 us, over 400 frames",
+    "Cycle of 2 polls every 5,000 us, over 200 frames",
+  ]
+}
