@@ -1,4 +1,5 @@
-import ./helpers { pack_alone, polls_of, recording_of }
+import random
+import ./helpers { Poll, pack_alone, polls_of, recording_of }
 import ./lines
 
 // Two types are polled every 1,000 us, and one poll is missed.
@@ -51,4 +52,31 @@ test "a bus that slows down is listed at both speeds" {
     "Cycle of 2 polls every 1,000 us, over 400 frames",
     "Cycle of 2 polls every 5,000 us, over 200 frames",
   ]
+}
+
+// Two or three rounds of the same types, with a rest after the last, or one round.
+fn draw_cycle(edit rng: random.Rng) -> List<(u16, Int)> {
+  round: List<(u16, Int)> = [(1, 1_000 * rng.between(1, 2)), (2, 1_000 * rng.between(1, 2))]
+  var cycle = round.repeat(rng.between(1, 3))
+  cycle[0].1 += 4_000
+  cycle
+}
+
+test "blocks are listed together just when their buses have the same spacing" (seed: Int) {
+  var rng = random.new(seed), found = Report(), frames = Map<List<(u16, Int)>, Int>()
+  for _ in 0..6 {
+    cycle = draw_cycle(edit rng)
+    polls = polls_of(cycle, 100)[rng.below(cycle.size)..]
+      .map(poll => Poll { ..poll, time: poll.time + rng.below(8) })
+    found.add(pack_alone(recording_of(polls)))
+    frames.get_or_insert(cycle, 0) += polls.size
+  }
+
+  listed = cycle_lines(found)
+  expect listed.size == frames.size
+  for i, entry in frames.entry_list() {
+    words = listed[i].replace(",", "").words().map(word => word.to_int() else 0)
+    expect words[2] == entry.key.size and words[8] == entry.value
+    expect (words[5] - entry.key.sum(((_, gap)) => gap)).abs() < 8
+  }
 }
