@@ -40,7 +40,9 @@ is the bytes that would be needed in their place, for the same bits range-coded 
 with no prediction. LE and BE are byte orders, and bit 0 is the lowest.
 
 Each block of 8 MiB of text is learned separately, so a field may have different rules for different
-stretches. A block has one cycle, and one in which the schedule changes packs less well.
+stretches. A block has one cycle, and one in which the schedule changes packs less well. Blocks are
+listed under the same cycle if they have the same polls, each within 2% of the period from its
+listed time.
 
 ## Counters
 A field that takes the same nonzero step, allowing for its wrap, at least nine times in ten from one

@@ -188,7 +188,7 @@ fn is_typical(laps: Laps, spans: [Span], times: [Time]) -> Bool {
 fn is_near(number: Int, target: Int) -> Bool { 8 * (number - target).abs() <= target }
 
 // If a lap is the same round of types several times over, returns the size of that round.
-fn round_size(types: [u32]) -> Int? {
+pub fn round_size<T: Equal>(types: [T]) -> Int? {
   for rounds in reverse 2..=max_polls_per_lap {
     size = types.size / rounds
     if types.size % rounds == 0 and types[size..] == types[..types.size - size] { return size }

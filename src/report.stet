@@ -1,5 +1,6 @@
 // The list of what was discovered, added up over all of a recording's blocks.
 import ./block
+import ./cycles
 import ./fields { Field }
 import ./ledger { Kept }
 import ./recording { FrameType }
@@ -13,15 +14,20 @@ data RuleEntry { pattern: Pattern?, tally: Tally = Tally {} }
 data TypeEntry { frames: Int = 0, rules: Map<Rule, RuleEntry> = Map() }
 
 // The gaps are those of the first block that had this cycle. Extra frames are its exceptions.
-data CycleEntry { gaps: List<Int>, missed_polls: i128 = 0, tally: Tally = Tally {} }
+data CycleEntry {
+  polled: List<FrameType>,
+  gaps: List<Int>,
+  missed_polls: i128 = 0,
+  tally: Tally = Tally {},
+}
 
 pub type Report {
   pub readonly frames: Int,
-  cycles: Map<List<FrameType>, CycleEntry>,
+  cycles: List<CycleEntry>,
   types: Map<FrameType, TypeEntry>,
 }
 
-pub fn Report.new() -> Report { Report { frames: 0, cycles: Map(), types: Map() } }
+pub fn Report.new() -> Report { Report { frames: 0, cycles: [], types: Map() } }
 
 pub fn Report.add(edit self, packed: block.Packed) {
   frames = packed.types.sum(found => found.frames)
@@ -36,10 +42,32 @@ pub fn Report.add(edit self, packed: block.Packed) {
   if timeline.slots.is_empty() { return }
 
   polled = timeline.slots.map(slot => packed.types[slot.index].frame_type)
-  edit cycle =
-    @cycles.get_or_insert(polled, CycleEntry { gaps: timeline.slots.map(slot => slot.gap) })
+  gaps: List<Int> = timeline.slots.map(slot => slot.gap)
+  at = @cycles.find_where(entry => entry.polled == polled and entry.is_spaced_like(gaps))
+    else @cycles.size
+  if at == @cycles.size { @cycles.push(CycleEntry { polled, gaps }) }
+
+  edit cycle = @cycles[at]
   cycle.missed_polls += timeline.missed_polls
   cycle.tally.add(frames, timeline.extra_frames, timeline.bytes.size, timeline.spared)
+}
+
+// Whether each poll is within 2% of the period from where it's listed. If a cycle's rounds have the
+// same types, a block's gaps may begin at any of them.
+fn CycleEntry.is_spaced_like(self, gaps: [Int]) -> Bool {
+  tolerance = @gaps.sum() / 50 + 1
+  round = cycles.round_size(@polled) else gaps.size
+  for start in 0..gaps.size by round {
+    var apart = 0, most = 0
+    for i in 1..=gaps.size {
+      apart += gaps[(start + i) % gaps.size] - @gaps[i % gaps.size]
+      most = max(most, apart.abs())
+    }
+
+    if most <= tolerance { return true }
+  }
+
+  false
 }
 
 fn TypeEntry.add(edit self, kept: Kept, frames: Int) {
@@ -66,7 +94,7 @@ pub fn Report.text(self, packed_size: Int) -> Text {
   out += "\n"
 
   if @cycles.is_empty() { out += "\nNo polling cycle paid for itself.\n" }
-  for polled, cycle in @cycles { out += cycle.text(polled) }
+  for cycle in @cycles { out += cycle.text() }
   for frame_type in @types.keys().sorted_by(each => each.key()) {
     out += @types[frame_type].text(frame_type)
   }
@@ -74,14 +102,14 @@ pub fn Report.text(self, packed_size: Int) -> Text {
   out
 }
 
-fn CycleEntry.text(self, polled: [FrameType]) -> Text {
-  var out = "\nCycle of {counted(polled.size, "poll")} every {@gaps.sum().with_commas()} us,"
+fn CycleEntry.text(self) -> Text {
+  var out = "\nCycle of {counted(@polled.size, "poll")} every {@gaps.sum().with_commas()} us,"
   out += " over {counted(@tally.frames, "frame")}\n"
   out += "  {"{@missed_polls}".with_commas()} missed, {@tally.exceptions.with_commas()} extra;"
   out += " costs {counted(@tally.cost, "byte")}, saves {@tally.spared.with_commas()}\n"
 
   var offset = -@gaps[0]
-  for i, frame_type in polled {
+  for i, frame_type in @polled {
     offset += @gaps[i]
     out += "  at {offset.with_commas().pad_start(9)} us  {type_name(frame_type)}\n"
   }
