@@ -80,3 +80,21 @@ test "blocks are listed together just when their buses have the same spacing" (s
     expect (words[5] - entry.key.sum(((_, gap)) => gap)).abs() < 8
   }
 }
+
+// The period that's listed for a steady bus, if its logger's clock only moves once in `tick` us.
+fn period_on_coarse_clock(size: Size, gap: Int, tick: Int) -> Int {
+  polls = polls_of(List.filled_by(size, id => (u16(id), gap)), 1_000)
+  var found = Report()
+  found.add(pack_alone(recording_of(polls.map(poll => Poll {
+    ..poll,
+    time: poll.time / tick * tick,
+  }))))
+
+  [line] = cycle_lines(found) else panic("expected one cycle")
+  words = line.replace(",", "").words().map(word => word.to_int() else 0)
+  words[5] * size / words[2]
+}
+
+test "times in whole milliseconds still give the bus's period" {
+  expect (period_on_coarse_clock(10, 237, 1_000) - 2_370).abs() < 48
+}
