@@ -98,3 +98,10 @@ fn period_on_coarse_clock(size: Size, gap: Int, tick: Int) -> Int {
 test "times in whole milliseconds still give the bus's period" {
   expect (period_on_coarse_clock(10, 237, 1_000) - 2_370).abs() < 48
 }
+
+test "on any clock, the listed period is off by no more than a third of a tick" (seed: Int) {
+  var rng = random.new(seed)
+  (size, gap, tick) = (rng.between(8, 20), rng.between(150, 900), [10, 100, 1_000][rng.below(3)])
+  period = size * gap
+  expect (period_on_coarse_clock(size, gap, tick) - period).abs() <= tick / 3 + period / 50
+}
