@@ -51,3 +51,5 @@
   cycle has types.
 - Missed polls are counted within each block, against the cycle that's listed. If that's shorter than
   the bus's own, a type that isn't in every lap of it counts as missed in the others.
+- If a logger's clock ticks more slowly than the frames come, the listed period can be off by about
+  a quarter of a tick, and no cycle may pay.

@@ -19,8 +19,13 @@ pub data Slot { index: u32, gap: Gap }
 // The frame at this position is known to fill this slot.
 pub data Mark { frame: Size = 0, slot: Size = 0 }
 
-// A gap that's within `slack` of its slot's is only jitter.
-pub data Cycle { slots: List<Slot> = [], slack: Int = 0, mark: Mark = Mark {} }
+// A gap that's within `slack` of its slot's is only jitter. `spacing` has the gaps for the list.
+pub data Cycle {
+  slots: List<Slot> = [],
+  slack: Int = 0,
+  mark: Mark = Mark {},
+  spacing: List<Int> = [],
+}
 
 // These limit the search, and not what can be packed.
 const max_polls_per_lap = 12
@@ -306,11 +311,39 @@ fn timed(laps: Laps, first: Int, frames: Recording, gaps: [i32]) -> Cycle {
   }
 
   mean_gap = slots.sum(slot => slot.gap) / slots.size
+  spacing = spacing_of(laps, slots, frames.times)
   Cycle {
     slots: slots[first..] + slots[..first],
     slack: min(spread, mean_gap / 4),
     mark: Mark { frame: early_example(laps, slots, frames) + first, slot: 0 },
+    spacing: spacing[first..] + spacing[..first],
   }
+}
+
+// Times that are this close are listed as the same.
+pub fn leeway(period: Int) -> Int { period / 50 + 1 }
+
+// The slots' gaps, if they add up to a usual lap. They don't if a coarse clock makes most gaps 0,
+// and so makes its ticks look like pauses. Each gap is then the plain mean over the usual laps.
+fn spacing_of(laps: Laps, slots: [Slot], times: [Time]) -> List<Int> {
+  gaps: List<Int> = slots.map(slot => slot.gap)
+  durations: List<Int> = laps.starts.map(start => duration(start, laps.size, times))
+  bounds = gap_samples.Bounds(durations.sorted())
+  if not (0 < 2 * bounds.median < max_gap) { return gaps }
+
+  usual = laps.starts.filter(start => {
+    time = duration(start, laps.size, times)
+    bounds.has(time) and time <= 2 * bounds.median
+  })
+
+  period = usual.sum(start => Int(duration(start, laps.size, times))) / usual.size
+  if (gaps.sum() - period).abs() <= leeway(period) { return gaps }
+
+  offsets = List.filled_by(laps.size + 1, count => {
+    usual.sum(start => Int(duration(start, count, times))) / usual.size
+  })
+
+  List.filled_by(laps.size, i => offsets[i + 1] - offsets[i])
 }
 
 // Where one of the first laps begins. If its rounds have the same types, jitter may have let in a

@@ -26,13 +26,24 @@ pub simd fn short_gaps(times: [Time]) -> List<i32> {
 // of all but the shortest and longest sixteenth.
 pub data Summary { total: Int, spread: Int }
 
+// A gap that's `far_out` from the median, or further, isn't a usual one.
+pub type Bounds { pub readonly median: Int, far_out: Int }
+
+pub fn Bounds.new(sorted: [Int]) -> Bounds {
+  count = sorted.size
+  Bounds {
+    median: sorted[count / 2],
+    far_out: 4 * (sorted[count - 1 - count / 4] - sorted[count / 4] + 1),
+  }
+}
+
+pub fn Bounds.has(self, gap: Int) -> Bool { (gap - @median).abs() < @far_out }
+
 pub fn summarize(take gaps: List<Int>) -> Summary {
   gaps.sort()
-  count = gaps.size
-  median = gaps[count / 2]
-  far_out = 4 * (gaps[count - 1 - count / 4] - gaps[count / 4] + 1)
+  (count, bounds) = (gaps.size, Bounds(gaps))
   Summary {
-    total: gaps.sum(gap => if (gap - median).abs() < far_out { gap } else { median }),
+    total: gaps.sum(gap => if bounds.has(gap) { gap } else { bounds.median }),
     spread: gaps[count - 1 - count / 16] - gaps[count / 16],
   }
 }

@@ -42,7 +42,7 @@ pub fn Report.add(edit self, packed: block.Packed) {
   if timeline.slots.is_empty() { return }
 
   polled = timeline.slots.map(slot => packed.types[slot.index].frame_type)
-  gaps: List<Int> = timeline.slots.map(slot => slot.gap)
+  gaps = timeline.spacing
   at = @cycles.find_where(entry => entry.polled == polled and entry.is_spaced_like(gaps))
     else @cycles.size
   if at == @cycles.size { @cycles.push(CycleEntry { polled, gaps }) }
@@ -55,7 +55,7 @@ pub fn Report.add(edit self, packed: block.Packed) {
 // Whether each poll is within 2% of the period from where it's listed. If a cycle's rounds have the
 // same types, a block's gaps may begin at any of them.
 fn CycleEntry.is_spaced_like(self, gaps: [Int]) -> Bool {
-  tolerance = @gaps.sum() / 50 + 1
+  tolerance = cycles.leeway(@gaps.sum())
   round = cycles.round_size(@polled) else gaps.size
   for start in 0..gaps.size by round {
     var apart = 0, most = 0

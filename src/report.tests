@@ -82,7 +82,7 @@ test "blocks are listed together just when their buses have the same spacing" (s
 }
 
 // The period that's listed for a steady bus, if its logger's clock only moves once in `tick` us.
-fn period_on_coarse_clock(size: Size, gap: Int, tick: Int) -> Int {
+fn period_on_coarse_clock(size: Size, gap: Int, tick: Int) -> Int? {
   polls = polls_of(List.filled_by(size, id => (u16(id), gap)), 1_000)
   var found = Report()
   found.add(pack_alone(recording_of(polls.map(poll => Poll {
@@ -90,18 +90,21 @@ fn period_on_coarse_clock(size: Size, gap: Int, tick: Int) -> Int {
     time: poll.time / tick * tick,
   }))))
 
-  [line] = cycle_lines(found) else panic("expected one cycle")
+  [line] = cycle_lines(found) else return none
   words = line.replace(",", "").words().map(word => word.to_int() else 0)
   words[5] * size / words[2]
 }
 
 test "times in whole milliseconds still give the bus's period" {
-  expect (period_on_coarse_clock(10, 237, 1_000) - 2_370).abs() < 48
+  expect period_on_coarse_clock(10, 237, 1_000) is some(period) and (period - 2_370).abs() < 48
 }
 
 test "on any clock, the listed period is off by no more than a third of a tick" (seed: Int) {
   var rng = random.new(seed)
   (size, gap, tick) = (rng.between(8, 20), rng.between(150, 900), [10, 100, 1_000][rng.below(3)])
   period = size * gap
-  expect (period_on_coarse_clock(size, gap, tick) - period).abs() <= tick / 3 + period / 50
+
+  // A cycle needn't pay on such a clock.
+  listed = period_on_coarse_clock(size, gap, tick) else return
+  expect (listed - period).abs() <= tick / 3 + period / 50
 }

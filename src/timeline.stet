@@ -6,7 +6,7 @@
 //   for each type that filled a slot: how far each such frame was from its predicted time
 import sorted/numbers
 import ./bus_clock { BusClock, Tracking, max_smoothing, max_tolerance }
-import ./cycles { Slot }
+import ./cycles { Cycle, Slot }
 import ./departures { Coded }
 import ./gap_samples { max_short_gap }
 import ./recording { Recording, Time }
@@ -26,6 +26,7 @@ pub data Timeline {
   extra_frames: Int,
   bytes: List<u8>,
   spared: Int = 0,
+  spacing: List<Int> = [],
 }
 
 pub fn discover(frames: Recording) -> Timeline {
@@ -38,9 +39,13 @@ pub fn discover(frames: Recording) -> Timeline {
   gaps = gap_samples.short_gaps(frames.times)
   best = best_cycle(frames, gaps)
   without_cycle = encode_without_cycle(frames, gaps)
-  (slots, codes) = best else return without_cycle
+  (cycle, codes) = best else return without_cycle
   keep_if_it_pays(
-    Timeline { ..encode(slots, codes, frames), spared: without_cycle.bytes.size },
+    Timeline {
+      ..encode(cycle.slots, codes, frames),
+      spared: without_cycle.bytes.size,
+      spacing: cycle.spacing,
+    },
     without_cycle,
   )
 }
@@ -56,15 +61,15 @@ fn keep_if_it_pays(take with_cycle: Timeline, take without: Timeline) -> Timelin
   if with_cycle.bytes.size < without.bytes.size { with_cycle } else { without }
 }
 
-// Returns its slots, and the codes of the frames' steps through them.
-fn best_cycle(frames: Recording, gaps: [i32]) -> (List<Slot>, Series)? {
+// Returns it with the codes of the frames' steps through it.
+fn best_cycle(frames: Recording, gaps: [i32]) -> (Cycle, Series)? {
   proved require gap_samples.are_gaps(gaps, frames.times)
 
-  var best: (List<Slot>, Series)? = none, fewest_bits = Int.max_value()
+  var best: (Cycle, Series)? = none, fewest_bits = Int.max_value()
   for cycle in take cycles.candidates(frames, gaps) {
     aligned = schedule.align(cycle, frames, gaps, fewest_bits) else continue
     fewest_bits = aligned.bits
-    best = (cycle.slots, aligned.codes)
+    best = (cycle, aligned.codes)
   }
 
   best

@@ -262,7 +262,7 @@ test "however long a missed poll holds the bus up, it's back in step within a la
   })
 
   gaps = gap_samples.short_gaps(frames.times)
-  codes = schedule.align(cycles.Cycle { slots }, frames, gaps, Int.max_value())?.codes
+  codes = schedule.align(Cycle { slots }, frames, gaps, Int.max_value())?.codes
     else panic("there's no budget")
   expect codes.count_nonzero(at + lap + 1) == 0
 

@@ -14,13 +14,13 @@ import sys
 
 DIGESTS = {
     0: "c3507d198be737f2",
-    25: "237c4732a772c026",
+    25: "b83046a7dbc95699",
     50: "3118b1ba76fcb772",
     75: "c72b527a54113fa2",
     100: "cc44de946aab424a",
-    125: "3662c6c6cc5173c9",
-    150: "42e293b01990aae5",
-    175: "7e5b63ad21b37b1e",
+    125: "00fbb96f84f77bc8",
+    150: "edb4e03e3ba3141a",
+    175: "3744021507ed4f2a",
 }
 
 
