@@ -68,3 +68,11 @@ test "a sum that counts is still a check if it follows a reading too, or needs n
     == [check_at(2, :sum, 0, 2, 9)]
   expect checks_in_polls(300, poll => [poll, 0x40, poll + 0x40]) == [check_at(2, :sum, 0, 2, 0)]
 }
+
+test "a status byte that a check doesn't cover isn't put under it" {
+  var rng = random.new(1)
+  expect checks_in_polls(3_000, poll => {
+    (first, second) = (rng.below(256), rng.below(256))
+    [first, second, first + second, Int(1_005 <= poll < 1_025)]
+  }) == [check_at(2, :sum, 0, 2, 0)]
+}
