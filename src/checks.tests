@@ -76,3 +76,34 @@ test "a status byte that a check doesn't cover isn't put under it" {
     [first, second, first + second, Int(1_005 <= poll < 1_025)]
   }) == [check_at(2, :sum, 0, 2, 0)]
 }
+
+test "a check that's right in every frame is found with a range that's right in every frame" (
+  seed: Int,
+  checksum: Checksum,
+) {
+  var rng = random.new(seed)
+  (before, covered, after) = (rng.below(3), rng.between(2, 6), rng.below(3))
+  position = before + covered
+
+  // Each byte around it has a usual value, and may have another for a while.
+  spells = List.filled_by(position + 1 + after, _ => {
+    start = rng.below(900)
+    (rng.below(256), start, start + [0, 3, 10, 100][rng.below(4)])
+  })
+
+  rows = table_of(1_000, row => {
+    var payload = spells.map(((usual, start, end)) => u8.wrap(usual + Int(start <= row < end)))
+    payload[position] = 0
+    for at in before..position {
+      if at >= position - 2 { payload[at] = u8(rng.below(256)) }
+      payload[position] = checksum.add(payload[position], payload[at])
+    }
+
+    payload.map(byte => Int(byte))
+  })
+
+  facts = Survey(rows)
+  var search = layout.Search(facts)
+  found = find(edit search).filter(each => position - 2 <= each.position <= position)
+  expect found.size == 1 and found[0].rule().departures_in(rows).count_nonzero() == 0
+}
