@@ -44,6 +44,10 @@
   none, and aren't listed.
 - Fields of up to 32 bits are looked for, and cycles in which some type is polled at most 12 times.
   What isn't found costs space, and still comes back exactly.
+- A check is looked for over a run of bytes that begins within two bytes of the payload's start, or
+  that ends or begins within two bytes of the check. It may be missed if it's wrong in over a third of a
+  block's frames. A constant byte beside the run is listed as covered, and goes into the seed. So is
+  one that only differs in lone frames, since that looks like a garbled frame.
 - A long cycle is only found if two of its laps in a block are undisturbed. Otherwise a shorter one
   is used, and its rarer types count as extra frames.
 - A pause after which the bus is back on its timetable counts as missed polls. Slots that are passed

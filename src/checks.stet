@@ -19,6 +19,9 @@ type Lanes = [u8; lane_count]
 // A check may skip this many bytes, such as a counter, next to itself or at the payload's start.
 const max_skipped = 2
 
+// How many other places are tried for each end of a range.
+const max_cuts = 6
+
 pub data Found { position: Int, check: Check }
 
 fn Found.rule(self) -> Rule {
@@ -80,7 +83,9 @@ pub fn find(edit search: layout.Search) -> List<Found> {
       0
     }
 
-    if not chosen[..at].any(other => other.covers(found)) { chosen.insert(at, found) }
+    if not chosen[..at].any(other => other.covers(found)) {
+      chosen.insert(at, found.refined(search.facts, chosen))
+    }
   }
 
   chosen
@@ -108,6 +113,79 @@ fn Found.is_just_a_counter(self, facts: Survey) -> Bool {
 
   // A second counter would be the exact total of several bytes only by chance.
   not (@check.seed == 0 and nonzero_bytes > 1)
+}
+
+// The frames that the search compares can't show whether a byte that seldom changes is covered.
+// This tries other ends for the range on all the frames. It takes in none of the `chosen` checks.
+fn Found.refined(self, facts: Survey, chosen: [Found]) -> Found {
+  claim result.position == @position
+
+  var best = @check, fewest = @wrong_frames(facts.rows)
+  if fewest == 0 { return self }
+
+  var start = Int(@check.from), end = Int(@check.to)
+  for _ in 0..=max_skipped {
+    if @may_take_in(start - 1, facts, chosen) { start -= 1 }
+    if @may_take_in(end, facts, chosen) { end += 1 }
+  }
+
+  covered = List.filled_by(end - start, i => start + i).filter(at => at != @position)
+  cuts_from_end = cuts(covered.reversed(), facts)
+  for first in cuts(covered, facts) {
+    for from_end in cuts_from_end {
+      if first + from_end >= covered.size { continue }
+
+      (from, to) = (u8(covered[first]), u8(covered[covered.size - 1 - from_end] + 1))
+      tried = with_commonest_seed(
+        Found { ..self, check: Check { ..@check, from, to, seed: 0 } },
+        facts.pairs,
+      )
+      wrong = tried.wrong_frames(facts.rows)
+      if wrong < fewest { (best, fewest) = (tried.check, wrong) }
+    }
+  }
+
+  Found { ..self, check: best }
+}
+
+fn Found.may_take_in(self, index: Int, facts: Survey, chosen: [Found]) -> Bool {
+  0 <= index < facts.rows.frame_type.size
+    and not chosen.any(other => other.position == index)
+    and (index == @position or few_unusual(index, facts) is not none)
+}
+
+// How many frames don't have the byte's usual value, if that's at most one in eight.
+fn few_unusual(index: Int, facts: Survey) -> Int? {
+  usual = try guesses.constant(fields.byte(index).values(facts.pairs))
+  unusual = facts.rows.column(index).count(byte => byte != usual)
+  if 8 * unusual <= facts.rows.count { unusual } else { none }
+}
+
+// How many of these bytes, from the first on, are worth leaving out. A byte that only differs in
+// lone frames is no reason to, since a covered byte that's garbled looks just like that.
+fn cuts(indexes: [Int], facts: Survey) -> List<Int> {
+  var counts: List<Int> = [0]
+  for done, index in indexes {
+    unusual = few_unusual(index, facts) else break
+    if unusual > changes_in(facts.rows.column(index)) { counts.push(done + 1) }
+    if counts.size > max_cuts { break }
+  }
+
+  counts
+}
+
+simd fn Found.wrong_frames(self, rows: Table) -> Int {
+  totals = @check.expected(@position, rows)
+  column = rows.column(@position)[..totals.size]
+  var wrong = 0
+  for row in 0..totals.size { wrong += Int(totals[row] != column[row]) }
+  wrong
+}
+
+simd fn changes_in(column: [u8]) -> Int {
+  var changes = 0
+  for row in 1..column.size { changes += Int(column[row] != column[row - 1]) }
+  changes
 }
 
 // The likeliest check for each byte that has one.

@@ -20,7 +20,7 @@ DIGESTS = {
     100: "cc44de946aab424a",
     125: "00fbb96f84f77bc8",
     150: "edb4e03e3ba3141a",
-    175: "3744021507ed4f2a",
+    175: "198d3b2f82b8c4c7",
 }
 
 
