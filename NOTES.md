@@ -12,7 +12,21 @@
   to the block changes the sample. That seldom moves the size of its times by more than 5%, either way.
   But if equal rounds differ in spacing by only two or three times the jitter, it can decide whether
   they're taken for one round or several. That tipped about one such bus in 1,000 by over 10%, and the
-  worst by 60%.
+  worst by 60%. A bus with no jitter whose clock drifts can be tipped too, by a third. So can one in
+  20 of those whose times are rounded to 10 to 1,000 us, by several times over, since the rounding
+  makes a pattern of its own. If your loggers round like that, coding times in their ticks should help,
+  but it's a new format.
+- **May a change of schedule cost a whole block?** A block has one cycle. One in which the bus went from
+  1,000 to 5,000 us took 380 KB for its times, and its neighbors under 100 bytes. We kept that. The
+  alternative is to end a block where the schedule changes.
+- **Should a torn last line lose the whole pack?** A logger that's cut off may leave one, and `pack`
+  then saves nothing, so the line has to be removed first. The alternative is to keep the whole lines
+  and warn.
+- **Should more be rescued from a damaged file?** `unpack FILE -` gives the blocks before the damage.
+  Those after it could be found too, at the price of a recording with a hole in it.
+- **Should Ctrl-C clean up?** A signal or a panic leaves the old output, and a hidden `.NAME.*.saving~`
+  beside it that's as large as what had been written. The next run to that name removes it. Catching
+  signals would remove it at once, except after a kill or a panic.
 
 ## Rules that must always hold
 1. Every frame comes back with its exact bytes and time, in its place, even if its check byte was

@@ -9,7 +9,8 @@ counters, check bytes and slowly changing fields, and range-codes only the depar
     tmp/cbr unpack tmp/hour.cbr - | cmp - tmp/hour.txt
 
 `-` is standard input or output. The exit code is 1 for a bad line or a damaged file, and 2 for a
-wrong command line or a file that can't be read or written.
+wrong command line or a file that can't be read or written. To rescue what comes before the damage in
+a packed file, unpack it to `-`.
 
 ## Recordings
 A recording has a line for each frame: a time in microseconds, an identifier of four hex digits, and
@@ -109,7 +110,7 @@ have the size and CRC-32 of what was read, or `pack` stops.
 **Each block is written once, in its place.**
 - Proved: jobs are numbered as they're read, a worker reports each outcome under its job's number,
   and the outcomes are passed on by number, with none repeated or left out. Only a fixed number of
-  blocks are held at once.
+  blocks are held at once. If the input fails, the blocks that were read before it are still passed on.
 - Only tested: that the queues between the threads deliver what's put in them, and the few lines
   that write an outcome to the file.
 
@@ -125,9 +126,10 @@ have the size and CRC-32 of what was read, or `pack` stops.
   slot, however many polls were missed between them. That's for a cycle whose gaps are all more than
   twice the jitter that it allows. The wait that's predicted covers all the slots that were skipped.
   A counter's next good step is no exception.
-- Only tested: learning the cycle, choosing a block's first slot, following the steps when times are
-  coded, and the cost in bytes. Over 150 steady laps of up to 8 polls, that's at most 8 bytes, or 16 in
-  the first lap. With jitter it can be more, as NOTES.md says.
+- Only tested: learning the cycle, choosing a block's first slot, getting back in step after a missed
+  poll that holds the bus up, following the steps when times are coded, the list's spacing and its count
+  of missed polls, and the cost in bytes. Over 150 steady laps of up to 8 polls, that's at most 8 bytes.
+  With jitter, drift or rounded times it can be more, as NOTES.md says.
 
 **A counter isn't listed as slowly changing.**
 - Proved: no other rule has a bit of a counter that was found. The misses that the test of nine in
@@ -137,10 +139,11 @@ have the size and CRC-32 of what was read, or `pack` stops.
 **Damage is refused, and a failed command leaves your files.**
 - Proved: a block is only read from a whole record with the right running CRC-32, and the last record
   has to end the file. Such a record is never called damaged, and one with a changed byte in its block
-  or checksum always is. Files are only changed through std's all-or-nothing save, and an input that's
-  also the output is refused.
+  or checksum always is. Output only goes through std's save, which is all or nothing for a named file,
+  but not for `-` or a pipe.
 - Only tested: other damage, which a CRC-32 misses about once in four billion times; that a forged
-  block doesn't crash `unpack`; and that a crash or a failing disk leaves the old output file.
+  block doesn't crash `unpack`; that a crash or a failing disk leaves the old output file; that an input
+  that's also the output is refused; and that the list stays out of the packed recording.
 
 Speed is only tested, and memory is measured by hand. That the tuned search makes the same choices as
 the plain one it replaced is only tested too. The tests keep plain versions of the parser, the coder,
