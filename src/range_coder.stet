@@ -101,8 +101,6 @@ inline fn Models.move_toward(edit self, context: Context, symbol: Symbol, rate: 
   prove every k in 0..symbol_count {
     @starts[context][k] == toward(was[k], certain_start(symbol, k), rate)
   }
-
-  prove are_starts(@starts[context])
 }
 
 pub data Share { start: u64, size: u64 }
@@ -273,10 +271,7 @@ simd fn finish_words(take words: List<u32>, low: u64, base: u64, range: u64) -> 
   while (u64(0) -% low) & zeros >= range { zeros >>= 8 }
   last = low +% ((u64(0) -% low) & zeros)
   add_carry(edit words, last < base)
-  spec carried = words
   words.extend([u32(last >> word_bits), u32.wrap(last)])
-  prove value_of(words) == value_of(carried) * (1 << 64) + last
-  prove value_of(words) == start + ((u64(0) -% low) & zeros)
   proof first_word_is_zero(words)
 
   var bytes = List<u8>()

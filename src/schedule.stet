@@ -291,6 +291,8 @@ fn align_from(
     invariant schedule.next == next_after(codes, cycle.slots.size, i)
       and schedule.next < cycle.slots.size
     invariant i == 0 or codes.number(i - 1) == extra_code or last_filled == frames.times[i - 1]
+
+    // The claim holds of the frames so far.
     invariant if is_well_spaced(cycle.slots, cycle.slack) {
       are_well_placed(cycle, frames, codes, i)
     }

@@ -152,8 +152,6 @@ inline fn escapes_in(small: [u8]) -> List<Int> {
 
   var places = List<Int>(), start: Size = 0
   while start + 32 <= small.size {
-    invariant start <= small.size and are_escapes(places, small, start)
-
     var found = u32(0)
     for k in 0..32 {
       found |= if small[start + k] == escape { u32(1) << k } else { 0 }

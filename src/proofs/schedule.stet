@@ -18,6 +18,7 @@ proof fn later_is_due_later(slots: [Slot], slack: Int, a: Int, b: Int) {
   require is_well_spaced(slots, slack), slots.size > 0, 0 <= a < b
   claim due(slots, b) > due(slots, a) + 2 * slack
 
+  // The two are in the same lap, or a lap's end lies between them.
   size = slots.size
   if a / size == b / size {
     offsets_rise(slots, slack, a % size + 1, b % size + 1)
