@@ -12,10 +12,10 @@
   to the block changes the sample. That seldom moves the size of its times by more than 5%, either way.
   But if equal rounds differ in spacing by only two or three times the jitter, it can decide whether
   they're taken for one round or several. That tipped about one such bus in 1,000 by over 10%, and the
-  worst by 60%. A bus with no jitter whose clock drifts can be tipped too, by a third. So can one in
-  20 of those whose times are rounded to 10 to 1,000 us, by several times over, since the rounding
-  makes a pattern of its own. If your loggers round like that, coding times in their ticks should help,
-  but it's a new format.
+  worst by 60%. A bus with no jitter whose clock drifts can be tipped too, by a third. If times are
+  rounded to 10 to 1,000 us, the rounding makes a pattern of its own. One missed poll tipped one such bus
+  in 40, the worst to 5 times the size. If it also shifted the later times, that was one in 10, and 50
+  times. If your loggers round like that, coding times in their ticks should help, but it's a new format.
 - **May a change of schedule cost a whole block?** A block has one cycle. One in which the bus went from
   1,000 to 5,000 us took 380 KB for its times, and its neighbors under 100 bytes. We kept that. The
   alternative is to end a block where the schedule changes.
