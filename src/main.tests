@@ -29,6 +29,23 @@ test "a recording comes back byte for byte" with scenarios {
   })
 }
 
+test "a torn last line is kept as text, and isn't a frame" with scenarios {
+  text = "0 0100 AB\n1000 0100 AC\n2000 0100 A{each("", "D")}"
+  with_tool(() => {
+    packed = run_command("pack - packed", input: text)
+    expect packed.exit_code == 0 and packed.stdout.starts_with("2 frames in ")
+    expect packed.stdout.lines()[1] == "Line 3 is cut short, and is kept as it is."
+    expect run_command("unpack packed -") == CommandResult { stdout: text }
+  })
+}
+
+test "a last line that no ending could make good is refused" with scenarios {
+  with_tool(() => {
+    refused = run_command("pack - out", input: "0 0100 AB\n1000 0100 AC\n2000 01G")
+    expect refused.exit_code == 1 and refused.stderr.starts_with("cbr: line 3: ")
+  })
+}
+
 test "a change to any byte of a packed file is noticed" with scenarios {
   with_tool(() => {
     packed = packed_bytes()
