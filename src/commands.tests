@@ -1,6 +1,7 @@
 import ./helpers { pack_alone }
 
 // These use tiny blocks, so that a short recording has many.
+import random
 import system { FakeDisk }
 import ./lines { BadLine }
 
@@ -34,6 +35,17 @@ const forty_lines: Text = List.filled_by(40, i => "{1000 + i * i} 000{i % 3} {i 
 
 test "a block can end anywhere in a line" {
   expect unpacked(packed_in_blocks(forty_lines, each(26..=39))) == forty_lines.bytes
+}
+
+test "wherever a recording is cut off, all that was logged comes back" (seed: Int) {
+  var rng = random.new(seed), text = List<u8>()
+  for _ in 0..rng.between(1, 12) {
+    time = Int.max_value() >> rng.below(64)
+    lines.put_line(edit text, time, u16(rng.below(65_536)), rng.bytes(255 >> rng.below(9)))
+  }
+
+  text.truncate(max(0, text.size - rng.below(1 << rng.below(10))))
+  expect unpacked(packed_in_blocks(text, 600)) == text
 }
 
 test "the first bad line is numbered from the start of the recording" {
