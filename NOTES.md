@@ -19,9 +19,6 @@
 - **May a change of schedule cost a whole block?** A block has one cycle. One in which the bus went from
   1,000 to 5,000 us took 380 KB for its times, and its neighbors under 100 bytes. We kept that. The
   alternative is to end a block where the schedule changes.
-- **Should a torn last line lose the whole pack?** A logger that's cut off may leave one, and `pack`
-  then saves nothing, so the line has to be removed first. The alternative is to keep the whole lines
-  and warn.
 - **Should more be rescued from a damaged file?** `unpack FILE -` gives the blocks before the damage.
   Those after it could be found too, at the price of a recording with a hole in it.
 - **Should Ctrl-C clean up?** A signal or a panic leaves the old output, and a hidden `.NAME.*.saving~`
@@ -30,7 +27,7 @@
 
 ## Rules that must always hold
 1. Every frame comes back with its exact bytes and time, in its place, even if its check byte was
-   wrong.
+   wrong. Whatever `pack` accepts comes back byte for byte, a torn last line included.
 2. A discovered rule is kept only when it saves more than it and its exceptions cost.
 3. One missed poll never throws off the rest of the recording.
 4. A damaged or incomplete packed file is refused, and never unpacks to wrong frames.
@@ -41,8 +38,9 @@
    says what a counter is, and where the frames can hide one.
 
 ## Other rules
-- A line in any other spelling (lower case, CR LF, a leading zero in its time, no final LF) or a
-  blank one is refused by its number, since it couldn't come back byte for byte.
+- A line in any other spelling (lower case, CR LF, a leading zero in its time) or a blank one is
+  refused by its number, since it couldn't come back byte for byte. So is a last line that no ending
+  could make good, and a torn line that more input follows, as it can at a terminal.
 - Times go from 0 to 2^63 - 1, and may repeat or run backward.
 - An existing output file is replaced, unless it's also the input, by any name or by redirection.
 - If the packed recording goes to standard output, or to a name under /dev/ or /proc/, the list goes

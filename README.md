@@ -19,6 +19,9 @@ A recording has a line for each frame: a time in microseconds, an identifier of 
     1800000000021200 0110 A1DC05FC080217B0
     1800000000024000 0200
 
+A logger that's cut off may leave a last line with no LF. If that's all or the start of a good line,
+it's kept as text, and comes back with no LF. It isn't a frame, and the list's second line says so.
+
 ## The list
 An excerpt for that hour, whose 19 MB of text `xz -9` packs to 1,856,784 bytes:
 

@@ -4,6 +4,7 @@
 //   the number of frame types
 //   for each type: its identifier, its size, its number of frames, and their payloads (payloads.stet)
 //   the timeline (timeline.stet)
+//   only if the recording's last line is torn: its text
 import ./checks
 import ./columns
 import ./counters
@@ -28,6 +29,7 @@ pub type Packed {
   pub readonly text: Fingerprint,
   pub readonly types: List<PackedType>,
   pub readonly timeline: timeline.Timeline,
+  pub readonly is_torn: Bool,
 }
   // The original may be deleted once it's packed, so a block that wouldn't come back can't be made.
   claim comes_back_as(@bytes, @text)
@@ -56,9 +58,11 @@ pub fn pack(frames: Recording, text: Fingerprint, edit known: Constants) -> Pack
 
   found = timeline.discover(frames)
   out.extend(found.bytes)
+  is_torn = not frames.torn_line.is_empty()
+  if is_torn { wire.put_bytes(edit out, frames.torn_line) }
 
   if not unpacks_to(out, frames, text) { panic("a packed block didn't unpack to the same text") }
-  Packed { bytes: out, text, types, timeline: found }
+  Packed { bytes: out, text, types, timeline: found, is_torn }
 }
 
 fn discover(rows: Table, edit known: Constants) -> List<Kept> {
@@ -115,6 +119,11 @@ pub fn unpack(packed: [u8]) -> Recording fails Malformed {
     frames.order.extend(order)
     frames.times.extend(times)
   })
+
+  if input.remaining() > 0 {
+    frames.torn_line = input.bytes()
+    lines.check_torn_line(frames.torn_line) catch _ { fail Malformed {} }
+  }
 
   if input.remaining() > 0 { fail Malformed {} }
   frames

@@ -47,6 +47,12 @@ test "a block that claims more frames than a block can hold is refused" {
   expect unpack(packed) fails Malformed {}
 }
 
+test "a block whose torn line couldn't have been packed is refused" {
+  var packed = pack_alone(lines.parse("5 0001\n")).bytes
+  wire.put_bytes(edit packed, each("", "6 0001\n", "x"))
+  expect unpack(packed) fails Malformed {}
+}
+
 fn plant_text(seed: Int, seconds: Size) -> List<u8> {
   var plant = sample.Plant(seed)
   plant.record(seconds)

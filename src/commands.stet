@@ -25,7 +25,7 @@ pub fn pack(take input: io.Reader, text_size: Size, write: fn([u8]) fails io.Err
 }
 
 // Reads as many whole lines as fit in `size` bytes. If there's no line feed in them, the parser
-// gets them all, and refuses them.
+// gets them all, as a last line that's torn or a line that's too long.
 fn next_block(edit input: io.Reader, edit parser: lines.Parser, size: Size) -> workers.Job? {
   spec start = (old input).position()
   require size > 0

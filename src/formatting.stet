@@ -39,6 +39,8 @@ pub fn format_with<E>(frames: Recording, write: fn([u8]) fails E) fails E {
       used = 0
     }
   }
+
+  if not frames.torn_line.is_empty() { write(frames.torn_line) }
 }
 
 pub fn fingerprint_of(frames: Recording) -> Fingerprint {

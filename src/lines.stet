@@ -22,7 +22,7 @@ pub table Problem | message: Str {
   bad_payload     | "expected the line to end, or one space and pairs of hex digits (0-9, A-F)"
   too_long        | "a frame has at most 255 bytes"
   carriage_return | "the line ends with CR LF, and has to end with LF alone"
-  unfinished      | "the last line has no line feed, so it may have been cut short"
+  unfinished      | "the input ended in the middle of this line, and then went on"
 }
 
 // The first line is number 1.

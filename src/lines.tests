@@ -32,7 +32,8 @@ test "any frames come back as they were written" (frames: List<(Time, u16, List<
 }
 
 test "the shortest and longest lines" {
-  text = each("", "0 0000\n", "9223372036854775807 FFFF {"FF".repeat(255)}\n")
+  longest = "9223372036854775807 FFFF {"FF".repeat(255)}"
+  text = each("", "0 0000\n", "{longest}\n", longest)
   expect format(parse(text)) == text.bytes
 }
 
@@ -71,7 +72,44 @@ test problem_in {
   "1 0001 {"00".repeat(256)}\n" => :too_long
   "1 0001 {"00".repeat(999)}"   => :too_long
   "1 0001 00\r\n"               => :carriage_return
-  "1 0001 00"                   => :unfinished
+  "1 0001 00"                   => none
+  "1 0001 00\r"                 => :bad_payload
+  "01"                          => :bad_time
+  "9223372036854775808"         => :bad_time
+  "1 01G"                       => :bad_id
+  "1 00012"                     => :bad_payload
+  "1 0001 {"0".repeat(511)}"    => :too_long
+}
+
+// Whether some ending of up to five characters makes a good line. No longer one is ever needed.
+fn can_be_finished(line: [u8], room: Size = 5) -> Bool {
+  _ = parse(concat([line, "\n"])) catch _ {
+    return room > 0 and ["0", " "].any(more => can_be_finished(concat([line, more]), room - 1))
+  }
+
+  true
+}
+
+test "a last line is kept just if some ending would make it good" {
+  whole = each("0 01A0 0F", "9223372036854775807 FFFF 00FF")
+  for size in 1..=whole.size {
+    for last in " 089AGa\r".bytes {
+      line = concat([whole[..size - 1], [last]])
+      if can_be_finished(line) {
+        expect parse(line) == Recording { torn_line: line }
+      } else {
+        expect parse(line) fails BadLine { number: 1, .. }
+      }
+    }
+  }
+}
+
+// A terminal can do this.
+test "input that goes on after a torn line is refused" {
+  var parser = Parser()
+  parser.add("1 0001\n2")
+  _ = parser.finish()
+  expect parser.add("3 0001\n") fails BadLine { number: 2, problem: :unfinished }
 }
 
 // The first version's parser, which takes every line the same way.
@@ -82,7 +120,9 @@ fn plain_parse(text: [u8]) -> Recording fails BadLine {
     end = at + text[at..].find_or_end('\n')
     line = text[at..end]
     if end == text.size and line.size < max_line_size {
-      fail BadLine { number, problem: :unfinished }
+      check_torn_line(line) catch problem { fail BadLine { number, problem } }
+      frames.torn_line = line
+      break
     }
 
     add_plain_frame(line, edit frames, edit table_indexes) catch problem {

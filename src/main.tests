@@ -10,8 +10,8 @@ fn with_tool(scene: fn()) {
   scenarios.run(main, autostart: false, files: [("in", three_frames), ("out", "old")], scene)
 }
 
-fn packed_bytes() -> List<u8> {
-  expect run_command("pack in packed").exit_code == 0
+fn packed_bytes(text: Str = three_frames) -> List<u8> {
+  expect run_command("pack - packed", input: text).exit_code == 0
   read_file_bytes("packed") else panic("pack wrote no file")
 }
 
@@ -39,6 +39,16 @@ test "a torn last line is kept as text, and isn't a frame" with scenarios {
   })
 }
 
+test "a torn line's number has commas, and it may be the only line" with scenarios {
+  (frames, number) = each((0, "1"), (999, "1,000"))
+  text = "5 0100\n".repeat(frames) + "5"
+  with_tool(() => {
+    list = run_command("pack - packed", input: text).stdout
+    expect list.lines()[1] == "Line {number} is cut short, and is kept as it is."
+    expect run_command("unpack packed -") == CommandResult { stdout: text }
+  })
+}
+
 test "a last line that no ending could make good is refused" with scenarios {
   with_tool(() => {
     refused = run_command("pack - out", input: "0 0100 AB\n1000 0100 AC\n2000 01G")
@@ -47,8 +57,9 @@ test "a last line that no ending could make good is refused" with scenarios {
 }
 
 test "a change to any byte of a packed file is noticed" with scenarios {
+  text = three_frames + each("", "1350 00")
   with_tool(() => {
-    packed = packed_bytes()
+    packed = packed_bytes(text)
     for at in 0..packed.size {
       var damaged = copy packed
       damaged[at] ^= u8(1) << (at % 8)
@@ -61,8 +72,9 @@ test "a change to any byte of a packed file is noticed" with scenarios {
 }
 
 test "a packed file that's too short or too long is refused" with scenarios {
+  text = three_frames + each("", "1350 00")
   with_tool(() => {
-    packed = packed_bytes()
+    packed = packed_bytes(text)
     for size in 4..packed.size {
       expect run_command("unpack - out", input: packed[..size])
         == refusal(1, "the packed recording is cut short")
@@ -76,8 +88,8 @@ test "a packed file that's too short or too long is refused" with scenarios {
 
 test "a refused command says why, and changes no file" with scenarios {
   with_tool(() => {
-    expect run_command("pack - out", input: "1 0001\n2 0001 A")
-      == refusal(1, "line 2: the last line has no line feed, so it may have been cut short")
+    expect run_command("pack - out", input: "1 0001\n2 0001 A\n")
+      == refusal(1, "line 2: {lines.Problem.bad_payload.message}")
     expect run_command("unpack in out") == refusal(1, "this isn't a packed recording")
     expect run_command("pack absent out") == refusal(2, "\"absent\": no such file or folder")
     expect run_command("pack in ./in") == refusal(2, "the output would replace the input")

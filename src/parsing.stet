@@ -12,6 +12,7 @@ pub type Parser {
   last_counts: Map<FrameType, Size> = Map(),
   last_total: Size = 0,
   lines_before: Int = 0,
+  torn_line: List<u8> = [],
 }
 
 // A type's payloads so far, `stride` apart, in the first `used` bytes.
@@ -19,15 +20,20 @@ type Rows { bytes: List<u8>, used: Int, stride: u16, frame_type: FrameType }
 
 pub fn Parser.new() -> Parser { Parser {} }
 
-// Takes whole lines. A bad one is numbered from the first that this parser was given.
+// Takes whole lines, but the very last may be torn. A bad one is numbered from the first that this
+// parser was given.
 pub fn Parser.add(edit self, text: [u8]) fails BadLine {
   var at: Size = 0
   while at < text.size {
     number = @lines_before + @times.size + 1
+    if not @torn_line.is_empty() { fail BadLine { number, problem: :unfinished } }
+
     end = at + text[at..].find_or_end('\n')
     line = text[at..end]
     if end == text.size and line.size < max_line_size {
-      fail BadLine { number, problem: :unfinished }
+      check_torn_line(line) catch problem { fail BadLine { number, problem } }
+      @torn_line = line
+      return
     }
 
     @add_line(line) catch problem {
@@ -41,9 +47,26 @@ pub fn Parser.add(edit self, text: [u8]) fails BadLine {
   }
 }
 
+// Fails unless this is all or the start of a good line. If any ending makes it good, the shortest
+// one of zeros does.
+pub fn check_torn_line(line: [u8]) fails Problem {
+  time_end = line.find_or_end(' ')
+  (after_time, zero_id) = (line.size - time_end, " 0000")
+  ending = if after_time <= zero_id.size {
+    zero_id[after_time..]
+  } else if after_time == label_size {
+    "00"
+  } else {
+    "0"[..after_time % 2]
+  }
+
+  var scratch = Parser()
+  scratch.add_line(concat([line, ending]))
+}
+
 // Returns the frames so far, and begins another recording.
 pub fn Parser.finish(edit self) -> Recording {
-  var frames = Recording { order: @order.take(), times: @times.take() }
+  var frames = Recording { order: @order.take(), times: @times.take(), torn_line: @torn_line }
   @last_counts.clear()
   for rows in take @types.take() {
     count = rows.used / rows.stride

@@ -34,7 +34,13 @@ pub inline fn Table.column(self, index: Int) -> edit [u8] { @bytes.chunk(index, 
 pub spec fn Table.byte(self, index: Int, row: Int) -> u8 { @bytes.get(index * @count + row) else 0 }
 
 // Frame i passed at times[i], and its payload is the next unused row of tables[order[i]].
-pub data Recording { tables: List<Table> = [], order: List<u32> = [], times: List<Time> = [] }
+// `torn_line` is the text of a last line that has no line feed, which isn't a frame.
+pub data Recording {
+  tables: List<Table> = [],
+  order: List<u32> = [],
+  times: List<Time> = [],
+  torn_line: List<u8> = [],
+}
 
 // The value of a byte that's the same in every row.
 pub fn Table.constant_at(self, index: Int) -> u8? {

@@ -23,6 +23,7 @@ data CycleEntry {
 
 pub type Report {
   pub readonly frames: Int,
+  is_torn: Bool = false,
   cycles: List<CycleEntry>,
   types: Map<FrameType, TypeEntry>,
 }
@@ -32,6 +33,7 @@ pub fn Report.new() -> Report { Report { frames: 0, cycles: [], types: Map() } }
 pub fn Report.add(edit self, packed: block.Packed) {
   frames = packed.types.sum(found => found.frames)
   @frames += frames
+  if packed.is_torn { @is_torn = true }
   for found in packed.types {
     edit entry = @types.get_or_insert(found.frame_type, TypeEntry {})
     entry.frames += found.frames
@@ -92,6 +94,9 @@ pub fn Report.text(self, packed_size: Int) -> Text {
   }
 
   out += "\n"
+  if @is_torn {
+    out += "Line {(@frames + 1).with_commas()} is cut short, and is kept as it is.\n"
+  }
 
   if @cycles.is_empty() { out += "\nNo polling cycle paid for itself.\n" }
   for cycle in @cycles { out += cycle.text() }
