@@ -25,6 +25,24 @@ pub fn polls_of(cycle: [(u16, Int)], laps: Size) -> List<Poll> {
   polls
 }
 
+// Laps of a bus that polls types from 0100 up, `gap` apart, once in each `period`.
+pub fn evenly_polled(types: Size, gap: Int, period: Int, laps: Size) -> List<Poll> {
+  List.filled_by(laps * types, i => Poll {
+    time: i / types * period + i % types * gap,
+    id: u16(0x100 + i % types),
+  })
+}
+
+// The controller waits for the reply that doesn't come, and then carries on.
+pub fn with_timeout(polls: [Poll], at: Int, wait: Int) -> List<Poll> {
+  polls[..at] + polls[at + 1..].map(poll => Poll { ..poll, time: poll.time + wait })
+}
+
+// As they're logged by a clock that only moves once in `tick` us.
+pub fn rounded_down(polls: [Poll], tick: Int) -> List<Poll> {
+  polls.map(poll => Poll { ..poll, time: poll.time / tick * tick })
+}
+
 pub fn recording_of(polls: [Poll]) -> Recording {
   var text = List<u8>()
   for poll in polls { lines.put_line(edit text, poll.time, poll.id, []) }

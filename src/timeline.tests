@@ -1,5 +1,5 @@
 import random
-import ./helpers { Poll, polls_of, recording_of }
+import ./helpers { Poll, evenly_polled, polls_of, rounded_down, recording_of, with_timeout }
 
 // Checks that the frames come back.
 fn timeline_of(polls: [Poll]) -> Timeline {
@@ -235,11 +235,6 @@ test "wherever a recording begins, just the polls that were missed are counted" 
   expect found.missed_polls == missed and found.extra_frames == 0
 }
 
-// The controller waits for the reply that doesn't come, and then carries on.
-fn with_timeout(polls: [Poll], at: Int, wait: Int) -> List<Poll> {
-  polls[..at] + polls[at + 1..].map(poll => Poll { ..poll, time: poll.time + wait })
-}
-
 test "a missed poll that holds the bus up for a round doesn't lose a long cycle" {
   polls = timetable([(1, 0), (1, 0), (1, 0), (100, 40)], 60_000)
   found = timeline_of(with_timeout(polls, 800, 10_000))
@@ -275,4 +270,32 @@ test "finding the right round again doesn't count as a lap of missed polls" {
 
   // The one that was missed, the round that the wait took, and the slow polls that came late.
   expect timeline_of(with_timeout(polls, 300, 10_000)).missed_polls <= 5
+}
+
+// The ticket's terms for a steady bus with rounded times.
+fn expect_steady(polls: [Poll], tick: Int, lap: Int, period: Int, missed: Int) {
+  found = timeline_of(rounded_down(polls, tick))
+  expect (found.slots.size, found.missed_polls, found.extra_frames) == (lap, i128(missed), 0)
+  expect 1_000 * (found.spacing.sum() - period).abs() <= period
+  expect 16 * found.bytes.size <= 3 * polls.size
+}
+
+test "a steady bus in milliseconds has its own cycle, and no missed polls" {
+  expect_steady(evenly_polled(5, 450, 3_417, 1_000), 1_000, 5, 3_417, missed: 0)
+}
+
+test "one missed poll on rounded times counts as one" {
+  polls = with_timeout(evenly_polled(5, 750, 4_439, 1_000), 1_901, 0)
+  expect_steady(polls, 1_000, 5, 4_439, missed: 1)
+
+  held_up = with_timeout(evenly_polled(6, 450, 4_257, 1_000), 2_201, 300)
+  expect_steady(held_up, 100, 6, 4_257, missed: 1)
+}
+
+test "a missed poll that shifts the pattern of rounding doesn't throw off the rest" {
+  polls = evenly_polled(6, 350, 3_375, 1_000)
+  held_up = with_timeout(polls, 2_401, 450)
+  expect_steady(polls, 1_000, 6, 3_375, missed: 0)
+  expect_steady(held_up, 1_000, 6, 3_375, missed: 1)
+  expect timeline_of(rounded_down(held_up, 1_000)).bytes.size < 198
 }
