@@ -299,3 +299,40 @@ test "a missed poll that shifts the pattern of rounding doesn't throw off the re
   expect_steady(held_up, 1_000, 6, 3_375, missed: 1)
   expect timeline_of(rounded_down(held_up, 1_000)).bytes.size < 198
 }
+
+// A lap of three ticks or more. It's often at or near a simple fraction of a tick, since the
+// rounding then repeats soon, or hardly changes.
+fn draw_period(edit rng: random.Rng, tick: Int) -> Int {
+  parts = rng.between(1, 12)
+  near_fraction = tick * rng.between(1, parts) / parts + rng.between(-1, 1) * rng.below(4)
+  tick * [3, rng.between(3, 40)][rng.below(2)]
+    + [near_fraction.abs(), rng.below(tick)][rng.below(2)]
+}
+
+// 1,000 laps that poll these types, at any offsets and from any time on.
+fn draw_steady_bus(edit rng: random.Rng, ids: [u16], period: Int) -> List<Poll> {
+  busy_time = rng.between(1, period)
+  offsets = ids.map(_ => rng.below(busy_time)).sorted()
+  start = rng.below(1 << 50)
+  List.filled_by(1_000 * ids.size, i => Poll {
+    time: start + i / ids.size * period + offsets[i % ids.size],
+    id: ids[i % ids.size],
+  })
+}
+
+test "on any tick, a steady bus has its own cycle and just its own missed polls" (seed: Int) {
+  set_time_limit(120s)
+  var rng = random.new(seed)
+  tick = [10, 100, 1_000][rng.below(3)]
+  (lap, period) = (rng.between(1, 8), draw_period(edit rng, tick))
+  var polls = draw_steady_bus(edit rng, List.filled_by(lap, id => u16(id)), period)
+
+  // A wait isn't near whole laps. With one type, nothing could tell it from a pause.
+  missed = rng.below(3)
+  for nth in 0..missed {
+    wait = if lap == 1 { 0 } else { rng.below(2) * rng.below(period - tick) }
+    polls = with_timeout(polls, nth * 500 * lap + rng.between(1, 490 * lap), wait)
+  }
+
+  expect_steady(polls, tick, lap, period, missed)
+}
