@@ -4,17 +4,22 @@
 //   if there are any: each one's type and gap, how the clock tracks, and each frame's step
 //   the extra frames' types, and their times since the frame before
 //   for each type that filled a slot: how far each such frame was from its predicted time
+//   only if the clock has a tick, in which those times are counted: how far past one each frame is
 import sorted/numbers
-import ./bus_clock { BusClock, Tracking, max_smoothing, max_tolerance }
+import ./bus_clock { BusClock, Tick, Tracking, max_smoothing, max_tolerance, ticks }
 import ./cycles { Cycle, Slot }
 import ./departures { Coded }
 import ./gap_samples { max_short_gap }
-import ./recording { Recording, Time }
+import ./recording { Recording, Table, Time }
 import ./schedule { each_stretch, extra_code, max_stretch, step_of }
 import ./series { Cursor, Series, escape }
 import ./wire { Malformed }
 
 const all_bits = u64.max_value()
+
+// The tick's place in `ticks` shares a number with the smoothing, as its higher digit in this base.
+// So blocks from before there were ticks still read the same.
+const smoothings = max_smoothing + 1
 
 // How many frames each way of tracking the clock is tried on.
 const trial_size = 8_192
@@ -98,12 +103,14 @@ inline fn delay_before(at: Int, times: [Time]) -> u64 {
   departures.between(if at == 0 { 0 } else { u64(times[at - 1]) }, u64(times[at]), all_bits)
 }
 
-simd fn encode(slots: [Slot], codes: Series, frames: Recording) -> Timeline {
+simd fn encode(slots: [Slot], codes: Series, frames: Recording, tick: Tick = 1) -> Timeline {
+  in_ticks: List<Time> = if tick == 1 { [] } else { frames.times.map(time => time / tick) }
+  times = if tick == 1 { frames.times[..] } else { in_ticks[..] }
   var extra_types = Series {}, extra_delays = Series {}
   codes.each_nonzero((at, code) => {
     if code == extra_code {
       extra_types.push(frames.order[at])
-      extra_delays.push(delay_before(at, frames.times))
+      extra_delays.push(delay_before(at, times))
     }
   })
 
@@ -114,32 +121,38 @@ simd fn encode(slots: [Slot], codes: Series, frames: Recording) -> Timeline {
     wire.put_number(edit out, slot.gap)
   }
 
-  tracking = best_tracking(slots, codes, frames)
+  tracking = best_tracking(slots, codes, frames.tables, times, tick)
+  scale = ticks.find(tick) else panic("the format has no other ticks")
   wire.put_number(edit out, tracking.tolerance)
-  wire.put_number(edit out, tracking.smoothing)
+  wire.put_number(edit out, scale * smoothings + tracking.smoothing)
   for series in [codes, extra_types, extra_delays] {
     wire.put_bytes(edit out, departures.encode(series))
   }
 
-  out.extend(encode_lateness(slots, codes, frames, frames.times.size, tracking))
+  out.extend(encode_lateness(slots, codes, frames.tables, times, tracking))
+  if tick > 1 {
+    remainders = Series.of(times.size, at => u32(frames.times[at] - times[at] * tick))
+    wire.put_bytes(edit out, departures.encode(remainders))
+  }
+
   missed_polls = schedule.count_missed(slots, codes, frames.times)
   Timeline { slots, missed_polls, extra_frames: extra_types.small.size, bytes: out }
 }
 
-// Codes the times of those of the first `count` frames that fill a slot. Each type has a series of
-// its own, since a controller's requests jitter less than a device's replies.
+// Codes those of the first frames' times, in ticks, that fill a slot. Each type has a series of its
+// own, since a controller's requests jitter less than a device's replies.
 simd fn encode_lateness(
   slots: [Slot],
   codes: Series,
-  frames: Recording,
-  count: Size,
+  tables: [Table],
+  times: [Time],
   tracking: Tracking,
 ) -> List<u8> {
   var clock = BusClock(tracking)
-  var by_type = frames.tables.map(rows => Cursor(Series.zeros(min(count, rows.count))))
-  each_stretch(slots, codes, count, (at, skipped_time, filled) => {
+  var by_type = tables.map(rows => Cursor(Series.zeros(min(times.size, rows.count))))
+  each_stretch(slots, codes, times.size, (at, skipped_time, filled) => {
     _ = clock.advance(skipped_time)
-    clock = put_lateness(clock, filled, frames.times[at..at + filled.size], edit by_type)
+    clock = put_lateness(clock, filled, times[at..at + filled.size], edit by_type)
   })
 
   var out = List<u8>()
@@ -228,34 +241,41 @@ simd fn put_lateness(
   clock
 }
 
-fn best_tracking(slots: [Slot], codes: Series, frames: Recording) -> Tracking {
-  count = min(frames.times.size, trial_size)
+fn best_tracking(
+  slots: [Slot],
+  codes: Series,
+  tables: [Table],
+  times: [Time],
+  tick: Tick,
+) -> Tracking {
+  tried = times.first_items(trial_size)
   var errors: List<Int> = [0]
-  each_stretch(slots, codes, count, (start, _, filled) => {
+  each_stretch(slots, codes, tried.size, (start, _, filled) => {
     for i, slot in filled {
       at = start + i
       if at > 0 and codes.small[at] == 0 and codes.small[at - 1] != extra_code {
-        errors.push((cycles.gap_between(frames.times[at - 1], frames.times[at]) - slot.gap).abs())
+        errors.push((cycles.gap_between(times[at - 1] * tick, times[at] * tick) - slot.gap).abs())
       }
     }
   })
 
-  // Jitter is whatever is within twice the error that 98% of the gaps stay under.
+  // Jitter is whatever is within twice the error that 98% of the gaps stay under. A clock that's
+  // less than a tick off has only been misled by the rounding.
   numbers.sort_ints(edit errors)
-  tolerance = 2 * errors[errors.size * 98 / 100]
+  tolerance = max(2 * errors[errors.size * 98 / 100], tick - 1)
   choices =
-    [0, max_smoothing / 2, max_smoothing].map(smoothing => Tracking { tolerance, smoothing })
-  choices.min_by(tracking => encode_lateness(slots, codes, frames, count, tracking).size)
+    [0, max_smoothing / 2, max_smoothing].map(smoothing => Tracking { tolerance, smoothing, tick })
+  choices.min_by(tracking => encode_lateness(slots, codes, tables, tried, tracking).size)
     else panic("there are three choices")
 }
 
 // Passes `visit` the types' indexes and the times of some frames at a time. `counts` has the number
 // of frames of each type, and no type comes more often than that.
 pub fn read(edit input: wire.Reader, counts: [Size], visit: fn([u32], [Time])) fails Malformed {
-  Parts { slots, tracking, codes, extra_types, extra_delays, lateness } =
+  Parts { slots, tracking, codes, extra_types, extra_delays, lateness, remainders } =
     take read_parts(edit input, counts)
   var clock = BusClock(tracking), last_time: Time = 0, extras = 0
-  var delays = extra_delays, by_type = lateness
+  var delays = extra_delays, by_type = lateness, past_tick = Cursor(remainders)
   var order = [u32(0); max_stretch], times: [Time; max_stretch] = [0; max_stretch]
   each_stretch(slots, codes, codes.small.size, (_, skipped_time, filled) => {
     size = max(filled.size, 1)
@@ -271,8 +291,19 @@ pub fn read(edit input: wire.Reader, counts: [Size], visit: fn([u32], [Time])) f
     }
 
     last_time = times[size - 1]
+    if tracking.tick > 1 {
+      to_microseconds(edit times[..size], tracking.tick, edit past_tick)
+    }
+
     visit(order[..size], times[..size])
   })
+}
+
+fn to_microseconds(edit times: [Time], tick: Tick, edit remainders: Cursor) fails Malformed {
+  for edit time in times {
+    remainder = remainders.next() else panic("each frame has a remainder")
+    time = Time.of(i128(time) * tick + remainder) else fail Malformed {}
+  }
 }
 
 simd fn take_lateness(
@@ -316,24 +347,21 @@ simd fn take_lateness(
       }
     }
 
+    predicted = clock.advance(u64(slot.gap))
     prove every sent: List<Time> {
       if are_ready
           and sent.size == slots.size
           and have_lateness(old by_type, old by_type, start, slots, sent, slots.size) {
         slot.index < by_type.size
           and by_type[slot.index].has(by_type[slot.index].at, lateness_at(start, slots, sent, i))
-          and departures.apply(
-            clock.now +% u64(slot.gap),
-            lateness_at(start, slots, sent, i),
-            all_bits,
-          ) == sent[i]
+          and departures.apply(predicted, lateness_at(start, slots, sent, i), all_bits) == sent[i]
       }
     } by {
-      departures.any_value_comes_back(clock.now +% u64(slot.gap), u64(sent[i]), all_bits)
+      departures.any_value_comes_back(predicted, u64(sent[i]), all_bits)
     }
 
     departure = by_type[slot.index].next() else fail Malformed {}
-    time = departures.apply(clock.advance(u64(slot.gap)), departure, all_bits)
+    time = departures.apply(predicted, departure, all_bits)
     clock.observe(time)
     times[i] = Time.of(time) else fail Malformed {}
     order[i] = slot.index
@@ -349,6 +377,7 @@ data Parts {
   extra_types: List<u32>,
   extra_delays: Cursor,
   lateness: List<Cursor>,
+  remainders: Series,
 }
 
 simd fn read_parts(edit input: wire.Reader, counts: [Size]) -> Parts fails Malformed {
@@ -363,7 +392,8 @@ simd fn read_parts(edit input: wire.Reader, counts: [Size]) -> Parts fails Malfo
     Series { small: List.filled(count, u8(extra_code)) }
   } else {
     tracking.tolerance = input.number(max_tolerance)
-    tracking.smoothing = input.number(max_smoothing)
+    both = input.number(ticks.size * smoothings - 1)
+    (tracking.tick, tracking.smoothing) = (ticks[both / smoothings], both % smoothings)
     departures.decode(input.bytes(), count)
   }
 
@@ -387,6 +417,7 @@ simd fn read_parts(edit input: wire.Reader, counts: [Size]) -> Parts fails Malfo
   }
 
   coded.push(extra_delays)
+  remainders = if tracking.tick > 1 { departures.decode(input.bytes(), count) } else { Series {} }
 
   var cursors = List<Cursor>()
   for series in take departures.decode_all(coded) { cursors.push(Cursor(series)) }
@@ -397,5 +428,6 @@ simd fn read_parts(edit input: wire.Reader, counts: [Size]) -> Parts fails Malfo
     extra_types,
     extra_delays: cursors.remove(counts.size),
     lateness: cursors,
+    remainders,
   }
 }

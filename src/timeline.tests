@@ -1,10 +1,7 @@
 import random
 import ./helpers { Poll, evenly_polled, polls_of, rounded_down, recording_of, with_timeout }
 
-// Checks that the frames come back.
-fn timeline_of(polls: [Poll]) -> Timeline {
-  frames = recording_of(polls)
-  found = discover(frames)
+fn expect_to_come_back(frames: Recording, found: Timeline) {
   var input = wire.Reader(found.bytes), order = List<u32>(), times = List<Time>()
   read(edit input, frames.tables.map(rows => rows.count), (indexes, more_times) => {
     order.extend(indexes)
@@ -12,6 +9,13 @@ fn timeline_of(polls: [Poll]) -> Timeline {
   })
 
   expect order == frames.order and times == frames.times
+}
+
+// Checks that the frames come back.
+fn timeline_of(polls: [Poll]) -> Timeline {
+  frames = recording_of(polls)
+  found = discover(frames)
+  expect_to_come_back(frames, found)
   found
 }
 
@@ -270,6 +274,19 @@ test "finding the right round again doesn't count as a lap of missed polls" {
 
   // The one that was missed, the round that the wait took, and the slow polls that came late.
   expect timeline_of(with_timeout(polls, 300, 10_000)).missed_polls <= 5
+}
+
+test "any times come back from a clock with a tick" (polls: List<(Time, Bool)>, gap: cycles.Gap) {
+  frames = recording_of(
+    [Poll { time: 0, id: 0 }] + polls.map(((time, is_extra)) => Poll { time, id: u16(is_extra) })
+  )
+  codes = Series.of(frames.order.size, at => frames.order[at] * u32(extra_code))
+  expect_to_come_back(frames, encode([Slot { index: 0, gap }], codes, frames, each(ticks)))
+}
+
+test "rounding costs next to nothing on a clock with its tick" {
+  frames = recording_of(rounded_down(evenly_polled(1, 0, 3_417, 5_000), 1_000))
+  expect encode([Slot { index: 0, gap: 3_417 }], Series.zeros(5_000), frames, 1_000).bytes.size < 40
 }
 
 // The ticket's terms for a steady bus with rounded times.
