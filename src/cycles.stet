@@ -5,6 +5,7 @@
 // commonest lap is a candidate. A good one holds the types in the proportions that the block has.
 import random
 import sorted/numbers
+import ./bus_clock { Tick }
 import ./gap_samples
 import ./recording { Recording, Time }
 
@@ -19,12 +20,14 @@ pub data Slot { index: u32, gap: Gap }
 // The frame at this position is known to fill this slot.
 pub data Mark { frame: Size = 0, slot: Size = 0 }
 
-// A gap that's within `slack` of its slot's is only jitter. `spacing` has the gaps for the list.
+// A gap that's within `slack` of its slot's is only jitter, or the logger's rounding to `tick`.
+// `spacing` has the gaps for the list.
 pub data Cycle {
   slots: List<Slot> = [],
   slack: Int = 0,
   mark: Mark = Mark {},
   spacing: List<Int> = [],
+  tick: Tick = 1,
 }
 
 // These limit the search, and not what can be packed.

@@ -2,7 +2,7 @@
 //
 // Each frame is placed from the last one that filled a slot, and never by counting from the start.
 // So a missed poll is one step that skips a slot, and the frames after it are as predicted.
-part proofs/schedule
+part rounded_steps, proofs/schedule
 
 import ./cycles { Cycle, Mark, Slot, gap_between }
 import ./departures
@@ -76,17 +76,18 @@ spec fn are_places(places: [Int], slots: [Slot], index: u32) -> Bool {
 }
 
 // offsets[i] is the sum of the first i gaps. A frame is on time if it's within `slack` of its slot.
-type Schedule { slots: List<Slot>, offsets: List<Int>, slack: Int, next: Size }
+type Schedule { slots: List<Slot>, offsets: List<Int>, slack: Int, is_rounded: Bool, next: Size }
   claim @offsets.size == @slots.size + 1
   claim every count, total in @offsets { total == offset(@slots, count) }
 
-fn Schedule.new(take slots: List<Slot>, slack: Int = 0) -> Schedule {
+fn Schedule.new(take slots: List<Slot>, slack: Int = 0, is_rounded: Bool = false) -> Schedule {
   claim result.slots == old slots and result.slack == slack and result.next == 0
+  claim result.is_rounded == is_rounded
 
   var offsets: List<Int> = [0]
   for i, slot in slots { offsets.push(offsets[i] + slot.gap) }
 
-  Schedule { slots, offsets, slack, next: 0 }
+  Schedule { slots, offsets, slack, is_rounded, next: 0 }
 }
 
 fn Schedule.period(self) -> Int { @offsets[@slots.size] }
@@ -95,7 +96,7 @@ fn Schedule.period(self) -> Int { @offsets[@slots.size] }
 // wraps around as all predictions of time do.
 inline fn Schedule.advance(edit self, skipped: Size) -> (u32, u64) {
   spec number = old @next + skipped
-  claim @slots == old @slots and @slack == old @slack
+  claim @slots == old @slots and @slack == old @slack and @is_rounded == old @is_rounded
   claim @slots.size > 0 and @next == (number + 1) % @slots.size
   claim result.0 == @slots[number % @slots.size].index
 
@@ -226,8 +227,10 @@ pub fn align(cycle: Cycle, frames: Recording, gaps: [i32], budget: Int) -> Align
   proved require gap_samples.are_gaps(gaps, frames.times)
 
   // Missed polls are one step, at the frame after them, and every frame that's on time after that
-  // is simply next in turn.
-  claim if result is some(aligned) and is_well_spaced(cycle.slots, cycle.slack) {
+  // is simply next in turn. Rounded times can't settle that alone (rounded_steps.stet).
+  claim if result is some(aligned)
+      and cycle.tick == 1
+      and is_well_spaced(cycle.slots, cycle.slack) {
     are_well_placed(cycle, frames, aligned.codes, frames.order.size)
   }
 
@@ -254,7 +257,8 @@ fn earliest_mark(cycle: Cycle, frames: Recording, budget: Int) -> Mark? {
   }
 
   gaps = gap_samples.short_gaps(mirrored.times)
-  aligned = try align_from(Mark {}, Cycle { slots, slack: cycle.slack }, mirrored, gaps, budget)
+  backward = Cycle { slots, slack: cycle.slack, tick: cycle.tick }
+  aligned = try align_from(Mark {}, backward, mirrored, gaps, budget)
 
   var codes = Cursor(aligned.codes), earliest = mark, slot = mark.slot + 1
   for frame in reverse 0..=mark.frame {
@@ -277,11 +281,13 @@ fn align_from(
 ) -> Alignment? {
   require frames.times.size == frames.order.size, cycle.slots.size > 0
   proved require gap_samples.are_gaps(gaps, frames.times)
-  claim if result is some(aligned) and is_well_spaced(cycle.slots, cycle.slack) {
+  claim if result is some(aligned)
+      and cycle.tick == 1
+      and is_well_spaced(cycle.slots, cycle.slack) {
     are_well_placed(cycle, frames, aligned.codes, frames.order.size)
   }
 
-  var schedule = Schedule(cycle.slots, cycle.slack)
+  var schedule = Schedule(cycle.slots, cycle.slack, is_rounded: cycle.tick > 1)
   places = places_by_type(cycle.slots, frames.tables.size)
   expected = Timetable(cycle)
   var codes = Series.zeros(frames.order.size), bits = slot_bits * cycle.slots.size
@@ -293,7 +299,7 @@ fn align_from(
     invariant i == 0 or codes.number(i - 1) == extra_code or last_filled == frames.times[i - 1]
 
     // The claim holds of the frames so far.
-    invariant if is_well_spaced(cycle.slots, cycle.slack) {
+    invariant if cycle.tick == 1 and is_well_spaced(cycle.slots, cycle.slack) {
       are_well_placed(cycle, frames, codes, i)
     }
 
@@ -301,7 +307,7 @@ fn align_from(
     spec (earlier, next) = (codes, schedule.next)
     wait = if step is :skip(count) { schedule.advance(count).1 } else { 0 }
     due = u64(last_filled else 0) +% wait
-    bits += departures.between(due, u64(frames.times[i]), u64.max_value()).bit_width()
+    bits += schedule.error_bits(step, due, frames.times[i])
     if step != :skip(0) {
       bits += step_bits
       codes.set(i, code_of(step))
@@ -309,7 +315,8 @@ fn align_from(
 
     prove step_of(codes.number(i)) == step
     proof {
-      if is_well_spaced(cycle.slots, cycle.slack)
+      if cycle.tick == 1
+          and is_well_spaced(cycle.slots, cycle.slack)
           and i > 0
           and earlier.number(i - 1) != extra_code {
         prove is_well_placed(cycle, frames, i, next, codes.number(i)) by {
@@ -325,7 +332,7 @@ fn align_from(
       (count, error_bits) = expected.count_on_time(schedule.next, frames.order[i..], gaps[i..])
       proof a_run_in_turn(cycle, frames, gaps, codes, i, count, schedule.next)
       schedule.next = (schedule.next + count) % cycle.slots.size
-      bits += error_bits
+      if not schedule.is_rounded { bits += error_bits }
       i += count
       last_filled = frames.times[i - 1]
     }
@@ -334,6 +341,19 @@ fn align_from(
   }
 
   Alignment { codes, bits }
+}
+
+// Errors from rounding are left out, since the clock predicts them.
+inline fn Schedule.error_bits(self, step: Step, due: u64, time: Time) -> Int {
+  departure = departures.between(due, u64(time), u64.max_value())
+  is_rounding = @is_rounded and step != :extra and departure / 2 <= u64(@slack)
+  if is_rounding { 0 } else { departure.bit_width() }
+}
+
+// How late a frame that's in turn may be, before it's asked whether polls were missed. Rounding
+// alone can delay it past the slots that follow.
+inline fn most_lateness(slack: Int, gap_after: Int, is_rounded: Bool) -> Int {
+  if is_rounded { slack } else { min(slack, gap_after / 2) }
 }
 
 fn places_by_type(slots: [Slot], type_count: Size) -> List<List<Int>> {
@@ -382,7 +402,9 @@ fn Timetable.new(cycle: Cycle) -> Timetable {
     least.push(
       i32(if slot.gap > max_short_gap { i32.max_value() } else { max(0, slot.gap - cycle.slack) })
     )
-    most.push(i32(min(slot.gap + min(cycle.slack, gap_after / 2), max_short_gap)))
+    most.push(
+      i32(min(slot.gap + most_lateness(cycle.slack, gap_after, cycle.tick > 1), max_short_gap))
+    )
   }
 
   // Laps are added until a vector can't pass a whole one, and then as far as a frame looks ahead.
@@ -471,6 +493,7 @@ inline fn Schedule.step_for(
   claim every missed: Size {
     if last_filled is some(time)
         and current < frames.times.size
+        and not @is_rounded
         and is_well_spaced(@slots, @slack)
         and are_places(places, @slots, frames.order[current])
         and is_on_time(
@@ -501,11 +524,18 @@ inline fn Schedule.step_for(
     }
   }
 
-  if is_in_turn and -@slack <= late <= min(@slack, @slots[@after(@next)].gap / 2) {
+  if is_in_turn
+      and -@slack <= late <= most_lateness(@slack, @slots[@after(@next)].gap, @is_rounded) {
     return :skip(0)
   }
 
-  if @skip_by_time(places, elapsed) is some(count) { return :skip(count) }
+  timed = if @is_rounded {
+    @skip_by_rounded_time(places, types, frames, current, elapsed)
+  } else {
+    @skip_by_time(places, elapsed)
+  }
+
+  if timed is some(count) { return :skip(count) }
   if is_in_turn {
     return :skip(@skip_by_spacing(places, frames, current) else 0)
   }

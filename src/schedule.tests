@@ -1,6 +1,6 @@
 import random
 import ./gap_samples { short_gaps }
-import ./helpers { Poll, polls_of, recording_of }
+import ./helpers { Poll, polls_of, recording_of, rounded_down, with_timeout }
 
 // Type 2 is polled in every other round. The identifiers are also the tables' indexes.
 const cycle: List<(u16, Int)> = [(0, 900), (1, 100), (2, 100), (0, 800), (1, 100)]
@@ -8,7 +8,7 @@ const steady: List<Poll> = polls_of(cycle, 8)
 
 // Aligns every frame by itself, as the first version did.
 fn plain_alignment(polled: Cycle, frames: Recording) -> Alignment {
-  var schedule = Schedule(polled.slots, polled.slack), last_filled: Time? = none
+  var schedule = Schedule(polled.slots, polled.slack, polled.tick > 1), last_filled: Time? = none
   var found = Alignment { codes: Series {}, bits: slot_bits * polled.slots.size }
   types = List.filled_by(
     polled.slots.size + types_compared(polled.slots.size),
@@ -20,7 +20,9 @@ fn plain_alignment(polled: Cycle, frames: Recording) -> Alignment {
     wait = if step is :skip(count) { schedule.advance(count).1 } else { 0 }
     error =
       departures.between(u64(last_filled else 0) +% wait, u64(frames.times[i]), u64.max_value())
-    found.bits += error.bit_width() + if step == :skip(0) { 0 } else { step_bits }
+    is_rounding = polled.tick > 1 and step != :extra and error <= u64(2 * polled.slack + 1)
+    if not is_rounding { found.bits += error.bit_width() }
+    if step != :skip(0) { found.bits += step_bits }
     found.codes.push(code_of(step))
     if step != :extra { last_filled = frames.times[i] }
   }
@@ -83,7 +85,38 @@ test "frames are aligned in vectors just as they are one at a time" (seed: Int) 
   }
 
   _ = steps_for(
-    Cycle { slots: polled.map(((index, gap)) => Slot { index, gap }), slack: rng.below(12) },
+    Cycle {
+      slots: polled.map(((index, gap)) => Slot { index, gap }),
+      slack: rng.below(12),
+      tick: each(1, 10),
+    },
     polls,
   )
+}
+
+// Type 0 is polled three times within a millisecond.
+const crowded: List<(u16, Int)> = [(0, 2_417), (1, 200), (0, 200), (2, 200), (0, 200), (3, 200)]
+
+fn surprises_in_milliseconds(polls: [Poll]) -> List<(Int, Step)> {
+  slots = crowded.map(((index, gap)) => Slot { index, gap })
+  steps_for(Cycle { slots, slack: 1_125, tick: 1_000 }, rounded_down(polls, 1_000))
+}
+
+test "on rounded times, a missed poll is one step though the bus waits for it" {
+  (at, wait) = (each(60..72), each(0, 450, 1_500, 2_500))
+  expect surprises_in_milliseconds(with_timeout(polls_of(crowded, 20), at, wait))
+    == [(at, :skip(1))]
+}
+
+test "on rounded times, a run of missed polls is one step" {
+  (polls, at, missed) = (polls_of(crowded, 40), each(60..66), each(2, 5, 6, 7, 60))
+  found = surprises_in_milliseconds(polls[..at] + polls[at + missed..])
+
+  // The step comes a frame later if the first one happens to be in turn and on time.
+  expect found == [(at, :skip(missed))] or found == [(at + 1, :skip(missed))]
+}
+
+test "on rounded times, a repeated frame is an extra" {
+  (polls, at) = (polls_of(crowded, 20), each(60..72))
+  expect surprises_in_milliseconds(polls[..at] + polls[at - 1..]) == [(at, :extra)]
 }

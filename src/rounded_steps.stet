@@ -1,0 +1,90 @@
+// Places a frame that's out of turn or late, when times are rounded. It can then be on time for
+// several slots, or for a wrong one after a short wait, so the frames around it have to agree.
+part of schedule
+
+// The times of at least this many coming frames are compared, if the block has them.
+const min_times_compared = 32
+
+// A pause is judged by this many frames on each side.
+const pause_witnesses = 8
+
+// Returns none if it's for the order alone to decide.
+fn Schedule.skip_by_rounded_time(
+  self,
+  places: [Int],
+  types: [u32],
+  frames: Recording,
+  current: Int,
+  elapsed: Int,
+) -> Int? {
+  on_time = @skips_on_time(places, elapsed).filter(skip => {
+    skip < @slots.size or @could_be_whole_laps(skip, frames, current)
+  })
+
+  if on_time.first_where(skip => @leads_on(skip, types, frames, current)) is some(skip) {
+    return skip
+  }
+
+  // The frame may be an extra, if those after it carry on without it.
+  if @slots[@next].index != frames.order[current] and @runs_from(@next, types, frames, current) {
+    return none
+  }
+
+  after_wait = @nearest(places).map(at => @skip_to(at))
+  after_wait.first_where(skip => @leads_on(skip, types, frames, current)) else on_time.first()
+}
+
+// The skips to these slots, in any lap, for which a frame is on time after `elapsed`, least first.
+fn Schedule.skips_on_time(self, places: [Int], elapsed: Int) -> List<Size> {
+  var skips = List<Size>()
+  if @period() == 0 { return skips }
+
+  target = @offsets[@next] + elapsed
+  lap = max(0, target - @slack - 1) / @period()
+  too_early = places.partition_point(at => lap * @period() + @offsets[at + 1] < target - @slack)
+  first = max(places.partition_point(at => at < @next), lap * places.size + too_early)
+  for turn in first..first + max_slots_tried {
+    (slot, error) = @slot_at_turn(places, turn, target)
+    if error > @slack { break }
+    skips.push(Size.of(slot - @next) else break)
+  }
+
+  skips
+}
+
+// Whether the coming frames are in step, if frame `current` takes this skip.
+fn Schedule.leads_on(self, skip: Int, types: [u32], frames: Recording, current: Int) -> Bool {
+  @runs_from((@next + skip + 1) % @slots.size, types, frames, current)
+}
+
+// Whether a lap of the frames after `current` is in turn from slot `start` on, and the first of
+// them are on time too.
+fn Schedule.runs_from(self, start: Size, types: [u32], frames: Recording, current: Int) -> Bool {
+  left = frames.order.size - current - 1
+  timed = min(max(@slots.size, min_times_compared), coming(frames, current).size)
+  @frames_in_turn(start, types, frames, current) >= min(@slots.size, left)
+    and @frames_on_time(start, frames, current) >= timed
+}
+
+// Whether the frames on both sides of a pause keep to one timetable, if it took this skip. The two
+// next to it can't show that, as their rounding may hide a wait of two ticks. With one slot there's
+// no order to show a missed poll, so they have to do.
+fn Schedule.could_be_whole_laps(self, skip: Int, frames: Recording, current: Int) -> Bool {
+  size = @slots.size
+  if size == 1 { return true }
+
+  // How long after its slot each witness came. Slots are numbered from the start of this lap.
+  var lateness = List<i128>()
+  for (frame, slot, direction) in [(current - 1, @next - 1, -1), (current, @next + skip, 1)] {
+    for nth in 0..pause_witnesses {
+      (at, number) = (frame + nth * direction, slot + nth * direction)
+      place = number.floor_mod(size)
+      if frames.order.get(at) != @slots[place].index { break }
+
+      due = number.floor_div(size) * @period() + @offsets[place + 1]
+      lateness.push(i128(frames.times[at]) - due)
+    }
+  }
+
+  (lateness.max() else 0) - (lateness.min() else 0) <= @slack
+}
