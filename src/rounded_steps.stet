@@ -5,33 +5,46 @@ part of schedule
 // The times of at least this many coming frames are compared, if the block has them.
 const min_times_compared = 32
 
-// A pause is judged by this many frames on each side.
-const pause_witnesses = 8
+// A pause is judged by this many laps on each side, or by `lookahead` frames if that's fewer.
+const laps_around_pause = 4
 
 // Returns none if it's for the order alone to decide.
-fn Schedule.skip_by_rounded_time(
+fn Schedule.step_by_rounded_time(
   self,
   places: [Int],
   types: [u32],
   frames: Recording,
   current: Int,
   elapsed: Int,
-) -> Int? {
+) -> Step? {
   on_time = @skips_on_time(places, elapsed).filter(skip => {
     skip < @slots.size or @could_be_whole_laps(skip, frames, current)
   })
 
   if on_time.first_where(skip => @leads_on(skip, types, frames, current)) is some(skip) {
-    return skip
+    return :skip(skip)
   }
 
-  // The frame may be an extra, if those after it carry on without it.
-  if @slots[@next].index != frames.order[current] and @runs_from(@next, types, frames, current) {
-    return none
-  }
+  if @carries_on_without(types, frames, current, elapsed) { return :extra }
 
   after_wait = @nearest(places).map(at => @skip_to(at))
-  after_wait.first_where(skip => @leads_on(skip, types, frames, current)) else on_time.first()
+  likeliest = after_wait.first_where(skip => @leads_on(skip, types, frames, current))
+  :skip(try (likeliest else on_time.first()))
+}
+
+// Whether the frames after `current` are in step if it's left out.
+fn Schedule.carries_on_without(
+  self,
+  types: [u32],
+  frames: Recording,
+  current: Int,
+  elapsed: Int,
+) -> Bool {
+  slot = @slots[@next]
+  frames.order.get(current + 1) == slot.index
+    and (elapsed + gap_between(frames.times[current], frames.times[current + 1]) - slot.gap).abs()
+      <= @slack
+    and @leads_on(0, types, frames, current + 1)
 }
 
 // The skips to these slots, in any lap, for which a frame is on time after `elapsed`, least first.
@@ -52,14 +65,10 @@ fn Schedule.skips_on_time(self, places: [Int], elapsed: Int) -> List<Size> {
   skips
 }
 
-// Whether the coming frames are in step, if frame `current` takes this skip.
+// Whether a lap of the coming frames is in turn if frame `current` takes this skip, and the first
+// of them are on time too.
 fn Schedule.leads_on(self, skip: Int, types: [u32], frames: Recording, current: Int) -> Bool {
-  @runs_from((@next + skip + 1) % @slots.size, types, frames, current)
-}
-
-// Whether a lap of the frames after `current` is in turn from slot `start` on, and the first of
-// them are on time too.
-fn Schedule.runs_from(self, start: Size, types: [u32], frames: Recording, current: Int) -> Bool {
+  start = (@next + skip + 1) % @slots.size
   left = frames.order.size - current - 1
   timed = min(max(@slots.size, min_times_compared), coming(frames, current).size)
   @frames_in_turn(start, types, frames, current) >= min(@slots.size, left)
@@ -73,10 +82,10 @@ fn Schedule.could_be_whole_laps(self, skip: Int, frames: Recording, current: Int
   size = @slots.size
   if size == 1 { return true }
 
-  // How long after its slot each witness came. Slots are numbered from the start of this lap.
+  // How long after its slot each of them came. Slots are numbered from the start of this lap.
   var lateness = List<i128>()
   for (frame, slot, direction) in [(current - 1, @next - 1, -1), (current, @next + skip, 1)] {
-    for nth in 0..pause_witnesses {
+    for nth in 0..min(laps_around_pause * size, lookahead) {
       (at, number) = (frame + nth * direction, slot + nth * direction)
       place = number.floor_mod(size)
       if frames.order.get(at) != @slots[place].index { break }

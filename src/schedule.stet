@@ -221,6 +221,20 @@ spec fn are_well_placed(cycle: Cycle, frames: Recording, codes: Series, count: I
   }
 }
 
+// The cycle that takes the fewest bits, or the first of those that do.
+pub fn best_of(candidates: [Cycle], frames: Recording, gaps: [i32]) -> (Cycle, Alignment)? {
+  proved require gap_samples.are_gaps(gaps, frames.times)
+
+  var best: (Cycle, Alignment)? = none, fewest_bits = Int.max_value()
+  for cycle in candidates {
+    aligned = align(cycle, frames, gaps, fewest_bits) else continue
+    fewest_bits = aligned.bits
+    best = (cycle, aligned)
+  }
+
+  best
+}
+
 // Returns none if the bits would reach `budget`. `gaps` are the frames' `short_gaps`.
 pub fn align(cycle: Cycle, frames: Recording, gaps: [i32], budget: Int) -> Alignment? {
   require frames.times.size == frames.order.size, cycle.slots.size > 0
@@ -529,13 +543,12 @@ inline fn Schedule.step_for(
     return :skip(0)
   }
 
-  timed = if @is_rounded {
-    @skip_by_rounded_time(places, types, frames, current, elapsed)
-  } else {
-    @skip_by_time(places, elapsed)
+  if @is_rounded {
+    if @step_by_rounded_time(places, types, frames, current, elapsed) is some(step) { return step }
+  } else if @skip_by_time(places, elapsed) is some(count) {
+    return :skip(count)
   }
 
-  if timed is some(count) { return :skip(count) }
   if is_in_turn {
     return :skip(@skip_by_spacing(places, frames, current) else 0)
   }

@@ -120,3 +120,9 @@ test "on rounded times, a repeated frame is an extra" {
   (polls, at) = (polls_of(crowded, 20), each(60..72))
   expect surprises_in_milliseconds(polls[..at] + polls[at - 1..]) == [(at, :extra)]
 }
+
+test "on rounded times, two missed polls don't make the frame between them an extra" {
+  (polls, at) = (polls_of(crowded, 20), each(60..72))
+  found = surprises_in_milliseconds(polls[..at] + [polls[at + 1]] + polls[at + 3..])
+  expect found.map(((_, step)) => step) is [:skip(1), :skip(1)] | [:skip(2)]
+}

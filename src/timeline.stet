@@ -11,6 +11,7 @@ import ./cycles { Cycle, Slot }
 import ./departures { Coded }
 import ./gap_samples { max_short_gap }
 import ./recording { Recording, Table, Time }
+import ./rounding
 import ./schedule { each_stretch, extra_code, max_stretch, step_of }
 import ./series { Cursor, Series, escape }
 import ./wire { Malformed }
@@ -42,17 +43,10 @@ pub fn discover(frames: Recording) -> Timeline {
     or (result.spared == without.bytes.size and result.bytes.size < result.spared)
 
   gaps = gap_samples.short_gaps(frames.times)
-  best = best_cycle(frames, gaps)
+  best = with_best_cycle(frames, gaps)
   without_cycle = encode_without_cycle(frames, gaps)
-  (cycle, codes) = best else return without_cycle
-  keep_if_it_pays(
-    Timeline {
-      ..encode(cycle.slots, codes, frames),
-      spared: without_cycle.bytes.size,
-      spacing: cycle.spacing,
-    },
-    without_cycle,
-  )
+  with_cycle = best else return without_cycle
+  keep_if_it_pays(Timeline { ..with_cycle, spared: without_cycle.bytes.size }, without_cycle)
 }
 
 fn keep_if_it_pays(take with_cycle: Timeline, take without: Timeline) -> Timeline {
@@ -66,18 +60,39 @@ fn keep_if_it_pays(take with_cycle: Timeline, take without: Timeline) -> Timelin
   if with_cycle.bytes.size < without.bytes.size { with_cycle } else { without }
 }
 
-// Returns it with the codes of the frames' steps through it.
-fn best_cycle(frames: Recording, gaps: [i32]) -> (Cycle, Series)? {
+// Only the times say whether they were rounded, so both readings of them may be tried.
+fn with_best_cycle(frames: Recording, gaps: [i32]) -> Timeline? {
   proved require gap_samples.are_gaps(gaps, frames.times)
 
-  var best: (Cycle, Series)? = none, fewest_bits = Int.max_value()
-  for cycle in take cycles.candidates(frames, gaps) {
-    aligned = schedule.align(cycle, frames, gaps, fewest_bits) else continue
-    fewest_bits = aligned.bits
-    best = (cycle, aligned.codes)
+  candidates = cycles.candidates(frames, gaps)
+  fit = rounding.fit(candidates, frames, gaps) else return as_exact(candidates, frames, gaps)
+  rounded = encode_cycle(fit.cycle, fit.aligned.codes, frames)
+
+  // A poor cycle mustn't be kept for what the tick alone saves.
+  is_poor = fit.aligned.bits > frames.order.size
+  if is_poor and rounded.bytes.size >= size_without_cycle(frames, fit.cycle.tick) {
+    return as_exact(candidates, frames, gaps)
   }
 
-  best
+  exact = as_exact(candidates, frames, gaps) else return rounded
+  if rounded.bytes.size < exact.bytes.size { rounded } else { exact }
+}
+
+fn as_exact(candidates: [Cycle], frames: Recording, gaps: [i32]) -> Timeline? {
+  proved require gap_samples.are_gaps(gaps, frames.times)
+
+  (cycle, aligned) = try schedule.best_of(candidates, frames, gaps)
+  encode_cycle(cycle, aligned.codes, frames)
+}
+
+fn encode_cycle(cycle: Cycle, codes: Series, frames: Recording) -> Timeline {
+  Timeline { ..encode(cycle.slots, codes, frames, cycle.tick), spacing: cycle.spacing }
+}
+
+// What it would be if the times were counted in ticks.
+fn size_without_cycle(frames: Recording, tick: Tick) -> Int {
+  in_ticks = Recording { order: frames.order, times: frames.times.map(time => time / tick) }
+  encode_without_cycle(in_ticks, gap_samples.short_gaps(in_ticks.times)).bytes.size
 }
 
 // Every frame is then an extra.

@@ -353,3 +353,41 @@ test "on any tick, a steady bus has its own cycle and just its own missed polls"
 
   expect_steady(polls, tick, lap, period, missed)
 }
+
+test "a rounded cycle is found though a fragment of it has the types in the same proportions" {
+  ids: List<u16> = [2, 3, 2, 1, 3, 1]
+  polls = polls_of(ids.map(id => (id, 4_766)), 1_000)
+  expect_steady(polls, 1_000, 6, 6 * 4_766, missed: 0)
+}
+
+test "a stray time that's off the tick comes back, and changes nothing else" {
+  lap = each(1, 5)
+  var polls = rounded_down(evenly_polled(lap, 450, 3_417, 1_000), 1_000)
+  undisturbed = timeline_of(polls)
+  polls[each(0, 1, 500, 999)].time += each(1, 999, 1_007)
+  found = timeline_of(polls)
+  expect found.slots.size == lap and found.missed_polls == 0 and found.spacing.sum() == 3_417
+
+  // It pays for its remainder, and in a wrong tick also for misleading the clock.
+  expect found.bytes.size <= undisturbed.bytes.size + 24
+}
+
+test "rounding costs less than exact times do, with jitter, drift or several rates" {
+  var rng = random.new(1)
+  (jitter, tick) = (each(1, 8, 200), each(10, 100, 1_000))
+  polls = timetable([(1, 0), (1, 0), (1, 0), (2, 1), (10, 4)], 3_000)
+    .map(poll => Poll { ..poll, time: poll.time + poll.time / 27_027 + rng.below(jitter) })
+  found = timeline_of(rounded_down(polls, tick))
+  expect found.slots.size == 36 and found.missed_polls == 0 and found.extra_frames == 0
+  expect found.bytes.size < timeline_of(polls).bytes.size
+}
+
+test "rounding doesn't make a cycle of frames that come at random" {
+  var rng = random.new(1), time = 0
+  polls = List.filled_by(5_000, _ => {
+    time += rng.below(20_000)
+    Poll { time, id: u16(rng.below(4)) }
+  })
+
+  expect timeline_of(rounded_down(polls, each(10, 1_000))).slots == []
+}
