@@ -31,7 +31,7 @@ pub data Cycle {
 }
 
 // These limit the search, and not what can be packed.
-const max_polls_per_lap = 12
+pub const max_polls_per_lap = 12
 const max_anchors_per_rate = 8
 const max_laps_compared = 512
 const max_laps_for_jitter = 7
@@ -313,14 +313,18 @@ fn timed(laps: Laps, first: Int, frames: Recording, gaps: [i32]) -> Cycle {
     }
   }
 
-  mean_gap = slots.sum(slot => slot.gap) / slots.size
   spacing = spacing_of(laps, slots, frames.times)
   Cycle {
     slots: slots[first..] + slots[..first],
-    slack: min(spread, mean_gap / 4),
+    slack: slack_for(slots, spread),
     mark: Mark { frame: early_example(laps, slots, frames) + first, slot: 0 },
     spacing: spacing[first..] + spacing[..first],
   }
+}
+
+// The slack for gaps that vary by `spread`, up to a quarter of the mean gap.
+pub fn slack_for(slots: [Slot], spread: Int) -> Int {
+  min(spread, slots.sum(slot => slot.gap) / slots.size / 4)
 }
 
 // Times that are this close are listed as the same.

@@ -90,8 +90,10 @@ fn Schedule.could_be_whole_laps(self, skip: Int, frames: Recording, current: Int
       place = number.floor_mod(size)
       if frames.order.get(at) != @slots[place].index { break }
 
-      due = number.floor_div(size) * @period() + @offsets[place + 1]
-      lateness.push(i128(frames.times[at]) - due)
+      late = i128(frames.times[at]) - (number.floor_div(size) * @period() + @offsets[place + 1])
+      is_past_another_pause = nth > 0 and direction * (late - lateness[lateness.size - 1]) > @slack
+      if is_past_another_pause { break }
+      lateness.push(late)
     }
   }
 

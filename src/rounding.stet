@@ -8,13 +8,22 @@ import ./bus_clock { Tick, ticks }
 import ./cycles { Cycle, Slot, max_gap }
 import ./gap_samples
 import ./recording { Recording, Table, Time }
+import ./rhythm { Rhythm }
 import ./schedule { Alignment, extra_code, step_of }
 import ./series { Cursor, Series }
 
 // A tick is judged by this many times, of which three in four have to be on it.
 const times_sampled = 256
 
-pub data Fit { cycle: Cycle, aligned: Alignment }
+// In a shorter lap than this, rounding can hide a missed poll.
+const min_lap_ticks = 3
+
+// `is_steady` if the cycle and the rounding are all that it takes to explain the times.
+pub data Fit { cycle: Cycle, aligned: Alignment, is_steady: Bool }
+
+pub fn has_short_laps(cycle: Cycle) -> Bool {
+  cycle.slots.sum(slot => slot.gap) < min_lap_ticks * cycle.tick
+}
 
 // Returns none if the times don't look rounded. `gaps` are the frames' `short_gaps`.
 pub fn fit(candidates: [Cycle], frames: Recording, gaps: [i32]) -> Fit? {
@@ -29,17 +38,36 @@ pub fn fit(candidates: [Cycle], frames: Recording, gaps: [i32]) -> Fit? {
   }
 
   rounded_gaps = gap_samples.short_gaps(rounded.times)
-  tried = orders.map(cycle => Cycle { ..cycle, tick, slack: max(cycle.slack, least_slack(tick)) })
-  (rough, first_try) = try schedule.best_of(tried, rounded, rounded_gaps)
+  var (rough, aligned) =
+    try schedule.best_of(orders.map(cycle => on_tick(cycle, tick)), rounded, rounded_gaps)
 
-  cycle = refitted(rough, first_try.codes, rounded.times)
-  Fit { cycle, aligned: try schedule.align(cycle, rounded, rounded_gaps, Int.max_value()) }
+  found =
+    rhythm.find(whole_laps(types_of(rough), frames.order), rough.slots.size, rounded.times, tick)
+  if found is some(uneven) and uneven.rounds > 1 {
+    rough = on_tick(uneven.cycle_of(rough, rounded.times), tick)
+    aligned = try schedule.align(rough, rounded, rounded_gaps, Int.max_value())
+  }
+
+  cycle = refitted(rough, aligned.codes, rounded.times)
+
+  // Uneven rounds that never vary, or a stray time in lap after lap, are an exact bus's.
+  strays = frames.times.count(time => time % tick != 0)
+  is_steady = found is some(Rhythm { rounds, spread, .. })
+    and (spread == tick or (spread == 0 and rounds == 1))
+    and 16 * strays * cycle.slots.size <= frames.times.size
+  Fit {
+    cycle,
+    aligned: try schedule.align(cycle, rounded, rounded_gaps, Int.max_value()),
+    is_steady,
+  }
 }
 
 fn types_of(cycle: Cycle) -> List<u32> { cycle.slots.map(slot => slot.index) }
 
 // Rounding moves a gap by up to a tick, and the gap itself is only an estimate.
-fn least_slack(tick: Tick) -> Int { tick + tick / 8 }
+fn on_tick(cycle: Cycle, tick: Tick) -> Cycle {
+  Cycle { ..cycle, tick, slack: max(cycle.slack, tick + tick / 8) }
+}
 
 // The longest tick that most times are on, and by which a gap varies. An exact bus may have round
 // numbers too, but then its gaps stay as they are.
@@ -52,10 +80,15 @@ fn tick_of(orders: [Cycle], frames: Recording, gaps: [i32]) -> Tick? {
   if common.is_empty() { return none }
 
   for cycle in orders {
-    // If one type is polled at each tick, a gap of two is a missed poll.
-    if cycle.slots is [only] and common.last() == only.gap { break }
-
     (starts, lap) = (whole_laps(types_of(cycle), frames.order), cycle.slots.size)
+
+    // If one type is polled at each tick and never rests, a gap of two is a missed poll.
+    if cycle.slots is [only]
+        and common.last() == only.gap
+        and (rhythm.find(starts, lap, frames.times, only.gap)?.rounds else 1) == 1 {
+      break
+    }
+
     if common.last_where(tick => varies_by(tick, starts, lap, gaps)) is some(tick) { return tick }
     if 2 * starts.size * lap > frames.order.size { break }
   }
@@ -63,11 +96,15 @@ fn tick_of(orders: [Cycle], frames: Recording, gaps: [i32]) -> Tick? {
   none
 }
 
-// Whether a gap changes by just a tick from one of these laps to the next.
+// Whether a gap in one of these laps is just a tick from what it was shortly before. That needn't
+// be in the last lap, since they may only be rounds of a longer cycle.
 fn varies_by(tick: Tick, starts: [u32], lap: Size, gaps: [i32]) -> Bool {
   any nth in 1..starts.size {
-    (earlier, later) = (gaps[starts[nth - 1]..][..lap], gaps[starts[nth]..][..lap])
-    any i in 0..lap { (later[i] - earlier[i]).abs() == tick }
+    now = gaps[starts[nth]..][..lap]
+    now != gaps[starts[nth - 1]..][..lap]
+      and starts[..nth].last_items(cycles.max_polls_per_lap).any(start => {
+        any i in 0..lap { (now[i] - gaps[start + i]).abs() == tick }
+      })
   }
 }
 

@@ -126,3 +126,9 @@ test "on rounded times, two missed polls don't make the frame between them an ex
   found = surprises_in_milliseconds(polls[..at] + [polls[at + 1]] + polls[at + 3..])
   expect found.map(((_, step)) => step) is [:skip(1), :skip(1)] | [:skip(2)]
 }
+
+test "on rounded times, whole laps that are missed soon after others still count" {
+  polls = polls_of(crowded, 40)
+  expect surprises_in_milliseconds(polls[..61] + polls[73..85] + polls[91..])
+    == [(61, :skip(12)), (73, :skip(6))]
+}

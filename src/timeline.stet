@@ -22,6 +22,9 @@ const all_bits = u64.max_value()
 // So blocks from before there were ticks still read the same.
 const smoothings = max_smoothing + 1
 
+// The bytes that a slot seldom exceeds, if its gap is a few ticks at most.
+const max_slot_size = 4
+
 // How many frames each way of tracking the clock is tried on.
 const trial_size = 8_192
 
@@ -68,6 +71,10 @@ fn with_best_cycle(frames: Recording, gaps: [i32]) -> Timeline? {
   fit = rounding.fit(candidates, frames, gaps) else return as_exact(candidates, frames, gaps)
   rounded = encode_cycle(fit.cycle, fit.aligned.codes, frames)
 
+  // The rounding's own pattern may be smaller to code as a longer cycle, but it isn't the bus's.
+  has_short_laps = rounding.has_short_laps(fit.cycle)
+  if fit.is_steady and not has_short_laps { return rounded }
+
   // A poor cycle mustn't be kept for what the tick alone saves.
   is_poor = fit.aligned.bits > frames.order.size
   if is_poor and rounded.bytes.size >= size_without_cycle(frames, fit.cycle.tick) {
@@ -75,7 +82,10 @@ fn with_best_cycle(frames: Recording, gaps: [i32]) -> Timeline? {
   }
 
   exact = as_exact(candidates, frames, gaps) else return rounded
-  if rounded.bytes.size < exact.bytes.size { rounded } else { exact }
+
+  // Exact times count missed polls better in short laps, so having fewer slots isn't enough there.
+  margin = if has_short_laps { max_slot_size * exact.slots.size } else { 0 }
+  if rounded.bytes.size + margin < exact.bytes.size { rounded } else { exact }
 }
 
 fn as_exact(candidates: [Cycle], frames: Recording, gaps: [i32]) -> Timeline? {

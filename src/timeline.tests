@@ -391,3 +391,41 @@ test "rounding doesn't make a cycle of frames that come at random" {
 
   expect timeline_of(rounded_down(polls, each(10, 1_000))).slots == []
 }
+
+test "a rounded bus is listed with its shortest cycle, though the pattern would pack smaller" {
+  expect_steady(evenly_polled(1, 0, 35, 1_000), 10, 1, 35, missed: 0)
+  expect_steady(evenly_polled(2, 300, 3_500, 1_000), 1_000, 2, 3_500, missed: 0)
+}
+
+test "equal rounds with a rest between them are one cycle on rounded times too" (seed: Int) {
+  set_time_limit(120s)
+  var rng = random.new(seed)
+  (tick, types, rounds) = ([10, 100, 1_000][rng.below(3)], rng.between(1, 3), rng.between(2, 12))
+  gap = [rng.between(1, 3 * tick), tick * rng.between(1, 3)][rng.below(2)]
+  var cycle = List.filled_by(types * rounds, i => (u16(i % types), gap))
+  cycle[0].1 += rng.between(3 * tick, 8 * tick)
+
+  all = polls_of(cycle, 1_000)[rng.below(cycle.size)..]
+  wait = if types == 1 { 0 } else { rng.below(2 * tick) }
+  polls = with_timeout(all, rng.between(cycle.size, all.size - cycle.size), wait)
+  expect_steady(polls, tick, cycle.size, cycle.sum(((_, each_gap)) => each_gap), missed: 1)
+}
+
+test "an exact bus in round numbers keeps a rhythm that rounding couldn't give" {
+  gaps: List<Int> =
+    each([3_000, 5_000], [4_000, 4_000, 5_000, 5_000], [1_000, 2_000, 5_000], [1_000, 2_000])
+  polls = with_timeout(polls_of(gaps.map(gap => (u16(1), gap)), 1_000), 701, 0)
+  frames = recording_of(polls)
+  short_gaps = gap_samples.short_gaps(frames.times)
+  found = timeline_of(polls)
+  expect found.slots.size == gaps.size and found.missed_polls == 1
+  expect found.bytes == as_exact(cycles.candidates(frames, short_gaps), frames, short_gaps)?.bytes
+}
+
+test "an exact bus that polls one type each millisecond still has its missed polls counted" {
+  var rng = random.new(1)
+  all = polls_of([(1, 1_000)], 5_000)
+  one_in = each(10, 100, 1_000)
+  polls = all[..1] + all[1..4_999].filter(_ => rng.below(one_in) > 0) + all[4_999..]
+  expect timeline_of(polls).missed_polls == all.size - polls.size
+}
