@@ -17,7 +17,8 @@ pub type Smoothing = Int where 0 <= it <= max_smoothing
 pub const max_tolerance = 1 << 42
 pub const max_smoothing = 6
 
-// The clock follows 1 / 2^smoothing of an error that's at most `tolerance`.
+// The clock follows 1 / 2^smoothing of its error, if it's within `tolerance` of the logged time, or
+// of the middle of the logged tick. Otherwise it's set to that.
 pub data Tracking { tolerance: Tolerance = 0, smoothing: Smoothing = 0, tick: Tick = 1 }
 
 // `fraction` is how far the clock is past `now`, in steps of 1 / 2^smoothing. It starts at a half,
@@ -46,21 +47,23 @@ pub inline fn BusClock.observe(edit self, time: u64) {
     @now == time
   }
 
-  // Nor does a frame that's in the predicted tick move the clock.
-  claim if old @fraction < 1 << @tracking.smoothing and time == old @now / u64(@tracking.tick) {
+  // Nor does a frame that's in the predicted tick move a clock that tolerates the rounding.
+  claim if old @fraction < 1 << @tracking.smoothing
+      and @tracking.tolerance >= @tracking.tick
+      and time == old @now / u64(@tracking.tick) {
     @now == old @now
   }
 
   tick = @tracking.tick
-  var error = Int.wrap(time -% @now), middle = time
-  if tick > 1 {
-    start = time *% u64(tick)
-    to_start = Int.wrap(start -% @now)
-    error = if to_start >= 0 { to_start } else { min(0, to_start + tick - 1) }
-    middle = start +% u64(tick / 2)
-  }
+  middle = if tick == 1 { time } else { time *% u64(tick) +% u64(tick / 2) }
+  distance = Int.wrap(middle -% @now)
+  if -@tracking.tolerance <= distance <= @tracking.tolerance {
+    error = if tick == 1 {
+      distance
+    } else {
+      distance - distance.clamp(tick / 2 - tick + 1, tick / 2)
+    }
 
-  if -@tracking.tolerance <= error <= @tracking.tolerance {
     steps = @fraction + error
     @now = @now +% u64.wrap(steps >> @tracking.smoothing)
     @fraction = steps & ((1 << @tracking.smoothing) - 1)

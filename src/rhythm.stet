@@ -1,7 +1,7 @@
 // Tells equal rounds that are unevenly spaced from ones that only look so, because of rounding.
 //
 // If a bus repeats every n rounds, the time for any multiple of n is always the same, and so its
-// logged values are at most a tick apart. No other number of rounds keeps that close.
+// logged values are at most a tick apart. Other numbers of rounds seldom keep that close.
 import ./cycles { Cycle, Mark, Slot, gap_between }
 import ./recording { Time }
 
@@ -16,11 +16,11 @@ const max_windows = 16
 // frame of a window in which they're close.
 pub data Rhythm { rounds: Int, spread: Int, start: Int }
 
-// `starts` are where the undisturbed rounds of `size` frames begin. Returns none if too few are in
-// a row.
-pub fn find(starts: [u32], size: Size, times: [Time], tick: Int) -> Rhythm? {
+// The rhythms that the bus may have, shortest first. `starts` are where the undisturbed rounds of
+// `size` frames begin, and there are no rhythms if too few of those are in a row.
+pub fn find(starts: [u32], size: Size, times: [Time], tick: Int) -> List<Rhythm> {
   windows = windows_in(starts, size)
-  if windows.is_empty() { return none }
+  if windows.is_empty() { return [] }
 
   // The order doesn't show a pause or a missed round, so most windows are allowed to have one.
   by_lag = List.filled_by(max_rounds, i => {
@@ -33,15 +33,21 @@ pub fn find(starts: [u32], size: Size, times: [Time], tick: Int) -> Rhythm? {
     (i + 1, spread)
   })
 
-  // The closest may include the rounding's own pattern, or be lucky with the jitter.
-  (pattern, least) = choices.min_by(((_, spread)) => spread) else panic("there are choices")
-  (rounds, spread) = choices.first_where(((count, spread)) => {
-    pattern % count == 0 and spread <= least + max(tick, least)
-  }) else panic("the closest is close enough")
+  // If some number of rounds never varies, the bus's own is a factor of it. Otherwise, the closest
+  // may only have been lucky with the rounding or the jitter.
+  (closest, least) = choices.min_by(((_, spread)) => spread) else panic("there are choices")
+  close_enough = if least <= tick { tick } else { 2 * least }
+  var found = List<Rhythm>()
+  for (rounds, spread) in choices {
+    if spread > close_enough or (least == 0 and closest % rounds != 0) { continue }
+    if found.any(shorter => rounds % shorter.rounds == 0) { continue }
 
-  start =
-    windows.min_by(start => spread_in(start, size, rounds, times)) else panic("there's a window")
-  Rhythm { rounds, spread, start }
+    start =
+      windows.min_by(first => spread_in(first, size, rounds, times)) else panic("there's a window")
+    found.push(Rhythm { rounds, spread, start })
+  }
+
+  found
 }
 
 // Each one's first frame.
@@ -85,5 +91,5 @@ pub fn Rhythm.cycle_of(self, round: Cycle, times: [Time]) -> Cycle {
     Slot { index: round.slots[i % round.slots.size].index, gap: total / laps }
   })
 
-  Cycle { slots, slack: cycles.slack_for(slots, @spread), mark: Mark { frame: @start, slot: 0 } }
+  Cycle { ..round, slots, mark: Mark { frame: @start, slot: 0 } }
 }

@@ -15,14 +15,17 @@ import ./series { Cursor, Series }
 // A tick is judged by this many times, of which three in four have to be on it.
 const times_sampled = 256
 
-// In a shorter lap than this, rounding can hide a missed poll.
-const min_lap_ticks = 3
+// If one type is polled in fewer ticks than this, rounding can hide a missed poll.
+const min_gap_ticks = 3
 
-// `is_steady` if the cycle and the rounding are all that it takes to explain the times.
-pub data Fit { cycle: Cycle, aligned: Alignment, is_steady: Bool }
+// A steady bus's times are explained by the cycle and the rounding, and an exact one's nearly all
+// by the cycle alone.
+pub type Look = steady | exact | unsure
 
-pub fn has_short_laps(cycle: Cycle) -> Bool {
-  cycle.slots.sum(slot => slot.gap) < min_lap_ticks * cycle.tick
+pub data Fit { cycle: Cycle, aligned: Alignment, look: Look }
+
+pub fn Fit.can_hide_missed_polls(self) -> Bool {
+  @cycle.slots is [only] and only.gap < min_gap_ticks * @cycle.tick
 }
 
 // Returns none if the times don't look rounded. `gaps` are the frames' `short_gaps`.
@@ -38,35 +41,57 @@ pub fn fit(candidates: [Cycle], frames: Recording, gaps: [i32]) -> Fit? {
   }
 
   rounded_gaps = gap_samples.short_gaps(rounded.times)
-  var (rough, aligned) =
-    try schedule.best_of(orders.map(cycle => on_tick(cycle, tick)), rounded, rounded_gaps)
+  tried = orders.map(cycle => on_tick(cycle, tick, cycle.slack))
+  (rough, first_try) = try schedule.best_of(tried, rounded, rounded_gaps)
+  round = refitted(rough, first_try.codes, rounded.times)
 
-  found =
-    rhythm.find(whole_laps(types_of(rough), frames.order), rough.slots.size, rounded.times, tick)
-  if found is some(uneven) and uneven.rounds > 1 {
-    rough = on_tick(uneven.cycle_of(rough, rounded.times), tick)
-    aligned = try schedule.align(rough, rounded, rounded_gaps, Int.max_value())
+  starts = whole_laps(types_of(round), frames.order)
+  rhythms = rhythm.find(starts, round.slots.size, rounded.times, tick)
+  choices = cycles_for(rhythms, round, rounded, rounded_gaps)
+  (cycle, aligned) = try schedule.best_of(choices, rounded, rounded_gaps)
+
+  look = if rhythms.first() is some(shortest) {
+    look_of(cycle, shortest, round.slots.size, frames.times)
+  } else {
+    :unsure
   }
 
-  cycle = refitted(rough, aligned.codes, rounded.times)
+  Fit { cycle, aligned, look }
+}
 
-  // Uneven rounds that never vary, or a stray time in lap after lap, are an exact bus's.
-  strays = frames.times.count(time => time % tick != 0)
-  is_steady = found is some(Rhythm { rounds, spread, .. })
-    and (spread == tick or (spread == 0 and rounds == 1))
-    and 16 * strays * cycle.slots.size <= frames.times.size
-  Fit {
-    cycle,
-    aligned: try schedule.align(cycle, rounded, rounded_gaps, Int.max_value()),
-    is_steady,
+fn look_of(cycle: Cycle, shortest: Rhythm, round_size: Size, times: [Time]) -> Look {
+  (tick, lap) = (cycle.tick, cycle.slots.size)
+  if shortest.spread > tick { return :unsure }
+  if shortest.spread == 0 {
+    if cycle.slots.all(slot => slot.gap % tick == 0) { return :exact }
+    if lap != shortest.rounds * round_size { return :unsure }
   }
+
+  // Stray times in lap after lap may be an exact bus's.
+  strays = times.count(time => time % tick != 0)
+  if 16 * strays * lap <= times.size { :steady } else { :unsure }
+}
+
+// The round alone, and then several of it if they seem to be uneven.
+fn cycles_for(rhythms: [Rhythm], round: Cycle, frames: Recording, gaps: [i32]) -> List<Cycle> {
+  proved require gap_samples.are_gaps(gaps, frames.times)
+
+  spread = rhythms.first()?.spread else return [round]
+  var choices: List<Cycle> = [on_tick(round, round.tick, cycles.slack_for(round.slots, spread))]
+  for uneven in rhythms.filter(found => found.rounds > 1) {
+    rough = uneven.cycle_of(choices[0], frames.times)
+    aligned = schedule.align(rough, frames, gaps, Int.max_value()) else panic("there's no budget")
+    choices.push(refitted(rough, aligned.codes, frames.times))
+  }
+
+  choices
 }
 
 fn types_of(cycle: Cycle) -> List<u32> { cycle.slots.map(slot => slot.index) }
 
 // Rounding moves a gap by up to a tick, and the gap itself is only an estimate.
-fn on_tick(cycle: Cycle, tick: Tick) -> Cycle {
-  Cycle { ..cycle, tick, slack: max(cycle.slack, tick + tick / 8) }
+fn on_tick(cycle: Cycle, tick: Tick, slack: Int) -> Cycle {
+  Cycle { ..cycle, tick, slack: max(slack, tick + tick / 8) }
 }
 
 // The longest tick that most times are on, and by which a gap varies. An exact bus may have round
@@ -85,7 +110,7 @@ fn tick_of(orders: [Cycle], frames: Recording, gaps: [i32]) -> Tick? {
     // If one type is polled at each tick and never rests, a gap of two is a missed poll.
     if cycle.slots is [only]
         and common.last() == only.gap
-        and (rhythm.find(starts, lap, frames.times, only.gap)?.rounds else 1) == 1 {
+        and rhythm.find(starts, lap, frames.times, only.gap).all(found => found.rounds == 1) {
       break
     }
 
@@ -128,6 +153,8 @@ data Run { start: Int, slot: Int, more: Int = 0 }
 
 // A missed poll ends a run even if the next frame is on time, since rounding can hide a wait.
 fn runs_in(cycle: Cycle, codes: Series, times: [Time]) -> List<Run> {
+  // Leaving out the longest of the usual gaps would make the period too short.
+  leeway = cycle.slack + cycle.tick / 2
   var runs = List<Run>(), steps = Cursor(codes), next = 0
   for at, time in times {
     code = steps.next() else panic("each frame has a step")
@@ -135,10 +162,13 @@ fn runs_in(cycle: Cycle, codes: Series, times: [Time]) -> List<Run> {
     slot = if skipped == 0 { next } else { (next + skipped) % cycle.slots.size }
     next = if slot + 1 == cycle.slots.size { 0 } else { slot + 1 }
 
+    // The frame before a skip may have been the first to skip, and only looked on time.
+    if skipped > 0 and edit runs.last() is some(run) and run.more > 0 { run.more -= 1 }
+
     goes_on = at > 0
       and skipped == 0
       and codes.small[at - 1] != extra_code
-      and (i128(time) - times[at - 1] - cycle.slots[slot].gap).abs() <= cycle.slack
+      and (i128(time) - times[at - 1] - cycle.slots[slot].gap).abs() <= leeway
     if goes_on { runs[runs.size - 1].more += 1 } else { runs.push(Run { start: at, slot }) }
   }
 

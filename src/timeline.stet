@@ -22,9 +22,6 @@ const all_bits = u64.max_value()
 // So blocks from before there were ticks still read the same.
 const smoothings = max_smoothing + 1
 
-// The bytes that a slot seldom exceeds, if its gap is a few ticks at most.
-const max_slot_size = 4
-
 // How many frames each way of tracking the clock is tried on.
 const trial_size = 8_192
 
@@ -72,8 +69,7 @@ fn with_best_cycle(frames: Recording, gaps: [i32]) -> Timeline? {
   rounded = encode_cycle(fit.cycle, fit.aligned.codes, frames)
 
   // The rounding's own pattern may be smaller to code as a longer cycle, but it isn't the bus's.
-  has_short_laps = rounding.has_short_laps(fit.cycle)
-  if fit.is_steady and not has_short_laps { return rounded }
+  if fit.look is :steady and not fit.can_hide_missed_polls() { return rounded }
 
   // A poor cycle mustn't be kept for what the tick alone saves.
   is_poor = fit.aligned.bits > frames.order.size
@@ -83,9 +79,16 @@ fn with_best_cycle(frames: Recording, gaps: [i32]) -> Timeline? {
 
   exact = as_exact(candidates, frames, gaps) else return rounded
 
-  // Exact times count missed polls better in short laps, so having fewer slots isn't enough there.
-  margin = if has_short_laps { max_slot_size * exact.slots.size } else { 0 }
-  if rounded.bytes.size + margin < exact.bytes.size { rounded } else { exact }
+  // A few bytes aren't worth a worse count of missed polls.
+  is_better = if fit.can_hide_missed_polls() {
+    2 * rounded.bytes.size < exact.bytes.size
+  } else if fit.look is :exact and rounded.missed_polls > exact.missed_polls {
+    false
+  } else {
+    rounded.bytes.size < exact.bytes.size or 2 * rounded.missed_polls < exact.missed_polls
+  }
+
+  if is_better { rounded } else { exact }
 }
 
 fn as_exact(candidates: [Cycle], frames: Recording, gaps: [i32]) -> Timeline? {
@@ -287,11 +290,14 @@ fn best_tracking(
   // Jitter is whatever is within twice the error that 98% of the gaps stay under. A clock that's
   // less than a tick off has only been misled by the rounding.
   numbers.sort_ints(edit errors)
-  tolerance = max(2 * errors[errors.size * 98 / 100], tick - 1)
-  choices =
+  tolerance = max(2 * errors[errors.size * 98 / 100], 2 * (tick - 1))
+  var choices =
     [0, max_smoothing / 2, max_smoothing].map(smoothing => Tracking { tolerance, smoothing, tick })
+
+  // If the rounding can't be foreseen, it's best to count from the middle of the last frame's tick.
+  if tick > 1 { choices.push(Tracking { tick }) }
   choices.min_by(tracking => encode_lateness(slots, codes, tables, tried, tracking).size)
-    else panic("there are three choices")
+    else panic("there are choices")
 }
 
 // Passes `visit` the types' indexes and the times of some frames at a time. `counts` has the number

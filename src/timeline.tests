@@ -429,3 +429,53 @@ test "an exact bus that polls one type each millisecond still has its missed pol
   polls = all[..1] + all[1..4_999].filter(_ => rng.below(one_in) > 0) + all[4_999..]
   expect timeline_of(polls).missed_polls == all.size - polls.size
 }
+
+test "rounds that are uneven by about a tick still have the right period and count" (seed: Int) {
+  set_time_limit(120s)
+  var rng = random.new(seed)
+  var cycle = List.filled_by(2 * rng.between(2, 12), i => (u16(i % 2), 1_500))
+  cycle[0].1 += rng.between(200, 2_500)
+  polls = with_timeout(polls_of(cycle, 1_000), rng.between(1, 990 * cycle.size), 0)
+  found = timeline_of(rounded_down(polls, 1_000))
+
+  // One round may explain the times too.
+  expect found.slots.size == cycle.size or found.slots.size == 2
+  period = cycle.sum(((_, gap)) => gap) * found.slots.size / cycle.size
+  expect 1_000 * (found.spacing.sum() - period).abs() <= period
+  expect found.missed_polls == 1 and 16 * found.bytes.size <= 3 * polls.size
+}
+
+test "on an exact bus in round numbers, a pause that's a tick from whole laps isn't missed polls" {
+  var polls = polls_of([(1, 1_000), (2, 3_000)], 5_000)
+  for (at, wait) in [(1_000, 1_000), (3_000, 3_000), (5_000, 5_000), (7_000, 8_000)] {
+    for edit poll in polls[at..] { poll.time += wait }
+  }
+
+  expect timeline_of(polls).missed_polls == 4
+}
+
+test "in laps of under three ticks too, a missed poll counts once and costs a few bytes" {
+  (period, wait) = (each(625, 1_000, 1_250, 2_800), each(0, 794))
+  polls = evenly_polled(5, period / 5, period, 1_000)
+  found = timeline_of(rounded_down(with_timeout(polls, 2_401, wait), 1_000))
+  expect found.missed_polls == 1 and found.slots.size == 5
+  expect found.bytes.size <= timeline_of(rounded_down(polls, 1_000)).bytes.size + 32
+}
+
+test "a wait that moves only a few early polls into another tick doesn't count as many" {
+  ids: List<u16> = [3, 0, 3, 3, 0, 0, 1, 1, 3]
+  polls = List.filled_by(9_000, i => Poll { time: i / 9 * 30 + i % 9, id: ids[i % 9] })
+  expect_steady(with_timeout(polls, each(171..180), 9), 10, 9, 30, missed: 1)
+}
+
+test "a wrong number of rounds that happens to keep within a tick isn't taken for the cycle" {
+  var cycle = List.filled_by(14, i => (u16(i % 2), 219))
+  cycle[0].1 += 55
+  found = timeline_of(rounded_down(polls_of(cycle, 1_000), 100))
+  expect (found.slots.size == 2 or found.slots.size == 14) and found.missed_polls == 0
+}
+
+test "uneven rounds whose rounding seldom changes aren't taken for an exact bus" {
+  polls = with_timeout(polls_of([(1, 7_414), (1, 3_287), (1, 3_287)], 1_000), 2_537, 0)
+  expect_steady(polls, 1_000, 3, 13_988, missed: 1)
+}
