@@ -14,9 +14,11 @@ data RuleEntry { pattern: Pattern?, tally: Tally = Tally {} }
 data TypeEntry { frames: Int = 0, rules: Map<Rule, RuleEntry> = Map() }
 
 // The gaps are those of the first block that had this cycle. Extra frames are its exceptions.
+// `tick` is the longest that any of its blocks was rounded to.
 data CycleEntry {
   polled: List<FrameType>,
   gaps: List<Int>,
+  tick: Int = 1,
   missed_polls: i128 = 0,
   tally: Tally = Tally {},
 }
@@ -45,19 +47,25 @@ pub fn Report.add(edit self, packed: block.Packed) {
 
   polled = timeline.slots.map(slot => packed.types[slot.index].frame_type)
   gaps = timeline.spacing
-  at = @cycles.find_where(entry => entry.polled == polled and entry.is_spaced_like(gaps))
-    else @cycles.size
+  at = @cycles.find_where(
+    entry => entry.polled == polled and entry.is_spaced_like(gaps, timeline.tick, frames)
+  ) else @cycles.size
   if at == @cycles.size { @cycles.push(CycleEntry { polled, gaps }) }
 
   edit cycle = @cycles[at]
+  cycle.tick = max(cycle.tick, timeline.tick)
   cycle.missed_polls += timeline.missed_polls
   cycle.tally.add(frames, timeline.extra_frames, timeline.bytes.size, timeline.spared)
 }
 
 // Whether each poll is within 2% of the period from where it's listed. If a cycle's rounds have the
 // same types, a block's gaps may begin at any of them.
-fn CycleEntry.is_spaced_like(self, gaps: [Int]) -> Bool {
-  tolerance = cycles.leeway(@gaps.sum())
+fn CycleEntry.is_spaced_like(self, gaps: [Int], tick: Int, frames: Int) -> Bool {
+  // Rounding can move a poll by a tick either way, but the period only by that over all the laps.
+  (leeway, rounding) = (cycles.leeway(@gaps.sum()), 2 * (max(@tick, tick) - 1))
+  if (gaps.sum() - @gaps.sum()).abs() > leeway + rounding * gaps.size / frames { return false }
+
+  tolerance = leeway + rounding
   round = cycles.round_size(@polled) else gaps.size
   for start in 0..gaps.size by round {
     var apart = 0, most = 0

@@ -1,5 +1,7 @@
 import random
-import ./helpers { Poll, pack_alone, polls_of, recording_of }
+import ./helpers {
+  Poll, evenly_polled, pack_alone, polls_of, recording_of, rounded_down, with_timeout,
+}
 import ./lines
 
 // Two types are polled every 1,000 us, and one poll is missed.
@@ -107,4 +109,33 @@ test "on any clock, the listed period is off by no more than a third of a tick" 
   // A cycle needn't pay on such a clock.
   listed = period_on_coarse_clock(size, gap, tick) else return
   expect (listed - period).abs() <= tick / 3 + period / 50
+}
+
+test "the blocks of a steady bus with rounded times are listed as one cycle" (seed: Int) {
+  set_time_limit(120s)
+  var rng = random.new(seed), found = Report()
+  (lap, tick) = (rng.between(2, 6), [10, 100, 1_000][rng.below(3)])
+  period = 3 * tick + [0, 1, tick / 2, rng.below(5 * tick)][rng.below(4)]
+  all = evenly_polled(lap, rng.between(1, period / lap), period, 1_100 + rng.between(10, 60))
+  polls = rounded_down(with_timeout(all, 1_050 * lap, rng.below(tick)), tick)
+  for part in [polls[..1_000 * lap], polls[1_000 * lap..1_100 * lap], polls[1_100 * lap..]] {
+    found.add(pack_alone(recording_of(part)))
+  }
+
+  [line] = cycle_lines(found) else panic("listed as {cycle_lines(found)}")
+  words = line.replace(",", "").words().map(word => word.to_int() else 0)
+  expect words[2] == lap and 1_000 * (words[5] - period).abs() <= period and words[8] == polls.size
+  expect found.text(0).contains("\n  1 missed, 0 extra;")
+}
+
+test "a rounded bus that slows down by less than a tick is listed at both speeds" {
+  var found = Report()
+  for period in [3_417, 3_617] {
+    found.add(pack_alone(recording_of(rounded_down(evenly_polled(5, 450, period, 1_000), 1_000))))
+  }
+
+  expect cycle_lines(found) == [
+    "Cycle of 5 polls every 3,417 us, over 5,000 frames",
+    "Cycle of 5 polls every 3,617 us, over 5,000 frames",
+  ]
 }

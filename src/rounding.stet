@@ -52,6 +52,8 @@ pub fn fit(candidates: [Cycle], frames: Recording, gaps: [i32]) -> Fit? {
 
   look = if rhythms.first() is some(shortest) {
     look_of(cycle, shortest, round.slots.size, frames.times)
+  } else if runs_in(cycle, aligned.codes, rounded.times).size <= 2 {
+    :steady  // It's too short to have a rhythm, as a recording's last block may be.
   } else {
     :unsure
   }

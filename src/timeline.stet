@@ -33,6 +33,7 @@ pub data Timeline {
   bytes: List<u8>,
   spared: Int = 0,
   spacing: List<Int> = [],
+  tick: Tick = 1,
 }
 
 pub fn discover(frames: Recording) -> Timeline {
@@ -164,7 +165,7 @@ simd fn encode(slots: [Slot], codes: Series, frames: Recording, tick: Tick = 1) 
   }
 
   missed_polls = schedule.count_missed(slots, codes, frames.times)
-  Timeline { slots, missed_polls, extra_frames: extra_types.small.size, bytes: out }
+  Timeline { slots, missed_polls, extra_frames: extra_types.small.size, bytes: out, tick }
 }
 
 // Codes those of the first frames' times, in ticks, that fill a slot. Each type has a series of its
