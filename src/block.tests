@@ -15,6 +15,27 @@ test "any frames come back, with times in any order" (frames: List<(Time, FewIds
   expect lines.format(unpack(pack_alone(lines.parse(text)).bytes)) == text
 }
 
+test "any frames come back if most of their times are rounded" (seed: Int) {
+  var rng = random.new(seed), text = List<u8>()
+  (tick, lap, gap) =
+    ([10, 100, 1_000][rng.below(3)], rng.between(1, 4), rng.below(1 << rng.below(44)))
+  (jitter, one_in) = (1 << rng.below(14), 1 << rng.between(1, 9))
+  var time = i128([0, Int.max_value() - 100 * gap][rng.below(2)])
+  for poll in 0..rng.below(400) {
+    time += if rng.below(one_in) == 0 { rng.between(-1_000, 1_000) << rng.below(53) } else { gap }
+    logged = Int(min(max(time + rng.below(jitter), 0), Int.max_value()))
+    id = if rng.below(one_in) == 0 { rng.below(5) } else { poll % lap }
+    lines.put_line(
+      edit text,
+      logged - if rng.below(one_in) == 0 { 0 } else { logged % tick },
+      u16(id),
+      [],
+    )
+  }
+
+  expect lines.format(unpack(pack_alone(lines.parse(text)).bytes)) == text
+}
+
 test "the earliest and latest times come back" {
   text = "9223372036854775807 0001\n0 0001\n0 0001\n9223372036854775807 0001\n".repeat(20)
   expect lines.format(unpack(pack_alone(lines.parse(text)).bytes)) == text.bytes
@@ -110,9 +131,14 @@ test "payloads of any make-up come back" (recipes: Recipes, count: u8, seed: u8)
   expect lines.format(unpack(pack_alone(lines.parse(text)).bytes)) == text
 }
 
+const rounded_text: [u8] = embed "../test/golden/rounded.txt"
+
 // Someone could give a damaged block the right checksum.
 test "a damaged block is refused or decoded, and never panics" {
-  packed = pack_alone(lines.parse(concat([plant_text(1, 1), "7 07F0 AA\n"]))).bytes
+  // A block that has lost just its torn line is another good one, which only the checksum shows.
+  whole_lines = rounded_text.strip_suffix("1171000") else panic("that's its torn line")
+  text = each(concat([plant_text(1, 1), "7 07F0 AA\n"]), copy whole_lines)
+  packed = pack_alone(lines.parse(text)).bytes
   for at in 0..packed.size {
     expect unpack(packed[..at]) fails Malformed {}
     for change in [0x01, 0x02, 0x04, 0x08, 0x10, 0x20, 0x40, 0x80, 0xff] {

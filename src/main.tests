@@ -200,3 +200,13 @@ test "a file that the first version packed still unpacks" with scenarios {
     expect run_command("unpack - -", input: golden_packed).stdout.bytes == golden_text
   })
 }
+
+// It's in milliseconds, with a missed poll, an extra frame, a stray time and a torn last line.
+const rounded_packed: [u8] = embed "../test/golden/rounded.cbr"
+const rounded_text: [u8] = embed "../test/golden/rounded.txt"
+
+test "a file from the first version with ticks and torn lines still unpacks" with scenarios {
+  with_tool(() => {
+    expect run_command("unpack - -", input: rounded_packed).stdout.bytes == rounded_text
+  })
+}

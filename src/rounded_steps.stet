@@ -17,6 +17,13 @@ fn Schedule.step_by_rounded_time(
   current: Int,
   elapsed: Int,
 ) -> Step? {
+  // Whatever its own time says, a frame isn't put in a slot that throws the coming frames off, if
+  // one of its type's nearest slots keeps them in step.
+  claim if result is some(:skip(skip))
+      and @nearest(places).any(at => @leads_on(@skip_to(at), types, frames, current)) {
+    @leads_on(skip, types, frames, current)
+  }
+
   on_time = @skips_on_time(places, elapsed).filter(skip => {
     skip < @slots.size or @could_be_whole_laps(skip, frames, current)
   })

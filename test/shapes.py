@@ -57,6 +57,15 @@ def lossy_counters():
                 yield 12_000 * lap + 200 * frame_id, frame_id, payload
 
 
+def in_milliseconds(drift, jitter):
+    """Twenty devices are polled every 10,417 us, and a missed poll holds them up by 450 us."""
+    for poll in itertools.count():
+        time = poll // 20 * 10_417 + poll % 20 * 350 + 450 * (poll > 100_000)
+        time += time * drift // 10**6 + rng.randrange(jitter)
+        if poll != 100_000:
+            yield (10**15 + time) // 1_000 * 1_000, poll % 20, b""
+
+
 def round_trip(frames):
     """Returns the list of what was discovered."""
     text = bytearray()
@@ -80,3 +89,8 @@ assert "Cycle of 300 polls" in found and found.count("sum of bytes 0-1") == 300
 found = round_trip(lossy_counters())
 fields = [" ".join(line.split()[:4]) for line in found.splitlines() if line.startswith("  byte")]
 assert fields == ["byte 0 counter 0..255,", "byte 1 slowly changing"] * 60, found
+
+for drift, jitter in (0, 1), (37, 8):
+    found = round_trip(in_milliseconds(drift, jitter))
+    assert found.count("Cycle") == 1 and "Cycle of 20 polls every 10,417 us" in found, found
+    assert " 1 missed, 0 extra;" in found and float(found.split()[5]) < 0.2, found
