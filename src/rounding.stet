@@ -15,6 +15,10 @@ import ./series { Cursor, Series }
 // A tick is judged by this many times, of which three in four have to be on it.
 const times_sampled = 256
 
+// Rounding that doesn't show in this many laps moves the period by well under 0.1%.
+const laps_sampled = 4_096
+const parts_sampled = 32
+
 // If one type is polled in fewer ticks than this, rounding can hide a missed poll.
 const min_gap_ticks = 3
 
@@ -117,7 +121,9 @@ fn tick_of(orders: [Cycle], frames: Recording, gaps: [i32]) -> Tick? {
     }
 
     if common.last_where(tick => varies_by(tick, starts, lap, gaps)) is some(tick) { return tick }
-    if 2 * starts.size * lap > frames.order.size { break }
+
+    // Later candidates are only needed if this one is a mere fragment of the cycle.
+    if 2 * starts.size > min(frames.order.size / lap, laps_sampled) { break }
   }
 
   none
@@ -135,15 +141,19 @@ fn varies_by(tick: Tick, starts: [u32], lap: Size, gaps: [i32]) -> Bool {
   }
 }
 
-// Where the laps begin that have all of these types, and follow a frame of the last.
+// Where the laps begin that have all of these types, and follow a frame of the last. Of a long
+// block it only takes parts, from the first frames to the last.
 fn whole_laps(types: [u32], order: [u32]) -> List<u32> {
+  (lap, last_type) = (types.size, types[types.size - 1])
+  part_size = min(laps_sampled / parts_sampled * lap, order.size)
   var starts = List<u32>(), at = 1
-  while at + types.size <= order.size {
-    if order[at - 1] == types[types.size - 1] and order[at..at + types.size] == types {
-      starts.push(u32(at))
-      at += types.size
-    } else {
-      at += 1
+  for part in 0..parts_sampled {
+    from = (order.size - part_size) * part / (parts_sampled - 1)
+    at = max(at, from)
+    while at < from + part_size and at + lap <= order.size {
+      is_whole = order[at - 1] == last_type and order[at..at + lap] == types
+      if is_whole { starts.push(u32(at)) }
+      at += if is_whole { lap } else { 1 }
     }
   }
 

@@ -479,3 +479,9 @@ test "uneven rounds whose rounding seldom changes aren't taken for an exact bus"
   polls = with_timeout(polls_of([(1, 7_414), (1, 3_287), (1, 3_287)], 1_000), 2_537, 0)
   expect_steady(polls, 1_000, 3, 13_988, missed: 1)
 }
+
+test "rounding is noticed in a long block though only its last laps show it" {
+  polls = with_timeout(evenly_polled(3, 450, 4_000, 20_000), 59_900, 450)
+  found = timeline_of(rounded_down(polls, 1_000))
+  expect found.tick == 1_000 and found.missed_polls == 1 and found.bytes.size < 64
+}
