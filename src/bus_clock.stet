@@ -30,6 +30,8 @@ pub fn BusClock.new(tracking: Tracking) -> BusClock {
   BusClock { tracking, now: 0, fraction: tracking.half() }
 }
 
+pub inline fn BusClock.has_tick(self) -> Bool { @tracking.tick != 1 }
+
 inline fn Tracking.half(self) -> Fraction { (1 << @smoothing) >> 1 }
 
 // Returns the predicted time, in ticks. It may wrap around, which only makes it a poor prediction.

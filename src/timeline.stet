@@ -181,7 +181,7 @@ simd fn encode_lateness(
   var by_type = tables.map(rows => Cursor(Series.zeros(min(times.size, rows.count))))
   each_stretch(slots, codes, times.size, (at, skipped_time, filled) => {
     _ = clock.advance(skipped_time)
-    clock = put_lateness(clock, filled, times[at..at + filled.size], edit by_type)
+    clock = put_stretch(clock, filled, times[at..at + filled.size], edit by_type)
   })
 
   var out = List<u8>()
@@ -233,7 +233,18 @@ spec fn have_lateness(
   }
 }
 
-simd fn put_lateness(
+// Each branch gets its own copy of the loop, so that exact times don't pay for the tick.
+simd fn put_stretch(
+  clock: BusClock,
+  slots: [Slot],
+  times: [Time],
+  edit by_type: [Cursor],
+) -> BusClock {
+  if clock.has_tick() { return put_lateness(clock, slots, times, edit by_type) }
+  put_lateness(clock, slots, times, edit by_type)
+}
+
+inline fn put_lateness(
   start: BusClock,
   slots: [Slot],
   times: [Time],
@@ -319,7 +330,7 @@ pub fn read(edit input: wire.Reader, counts: [Size], visit: fn([u32], [Time])) f
       extras += 1
     } else {
       _ = clock.advance(skipped_time)
-      clock = take_lateness(clock, filled, edit by_type, edit order[..size], edit times[..size])
+      clock = take_stretch(clock, filled, edit by_type, edit order[..size], edit times[..size])
     }
 
     last_time = times[size - 1]
@@ -338,7 +349,22 @@ fn to_microseconds(edit times: [Time], tick: Tick, edit remainders: Cursor) fail
   }
 }
 
-simd fn take_lateness(
+// As in `put_stretch`, each branch gets its own copy of the loop.
+simd fn take_stretch(
+  clock: BusClock,
+  slots: [Slot],
+  edit by_type: [Cursor],
+  edit order: [u32],
+  edit times: [Time],
+) -> BusClock fails Malformed {
+  if clock.has_tick() {
+    return take_lateness(clock, slots, edit by_type, edit order, edit times)
+  }
+
+  take_lateness(clock, slots, edit by_type, edit order, edit times)
+}
+
+inline fn take_lateness(
   start: BusClock,
   slots: [Slot],
   edit by_type: [Cursor],
