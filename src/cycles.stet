@@ -313,18 +313,14 @@ fn timed(laps: Laps, first: Int, frames: Recording, gaps: [i32]) -> Cycle {
     }
   }
 
+  mean_gap = slots.sum(slot => slot.gap) / slots.size
   spacing = spacing_of(laps, slots, frames.times)
   Cycle {
     slots: slots[first..] + slots[..first],
-    slack: slack_for(slots, spread),
+    slack: min(spread, mean_gap / 4),
     mark: Mark { frame: early_example(laps, slots, frames) + first, slot: 0 },
     spacing: spacing[first..] + spacing[..first],
   }
-}
-
-// The slack for gaps that vary by `spread`, up to a quarter of the mean gap.
-pub fn slack_for(slots: [Slot], spread: Int) -> Int {
-  min(spread, slots.sum(slot => slot.gap) / slots.size / 4)
 }
 
 // Times that are this close are listed as the same.

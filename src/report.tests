@@ -118,13 +118,18 @@ test "the blocks of a steady bus with rounded times are listed as one cycle" (se
   period = 3 * tick + [0, 1, tick / 2, rng.below(5 * tick)][rng.below(4)]
   all = evenly_polled(lap, rng.between(1, period / lap), period, 1_100 + rng.between(10, 60))
   polls = rounded_down(with_timeout(all, 1_050 * lap, rng.below(tick)), tick)
+  var covered = 0
   for part in [polls[..1_000 * lap], polls[1_000 * lap..1_100 * lap], polls[1_100 * lap..]] {
-    found.add(pack_alone(recording_of(part)))
+    packed = pack_alone(recording_of(part))
+    found.add(packed)
+
+    // A cycle needn't pay in the short last block.
+    if part.size > 60 * lap or not packed.timeline.slots.is_empty() { covered += part.size }
   }
 
   [line] = cycle_lines(found) else panic("listed as {cycle_lines(found)}")
   words = line.replace(",", "").words().map(word => word.to_int() else 0)
-  expect words[2] == lap and 1_000 * (words[5] - period).abs() <= period and words[8] == polls.size
+  expect words[2] == lap and 1_000 * (words[5] - period).abs() <= period and words[8] == covered
   expect found.text(0).contains("\n  1 missed, 0 extra;")
 }
 

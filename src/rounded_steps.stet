@@ -6,7 +6,7 @@ part of schedule
 const min_times_compared = 32
 
 // A pause is judged by this many laps on each side, or by `lookahead` frames if that's fewer.
-const laps_around_pause = 4
+const laps_around_pause = 16
 
 // Returns none if it's for the order alone to decide.
 fn Schedule.step_by_rounded_time(
@@ -86,23 +86,43 @@ fn Schedule.leads_on(self, skip: Int, types: [u32], frames: Recording, current: 
 // next to it can't show that, as their rounding may hide a wait of two ticks. With one slot there's
 // no order to show a missed poll, so they have to do.
 fn Schedule.could_be_whole_laps(self, skip: Int, frames: Recording, current: Int) -> Bool {
+  if @slots.size == 1 { return true }
+
+  before = @band_from(current - 1, @next - 1, -1, frames) else return false
+  after = @band_from(current, @next + skip, 1, frames) else return false
+  width = max(before.most, after.most) - min(before.least, after.least)
+
+  // Jitter widens each side's band, and then the two needn't be quite alike.
+  width <= @slack or 4 * width <= 5 * max(before.most - before.least, after.most - after.least)
+}
+
+// The least and the most that some frames' times are past their slots'.
+data Band { least: i128, most: i128 }
+
+// The band of the frames that are in step from `frame` on, going forward or backward. Its `slot` is
+// numbered from the start of this lap. Returns none if the very next is far too early, since the
+// frame was then only late by itself.
+fn Schedule.band_from(self, frame: Int, slot: Int, direction: Int, frames: Recording) -> Band? {
   size = @slots.size
-  if size == 1 { return true }
+  var last = @past_slot(frames.times[frame], slot), band = Band { least: last, most: last }
+  for nth in 1..min(laps_around_pause * size, lookahead) {
+    (at, number) = (frame + nth * direction, slot + nth * direction)
+    if frames.order.get(at) != @slots[number.floor_mod(size)].index { break }
 
-  // How long after its slot each of them came. Slots are numbered from the start of this lap.
-  var lateness = List<i128>()
-  for (frame, slot, direction) in [(current - 1, @next - 1, -1), (current, @next + skip, 1)] {
-    for nth in 0..min(laps_around_pause * size, lookahead) {
-      (at, number) = (frame + nth * direction, slot + nth * direction)
-      place = number.floor_mod(size)
-      if frames.order.get(at) != @slots[place].index { break }
+    past = @past_slot(frames.times[at], number)
+    if nth == 1 and direction * (past - last) < -2 * @slack { return none }
+    if (past - last).abs() > @slack { break }
 
-      late = i128(frames.times[at]) - (number.floor_div(size) * @period() + @offsets[place + 1])
-      is_past_another_pause = nth > 0 and direction * (late - lateness[lateness.size - 1]) > @slack
-      if is_past_another_pause { break }
-      lateness.push(late)
-    }
+    // The true period may be up to half a microsecond from the cycle's.
+    drift = nth / size / 2
+    band = Band { least: min(band.least, past + drift), most: max(band.most, past - drift) }
+    last = past
   }
 
-  (lateness.max() else 0) - (lateness.min() else 0) <= @slack
+  band
+}
+
+fn Schedule.past_slot(self, time: Time, number: Int) -> i128 {
+  size = @slots.size
+  i128(time) - (number.floor_div(size) * @period() + @offsets[number.floor_mod(size) + 1])
 }

@@ -83,7 +83,8 @@ fn cycles_for(rhythms: [Rhythm], round: Cycle, frames: Recording, gaps: [i32]) -
   proved require gap_samples.are_gaps(gaps, frames.times)
 
   spread = rhythms.first()?.spread else return [round]
-  var choices: List<Cycle> = [on_tick(round, round.tick, cycles.slack_for(round.slots, spread))]
+  slack = min(spread, round.spacing.sum() / 4)
+  var choices: List<Cycle> = [on_tick(round, round.tick, slack)]
   for uneven in rhythms.filter(found => found.rounds > 1) {
     rough = uneven.cycle_of(choices[0], frames.times)
     aligned = schedule.align(rough, frames, gaps, Int.max_value()) else panic("there's no budget")

@@ -132,3 +132,9 @@ test "on rounded times, whole laps that are missed soon after others still count
   expect surprises_in_milliseconds(polls[..61] + polls[73..85] + polls[91..])
     == [(61, :skip(12)), (73, :skip(6))]
 }
+
+test "on rounded times, one frame that's logged a lap late isn't a missed lap" {
+  var polls = polls_of(crowded, 20)
+  polls[each(60..72)].time += 3_417
+  expect surprises_in_milliseconds(polls) == []
+}

@@ -344,10 +344,11 @@ test "on any tick, a steady bus has its own cycle and just its own missed polls"
   (lap, period) = (rng.between(1, 8), draw_period(edit rng, tick))
   var polls = draw_steady_bus(edit rng, List.filled_by(lap, id => u16(id)), period)
 
-  // A wait isn't near whole laps. With one type, nothing could tell it from a pause.
+  // A wait within two ticks of a lap could be logged just as a whole lap is. With one type, nothing
+  // could tell any wait from a pause.
   missed = rng.below(3)
   for nth in 0..missed {
-    wait = if lap == 1 { 0 } else { rng.below(2) * rng.below(period - tick) }
+    wait = if lap == 1 { 0 } else { rng.below(2) * rng.below(period - 2 * tick + 1) }
     polls = with_timeout(polls, nth * 500 * lap + rng.between(1, 490 * lap), wait)
   }
 
@@ -438,8 +439,8 @@ test "rounds that are uneven by about a tick still have the right period and cou
   polls = with_timeout(polls_of(cycle, 1_000), rng.between(1, 990 * cycle.size), 0)
   found = timeline_of(rounded_down(polls, 1_000))
 
-  // One round may explain the times too.
-  expect found.slots.size == cycle.size or found.slots.size == 2
+  // Fewer rounds may explain the times to within a tick too.
+  expect 0 < found.slots.size <= cycle.size
   period = cycle.sum(((_, gap)) => gap) * found.slots.size / cycle.size
   expect 1_000 * (found.spacing.sum() - period).abs() <= period
   expect found.missed_polls == 1 and 16 * found.bytes.size <= 3 * polls.size
@@ -484,4 +485,26 @@ test "rounding is noticed in a long block though only its last laps show it" {
   polls = with_timeout(evenly_polled(3, 450, 4_000, 20_000), 59_900, 450)
   found = timeline_of(rounded_down(polls, 1_000))
   expect found.tick == 1_000 and found.missed_polls == 1 and found.bytes.size < 64
+}
+
+test "a wait that's nearly a lap isn't one, if the rounding around it shows that" {
+  expect_steady(
+    with_timeout(evenly_polled(6, 350, 3_375, 1_000), 2_401, each(2_400, 2_900, 3_900)),
+    1_000,
+    6,
+    3_375,
+    missed: 1,
+  )
+
+  // Here the frames next to the wait are logged as they would be after a whole lap.
+  slowly_changing = evenly_polled(2, 0, 399, 1_000)
+  expect_steady(with_timeout(slowly_changing, 222, 221), 100, 2, 399, missed: 1)
+}
+
+test "whole laps that are missed count, with jitter and drift too" {
+  var rng = random.new(1)
+  (tick, jitter) = (each(10, 100, 1_000), each(1, 30, 300))
+  polls = evenly_polled(5, 1_500, 10_417, 1_000)
+    .map(poll => Poll { ..poll, time: poll.time + poll.time / 27_027 + rng.below(jitter) })
+  expect timeline_of(rounded_down(polls[..2_002] + polls[2_012..], tick)).missed_polls == 10
 }
