@@ -1,35 +1,20 @@
 # Notes
 
 ## Open questions
-- **Is a check byte that counts a counter?** A sum over a counter and a slow reading takes one step
-  nine times in ten. We kept it a check wherever the frames show that it's one (README.md, Counters).
-- **Is the lowest bit of a reading a field?** If a reading goes up or down by 1 in every frame, that
-  bit alone is a counter from 0 to 1. We took the reading to be the field, so it stays whole.
-- **Nine times in ten, over what?** We took it to be each block, since blocks are learned separately.
-  So a counter can still be listed as slowly changing for a block that lost over a tenth of its polls.
-- **How much may a missed poll cost on a bus that jitters?** We took "throws off" to mean that later
-  frames lose their slots. A block's cycle is learned from a sample of its laps, though, and any change
-  to the block changes the sample. That seldom moves the size of its times by more than 5%, either way.
-  But if equal rounds differ in spacing by only two or three times the jitter, it can decide whether
-  they're taken for one round or several. That tipped about one such bus in 1,000 by over 10%, and the
-  worst by 60%. A bus with no jitter whose clock drifts can be tipped too, by a third. If times are
-  rounded to 10 to 1,000 us, the rounding makes a pattern of its own. One missed poll tipped one such bus
-  in 40, the worst to 5 times the size. If it also shifted the later times, that was one in 10, and 50
-  times. If your loggers round like that, coding times in their ticks should help, but it's a new format.
-- **May a change of schedule cost a whole block?** A block has one cycle. One in which the bus went from
-  1,000 to 5,000 us took 380 KB for its times, and its neighbors under 100 bytes. We kept that. The
-  alternative is to end a block where the schedule changes.
-- **Should more be rescued from a damaged file?** `unpack FILE -` gives the blocks before the damage.
-  Those after it could be found too, at the price of a recording with a hole in it.
-- **Should Ctrl-C clean up?** A signal or a panic leaves the old output, and a hidden `.NAME.*.saving~`
-  beside it that's as large as what had been written. The next run to that name removes it. Catching
-  signals would remove it at once, except after a kill or a panic.
+- **How near to whole laps "could be whole laps"?** We count a pause as laps if the 16 laps on each
+  side of it keep to one timetable, to within about a tick. Where the rounding hardly changes from lap
+  to lap, that lets in a pause that's up to two ticks off.
+- **How closely must a cycle explain the times "to within a tick"?** We took it to mean that rounding a
+  steady bus down could give them. So an exact bus that takes 3,000 and 5,000 us in turn keeps both
+  rounds. Of rounded buses whose rounds differ by about a tick, 1 in 250 gets a number of rounds that's
+  neither its own nor a factor of that, though the mean round is right.
 
 ## Rules that must always hold
 1. Every frame comes back with its exact bytes and time, in its place, even if its check byte was
    wrong. Whatever `pack` accepts comes back byte for byte, a torn last line included.
 2. A discovered rule is kept only when it saves more than it and its exceptions cost.
-3. One missed poll never throws off the rest of the recording.
+3. One missed poll never throws off the rest of the recording, even if its times are rounded. On a bus
+   that jitters, that means that later frames don't lose their slots.
 4. A damaged or incomplete packed file is refused, and never unpacks to wrong frames.
 5. A command that fails leaves my files as they were.
 6. A recording unpacks far faster than it was recorded, and weeks of it need no more memory than
@@ -67,5 +52,14 @@
   cycle has types.
 - Missed polls are counted within each block, against the cycle that's listed. If that's shorter than
   the bus's own, a type that isn't in every lap of it counts as missed in the others.
-- If a logger's clock ticks more slowly than the frames come, the listed period can be off by about
-  a quarter of a tick, and no cycle may pay.
+- A block is taken as rounded if three in four of its times are on a tick of 10, 100 or 1,000 us, and
+  some gap varies by just that tick. One type that's polled at every tick is taken as exact.
+- On any other tick that's slower than the frames come, the listed period can be off by about a
+  quarter of a tick, and no cycle may pay.
+- On a bus of one type, a missed poll that also holds the bus up looks like a pause, and isn't counted.
+- A missed poll can change which laps a cycle is learned from. With exact times and jitter or drift,
+  that may change the size of its block's times, though seldom by over 5%.
+- Ctrl-C or a panic leaves the old output, and a hidden `.NAME.*.saving~` beside it. The next run to
+  that name removes it.
+- Files that earlier versions packed still unpack. Those versions call a file damaged if it has rounded
+  times or a torn line.

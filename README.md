@@ -44,9 +44,26 @@ is the bytes that would be needed in their place, for the same bits range-coded 
 with no prediction. LE and BE are byte orders, and bit 0 is the lowest.
 
 Each block of 8 MiB of text is learned separately, so a field may have different rules for different
-stretches. A block has one cycle, and one in which the schedule changes packs less well. Blocks are
-listed under the same cycle if they have the same polls, each within 2% of the period from its
-listed time.
+stretches. A block has one cycle. One in which the schedule changes packs less well, and can swell the
+counts of missed and extra polls, so don't take those for faults. Blocks are listed under the same
+cycle if they have the same polls, each within 2% of the period from its listed time, and two ticks
+more if times are rounded.
+
+## Rounded times
+Loggers often round times down to a tick of 10, 100 or 1,000 us, which `pack` notices by itself. For a
+steady bus, over 1,000 laps or more of at least three ticks each, it lists the shortest cycle that
+explains the order, and the times to within a tick. The period is right to 0.1%, and just the polls
+that were missed are counted. The cycle costs at most 1.5 bits a frame, and usually about 0.1. Buses
+with jitter, drift or several rates gain too, and a stray time that's off the tick comes back exactly.
+
+Rounding hides some things:
+- **An exact but uneven bus can give the same times.** One type that's polled after 3,000 and 4,000 us
+  in turn is listed as polled every 3,500 us. Rounds that differ by about a tick may be listed as fewer.
+- **A pause within two ticks of whole laps can count as missed laps,** if the rounding of the frames
+  around it doesn't show otherwise. If a lap is a whole number of ticks, so can a wait that looks like
+  the time to another poll of the same type.
+- **In a lap of under three ticks,** a short wait can count as a lap, and a bus of one type may not show
+  a missed poll at all.
 
 ## Counters
 A field that takes the same nonzero step, allowing for its wrap, at least nine times in ten from one
@@ -106,9 +123,11 @@ have the size and CRC-32 of what was read, or `pack` stops.
 - Proved: a rule's departures give back its field's bits in every row, and change no others. For a
   check byte, that's once the bytes that it covers are back.
 - Proved: the range coder gives back any symbols, and raw bits up to 16 at a time.
-- Proved: the lateness that's recorded for a stretch of polled frames gives back their exact times.
+- Proved: the lateness that's recorded for a stretch of polled frames gives back their exact times, or
+  if they're rounded, the ticks that they're in.
 - Only checked, and tested: reading and printing the text, turning departures into symbols and back,
-  plain columns, extra frames, and putting the parts of a block together.
+  plain columns, extra frames, how far a time is past its tick, a torn last line, and putting the parts
+  of a block together.
 
 **Each block is written once, in its place.**
 - Proved: jobs are numbered as they're read, a worker reports each outcome under its job's number,
@@ -121,18 +140,22 @@ have the size and CRC-32 of what was read, or `pack` stops.
 - Proved: a type's payloads, as they're really written, would be larger without any one of their kept
   rules, by that rule's saving less its cost. A size that's remembered, within a block or from an
   earlier one, is what coding the column again would give. A cycle is kept only if the order and
-  times really take more bytes without it.
+  times really take more bytes without it. Without a cycle times are coded in microseconds, so a rounded
+  cycle's saving includes what its tick saves.
 - Only tested: that rules and cycles which pay are found and kept, and adding up the list.
 
 **A missed poll doesn't throw off the rest.**
 - Proved: if a frame fills a slot, and the next is on time for a later slot of its type, it gets that
-  slot, however many polls were missed between them. That's for a cycle whose gaps are all more than
-  twice the jitter that it allows. The wait that's predicted covers all the slots that were skipped.
-  A counter's next good step is no exception.
+  slot, however many polls were missed between them. That's for exact times, and a cycle whose gaps are
+  all more than twice the jitter that it allows. The wait that's predicted covers all the slots that
+  were skipped. A counter's next good step is no exception.
+- Only tested for rounded times: all of "Rounded times" above, on drawn buses. One step of it is proved.
+  When times choose the slot for a frame that's late or out of turn, they choose one that keeps the
+  coming frames in step, if any of its type's next 32 slots does.
 - Only tested: learning the cycle, choosing a block's first slot, getting back in step after a missed
   poll that holds the bus up, following the steps when times are coded, the list's spacing and its count
   of missed polls, and the cost in bytes. Over 150 steady laps of up to 8 polls, that's at most 8 bytes.
-  With jitter, drift or rounded times it can be more, as NOTES.md says.
+  With jitter, drift or rounded times it can be more.
 
 **A counter isn't listed as slowly changing.**
 - Proved: no other rule has a bit of a counter that was found. The misses that the test of nine in
@@ -162,6 +185,7 @@ beside the code, and most lemmas are in src/proofs.
 | Commands, files and threads | main, commands, workers, archive, report, sample |
 | Text and frames | lines, parsing, formatting, transpose, recording, fingerprint |
 | Order and times | cycles, gap_samples, schedule, bus_clock, timeline |
+| Rounded times | rounding, rhythm, rounded_steps |
 | Finding rules | survey, meter, checks, counters, steps, fits, guesses, layout, ledger |
 | Applying them | fields, rules, columns, payloads |
 | Coding | series, departures, decoding, range_coder, wire |
