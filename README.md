@@ -151,7 +151,7 @@ have the size and CRC-32 of what was read, or `pack` stops.
   were skipped. A counter's next good step is no exception.
 - Only tested for rounded times: all of "Rounded times" above, on drawn buses. One step of it is proved.
   When times choose the slot for a frame that's late or out of turn, they choose one that keeps the
-  coming frames in step, if any of its type's next 32 slots does.
+  coming frames in step, if any of its type's next 32 slots does. Judging what's in step is only tested.
 - Only tested: learning the cycle, choosing a block's first slot, getting back in step after a missed
   poll that holds the bus up, following the steps when times are coded, the list's spacing and its count
   of missed polls, and the cost in bytes. Over 150 steady laps of up to 8 polls, that's at most 8 bytes.
