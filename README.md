@@ -106,7 +106,8 @@ all the text, which limits what more cores can add. Checking each block against 
 8% of the time to pack.
 
 The slowest input that we found, with thousands of types of 255 bytes, packs at 0.4 MB/s on each core.
-Frames with random identifiers take about 260 MB.
+Frames with random identifiers take about 260 MB. A block with rounded times that isn't steady is also
+tried as exact, which can double or treble the time to pack frames with no payload.
 
 src/main.counts guides the compiler, and saves about 3%. It's from `stet build --profile`, on packing and
 unpacking the start of both recordings and of each bus in test/shapes.py.
