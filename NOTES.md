@@ -1,13 +1,7 @@
 # Notes
 
 ## Open questions
-- **How near to whole laps "could be whole laps"?** We count a pause as laps if the 16 laps on each
-  side of it keep to one timetable, to within about a tick. Where the rounding hardly changes from lap
-  to lap, that lets in a pause that's up to two ticks off.
-- **How closely must a cycle explain the times "to within a tick"?** We took it to mean that rounding a
-  steady bus down could give them. So an exact bus that takes 3,000 and 5,000 us in turn keeps both
-  rounds. Of rounded buses whose rounds differ by about a tick, 1 in 250 gets a number of rounds that's
-  neither its own nor a factor of that, though the mean round is right.
+None.
 
 ## Rules that must always hold
 1. Every frame comes back with its exact bytes and time, in its place, even if its check byte was
@@ -21,6 +15,9 @@
    hours do.
 7. A counter is never listed as slowly changing, alone or joined to the bytes beside it. README.md
    says what a counter is, and where the frames can hide one.
+8. With no options, the faults add up to the list: its missed polls, its extra frames, and the
+   exceptions of its checks and counters.
+9. A selection is exactly the matching lines of the whole, byte for byte and in order.
 
 ## Other rules
 - A line in any other spelling (lower case, CR LF, a leading zero in its time) or a blank one is
@@ -36,7 +33,15 @@
 - The list is printed after the packed file is saved, so that file stays even if printing fails.
 - Output to a pipe or to `-` can't be taken back, so it gets all the blocks before a bad line, damage
   or a failed read. `unpack FILE -` rescues them from a damaged file, and still fails.
-- Nothing after a damaged block is unpacked.
+- Nothing after a damaged block is unpacked, or searched for faults.
+- `faults` refuses to print onto the end of the file that it reads.
+- An option that's given twice is refused with 2, so that neither value is silently dropped.
+- A silence goes by a type's last frame in the recording's order, even if an earlier one had a later
+  time. Frames that aren't selected still begin, end and reveal silences.
+- Any frame of a type ends its `missed` line, even an extra one. Polls that were missed just before
+  the type's own frame still join the line.
+- If two counters' fields have the same first byte and lowest bit, their faults go in the order that
+  their block would list them by itself.
 - A type with fewer than 8 frames in a block gets no rules there. Bits that are always zero need
   none, and aren't listed.
 - Fields of up to 32 bits are looked for, and cycles in which some type is polled at most 12 times.
@@ -54,6 +59,11 @@
   the bus's own, a type that isn't in every lap of it counts as missed in the others.
 - A block is taken as rounded if three in four of its times are on a tick of 10, 100 or 1,000 us, and
   some gap varies by just that tick. One type that's polled at every tick is taken as exact.
+- With rounded times, a pause counts as whole laps if the 16 laps on each side of it keep to one
+  timetable, to within about a tick.
+- A cycle explains times "to within a tick" if rounding a steady bus down could give them. So an exact
+  bus that takes 3,000 and 5,000 us in turn keeps both rounds. Of rounded buses whose rounds differ by
+  about a tick, 1 in 250 gets a number of rounds that's neither its own nor a factor of that.
 - On any other tick that's slower than the frames come, the listed period can be off by about a
   quarter of a tick, and no cycle may pay.
 - On a bus of one type, a missed poll that also holds the bus up looks like a pause, and isn't counted.
