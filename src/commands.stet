@@ -5,6 +5,7 @@ import ./archive { Damage }
 import ./fingerprint { Fingerprint }
 import ./lines
 import ./report { Report }
+import ./selection { Selection }
 import ./workers
 
 // Packs `text_size` bytes at most in each block, and returns the list of what was discovered.
@@ -80,10 +81,10 @@ fn next_block(edit input: io.Reader, edit parser: lines.Parser, size: Size) -> w
   if text.size == 0 { none } else { :pack(parser.finish(), text) }
 }
 
-pub fn unpack(take input: io.Reader, write: fn([u8]) fails io.Error) {
+pub fn unpack(take input: io.Reader, selection: Selection, write: fn([u8]) fails io.Error) {
   var reader = archive.Reader(input)
   workers.in_order(
-    () => :unpack(try reader.next_block()),
+    () => :unpack(try reader.next_block(), selection),
     outcome => {
       :unpacked(frames) = outcome else fail Damage.corrupt
       lines.format_with(frames, write)

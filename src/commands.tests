@@ -22,9 +22,11 @@ fn packed_in_blocks(text: [u8], text_size: Size) -> List<u8> {
   io.read("output")
 }
 
-fn unpacked(packed: [u8]) -> List<u8> {
+fn unpacked(packed: [u8], selection: Selection = Selection {}) -> List<u8> {
   with workers.Work = workers.Queues() {
-    workers.standing_by(() => io.save_with("output", write => unpack(reader_of(packed), write)))
+    workers.standing_by(() => {
+      io.save_with("output", write => unpack(reader_of(packed), selection, write))
+    })
   }
 
   io.read("output")
@@ -46,6 +48,18 @@ test "wherever a recording is cut off, all that was logged comes back" (seed: In
 
   text.truncate(max(0, text.size - rng.below(1 << rng.below(10))))
   expect unpacked(packed_in_blocks(text, 600)) == text
+}
+
+test "a selection is gathered from every block, though time runs backward between them" {
+  packed = packed_in_blocks(forty_lines.repeat(2), each(26, 100))
+  expect unpacked(packed, Selection { from: 1_001, to: 1_009 })
+    == "1001 0001 11\n1004 0002 12\n1009 0000 13\n".repeat(2).bytes
+}
+
+test "damage after the selection is still refused" {
+  var packed = packed_in_blocks(forty_lines, 100)
+  packed[packed.size - 13] ^= 1
+  expect unpacked(packed, Selection { to: 1_000 }) fails Damage.corrupt
 }
 
 test "the first bad line is numbered from the start of the recording" {
@@ -82,7 +96,7 @@ fn unpacked_before_damage(packed: [u8]) -> List<u8> {
   io.save("output", "")
   with workers.Work = workers.Queues() {
     expect workers.standing_by(
-      () => unpack(reader_of(packed), text => io.append_lines("output", text))
+      () => unpack(reader_of(packed), Selection {}, text => io.append_lines("output", text))
     ) fails Damage
   }
 

@@ -7,6 +7,7 @@ import ./block
 import ./commands
 import ./lines
 import ./sample
+import ./selection { Selection }
 import ./workers
 
 // Compresses recordings of a polled bus. A recording has a line for each frame, with its time in
@@ -14,7 +15,7 @@ import ./workers
 // In place of a file, - is standard input or output.
 type Command =
   | pack(recording: cli.FileOrDash, packed: cli.FileOrDash)  // compress, and list the rules
-  | unpack(packed: cli.FileOrDash, recording: cli.FileOrDash)  // restore it, byte for byte
+  | unpack(packed: cli.FileOrDash, recording: cli.FileOrDash, Selection)  // restore it exactly
   | sample(seconds: Size)  // print a simulated plant's recording
 
 Command is cli.Cli
@@ -32,8 +33,8 @@ fn run(command: Command) {
     :pack(recording, packed) => with workers.Work = workers.Queues() {
       workers.standing_by(() => pack(recording, packed))
     }
-    :unpack(packed, recording) => with workers.Work = workers.Queues() {
-      workers.standing_by(() => unpack(packed, recording))
+    :unpack(packed, recording, selection) => with workers.Work = workers.Queues() {
+      workers.standing_by(() => unpack(packed, recording, selection))
     }
     :sample(seconds) => io.with_stdout(write => {
       var plant = sample.Plant(1)
@@ -57,8 +58,10 @@ fn pack(recording: cli.FileOrDash, packed: cli.FileOrDash) {
   }
 }
 
-fn unpack(packed: cli.FileOrDash, recording: cli.FileOrDash) {
-  io.save_or_print(recording.path(), write => commands.unpack(open_input(packed, recording), write))
+fn unpack(packed: cli.FileOrDash, recording: cli.FileOrDash, selection: Selection) {
+  io.save_or_print(recording.path(), write => {
+    commands.unpack(open_input(packed, recording), selection, write)
+  })
 }
 
 type Stream = stdout | stderr | neither
@@ -98,7 +101,7 @@ fn complain(exit_code: u8, message: Str) -> u8 {
 }
 
 fn main() -> u8 {
-  command = cli.read<Command>("cbr") catch e { return cli.report(e) }
+  command = cli.read<Command>("cbr", reject_repeats: true) catch e { return cli.report(e) }
   run(command) catch failure {
     return match failure {
       lines.BadLine(line) => complain(bad_input, "line {line.number}: {line.problem.message}")

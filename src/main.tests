@@ -56,6 +56,44 @@ test "a last line that no ending could make good is refused" with scenarios {
   })
 }
 
+test "unpack keeps the frames that match every option, and no torn line" with scenarios {
+  (options, text) = each(
+    ("--from 0", three_frames),
+    ("--to 9223372036854775807", three_frames),
+    ("--from 350 --to 350", "350 0020\n"),
+    ("--id 0010", "100 0010 01FF\n1100 0010 02FE\n"),
+    ("--id 00ff,0010 --from 101", "1100 0010 02FE\n"),
+    ("--id 0020 --to 349", ""),
+  )
+
+  with_tool(() => {
+    _ = packed_bytes(three_frames + "1350 0010 03")
+    expect run_command("unpack packed out {options}") == CommandResult {}
+    expect read_file("out") == text
+  })
+}
+
+test "a bad selection is refused, and nothing is written" with scenarios {
+  options = each(
+    "--from 2 --to 1",
+    "--from=-1",
+    "--to=-1",
+    "--to 9223372036854775808",
+    "--from 1.5",
+    "--from 1,000",
+    "--from=",
+    "--id 10",
+    "--id=",
+    "--id 0010 --id 0020",
+  )
+
+  with_tool(() => {
+    _ = packed_bytes()
+    refused = run_command("unpack packed out {options}")
+    expect refused.exit_code == 2 and refused.stdout == "" and read_file("out") == "old"
+  })
+}
+
 test "a change to any byte of a packed file is noticed" with scenarios {
   text = three_frames + each("", "1350 00")
   with_tool(() => {

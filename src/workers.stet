@@ -5,8 +5,9 @@ import ./block
 import ./fingerprint { Fingerprint }
 import ./meter { Constants }
 import ./recording { Recording }
+import ./selection { Selection }
 
-pub type Job = pack(Recording, Fingerprint) | unpack(List<u8>)
+pub type Job = pack(Recording, Fingerprint) | unpack(List<u8>, Selection)
 pub type Outcome = packed(block.Packed) | unpacked(Recording) | malformed
 
 // Jobs are numbered, since they finish in any order.
@@ -83,8 +84,8 @@ fn report(number: Int, take outcome: Outcome) -> Bool { queue.put(outcomes, (num
 fn outcome_of(take job: Job, edit known: Constants) -> Outcome {
   claim match old job {
     :pack(_, text) => result is :packed(packed) and packed.text == text
-    :unpack(packed) => if block.unpack(packed) returns frames {
-      result is :unpacked(found) and found == frames
+    :unpack(packed, selection) => if block.unpack(packed) returns frames {
+      result is :unpacked(found) and found == selection.of(frames)
     } else {
       result is :malformed
     }
@@ -92,7 +93,10 @@ fn outcome_of(take job: Job, edit known: Constants) -> Outcome {
 
   match take job {
     :pack(frames, text) => :packed(block.pack(frames, text, edit known))
-    :unpack(packed) => :unpacked(block.unpack(packed) catch _ { return :malformed })
+    :unpack(packed, selection) => {
+      frames = block.unpack(packed) catch _ { return :malformed }
+      :unpacked(selection.of(frames))
+    }
   }
 }
 

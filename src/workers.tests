@@ -14,7 +14,8 @@ test "outcomes come in the order of their jobs, however the workers take turns" 
         () => {
           if started == 7 { return none }
           started += 1
-          :unpack(pack_alone(lines.parse(text_of(started - 1)) catch _ { panic("bad line") }).bytes)
+          frames = lines.parse(text_of(started - 1)) catch _ { panic("bad line") }
+          :unpack(pack_alone(frames).bytes, Selection {})
         },
         outcome => {
           expect outcome is :unpacked(frames) and lines.format(frames) == text_of(finished).bytes
