@@ -15,7 +15,7 @@ import ./lines
 import ./meter { Constants }
 import ./payloads
 import ./recording { FrameType, Recording, Table, max_payload_size }
-import ./rules { are_apart, covering }
+import ./rules { Rule, are_apart, covering }
 import ./survey { Survey }
 import ./timeline
 import ./wire { Malformed }
@@ -108,9 +108,14 @@ fn unpacks_to(packed: [u8], frames: Recording, text: Fingerprint) -> Bool {
   restored == frames and lines.fingerprint_of(restored) == text
 }
 
-pub fn unpack(packed: [u8]) -> Recording fails Malformed {
+pub fn unpack(packed: [u8]) -> Recording fails Malformed { read(packed).frames }
+
+// A block's frames, and what they were predicted by. `rules` has those of each table.
+pub data Contents { frames: Recording, rules: List<List<Rule>> }
+
+pub fn read(packed: [u8]) -> Contents fails Malformed {
   var input = wire.Reader(packed), frames = Recording {}
-  counts = read_tables(edit input, rows => frames.tables.push(rows))
+  (counts, kept) = read_tables(edit input, rows => frames.tables.push(rows))
 
   count = counts.sum(each => Int(each))
   frames.order.reserve_exact(count)
@@ -126,11 +131,12 @@ pub fn unpack(packed: [u8]) -> Recording fails Malformed {
   }
 
   if input.remaining() > 0 { fail Malformed {} }
-  frames
+  Contents { frames, rules: kept }
 }
 
-// Passes each table to `keep`, and returns how many frames each has.
-fn read_tables(edit input: wire.Reader, keep: fn(take Table)) -> List<Size> fails Malformed {
+// Passes each table to `keep`, and returns how many frames each has, and its rules.
+fn read_tables(edit input: wire.Reader, keep: fn(take Table)) -> (List<Size>, List<List<Rule>>)
+    fails Malformed {
   var stored = List<payloads.Stored>(), text_left = max_text_size
   for _ in 0..input.number(input.remaining()) {
     id = u16(input.number(u16.max_value()))
@@ -146,5 +152,5 @@ fn read_tables(edit input: wire.Reader, keep: fn(take Table)) -> List<Size> fail
   }
 
   payloads.restore_all(stored, keep)
-  stored.map(each => each.count)
+  (stored.map(each => each.count), stored.map(each => each.rules()))
 }

@@ -21,10 +21,7 @@ pub fn encode(rule: Rule, rows: Table) -> Column {
   series = rule.departures_in(rows)
   var bytes = describe(rule)
   wire.put_bytes(edit bytes, departures.encode(series))
-
-  // If a pattern goes by the frame before, its first departure is only a starting value.
-  first = Int(rule.pattern is :slow | :counter(_))
-  Column { rule, exceptions: series.count_nonzero(first), bytes }
+  Column { rule, exceptions: series.count_nonzero(rule.first_predicted()), bytes }
 }
 
 pub fn describe(rule: Rule) -> List<u8> {

@@ -2,6 +2,7 @@
 // `workers.standing_by`.
 import io
 import ./archive { Damage }
+import ./faults
 import ./fingerprint { Fingerprint }
 import ./lines
 import ./report { Report }
@@ -88,6 +89,17 @@ pub fn unpack(take input: io.Reader, selection: Selection, write: fn([u8]) fails
     outcome => {
       :unpacked(frames) = outcome else fail Damage.corrupt
       lines.format_with(frames, write)
+    },
+  )
+}
+
+pub fn list_faults(take input: io.Reader, write: fn([u8]) fails io.Error) {
+  var reader = archive.Reader(input), printer = faults.Printer()
+  workers.in_order(
+    () => :inspect(try reader.next_block()),
+    outcome => {
+      :inspected(found) = outcome else fail Damage.corrupt
+      printer.print(found, write)
     },
   )
 }

@@ -16,6 +16,7 @@ import ./workers
 type Command =
   | pack(recording: cli.FileOrDash, packed: cli.FileOrDash)  // compress, and list the rules
   | unpack(packed: cli.FileOrDash, recording: cli.FileOrDash, Selection)  // restore it exactly
+  | faults(packed: cli.FileOrDash)  // say when the bus went wrong
   | sample(seconds: Size)  // print a simulated plant's recording
 
 Command is cli.Cli
@@ -36,6 +37,9 @@ fn run(command: Command) {
     :unpack(packed, recording, selection) => with workers.Work = workers.Queues() {
       workers.standing_by(() => unpack(packed, recording, selection))
     }
+    :faults(packed) => with workers.Work = workers.Queues() {
+      workers.standing_by(() => list_faults(packed))
+    }
     :sample(seconds) => io.with_stdout(write => {
       var plant = sample.Plant(1)
       for _ in 0..seconds { write(plant.record(1)) }
@@ -48,7 +52,7 @@ fn pack(recording: cli.FileOrDash, packed: cli.FileOrDash) {
   stream = stream_for_list(packed)
   var list = ""
   io.save_or_print(packed.path(), write => {
-    list = commands.pack(open_input(recording, packed), block.max_text_size, write)
+    list = commands.pack(open_input(recording, packed.path()), block.max_text_size, write)
   })
 
   match stream {
@@ -60,8 +64,12 @@ fn pack(recording: cli.FileOrDash, packed: cli.FileOrDash) {
 
 fn unpack(packed: cli.FileOrDash, recording: cli.FileOrDash, selection: Selection) {
   io.save_or_print(recording.path(), write => {
-    commands.unpack(open_input(packed, recording), selection, write)
+    commands.unpack(open_input(packed, recording.path()), selection, write)
   })
+}
+
+fn list_faults(packed: cli.FileOrDash) {
+  io.with_stdout(write => commands.list_faults(open_input(packed, none), write))
 }
 
 type Stream = stdout | stderr | neither
@@ -78,16 +86,17 @@ fn stream_for_list(packed: cli.FileOrDash) -> Stream {
   if is_stdout or is_device { :stderr } else { :stdout }
 }
 
-fn open_input(input: cli.FileOrDash, output: cli.FileOrDash) -> io.Reader {
+// `output` is none for standard output.
+fn open_input(input: cli.FileOrDash, output: Path?) -> io.Reader {
   claim if succeeds {
     last io.is_same_file returned false
-      or (last is_plain_file returned false and (input.path() is none or output.path() is none))
+      or (last is_plain_file returned false and (input.path() is none or output is none))
   }
 
   from = input.path() else "/dev/stdin"
-  if io.is_same_file(from, output.path() else "/dev/stdout") {
+  if io.is_same_file(from, output else "/dev/stdout") {
     // A terminal or a socket can be read and written at once.
-    are_named = input.path() is not none and output.path() is not none
+    are_named = input.path() is not none and output is not none
     if are_named or is_plain_file(from) { fail SameFile {} }
   }
 

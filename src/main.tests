@@ -94,6 +94,13 @@ test "a bad selection is refused, and nothing is written" with scenarios {
   })
 }
 
+test "a recording with no faults prints nothing, though its last line is torn" with scenarios {
+  text = each("", three_frames + "1350 00")
+  with_tool(() => {
+    expect run_command("faults -", input: packed_bytes(text)) == CommandResult {}
+  })
+}
+
 test "a change to any byte of a packed file is noticed" with scenarios {
   text = three_frames + each("", "1350 00")
   with_tool(() => {
@@ -103,6 +110,7 @@ test "a change to any byte of a packed file is noticed" with scenarios {
       damaged[at] ^= u8(1) << (at % 8)
       write_file("damaged", damaged)
       expect run_command("unpack damaged out").exit_code == 1
+      expect run_command("faults damaged").exit_code == 1
     }
 
     expect read_file("out") == "old"
@@ -129,6 +137,8 @@ test "a refused command says why, and changes no file" with scenarios {
     expect run_command("pack - out", input: "1 0001\n2 0001 A\n")
       == refusal(1, "line 2: {lines.Problem.bad_payload.message}")
     expect run_command("unpack in out") == refusal(1, "this isn't a packed recording")
+    expect run_command("faults in") == refusal(1, "this isn't a packed recording")
+    expect run_command("faults absent") == refusal(2, "\"absent\": no such file or folder")
     expect run_command("pack absent out") == refusal(2, "\"absent\": no such file or folder")
     expect run_command("pack in ./in") == refusal(2, "the output would replace the input")
     expect run_command("pack in").exit_code == 2

@@ -93,6 +93,10 @@ pub fn read(edit input: wire.Reader, frame_type: FrameType, count: Size) -> Stor
   Stored { frame_type, count, parts }
 }
 
+pub fn Stored.rules(self) -> List<Rule> {
+  @parts.filter_map(((part, _)) => if part is :rule(rule) { rule } else { none })
+}
+
 // Whether there's anything to decode. A plain column may be stored as it is, and no bytes at all
 // stand for zeros.
 fn Stored.is_coded(self, part: Part, bytes: [u8]) -> Bool {

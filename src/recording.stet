@@ -10,6 +10,8 @@ pub type PayloadSize = Int where 0 <= it <= max_payload_size
 // A request and its reply often share an identifier, so the size is part of the type.
 pub data FrameType { id: u16, size: PayloadSize }
 
+pub const type_count = 65_536 * (max_payload_size + 1)
+
 // A number that's different for each type, and sorts types by identifier and then by size.
 pub fn FrameType.key(self) -> Int { Int(@id) * (max_payload_size + 1) + @size }
 
@@ -40,6 +42,14 @@ pub data Recording {
   order: List<u32> = [],
   times: List<Time> = [],
   torn_line: List<u8> = [],
+}
+
+// For each table, the positions of the frames that have its rows.
+pub fn Recording.positions(self) -> List<List<u32>> {
+  var positions = List.filled(@tables.size, List<u32>())
+  for index, rows in @tables { positions[index].reserve_exact(rows.count) }
+  for at, index in @order { positions[index].push(u32(at)) }
+  positions
 }
 
 // The value of a byte that's the same in every row.

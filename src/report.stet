@@ -135,7 +135,7 @@ fn TypeEntry.text(self, frame_type: FrameType) -> Text {
   if @rules.is_empty() { return out }
 
   out += row("field", "rule", ["frames", "exceptions", "costs", "saves"])
-  for each in @rules.entry_list().sorted_by(each => (each.key.field.first, each.key.field.shift)) {
+  for each in @rules.entry_list().sorted_by(each => place_of(each.key.field)) {
     Tally { frames, exceptions, cost, spared } = each.value.tally
     out += row(
       field_name(each.key.field),
@@ -148,6 +148,9 @@ fn TypeEntry.text(self, frame_type: FrameType) -> Text {
   out
 }
 
+// A type's fields are listed in this order.
+pub fn place_of(field: Field) -> (u8, Int) { (field.first, field.shift) }
+
 fn row(field: Str, rule: Str, numbers: [Text]) -> Text {
   "  {field.pad_end(24)} {rule.pad_end(31)} {numbers.map(number => number.pad_start(11)).join(" ")}\n"
 }
@@ -156,15 +159,15 @@ fn counted(count: Int, noun: Str) -> Text {
   "{count.with_commas()} {noun}{if count == 1 { "" } else { "s" }}"
 }
 
-fn hex(number: Int, digits: Int) -> Text { number.hex(digits).upper_ascii() }
+pub fn hex(number: Int, digits: Int) -> Text { number.hex(digits).upper_ascii() }
 
 fn span(noun: Str, start: Int, end: Int) -> Text {
   if end == start + 1 { "{noun} {start}" } else { "{noun}s {start}-{end - 1}" }
 }
 
-fn type_name(frame_type: FrameType) -> Text { "{hex(frame_type.id, 4)}/{frame_type.size}" }
+pub fn type_name(frame_type: FrameType) -> Text { "{hex(frame_type.id, 4)}/{frame_type.size}" }
 
-fn field_name(field: Field) -> Text {
+pub fn field_name(field: Field) -> Text {
   var name = span("byte", field.first, field.end())
   if field.byte_count() > 1 {
     name += if field.order is :little { " LE" } else { " BE" }

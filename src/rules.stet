@@ -146,6 +146,26 @@ pub simd fn Rule.departures_in(self, rows: Table) -> Series {
   }
 }
 
+// If a pattern goes by the frame before, its first departure is only a starting value.
+pub fn Rule.first_predicted(self) -> Size { Int(@pattern is :slow | :counter(_)) }
+
+pub data Exception { row: Size, value: u32, expected: u32 }
+
+// The rows in which the field isn't as predicted.
+pub fn Rule.exceptions_in(self, rows: Table) -> List<Exception> {
+  values = @field.values(rows)
+  mask = u32(@field.mask())
+  var found = List<Exception>()
+  @departures_in(rows).each_nonzero((row, departure) => {
+    if row >= @first_predicted() {
+      expected = (values[row] -% apply32(0, u32(departure), mask)) & mask
+      found.push(Exception { row, value: values[row], expected })
+    }
+  })
+
+  found
+}
+
 // Whether the tables are alike in all that the rule reads, apart from its own field.
 spec fn Rule.reads_the_same(self, rows: Table, original: Table) -> Bool {
   rows.count == original.count

@@ -1,14 +1,20 @@
-// Packs and unpacks blocks on every core, while one more thread reads and writes.
+// Packs, unpacks and inspects blocks on every core, while one more thread reads and writes.
 import cores
 import queue
 import ./block
+import ./faults
 import ./fingerprint { Fingerprint }
 import ./meter { Constants }
 import ./recording { Recording }
 import ./selection { Selection }
 
-pub type Job = pack(Recording, Fingerprint) | unpack(List<u8>, Selection)
-pub type Outcome = packed(block.Packed) | unpacked(Recording) | malformed
+pub type Job = pack(Recording, Fingerprint) | unpack(List<u8>, Selection) | inspect(List<u8>)
+
+pub type Outcome =
+  | packed(block.Packed)
+  | unpacked(Recording)
+  | inspected(faults.Findings)
+  | malformed
 
 // Jobs are numbered, since they finish in any order.
 pub type Queues { jobs: queue.Queue<(Int, Job)>, outcomes: queue.Queue<(Int, Outcome)> }
@@ -89,6 +95,11 @@ fn outcome_of(take job: Job, edit known: Constants) -> Outcome {
     } else {
       result is :malformed
     }
+    :inspect(packed) => if block.read(packed) returns contents {
+      result is :inspected(found) and found == faults.find(contents)
+    } else {
+      result is :malformed
+    }
   }
 
   match take job {
@@ -97,6 +108,7 @@ fn outcome_of(take job: Job, edit known: Constants) -> Outcome {
       frames = block.unpack(packed) catch _ { return :malformed }
       :unpacked(selection.of(frames))
     }
+    :inspect(packed) => :inspected(faults.find(block.read(packed) catch _ { return :malformed }))
   }
 }
 

@@ -53,6 +53,8 @@ for (verb, contents), (source, reading), (target, writing) in itertools.product(
 ):
     refusal = b"cbr: the output would replace the input\n"
     expect(f"{verb} {source} {target} {reading} {writing}", contents, 2, b"", refusal, contents)
+for source, reading in inputs:
+    expect(f"faults {source} {reading} >> f", PACKED, 2, b"", refusal, PACKED)
 
 # A device, like a terminal or a socket, may be both standard input and standard output.
 assert run("pack - - < /dev/null > /dev/null", b"")[0] == 0
