@@ -111,7 +111,7 @@ fn unpacks_to(packed: [u8], frames: Recording, text: Fingerprint) -> Bool {
 pub fn unpack(packed: [u8]) -> Recording fails Malformed { read(packed).frames }
 
 // A block's frames, and what they were predicted by. `rules` has those of each table.
-pub data Contents { frames: Recording, rules: List<List<Rule>> }
+pub data Contents { frames: Recording, rules: List<List<Rule>>, steps: timeline.Steps }
 
 pub fn read(packed: [u8]) -> Contents fails Malformed {
   var input = wire.Reader(packed), frames = Recording {}
@@ -120,7 +120,7 @@ pub fn read(packed: [u8]) -> Contents fails Malformed {
   count = counts.sum(each => Int(each))
   frames.order.reserve_exact(count)
   frames.times.reserve_exact(count)
-  timeline.read(edit input, counts, (order, times) => {
+  steps = timeline.read(edit input, counts, (order, times) => {
     frames.order.extend(order)
     frames.times.extend(times)
   })
@@ -131,7 +131,7 @@ pub fn read(packed: [u8]) -> Contents fails Malformed {
   }
 
   if input.remaining() > 0 { fail Malformed {} }
-  Contents { frames, rules: kept }
+  Contents { frames, rules: kept, steps }
 }
 
 // Passes each table to `keep`, and returns how many frames each has, and its rules.

@@ -1,22 +1,51 @@
 // Finds the frames at which the bus went wrong, from what a block already holds.
 import ./block { Contents }
 import ./fields { Field }
+import ./misses
 import ./recording { FrameType, Recording, Time }
 import ./report { field_name, hex, type_name }
 import ./rules { Exception }
+import ./schedule
+import ./timeline { Steps }
 
 // `frame` is a position in its block, and `time` is that frame's.
 pub data Fault { frame: Size, time: Time, frame_type: FrameType, kind: Kind }
 
-pub type Kind = check(Field, Exception) | counter(Field, Exception)
+pub type Kind = missed(polls: i128) | extra | check(Field, Exception) | counter(Field, Exception)
 
 // A block's faults in order, and how many frames it has.
 pub data Findings { frames: Size, faults: List<Fault> }
 
 pub fn find(contents: Contents) -> Findings {
-  frames = contents.frames
-  positions = frames.positions()
+  positions = contents.frames.positions()
   var faults = List<Fault>()
+  add_cycle_faults(edit faults, contents, positions)
+  add_field_faults(edit faults, contents, positions)
+
+  // The sort is stable, so a frame's fields stay in the list's order.
+  faults.sort_by_int(fault => fault.rank())
+  Findings { frames: contents.frames.order.size, faults }
+}
+
+fn add_cycle_faults(edit faults: List<Fault>, contents: Contents, positions: [List<u32>]) {
+  frames = contents.frames
+  Steps { slots, codes } = contents.steps
+
+  // With no cycle, every frame is coded as an extra, but the list counts none.
+  if slots.is_empty() { return }
+
+  skips = schedule.missed_polls(slots, codes, frames.times)
+  for absence in misses.absences(slots, skips, positions) {
+    faults.push(fault_at(frames, absence.frame, absence.index, :missed(absence.polls)))
+  }
+
+  codes.each_nonzero((at, code) => {
+    if code == schedule.extra_code { faults.push(fault_at(frames, at, frames.order[at], :extra)) }
+  })
+}
+
+fn add_field_faults(edit faults: List<Fault>, contents: Contents, positions: [List<u32>]) {
+  frames = contents.frames
   for index, rows in frames.tables {
     for rule in contents.rules[index].sorted_by(rule => report.place_of(rule.field)) {
       if rule.pattern is not :check(_) | :counter(_) { continue }
@@ -31,10 +60,6 @@ pub fn find(contents: Contents) -> Findings {
       }
     }
   }
-
-  // The sort is stable, so a frame's fields stay in the list's order.
-  faults.sort_by_int(fault => fault.rank())
-  Findings { frames: frames.order.size, faults }
 }
 
 // `index` is that of the faulty type's table.
@@ -45,11 +70,13 @@ fn fault_at(frames: Recording, frame: Size, index: Int, kind: Kind) -> Fault {
 // Faults go by frame, then by kind, and then by type.
 fn Fault.rank(self) -> Int {
   turn = match @kind {
-    :check(_, _) => 0
-    :counter(_, _) => 1
+    :missed(_) => 0
+    :extra => 1
+    :check(_, _) => 2
+    :counter(_, _) => 3
   }
 
-  (@frame * 2 + turn) * recording.type_count + @frame_type.key()
+  (@frame * 4 + turn) * recording.type_count + @frame_type.key()
 }
 
 // Prints the findings of a recording's blocks, which it's given in order.
@@ -68,6 +95,8 @@ pub fn Printer.print<E>(edit self, found: Findings, write: fn([u8]) fails E) fai
 
 fn Kind.text(self) -> Text {
   match self {
+    :missed(polls) => "missed {polls}"
+    :extra => "extra"
     :check(field, Exception { value, expected, .. }) => {
       "check {field_name(field)} is {hex(value, 2)}, expected {hex(expected, 2)}"
     }

@@ -1,5 +1,7 @@
-import ./helpers { pack_alone }
+import random
+import ./helpers { Poll, evenly_polled, pack_alone, polls_of, recording_of }
 import ./lines
+import ./rules { Rule }
 
 // What's printed for a recording with these blocks.
 fn faults_in(blocks: [Recording]) -> List<Text> {
@@ -58,4 +60,92 @@ test "a frame's counters go in the list's order, with no commas in their numbers
 
 test "a constant or a reading that changes is no fault" {
   expect faults_in([polled(300, poll => [0x55 + Int(poll == 9), 0, 100 + poll / 30])]) == []
+}
+
+// Types 0100, 0101 and 0102 are polled 100 us apart, in 100 laps of 1,000 us.
+const steady: List<Poll> = evenly_polled(3, 100, 1_000, 100)
+
+fn without(polls: [Poll], id: u16, from: Time, to: Time) -> List<Poll> {
+  polls.filter(poll => poll.id != id or not (from <= poll.time < to))
+}
+
+test "a device that dies has one line in each block that still polls it" {
+  frames = recording_of(without(steady, 0x101, 90_000, 100_000))
+  expect faults_in([frames, frames]) == ["272 90200 0101/0 missed 10", "562 90200 0101/0 missed 10"]
+}
+
+test "a pause is shared among the types, by identifier and not by slot" {
+  polls = polls_of([(3, 700), (1, 100), (3, 100), (2, 100)], 100)
+  expect faults_in([recording_of(polls[..201] + polls[210..])])
+    == ["202 1052900 0001/0 missed 3", "202 1052900 0002/0 missed 2", "202 1052900 0003/0 missed 4"]
+}
+
+test "a miss passes over an extra frame, and any frame of its own type ends its line" {
+  var polls = without(steady, 0x101, 50_000, 54_000)
+  polls.insert(151, Poll { time: 50_150, id: 0x7f0 })
+  polls.insert(155, Poll { time: 51_600, id: 0x101 })
+  expect faults_in([recording_of(polls)]) == [
+    "152 50150 07F0/0 extra",
+    "153 50200 0101/0 missed 2",
+    "156 51600 0101/0 extra",
+    "158 52200 0101/0 missed 2",
+  ]
+}
+
+test "a block with no cycle has no extra frames" {
+  expect faults_in([lines.parse("5 0001\n900 0002\n7 0003\n")]) == []
+}
+
+// Devices at several rates, with counters and sums. Polls are missed, garbled, repeated and held
+// up, and the clock may be rounded or set back.
+fn troubled_bus(edit rng: random.Rng) -> Recording {
+  rates = List.filled_by(rng.between(1, 5), _ => rng.between(1, 3))
+  (one_in, tick) = (1 << rng.between(3, 8), [1, 1, 100][rng.below(3)])
+  var text = List<u8>(), time = 1_000_000
+  for lap in 0..rng.below(120) {
+    for id, rate in rates {
+      time += 317
+      if lap % rate != 0 or rng.below(one_in) == 0 { continue }
+      if rng.below(4 * one_in) == 0 {
+        time = max(0, time + [450, -90_000, 317 * rates.size * 6_000][rng.below(3)])
+      }
+
+      var payload: List<u8> = [u8(lap / rate), u8(rng.below(256))]
+      payload.push(payload[0] +% payload[1])
+      if rng.below(one_in) == 0 { payload[rng.below(3)] ^= 4 }
+      for _ in 0..=Int(rng.below(one_in) == 0) {
+        lines.put_line(edit text, time / tick * tick, u16(id), payload)
+      }
+    }
+  }
+
+  lines.parse(text)
+}
+
+test "the faults add up to the list" (seed: Int) {
+  var rng = random.new(seed), listed = Map<Text, i128>(), printed = Map<Text, i128>()
+  frames = troubled_bus(edit rng)
+  packed = pack_alone(frames)
+  if not packed.timeline.slots.is_empty() {
+    listed["missed"] = packed.timeline.missed_polls
+    listed["extra"] = packed.timeline.extra_frames
+  }
+
+  for found in packed.types {
+    for kept in found.rules {
+      Rule { field, pattern } = kept.column.rule
+      if pattern is :slow | :constant(_) { continue }
+      kind = if pattern is :check(_) { "check" } else { "counter" }
+      listed["{type_name(found.frame_type)} {kind} {field_name(field)}"] = kept.column.exceptions
+    }
+  }
+
+  for line in faults_in([frames]) {
+    words = line.words().list()
+    name = if words.size <= 5 { copy words[3] } else { words[2..words.size - 4].join(" ") }
+    printed.get_or_insert(name, 0) += if name == "missed" { words[4].to_int() else 0 } else { 1 }
+  }
+
+  listed.retain((_, count) => count > 0)
+  expect printed == listed
 }

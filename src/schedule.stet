@@ -120,12 +120,19 @@ fn Schedule.after(self, at: Size) -> Size {
   if at + 1 == @slots.size { 0 } else { at + 1 }
 }
 
+// So many polls, from the one in `first_slot` on, were missed before the frame at this position.
+pub data Skip { frame: Size, first_slot: Size, count: Size }
+
+pub fn count_missed(slots: [Slot], codes: Series, times: [Time]) -> i128 {
+  missed_polls(slots, codes, times).sum(skip => i128(skip.count))
+}
+
 // The slots that the frames' steps skip. The first step only says where in the cycle the block
 // begins. Nor does it count if a step passes more slots than there are types, in under half of
 // their time: that's only finding the right round again, after the bus has slipped or restarted.
-pub fn count_missed(slots: [Slot], codes: Series, times: [Time]) -> i128 {
+pub fn missed_polls(slots: [Slot], codes: Series, times: [Time]) -> List<Skip> {
   type_count = Set.of(slots.map(slot => slot.index)).size
-  var schedule = Schedule(slots), missed = i128(0), last_filled: Time? = none, done = 0
+  var schedule = Schedule(slots), missed = List<Skip>(), last_filled: Time? = none, done = 0
   codes.each_nonzero((at, code) => {
     if at > done {
       _ = schedule.advance(at - done - 1)
@@ -134,10 +141,11 @@ pub fn count_missed(slots: [Slot], codes: Series, times: [Time]) -> i128 {
 
     done = at + 1
     if step_of(code) is some(:skip(count)) {
+      first_slot = schedule.next
       (_, wait) = schedule.advance(count)
       if last_filled is some(time)
           and (count <= type_count or u64(gap_between(time, times[at])) >= wait / 2) {
-        missed += count
+        missed.push(Skip { frame: at, first_slot, count })
       }
 
       last_filled = times[at]

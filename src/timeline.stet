@@ -312,9 +312,13 @@ fn best_tracking(
     else panic("there are choices")
 }
 
+// A block's cycle, and each frame's step through it. With no cycle, there are no slots.
+pub data Steps { slots: List<Slot>, codes: Series }
+
 // Passes `visit` the types' indexes and the times of some frames at a time. `counts` has the number
 // of frames of each type, and no type comes more often than that.
-pub fn read(edit input: wire.Reader, counts: [Size], visit: fn([u32], [Time])) fails Malformed {
+pub fn read(edit input: wire.Reader, counts: [Size], visit: fn([u32], [Time])) -> Steps
+    fails Malformed {
   Parts { slots, tracking, codes, extra_types, extra_delays, lateness, remainders } =
     take read_parts(edit input, counts)
   var clock = BusClock(tracking), last_time: Time = 0, extras = 0
@@ -340,6 +344,8 @@ pub fn read(edit input: wire.Reader, counts: [Size], visit: fn([u32], [Time])) f
 
     visit(order[..size], times[..size])
   })
+
+  Steps { slots, codes }
 }
 
 fn to_microseconds(edit times: [Time], tick: Tick, edit remainders: Cursor) fails Malformed {

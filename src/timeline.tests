@@ -3,7 +3,7 @@ import ./helpers { Poll, evenly_polled, polls_of, rounded_down, recording_of, wi
 
 fn expect_to_come_back(frames: Recording, found: Timeline) {
   var input = wire.Reader(found.bytes), order = List<u32>(), times = List<Time>()
-  read(edit input, frames.tables.map(rows => rows.count), (indexes, more_times) => {
+  _ = read(edit input, frames.tables.map(rows => rows.count), (indexes, more_times) => {
     order.extend(indexes)
     times.extend(more_times)
   })
