@@ -93,10 +93,10 @@ pub fn unpack(take input: io.Reader, selection: Selection, write: fn([u8]) fails
   )
 }
 
-pub fn list_faults(take input: io.Reader, write: fn([u8]) fails io.Error) {
+pub fn list_faults(take input: io.Reader, selection: Selection, write: fn([u8]) fails io.Error) {
   var reader = archive.Reader(input), printer = faults.Printer()
   workers.in_order(
-    () => :inspect(try reader.next_block()),
+    () => :inspect(try reader.next_block(), selection),
     outcome => {
       :inspected(found) = outcome else fail Damage.corrupt
       printer.print(found, write)

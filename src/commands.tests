@@ -125,3 +125,22 @@ test "wherever a file is cut or damaged, just the blocks before that are passed 
   expect unpacked_before_damage(file)
     == forty_lines.bytes[..4 * 13 * ends.count(end => end <= harmed)]
 }
+
+test "the faults of the blocks before any damage are printed, and then it's refused" {
+  // Each of three blocks has 50 lines of 13 bytes, and a counter that skips at the last.
+  text = List.filled_by(150, i => "{1000 + i} 0001 {(i + Int(i % 50 == 49)).hex(2)}\n").join("")
+  var packed = packed_in_blocks(text.upper_ascii(), 50 * 13)
+  packed[packed.size - 13] ^= 1
+  io.save("output", "")
+  with workers.Work = workers.Queues() {
+    expect workers.standing_by(() => {
+      list_faults(reader_of(packed), Selection {}, piece => io.append_lines("output", piece))
+    }) fails Damage.corrupt
+  }
+
+  expect io.read_text("output") == """
+    50 1049 0001/1 counter byte 0 is 50, expected 49
+    100 1099 0001/1 counter byte 0 is 100, expected 99
+
+    """
+}

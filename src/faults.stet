@@ -6,6 +6,7 @@ import ./recording { FrameType, Recording, Time }
 import ./report { field_name, hex, type_name }
 import ./rules { Exception }
 import ./schedule
+import ./selection { Selection }
 import ./timeline { Steps }
 
 // `frame` is a position in its block, and `time` is that frame's.
@@ -16,11 +17,12 @@ pub type Kind = missed(polls: i128) | extra | check(Field, Exception) | counter(
 // A block's faults in order, and how many frames it has.
 pub data Findings { frames: Size, faults: List<Fault> }
 
-pub fn find(contents: Contents) -> Findings {
+pub fn find(contents: Contents, selection: Selection) -> Findings {
   positions = contents.frames.positions()
   var faults = List<Fault>()
   add_cycle_faults(edit faults, contents, positions)
   add_field_faults(edit faults, contents, positions)
+  faults.retain(fault => fault.is_in(selection))
 
   // The sort is stable, so a frame's fields stay in the list's order.
   faults.sort_by_int(fault => fault.rank())
@@ -65,6 +67,10 @@ fn add_field_faults(edit faults: List<Fault>, contents: Contents, positions: [Li
 // `index` is that of the faulty type's table.
 fn fault_at(frames: Recording, frame: Size, index: Int, kind: Kind) -> Fault {
   Fault { frame, time: frames.times[frame], frame_type: frames.tables[index].frame_type, kind }
+}
+
+fn Fault.is_in(self, selection: Selection) -> Bool {
+  selection.has_time(@time) and selection.has_id(@frame_type.id)
 }
 
 // Faults go by frame, then by kind, and then by type.

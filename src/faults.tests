@@ -2,12 +2,14 @@ import random
 import ./helpers { Poll, evenly_polled, pack_alone, polls_of, recording_of }
 import ./lines
 import ./rules { Rule }
+import ./selection { Ids }
 
 // What's printed for a recording with these blocks.
-fn faults_in(blocks: [Recording]) -> List<Text> {
+fn faults_in(blocks: [Recording], selection: Selection = Selection {}) -> List<Text> {
   var printer = Printer(), text = List<u8>()
   for frames in blocks {
-    printer.print(find(block.read(pack_alone(frames).bytes)), piece => text.extend(piece))
+    found = find(block.read(pack_alone(frames).bytes), selection)
+    printer.print(found, piece => text.extend(piece))
   }
 
   text.utf8_lossy().lines().map(line => copy line)
@@ -148,4 +150,19 @@ test "the faults add up to the list" (seed: Int) {
 
   listed.retain((_, count) => count > 0)
   expect printed == listed
+}
+
+test "a selection of faults is the matching lines of them all" (seed: Int) {
+  var rng = random.new(seed)
+  blocks = [troubled_bus(edit rng), troubled_bus(edit rng)]
+  all = faults_in(blocks)
+  times = all.map(line => line.words().get(1)?.to_int() else panic("it has a time")).sorted()
+  from = rng.choice(times) else return
+  to = rng.choice(times.filter(time => time >= from)) else from
+  id = u16(rng.below(3))
+  expect faults_in(blocks, Selection { from, to, ids: Ids { all: Set.of([id]) } })
+    == all.filter(line => {
+      words = line.words().list()
+      from <= (words[1].to_int() else -1) <= to and words[2].starts_with("000{id}/")
+    })
 }

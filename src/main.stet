@@ -16,7 +16,7 @@ import ./workers
 type Command =
   | pack(recording: cli.FileOrDash, packed: cli.FileOrDash)  // compress, and list the rules
   | unpack(packed: cli.FileOrDash, recording: cli.FileOrDash, Selection)  // restore it exactly
-  | faults(packed: cli.FileOrDash)  // say when the bus went wrong
+  | faults(packed: cli.FileOrDash, Selection)  // say when the bus went wrong
   | sample(seconds: Size)  // print a simulated plant's recording
 
 Command is cli.Cli
@@ -37,8 +37,8 @@ fn run(command: Command) {
     :unpack(packed, recording, selection) => with workers.Work = workers.Queues() {
       workers.standing_by(() => unpack(packed, recording, selection))
     }
-    :faults(packed) => with workers.Work = workers.Queues() {
-      workers.standing_by(() => list_faults(packed))
+    :faults(packed, selection) => with workers.Work = workers.Queues() {
+      workers.standing_by(() => list_faults(packed, selection))
     }
     :sample(seconds) => io.with_stdout(write => {
       var plant = sample.Plant(1)
@@ -68,8 +68,8 @@ fn unpack(packed: cli.FileOrDash, recording: cli.FileOrDash, selection: Selectio
   })
 }
 
-fn list_faults(packed: cli.FileOrDash) {
-  io.with_stdout(write => commands.list_faults(open_input(packed, none), write))
+fn list_faults(packed: cli.FileOrDash, selection: Selection) {
+  io.with_stdout(write => commands.list_faults(open_input(packed, none), selection, write))
 }
 
 type Stream = stdout | stderr | neither

@@ -91,6 +91,7 @@ test "a bad selection is refused, and nothing is written" with scenarios {
     _ = packed_bytes()
     refused = run_command("unpack packed out {options}")
     expect refused.exit_code == 2 and refused.stdout == "" and read_file("out") == "old"
+    expect run_command("faults packed {options}").exit_code == 2
   })
 }
 
@@ -257,4 +258,69 @@ test "a file from the first version with ticks and torn lines still unpacks" wit
   with_tool(() => {
     expect run_command("unpack - -", input: rounded_packed).stdout.bytes == rounded_text
   })
+}
+
+// It has each kind of fault, a clock that's set back, and a torn last line.
+const troubled_text: [u8] = embed "../test/golden/troubled.txt"
+
+// What a command prints once that recording has been packed as "bus.cbr".
+fn for_troubled_bus(command: Str) -> Text {
+  var printed = ""
+  with_tool(() => {
+    list = run_command("pack - bus.cbr", input: troubled_text).stdout
+    expect list.starts_with("892 frames in 1,240 bytes") and list.contains(" 9 missed, 1 extra;")
+    done = run_command(command)
+    expect done.exit_code == 0 and done.stderr == ""
+    printed = done.stdout
+  })
+
+  printed
+}
+
+test "each fault has a line, in the frames' order" with scenarios {
+  expect for_troubled_bus("faults bus.cbr") == """
+    32 1105000 0110/2 missed 1
+    34 1112000 0110/2 counter byte 0 bits 4-7 is 11, expected 10
+    90 1300000 0100/4 check byte 3 is 77, expected 67
+    123 1407500 07F0/2 extra
+    183 1610000 0120/0 missed 5
+    266 1900000 0100/4 check byte 3 is 4B, expected 8B
+    266 1900000 0100/4 counter byte 0 is 98, expected 34
+    269 1910000 0100/4 counter byte 0 is 35, expected 99
+    446 2500000 0100/4 counter byte 0 is 0, expected 94
+    596 3010000 0100/4 missed 1
+    596 3010000 0110/2 missed 1
+    596 3010000 0120/0 missed 1
+    596 3010000 0100/4 counter byte 0 is 51, expected 50
+    597 3012000 0110/2 counter byte 0 bits 4-7 is 6, expected 5
+
+    """
+}
+
+test "faults are selected by their times" with scenarios {
+  expect for_troubled_bus("faults bus.cbr --from 1610000 --to 1910000") == """
+    183 1610000 0120/0 missed 5
+    266 1900000 0100/4 check byte 3 is 4B, expected 8B
+    266 1900000 0100/4 counter byte 0 is 98, expected 34
+    269 1910000 0100/4 counter byte 0 is 35, expected 99
+
+    """
+}
+
+test "frames are selected on both sides of a clock that's set back" with scenarios {
+  expect for_troubled_bus("unpack bus.cbr - --from 1300000 --to 1305000") == """
+    1300000 0100 E6E99877
+    1302000 0110 0A5A
+    1305000 0120
+    1300679 0120
+
+    """
+
+  expect for_troubled_bus("unpack bus.cbr - --from 1330000 --to 1350000 --id 0100") == """
+    1330000 0100 E90D4339
+    1340000 0100 EA897AED
+    1350000 0100 EBDE31FA
+    1335679 0100 957EC4D7
+
+    """
 }

@@ -8,7 +8,10 @@ import ./meter { Constants }
 import ./recording { Recording }
 import ./selection { Selection }
 
-pub type Job = pack(Recording, Fingerprint) | unpack(List<u8>, Selection) | inspect(List<u8>)
+pub type Job =
+  | pack(Recording, Fingerprint)
+  | unpack(List<u8>, Selection)
+  | inspect(List<u8>, Selection)
 
 pub type Outcome =
   | packed(block.Packed)
@@ -95,8 +98,8 @@ fn outcome_of(take job: Job, edit known: Constants) -> Outcome {
     } else {
       result is :malformed
     }
-    :inspect(packed) => if block.read(packed) returns contents {
-      result is :inspected(found) and found == faults.find(contents)
+    :inspect(packed, selection) => if block.read(packed) returns contents {
+      result is :inspected(found) and found == faults.find(contents, selection)
     } else {
       result is :malformed
     }
@@ -108,7 +111,10 @@ fn outcome_of(take job: Job, edit known: Constants) -> Outcome {
       frames = block.unpack(packed) catch _ { return :malformed }
       :unpacked(selection.of(frames))
     }
-    :inspect(packed) => :inspected(faults.find(block.read(packed) catch _ { return :malformed }))
+    :inspect(packed, selection) => {
+      contents = block.read(packed) catch _ { return :malformed }
+      :inspected(faults.find(contents, selection))
+    }
   }
 }
 
