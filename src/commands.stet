@@ -93,10 +93,10 @@ pub fn unpack(take input: io.Reader, selection: Selection, write: fn([u8]) fails
   )
 }
 
-pub fn list_faults(take input: io.Reader, selection: Selection, write: fn([u8]) fails io.Error) {
-  var reader = archive.Reader(input), printer = faults.Printer()
+pub fn list_faults(take input: io.Reader, query: faults.Query, write: fn([u8]) fails io.Error) {
+  var reader = archive.Reader(input), printer = faults.Printer(query.selection)
   workers.in_order(
-    () => :inspect(try reader.next_block(), selection),
+    () => :inspect(try reader.next_block(), query),
     outcome => {
       :inspected(found) = outcome else fail Damage.corrupt
       printer.print(found, write)

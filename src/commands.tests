@@ -134,7 +134,7 @@ test "the faults of the blocks before any damage are printed, and then it's refu
   io.save("output", "")
   with workers.Work = workers.Queues() {
     expect workers.standing_by(() => {
-      list_faults(reader_of(packed), Selection {}, piece => io.append_lines("output", piece))
+      list_faults(reader_of(packed), faults.Query {}, piece => io.append_lines("output", piece))
     }) fails Damage.corrupt
   }
 

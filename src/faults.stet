@@ -6,27 +6,48 @@ import ./recording { FrameType, Recording, Time }
 import ./report { field_name, hex, type_name }
 import ./rules { Exception }
 import ./schedule
-import ./selection { Selection }
+import ./selection { Microseconds, Selection }
+import ./silences { Silence }
 import ./timeline { Steps }
 
 // `frame` is a position in its block, and `time` is that frame's.
 pub data Fault { frame: Size, time: Time, frame_type: FrameType, kind: Kind }
 
-pub type Kind = missed(polls: i128) | extra | check(Field, Exception) | counter(Field, Exception)
+pub type Kind =
+  | silent(since: Time)
+  | missed(polls: i128)
+  | extra
+  | check(Field, Exception)
+  | counter(Field, Exception)
 
-// A block's faults in order, and how many frames it has.
-pub data Findings { frames: Size, faults: List<Fault> }
+// Silences are only looked for if there's a limit for them.
+pub data Query { selection: Selection = Selection {}, silence: Microseconds? = none }
 
-pub fn find(contents: Contents, selection: Selection) -> Findings {
+// A block's faults in order, and how many frames it has. Silences that began in earlier blocks are
+// left to be found from its outline.
+pub data Findings { frames: Size, faults: List<Fault>, outline: silences.Outline? }
+
+pub fn find(contents: Contents, query: Query) -> Findings {
   positions = contents.frames.positions()
   var faults = List<Fault>()
   add_cycle_faults(edit faults, contents, positions)
   add_field_faults(edit faults, contents, positions)
-  faults.retain(fault => fault.is_in(selection))
+  outline = query.silence.map(limit => {
+    silences.find(contents.frames, limit, silence => faults.push(fault_for(silence)))
+  })
 
-  // The sort is stable, so a frame's fields stay in the list's order.
+  Findings {
+    frames: contents.frames.order.size,
+    faults: arranged(faults, query.selection),
+    outline,
+  }
+}
+
+// The sort is stable, so a frame's fields stay in the list's order.
+fn arranged(take faults: List<Fault>, selection: Selection) -> List<Fault> {
+  faults.retain(fault => selection.has_time(fault.time) and selection.has_id(fault.frame_type.id))
   faults.sort_by_int(fault => fault.rank())
-  Findings { frames: contents.frames.order.size, faults }
+  faults
 }
 
 fn add_cycle_faults(edit faults: List<Fault>, contents: Contents, positions: [List<u32>]) {
@@ -69,38 +90,59 @@ fn fault_at(frames: Recording, frame: Size, index: Int, kind: Kind) -> Fault {
   Fault { frame, time: frames.times[frame], frame_type: frames.tables[index].frame_type, kind }
 }
 
-fn Fault.is_in(self, selection: Selection) -> Bool {
-  selection.has_time(@time) and selection.has_id(@frame_type.id)
+fn fault_for(silence: Silence) -> Fault {
+  Silence { frame, time, frame_type, since } = silence
+  Fault { frame, time, frame_type, kind: :silent(since) }
 }
 
 // Faults go by frame, then by kind, and then by type.
 fn Fault.rank(self) -> Int {
   turn = match @kind {
-    :missed(_) => 0
-    :extra => 1
-    :check(_, _) => 2
-    :counter(_, _) => 3
+    :silent(_) => 0
+    :missed(_) => 1
+    :extra => 2
+    :check(_, _) => 3
+    :counter(_, _) => 4
   }
 
-  (@frame * 4 + turn) * recording.type_count + @frame_type.key()
+  (@frame * 5 + turn) * recording.type_count + @frame_type.key()
 }
 
 // Prints the findings of a recording's blocks, which it's given in order.
-pub type Printer { lines_before: Size }
+pub type Printer { selection: Selection, watch: silences.Watch, lines_before: Size }
 
-pub fn Printer.new() -> Printer { Printer { lines_before: 0 } }
+pub fn Printer.new(take selection: Selection) -> Printer {
+  Printer { selection, watch: silences.Watch(), lines_before: 0 }
+}
 
 pub fn Printer.print<E>(edit self, found: Findings, write: fn([u8]) fails E) fails E {
-  for fault in found.faults {
+  var carried = List<Fault>()
+  if found.outline is some(outline) {
+    @watch.follow(outline, silence => carried.push(fault_for(silence)))
+  }
+
+  var done = 0
+  for silent in arranged(carried, @selection) {
+    before = found.faults.partition_point(fault => fault.rank() < silent.rank())
+    @print_lines(found.faults[done..before], write)
+    @print_lines([silent], write)
+    done = before
+  }
+
+  @print_lines(found.faults[done..], write)
+  @lines_before += found.frames
+}
+
+fn Printer.print_lines<E>(self, faults: [Fault], write: fn([u8]) fails E) fails E {
+  for fault in faults {
     line = @lines_before + fault.frame + 1
     write("{line} {fault.time} {type_name(fault.frame_type)} {fault.kind.text()}\n")
   }
-
-  @lines_before += found.frames
 }
 
 fn Kind.text(self) -> Text {
   match self {
+    :silent(since) => "silent since {since}"
     :missed(polls) => "missed {polls}"
     :extra => "extra"
     :check(field, Exception { value, expected, .. }) => {

@@ -5,10 +5,10 @@ import ./rules { Rule }
 import ./selection { Ids }
 
 // What's printed for a recording with these blocks.
-fn faults_in(blocks: [Recording], selection: Selection = Selection {}) -> List<Text> {
-  var printer = Printer(), text = List<u8>()
+fn faults_in(blocks: [Recording], query: Query = Query {}) -> List<Text> {
+  var printer = Printer(query.selection), text = List<u8>()
   for frames in blocks {
-    found = find(block.read(pack_alone(frames).bytes), selection)
+    found = find(block.read(pack_alone(frames).bytes), query)
     printer.print(found, piece => text.extend(piece))
   }
 
@@ -94,6 +94,17 @@ test "a miss passes over an extra frame, and any frame of its own type ends its 
   ]
 }
 
+test "silences from an earlier block take their places among a frame's other faults" {
+  earlier = recording_of([Poll { time: 49_000, id: 0x200 }, Poll { time: 49_000, id: 0x0ff }])
+  later = recording_of(without(steady, 0x101, 50_000, 51_000))
+  expect faults_in([earlier, later], Query { silence: 1_099 }) == [
+    "154 50200 00FF/0 silent since 49000",
+    "154 50200 0101/0 silent since 49100",
+    "154 50200 0200/0 silent since 49000",
+    "154 50200 0101/0 missed 1",
+  ]
+}
+
 test "a block with no cycle has no extra frames" {
   expect faults_in([lines.parse("5 0001\n900 0002\n7 0003\n")]) == []
 }
@@ -155,14 +166,15 @@ test "the faults add up to the list" (seed: Int) {
 test "a selection of faults is the matching lines of them all" (seed: Int) {
   var rng = random.new(seed)
   blocks = [troubled_bus(edit rng), troubled_bus(edit rng)]
-  all = faults_in(blocks)
+  silence = rng.below(8_000)
+  all = faults_in(blocks, Query { silence })
   times = all.map(line => line.words().get(1)?.to_int() else panic("it has a time")).sorted()
   from = rng.choice(times) else return
   to = rng.choice(times.filter(time => time >= from)) else from
   id = u16(rng.below(3))
-  expect faults_in(blocks, Selection { from, to, ids: Ids { all: Set.of([id]) } })
-    == all.filter(line => {
-      words = line.words().list()
-      from <= (words[1].to_int() else -1) <= to and words[2].starts_with("000{id}/")
-    })
+  selection = Selection { from, to, ids: Ids { all: Set.of([id]) } }
+  expect faults_in(blocks, Query { selection, silence }) == all.filter(line => {
+    words = line.words().list()
+    from <= (words[1].to_int() else -1) <= to and words[2].starts_with("000{id}/")
+  })
 }

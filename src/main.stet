@@ -5,9 +5,10 @@ import system
 import ./archive
 import ./block
 import ./commands
+import ./faults { Query }
 import ./lines
 import ./sample
-import ./selection { Selection }
+import ./selection { Microseconds, Selection }
 import ./workers
 
 // Compresses recordings of a polled bus. A recording has a line for each frame, with its time in
@@ -16,10 +17,15 @@ import ./workers
 type Command =
   | pack(recording: cli.FileOrDash, packed: cli.FileOrDash)  // compress, and list the rules
   | unpack(packed: cli.FileOrDash, recording: cli.FileOrDash, Selection)  // restore it exactly
-  | faults(packed: cli.FileOrDash, Selection)  // say when the bus went wrong
+  | faults(packed: cli.FileOrDash, Selection, FaultOptions)  // say when the bus went wrong
   | sample(seconds: Size)  // print a simulated plant's recording
 
+data FaultOptions {
+  silence: Microseconds?,  // also say when a type has had no frame for more than US microseconds
+}
+
 Command is cli.Cli
+FaultOptions is cli.Cli { silence as "--silence US" }
 
 data SameFile {}
 
@@ -37,8 +43,8 @@ fn run(command: Command) {
     :unpack(packed, recording, selection) => with workers.Work = workers.Queues() {
       workers.standing_by(() => unpack(packed, recording, selection))
     }
-    :faults(packed, selection) => with workers.Work = workers.Queues() {
-      workers.standing_by(() => list_faults(packed, selection))
+    :faults(packed, selection, FaultOptions { silence }) => with workers.Work = workers.Queues() {
+      workers.standing_by(() => list_faults(packed, Query { selection, silence }))
     }
     :sample(seconds) => io.with_stdout(write => {
       var plant = sample.Plant(1)
@@ -68,8 +74,8 @@ fn unpack(packed: cli.FileOrDash, recording: cli.FileOrDash, selection: Selectio
   })
 }
 
-fn list_faults(packed: cli.FileOrDash, selection: Selection) {
-  io.with_stdout(write => commands.list_faults(open_input(packed, none), selection, write))
+fn list_faults(packed: cli.FileOrDash, query: Query) {
+  io.with_stdout(write => commands.list_faults(open_input(packed, none), query, write))
 }
 
 type Stream = stdout | stderr | neither

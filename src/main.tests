@@ -324,3 +324,28 @@ test "frames are selected on both sides of a clock that's set back" with scenari
 
     """
 }
+
+test "a silence is selected by its own type, whichever frame shows it" with scenarios {
+  expect for_troubled_bus("faults bus.cbr --silence 20000 --id 0110,0120") == """
+    32 1105000 0110/2 missed 1
+    34 1112000 0110/2 counter byte 0 bits 4-7 is 11, expected 10
+    183 1610000 0120/0 missed 5
+    185 1620000 0120/0 silent since 1595000
+    596 3010000 0110/2 missed 1
+    596 3010000 0120/0 missed 1
+    597 3012000 0110/2 counter byte 0 bits 4-7 is 6, expected 5
+
+    """
+}
+
+test "only faults takes a limit for silences, which has to be a whole number" with scenarios {
+  with_tool(() => {
+    _ = packed_bytes()
+    expect run_command("faults packed --silence 9223372036854775807") == CommandResult {}
+    expect run_command("unpack packed - --silence 5").exit_code == 2
+    for limit in ["-1", "9223372036854775808", "5ms", ""] {
+      refused = run_command("faults packed --silence={limit}")
+      expect refused.exit_code == 2 and refused.stdout == ""
+    }
+  })
+}

@@ -11,7 +11,7 @@ import ./selection { Selection }
 pub type Job =
   | pack(Recording, Fingerprint)
   | unpack(List<u8>, Selection)
-  | inspect(List<u8>, Selection)
+  | inspect(List<u8>, faults.Query)
 
 pub type Outcome =
   | packed(block.Packed)
@@ -98,8 +98,8 @@ fn outcome_of(take job: Job, edit known: Constants) -> Outcome {
     } else {
       result is :malformed
     }
-    :inspect(packed, selection) => if block.read(packed) returns contents {
-      result is :inspected(found) and found == faults.find(contents, selection)
+    :inspect(packed, query) => if block.read(packed) returns contents {
+      result is :inspected(found) and found == faults.find(contents, query)
     } else {
       result is :malformed
     }
@@ -111,9 +111,9 @@ fn outcome_of(take job: Job, edit known: Constants) -> Outcome {
       frames = block.unpack(packed) catch _ { return :malformed }
       :unpacked(selection.of(frames))
     }
-    :inspect(packed, selection) => {
+    :inspect(packed, query) => {
       contents = block.read(packed) catch _ { return :malformed }
-      :inspected(faults.find(contents, selection))
+      :inspected(faults.find(contents, query))
     }
   }
 }

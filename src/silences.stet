@@ -1,0 +1,90 @@
+// Finds the first frame that comes more than a limit after a type's last one.
+//
+// The workers find the silences that lie within a block. A Watch follows those that are still open
+// at its end into the blocks after it.
+import ./recording { FrameType, Recording, Time }
+import ./selection { Microseconds }
+
+// The frame at this position in its block, with this time, shows that the type has fallen silent.
+pub data Silence { frame: Size, time: Time, frame_type: FrameType, since: Time }
+
+// What a Watch needs of a block.
+pub type Outline { limit: Microseconds, frames: Size, peaks: Peaks, spans: List<Span> }
+
+// `first` is the position of a type's first frame. `open_since` is the time of its last, unless the
+// block has already shown a silence after that.
+data Span { frame_type: FrameType, first: Size, open_since: Time? = none }
+
+// Passes `visit` each silence that begins and shows in this block, in no useful order.
+pub fn find(frames: Recording, limit: Microseconds, visit: fn(Silence)) -> Outline {
+  count = frames.order.size
+  var peaks = Peaks { all: [] }
+  var spans = frames.tables.map(rows => Span { frame_type: rows.frame_type, first: count })
+  peaks.all.reserve_exact(count)
+
+  // Going backward, a type's first frame so far is its next.
+  for at in reverse 0..count {
+    since = frames.times[at]
+    edit span = spans[frames.order[at]]
+    if peaks.first_late(since, limit, from: at + 1, to: span.first) is some(Peak { frame, time }) {
+      visit(Silence { frame, time, frame_type: span.frame_type, since })
+    } else if span.first == count {
+      span.open_since = since
+    }
+
+    span.first = at
+    peaks.add_before(Peak { frame: at, time: since })
+  }
+
+  Outline { limit, frames: count, peaks, spans }
+}
+
+// Of the frames from some position on, those that are as late as all before them, the last one
+// first. Times may run backward, but these are in order, and the first late frame is one of them.
+type Peaks { all: List<Peak> }
+data Peak { frame: Size, time: Time }
+
+inline fn Peaks.add_before(edit self, peak: Peak) {
+  while @all.last() is some(next) and next.time < peak.time { _ = @all.pop() }
+  @all.push(peak)
+}
+
+// The first frame up to and including `to` that's more than `limit` after `since`. `from` is the
+// position that the peaks begin at.
+inline fn Peaks.first_late(self, since: Time, limit: Microseconds, from: Size, to: Size) -> Peak? {
+  near = @all.last_items(to + 1 - from)
+
+  // Usually not even the farthest is late.
+  if (try near.first()).time - since <= limit { return none }
+
+  peak = near[near.partition_point(each => each.time - since > limit) - 1]
+  if peak.frame <= to { peak } else { none }
+}
+
+// The time of each type's last frame, unless its silence has been reported.
+pub type Watch { open_since: Map<FrameType, Time> }
+
+pub fn Watch.new() -> Watch { Watch { open_since: Map() } }
+
+// Passes `visit` each silence that began in an earlier block and shows in this one.
+pub fn Watch.follow(edit self, block: Outline, visit: fn(Silence)) {
+  for span in block.spans {
+    since = @open_since.swap_remove(span.frame_type) else continue
+    if block.silence_of(span.frame_type, since, span.first) is some(silence) { visit(silence) }
+  }
+
+  // The types that are left have no frame in this block.
+  @open_since.retain((frame_type, since) => {
+    visit(block.silence_of(frame_type, since, block.frames) else return true)
+    false
+  })
+
+  for span in block.spans {
+    if span.open_since is some(since) { @open_since[span.frame_type] = since }
+  }
+}
+
+fn Outline.silence_of(self, frame_type: FrameType, since: Time, to: Size) -> Silence? {
+  Peak { frame, time } = try @peaks.first_late(since, @limit, from: 0, to: to)
+  Silence { frame, time, frame_type, since }
+}
