@@ -134,22 +134,52 @@ pub fn Printer.print<E>(edit self, found: Findings, write: fn([u8]) fails E) fai
 }
 
 fn Printer.print_lines<E>(self, faults: [Fault], write: fn([u8]) fails E) fails E {
-  for fault in faults {
-    line = @lines_before + fault.frame + 1
-    write("{line} {fault.time} {type_name(fault.frame_type)} {fault.kind.text()}\n")
+  var page = Page {}
+  for some_faults in faults.chunks(lines_per_write) {
+    for fault in some_faults { page.put_line(@lines_before + fault.frame + 1, fault) }
+    write(page.text)
+    page.text.clear()
   }
 }
 
-fn Kind.text(self) -> Text {
-  match self {
-    :silent(since) => "silent since {since}"
-    :missed(polls) => "missed {polls}"
-    :extra => "extra"
+const lines_per_write = 4_096
+
+// Every frame can have a fault, so each name is only spelled once, and numbers are put in place.
+type Page {
+  text: List<u8> = [],
+  type_names: Map<FrameType, Text> = Map(),
+  field_names: Map<Field, Text> = Map(),
+}
+
+fn Page.put_line(edit self, number: Int, fault: Fault) {
+  @put_number("", number)
+  @put_number(" ", fault.time)
+  @text.push(' ')
+  @text.extend(@type_names.get_or_insert_by(fault.frame_type, () => type_name(fault.frame_type)))
+  match fault.kind {
+    :silent(since) => @put_number(" silent since ", since)
+    :missed(polls) => @text.extend(" missed {polls}")
+    :extra => @text.extend(" extra")
     :check(field, Exception { value, expected, .. }) => {
-      "check {field_name(field)} is {hex(value, 2)}, expected {hex(expected, 2)}"
+      @put_field(" check ", field)
+      @text.extend(" is {hex(value, 2)}, expected {hex(expected, 2)}")
     }
     :counter(field, Exception { value, expected, .. }) => {
-      "counter {field_name(field)} is {value}, expected {expected}"
+      @put_field(" counter ", field)
+      @put_number(" is ", value)
+      @put_number(", expected ", expected)
     }
   }
+
+  @text.push('\n')
+}
+
+inline fn Page.put_number(edit self, before: Str, number: Int) {
+  @text.extend(before)
+  @text.extend_number(number, 10)
+}
+
+fn Page.put_field(edit self, before: Str, field: Field) {
+  @text.extend(before)
+  @text.extend(@field_names.get_or_insert_by(field, () => field_name(field)))
 }
