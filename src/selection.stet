@@ -43,6 +43,13 @@ pub fn Selection.of(self, take frames: Recording) -> Recording {
   if @from is none and @to is none and @ids is none { return frames }
 
   wanted = frames.tables.map(rows => @has_id(rows.frame_type.id))
+
+  // Most blocks of a long stretch of time need no copy.
+  if not wanted.has(false) and frames.times.all(time => @has_time(time)) {
+    frames.torn_line.clear()
+    return frames
+  }
+
   var kept = Recording {}, seen = List.filled(wanted.size, 0)
   var kept_rows = List.filled(wanted.size, List<Int>())
   for at, index in frames.order {
