@@ -11,3 +11,6 @@ seconds=$((21 * 86400))
 restored=$(env time -f 'unpack: %e s, %M KB' "$PROGRAM" unpack "$folder/weeks.cbr" - | cksum)
 test "$restored" = "$("$PROGRAM" sample $seconds | cksum)"
 echo "the checksum and size match: $restored"
+
+env time -f 'faults: %e s, %M KB' "$PROGRAM" faults "$folder/weeks.cbr" --silence 200000 | wc -l
+env time -f 'selection: %e s, %M KB' "$PROGRAM" unpack "$folder/weeks.cbr" - --id 0110 | wc -l

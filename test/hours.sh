@@ -1,5 +1,6 @@
 #!/bin/sh
-# Six hours of the sample plant, in 14 blocks: the round trip, the size, the list and the speed.
+# Six hours of the sample plant, in 14 blocks: the round trip, the size, the list, the faults and
+# the speed.
 set -e
 
 "$PROGRAM" sample 21600 > plant.txt
@@ -26,6 +27,19 @@ bytes 0-1 BE bits 4-15 +slowly changing
 byte 3 +counter 0..255, step 3
 byte 4 +negated sum of bytes 0-3
 END
+
+# The faults add up to the list.
+timeout 21 "$PROGRAM" faults plant.cbr > faults
+test "$(awk '{ n[$4] += $4 == "missed" ? $5 : 1 }
+  END { print n["missed"], n["extra"], n["check"], n["counter"] }' faults)" = \
+  "$(tr -d , < list | awk '/ missed / { missed = $1; extra = $3 }
+  /(sum|XOR) of/ { checks += $(NF - 2) } / counter / { counters += $(NF - 2) }
+  END { print missed, extra, checks, counters }')"
+
+# The alarm is rare enough that its silences run from one block into the next.
+timeout 21 "$PROGRAM" faults plant.cbr --silence 60000000 --id 07f0 | grep silent > silences
+awk 'since && $1 - since > 60000000 { print NR, $1, "07F0/4 silent since", since; since = 0 }
+  $2 == "07F0" { since = $1 }' plant.txt | cmp - silences
 
 # Neither the number of cores nor how the input arrives changes the packed file.
 cat plant.txt | STET_CORES=1 "$PROGRAM" pack - - 2> piped_list | cmp - plant.cbr

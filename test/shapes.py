@@ -1,8 +1,13 @@
 #!/usr/bin/env python3
-"""Packs more than a full block of each of several buses that are nothing like the sample plant."""
+"""Packs more than a full block of each of several buses that are nothing like the sample plant.
+
+Each has to come back, whole and by selection, and its faults have to add up to its list.
+"""
+import collections
 import itertools
 import os
 import random
+import re
 import subprocess
 
 PROGRAM = os.environ["PROGRAM"]
@@ -66,6 +71,39 @@ def in_milliseconds(drift, jitter):
             yield (10**15 + time) // 1_000 * 1_000, poll % 20, b""
 
 
+def listed_faults(found):
+    counts = collections.Counter()
+    for line in found.replace(",", "").splitlines():
+        if cycle := re.match(r"  (\d+) missed (\d+) extra", line):
+            counts.update(missed=int(cycle[1]), extra=int(cycle[2]))
+        elif line.startswith("Type"):
+            frame_type = line.split()[1]
+        elif rule := re.match(r"  (byte.*?) +(counter|sum|negated sum|XOR) ", line):
+            kind = "counter" if rule[2] == "counter" else "check"
+            counts[f"{frame_type} {kind} {rule[1]}"] += int(line.split()[-3])
+    return +counts
+
+
+def printed_faults(lines):
+    counts = collections.Counter()
+    for fault in subprocess.check_output([PROGRAM, "faults", "packed"], text=True).splitlines():
+        number, time, frame_type, kind, *rest = fault.split()
+        assert lines[int(number) - 1].startswith(f"{time} ".encode()), fault
+        name = " ".join([frame_type, kind, *rest[:-4]]) if kind in ("check", "counter") else kind
+        counts[name] += int(rest[0]) if kind == "missed" else 1
+    return counts
+
+
+def check_selection(lines):
+    """It runs from within the first block to within the second."""
+    first, last = (lines[len(lines) * percent // 100].split() for percent in (60, 95))
+    start, end = sorted([int(first[0]), int(last[0])])
+    ids = [first[1], last[1]]
+    options = ["--from", str(start), "--to", str(end), "--id", b",".join(ids).lower()]
+    matching = [line for line in lines if line.split()[1] in ids and start <= int(line.split()[0]) <= end]
+    assert subprocess.check_output([PROGRAM, "unpack", "packed", "-", *options]) == b"".join(matching)
+
+
 def round_trip(frames):
     """Returns the list of what was discovered."""
     text = bytearray()
@@ -76,6 +114,10 @@ def round_trip(frames):
     found = subprocess.check_output([PROGRAM, "pack", "-", "packed"], input=text)
     assert subprocess.check_output([PROGRAM, "unpack", "packed", "-"]) == text
     assert os.path.getsize("packed") < 0.6 * len(text)
+
+    lines = bytes(text).splitlines(keepends=True)
+    assert printed_faults(lines) == listed_faults(found.decode())
+    check_selection(lines)
     return found.decode()
 
 
