@@ -8,12 +8,20 @@ pub data Absence { frame: Size, index: u32, polls: i128 }
 
 // `positions` has those of each type's frames.
 pub fn absences(slots: [Slot], skips: [Skip], positions: [List<u32>]) -> List<Absence> {
+  // No missed poll is lost or counted twice.
+  claim result.sum(absence => absence.polls) == skips.sum(skip => skip.count)
+
   var found = List<Absence>(), latest = List.filled(positions.size, Latest { at: 0, until: -1 })
-  for skip in skips {
+  for done, skip in skips {
+    invariant found.sum(absence => absence.polls) == skips[..done].sum(each => each.count)
+
     // A pause can skip any number of laps, so each slot is only visited once.
     (laps, rest) = (skip.count / slots.size, skip.count % slots.size)
     var slot = skip.first_slot
     for passed in 0..min(skip.count, slots.size) {
+      invariant found.sum(absence => absence.polls)
+        == skips[..done].sum(each => each.count) + passed * laps + min(passed, rest)
+
       index = slots[slot].index
       if skip.frame > latest[index].until {
         latest[index] = Latest { at: found.size, until: next_from(skip.frame, positions[index]) }
