@@ -39,6 +39,17 @@ pub inline fn apply32(predicted: u32, departure: u32, mask: u32) -> u32 {
   (predicted +% ((departure >> 1) ^ (u32(0) -% (departure & 1)))) & mask
 }
 
+// What was predicted, if the value departed from it by so much.
+pub inline fn prediction_for(actual: u32, departure: u32, mask: u32) -> u32 {
+  claim every predicted: u32 {
+    if is_mask(mask) and actual <= mask and departure == between32(predicted, actual, mask) {
+      result == predicted & mask and (result == actual) == (departure == 0)
+    }
+  }
+
+  (actual -% apply32(0, departure, mask)) & mask
+}
+
 // The departure of 32 bits that moves a field as far as this one. Only a forged block has one
 // wider.
 pub inline fn narrowed(departure: u64) -> u32 {

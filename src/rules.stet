@@ -151,17 +151,43 @@ pub fn Rule.first_predicted(self) -> Size { Int(@pattern is :slow | :counter(_))
 
 pub data Exception { row: Size, value: u32, expected: u32 }
 
+spec fn found_in(all: [Exception], row: Int) -> Int { all.count(each => each.row == row) }
+
+spec fn Rule.is_right(self, exception: Exception, rows: Table) -> Bool {
+  Exception { row, value, expected } = exception
+  last = if row == 0 { 0 } else { @field.value_in(rows, row - 1) }
+  row < rows.count
+    and value == @field.value_in(rows, row)
+    and expected == @prediction(last, rows, row) & u32(@field.mask())
+    and value != expected
+}
+
 // The rows in which the field isn't as predicted.
 pub fn Rule.exceptions_in(self, rows: Table) -> List<Exception> {
-  values = @field.values(rows)
-  mask = u32(@field.mask())
-  var found = List<Exception>()
-  @departures_in(rows).each_nonzero((row, departure) => {
-    if row >= @first_predicted() {
-      expected = (values[row] -% apply32(0, u32(departure), mask)) & mask
-      found.push(Exception { row, value: values[row], expected })
+  // They're just the rows that the list counts, each with its own value and the prediction.
+  claim if @field.byte_count() <= fields.max_bytes {
+    every row in 0..rows.count {
+      found_in(result, row) == Int(row >= @first_predicted() and @departure_at(rows, row) != 0)
     }
-  })
+  }
+
+  claim if @field.byte_count() <= fields.max_bytes {
+    every exception in result { @is_right(exception, rows) }
+  }
+
+  (values, moves) = (@field.values(rows), @departures_in(rows).words())
+  var found = List<Exception>()
+  for row, departure in moves {
+    invariant if @field.byte_count() <= fields.max_bytes {
+      (every exception in found { @is_right(exception, rows) }) and every other in 0..rows.count {
+        found_in(found, other) == Int(@first_predicted() <= other < row and moves[other] != 0)
+      }
+    }
+
+    if departure == 0 or row < @first_predicted() { continue }
+    expected = departures.prediction_for(values[row], departure, u32(@field.mask()))
+    found.push(Exception { row, value: values[row], expected })
+  }
 
   found
 }

@@ -17,6 +17,9 @@ data Span { frame_type: FrameType, first: Size, open_since: Time? = none }
 
 // Passes `visit` each silence that begins and shows in this block, in no useful order.
 pub fn find(frames: Recording, limit: Microseconds, visit: fn(Silence)) -> Outline {
+  require frames.times.size == frames.order.size
+  claim result.peaks.are_of(frames.times, 0)
+
   count = frames.order.size
   var peaks = Peaks { all: [] }
   var spans = frames.tables.map(rows => Span { frame_type: rows.frame_type, first: count })
@@ -24,6 +27,8 @@ pub fn find(frames: Recording, limit: Microseconds, visit: fn(Silence)) -> Outli
 
   // Going backward, a type's first frame so far is its next.
   for at in reverse 0..count {
+    invariant peaks.are_of(frames.times, at)
+
     since = frames.times[at]
     edit span = spans[frames.order[at]]
     if peaks.first_late(since, limit, from: at + 1, to: span.first) is some(Peak { frame, time }) {
@@ -44,14 +49,60 @@ pub fn find(frames: Recording, limit: Microseconds, visit: fn(Silence)) -> Outli
 type Peaks { all: List<Peak> }
 data Peak { frame: Size, time: Time }
 
+// The position of the frame that's the next peak after the one at index i, or else `end`.
+spec fn Peaks.frame_after(self, i: Int, end: Int) -> Int { @all.get(i - 1)?.frame else end }
+
+// Whether each is one of the frames with these times, and none from `from` to the next is later.
+spec fn Peaks.are_highest(self, times: [Time], from: Int) -> Bool {
+  from >= 0 and every i, peak in @all {
+    from + (@all.size - 1 - i) <= peak.frame < @frame_after(i, times.size) <= times.size
+      and times[peak.frame] == peak.time
+      and every at in from..@frame_after(i, times.size) { times[at] <= peak.time }
+  }
+}
+
+spec fn Peaks.are_of(self, times: [Time], from: Int) -> Bool {
+  @are_highest(times, from) and @frame_after(@all.size, times.size) == from
+}
+
 inline fn Peaks.add_before(edit self, peak: Peak) {
-  while @all.last() is some(next) and next.time < peak.time { _ = @all.pop() }
+  claim every times: List<Time> {
+    if (old self).are_of(times, peak.frame + 1) and times.get(peak.frame) == peak.time {
+      @are_of(times, peak.frame)
+    }
+  }
+
+  while @all.last() is some(next) and next.time < peak.time {
+    invariant every times: List<Time> {
+      if (old self).are_of(times, peak.frame + 1) {
+        @are_highest(times, peak.frame + 1)
+          and every at in peak.frame + 1..@frame_after(@all.size, times.size) {
+            times[at] < peak.time
+          }
+      }
+    }
+
+    _ = @all.pop()
+  }
+
   @all.push(peak)
+}
+
+// Whether that's the first frame from `from` to `to` that's later than `latest`, or none is.
+spec fn is_first_late(found: Peak?, times: [Time], latest: Int, from: Int, to: Int) -> Bool {
+  (every at in max(from, 0)..min(found?.frame else to + 1, times.size) { times[at] <= latest })
+    and if found is some(Peak { frame, time }) {
+      from <= frame <= to and times.get(frame) == time and time > latest
+    }
 }
 
 // The first frame up to and including `to` that's more than `limit` after `since`. `from` is the
 // position that the peaks begin at.
 inline fn Peaks.first_late(self, since: Time, limit: Microseconds, from: Size, to: Size) -> Peak? {
+  claim every times: List<Time> {
+    if @are_of(times, from) { is_first_late(result, times, since + limit, from, to) }
+  }
+
   near = @all.last_items(to + 1 - from)
 
   // Usually not even the farthest is late.
