@@ -178,3 +178,19 @@ test "a selection of faults is the matching lines of them all" (seed: Int) {
     from <= (words[1].to_int() else -1) <= to and words[2].starts_with("000{id}/")
   })
 }
+
+const troubled_text: [u8] = embed "../test/golden/troubled.txt"
+
+// Someone could give a damaged block the right checksum.
+test "a damaged block that still decodes has its faults printed, and never panics" {
+  packed = pack_alone(lines.parse(troubled_text.lines()[..200].join("\n"))).bytes
+  for at in 0..packed.size {
+    for change in [0x01, 0x02, 0x04, 0x08, 0x10, 0x20, 0x40, 0x80, 0xff] {
+      var damaged = copy packed, printer = Printer(Selection {}), printed = 0
+      damaged[at] ^= u8(change)
+      found = find(block.read(damaged) catch _ { continue }, Query { silence: 20_000 })
+      printer.print(found, piece => { printed += piece.count(byte => byte == '\n') })
+      expect printed == found.faults.size
+    }
+  }
+}
