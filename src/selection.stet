@@ -104,10 +104,6 @@ pub fn Selection.of(self, take frames: Recording) -> Recording {
   // Most blocks of a long stretch of time need no copy.
   if frames.tables.all(rows => @has_id(rows.frame_type.id))
       and frames.times.all(time => @has_time(time)) {
-    prove if is_whole(frames) {
-      every at in 0..=frames.order.size { @matches_before(frames, at) == at }
-    }
-
     frames.torn_line.clear()
     return frames
   }

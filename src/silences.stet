@@ -27,6 +27,7 @@ pub fn find(frames: Recording, limit: Microseconds, visit: fn(Silence)) -> Outli
 
   // Going backward, a type's first frame so far is its next.
   for at in reverse 0..count {
+    // So each search below meets the condition in `first_late`'s claim.
     invariant peaks.are_of(frames.times, at)
 
     since = frames.times[at]
