@@ -7,6 +7,7 @@ counters, check bytes and slowly changing fields, and range-codes only the depar
     tmp/cbr sample 3600 > tmp/hour.txt        # an hour of a simulated plant
     tmp/cbr pack tmp/hour.txt tmp/hour.cbr    # prints what it discovered
     tmp/cbr unpack tmp/hour.cbr - | cmp - tmp/hour.txt
+    tmp/cbr faults tmp/hour.cbr               # says when the bus went wrong
 
 `-` is standard input or output. The exit code is 1 for a bad line or a damaged file, and 2 for a
 wrong command line or a file that can't be read or written. To rescue what comes before the damage in
@@ -48,6 +49,59 @@ stretches. A block has one cycle. One in which the schedule changes packs less w
 counts of missed and extra polls, so don't take those for faults. Blocks are listed under the same
 cycle if they have the same polls, each within 2% of the period from its listed time, and two ticks
 more if times are rounded.
+
+## From a fault to its frames
+The list counts wrong checks for type 0110/8. `faults` says when each one was:
+
+    $ tmp/cbr faults tmp/hour.cbr --id 0110 | grep check | head -1
+    8595 1800000050561200 0110/8 check byte 7 is 9C, expected 8C
+
+That's line 8595 of the recording, and its time. Fetch the device's frames for a poll on each side:
+
+    $ tmp/cbr unpack tmp/hour.cbr - --id 0110 --from 1800000050540000 --to 1800000050590000
+    1800000050541198 0110 AFE805DD080217AB
+    1800000050561200 0110 A0E805CD0802179C
+    1800000050581198 0110 A1EA05DC0802179E
+
+Byte 3 reads CD between DD and DC, so one bit of the reading was lost on the way. Leave out `--id` to see
+what the other devices were doing.
+
+### Faults
+Each line is `LINE TIME TYPE WHAT`. Lines go in the frames' order, and for one frame in this table's.
+Within a kind they go by identifier, size and the list's order of fields. The exit code is 0 whether or
+not there are any.
+
+| WHAT | Meaning |
+|-|-|
+| `silent since T` | Only with `--silence US`. This is the first frame, of any type, that's more than US microseconds after T, when TYPE last had one. It's said once for each silence, across blocks, with or without a cycle. |
+| `missed N` | This is the next polled frame after TYPE missed a poll. N takes in its later misses, until it has a frame or the block ends. |
+| `extra` | The frame fills no slot of its block's cycle. |
+| `check FIELD is XX, expected YY` | An exception to a kept check, in hex. |
+| `counter FIELD is N, expected M` | An exception to a kept counter, in decimal. A missed poll usually makes one, and a garbled count two. |
+
+With no options, the lines add up to the list's missed polls, extra frames, and exceptions of checks and
+counters. Changes to constant and slowly changing fields aren't faults, and nor is a torn last line.
+
+Each block goes by its own cycle and rules, so some faults can go unseen:
+- **Between blocks.** Polls that are missed after one block's last polled frame and before the next one's
+  first aren't counted. Nor is a counter that jumps at its type's first frame in a block.
+- **A device that's dead for much of a block** drops out of its cycle. It then misses nothing, and the frames
+  that it did send are extra. `--silence` finds it, if it ever sent a frame and a later frame shows the gap.
+- **Where no rule was kept.** A block with no cycle has no missed or extra polls. A check or counter that's
+  wrong too often, or has too few frames to pay, has no exceptions. Nor has damage to bytes that none covers.
+- **Where the times hide it.** A pause after which the bus isn't back on its timetable is no missed poll.
+  **Many misses with waits can skew a rounded bus's counts,** either way: with up to 2% of polls missed,
+  about 1 bus in 20 was off by a few. "Rounded times" has more.
+
+### Selecting
+`faults` and `unpack` take any mix of these, each at most once:
+- `--from T` and `--to T` keep times from T on, and up to T. Both include T.
+- `--id 0110,0120` keeps those identifiers, of any size. Each is four hex digits, in either case.
+
+T and US are whole numbers from 0 to 2^63 - 1. `unpack` writes the frames that match every option, wherever
+they are, and with any option leaves out a torn last line. `faults` goes by each line's TIME and TYPE, and
+never changes a line, so a run of misses that began before `--from` is left out whole. Both read the whole
+file, and refuse it if any of it is damaged. `faults` first prints the lines for the blocks before that.
 
 ## Rounded times
 Loggers often round times down to a tick of 10, 100 or 1,000 us, which `pack` notices by itself. For a
@@ -104,6 +158,11 @@ cores, and not by a recording's length: slow/weeks.sh streams three weeks (9.8 G
 Writing and syncing take about two thirds of the time to unpack to a file. One thread reads and writes
 all the text, which limits what more cores can add. Checking each block against its text takes about
 8% of the time to pack.
+
+Listing that week's faults, with or without `--silence 1000000`, or unpacking a selection of it, takes no
+longer than unpacking it all to /dev/null, and up to 70 MB. Two things cost more. A silence that's shorter than
+the polling period gives a line for nearly every frame, which takes about six times as long, and 180 MB (500 MB
+for the shortest lines). And 2,000 devices that miss about 150 polls for each frame take seven times as long.
 
 The slowest input that we found, with thousands of types of 255 bytes, packs at 0.4 MB/s on each core.
 Frames with random identifiers take about 260 MB. A block with rounded times that isn't steady is also
@@ -163,13 +222,27 @@ have the size and CRC-32 of what was read, or `pack` stops.
   ten goes by are the true number, whether the field is within a byte or wider.
 - Only tested: that the search finds every counter, and where it begins and ends.
 
+**A selection is exactly the matching lines.**
+- Proved: `unpack` narrows a decoded block to just the frames that match every option, in order, each with
+  its time, type and bytes, and no torn line. With no options it's left as it is.
+- Only tested: reading the options, printing the frames, and selecting the lines of `faults`.
+
+**The faults add up to the list.**
+- Proved: sharing a block's missed polls out among the types keeps their total. A rule's exceptions are just
+  the rows that depart from it, each once, with the field's real value and the rule's prediction.
+- Proved: the search for a silence finds the first frame in a stretch that's over the limit, if there is
+  one, however the times run.
+- Only tested: which type and line a miss belongs to, extra frames, which stretches are searched for
+  silences and carrying those between blocks, turning rows into line numbers, the lines' order and wording,
+  and that what's printed adds up to the list.
+
 **Damage is refused, and a failed command leaves your files.**
 - Proved: a block is only read from a whole record with the right running CRC-32, and the last record
   has to end the file. Such a record is never called damaged, and one with a changed byte in its block
   or checksum always is. Output only goes through std's save, which is all or nothing for a named file,
   but not for `-` or a pipe.
 - Only tested: other damage, which a CRC-32 misses about once in four billion times; that a forged
-  block doesn't crash `unpack`; that a crash or a failing disk leaves the old output file; that an input
+  block doesn't crash `unpack` or `faults`; that a crash or a failing disk leaves the old output file; that an input
   that's also the output is refused; and that the list stays out of the packed recording.
 
 Speed is only tested, and memory is measured by hand. That the tuned search makes the same choices as
@@ -184,6 +257,7 @@ beside the code, and most lemmas are in src/proofs.
 | Job | Modules in src/ |
 |-|-|
 | Commands, files and threads | main, commands, workers, archive, report, sample |
+| Faults and selections | faults, misses, silences, selection |
 | Text and frames | lines, parsing, formatting, transpose, recording, fingerprint |
 | Order and times | cycles, gap_samples, schedule, bus_clock, timeline |
 | Rounded times | rounding, rhythm, rounded_steps |
