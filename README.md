@@ -229,7 +229,8 @@ have the size and CRC-32 of what was read, or `pack` stops.
 
 **The faults add up to the list.**
 - Proved: sharing a block's missed polls out among the types keeps their total. A rule's exceptions are just
-  the rows that depart from it, each once, with the field's real value and the rule's prediction.
+  the rows that depart from it, apart from a counter's first. Each comes once, with the field's real value
+  and the rule's prediction.
 - Proved: the search for a silence finds the first frame in a stretch that's over the limit, if there is
   one, however the times run.
 - Only tested: which type and line a miss belongs to, extra frames, which stretches are searched for
