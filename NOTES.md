@@ -1,7 +1,8 @@
 # Notes
 
 ## Open questions
-None.
+- Should `unpack --remove` delete a packed file when `--from`, `--to` or `--id` leaves some of it out?
+  The ticket doesn't say. Those frames could never come back (rule 1), so for now it exits with 2.
 
 ## Rules that must always hold
 1. Every frame comes back with its exact bytes and time, in its place, even if its check byte was
@@ -10,7 +11,8 @@ None.
 3. One missed poll never throws off the rest of the recording, even if its times are rounded. On a bus
    that jitters, that means that later frames don't lose their slots.
 4. A damaged or incomplete packed file is refused, and never unpacks to wrong frames.
-5. A command that fails leaves my files as they were.
+5. A command that fails leaves my files as they were. So `--remove` deletes the input last, and not as
+   soon as it has been read.
 6. A recording unpacks far faster than it was recorded, and weeks of it need no more memory than
    hours do.
 7. A counter is never listed as slowly changing, alone or joined to the bytes beside it. README.md
@@ -18,6 +20,9 @@ None.
 8. With no options, the faults add up to the list: its missed polls, its extra frames, and the
    exceptions of its checks and counters.
 9. A selection is exactly the matching lines of the whole, byte for byte and in order.
+10. Without `--remove`, no command deletes its input.
+11. A command that succeeds with `--remove` writes the same bytes and prints the same list as it does
+    without it.
 
 ## Other rules
 - A line in any other spelling (lower case, CR LF, a leading zero in its time) or a blank one is
@@ -31,6 +36,13 @@ None.
 - If a block wouldn't come back as the text that was read, which would be a bug, `pack` stops with
   exit code 101 before it writes that block.
 - The list is printed after the packed file is saved, so that file stays even if printing fails.
+  So does the input, with `--remove`.
+- `--remove` asks the system whether the input can be deleted before it reads or writes anything. If
+  deleting fails all the same, the input and the finished output both stay.
+- `--remove` exits with 2 if the input's size, time or identity changes while the command runs.
+- `--remove` refuses `/dev/stdin` and the other streams' own names, as it does `-`, even if they lead to
+  an ordinary file.
+- A power cut just after `--remove` may bring the input back, beside the finished output.
 - Output to a pipe or to `-` can't be taken back, so it gets all the blocks before a bad line, damage
   or a failed read. `unpack FILE -` rescues them from a damaged file, and still fails.
 - Nothing after a damaged block is unpacked, or searched for faults.
