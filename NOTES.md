@@ -48,6 +48,7 @@
 - Nothing after a damaged block is unpacked, or searched for faults.
 - `faults` refuses to print onto the end of the file that it reads.
 - An option that's given twice is refused with 2, so that neither value is silently dropped.
+  `--remove` has no value to drop, so it may be repeated.
 - A silence goes by a type's last frame in the recording's order, even if an earlier one had a later
   time. Frames that aren't selected still begin, end and reveal silences.
 - Any frame of a type ends its `missed` line, even an extra one. Polls that were missed just before

@@ -7,6 +7,7 @@ import ./block
 import ./commands
 import ./faults { Query }
 import ./lines
+import ./removal
 import ./sample
 import ./selection { Microseconds, Selection }
 import ./workers
@@ -15,16 +16,22 @@ import ./workers
 // microseconds, and its identifier and bytes in hex: "1800000000000250 01A0 07F3C210".
 // In place of a file, - is standard input or output.
 type Command =
-  | pack(recording: cli.FileOrDash, packed: cli.FileOrDash)  // compress, and list the rules
+  // compress, and list the rules
+  | pack(recording: cli.FileOrDash, packed: cli.FileOrDash, InputOptions)
   | unpack(packed: cli.FileOrDash, recording: cli.FileOrDash, Selection)  // restore it exactly
   | faults(packed: cli.FileOrDash, Selection, FaultOptions)  // say when the bus went wrong
   | sample(seconds: Size)  // print a simulated plant's recording
+
+data InputOptions {
+  remove: Bool,  // delete the input file, once all else has succeeded
+}
 
 data FaultOptions {
   silence: Microseconds?,  // also say when a type has had no frame for more than US microseconds
 }
 
 Command is cli.Cli
+InputOptions is cli.Cli
 FaultOptions is cli.Cli { silence as "--silence US" }
 
 data SameFile {}
@@ -32,13 +39,13 @@ data SameFile {}
 const bad_input: u8 = 1
 const cannot_run: u8 = 2
 
-// A command only changes a file by a save that's all or nothing.
-claim never uses files except [files.read, io.is_same_file, io.save_or_print]
+// A command only changes a file by a save that's all or nothing, or by removing its input.
+claim never uses files except [files.read, io.is_same_file, io.save_or_print, io.remove]
 
 fn run(command: Command) {
   match command {
-    :pack(recording, packed) => with workers.Work = workers.Queues() {
-      workers.standing_by(() => pack(recording, packed))
+    :pack(recording, packed, InputOptions { remove }) => with workers.Work = workers.Queues() {
+      workers.standing_by(() => pack(recording, packed, remove))
     }
     :unpack(packed, recording, selection) => with workers.Work = workers.Queues() {
       workers.standing_by(() => unpack(packed, recording, selection))
@@ -53,7 +60,9 @@ fn run(command: Command) {
   }
 }
 
-fn pack(recording: cli.FileOrDash, packed: cli.FileOrDash) {
+fn pack(recording: cli.FileOrDash, packed: cli.FileOrDash, remove: Bool) {
+  plan = if remove { removal.Plan(recording) } else { none }
+
   // This is asked first, since saving makes the name lead to a new file.
   stream = stream_for_list(packed)
   var list = ""
@@ -66,6 +75,8 @@ fn pack(recording: cli.FileOrDash, packed: cli.FileOrDash) {
     :stderr => io.print_error(list.trim_end())
     :neither => {}
   }
+
+  if plan is some(planned) { planned.carry_out() }
 }
 
 fn unpack(packed: cli.FileOrDash, recording: cli.FileOrDash, selection: Selection) {
@@ -122,6 +133,7 @@ fn main() -> u8 {
       lines.BadLine(line) => complain(bad_input, "line {line.number}: {line.problem.message}")
       archive.Damage(damage) => complain(bad_input, damage.message)
       SameFile(_) => complain(cannot_run, "the output would replace the input")
+      removal.Refusal(refusal) => complain(cannot_run, refusal.message())
       io.Error(error) => complain(cannot_run, "{error}")
     }
   }

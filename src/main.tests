@@ -349,3 +349,88 @@ test "only faults takes a limit for silences, which has to be a whole number" wi
     }
   })
 }
+
+// Two types that are polled 40 times, one of which has a counter.
+const monday: Text = List
+  .filled_by(40, lap => {
+    time = 1_000_000 + 10_000 * lap
+    "{time} 0100 {lap.hex(2).upper_ascii()}2A\n{time + 2_000} 0110\n"
+  })
+  .join("")
+
+const monday_list = """
+  80 frames in 65 bytes, 6.50 bits a frame
+
+  Cycle of 2 polls every 10,000 us, over 80 frames
+    0 missed, 0 extra; costs 18 bytes, saves 134
+    at         0 us  0100/2
+    at     2,000 us  0110/0
+
+  Type 0100/2, 40 frames
+    field                    rule                                 frames  exceptions       costs       saves
+    byte 0                   counter 0..255, step 1                   40           0           9          41
+    byte 1                   constant 0x2A                            40           0           5           8
+
+  Type 0110/0, 40 frames
+
+  """
+
+test "pack --remove deletes the recording, and writes and prints the same" with scenarios {
+  command = each(
+    "pack --remove in out",
+    "pack in --remove out",
+    "pack in out --remove",
+    "pack --remove in out --remove",
+  )
+
+  with_tool(() => {
+    write_file("in", monday)
+    expect run_command("pack in kept") == CommandResult { stdout: monday_list }
+    expect read_file("in") == monday
+
+    expect run_command(command) == CommandResult { stdout: monday_list }
+    expect read_file("in") is none and read_file_bytes("out") == read_file_bytes("kept")
+    expect run_command("pack in other") == refusal(2, "\"in\": no such file or folder")
+    expect run_command("unpack out -") == CommandResult { stdout: monday }
+  })
+}
+
+test "--remove is refused where there's no ordinary file to delete" with scenarios {
+  (input, reason) = each(
+    ("-", "standard input"),
+    ("absent", "\"absent\": no such file or folder"),
+    (".", "\".\": it isn't an ordinary file"),
+    ("/dev/null", "\"/dev/null\": it isn't an ordinary file"),
+  )
+
+  with_tool(() => {
+    expect run_command("pack --remove {input} out", input: three_frames)
+      == refusal(2, "--remove can't delete {reason}")
+    expect read_file("out") == "old"
+  })
+}
+
+test "--remove has no value, and isn't for faults or sample" with scenarios {
+  command = each("pack in out --remove=yes", "faults packed --remove", "sample 1 --remove")
+
+  with_tool(() => {
+    packed = packed_bytes()
+    refused = run_command(command)
+    expect refused.exit_code == 2 and refused.stdout == "" and refused.stderr.contains("--remove")
+    expect read_file("in") == three_frames and read_file_bytes("packed") == packed
+  })
+}
+
+test "a pack that fails keeps its recording, though it has read it all" with scenarios {
+  (text, output, exit_code) = each(
+    (three_frames + "1350 002G\n", "out", 1),
+    (three_frames, "absent/out", 2),
+    (three_frames, "./in", 2),
+  )
+
+  with_tool(() => {
+    write_file("in", text)
+    expect run_command("pack --remove in {output}").exit_code == exit_code
+    expect read_file("in") == text and read_file("out") == "old"
+  })
+}
