@@ -93,6 +93,21 @@ pub fn unpack(take input: io.Reader, selection: Selection, write: fn([u8]) fails
   )
 }
 
+pub data LeftOut {}
+
+// For a packed file that's about to be deleted, so the selection has to keep all of it.
+pub fn unpack_whole(take input: io.Reader, selection: Selection, write: fn([u8]) fails io.Error) {
+  var reader = archive.Reader(input)
+  workers.in_order(
+    () => :unpack(try reader.next_block(), Selection {}),
+    outcome => {
+      :unpacked(frames) = outcome else fail Damage.corrupt
+      if not selection.keeps_all(frames) { fail LeftOut {} }
+      lines.format_with(frames, write)
+    },
+  )
+}
+
 pub fn list_faults(take input: io.Reader, query: faults.Query, write: fn([u8]) fails io.Error) {
   var reader = archive.Reader(input), printer = faults.Printer(query.selection)
   workers.in_order(

@@ -15,12 +15,14 @@ import ./workers
 // Compresses recordings of a polled bus. A recording has a line for each frame, with its time in
 // microseconds, and its identifier and bytes in hex: "1800000000000250 01A0 07F3C210".
 // In place of a file, - is standard input or output.
+// With --remove, pack and unpack delete their input file, once all else has succeeded.
 type Command =
   // compress, and list the rules
   | pack(recording: cli.FileOrDash, packed: cli.FileOrDash, InputOptions)
-  | unpack(packed: cli.FileOrDash, recording: cli.FileOrDash, Selection)  // restore it exactly
+  // restore it exactly
+  | unpack(packed: cli.FileOrDash, recording: cli.FileOrDash, Selection, InputOptions)
   | faults(packed: cli.FileOrDash, Selection, FaultOptions)  // say when the bus went wrong
-  | sample(seconds: Size)  // print a simulated plant's recording
+  | sample(seconds: Size)                                    // print a simulated plant's recording
 
 data InputOptions {
   remove: Bool,  // delete the input file, once all else has succeeded
@@ -44,11 +46,11 @@ claim never uses files except [files.read, io.is_same_file, io.save_or_print, io
 
 fn run(command: Command) {
   match command {
-    :pack(recording, packed, InputOptions { remove }) => with workers.Work = workers.Queues() {
-      workers.standing_by(() => pack(recording, packed, remove))
+    :pack(recording, packed, options) => with workers.Work = workers.Queues() {
+      workers.standing_by(() => pack(recording, packed, options.remove))
     }
-    :unpack(packed, recording, selection) => with workers.Work = workers.Queues() {
-      workers.standing_by(() => unpack(packed, recording, selection))
+    :unpack(packed, recording, selection, options) => with workers.Work = workers.Queues() {
+      workers.standing_by(() => unpack(packed, recording, selection, options.remove))
     }
     :faults(packed, selection, FaultOptions { silence }) => with workers.Work = workers.Queues() {
       workers.standing_by(() => list_faults(packed, Query { selection, silence }))
@@ -79,10 +81,18 @@ fn pack(recording: cli.FileOrDash, packed: cli.FileOrDash, remove: Bool) {
   if plan is some(planned) { planned.carry_out() }
 }
 
-fn unpack(packed: cli.FileOrDash, recording: cli.FileOrDash, selection: Selection) {
+fn unpack(packed: cli.FileOrDash, recording: cli.FileOrDash, selection: Selection, remove: Bool) {
+  plan = if remove { removal.Plan(packed) } else { none }
   io.save_or_print(recording.path(), write => {
-    commands.unpack(open_input(packed, recording.path()), selection, write)
+    input = open_input(packed, recording.path())
+    if remove {
+      commands.unpack_whole(input, selection, write)
+    } else {
+      commands.unpack(input, selection, write)
+    }
   })
+
+  if plan is some(planned) { planned.carry_out() }
 }
 
 fn list_faults(packed: cli.FileOrDash, query: Query) {
@@ -134,6 +144,7 @@ fn main() -> u8 {
       archive.Damage(damage) => complain(bad_input, damage.message)
       SameFile(_) => complain(cannot_run, "the output would replace the input")
       removal.Refusal(refusal) => complain(cannot_run, refusal.message())
+      commands.LeftOut(_) => complain(cannot_run, "--remove would lose what isn't selected")
       io.Error(error) => complain(cannot_run, "{error}")
     }
   }

@@ -404,7 +404,7 @@ test "--remove is refused where there's no ordinary file to delete" with scenari
   )
 
   with_tool(() => {
-    expect run_command("pack --remove {input} out", input: three_frames)
+    expect run_command("{each("pack", "unpack")} --remove {input} out", input: three_frames)
       == refusal(2, "--remove can't delete {reason}")
     expect read_file("out") == "old"
   })
@@ -433,4 +433,62 @@ test "a pack that fails keeps its recording, though it has read it all" with sce
     expect run_command("pack --remove in {output}").exit_code == exit_code
     expect read_file("in") == text and read_file("out") == "old"
   })
+}
+
+test "unpack --remove deletes the packed file, and writes the same" with scenarios {
+  command = each("unpack --remove packed out", "unpack packed out --remove")
+  text = each("", monday, three_frames + "1350 00")
+  with_tool(() => {
+    packed = packed_bytes(text)
+    expect run_command("unpack packed -") == CommandResult { stdout: text }
+    expect read_file_bytes("packed") == packed
+
+    expect run_command(command) == CommandResult {}
+    expect read_file("packed") is none and read_file("out") == text
+    expect run_command("unpack packed -") == refusal(2, "\"packed\": no such file or folder")
+  })
+}
+
+test "an unpack that fails keeps its packed file, even if it rescues every frame" with scenarios {
+  with_tool(() => {
+    packed = packed_bytes()
+    cut = packed[..packed.size - 1]
+    write_file("cut", cut)
+    cut_short = refusal(1, "the packed recording is cut short")
+    expect run_command("unpack --remove cut out") == cut_short
+    expect run_command("unpack --remove cut -")
+      == CommandResult { ..cut_short, stdout: three_frames }
+    expect run_command("unpack --remove packed absent/out").exit_code == 2
+    expect run_command("unpack --remove packed packed").exit_code == 2
+    expect read_file_bytes("cut") == cut and read_file_bytes("packed") == packed
+    expect read_file("out") == "old"
+  })
+}
+
+test "a packed file is only deleted if the selection keeps all of it" with scenarios {
+  (options, has_every_frame) = each(
+    ("--from 100 --to 1100 --id 0010,0020", true),
+    ("--from 101", false),
+    ("--to 1099", false),
+    ("--id 0010", false),
+    ("--id 0030", false),
+  )
+
+  torn_line = each("", "1350 00")
+  with_tool(() => {
+    packed = packed_bytes(three_frames + torn_line)
+    done = run_command("unpack packed out {options} --remove")
+    if has_every_frame and torn_line == "" {
+      expect done == CommandResult {}
+      expect read_file("packed") is none and read_file("out") == three_frames
+    } else {
+      expect done == refusal(2, "--remove would lose what isn't selected")
+      expect read_file_bytes("packed") == packed and read_file("out") == "old"
+    }
+  })
+}
+
+test "the list of commands and the help for each one mention --remove" with scenarios {
+  command = each("--help", "pack --help", "unpack --help")
+  with_tool(() => { expect run_command(command).stdout.contains("--remove") })
 }

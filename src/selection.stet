@@ -102,13 +102,22 @@ pub fn Selection.of(self, take frames: Recording) -> Recording {
   if @from is none and @to is none and @ids is none { return frames }
 
   // Most blocks of a long stretch of time need no copy.
-  if frames.tables.all(rows => @has_id(rows.frame_type.id))
-      and frames.times.all(time => @has_time(time)) {
+  if @matches_all(frames) {
     frames.torn_line.clear()
     return frames
   }
 
   @copy_from(frames)
+}
+
+// Whether `of` would leave out no frame, and no torn line.
+pub fn Selection.keeps_all(self, frames: Recording) -> Bool {
+  self == Selection {} or (frames.torn_line.is_empty() and @matches_all(frames))
+}
+
+fn Selection.matches_all(self, frames: Recording) -> Bool {
+  frames.tables.all(rows => @has_id(rows.frame_type.id))
+    and frames.times.all(time => @has_time(time))
 }
 
 fn Selection.copy_from(self, frames: Recording) -> Recording {

@@ -38,4 +38,5 @@ test "a selection is the matching lines of the whole, wherever they are" (seed: 
   }
 
   expect lines.format(selection.of(lines.parse(whole))) == matching
+  expect selection.keeps_all(lines.parse(whole)) == (matching == whole)
 }
