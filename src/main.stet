@@ -42,7 +42,13 @@ const bad_input: u8 = 1
 const cannot_run: u8 = 2
 
 // A command only changes a file by a save that's all or nothing, or by removing its input.
-claim never uses files except [files.read, io.is_same_file, io.save_or_print, io.remove]
+claim never uses files except [
+  files.read,
+  io.is_same_file,
+  io.save_or_print,
+  io.remove,
+  removal.check_removable,
+]
 
 fn run(command: Command) {
   match command {

@@ -1,7 +1,9 @@
 // These tests run the real main on a simulated machine.
 import server/scenarios {
-  CommandResult, check_all_or_nothing, read_file, read_file_bytes, run_command, write_file,
+  CommandResult, check_all_or_nothing, main_host, read_file, read_file_bytes, run_command,
+  write_file,
 }
+import file_details
 import ./lines
 
 const three_frames = "100 0010 01FF\n350 0020\n1100 0010 02FE\n"
@@ -397,7 +399,7 @@ test "pack --remove deletes the recording, and writes and prints the same" with 
 
 test "--remove is refused where there's no ordinary file to delete" with scenarios {
   (input, reason) = each(
-    ("-", "standard input"),
+    ("-", "a standard stream"),
     ("absent", "\"absent\": no such file or folder"),
     (".", "\".\": it isn't an ordinary file"),
     ("/dev/null", "\"/dev/null\": it isn't an ordinary file"),
@@ -491,4 +493,41 @@ test "a packed file is only deleted if the selection keeps all of it" with scena
 test "the list of commands and the help for each one mention --remove" with scenarios {
   command = each("--help", "pack --help", "unpack --help")
   with_tool(() => { expect run_command(command).stdout.contains("--remove") })
+}
+
+fn make_link(target: Path, at: Path) {
+  main_host().run_function(() => {
+    file_details.make_symlink(target, at) catch e { panic("{e}") }
+  })
+}
+
+test "a link is deleted, and the file that it leads to stays" with scenarios {
+  with_tool(() => {
+    make_link("in", "link")
+    expect run_command("pack --remove link out").exit_code == 0
+    expect read_file("in") == three_frames
+    expect run_command("pack link other") == refusal(2, "\"link\": no such file or folder")
+  })
+}
+
+test "/dev/stdin isn't deleted, though it leads to an ordinary file" with scenarios {
+  with_tool(() => {
+    write_file("/dev/other", "")
+    make_link("/here/in", "/dev/stdin")
+    expect run_command("pack --remove {each("/dev/stdin", "//dev/./stdin")} out")
+      == refusal(2, "--remove can't delete a standard stream")
+  })
+}
+
+test "an input that can't be deleted is refused before the output is replaced" with scenarios {
+  command = each("pack", "unpack")
+  with_tool(() => {
+    input = if command == "pack" { copy three_frames.bytes } else { packed_bytes() }
+    write_file("locked/in", input)
+    main_host().run_function(() => file_details.chmod("locked", 0o555) catch e { panic("{e}") })
+
+    expect run_command("{command} --remove locked/in out")
+      == refusal(2, "--remove can't delete \"locked/in\": access is denied")
+    expect read_file_bytes("locked/in") == input and read_file("out") == "old"
+  })
 }

@@ -2,12 +2,13 @@
 // anything, and carries it out once nothing else can fail.
 import cli
 import io
+import unix { FileControl, FileInfo }
 
-pub type Refusal = standard_input | not_ordinary(name: Text) | failed(io.Error)
+pub type Refusal = standard_stream | not_ordinary(name: Text) | failed(io.Error)
 
 pub fn Refusal.message(self) -> Text {
   why = match self {
-    :standard_input => "standard input"
+    :standard_stream => "a standard stream"
     :not_ordinary(name) => "\"{name}\": it isn't an ordinary file"
     :failed(error) => "{error}"
   }
@@ -18,13 +19,37 @@ pub fn Refusal.message(self) -> Text {
 pub type Plan { path: Path }
 
 pub fn Plan.new(input: cli.FileOrDash) -> Plan {
-  path = input.path() else fail Refusal.standard_input
+  path = input.path() else fail Refusal.standard_stream
   {
     stat = io.stat(path) else fail io.error(path, :missing)
     if stat.kind != :file { fail Refusal.not_ordinary(input.text()) }
+    if names_a_stream(path) { fail Refusal.standard_stream }
+    check_removable(path)
     Plan { path }
   } catch io.Error(error) {
     fail Refusal.failed(error)
+  }
+}
+
+// After `< file`, /dev/stdin is a link to an ordinary file, and root could delete it for everyone.
+fn names_a_stream(path: Path) -> Bool {
+  name = io.stat_no_follow(path) else return false
+  streams: List<Path> = ["/dev/stdin", "/dev/stdout", "/dev/stderr"]
+  streams.any(stream => io.stat_no_follow(stream)?.is_same_file(name) else false)
+}
+
+// Finding out later would fail a command that had already replaced its output. Removing a file as
+// if it were a folder changes nothing, but Linux first checks all that deleting it would need: the
+// folder's mode and sticky bit, the file's flags, and that the disk can be written.
+fn check_removable(path: Path) {
+  name = path.name() else fail io.error(path, :invalid)
+  folder = match take FileInfo.open_parent(path, :manage) {
+    :ok(opened) => opened
+    :failed(reason) => fail io.error(path, reason)
+  }
+
+  if FileControl.remove_folder_in(folder, name.bytes) is :failed(reason) and reason != :not_folder {
+    fail io.error(path, reason)
   }
 }
 
