@@ -46,6 +46,7 @@ claim never uses files except [
   files.read,
   io.is_same_file,
   io.save_or_print,
+  io.sync,
   io.remove,
   removal.check_removable,
 ]
@@ -76,6 +77,7 @@ fn pack(recording: cli.FileOrDash, packed: cli.FileOrDash, remove: Bool) {
   var list = ""
   io.save_or_print(packed.path(), write => {
     list = commands.pack(open_input(recording, packed.path()), block.max_text_size, write)
+    if plan is some(planned) { planned.check_unchanged() }
   })
 
   match stream {
@@ -84,7 +86,7 @@ fn pack(recording: cli.FileOrDash, packed: cli.FileOrDash, remove: Bool) {
     :neither => {}
   }
 
-  if plan is some(planned) { planned.carry_out() }
+  if plan is some(planned) { planned.carry_out(packed.path()) }
 }
 
 fn unpack(packed: cli.FileOrDash, recording: cli.FileOrDash, selection: Selection, remove: Bool) {
@@ -96,9 +98,11 @@ fn unpack(packed: cli.FileOrDash, recording: cli.FileOrDash, selection: Selectio
     } else {
       commands.unpack(input, selection, write)
     }
+
+    if plan is some(planned) { planned.check_unchanged() }
   })
 
-  if plan is some(planned) { planned.carry_out() }
+  if plan is some(planned) { planned.carry_out(recording.path()) }
 }
 
 fn list_faults(packed: cli.FileOrDash, query: Query) {

@@ -1,9 +1,10 @@
 // These tests run the real main on a simulated machine.
 import server/scenarios {
-  CommandResult, check_all_or_nothing, main_host, read_file, read_file_bytes, run_command,
-  write_file,
+  CommandResult, check_all_or_nothing, main_host, power_loss, read_file, read_file_bytes,
+  run_command, write_file,
 }
 import file_details
+import sim
 import ./lines
 
 const three_frames = "100 0010 01FF\n350 0020\n1100 0010 02FE\n"
@@ -529,5 +530,67 @@ test "an input that can't be deleted is refused before the output is replaced" w
     expect run_command("{command} --remove locked/in out")
       == refusal(2, "--remove can't delete \"locked/in\": access is denied")
     expect read_file_bytes("locked/in") == input and read_file("out") == "old"
+  })
+}
+
+// Returns a command that removes "in", what that holds, and what the command writes to "out".
+fn prepare_removal(verb: Str) -> (Text, List<u8>, List<u8>) {
+  (text, packed) = (copy three_frames.bytes, packed_bytes())
+  (input, output) = if verb == "pack" { (text, packed) } else { (packed, text) }
+  write_file("in", input)
+  ("{verb} --remove in out", input, output)
+}
+
+test "whatever fails, the input only goes once the output is safe" with scenarios {
+  verb = each("pack", "unpack")
+  with_tool(() => {
+    (command, input, output) = prepare_removal(verb)
+    exit_code = simulate(() => run_command(command).exit_code)
+    if exit_code is 1 | 2 { expect read_file_bytes("in") == input }
+
+    power_loss()
+    expect read_file_bytes("out") == output
+      or (exit_code != 0 and read_file_bytes("in") == input and read_file("out") == "old")
+  })
+}
+
+test "an input that changes while the command runs isn't deleted unread" with scenarios {
+  verb = each("pack", "unpack")
+  with_tool(() => {
+    longer = three_frames + "1350 0020\n"
+    newer = if verb == "pack" { copy longer.bytes } else { packed_bytes(longer) }
+    (command, input, _) = prepare_removal(verb)
+    var endings = List<Text>()
+    for operation in 1..1_000 {
+      write_file("in", input)
+      write_file("out", "old")
+      (done, changed) = sim.pause_at_file_operation(
+        operation,
+        1m,
+        () => run_command(command),
+        _ => write_file("in", newer),
+      )
+
+      if changed is none { break }
+      if done.exit_code == 0 {
+        text = if verb == "pack" { run_command("unpack out -").stdout } else { read_file("out") }
+        endings.push(if text == longer { "read" } else { "lost" })
+      } else {
+        expect read_file_bytes("in") == newer
+        endings.push("{done.exit_code}, {if read_file("out") == "old" { "old" } else { "saved" }}")
+      }
+    }
+
+    // The system can't look and delete in one step, so a change just before the deletion is lost.
+    expect endings.pop() == "lost"
+    endings.dedup()
+
+    // A packed file that grows once it's open seems to be cut short.
+    expect endings.join("; ")
+      == if verb == "pack" {
+        "read; 2, old; 2, saved"
+      } else {
+        "read; 2, old; 1, old; 2, old; 2, saved"
+      }
   })
 }

@@ -16,7 +16,7 @@ pub fn Refusal.message(self) -> Text {
   "--remove can't delete {why}"
 }
 
-pub type Plan { path: Path }
+pub type Plan { path: Path, stat: io.Stat }
 
 pub fn Plan.new(input: cli.FileOrDash) -> Plan {
   path = input.path() else fail Refusal.standard_stream
@@ -25,7 +25,7 @@ pub fn Plan.new(input: cli.FileOrDash) -> Plan {
     if stat.kind != :file { fail Refusal.not_ordinary(input.text()) }
     if names_a_stream(path) { fail Refusal.standard_stream }
     check_removable(path)
-    Plan { path }
+    Plan { path, stat }
   } catch io.Error(error) {
     fail Refusal.failed(error)
   }
@@ -53,7 +53,20 @@ fn check_removable(path: Path) {
   }
 }
 
-pub fn Plan.carry_out(self) {
-  // A sync could fail the command after its input had gone.
+// A logger may have added frames that weren't read, or given the name to its next recording.
+pub fn Plan.check_unchanged(self) {
+  now = io.stat(@path) catch error { fail Refusal.failed(error) }
+  if now != @stat { fail Refusal.failed(io.error(@path, :changed)) }
+}
+
+// `output` is none for standard output.
+pub fn Plan.carry_out(self, output: Path?) {
+  // A save is durable already, but what's printed to a file isn't.
+  written = output else "/dev/stdout"
+  if io.stat(written)?.kind == :file { io.sync(written) }
+
+  @check_unchanged()
+
+  // A sync here could fail the command after its input had gone.
   io.remove(@path, durable: false) catch error { fail Refusal.failed(error) }
 }
