@@ -51,6 +51,9 @@ claim never uses files except [
   removal.check_removable,
 ]
 
+// Only these two can delete a file, and their own claims say when.
+claim never uses io.remove except [pack, unpack]
+
 fn run(command: Command) {
   match command {
     :pack(recording, packed, options) => with workers.Work = workers.Queues() {
@@ -70,6 +73,14 @@ fn run(command: Command) {
 }
 
 fn pack(recording: cli.FileOrDash, packed: cli.FileOrDash, remove: Bool) {
+  claim if not remove { io.remove never called }
+  claim before io.remove(path, _) {
+    recording.path() is some(given) and identical(path, given) and io.save_or_print returned _
+  }
+
+  claim if fails { io.remove never returned _ }
+  claim if remove and succeeds { io.remove returned _ }
+
   plan = if remove { removal.Plan(recording) } else { none }
 
   // This is asked first, since saving makes the name lead to a new file.
@@ -90,6 +101,14 @@ fn pack(recording: cli.FileOrDash, packed: cli.FileOrDash, remove: Bool) {
 }
 
 fn unpack(packed: cli.FileOrDash, recording: cli.FileOrDash, selection: Selection, remove: Bool) {
+  claim if not remove { io.remove never called }
+  claim before io.remove(path, _) {
+    packed.path() is some(given) and identical(path, given) and io.save_or_print returned _
+  }
+
+  claim if fails { io.remove never returned _ }
+  claim if remove and succeeds { io.remove returned _ }
+
   plan = if remove { removal.Plan(packed) } else { none }
   io.save_or_print(recording.path(), write => {
     input = open_input(packed, recording.path())

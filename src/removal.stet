@@ -16,9 +16,13 @@ pub fn Refusal.message(self) -> Text {
   "--remove can't delete {why}"
 }
 
-pub type Plan { path: Path, stat: io.Stat }
+pub type Plan { pub readonly path: Path, stat: io.Stat }
 
 pub fn Plan.new(input: cli.FileOrDash) -> Plan {
+  claim if succeeds {
+    input.path() is some(given) and identical(result.path, given)
+  }
+
   path = input.path() else fail Refusal.standard_stream
   {
     stat = io.stat(path) else fail io.error(path, :missing)

@@ -112,6 +112,12 @@ pub fn Selection.of(self, take frames: Recording) -> Recording {
 
 // Whether `of` would leave out no frame, and no torn line.
 pub fn Selection.keeps_all(self, frames: Recording) -> Bool {
+  claim if result and is_whole(frames) {
+    every at in 0..frames.order.size { @matches(frames, at) }
+  }
+
+  claim if result { @of(frames) == frames }
+
   self == Selection {} or (frames.torn_line.is_empty() and @matches_all(frames))
 }
 
