@@ -3,6 +3,7 @@
 ## Open questions
 - Should `unpack --remove` delete a packed file when `--from`, `--to` or `--id` leaves some of it out?
   The ticket doesn't say. Those frames could never come back (rule 1), so for now it exits with 2.
+- Should `--remove` also refuse an output of /dev/null? For now it takes that as meant, and deletes.
 
 ## Rules that must always hold
 1. Every frame comes back with its exact bytes and time, in its place, even if its check byte was
@@ -39,7 +40,8 @@
   So does the input, with `--remove`.
 - `--remove` asks the system whether the input can be deleted before it reads or writes anything. If
   deleting fails all the same, the input and the finished output both stay.
-- `--remove` exits with 2 if the input's size, time or identity changes while the command runs.
+- `--remove` judges whether the input has changed by its size, time and identity. It looks before the
+  output is replaced, and again before it deletes.
 - `--remove` refuses `/dev/stdin` and the other streams' own names, as it does `-`, even if they lead to
   an ordinary file.
 - A power cut just after `--remove` may bring the input back, beside the finished output.

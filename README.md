@@ -10,8 +10,26 @@ counters, check bytes and slowly changing fields, and range-codes only the depar
     tmp/cbr faults tmp/hour.cbr               # says when the bus went wrong
 
 `-` is standard input or output. The exit code is 1 for a bad line or a damaged file, and 2 for a
-wrong command line or a file that can't be read or written. To rescue what comes before the damage in
-a packed file, unpack it to `-`.
+wrong command line or a file that can't be read, written or deleted. To rescue what comes before the
+damage in a packed file, unpack it to `-`.
+
+## Removing the input
+With `--remove`, anywhere after the command's name, `pack` and `unpack` delete their input file:
+
+    tmp/cbr pack --remove monday.txt monday.cbr
+    tmp/cbr unpack --remove monday.cbr monday.txt
+
+It's deleted last, once the output is on the disk and the list is printed, so a command that fails keeps it.
+The disk needs room for both files until then. Only the name that was given goes: if that's a symbolic link,
+the file that it leads to stays. The command exits with 2, and keeps the input, if:
+- it's `-`, or doesn't lead to an ordinary file. Nothing is read or written.
+- it can't be deleted. The message says why.
+- it changed while the command ran, as when a logger is still adding to it.
+- `--from`, `--to` or `--id` would leave out a frame or a torn last line, which would then have no copy.
+
+Two things are up to you. Output to a pipe or a device, even /dev/null, counts as done once it's written,
+whatever becomes of it. And stop the logger first: if it has the file open but is quiet during the command, or
+writes just as the file is deleted, what it then adds is lost.
 
 ## Recordings
 A recording has a line for each frame: a time in microseconds, an identifier of four hex digits, and
@@ -246,6 +264,15 @@ have the size and CRC-32 of what was read, or `pack` stops.
   block doesn't crash `unpack` or `faults`; that a crash or a failing disk leaves the old output file; that an input
   that's also the output is refused; and that the list stays out of the packed recording.
 
+**`--remove` only deletes an input that's been dealt with.**
+- Proved: `faults` and `sample` never delete their input, and nor do `pack` and `unpack` unless they're told
+  to. Then they delete just the name that was given, and only after saving or printing the output has
+  succeeded. They don't succeed without deleting it, or fail after they have. A block that passes the check on
+  a selection is one from which that selection drops nothing.
+- Only tested: reading the option; that the output and the list are the same with it; each of the refusals,
+  and that every block gets that check; links; and that a crash or a failing disk leaves the input or the whole
+  output file. Syncing a file that standard output is redirected to was checked by hand.
+
 Speed is only tested, and memory is measured by hand. That the tuned search makes the same choices as
 the plain one it replaced is only tested too. The tests keep plain versions of the parser, the coder,
 the rules and parts of the search to compare with, and test/answers.py pins the packed files and lists
@@ -257,7 +284,7 @@ beside the code, and most lemmas are in src/proofs.
 
 | Job | Modules in src/ |
 |-|-|
-| Commands, files and threads | main, commands, workers, archive, report, sample |
+| Commands, files and threads | main, commands, removal, workers, archive, report, sample |
 | Faults and selections | faults, misses, silences, selection |
 | Text and frames | lines, parsing, formatting, transpose, recording, fingerprint |
 | Order and times | cycles, gap_samples, schedule, bus_clock, timeline |
