@@ -190,88 +190,92 @@ src/main.counts guides the compiler, and saves about 3%. It's from `stet build -
 unpacking the start of both recordings and of each bus in test/shapes.py.
 
 ## What's proved, checked and tested
-A proof is about calls that return, so none of them rules out a panic. `stet prove --list-claims` has
-their exact words.
+`stet prove --list-claims` has the proofs' exact words. Two gaps apply to all of them:
+- No proof rules out a panic.
+- The proofs are about the cycle and rules that `pack` learned, and none says that those are the bus's own. A wrong
+  guess loses no frame, but the list and `faults` can then blame a good device. REVIEWS.md has examples.
 
-**Every frame comes back.** This is checked on every run. Before `pack` writes a block, it unpacks
+**Every frame comes back.** This is checked each time you pack. Before `pack` writes a block, it unpacks
 and prints it with the code that `unpack` runs. The frames have to be the same, and the text has to
-have the size and CRC-32 of what was read, or `pack` stops.
-- Proved: no packed block can be made without passing that check, and the blocks' sizes and CRCs are
-  of all the input's bytes, in order, if the input doesn't change meanwhile.
-- Proved: a rule's departures give back its field's bits in every row, and change no others. For a
-  check byte, that's once the bytes that it covers are back.
+have the size and CRC-32 of what was read, or `pack` stops. The file isn't read back once it's written.
+- Proved: every block passes that check, and the checks cover all of the input, in order, if it doesn't
+  change meanwhile.
+- Proved: undoing a rule gives back its field in every frame, and changes no other bits. For a check byte,
+  that's once the bytes that it covers are back.
 - Proved: the range coder gives back any symbols, and raw bits up to 16 at a time.
-- Proved: the lateness that's recorded for a stretch of polled frames gives back their exact times, or
-  if they're rounded, the ticks that they're in.
+- Proved: a run of polled frames gets back its exact times, or if they're rounded, the ticks that they're in.
 - Only checked, and tested: reading and printing the text, turning departures into symbols and back,
-  plain columns, extra frames, how far a time is past its tick, a torn last line, and putting the parts
+  bits that have no rule, extra frames, how far a time is past its tick, a torn last line, and putting the parts
   of a block together.
 
 **Each block is written once, in its place.**
-- Proved: jobs are numbered as they're read, a worker reports each outcome under its job's number,
-  and the outcomes are passed on by number, with none repeated or left out. Only a fixed number of
-  blocks are held at once. If the input fails, the blocks that were read before it are still passed on.
+- Proved: blocks are passed on for writing in the order that they were read, with none repeated or left out,
+  even if the input then fails. Only a fixed number of them are held at once.
 - Only tested: that the queues between the threads deliver what's put in them, and the few lines
-  that write an outcome to the file.
+  that write a block to the file.
 
 **A rule is kept only if it pays.**
-- Proved: a type's payloads, as they're really written, would be larger without any one of their kept
-  rules, by that rule's saving less its cost. A size that's remembered, within a block or from an
-  earlier one, is what coding the column again would give. A cycle is kept only if the order and
-  times really take more bytes without it. Without a cycle times are coded in microseconds, so a rounded
-  cycle's saving includes what its tick saves.
+- Proved: dropping any one kept rule, and coding its bits with no prediction, would make its block larger, by
+  the rule's saving less its cost. Those are real sizes, and not estimates.
+- Proved: a cycle is kept only if the order and times really take more bytes without it. They'd then be coded
+  in microseconds, so a rounded cycle's saving includes what its tick saves.
 - Only tested: that rules and cycles which pay are found and kept, and adding up the list.
 
 **A missed poll doesn't throw off the rest.**
-- Proved: if a frame fills a slot, and the next is on time for a later slot of its type, it gets that
-  slot, however many polls were missed between them. That's for exact times, and a cycle whose gaps are
-  all more than twice the jitter that it allows. The wait that's predicted covers all the slots that
-  were skipped. A counter's next good step is no exception.
-- Only tested for rounded times: all of "Rounded times" above, on drawn buses. One step of it is proved.
-  When times choose the slot for a frame that's late or out of turn, they choose one that keeps the
-  coming frames in step, if any of its type's next 32 slots does. Judging what's in step is only tested.
-- Only tested: learning the cycle, choosing a block's first slot, getting back in step after a missed
-  poll that holds the bus up, following the steps when times are coded, the list's spacing and its count
-  of missed polls, and the cost in bytes. Over 150 steady laps of up to 8 polls, that's at most 8 bytes.
+- Proved for exact times: once a frame has a slot, the next gets its own if it's on time, however many polls were
+  missed between them. Its predicted time allows for those polls. The cycle's gaps must all be more than twice
+  the jitter that it allows.
+- Proved: after a counter jumps, its next good step is no exception.
+- Proved for rounded times, of one step only: when times choose the slot for a frame that's late or out of turn, they
+  choose one that keeps the coming frames in step, if any of its type's next 32 slots does. Judging what's in
+  step, and all of "Rounded times" above, are only tested.
+- Only tested: learning the cycle, choosing a block's first slot, placing a frame that isn't on time (such as a retry,
+  or one that a missed poll held up), using the slots to code the times, and the list's spacing and count of
+  missed polls.
+- Only tested: what a missed poll costs. Over 150 steady laps of up to 8 polls, that's at most 8 bytes.
   With jitter, drift or rounded times it can be more.
 
 **A counter isn't listed as slowly changing.**
-- Proved: no other rule has a bit of a counter that was found. The misses that the test of nine in
-  ten goes by are the true number, whether the field is within a byte or wider.
-- Only tested: that the search finds every counter, and where it begins and ends.
+- Proved: once a counter is found, no other rule gets any of its bits. The test of nine in ten goes by the true
+  number of wrong steps.
+- Only tested: that every counter is found, and where it begins and ends. That can go wrong if two counters in a
+  frame have the same step.
 
 **A selection is exactly the matching lines.**
-- Proved: `unpack` narrows a decoded block to just the frames that match every option, in order, each with
-  its time, type and bytes, and no torn line. With no options it's left as it is.
+- Proved: from each block, `unpack` keeps just the frames that match every option, in order, each with
+  its time, type and bytes, and no torn line. With no options it keeps everything.
 - Only tested: reading the options, printing the frames, and selecting the lines of `faults`.
 
 **The faults add up to the list.**
-- Proved: sharing a block's missed polls out among the types keeps their total. A rule's exceptions are just
-  the rows that depart from it, apart from a counter's first. Each comes once, with the field's real value
-  and the rule's prediction.
-- Proved: the search for a silence finds the first frame in a stretch that's over the limit, if there is
-  one, however the times run.
-- Only tested: which type and line a miss belongs to, extra frames, which stretches are searched for
-  silences and carrying those between blocks, turning rows into line numbers, the lines' order and wording,
-  and that what's printed adds up to the list.
+- Proved: sharing a block's missed polls out among the types keeps their total.
+- Proved: a rule's exceptions are just the frames that break it, apart from a counter's first in each block.
+  Each comes once, with the field's real value and the rule's prediction.
+- Proved: in the frames that it's given, the search for a silence finds the first that's over the limit, if there is
+  one, even if times run backward.
+- Only tested: which type and line a miss belongs to, extra frames, which frames are searched for
+  silences, silences across blocks, the lines' numbers, order and wording, and that what's printed adds up to the list.
 
 **Damage is refused, and a failed command leaves your files.**
-- Proved: a block is only read from a whole record with the right running CRC-32, and the last record
-  has to end the file. Such a record is never called damaged, and one with a changed byte in its block
-  or checksum always is. Output only goes through std's save, which is all or nothing for a named file,
-  but not for `-` or a pipe.
+- Proved: a block is only read if it's whole and has the right CRC-32, which covers the blocks before it too.
+  Nothing may follow the file's end mark. A good block always passes that test, and one with a single changed
+  byte in its contents or CRC never does.
+- Proved: output is only written by std's save, which replaces an ordinary file all at once or not at all. What
+  goes to `-`, a pipe or a device can't be taken back. Nor is a finished output, if printing the list or deleting
+  the input then fails.
 - Only tested: other damage, which a CRC-32 misses about once in four billion times; that a forged
   block doesn't crash `unpack` or `faults`; that a crash or a failing disk leaves the old output file; that an input
   that's also the output is refused; and that the list stays out of the packed recording.
 
 **`--remove` only deletes an input that's been dealt with.**
-- Proved: `faults` and `sample` never delete their input, and nor do `pack` and `unpack` unless they're told
-  to. Then they delete just the name that was given, and only after saving or printing the output has
-  succeeded. They don't succeed without deleting it, or fail after they have. A block that passes the check on
-  a selection is one from which that selection drops nothing.
-- Only tested: reading the option; that the output and the list are the same with it; each of the refusals,
-  and that every block gets that check; links; and that a crash or a failing disk leaves the input or the whole
-  output file. Syncing a file that standard output is redirected to was checked by hand.
+- Proved: only `pack` and `unpack` delete a file, and only if they're told to. They delete just the name that was
+  given, after saving or printing the output has succeeded. They don't succeed without deleting it, or fail after
+  they have.
+- Those proofs leave out one step, which is only tested. To learn early whether the input can be deleted, `--remove`
+  tries to remove it as if it were a folder, which Linux refuses.
+- Proved: if the check on `--from`, `--to` and `--id` passes a block, they leave nothing out of it.
+- Only tested: reading the option; that the output is complete, and that it and the list are the same as without it;
+  each of the refusals, and that every block gets that check; links; and that a crash or a failing disk leaves the
+  input or the whole output file. Syncing a file that standard output is redirected to was checked by hand.
 
 Speed is only tested, and memory is measured by hand. That the tuned search makes the same choices as
 the plain one it replaced is only tested too. The tests keep plain versions of the parser, the coder,
