@@ -52,5 +52,20 @@ expect_refusal '"/dev/fd/0": access is denied' pack --remove /dev/fd/0 out < who
 # The input stays if the output or the list is lost.
 expect_refusal 'cbr: ' pack --remove in - > /dev/full
 expect_refusal 'cbr: ' pack --remove in packed > /dev/full
-"$PROGRAM" unpack --remove packed - | head -1 > /dev/null
+
+# So it does if a pipe has lost its reader before the first write. 141 is the code for a closed pipe.
+exec 3<> pipe 4> pipe 3<&-
+code=0
+"$PROGRAM" unpack --remove packed - >&4 || code=$?
+exec 4>&-
+test "$code" = 141
 cmp packed whole.cbr
+
+# Or part way through. That only fails a write if the text is more than the pipe can hold, and the
+# runtime makes it hold 512 KiB. A minute's text would fit, but an hour's is 19 MB.
+"$PROGRAM" sample 3600 | "$PROGRAM" pack - hour.cbr > /dev/null
+cp hour.cbr packed
+{ "$PROGRAM" unpack --remove packed - || echo $? > code; } | head -1 > first
+test "$(cat code)" = 141
+head -1 whole.txt | cmp - first
+cmp packed hour.cbr
