@@ -62,6 +62,8 @@ README.md or NOTES.md names or allows each of these. I tried them, and they coul
 
 **`--remove` exits with 0 and leaves no usable copy** of:
 - the recording, after `pack --remove in /dev/null`, or `pack --remove in - | COMMAND` if the command then fails.
+- the recording, after `unpack --remove in.cbr - | head -1`, if its text fits in the pipe, which holds 512 KiB. A minute
+  of the sample was deleted in 296 runs of 300. With an hour, the write fails and the file stays.
 - the recording, after `pack --remove in - >> old.cbr`, which works with gzip. `unpack` refuses the joined file, and
   `unpack old.cbr -` only rescues the old part. The new part has to be cut out by hand.
 - an earlier recording that was packed to the same name, as when `monday.cbr` comes round again. It's replaced without
