@@ -84,3 +84,99 @@ README.md or NOTES.md names or allows each of these. I tried them, and they coul
 - A device that dies after 2,000 of 20,000 laps gets 2,000 `extra` lines for its good frames, and none for its death
   without `--silence`.
 - Reversing the order of five devices halfway through a block gives 37,500 extra frames.
+
+## 2027-01-08, at 5ea6470
+Six more bugs, all in the list and `faults`. The first hides real faults. I found no lost frame, no panic, no wrong
+deletion and nothing slow, and each recording below comes back exactly. The program hasn't changed since the review above.
+
+**Tried**
+- 4,000 devices with a real check and known garbled frames, and 6,000 lone counters of many ranges and steps.
+- Ordinary content that resembles a check or a counter: signed numbers, floats, twin sensors, clocks, BCD, digits and CRCs.
+- Wrong time stamps and identifiers, swapped and repeated lines, unpolled traffic, bursts, two masters and long pauses.
+- 1,500 steady rounded buses that cross a block's end, against README.md's promises. All were right.
+- Files that four earlier commits packed, one to four cores, odd names and options, `..` through a link, and a limit on file size.
+
+### Bugs
+To see each, save what Python prints as in.txt, and run `cbr pack in.txt in.cbr` and `cbr faults in.cbr`.
+
+**1. A few garbled frames make a quiet device's check vanish, so `faults` says that nothing went wrong.**
+Byte 7 is the sum of the others, and a reading changes nine times. One frame in 1,000 has a flipped bit:
+
+    for j in range(20000):
+        p = [7, 20 + j // 2000, 3, 4, 5, 6, 7]
+        p.append(sum(p) % 256)
+        if j % 1000 == 500: p[2 + j // 1000 % 6] ^= 16
+        print(1000*j, '0100', bytes(p).hex().upper())
+
+- Right: `sum of bytes 0-6` with 20 exceptions, and 20 `check` lines. With no flips that sum is listed, and saves 413 bytes.
+  README.md and NOTES.md only excuse a check that's too often wrong or has too few frames to pay.
+- Got: byte 7 is `slowly changing`, and `faults` prints nothing.
+
+With a counter, `j % 256`, in place of the first 7, good frames are blamed too:
+- Right: the same. README.md says that a sum over a counter is a check "if it also follows another field's changes".
+- Got: byte 7 is a second counter. Of the 20 garbled frames, 17 have no line. Each of the nine changes of the reading has one,
+  such as `2001 2000000 0100/8 counter byte 7 is 254, expected 253`.
+
+**2. A signed reading near zero is listed as check bytes, with thousands of false faults.**
+The whole frame is one 32-bit number that jumps about between -300 and 300, as a vibration or a position error does:
+
+    for j in range(20000):
+        print(1000*j, '0100', (j*j % 601 - 300).to_bytes(4, 'little', signed=True).hex().upper())
+
+- Right: no faults. The device has no check, and nothing is garbled.
+- Got: byte 1 is `sum of byte 2`, and so is byte 3. `faults` prints 3,565 lines, from
+  `1 0 0100/4 check byte 1 is FE, expected FF` on. It also happens in the other byte order, with a sine wave, with
+  64-bit floats that have one decimal, and with two sensors that usually agree.
+
+**3. A device that isn't polled is put in the cycle, and "misses" thousands of polls.**
+Five devices are polled exactly on time. A sixth sends at random, and makes a third of the traffic:
+
+    import random
+    random.seed(1)
+    polls = [(10000*lap + 1000*k, 0x100 + k) for lap in range(2000) for k in range(5)]
+    events = [(random.randrange(20000000), 0x7F0) for _ in range(5000)]
+    for at, id in sorted(polls + events): print(at, '%04X' % id)
+
+- Right: 5 polls every 10,000 us, with `0 missed, 5,000 extra`. That's what is listed, in a smaller file, if the same events
+  are spread over eight identifiers.
+- Got: `Cycle of 21 polls every 30,000 us`, six of them of 07F0, and `3,121 missed, 1,711 extra`. Each of the five good
+  devices has about 300 `missed` lines.
+
+**4. One wrong time stamp is reported as 500 missed polls.**
+All 5,000 polls are there, in order. One is stamped a second early, which is a whole number of laps, and
+the frames on both sides of it are on time:
+
+    for j in range(5000): print(2000*j - 1000000 * (j == 2501), '%04X' % (0x100 + j % 5))
+
+- Right: 0 missed. Times may run backward, and the bus never paused.
+- Got: `500 missed`, and `missed 100` for each of the five devices at line 2503. A stamp that's a second late does the same.
+  In the sample plant, either one added 170 missed polls at each of the 40 lines that I tried.
+
+**5. One extra frame makes every other device miss a poll.**
+This is like the last review's bug 3, but each type is polled just once a lap. Type 0102 also sends once, 500 us before its poll:
+
+    for j in range(5000):
+        if j == 2502: print(2000*j - 500, '0102')
+        print(2000*j, '%04X' % (0x100 + j % 5))
+
+- Right: `0 missed, 1 extra`, and the one line `2503 5003500 0102/0 extra`. All 5,000 polls are exactly on time.
+- Got: `4 missed, 0 extra`, with a line at 2504 for each of the four other devices, and none for 0102.
+
+**6. A 32-bit counter that wraps is listed as a 16-bit counter, a check and a slowly changing byte.**
+
+    for j in range(20000): print(1000*j, '0100 %08X' % ((j - 10000) % 2**32))
+
+- Right: `bytes 0-3 BE`, `counter 0..4294967295, step 1`, by rule 7. No jump or garbled frame hides its carries, so
+  README.md's limit on top bits doesn't apply.
+- Got: byte 0 is `slowly changing`, byte 1 is `sum of byte 0`, and the counter is `bytes 2-3 BE`. There are no false faults.
+
+### For the owner to decide
+I tried these, and they could hurt. The program does as its notes say, or they leave it open.
+
+- **Checks of other kinds get false faults,** and README.md doesn't warn of it. In 20,000 flawless frames, a sum with
+  its carry added back had up to 230 `check` lines, and a 7-bit sum had 302. One bit of a CRC-8 was a counter, with 526.
+- **A type that's polled over 12 times a lap misses every rest.** Twenty frames 1,000 us apart, every 100,000 us, for
+  1,000 laps, list 79,920 missed. Only NOTES.md gives the limit, and the output gives no hint.
+- **A very long pause isn't counted.** A bus that's back on its timetable after 12 days lists 518,400,000 missed, and
+  after 14 days lists none. Only `--silence` shows it.
+- **`pack in out >> in` adds the list to the end of the recording,** and exits with 0. `faults` refuses the same slip.
