@@ -413,6 +413,16 @@ test "--remove is refused where there's no ordinary file to delete" with scenari
   })
 }
 
+test "--remove is refused unless the output is an ordinary file" with scenarios {
+  (verb, output) = (each("pack", "unpack"), each("/dev/null", "-", "."))
+  with_tool(() => {
+    (_, input, _) = prepare_removal(verb)
+    expect run_command("{verb} --remove in {output}")
+      == refusal(2, "--remove needs an ordinary file as the output, and not \"{output}\"")
+    expect read_file_bytes("in") == input
+  })
+}
+
 test "--remove has no value, and isn't for faults or sample" with scenarios {
   command = each("pack in out --remove=yes", "faults packed --remove", "sample 1 --remove")
 
