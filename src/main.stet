@@ -78,6 +78,10 @@ fn pack(recording: cli.FileOrDash, packed: cli.FileOrDash, remove: Bool) {
     recording.path() is some(given) and identical(path, given) and io.save_or_print returned _
   }
 
+  claim before io.remove(_, _) {
+    packed.path() is some(output) and last io.stat(output) returned some(now) and now.kind == :file
+  }
+
   claim if fails { io.remove never returned _ }
   claim if remove and succeeds { io.remove returned _ }
 
@@ -104,6 +108,12 @@ fn unpack(packed: cli.FileOrDash, recording: cli.FileOrDash, selection: Selectio
   claim if not remove { io.remove never called }
   claim before io.remove(path, _) {
     packed.path() is some(given) and identical(path, given) and io.save_or_print returned _
+  }
+
+  claim before io.remove(_, _) {
+    recording.path() is some(output)
+      and last io.stat(output) returned some(now)
+      and now.kind == :file
   }
 
   claim if fails { io.remove never returned _ }
