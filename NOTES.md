@@ -1,9 +1,7 @@
 # Notes
 
 ## Open questions
-- Should `unpack --remove` delete a packed file when `--from`, `--to` or `--id` leaves some of it out?
-  The ticket doesn't say. Those frames could never come back (rule 1), so for now it exits with 2.
-- Should `--remove` also refuse an output of /dev/null? For now it takes that as meant, and deletes.
+None.
 
 ## Rules that must always hold
 1. Every frame comes back with its exact bytes and time, in its place, even if its check byte was
@@ -24,6 +22,7 @@
 10. Without `--remove`, no command deletes its input.
 11. A command that succeeds with `--remove` writes the same bytes and prints the same list as it does
     without it.
+12. `--remove` deletes the input only when the whole output is in an ordinary file.
 
 ## Other rules
 - A line in any other spelling (lower case, CR LF, a leading zero in its time) or a blank one is
@@ -43,7 +42,8 @@
 - `--remove` judges whether the input has changed by its size, time and identity. It looks before the
   output is replaced, and again before it deletes.
 - `--remove` refuses `/dev/stdin` and the other streams' own names, as it does `-`, even if they lead to
-  an ordinary file.
+  an ordinary file. As the output, any link to a file that a standard stream is redirected to counts as
+  such a name. The file's own name doesn't, and nor does /dev/fd/3, unless its file has been deleted.
 - A power cut just after `--remove` may bring the input back, beside the finished output.
 - Output to a pipe or to `-` can't be taken back, so it gets all the blocks before a bad line, damage
   or a failed read. `unpack FILE -` rescues them from a damaged file, and still fails.

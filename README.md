@@ -23,13 +23,14 @@ It's deleted last, once the output is on the disk and the list is printed, so a 
 The disk needs room for both files until then. Only the name that was given goes: if that's a symbolic link,
 the file that it leads to stays. The command exits with 2, and keeps the input, if:
 - it's `-`, or doesn't lead to an ordinary file. Nothing is read or written.
+- the output doesn't name an ordinary file, new or existing, or a link to one. That rules out `-`, a standard
+  stream's own name, a pipe, and a device such as /dev/null. Nothing is read or written.
 - it can't be deleted. The message says why.
 - it changed while the command ran, as when a logger is still adding to it.
 - `--from`, `--to` or `--id` would leave out a frame or a torn last line, which would then have no copy.
 
-Two things are up to you. Output to a pipe or a device, even /dev/null, counts as done once it's written,
-whatever becomes of it. And stop the logger first: if it has the file open but is quiet during the command, or
-writes just as the file is deleted, what it then adds is lost.
+Stop the logger first. If it has the file open but is quiet during the command, or writes just as the file is
+deleted, what it then adds is lost.
 
 ## Recordings
 A recording has a line for each frame: a time in microseconds, an identifier of four hex digits, and
@@ -268,14 +269,14 @@ have the size and CRC-32 of what was read, or `pack` stops. The file isn't read 
 
 **`--remove` only deletes an input that's been dealt with.**
 - Proved: only `pack` and `unpack` delete a file, and only if they're told to. They delete just the name that was
-  given, after saving or printing the output has succeeded. They don't succeed without deleting it, or fail after
-  they have.
+  given, after writing the output has succeeded, and its name has been seen to lead to an ordinary file. They don't
+  succeed without deleting it, or fail after they have.
 - Those proofs leave out one step, which is only tested. To learn early whether the input can be deleted, `--remove`
   tries to remove it as if it were a folder, which Linux refuses.
 - Proved: if the check on `--from`, `--to` and `--id` passes a block, they leave nothing out of it.
 - Only tested: reading the option; that the output is complete, and that it and the list are the same as without it;
   each of the refusals, and that every block gets that check; links; and that a crash or a failing disk leaves the
-  input or the whole output file. Syncing a file that standard output is redirected to was checked by hand.
+  input or the whole output file.
 
 Speed is only tested, and memory is measured by hand. That the tuned search makes the same choices as
 the plain one it replaced is only tested too. The tests keep plain versions of the parser, the coder,

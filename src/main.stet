@@ -15,7 +15,8 @@ import ./workers
 // Compresses recordings of a polled bus. A recording has a line for each frame, with its time in
 // microseconds, and its identifier and bytes in hex: "1800000000000250 01A0 07F3C210".
 // In place of a file, - is standard input or output.
-// With --remove, pack and unpack delete their input file, once all else has succeeded.
+// With --remove, pack and unpack delete their input file, once all else has succeeded. The output
+// then has to be an ordinary file.
 type Command =
   // compress, and list the rules
   | pack(recording: cli.FileOrDash, packed: cli.FileOrDash, InputOptions)
@@ -85,7 +86,7 @@ fn pack(recording: cli.FileOrDash, packed: cli.FileOrDash, remove: Bool) {
   claim if fails { io.remove never returned _ }
   claim if remove and succeeds { io.remove returned _ }
 
-  plan = if remove { removal.Plan(recording) } else { none }
+  plan = if remove { removal.Plan(recording, packed) } else { none }
 
   // This is asked first, since saving makes the name lead to a new file.
   stream = stream_for_list(packed)
@@ -101,7 +102,7 @@ fn pack(recording: cli.FileOrDash, packed: cli.FileOrDash, remove: Bool) {
     :neither => {}
   }
 
-  if plan is some(planned) { planned.carry_out(packed.path()) }
+  if plan is some(planned) { planned.carry_out(packed) }
 }
 
 fn unpack(packed: cli.FileOrDash, recording: cli.FileOrDash, selection: Selection, remove: Bool) {
@@ -119,7 +120,7 @@ fn unpack(packed: cli.FileOrDash, recording: cli.FileOrDash, selection: Selectio
   claim if fails { io.remove never returned _ }
   claim if remove and succeeds { io.remove returned _ }
 
-  plan = if remove { removal.Plan(packed) } else { none }
+  plan = if remove { removal.Plan(packed, recording) } else { none }
   io.save_or_print(recording.path(), write => {
     input = open_input(packed, recording.path())
     if remove {
@@ -131,7 +132,7 @@ fn unpack(packed: cli.FileOrDash, recording: cli.FileOrDash, selection: Selectio
     if plan is some(planned) { planned.check_unchanged() }
   })
 
-  if plan is some(planned) { planned.carry_out(recording.path()) }
+  if plan is some(planned) { planned.carry_out(recording) }
 }
 
 fn list_faults(packed: cli.FileOrDash, query: Query) {

@@ -469,8 +469,7 @@ test "an unpack that fails keeps its packed file, even if it rescues every frame
     write_file("cut", cut)
     cut_short = refusal(1, "the packed recording is cut short")
     expect run_command("unpack --remove cut out") == cut_short
-    expect run_command("unpack --remove cut -")
-      == CommandResult { ..cut_short, stdout: three_frames }
+    expect run_command("unpack cut -") == CommandResult { ..cut_short, stdout: three_frames }
     expect run_command("unpack --remove packed absent/out").exit_code == 2
     expect run_command("unpack --remove packed packed").exit_code == 2
     expect read_file_bytes("cut") == cut and read_file_bytes("packed") == packed

@@ -1,29 +1,34 @@
 // Deletes a command's input, for --remove. The command makes a plan before it reads or writes
 // anything, and carries it out once nothing else can fail.
 import cli
+import file_details
 import io
 import unix { FileControl, FileInfo }
 
-pub type Refusal = standard_stream | not_ordinary(name: Text) | failed(io.Error)
+pub type Refusal =
+  | standard_stream
+  | not_ordinary(name: Text)
+  | failed(io.Error)
+  | unsafe_output(name: Text)
 
 pub fn Refusal.message(self) -> Text {
-  why = match self {
-    :standard_stream => "a standard stream"
-    :not_ordinary(name) => "\"{name}\": it isn't an ordinary file"
-    :failed(error) => "{error}"
+  match self {
+    :standard_stream => "--remove can't delete a standard stream"
+    :not_ordinary(name) => "--remove can't delete \"{name}\": it isn't an ordinary file"
+    :failed(error) => "--remove can't delete {error}"
+    :unsafe_output(name) => "--remove needs an ordinary file as the output, and not \"{name}\""
   }
-
-  "--remove can't delete {why}"
 }
 
 pub type Plan { pub readonly path: Path, stat: io.Stat }
 
-pub fn Plan.new(input: cli.FileOrDash) -> Plan {
+pub fn Plan.new(input: cli.FileOrDash, output: cli.FileOrDash) -> Plan {
   claim if succeeds {
     input.path() is some(given) and identical(result.path, given)
   }
 
   path = input.path() else fail Refusal.standard_stream
+  if not can_keep_copy(output) { fail Refusal.unsafe_output(output.text()) }
   {
     stat = io.stat(path) else fail io.error(path, :missing)
     if stat.kind != :file { fail Refusal.not_ordinary(input.text()) }
@@ -35,11 +40,25 @@ pub fn Plan.new(input: cli.FileOrDash) -> Plan {
   }
 }
 
+fn standard_streams() -> List<Path> { ["/dev/stdin", "/dev/stdout", "/dev/stderr"] }
+
 // After `< file`, /dev/stdin is a link to an ordinary file, and root could delete it for everyone.
 fn names_a_stream(path: Path) -> Bool {
   name = io.stat_no_follow(path) else return false
-  streams: List<Path> = ["/dev/stdin", "/dev/stdout", "/dev/stderr"]
-  streams.any(stream => io.stat_no_follow(stream)?.is_same_file(name) else false)
+  standard_streams().any(stream => io.stat_no_follow(stream)?.is_same_file(name) else false)
+}
+
+// Whether it names an ordinary file, new or existing, or a link to one.
+fn can_keep_copy(output: cli.FileOrDash) -> Bool {
+  path = output.path() else return false
+  file = file_details.metadata(path, follow: true) else return true
+
+  // /dev/fd/3 may lead to a file that's been deleted, and goes when it's closed.
+  if file.kind != :file or file.links == 0 { return false }
+
+  // A stream has many names, such as /dev/fd/1. Each is a link to wherever it's been redirected.
+  io.stat_no_follow(path)?.kind == :file
+    or not standard_streams().any(stream => io.is_same_file(path, stream))
 }
 
 // Finding out later would fail a command that had already replaced its output. Removing a file as
@@ -63,12 +82,12 @@ pub fn Plan.check_unchanged(self) {
   if now != @stat { fail Refusal.failed(io.error(@path, :changed)) }
 }
 
-// `output` is none for standard output.
-pub fn Plan.carry_out(self, output: Path?) {
-  // A save is durable already, but what's printed to a file isn't.
-  written = output else "/dev/stdout"
-  if io.stat(written)?.kind == :file { io.sync(written) }
+pub fn Plan.carry_out(self, output: cli.FileOrDash) {
+  written = output.path() else fail Refusal.unsafe_output(output.text())
+  if io.stat(written)?.kind != :file { fail Refusal.unsafe_output(output.text()) }
 
+  // A save is durable already, but what's written through a descriptor such as /dev/fd/3 isn't.
+  io.sync(written)
   @check_unchanged()
 
   // A sync here could fail the command after its input had gone.

@@ -29,14 +29,6 @@ ln whole.cbr other_name
 test ! -e other_name
 cmp restored whole.txt
 
-# Standard output may be a file or a pipe.
-"$PROGRAM" pack --remove restored - > printed 2> list
-cmp printed whole.cbr
-cmp list whole.list
-"$PROGRAM" unpack --remove printed - | cmp - whole.txt
-test ! -e restored
-test ! -e printed
-
 # Nobody writes to the pipe, so opening it would hang.
 mkfifo pipe
 ln -s pipe pipe_link
@@ -49,23 +41,16 @@ done
 # This leads to an ordinary file, and not even root can delete it.
 expect_refusal '"/dev/fd/0": access is denied' pack --remove /dev/fd/0 out < whole.txt
 
-# The input stays if the output or the list is lost.
-expect_refusal 'cbr: ' pack --remove in - > /dev/full
+# The input stays if the list is lost.
 expect_refusal 'cbr: ' pack --remove in packed > /dev/full
 
-# So it does if a pipe has lost its reader before the first write. 141 is the code for a closed pipe.
+# So it does if the list's pipe has lost its reader.
 exec 3<> pipe 4> pipe 3<&-
-code=0
-"$PROGRAM" unpack --remove packed - >&4 || code=$?
+expect_refusal "it's closed" pack --remove in packed >&4
 exec 4>&-
-test "$code" = 141
-cmp packed whole.cbr
 
-# Or part way through. That only fails a write if the text is more than the pipe can hold, and the
-# runtime makes it hold 512 KiB. A minute's text would fit, but an hour's is 19 MB.
-"$PROGRAM" sample 3600 | "$PROGRAM" pack - hour.cbr > /dev/null
-cp hour.cbr packed
-{ "$PROGRAM" unpack --remove packed - || echo $? > code; } | head -1 > first
-test "$(cat code)" = 141
-head -1 whole.txt | cmp - first
-cmp packed hour.cbr
+# A minute's text would fit in the pipe, so no write would fail.
+{ "$PROGRAM" unpack --remove packed - 2> err || echo $? > code; } | head -1 > first
+test "$(cat code)" = 2
+test ! -s first
+cmp packed whole.cbr
