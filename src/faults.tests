@@ -94,6 +94,19 @@ test "a miss passes over an extra frame, and any frame of its own type ends its 
   ]
 }
 
+test "a frame just before its own poll is an extra, and no other device misses one" {
+  var polls = evenly_polled(5, 2_000, 10_000, 200)
+  polls.insert(502, Poll { time: 1_003_500, id: 0x102 })
+  expect faults_in([recording_of(polls)]) == ["503 1003500 0102/0 extra"]
+}
+
+test "so is a repeat of a type that's polled twice a lap" {
+  var polls = polls_of([(0x100, 5_000), (0x110, 1_000), (0x100, 4_000)], 300)
+    .map(poll => Poll { ..poll, time: poll.time - 1_005_000 })
+  polls.insert(453, Poll { time: 1_505_300, id: 0x100 })
+  expect faults_in([recording_of(polls)]) == ["454 1505300 0100/0 extra"]
+}
+
 test "silences from an earlier block take their places among a frame's other faults" {
   earlier = recording_of([Poll { time: 49_000, id: 0x200 }, Poll { time: 49_000, id: 0x0ff }])
   later = recording_of(without(steady, 0x101, 50_000, 51_000))
