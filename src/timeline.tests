@@ -71,6 +71,38 @@ test "a missed poll costs as little if the rounds are equally long" (seed: Int, 
   expect_cheap_missed_poll(equally_long_rounds(edit rng), position)
 }
 
+// The extra frame may be of any type, near either end of the block, and at a poll's very time.
+fn expect_harmless_extra_frame(seed: Int) {
+  var rng = random.new(seed)
+  (unit, least_gap) = ([1, 37, 1_000][rng.below(3)], rng.below(2))
+  var cycle: List<(u16, Int)> = List.filled_by(rng.between(1, 8), _ => {
+    (u16(rng.below(4)), unit * rng.between(least_gap, [3, 200][rng.below(2)]))
+  })
+
+  cycle[0].1 += unit
+  if rng.below(4) == 0 { cycle = equally_long_rounds(edit rng) }
+  var polls = copy polls_of(cycle, 150)[rng.below(cycle.size)..]
+  undisturbed = timeline_of(polls)
+
+  near_end = rng.between(1, 2 * cycle.size)
+  at = [near_end, polls.size - near_end, rng.between(1, polls.size - 1)][rng.below(3)]
+  (earliest, latest) = (polls[at - 1].time, polls[at].time)
+  between = rng.between(earliest, latest)
+  time = [earliest, latest, between, max(earliest, between / 100 * 100)][rng.below(4)]
+  id = [polls[at - 1].id, polls[at].id, u16(rng.below(5))][rng.below(3)]
+  polls.insert(at, Poll { time, id })
+
+  found = timeline_of(polls)
+  expect found.missed_polls <= undisturbed.missed_polls
+  if undisturbed.missed_polls == 0 and undisturbed.extra_frames == 0 {
+    expect found.extra_frames == 1
+  }
+}
+
+test "on a bus that's exactly on time, an extra frame adds no missed poll" (seed: Int) {
+  expect_harmless_extra_frame(seed)
+}
+
 // Each of these once lost its cycle, at a cost of 133 to 1,092 bytes.
 test "rounds that differ only in their inner gaps are one cycle, wherever a poll is missed" {
   cycle: List<(u16, Int)> = each(
