@@ -23,6 +23,7 @@ None.
 11. A command that succeeds with `--remove` writes the same bytes and prints the same list as it does
     without it.
 12. `--remove` deletes the input only when the whole output is in an ordinary file.
+13. If every poll of a steady bus is there, exactly on time, one extra frame among them adds no missed poll.
 
 ## Other rules
 - A line in any other spelling (lower case, CR LF, a leading zero in its time) or a blank one is
@@ -72,6 +73,8 @@ None.
   cycle has types.
 - Missed polls are counted within each block, against the cycle that's listed. If that's shorter than
   the bus's own, a type that isn't in every lap of it counts as missed in the others.
+- A block's very first or last frame has no polls on one side to show that it's an extra. It may be taken
+  for a poll, and if it's on time for one, the slots between it and its neighbor count as missed.
 - A block is taken as rounded if three in four of its times are on a tick of 10, 100 or 1,000 us, and
   some gap varies by just that tick. One type that's polled at every tick is taken as exact.
 - With rounded times, a pause counts as whole laps if the 16 laps on each side of it keep to one

@@ -233,6 +233,7 @@ have the size and CRC-32 of what was read, or `pack` stops. The file isn't read 
 - Only tested: learning the cycle, choosing a block's first slot, placing a frame that isn't on time (such as a retry,
   or one that a missed poll held up), using the slots to code the times, and the list's spacing and count of
   missed polls.
+- Only tested: that one extra frame adds no missed poll to a bus that's exactly on time.
 - Only tested: what a missed poll costs. Over 150 steady laps of up to 8 polls, that's at most 8 bytes.
   With jitter, drift or rounded times it can be more.
 

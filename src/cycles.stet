@@ -349,19 +349,23 @@ fn spacing_of(laps: Laps, slots: [Slot], times: [Time]) -> List<Int> {
   List.filled_by(laps.size, i => offsets[i + 1] - offsets[i])
 }
 
-// Where one of the first laps begins. If its rounds have the same types, jitter may have let in a
-// lap that begins at another round, so this takes the one that's closest to the slots' gaps.
+// Where one of the first laps begins. An extra frame may have let in a lap that begins at the wrong
+// slot, and so may jitter if the rounds have the same types. The slots' gaps show which are right.
 fn early_example(laps: Laps, slots: [Slot], frames: Recording) -> Int {
-  if round_size(laps.types(frames.order)) is none { return laps.starts[0] }
+  (least_error, closest) = laps.starts.first_items(max_laps_for_mark)
+      .map(start => {
+        var error = 0
+        for i, slot in slots {
+          error += (duration(Int(start) + i, 1, frames.times) - slot.gap).abs()
+        }
 
-  laps.starts.first_items(max_laps_for_mark).min_by(start => {
-    var error = 0
-    for i, slot in slots {
-      error += (duration(Int(start) + i, 1, frames.times) - slot.gap).abs()
-    }
+        (error, start)
+      })
+      .min()
+    else panic("a cycle has laps")
 
-    error
-  }) else panic("a cycle has laps")
+  has_rounds = round_size(laps.types(frames.order)) is not none
+  if least_error == 0 or has_rounds { closest } else { laps.starts[0] }
 }
 
 // A cycle begins where its types sort first, so that it reads the same however it was found.

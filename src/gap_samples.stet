@@ -26,6 +26,11 @@ pub simd fn short_gaps(times: [Time]) -> List<i32> {
 // of all but the shortest and longest sixteenth.
 pub data Summary { total: Int, spread: Int }
 
+// A sixteenth of fewer gaps is none, so one extra frame would make an exact bus seem to jitter.
+fn spread_of(count: Int, range: Int, range_of_middle_half: Int) -> Int {
+  if count < 16 and range_of_middle_half == 0 { 0 } else { range }
+}
+
 // A gap that's `far_out` from the median, or further, isn't a usual one.
 pub type Bounds { pub readonly median: Int, far_out: Int }
 
@@ -44,7 +49,11 @@ pub fn summarize(take gaps: List<Int>) -> Summary {
   (count, bounds) = (gaps.size, Bounds(gaps))
   Summary {
     total: gaps.sum(gap => if bounds.has(gap) { gap } else { bounds.median }),
-    spread: gaps[count - 1 - count / 16] - gaps[count / 16],
+    spread: spread_of(
+      count,
+      gaps[count - 1 - count / 16] - gaps[count / 16],
+      gaps[count - 1 - count / 4] - gaps[count / 4],
+    ),
   }
 }
 
@@ -92,7 +101,10 @@ pub simd fn summarize_group(gaps: [i32], starts: [u32], offset: Size) -> List<Su
     for k in 0..lane_count { totals[k] = totals[k] +% Int(counted[k]) }
   }
 
-  List.filled_by(lane_count, k => Summary { total: totals[k], spread: high[k] - low[k] })
+  List.filled_by(lane_count, k => Summary {
+    total: totals[k],
+    spread: spread_of(count, high[k] - low[k], upper_quartile[k] - lower_quartile[k]),
+  })
 }
 
 // What each lane would have at these ranks if it were sorted. That's the greatest number with no

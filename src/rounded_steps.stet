@@ -32,26 +32,29 @@ fn Schedule.step_by_rounded_time(
     return :skip(skip)
   }
 
-  if @carries_on_without(types, frames, current, elapsed) { return :extra }
+  if @carries_on_without(places, types, frames, current, elapsed)
+      or @is_too_soon(types, frames, current, elapsed) {
+    return :extra
+  }
 
   after_wait = @nearest(places).map(at => @skip_to(at))
   likeliest = after_wait.first_where(skip => @leads_on(skip, types, frames, current))
   :skip(try (likeliest else on_time.first()))
 }
 
-// Whether the frames after `current` are in step if it's left out.
-fn Schedule.carries_on_without(
-  self,
-  types: [u32],
-  frames: Recording,
-  current: Int,
-  elapsed: Int,
-) -> Bool {
+// Whether the frame is an extra, though the time of the one after it can't show that. A block's
+// last frame has none, so it's an extra if no poll is overdue. And of two frames that are close
+// enough to be on time for one slot, the first may have taken it from the real poll.
+fn Schedule.is_too_soon(self, types: [u32], frames: Recording, current: Int, elapsed: Int) -> Bool {
   slot = @slots[@next]
-  frames.order.get(current + 1) == slot.index
-    and (elapsed + gap_between(frames.times[current], frames.times[current + 1]) - slot.gap).abs()
-      <= @slack
-    and @leads_on(0, types, frames, current + 1)
+  if current + 1 == frames.order.size and frames.order[current] != slot.index {
+    return elapsed <= slot.gap + @slack
+  }
+
+  frames.order[current] == @slots[(@next - 1).floor_mod(@slots.size)].index
+    and elapsed <= min(2 * @slack, @period() - @slack - 1)
+    and @leads_on(@slots.size - 1, types, frames, current)
+    and not @leads_on(0, types, frames, current)
 }
 
 // The skips to these slots, in any lap, for which a frame is on time after `elapsed`, least first.

@@ -243,6 +243,27 @@ pub fn best_of(candidates: [Cycle], frames: Recording, gaps: [i32]) -> (Cycle, A
   best
 }
 
+// The first cycle with no jitter that has every frame in turn, apart from one extra.
+pub fn exact_but_for_an_extra(
+  candidates: [Cycle],
+  frames: Recording,
+  gaps: [i32],
+) -> (Cycle, Alignment)? {
+  proved require gap_samples.are_gaps(gaps, frames.times)
+
+  for cycle in candidates {
+    if cycle.slack > 0 { continue }
+
+    // Only the first frame and the extra have a step and a time to pay for.
+    budget = slot_bits * cycle.slots.size + 2 * (step_bits + 64) + 1
+    aligned = align(cycle, frames, gaps, budget) else continue
+    steps = aligned.codes.small[1..]
+    if steps.filter(code => code != 0) == [u8(extra_code)] { return (cycle, aligned) }
+  }
+
+  none
+}
+
 // Returns none if the bits would reach `budget`. `gaps` are the frames' `short_gaps`.
 pub fn align(cycle: Cycle, frames: Recording, gaps: [i32], budget: Int) -> Alignment? {
   require frames.times.size == frames.order.size, cycle.slots.size > 0
@@ -553,6 +574,8 @@ inline fn Schedule.step_for(
 
   if @is_rounded {
     if @step_by_rounded_time(places, types, frames, current, elapsed) is some(step) { return step }
+  } else if @carries_on_without(places, types, frames, current, elapsed) {
+    return :extra
   } else if @skip_by_time(places, elapsed) is some(count) {
     return :skip(count)
   }
@@ -569,6 +592,37 @@ inline fn Schedule.step_for(
   // The frame may be a repeat, or the last one may have taken its slot. The next one's time tells.
   error = gap_between(last_time, frames.times[current + 1]) - @slots[@next].gap
   if error.abs() <= @slack { :extra } else { :skip(count) }
+}
+
+// Whether the frame after `current` is on time for the next slot, and no slot for `current` would
+// keep more of the coming frames on time. If so, it's an extra, even if its type is next in turn.
+fn Schedule.carries_on_without(
+  self,
+  places: [Int],
+  types: [u32],
+  frames: Recording,
+  current: Int,
+  elapsed: Int,
+) -> Bool {
+  claim if result {
+    @next < @slots.size and elapsed - @slots[@next].gap <= @slack
+  }
+
+  slot = @slots[@next]
+  if frames.order.get(current + 1) != slot.index { return false }
+  error = elapsed + gap_between(frames.times[current], frames.times[current + 1]) - slot.gap
+  if error.abs() > @slack { return false }
+
+  // With jitter or rounding, a few frames can be on time by chance.
+  on_time = min(1 + @frames_on_time(@after(@next), frames, current + 1), lookahead)
+  if @slack > 0 and on_time < min(min_times_compared, coming(frames, current).size) { return false }
+
+  // In a long cycle, only the types of a whole lap may show that the bus has slipped a round.
+  without = (on_time, @frames_in_turn(@next, types, frames, current))
+  @nearest(places).map(at => @after(at)).all(start => {
+    (@frames_on_time(start, frames, current), @frames_in_turn(start, types, frames, current))
+      <= without
+  })
 }
 
 // The skip to whichever of these slots, in any lap, is due nearest to `elapsed`, if that's on time.

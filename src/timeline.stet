@@ -96,7 +96,12 @@ fn as_exact(candidates: [Cycle], frames: Recording, gaps: [i32]) -> Timeline? {
   proved require gap_samples.are_gaps(gaps, frames.times)
 
   (cycle, aligned) = try schedule.best_of(candidates, frames, gaps)
-  encode_cycle(cycle, aligned.codes, frames)
+  smallest = encode_cycle(cycle, aligned.codes, frames)
+  if smallest.missed_polls == 0 { return smallest }
+
+  // An extra frame can tip a close choice to part of the cycle, whose rarer types then seem missed.
+  (whole, steps) = schedule.exact_but_for_an_extra(candidates, frames, gaps) else return smallest
+  encode_cycle(whole, steps.codes, frames)
 }
 
 fn encode_cycle(cycle: Cycle, codes: Series, frames: Recording) -> Timeline {

@@ -103,6 +103,37 @@ test "on a bus that's exactly on time, an extra frame adds no missed poll" (seed
   expect_harmless_extra_frame(seed)
 }
 
+fn with_extra(polls: [Poll], time: Time, id: u16) -> List<Poll> {
+  at = polls.partition_point(poll => poll.time < time)
+  polls[..at] + [Poll { time, id }] + polls[at..]
+}
+
+test "an extra frame doesn't change what's learned of a short recording's cycle" {
+  (polls, time, id) = each(
+    // It could look like jitter, like rounding, or like the first lap.
+    (polls_of([(2, 119_000), (1, 3_000), (1, 3_000), (1, 52_000), (1, 1_000)], 12), 1_475_000, 1),
+    (polls_of([(0, 100), (1, 100)], 40), 1_005_500, 1),
+    (polls_of([(2, 60), (1, 61), (2, 60), (1, 60), (2, 60)], 12), 1_000_241, 2),
+    // Or it could make half of the cycle the commonest lap.
+    (timetable([(1, 0), (5, 4), (10, 8)], 120), each(25_000, 75_000, 125_000), 0),
+  )
+
+  found = timeline_of(with_extra(polls, time, u16(id)))
+  expect (found.missed_polls, found.extra_frames, found.tick) == (0, 1, 1)
+}
+
+test "on rounded times too, an extra frame adds no missed poll" (seed: Int) {
+  set_time_limit(120s)
+  var rng = random.new(seed)
+  tick = [10, 100, 1_000][rng.below(3)]
+  (lap, period) = (rng.between(1, 8), draw_period(edit rng, tick))
+  polls = draw_steady_bus(edit rng, List.filled_by(lap, id => u16(id)), period)
+  at = rng.between(2 * lap, polls.size - 1)
+  time = rng.between(polls[at - 1].time, polls[at].time)
+  disturbed = with_extra(polls, time, polls[at - rng.below(3)].id)
+  expect timeline_of(rounded_down(disturbed, tick)).missed_polls == 0
+}
+
 // Each of these once lost its cycle, at a cost of 133 to 1,092 bytes.
 test "rounds that differ only in their inner gaps are one cycle, wherever a poll is missed" {
   cycle: List<(u16, Int)> = each(
@@ -222,6 +253,13 @@ test "heavy jitter doesn't make a missed poll look like many" {
   }
 
   expect timeline_of(polls).missed_polls == 10
+}
+
+test "nor does it make a poll look like an extra, when two gaps add up to one" {
+  var rng = random.new(1)
+  polls = polls_of(List.filled_by(2_000, _ => (u16(1), rng.between(50, 350) + rng.below(300))), 1)
+  found = timeline_of(polls)
+  expect found.slots.size == 1 and found.extra_frames == 0
 }
 
 // A round every 10 ms polls each device whose turn it is. A device is given as the number of rounds

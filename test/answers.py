@@ -13,8 +13,8 @@ import subprocess
 import sys
 
 DIGESTS = {
-    0: "c3507d198be737f2",
-    25: "b83046a7dbc95699",
+    0: "0be34ec4395968a9",
+    25: "ad4e76946ba68606",
     50: "3118b1ba76fcb772",
     75: "c72b527a54113fa2",
     100: "cc44de946aab424a",
