@@ -64,6 +64,15 @@ test "a constant or a reading that changes is no fault" {
   expect faults_in([polled(300, poll => [0x55 + Int(poll == 9), 0, 100 + poll / 30])]) == []
 }
 
+test "a signed reading near zero has no faults" {
+  frames = polled(2_000, j => {
+    reading = j * j % 601 - 300
+    [reading, reading >> 8, reading >> 16, reading >> 24]
+  })
+
+  expect faults_in([frames]).size == 0
+}
+
 // Types 0100, 0101 and 0102 are polled 100 us apart, in 100 laps of 1,000 us.
 const steady: List<Poll> = evenly_polled(3, 100, 1_000, 100)
 
