@@ -34,6 +34,14 @@ pub spec fn count_at(all: [Found], position: Int) -> Int {
   all.count(found => found.position == position)
 }
 
+// Whether it's right in more frames than a copy of any other byte would be.
+spec fn Found.beats_every_copy(self, rows: Table) -> Bool {
+  every source in 0..rows.frame_type.size {
+    source == @position
+      or @check.true_exceptions(@position, rows) < rows.true_differences(@position, source)
+  }
+}
+
 pub fn rules_of(all: [Found]) -> List<Rule> {
   proved require every at: Int { count_at(all, at) <= 1 }
   claim rules.are_apart(result)
@@ -53,6 +61,7 @@ fn Found.covers(self, other: Found) -> Bool { @check.from <= other.position < @c
 // Returns the checks that beat any other rule for their bytes. Each comes after those it covers.
 pub fn find(edit search: layout.Search) -> List<Found> {
   claim every at: Int { count_at(result, at) <= 1 }
+  claim every found in result { found.beats_every_copy((old search).facts.rows) }
 
   var ranked = List<(Int, Found)>()
   possible = candidates(search.facts.pairs)

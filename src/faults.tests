@@ -1,5 +1,6 @@
 import random
-import ./helpers { Poll, evenly_polled, pack_alone, polls_of, recording_of }
+import ./fields { ByteOrder }
+import ./helpers { Poll, bytes_of, evenly_polled, pack_alone, polls_of, recording_of }
 import ./lines
 import ./rules { Rule }
 import ./selection { Ids }
@@ -65,12 +66,28 @@ test "a constant or a reading that changes is no fault" {
 }
 
 test "a signed reading near zero has no faults" {
-  frames = polled(2_000, j => {
-    reading = j * j % 601 - 300
-    [reading, reading >> 8, reading >> 16, reading >> 24]
+  expect faults_in([polled(2_000, j => bytes_of(j * j % 601 - 300, 4, :little))]) == []
+}
+
+type Lookalike = signed | float | twins
+
+test "signed numbers, floats and twin sensors have no check faults" (
+  seed: Int,
+  kind: Lookalike,
+  order: ByteOrder,
+) {
+  var rng = random.new(seed)
+  (size, reach) = ([2, 3, 4, 8][rng.below(4)], rng.between(2, 1 << rng.between(2, 12)))
+  frames = polled(rng.between(200, 1_500), _ => {
+    reading = rng.between(-reach, reach)
+    match kind {
+      :signed => bytes_of(reading, size, order)
+      :float => bytes_of(Int.wrap((F64(reading) / 10.0).bits()), 8, order)
+      :twins => bytes_of(reading, 2, order) + bytes_of(reading + Int(rng.below(10) == 0), 2, order)
+    }
   })
 
-  expect faults_in([frames]).size == 0
+  expect faults_in([frames]).count(line => line.contains(" check ")) == 0
 }
 
 // Types 0100, 0101 and 0102 are polled 100 us apart, in 100 laps of 1,000 us.

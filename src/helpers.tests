@@ -1,4 +1,5 @@
 import ./block { Packed }
+import ./fields { ByteOrder }
 import ./lines
 import ./meter { Constants }
 import ./recording { FrameType, Recording, Table, Time }
@@ -52,4 +53,10 @@ pub fn recording_of(polls: [Poll]) -> Recording {
 pub fn pack_alone(frames: Recording) -> Packed {
   var known = Constants()
   block.pack(frames, lines.fingerprint_of(frames), edit known)
+}
+
+// The lowest bytes of a number.
+pub fn bytes_of(number: Int, size: Size, order: ByteOrder) -> List<Int> {
+  bytes = List.filled_by(size, place => (number >> (8 * place)) & 0xff)
+  if order is :little { bytes } else { bytes.reversed() }
 }

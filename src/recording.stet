@@ -35,6 +35,11 @@ pub inline fn Table.column(self, index: Int) -> edit [u8] { @bytes.chunk(index, 
 
 pub spec fn Table.byte(self, index: Int, row: Int) -> u8 { @bytes.get(index * @count + row) else 0 }
 
+// In how many rows two bytes differ.
+pub spec fn Table.true_differences(self, index: Int, other: Int) -> Int {
+  range_list(0, @count).count(row => @byte(index, row) != @byte(other, row))
+}
+
 // Frame i passed at times[i], and its payload is the next unused row of tables[order[i]].
 // `torn_line` is the text of a last line that has no line feed, which isn't a frame.
 pub data Recording {

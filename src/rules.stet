@@ -64,6 +64,11 @@ spec fn Check.total(self, position: Int, rows: Table, row: Int, end: Int) -> u8 
   if end - 1 == position { so_far } else { @checksum.add(so_far, rows.byte(end - 1, row)) }
 }
 
+pub spec fn Check.true_exceptions(self, position: Int, rows: Table) -> Int {
+  range_list(0, rows.count)
+    .count(row => rows.byte(position, row) != @total(position, rows, row, @to))
+}
+
 // What the check byte at `position` should be in each row.
 pub simd fn Check.expected(self, position: Int, rows: Table) -> List<u8> {
   claim result.size == rows.count
