@@ -24,6 +24,7 @@ None.
     without it.
 12. `--remove` deletes the input only when the whole output is in an ordinary file.
 13. If every poll of a steady bus is there, exactly on time, one extra frame among them adds no missed poll.
+14. A byte that's explained as well by copying another is never listed as a check.
 
 ## Other rules
 - A line in any other spelling (lower case, CR LF, a leading zero in its time) or a blank one is
@@ -66,6 +67,8 @@ None.
   that ends or begins within two bytes of the check. It may be missed if it's wrong in over a third of a
   block's frames. A constant byte beside the run is listed as covered, and goes into the seed. So is
   one that only differs in lone frames, since that looks like a garbled frame.
+- A copy is only looked for where a byte resembles a check. If part of that byte is a counter, the copy
+  is listed for other bits of it.
 - A long cycle is only found if two of its laps in a block are undisturbed. Otherwise a shorter one
   is used, and its rarer types count as extra frames.
 - A pause after which the bus is back on its timetable counts as missed polls. Slots that are passed
@@ -90,4 +93,6 @@ None.
 - Ctrl-C or a panic leaves the old output, and a hidden `.NAME.*.saving~` beside it. The next run to
   that name removes it.
 - Files that earlier versions packed still unpack. Those versions call a file damaged if it has rounded
-  times or a torn line.
+  times, a torn line or a copy.
+- `faults` goes by the rules and cycle that a file was packed with, so an older file keeps any false faults
+  until it's packed again.

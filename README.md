@@ -99,7 +99,8 @@ not there are any.
 | `counter FIELD is N, expected M` | An exception to a kept counter, in decimal. A missed poll usually makes one, and a garbled count two. |
 
 With no options, the lines add up to the list's missed polls, extra frames, and exceptions of checks and
-counters. Changes to constant and slowly changing fields aren't faults, and nor is a torn last line.
+counters. Changes to constant and slowly changing fields aren't faults, and nor are a copy's exceptions or a
+torn last line.
 
 Each block goes by its own cycle and rules, so some faults can go unseen:
 - **Between blocks.** Polls that are missed after one block's last polled frame and before the next one's
@@ -137,6 +138,16 @@ Rounding hides some things:
   the time to another poll of the same type.
 - **In a lap of under three ticks,** a short wait can count as a lap, and a bus of one type may not show
   a missed poll at all.
+
+## Checks and copies
+A number's sign bytes, a float's digits and twin sensors often equal each other, which looks like a sum of one
+byte. So a byte is a check only if that's right in more of its type's frames in the block than copying any one
+other byte would be. Otherwise it may be listed as `copy of byte N`, if that's its cheapest rule. A copy's
+exceptions aren't faults, and a counter is still listed as a counter. The rule has two limits:
+- **A real check that only ever repeats one byte gives no `check` lines.** That's so of a sum or an XOR whose
+  other bytes stay zero, or cancel out.
+- **A byte that isn't a check can still beat every copy,** and then gets false `check` lines. That's been seen
+  of floats with two decimals, and of twin sensors whose high bytes sometimes differ.
 
 ## Counters
 A field that takes the same nonzero step, allowing for its wrap, at least nine times in ten from one
@@ -201,8 +212,8 @@ and prints it with the code that `unpack` runs. The frames have to be the same, 
 have the size and CRC-32 of what was read, or `pack` stops. The file isn't read back once it's written.
 - Proved: every block passes that check, and the checks cover all of the input, in order, if it doesn't
   change meanwhile.
-- Proved: undoing a rule gives back its field in every frame, and changes no other bits. For a check byte,
-  that's once the bytes that it covers are back.
+- Proved: undoing a rule gives back its field in every frame, and changes no other bits. For a check or a copy,
+  that's once the bytes that it reads are back.
 - Proved: the range coder gives back any symbols, and raw bits up to 16 at a time.
 - Proved: a run of polled frames gets back its exact times, or if they're rounded, the ticks that they're in.
 - Only checked, and tested: reading and printing the text, turning departures into symbols and back,
@@ -242,6 +253,11 @@ have the size and CRC-32 of what was read, or `pack` stops. The file isn't read 
   number of wrong steps.
 - Only tested: that every counter is found, and where it begins and ends. That can go wrong if two counters in a
   frame have the same step.
+
+**A byte that a copy explains as well isn't a check.**
+- Proved: each check that the search proposes is right in more of its type's frames in the block than a copy of any
+  other byte would be.
+- Only tested: that real checks and paying copies are found, and what the list and `faults` say of them.
 
 **A selection is exactly the matching lines.**
 - Proved: from each block, `unpack` keeps just the frames that match every option, in order, each with
@@ -295,6 +311,6 @@ beside the code, and most lemmas are in src/proofs.
 | Text and frames | lines, parsing, formatting, transpose, recording, fingerprint |
 | Order and times | cycles, gap_samples, schedule, bus_clock, timeline |
 | Rounded times | rounding, rhythm, rounded_steps |
-| Finding rules | survey, meter, checks, counters, steps, fits, guesses, layout, ledger |
+| Finding rules | survey, meter, checks, copies, derived, counters, steps, fits, guesses, layout, ledger |
 | Applying them | fields, rules, columns, payloads |
 | Coding | series, departures, decoding, range_coder, wire |

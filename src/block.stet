@@ -70,7 +70,7 @@ fn discover(rows: Table, edit known: Constants) -> List<Kept> {
 
   // No other rule, such as a slowly changing one, has a bit of a counter that was found.
   claim rows.count < payloads.min_frames
-    or (last counters.find(_, _) returned found and every fit in found {
+    or (last counters.find_again(_, _, _) returned found and every fit in found {
       every kept in result {
         kept.column.rule == fit.rule() or not kept.column.rule.field.overlaps(fit.field)
       }
@@ -81,17 +81,18 @@ fn discover(rows: Table, edit known: Constants) -> List<Kept> {
   facts = Survey(rows)
   var search = layout.Search(facts)
   search.costs.recall(edit known)
-  check_rules = checks.rules_of(checks.find(edit search))
-  unchecked = columns.plain_bits(rows.frame_type.size, check_rules)
+  size = rows.frame_type.size
+  counting = counters.find(facts, columns.plain_bits(size, []))
+  derived = checks.find(edit search, counting).rules
 
-  found = counters.find(facts, unchecked)
+  found = counters.find_again(facts, columns.plain_bits(size, derived), counting)
   counter_rules = found.map(fit => fit.rule())
   prove every at: Size {
-    covering(counter_rules, at) <= Int(covering(check_rules, at) == 0)
+    covering(counter_rules, at) <= Int(covering(derived, at) == 0)
   }
 
-  // Checks go last, since they're worked out from the other fields.
-  settled = counter_rules + check_rules
+  // Checks and copies go last, since they're worked out from the other fields.
+  settled = counter_rules + derived
   proposed = search.payload(settled).rules + settled
   prove are_apart(proposed)
   prove every fit in found { proposed.has(fit.rule()) }

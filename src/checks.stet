@@ -3,13 +3,16 @@
 // Whatever its seed, a check byte changes between two frames by as much as the total of the bytes
 // that it covers. The search compares such changes for 32 pairs of frames at once, one in each lane
 // of a vector, and gets the total of any range from two running totals.
+import ./columns
+import ./copies { Likeness, count_differences }
 import ./counters
+import ./derived { Derived }
 import ./fields
-import ./fits
+import ./fits { Fit }
 import ./guesses
 import ./layout
 import ./recording { Table }
-import ./rules { Check, Checksum, Rule, covering }
+import ./rules { Check, Checksum, Rule }
 import ./steps
 import ./survey { Survey }
 
@@ -22,16 +25,10 @@ const max_skipped = 2
 // How many other places are tried for each end of a range.
 const max_cuts = 6
 
-pub data Found { position: Int, check: Check }
+data Found { position: Int, check: Check }
 
 fn Found.rule(self) -> Rule {
-  claim every at: Size { result.field.has(at) == (@position == at / 8) }
-
   Rule { field: fields.byte(@position), pattern: :check(@check) }
-}
-
-pub spec fn count_at(all: [Found], position: Int) -> Int {
-  all.count(found => found.position == position)
 }
 
 // Whether it's right in more frames than a copy of any other byte would be.
@@ -42,35 +39,18 @@ spec fn Found.beats_every_copy(self, rows: Table) -> Bool {
   }
 }
 
-pub fn rules_of(all: [Found]) -> List<Rule> {
-  proved require every at: Int { count_at(all, at) <= 1 }
-  claim rules.are_apart(result)
-
-  var made = List<Rule>()
-  for done, found in all {
-    invariant every at: Size { covering(made, at) == count_at(all[..done], at / 8) }
-
-    made.push(found.rule())
+// Returns the checks that beat any other rule for their bytes, and the copies that only looked like
+// checks. `counting` has the counters that there would be with neither.
+pub fn find(edit search: layout.Search, counting: [Fit]) -> Derived {
+  claim every rule in result.rules {
+    if rule.pattern is :check(check) {
+      Found { position: rule.field.first, check }.beats_every_copy((old search).facts.rows)
+    }
   }
 
-  made
-}
-
-fn Found.covers(self, other: Found) -> Bool { @check.from <= other.position < @check.to }
-
-// Returns the checks that beat any other rule for their bytes. Each comes after those it covers.
-pub fn find(edit search: layout.Search) -> List<Found> {
-  claim every at: Int { count_at(result, at) <= 1 }
-  claim every found in result { found.beats_every_copy((old search).facts.rows) }
-
   var ranked = List<(Int, Found)>()
-  possible = candidates(search.facts.pairs)
-  for done, found in possible {
-    invariant every at: Int {
-      ranked.count(each => each.1.position == at) <= count_at(possible[..done], at)
-    }
-
-    saving = search.word(fields.byte(found.position)).cost - search.costs.of_rule(found.rule())
+  for found in candidates(search.facts.pairs) {
+    saving = saving_of(found.rule(), edit search)
 
     // Any byte under an XOR can be worked out from the others. In a near tie, it's the last.
     bonus = if found.position >= found.check.to { saving / 8 } else { 0 }
@@ -80,24 +60,35 @@ pub fn find(edit search: layout.Search) -> List<Found> {
   }
 
   ranked.sort_by(((score, found)) => (-score, -found.position))
-  var chosen = List<Found>()
-  for done, (_, found) in ranked {
-    invariant every at: Int {
-      count_at(chosen, at) <= ranked[..done].count(each => each.1.position == at)
-    }
+  var chosen = Derived(), lookalikes = List<(Int, List<Likeness>)>()
+  for (_, rough) in ranked {
+    if chosen.place_for(rough.rule()) is none { continue }
 
-    at = if chosen.find_last_where(other => found.covers(other)) is some(last) {
-      last + 1
+    found = rough.refined(search.facts, chosen.rules)
+    wrong = found.wrong_frames(search.facts.rows)
+    likenesses = copies.likenesses(search.facts.rows, found.position)
+    if likenesses.all(likeness => wrong < likeness.wrong) {
+      chosen.add(found.rule())
     } else {
-      0
+      lookalikes.push((found.position, likenesses))
     }
+  }
 
-    if not chosen[..at].any(other => other.covers(found)) {
-      chosen.insert(at, found.refined(search.facts, chosen))
+  // Of bytes that equal each other, one is left over, and may then copy one that's nearly as close.
+  free = columns.plain_bits(search.facts.rows.frame_type.size, counting.map(fit => fit.rule()))
+  for leeway in [0, search.facts.rows.count / 8] {
+    for (position, likenesses) in lookalikes {
+      rule = copies.closest(position, free[position], likenesses, leeway, chosen) else continue
+      if saving_of(rule, edit search) > 0 { chosen.add(rule) }
     }
   }
 
   chosen
+}
+
+// How much less it costs than the best rules that go by no other byte.
+fn saving_of(rule: Rule, edit search: layout.Search) -> Int {
+  search.word(rule.field).cost - search.costs.of_rule(rule)
 }
 
 // Counters that keep pace with each other look like sums of each other, and a sum over a counter
@@ -126,9 +117,7 @@ fn Found.is_just_a_counter(self, facts: Survey) -> Bool {
 
 // The frames that the search compares can't show whether a byte that seldom changes is covered.
 // This tries other ends for the range on all the frames. It takes in none of the `chosen` checks.
-fn Found.refined(self, facts: Survey, chosen: [Found]) -> Found {
-  claim result.position == @position
-
+fn Found.refined(self, facts: Survey, chosen: [Rule]) -> Found {
   var best = @check, fewest = @wrong_frames(facts.rows)
   if fewest == 0 { return self }
 
@@ -157,9 +146,9 @@ fn Found.refined(self, facts: Survey, chosen: [Found]) -> Found {
   Found { ..self, check: best }
 }
 
-fn Found.may_take_in(self, index: Int, facts: Survey, chosen: [Found]) -> Bool {
+fn Found.may_take_in(self, index: Int, facts: Survey, chosen: [Rule]) -> Bool {
   0 <= index < facts.rows.frame_type.size
-    and not chosen.any(other => other.position == index)
+    and not chosen.any(other => other.field.first == index)
     and (index == @position or few_unusual(index, facts) is not none)
 }
 
@@ -183,29 +172,19 @@ fn cuts(indexes: [Int], facts: Survey) -> List<Int> {
   counts
 }
 
-simd fn Found.wrong_frames(self, rows: Table) -> Int {
-  totals = @check.expected(@position, rows)
-  column = rows.column(@position)[..totals.size]
-  var wrong = 0
-  for row in 0..totals.size { wrong += Int(totals[row] != column[row]) }
-  wrong
+fn Found.wrong_frames(self, rows: Table) -> Int {
+  claim result == @check.true_exceptions(@position, rows)
+
+  count_differences(rows.column(@position), @check.expected(@position, rows))
 }
 
-simd fn changes_in(column: [u8]) -> Int {
-  var changes = 0
-  for row in 1..column.size { changes += Int(column[row] != column[row - 1]) }
-  changes
-}
+fn changes_in(column: [u8]) -> Int { count_differences(column[1..], column[..column.size - 1]) }
 
 // The likeliest check for each byte that has one.
 fn candidates(sample: Table) -> List<Found> {
-  claim every at: Int { count_at(result, at) <= 1 }
-
   all_changes = Checksum.all.map(checksum => Changes(sample, checksum))
   var found = List<Found>()
   for position in 0..sample.frame_type.size {
-    invariant every at: Int { count_at(found, at) <= Int(at < position) }
-
     matches = all_changes.filter_map(changes => changes.best_fit(position))
     if matches.max_by(fit => fit.rank) is some(fit) {
       found.push(with_commonest_seed(Found { position, check: fit.check }, sample))
@@ -216,8 +195,6 @@ fn candidates(sample: Table) -> List<Found> {
 }
 
 fn with_commonest_seed(found: Found, sample: Table) -> Found {
-  claim result.position == found.position
-
   var votes = [0; 256]
   for row, total in found.check.expected(found.position, sample) {
     votes[change(found.check.checksum, total, sample.column(found.position)[row])] += 1
@@ -266,9 +243,9 @@ fn Changes.new(sample: Table, checksum: Checksum) -> Changes {
 
 // A better range agrees in more lanes, then needs fewer moving bytes, and then is wider, since
 // bytes that seem constant are most often covered.
-data Fit { check: Check, rank: (Int, Int, Int) }
+data Match { check: Check, rank: (Int, Int, Int) }
 
-simd fn Changes.best_fit(self, position: Int) -> Fit? {
+simd fn Changes.best_fit(self, position: Int) -> Match? {
   size = @bytes.size
   wanted = @bytes[position]
   moved = wanted.count(step => step != 0)
@@ -280,7 +257,7 @@ simd fn Changes.best_fit(self, position: Int) -> Fit? {
     wanted_around[lane] = @checksum.add(wanted[lane], wanted[lane])
   }
 
-  var best: Fit? = none, needed = lane_count - moved + max(2, moved / 3)
+  var best: Match? = none, needed = lane_count - moved + max(2, moved / 3)
   for from in 0..min(size, position + max_skipped + 2) {
     (least_to, most_to) = ends_to_try(from, position, size)
     for to in least_to..=most_to {
@@ -290,7 +267,11 @@ simd fn Changes.best_fit(self, position: Int) -> Fit? {
 
       rank = (hits, @moving[from] - @moving[to] + Int(from < position < to), to - from)
       if best is some(fit) and fit.rank >= rank { continue }
-      best = Fit { check: Check { checksum: @checksum, from: u8(from), to: u8(to), seed: 0 }, rank }
+      best = Match {
+        check: Check { checksum: @checksum, from: u8(from), to: u8(to), seed: 0 },
+        rank,
+      }
+
       needed = hits
     }
   }

@@ -1,8 +1,14 @@
 import random
-import ./helpers { table_of }
+import ./helpers { bytes_of, table_of }
+
+fn rules_in(rows: Table) -> List<Rule> {
+  facts = Survey(rows)
+  var search = layout.Search(facts)
+  find(edit search, counters.find(facts, List.filled(rows.frame_type.size, u8.max_value()))).rules
+}
 
 // The checks in 100 payloads of six random bytes, each of which `seal` has then changed.
-fn checks_in(seal: fn(Int, edit List<Int>)) -> List<Found> {
+fn checks_in(seal: fn(Int, edit List<Int>)) -> List<Rule> {
   var rng = random.new(1)
   rows = table_of(100, row => {
     var payload = List.filled_by(6, _ => rng.below(256))
@@ -10,13 +16,11 @@ fn checks_in(seal: fn(Int, edit List<Int>)) -> List<Found> {
     payload
   })
 
-  facts = Survey(rows)
-  var search = layout.Search(facts)
-  find(edit search)
+  rules_in(rows)
 }
 
-fn check_at(position: Int, checksum: Checksum, from: u8, to: u8, seed: u8) -> Found {
-  Found { position, check: Check { checksum, from, to, seed } }
+fn check_at(position: Int, checksum: Checksum, from: u8, to: u8, seed: u8) -> Rule {
+  Found { position, check: Check { checksum, from, to, seed } }.rule()
 }
 
 test "a check byte is found after, before or among the bytes that it covers" {
@@ -50,11 +54,9 @@ test "a check comes after another that it covers" {
 expect checks_in((_, edit _) => {}) == []
 
 // The checks in so many polls, of which every hundredth is missed.
-fn checks_in_polls(polls: Size, payload: fn(Int) -> List<Int>) -> List<Found> {
+fn checks_in_polls(polls: Size, payload: fn(Int) -> List<Int>) -> List<Rule> {
   rows = table_of(polls, row => payload(row + row / 100))
-  facts = Survey(rows)
-  var search = layout.Search(facts)
-  find(edit search)
+  rules_in(rows)
 }
 
 test "a counter that keeps pace with another isn't its check" {
@@ -102,8 +104,37 @@ test "a check that's right in every frame is found with a range that's right in 
     payload.map(byte => Int(byte))
   })
 
-  facts = Survey(rows)
-  var search = layout.Search(facts)
-  found = find(edit search).filter(each => position - 2 <= each.position <= position)
-  expect found.size == 1 and found[0].rule().departures_in(rows).count_nonzero() == 0
+  found = rules_in(rows).filter(each => position - 2 <= each.field.first <= position)
+  expect found.size == 1 and found[0].pattern is :check(_)
+  expect found[0].departures_in(rows).count_nonzero() == 0
+}
+
+fn copy_at(position: Int, source: u8) -> Rule {
+  Rule { field: fields.byte(position), pattern: :copy_of(source) }
+}
+
+test "a sum that only repeats one byte is a copy, until one frame shows that it's more" {
+  var rng = random.new(1)
+  for (flagged, rule) in [(-1, copy_at(2, 0)), (50, check_at(2, :sum, 0, 2, 0))] {
+    expect checks_in_polls(300, poll => {
+      (reading, flag) = (rng.below(256) | 1, Int(poll == flagged))
+      [reading, flag, reading + flag]
+    }) == [rule]
+  }
+}
+
+test "a copy is restored before a check that covers it" {
+  found = checks_in((row, edit p) => {
+    p[1] = p[0] + Int(row % 20 == 0)
+    p[5] = p[..5].sum()
+  })
+
+  expect found == [copy_at(1, 0), check_at(5, :sum, 0, 5, 0)]
+}
+
+test "no bit of a counter is a copy" {
+  var rng = random.new(1)
+  expect checks_in_polls(600, poll => bytes_of(100 * poll, 2, :little).repeat(2)) == []
+  expect checks_in_polls(600, poll => List.filled(2, poll % 16 + 16 * rng.below(16)))
+    == [Rule { field: fields.byte(1).part(4, 8), pattern: :copy_of(0) }]
 }

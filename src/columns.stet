@@ -10,7 +10,7 @@ import ./recording { PayloadSize, Table }
 import ./rules { Check, Checksum, Counter, Pattern, Rule, covering }
 import ./wire { Malformed }
 
-type Tag = constant | slow | counter | check
+type Tag = constant | slow | counter | check | copy_of
 
 // `bytes` is all that the rule adds to the block, so its size is the rule's whole cost.
 pub data Column { rule: Rule, exceptions: Size, bytes: List<u8> }
@@ -36,6 +36,7 @@ pub fn describe(rule: Rule) -> List<u8> {
     :check(Check { checksum, from, to, seed }) => {
       put_pattern(edit out, field.order, :check, [Int(checksum), to, from, seed])
     }
+    :copy_of(source) => put_pattern(edit out, field.order, :copy_of, [source])
   }
 
   out
@@ -68,6 +69,7 @@ pub fn read_rule(edit input: wire.Reader, size: PayloadSize) -> Rule fails Malfo
       from = u8(input.number(to))
       :check(Check { checksum, from, to, seed: u8(input.number(u8.max_value())) })
     }
+    :copy_of => :copy_of(u8(input.number(size - 1)))
   }
 
   Rule { field, pattern }

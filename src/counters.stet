@@ -40,6 +40,24 @@ pub fn find(facts: Survey, take free: List<u8>) -> List<Fit> {
   found
 }
 
+// The same, when the `earlier` ones were found among more bits. They stand if they've lost none.
+pub fn find_again(facts: Survey, free: [u8], earlier: [Fit]) -> List<Fit> {
+  proved require every at: Size { earlier.count(fit => fit.field.has(at)) <= 1 }
+  claim every at: Size {
+    result.count(fit => fit.field.has(at)) <= Int(is_set(free, at))
+  }
+
+  for done, fit in earlier {
+    invariant every at: Size {
+      is_set(free, at) or earlier[..done].count(each => each.field.has(at)) == 0
+    }
+
+    if not fit.field.is_within(free) { return find(facts, copy free) }
+  }
+
+  copy earlier
+}
+
 // In a block with few of a counter's frames, such as a recording's last, a missed poll or two is
 // more than one step in ten. They're forgiven if the counter is too wide to be chance.
 fn is_counter_of_short_block(core: Fit, whole: Fit) -> Bool {

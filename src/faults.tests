@@ -69,16 +69,22 @@ test "a signed reading near zero has no faults" {
   expect faults_in([polled(2_000, j => bytes_of(j * j % 601 - 300, 4, :little))]) == []
 }
 
+test "nor have floats with one decimal, or two sensors that usually agree" {
+  expect faults_in([polled(2_000, j => bytes_of(Int((F64(noise(j)) / 10.0).bits()), 8, :big))])
+    == []
+  expect faults_in([polled(2_000, j => [noise(j), noise(j) + Int(j % 13 == 0)])]) == []
+}
+
 type Lookalike = signed | float | twins
 
-test "signed numbers, floats and twin sensors have no check faults" (
+test "signed numbers, floats and twin sensors only get check faults where a copy is worse" (
   seed: Int,
   kind: Lookalike,
   order: ByteOrder,
 ) {
   var rng = random.new(seed)
   (size, reach) = ([2, 3, 4, 8][rng.below(4)], rng.between(2, 1 << rng.between(2, 12)))
-  frames = polled(rng.between(200, 1_500), _ => {
+  payloads = List.filled_by(rng.between(200, 1_500), _ => {
     reading = rng.between(-reach, reach)
     match kind {
       :signed => bytes_of(reading, size, order)
@@ -87,7 +93,13 @@ test "signed numbers, floats and twin sensors have no check faults" (
     }
   })
 
-  expect faults_in([frames]).count(line => line.contains(" check ")) == 0
+  printed = faults_in([polled(payloads.size, poll => payloads[poll])])
+  for at in 0..payloads[0].size {
+    wrong = printed.count(line => line.contains(" check byte {at} "))
+    expect wrong == 0 or payloads[0].size.all_below(other => {
+      other == at or wrong < payloads.count(payload => payload[at] != payload[other])
+    })
+  }
 }
 
 // Types 0100, 0101 and 0102 are polled 100 us apart, in 100 laps of 1,000 us.
@@ -186,7 +198,7 @@ test "the faults add up to the list" (seed: Int) {
   for found in packed.types {
     for kept in found.rules {
       Rule { field, pattern } = kept.column.rule
-      if pattern is :slow | :constant(_) { continue }
+      if pattern is :slow | :constant(_) | :copy_of(_) { continue }
       kind = if pattern is :check(_) { "check" } else { "counter" }
       listed["{type_name(found.frame_type)} {kind} {field_name(field)}"] = kept.column.exceptions
     }

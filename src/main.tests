@@ -5,6 +5,7 @@ import server/scenarios {
 }
 import file_details
 import sim
+import ./helpers { bytes_of }
 import ./lines
 
 const three_frames = "100 0010 01FF\n350 0020\n1100 0010 02FE\n"
@@ -241,6 +242,12 @@ test "a counter isn't joined to the XOR over it" with scenarios {
 
 test "a reading that rises now and then is listed as slowly changing" with scenarios {
   expect listed_for(300, [], poll => [100 + poll / 30]) == ["byte 0 slowly changing 300 9"]
+}
+
+test "a signed reading's top bytes are listed as copies" with scenarios {
+  expect listed_for(2_000, [], j => bytes_of(j * j % 601 - 300, 4, :little))
+      .filter(line => not line.contains("slowly"))
+    == ["byte 1 copy of byte 2 2,000 360", "byte 3 copy of byte 2 2,000 0"]
 }
 
 // A round trip can't show a change that both directions share. Never write these files again.

@@ -185,6 +185,7 @@ fn pattern_name(pattern: Pattern) -> Text {
     :constant(value) => "constant 0x{hex(value, 2)}"
     :slow => "slowly changing"
     :counter(counter) => "counter {counter.low}..{counter.high}, step {counter.signed_step()}"
+    :copy_of(source) => "copy of byte {source}"
     :check(Check { checksum, from, to, seed }) => {
       name = match checksum {
         :sum => "sum"

@@ -17,8 +17,18 @@ pub type Checksum = sum | negated_sum | xor
 // same in each frame, such as a starting value, the identifier or a final inversion.
 pub data Check { checksum: Checksum, from: u8, to: u8, seed: u8 }
 
-// A slow field is predicted to keep the value that it had in the last frame of its type.
-pub type Pattern = constant(u32) | slow | counter(Counter) | check(Check)
+// A slow field is predicted to keep the value that it had in the last frame of its type. A copy
+// is predicted to equal the same bits of the frame's byte at `source`.
+pub type Pattern = constant(u32) | slow | counter(Counter) | check(Check) | copy_of(source: u8)
+
+// Whether it goes by this other byte of the same frame, which then has to be restored first.
+pub fn Pattern.reads(self, index: Int) -> Bool {
+  match self {
+    :check(check) => check.from <= index < check.to
+    :copy_of(source) => index == source
+    :constant(_) | :slow | :counter(_) => false
+  }
+}
 
 pub data Rule { field: Field, pattern: Pattern }
 
@@ -103,6 +113,7 @@ spec fn Rule.prediction(self, last: u32, rows: Table, row: Int) -> u32 {
     :slow => last
     :counter(counter) => counter.after(last)
     :check(check) => check.total(@field.first, rows, row, check.to)
+    :copy_of(source) => rows.byte(source, row) >> @field.shift
   }
 }
 
@@ -147,6 +158,13 @@ pub simd fn Rule.departures_in(self, rows: Table) -> Series {
       totals = check.expected(@field.first, rows)
       expected = totals[..values.size]
       Series.of(values.size, row => between32(expected[row], values[row], mask))
+    }
+    :copy_of(source) => {
+      expected = rows.column(source)[..values.size]
+      Series.of(
+        values.size,
+        row => between32(u32(expected[row]) >> @field.shift, values[row], mask),
+      )
     }
   }
 }
@@ -200,6 +218,9 @@ pub fn Rule.exceptions_in(self, rows: Table) -> List<Exception> {
 // Whether the tables are alike in all that the rule reads, apart from its own field.
 spec fn Rule.reads_the_same(self, rows: Table, original: Table) -> Bool {
   rows.count == original.count
+    and (if @pattern is :copy_of(source) {
+      every row in 0..rows.count { rows.byte(source, row) == original.byte(source, row) }
+    })
     and if @pattern is :check(check) {
       every index in Int(check.from)..check.to {
         every row in 0..rows.count {
@@ -209,7 +230,7 @@ spec fn Rule.reads_the_same(self, rows: Table, original: Table) -> Bool {
     }
 }
 
-// Fills in the field from its departures. The bytes that a check covers have to be there already.
+// Fills in the field from its departures. The bytes that it reads have to be there already.
 pub simd fn Rule.restore(self, edit rows: Table, series: Series) {
   // Each row gets back the bits that the field had, and nothing else changes.
   claim every original: Table {
@@ -279,6 +300,12 @@ inline fn Rule.apply_all(self, edit values: [u32], rows: Table) {
       totals = check.expected(@field.first, rows)
       expected = totals[..values.size]
       for row, edit value in values { value = apply32(expected[row], value, mask) }
+    }
+    :copy_of(source) => {
+      expected = rows.column(source)[..values.size]
+      for row, edit value in values {
+        value = apply32(u32(expected[row]) >> @field.shift, value, mask)
+      }
     }
   }
 }

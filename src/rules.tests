@@ -23,6 +23,7 @@ test check_byte {
 test "a field comes back however badly its rule fits" (values: List<u8>, any_pattern: Pattern) {
   var pattern = any_pattern
   if edit pattern is :check(check) { check.to %= 4 }
+  if edit pattern is :copy_of(source) { source %= 2 }
   rows = table_of(values.size + 1, i => [i, 7, values.get(i) else 0])
   var rebuilt = table_of(rows.count, i => [i, 7, 0])
   rule = last_byte_rule(pattern)
@@ -49,6 +50,7 @@ fn plain_departures(rule: Rule, rows: Table) -> List<u32> {
         + counter.step
         - if last + counter.step > counter.high { counter.modulus() } else { 0 }
       :check(check) => Int(check.expected(field.first, rows)[row])
+      :copy_of(source) => Int(rows.column(source)[row]) >> field.shift
     }
 
     last = value

@@ -13,14 +13,14 @@ import subprocess
 import sys
 
 DIGESTS = {
-    0: "0be34ec4395968a9",
-    25: "ad4e76946ba68606",
-    50: "3118b1ba76fcb772",
-    75: "c72b527a54113fa2",
-    100: "cc44de946aab424a",
-    125: "00fbb96f84f77bc8",
-    150: "edb4e03e3ba3141a",
-    175: "198d3b2f82b8c4c7",
+    0: "b3568f05a22ce34c",
+    25: "aac1fed038490c63",
+    50: "f2f030b61925d9fb",
+    75: "320cb6d46df88750",
+    100: "fd437f500f73f54c",
+    125: "83fc2ae73395c24b",
+    150: "4a790d2a543257f9",
+    175: "de2db3f9e292a7dd",
 }
 
 
