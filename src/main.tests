@@ -231,6 +231,36 @@ test "a counter under a sum is listed as a counter, and the sum as a sum" with s
   ]
 }
 
+test "two counters with the same step are both listed" with scenarios {
+  expect listed_for(
+    2_000,
+    [],
+    j => bytes_of(100 * j, 2, :little) + bytes_of(100 * j + 1_000, 2, :little),
+  )
+    == [
+      "bytes 0-1 LE counter 0..65535, step 100 2,000 0",
+      "bytes 2-3 LE counter 0..65535, step 100 2,000 0",
+    ]
+
+  // Their top bytes stay zero.
+  expect listed_for(
+    20_000,
+    [],
+    j => bytes_of(100 * j, 4, :little) + bytes_of(100 * j + 100_000, 4, :little),
+  )
+    == [
+      "bytes 0-2 LE counter 0..16777215, step 100 20,000 0",
+      "bytes 4-6 LE counter 0..16777215, step 100 20,000 0",
+    ]
+}
+
+test "a counter isn't given the top byte of another with the same step" with scenarios {
+  expect listed_for(2_000, [], j => [100 * j + 20] + bytes_of(100 * j, 2, :big)) == [
+    "byte 0 counter 0..255, step 100 2,000 0",
+    "bytes 1-2 BE counter 0..65535, step 100 2,000 0",
+  ]
+}
+
 test "a counter isn't joined to the XOR over it" with scenarios {
   expect listed_for(40, [], poll => [poll, 0x7b, 0x5c, poll ^ 0x7b ^ 0x5c ^ 0x26]) == [
     "byte 0 counter 0..255, step 1 40 0",
