@@ -1,6 +1,6 @@
 import random
 import ./fields { ByteOrder }
-import ./helpers { pack_alone, table_of }
+import ./helpers { bytes_of, pack_alone, sealed, table_of }
 import ./recording { Time }
 import ./rules { Checksum, Counter }
 import ./sample
@@ -319,4 +319,37 @@ test "counters of any step, side by side and under a check byte, aren't under sl
 
     first += word.size
   }
+}
+
+fn expect_two_counters(seed: Int, order: ByteOrder, checksum: Checksum?) {
+  var rng = random.new(seed)
+  step = [1, -1, 10, 100, 1_000, 2 * rng.below(2_500) + 1][rng.below(6)]
+  start = rng.below(2) * rng.below(1 << 32)
+  lead = [0, 5, 256, 1_000, rng.below(1 << 32)][rng.below(5)]
+  (first_size, second_size) = (rng.between(1, 4), rng.between(1, 4))
+  rows = table_of(rng.between(600, 2_000), row => {
+    count = start + step * row
+    payload = bytes_of(count, first_size, order) + bytes_of(count + lead, second_size, order)
+    if checksum is some(kind) { sealed(payload + [rng.below(256)], kind, 0) } else { payload }
+  })
+
+  var known = Constants(), uncounted = List.filled(rows.frame_type.size, u8.max_value())
+  for kept in discover(rows, edit known) {
+    Rule { field, pattern } = kept.column.rule
+    if pattern is :counter(_) { field.remove_from(edit uncounted) }
+    if pattern is :counter(_) | :check(_) { expect kept.column.exceptions == 0 }
+  }
+
+  for index in 0..first_size + second_size {
+    column = rows.column(index)
+    expect column.all(byte => (byte ^ column[0]) & uncounted[index] == 0)
+  }
+}
+
+test "counters with the same step have all the bits that they change, and no faults" (
+  seed: Int,
+  order: ByteOrder,
+  checksum: Checksum?,
+) {
+  expect_two_counters(seed, order, checksum)
 }

@@ -3,6 +3,7 @@ import ./fields { ByteOrder }
 import ./lines
 import ./meter { Constants }
 import ./recording { FrameType, Recording, Table, Time }
+import ./rules { Checksum }
 
 // A table whose rows are the payloads that `payload` gives for 0..count.
 pub fn table_of(count: Size, payload: fn(Int) -> List<Int>) -> Table {
@@ -59,4 +60,11 @@ pub fn pack_alone(frames: Recording) -> Packed {
 pub fn bytes_of(number: Int, size: Size, order: ByteOrder) -> List<Int> {
   bytes = List.filled_by(size, place => (number >> (8 * place)) & 0xff)
   if order is :little { bytes } else { bytes.reversed() }
+}
+
+// The payload, and then its check byte.
+pub fn sealed(payload: [Int], checksum: Checksum, seed: u8) -> List<Int> {
+  var total = seed
+  for byte in payload { total = checksum.add(total, u8.wrap(byte)) }
+  payload + [Int(total)]
 }
