@@ -172,6 +172,7 @@ The rule has these limits:
 - **A check byte comes first.** A sum over a counter counts too. It's listed as a check if it also
   follows another field's changes, or is the total of several nonzero bytes with no seed. Otherwise
   it can't be told from a second counter, and is listed as one.
+- **Counters with the same step are each listed,** though one's bytes look like sums of the other's.
 - **A bit that toggles is a counter from 0 to 1,** unless it's the lowest bit of a reading that keeps
   going up and down by one amount.
 
@@ -251,8 +252,7 @@ have the size and CRC-32 of what was read, or `pack` stops. The file isn't read 
 **A counter isn't listed as slowly changing.**
 - Proved: once a counter is found, no other rule gets any of its bits. The test of nine in ten goes by the true
   number of wrong steps.
-- Only tested: that every counter is found, and where it begins and ends. That can go wrong if two counters in a
-  frame have the same step.
+- Only tested: that every counter is found, and where it begins and ends.
 
 **A byte that a copy explains as well isn't a check.**
 - Proved: each check that the search proposes is right in more of its type's frames in the block than a copy of any

@@ -353,3 +353,7 @@ test "counters with the same step have all the bits that they change, and no fau
 ) {
   expect_two_counters(seed, order, checksum)
 }
+
+test "an XOR over two equal counters covers a top byte that only changes once" {
+  expect_two_counters(-1_798_734_997_539_634, :big, :xor)
+}

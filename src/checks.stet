@@ -7,7 +7,7 @@ import ./columns
 import ./copies { Likeness, count_differences }
 import ./counters
 import ./derived { Derived }
-import ./fields
+import ./fields { Field }
 import ./fits { Fit }
 import ./guesses
 import ./layout
@@ -50,6 +50,7 @@ pub fn find(edit search: layout.Search, counting: [Fit]) -> Derived {
 
   var ranked = List<(Int, Found)>()
   for found in candidates(search.facts.pairs) {
+    if found.is_part_of_a_counter(search.facts, counting) { continue }
     saving = saving_of(found.rule(), edit search)
 
     // Any byte under an XOR can be worked out from the others. In a near tie, it's the last.
@@ -91,6 +92,47 @@ fn saving_of(rule: Rule, edit search: layout.Search) -> Int {
   search.word(rule.field).cost - search.costs.of_rule(rule)
 }
 
+// If two wide counters keep pace, each byte of one looks like a sum of the other's, give or take a
+// carry. It's the counter's, unless a check would leave fewer faults.
+fn Found.is_part_of_a_counter(self, facts: Survey, counting: [Fit]) -> Bool {
+  own = counting.first_where(fit => fit.field.first <= @position < fit.field.end())
+    else return false
+  if own.field.byte_count() == 1 { return false }
+
+  wrong = @wrong_frames(facts.rows)
+  others = columns.plain_bits(facts.rows.frame_type.size, [own.rule()])[@position]
+  for bit, flips in facts.flips(fields.byte(@position)) {
+    if (others >> bit) & 1 == 1 and flips > 2 * wrong { return false }
+  }
+
+  is_sure = wrong == 0 and @is_plain_total(facts)
+  counting.any(fit => {
+    fit != own
+      and @covers_part_of(fit.field)
+      and own.misses <= fit.misses + wrong
+      and (fit.counter == own.counter or not is_sure)
+  })
+}
+
+fn Found.covers_part_of(self, field: Field) -> Bool {
+  @check.from < field.end() and field.first < @check.to
+}
+
+// A byte would be the total of several nonzero bytes, with no seed, only by chance.
+fn Found.is_plain_total(self, facts: Survey) -> Bool {
+  if @check.seed != 0 { return false }
+
+  var nonzero_bytes = 0
+  for index in Int(@check.from)..@check.to {
+    if index != @position and guesses.constant(fields.byte(index).values(facts.pairs)) != 0 {
+      nonzero_bytes += 1
+      if nonzero_bytes > 1 { return true }
+    }
+  }
+
+  false
+}
+
 // Counters that keep pace with each other look like sums of each other, and a sum over a counter
 // and a reading looks like a counter. So a byte that only counts needs more to show that it's a
 // check.
@@ -100,23 +142,21 @@ fn Found.is_just_a_counter(self, facts: Survey) -> Bool {
   [counter] = counters.find(facts, own_bits) else return false
   if facts.flips(counter.field).sum() < facts.flips(fields.byte(@position)).sum() { return false }
 
-  var nonzero_bytes = 0
   for index in Int(@check.from)..@check.to {
     if index == @position { continue }
     covered = fields.byte(index)
-    nonzero_bytes += Int(guesses.constant(covered.values(facts.pairs)) != 0)
 
     // A real sum also jumps when the reading changes.
     step = steps.usual(covered, facts) else continue
     if fits.best(covered, facts.rows, step).jumps < counter.jumps { return false }
   }
 
-  // A second counter would be the exact total of several bytes only by chance.
-  not (@check.seed == 0 and nonzero_bytes > 1)
+  not @is_plain_total(facts)
 }
 
-// The frames that the search compares can't show whether a byte that seldom changes is covered.
-// This tries other ends for the range on all the frames. It takes in none of the `chosen` checks.
+// The frames that the search compares can't show whether a byte that seldom changes is covered, or
+// always tell a sum from an XOR. This tries other ranges and kinds on all the frames. It takes in
+// none of the `chosen` checks.
 fn Found.refined(self, facts: Survey, chosen: [Rule]) -> Found {
   var best = @check, fewest = @wrong_frames(facts.rows)
   if fewest == 0 { return self }
@@ -129,15 +169,29 @@ fn Found.refined(self, facts: Survey, chosen: [Rule]) -> Found {
 
   covered = List.filled_by(end - start, i => start + i).filter(at => at != @position)
   cuts_from_end = cuts(covered.reversed(), facts)
+  var ranges = List<(Int, Int)>()
   for first in cuts(covered, facts) {
     for from_end in cuts_from_end {
       if first + from_end >= covered.size { continue }
+      ranges.push((covered[first], covered[covered.size - 1 - from_end] + 1))
+    }
+  }
 
-      (from, to) = (u8(covered[first]), u8(covered[covered.size - 1 - from_end] + 1))
-      tried = with_commonest_seed(
-        Found { ..self, check: Check { ..@check, from, to, seed: 0 } },
-        facts.pairs,
-      )
+  // Equal counters cancel out, and so hide any bytes that are covered beyond them.
+  if @check.to <= @position and not chosen.any(other => other.field.first < @position) {
+    ranges.push_unique((0, @position))
+  }
+
+  wrong_in_sample = @wrong_frames(facts.pairs)
+  for checksum in Checksum.all.sorted_by(each => each != @check.checksum) {
+    for (from, to) in ranges {
+      check = Check { checksum, from: u8(from), to: u8(to), seed: 0 }
+      tried = with_commonest_seed(Found { ..self, check }, facts.pairs)
+      if tried == self { continue }
+      if checksum != @check.checksum and tried.wrong_frames(facts.pairs) > wrong_in_sample {
+        continue
+      }
+
       wrong = tried.wrong_frames(facts.rows)
       if wrong < fewest { (best, fewest) = (tried.check, wrong) }
     }

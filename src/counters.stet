@@ -22,22 +22,56 @@ pub fn find(facts: Survey, take free: List<u8>) -> List<Fit> {
 
   all_windows = windows(facts, free)
   var search = Search { facts, free }
+  ranked = search.likeliest_first(all_windows)
+  var best = search.take_in_turn(ranked)
+  if best.all(fit => fit.field.byte_count() == 1) { return best }
+
+  // A counter can take the top byte of a neighbor that keeps pace with it, by reading the other
+  // way. That leaves more unexplained than if they all had one byte order.
+  for order in ByteOrder.all {
+    found = search.take_in_turn(
+      ranked.filter(window => window.order == order or window.byte_count() == 1)
+    )
+    if merit(found, facts) > merit(best, facts) { best = found }
+  }
+
+  best
+}
+
+// Each window's counter, from the bits that those before it leave.
+fn Search.take_in_turn(edit self, ranked: [Field]) -> List<Fit> {
+  claim @free == old @free
+  claim every at: Size {
+    result.count(fit => fit.field.has(at)) <= Int(is_set(@free, at))
+  }
+
+  at_first = @free
   var found = List<Fit>()
-  for window in search.likeliest_first(all_windows) {
+  for window in ranked {
     invariant every at: Size {
-      found.count(fit => fit.field.has(at)) + Int(is_set(search.free, at))
-        == Int(is_set(old free, at))
+      found.count(fit => fit.field.has(at)) + Int(is_set(@free, at)) == Int(is_set(at_first, at))
     }
 
-    core = search.core_in(window) else continue
-    whole = search.with_top_bits(search.with_low_bits(core.fit))
+    core = @core_in(window) else continue
+    whole = @with_top_bits(@with_low_bits(core.fit))
     if core.has_counter or whole.is_counter() or is_counter_of_short_block(core.fit, whole) {
-      whole.field.remove_from(edit search.free)
+      whole.field.remove_from(edit @free)
       found.push(whole)
     }
   }
 
+  @free = at_first
   found
+}
+
+// A missed poll is a miss for each counter. It only counts once, or joining two would gain by it.
+fn merit(found: [Fit], facts: Survey) -> Int {
+  shared_misses = found.map(fit => fit.misses).min() else return 0
+  found.sum(fit => explained_flips(fit, facts)) + (found.size - 1) * shared_misses
+}
+
+fn explained_flips(fit: Fit, facts: Survey) -> Int {
+  facts.flips(fit.field).sum() - fit.misses - Int(fit.restarts > 0)
 }
 
 // The same, when the `earlier` ones were found among more bits. They stand if they've lost none.
@@ -108,9 +142,8 @@ fn Search.likeliest_first(edit self, all: [Field]) -> List<Field> {
     if latest is some(field) and begins_inside(window, field) {
       ranked.push((window, 0))
     } else if @core_in(window) is some(core) {
-      fit = core.fit
-      latest = fit.field
-      ranked.push((window, @facts.flips(fit.field).sum() - fit.jumps - Int(fit.restarts > 0)))
+      latest = core.fit.field
+      ranked.push((window, explained_flips(core.fit, @facts)))
     }
   }
 
@@ -149,6 +182,7 @@ fn Search.core_in(edit self, window: Field) -> Core? {
 
     fit = @fit(field, tally.usual.step)
     if 4 * fit.misses > fit.steps or not uses_both_ends(fit, @facts) { continue }
+    if has_bytes_out_of_order(fit) { continue }
     if best is some(narrower) and not @owns_top_bits(fit, narrower) { continue }
     has_counter = has_counter or fit.is_counter()
     best = fit
@@ -163,6 +197,14 @@ fn uses_both_ends(fit: Fit, facts: Survey) -> Bool {
   uses_lowest = counter.signed_step() % 2 != 0
     or (counter.modulus() % 2 != 0 and 2 * fit.wraps() > facts.flips_at(fit.field, 0))
   uses_lowest and (counter.low ^ counter.high) > fit.field.mask() >> 1
+}
+
+// Two 16-bit counters in step can look like one whose top byte carries into its lowest. That leaves
+// it one value short.
+fn has_bytes_out_of_order(fit: Fit) -> Bool {
+  fit.field.width == 32
+    and fit.counter.modulus() == fit.field.mask()
+    and fit.counter.signed_step().abs() > u8.max_value()
 }
 
 // Whether the bits that `wider` adds above `core` belong to the counter. Each wrap that doesn't

@@ -13,14 +13,14 @@ import subprocess
 import sys
 
 DIGESTS = {
-    0: "b3568f05a22ce34c",
-    25: "aac1fed038490c63",
-    50: "f2f030b61925d9fb",
+    0: "0825ab3f0ca645af",
+    25: "db1ee5ee34fb2b17",
+    50: "1b44d89f2b501b36",
     75: "320cb6d46df88750",
-    100: "fd437f500f73f54c",
-    125: "83fc2ae73395c24b",
-    150: "4a790d2a543257f9",
-    175: "de2db3f9e292a7dd",
+    100: "366f926eaf4899f9",
+    125: "c95fddffbd66eab8",
+    150: "9c57576ea0603dbe",
+    175: "dab9837a19cfd6d2",
 }
 
 
