@@ -1,6 +1,6 @@
 import random
 import ./fields { ByteOrder }
-import ./helpers { Poll, bytes_of, evenly_polled, pack_alone, polls_of, recording_of }
+import ./helpers { Poll, bytes_of, evenly_polled, pack_alone, polls_of, recording_of, sealed }
 import ./lines
 import ./rules { Rule }
 import ./selection { Ids }
@@ -63,6 +63,22 @@ test "a frame's counters go in the list's order, with no commas in their numbers
 
 test "a constant or a reading that changes is no fault" {
   expect faults_in([polled(300, poll => [0x55 + Int(poll == 9), 0, 100 + poll / 30])]) == []
+}
+
+test "a quiet device's garbled frames are its only faults, with or without a counter" {
+  has_counter = each(false, true)
+  frames = polled(2_000, j => {
+    var payload = sealed([if has_counter { j } else { 7 }, 20 + j / 200, 3, 4, 5, 6, 7], :sum, 0)
+    if j % 500 == 250 { payload[2 + j / 500] ^= 16 }
+    payload
+  })
+
+  expect faults_in([frames]).map(line => line.words().list()[..6].join(" "))
+    == [250, 750, 1_250, 1_750].map(j => "{j + 1} {1_000 * j} 00AB/8 check byte 7")
+}
+
+test "a reading isn't taken for the negated sum over it and a counter" {
+  expect faults_in([polled(100, j => sealed([j, 0xd3 + j / 30, 0x56], :negated_sum, 0))]) == []
 }
 
 test "a signed reading near zero has no faults" {
