@@ -2,7 +2,7 @@ import random
 import ./fields { ByteOrder }
 import ./helpers { Poll, bytes_of, evenly_polled, pack_alone, polls_of, recording_of, sealed }
 import ./lines
-import ./rules { Rule }
+import ./rules { Checksum, Rule }
 import ./selection { Ids }
 
 // What's printed for a recording with these blocks.
@@ -79,6 +79,40 @@ test "a quiet device's garbled frames are its only faults, with or without a cou
 
 test "a reading isn't taken for the negated sum over it and a counter" {
   expect faults_in([polled(100, j => sealed([j, 0xd3 + j / 30, 0x56], :negated_sum, 0))]) == []
+}
+
+// One reading changes nine times, all through the block or within a short stretch of it. Four
+// frames have a flipped bit, anywhere but in the counter.
+fn expect_just_garbled_frames(seed: Int, checksum: Checksum, has_counter: Bool) {
+  var rng = random.new(seed)
+  var covered = List.filled_by(rng.between(3, 9), _ => rng.between(1, 255))
+  (reading, start) = (rng.between(1, covered.size - 1), u8(rng.below(2) * rng.below(256)))
+  (spacing, garbled) = ([6, 100][rng.below(2)], [151, 351, 551, 751])
+  payloads = List.filled_by(1_000, j => {
+    if has_counter { covered[0] = j % 256 }
+    if j % spacing == 0 and 1 <= j / spacing <= 9 {
+      covered[reading] = (covered[reading] + rng.between(1, 3)) % 256
+    }
+
+    var payload = sealed(covered, checksum, start)
+    if garbled.has(j) { payload[rng.between(1, covered.size)] ^= 1 << rng.below(8) }
+    payload
+  })
+
+  // If the other bytes cancel out, the check only repeats the reading.
+  is_copy = not has_counter and payloads.count(bytes => bytes.last() != bytes[reading]) <= 4
+  printed = faults_in([polled(payloads.size, j => payloads[j])])
+  expected = garbled.map(j => "{j + 1} {1_000 * j} 00AB/{covered.size + 1} check")
+  expect printed.map(line => line.words().list()[..4].join(" "))
+    == if is_copy { [] } else { expected }
+}
+
+test "under any check, a quiet device's faults are just its garbled frames" (
+  seed: Int,
+  checksum: Checksum,
+  has_counter: Bool,
+) {
+  expect_just_garbled_frames(seed, checksum, has_counter)
 }
 
 test "a signed reading near zero has no faults" {
