@@ -1,7 +1,10 @@
 # Notes
 
 ## Open questions
-None.
+- When could several bytes "equally be the check"? Under an XOR or a negated sum, calling a counter the
+  check would always leave the fewest faults, by hiding its jumps. For now a counter only competes that way if
+  another byte would then be listed as the counter. So if a quiet device's counter is garbled more often
+  than its negated sum is, the two can change places in the list.
 
 ## Rules that must always hold
 1. Every frame comes back with its exact bytes and time, in its place, even if its check byte was
@@ -67,6 +70,8 @@ None.
   that ends or begins within two bytes of the check. It may be missed if it's wrong in over a third of a
   block's frames. A constant byte beside the run is listed as covered, and goes into the seed. So is
   one that only differs in lone frames, since that looks like a garbled frame.
+- Of bytes that would leave equally few faults, the check is the one that saves most, if they jump about.
+  Otherwise it's one that needs no seed, then the one that changes most, and then the last.
 - A copy is only looked for where a byte resembles a check. If part of that byte is a counter, the copy
   is listed for other bits of it.
 - A long cycle is only found if two of its laps in a block are undisturbed. Otherwise a shorter one

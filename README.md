@@ -140,6 +140,13 @@ Rounding hides some things:
   a missed poll at all.
 
 ## Checks and copies
+A check is listed if it's the cheapest rule for its byte. On a quiet device it often isn't, so it's also listed
+if it pays for itself and keeps up with the changes of the bytes that it covers. That takes two changes, or one
+if it's the total of several nonzero bytes with no seed, and more if it's ever wrong three frames in a row.
+
+Any byte under a check can be worked out from the others. Where several could equally be the check, it's one
+that leaves the fewest faults.
+
 A number's sign bytes, a float's digits and twin sensors often equal each other, which looks like a sum of one
 byte. So a byte is a check only if that's right in more of its type's frames in the block than copying any one
 other byte would be. Otherwise it may be listed as `copy of byte N`, if that's its cheapest rule. A copy's

@@ -3,6 +3,8 @@
 // Whatever its seed, a check byte changes between two frames by as much as the total of the bytes
 // that it covers. The search compares such changes for 32 pairs of frames at once, one in each lane
 // of a vector, and gets the total of any range from two running totals.
+part check_evidence
+
 import ./columns
 import ./copies { Likeness, count_differences }
 import ./counters
@@ -39,8 +41,8 @@ spec fn Found.beats_every_copy(self, rows: Table) -> Bool {
   }
 }
 
-// Returns the checks that beat any other rule for their bytes, and the copies that only looked like
-// checks. `counting` has the counters that there would be with neither.
+// Returns the checks, and the copies that only looked like checks. `counting` has the counters that
+// there would be with neither.
 pub fn find(edit search: layout.Search, counting: [Fit]) -> Derived {
   claim every rule in result.rules {
     if rule.pattern is :check(check) {
@@ -48,21 +50,9 @@ pub fn find(edit search: layout.Search, counting: [Fit]) -> Derived {
     }
   }
 
-  var ranked = List<(Int, Found)>()
-  for found in candidates(search.facts.pairs) {
-    if found.is_part_of_a_counter(search.facts, counting) { continue }
-    saving = saving_of(found.rule(), edit search)
-
-    // Any byte under an XOR can be worked out from the others. In a near tie, it's the last.
-    bonus = if found.position >= found.check.to { saving / 8 } else { 0 }
-    if saving > 0 and not found.is_just_a_counter(search.facts) {
-      ranked.push((saving + bonus, found))
-    }
-  }
-
-  ranked.sort_by(((score, found)) => (-score, -found.position))
+  ranked = likeliest_first(edit search, counting)
   var chosen = Derived(), lookalikes = List<(Int, List<Likeness>)>()
-  for (_, rough) in ranked {
+  for rough in ranked {
     if chosen.place_for(rough.rule()) is none { continue }
 
     found = rough.refined(search.facts, chosen.rules)
@@ -75,7 +65,9 @@ pub fn find(edit search: layout.Search, counting: [Fit]) -> Derived {
     }
   }
 
-  // Of bytes that equal each other, one is left over, and may then copy one that's nearly as close.
+  // Of bytes that equal each other, the first is left over. It may then copy one that's nearly as
+  // close.
+  lookalikes.sort_by(((position, _)) => -position)
   free = columns.plain_bits(search.facts.rows.frame_type.size, counting.map(fit => fit.rule()))
   for leeway in [0, search.facts.rows.count / 8] {
     for (position, likenesses) in lookalikes {
@@ -87,80 +79,118 @@ pub fn find(edit search: layout.Search, counting: [Fit]) -> Derived {
   chosen
 }
 
+// The checks that are their bytes' cheapest rules, or that pay and are convincing. Any byte under a
+// check can be worked out from the others, so it's their order that settles which is listed.
+fn likeliest_first(edit search: layout.Search, counting: [Fit]) -> List<Found> {
+  claim search.facts == (old search).facts
+
+  var ranked = List<(Rank, Found)>()
+  for rough in candidates(search.facts) {
+    // A quiet byte has too few changes in the sample to go by.
+    is_rough = is_quiet(rough.position, search.facts)
+      and rough.covered().all(at => is_quiet(at, search.facts))
+    found = if is_rough { rough.refined(search.facts, []) } else { rough }
+    evidence = found.evidence(search.facts, counting) else continue
+    rule = found.rule()
+    saving = saving_of(rule, edit search)
+    if saving <= 0 and not (evidence.is_convincing and pays(rule, edit search)) { continue }
+
+    is_last = found.position >= found.check.to
+    bonus = if is_last { saving / 8 } else { 0 }
+    rank = Rank {
+      spared_faults: evidence.spared_faults,
+      saving: if evidence.is_restless { max(1, saving + bonus) } else { 0 },
+      has_no_seed: found.check.seed == 0,
+      followed: evidence.followed,
+      is_at_an_end: is_last or found.position < found.check.from,
+      position: found.position,
+    }
+
+    ranked.push((rank, found))
+  }
+
+  ranked.sorted_by(((rank, _)) => rank).reversed().map(((_, found)) => found)
+}
+
+// Greater is likelier. Only a restless byte's saving says anything, and in a near tie it goes to
+// the last byte.
+data Rank {
+  spared_faults: Int,
+  saving: Int,
+  has_no_seed: Bool,
+  followed: Int,
+  is_at_an_end: Bool,
+  position: Int,
+}
+
+Rank is Ordered
+
+fn pays(rule: Rule, edit search: layout.Search) -> Bool {
+  search.costs.whole.rule_size(rule) < search.costs.whole.plain_size(rule.field.first, 0xff)
+}
+
 // How much less it costs than the best rules that go by no other byte.
 fn saving_of(rule: Rule, edit search: layout.Search) -> Int {
   search.word(rule.field).cost - search.costs.of_rule(rule)
-}
-
-// If two wide counters keep pace, each byte of one looks like a sum of the other's, give or take a
-// carry. It's the counter's, unless a check would leave fewer faults.
-fn Found.is_part_of_a_counter(self, facts: Survey, counting: [Fit]) -> Bool {
-  own = counting.first_where(fit => fit.field.first <= @position < fit.field.end())
-    else return false
-  if own.field.byte_count() == 1 { return false }
-
-  wrong = @wrong_frames(facts.rows)
-  others = columns.plain_bits(facts.rows.frame_type.size, [own.rule()])[@position]
-  for bit, flips in facts.flips(fields.byte(@position)) {
-    if (others >> bit) & 1 == 1 and flips > 2 * wrong { return false }
-  }
-
-  is_sure = wrong == 0 and @is_plain_total(facts)
-  counting.any(fit => {
-    fit != own
-      and @covers_part_of(fit.field)
-      and own.misses <= fit.misses + wrong
-      and (fit.counter == own.counter or not is_sure)
-  })
-}
-
-fn Found.covers_part_of(self, field: Field) -> Bool {
-  @check.from < field.end() and field.first < @check.to
-}
-
-// A byte would be the total of several nonzero bytes, with no seed, only by chance.
-fn Found.is_plain_total(self, facts: Survey) -> Bool {
-  if @check.seed != 0 { return false }
-
-  var nonzero_bytes = 0
-  for index in Int(@check.from)..@check.to {
-    if index != @position and guesses.constant(fields.byte(index).values(facts.pairs)) != 0 {
-      nonzero_bytes += 1
-      if nonzero_bytes > 1 { return true }
-    }
-  }
-
-  false
-}
-
-// Counters that keep pace with each other look like sums of each other, and a sum over a counter
-// and a reading looks like a counter. So a byte that only counts needs more to show that it's a
-// check.
-fn Found.is_just_a_counter(self, facts: Survey) -> Bool {
-  var own_bits = List.filled(facts.rows.frame_type.size, u8(0))
-  own_bits[@position] = u8.max_value()
-  [counter] = counters.find(facts, own_bits) else return false
-  if facts.flips(counter.field).sum() < facts.flips(fields.byte(@position)).sum() { return false }
-
-  for index in Int(@check.from)..@check.to {
-    if index == @position { continue }
-    covered = fields.byte(index)
-
-    // A real sum also jumps when the reading changes.
-    step = steps.usual(covered, facts) else continue
-    if fits.best(covered, facts.rows, step).jumps < counter.jumps { return false }
-  }
-
-  not @is_plain_total(facts)
 }
 
 // The frames that the search compares can't show whether a byte that seldom changes is covered, or
 // always tell a sum from an XOR. This tries other ranges and kinds on all the frames. It takes in
 // none of the `chosen` checks.
 fn Found.refined(self, facts: Survey, chosen: [Rule]) -> Found {
-  var best = @check, fewest = @wrong_frames(facts.rows)
-  if fewest == 0 { return self }
+  wrong_in_sample = @wrong_frames(facts.pairs)
+  var best = self, fewest = @wrong_frames(facts.rows)
+  ranges: List<(Int, Int)> = if fewest == 0 {
+    [(Int(@check.from), Int(@check.to))]
+  } else {
+    @ranges_to_try(facts, chosen)
+  }
 
+  for checksum in Checksum.all.sorted_by(each => each != @check.checksum) {
+    for (from, to) in ranges {
+      tried = @over(checksum, from, to, facts)
+      if tried == self { continue }
+
+      // Among many unrelated checks, one would be right in a few more frames by chance.
+      is_unrelated = checksum != @check.checksum or from < Int(@check.from) - max_skipped - 1
+      if is_unrelated and tried.wrong_frames(facts.pairs) > wrong_in_sample { continue }
+      wrong = tried.wrong_frames(facts.rows)
+      is_better = wrong < fewest and (not is_unrelated or 4 * wrong <= 3 * fewest)
+      if is_better or (wrong == fewest and tried.check.seed == 0 and best.check.seed != 0) {
+        (best, fewest) = (tried, wrong)
+      }
+    }
+  }
+
+  best.widened(facts, chosen, max(1, max(fewest, facts.rows.count / 256)))
+}
+
+fn Found.over(self, checksum: Checksum, from: Int, to: Int, facts: Survey) -> Found {
+  check = Check { checksum, from: u8(from), to: u8(to), seed: 0 }
+  with_commonest_seed(Found { ..self, check }, facts.pairs)
+}
+
+// Leaving out a constant byte also leaves out the frames in which it's garbled, and hides them.
+// This takes in those beside the range that differ in no more than so many lone frames.
+fn Found.widened(self, facts: Survey, chosen: [Rule], max_garbled: Int) -> Found {
+  var ends = [Int(@check.from), Int(@check.to) - 1]
+  for side, direction in [-1, 1] {
+    var index = ends[side] + direction
+    while @may_take_in(index, facts, chosen) {
+      if index != @position {
+        unusual = few_unusual(index, facts) else break
+        if unusual > min(max_garbled, changes_in(facts.rows.column(index))) { break }
+        ends[side] = index
+      }
+
+      index += direction
+    }
+  }
+
+  @over(@check.checksum, ends[0], ends[1] + 1, facts)
+}
+
+fn Found.ranges_to_try(self, facts: Survey, chosen: [Rule]) -> List<(Int, Int)> {
   var start = Int(@check.from), end = Int(@check.to)
   for _ in 0..=max_skipped {
     if @may_take_in(start - 1, facts, chosen) { start -= 1 }
@@ -182,22 +212,7 @@ fn Found.refined(self, facts: Survey, chosen: [Rule]) -> Found {
     ranges.push_unique((0, @position))
   }
 
-  wrong_in_sample = @wrong_frames(facts.pairs)
-  for checksum in Checksum.all.sorted_by(each => each != @check.checksum) {
-    for (from, to) in ranges {
-      check = Check { checksum, from: u8(from), to: u8(to), seed: 0 }
-      tried = with_commonest_seed(Found { ..self, check }, facts.pairs)
-      if tried == self { continue }
-      if checksum != @check.checksum and tried.wrong_frames(facts.pairs) > wrong_in_sample {
-        continue
-      }
-
-      wrong = tried.wrong_frames(facts.rows)
-      if wrong < fewest { (best, fewest) = (tried.check, wrong) }
-    }
-  }
-
-  Found { ..self, check: best }
+  ranges
 }
 
 fn Found.may_take_in(self, index: Int, facts: Survey, chosen: [Rule]) -> Bool {
@@ -235,17 +250,46 @@ fn Found.wrong_frames(self, rows: Table) -> Int {
 fn changes_in(column: [u8]) -> Int { count_differences(column[1..], column[..column.size - 1]) }
 
 // The likeliest check for each byte that has one.
-fn candidates(sample: Table) -> List<Found> {
-  all_changes = Checksum.all.map(checksum => Changes(sample, checksum))
+fn candidates(facts: Survey) -> List<Found> {
+  // The two frames are far apart, so that even slow fields differ.
+  sample = facts.pairs
+  far_apart = List.filled_by(lane_count, lane => {
+    row = lane * sample.count / lane_count
+    (row, (row + sample.count / 2 + lane) % sample.count)
+  })
+
+  all_changes = Checksum.all.map(checksum => Changes(sample, far_apart, checksum))
   var found = List<Found>()
   for position in 0..sample.frame_type.size {
-    matches = all_changes.filter_map(changes => changes.best_fit(position))
-    if matches.max_by(fit => fit.rank) is some(fit) {
-      found.push(with_commonest_seed(Found { position, check: fit.check }, sample))
+    likeliest = best_check(position, all_changes) else check_for_rare_values(position, facts)
+    if likeliest is some(check) {
+      found.push(with_commonest_seed(Found { position, check }, sample))
     }
   }
 
   found
+}
+
+fn best_check(position: Int, all_changes: [Changes]) -> Check? {
+  all_changes.filter_map(changes => changes.best_fit(position)).max_by(fit => fit.rank)?.check
+}
+
+// A byte may only leave its usual value for spells that the sample misses. This compares the frames
+// in those with the rest.
+fn check_for_rare_values(position: Int, facts: Survey) -> Check? {
+  if facts.flips(fields.byte(position)).sum() == 0 { return none }
+
+  rows = facts.rows
+  column = rows.column(position)
+  if (try few_unusual(position, facts)) <= changes_in(column) { return none }
+
+  usual = try guesses.constant(fields.byte(position).values(facts.pairs))
+  rare = List.filled_by(rows.count, row => row).filter(row => column[row] != usual)
+  compared = List.filled_by(lane_count, lane => {
+    (rare[lane * rare.size / lane_count], lane * rows.count / lane_count)
+  })
+
+  best_check(position, Checksum.all.map(checksum => Changes(rows, compared, checksum)))
 }
 
 fn with_commonest_seed(found: Found, sample: Table) -> Found {
@@ -269,15 +313,9 @@ type Changes {
   moving: List<Int>,    // How many of the first n bytes changed in more than one lane.
 }
 
-fn Changes.new(sample: Table, checksum: Checksum) -> Changes {
+// `compared` has a pair of rows for each lane.
+fn Changes.new(sample: Table, compared: [(Int, Int)], checksum: Checksum) -> Changes {
   var changes = Changes { checksum, bytes: [], totals: [[0; lane_count]], moving: [0] }
-
-  // The two frames are far apart, so that even slow fields differ.
-  compared = List.filled_by(lane_count, lane => {
-    row = lane * sample.count / lane_count
-    (row, (row + sample.count / 2 + lane) % sample.count)
-  })
-
   for index in 0..sample.frame_type.size {
     column = sample.column(index)
     var lanes: Lanes = [0; lane_count], total = changes.totals[index]

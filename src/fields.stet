@@ -24,6 +24,7 @@ pub fn word(first: Int, byte_count: Int, order: ByteOrder) -> Field {
 
 pub fn Field.byte_count(self) -> Int { (@shift + @width + 7) / 8 }
 pub fn Field.end(self) -> Int { Int(@first) + @byte_count() }
+pub fn Field.has_byte(self, index: Int) -> Bool { @first <= index < @end() }
 pub fn Field.mask(self) -> u64 { (u64(1) << @width) - 1 }
 
 // Claims number a payload's bits so that bit b of byte i is 8i + b. This is which of the field's

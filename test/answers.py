@@ -13,14 +13,14 @@ import subprocess
 import sys
 
 DIGESTS = {
-    0: "0825ab3f0ca645af",
-    25: "db1ee5ee34fb2b17",
-    50: "1b44d89f2b501b36",
-    75: "320cb6d46df88750",
-    100: "366f926eaf4899f9",
-    125: "c95fddffbd66eab8",
-    150: "9c57576ea0603dbe",
-    175: "dab9837a19cfd6d2",
+    0: "8c82a51a92f298a6",
+    25: "39e75130c7d0ad55",
+    50: "5e44139afff57bb2",
+    75: "37ffccc516d14e8b",
+    100: "cd8efbcc8de2e6f3",
+    125: "ca1e3795f07e00c5",
+    150: "cbcae23354815330",
+    175: "dcdffcf53ae6bc1a",
 }
 
 
