@@ -70,7 +70,7 @@ fn discover(rows: Table, edit known: Constants) -> List<Kept> {
 
   // No other rule, such as a slowly changing one, has a bit of a counter that was found.
   claim rows.count < payloads.min_frames
-    or (last counters.find_again(_, _, _) returned found and every fit in found {
+    or (last counters.Search.find_again(_, _, _) returned found and every fit in found {
       every kept in result {
         kept.column.rule == fit.rule() or not kept.column.rule.field.overlaps(fit.field)
       }
@@ -82,10 +82,11 @@ fn discover(rows: Table, edit known: Constants) -> List<Kept> {
   var search = layout.Search(facts)
   search.costs.recall(edit known)
   size = rows.frame_type.size
-  counting = counters.find(facts, columns.plain_bits(size, []))
+  var counter_search = counters.Search(facts)
+  counting = counter_search.find(columns.plain_bits(size, []))
   derived = checks.find(edit search, counting).rules
 
-  found = counters.find_again(facts, columns.plain_bits(size, derived), counting)
+  found = counter_search.find_again(columns.plain_bits(size, derived), counting)
   counter_rules = found.map(fit => fit.rule())
   prove every at: Size {
     covering(counter_rules, at) <= Int(covering(derived, at) == 0)

@@ -6,14 +6,14 @@
 part check_evidence
 
 import ./columns
-import ./copies { Likeness, count_differences }
+import ./copies { Likeness }
 import ./counters
 import ./derived { Derived }
 import ./fields { Field }
 import ./fits { Fit }
 import ./guesses
 import ./layout
-import ./recording { Table }
+import ./recording { Table, count_differences }
 import ./rules { Check, Checksum, Rule }
 import ./steps
 import ./survey { Survey }
@@ -179,7 +179,7 @@ fn Found.widened(self, facts: Survey, chosen: [Rule], max_garbled: Int) -> Found
     while @may_take_in(index, facts, chosen) {
       if index != @position {
         unusual = few_unusual(index, facts) else break
-        if unusual > min(max_garbled, changes_in(facts.rows.column(index))) { break }
+        if unusual > min(max_garbled, facts.changes[index]) { break }
         ends[side] = index
       }
 
@@ -234,7 +234,7 @@ fn cuts(indexes: [Int], facts: Survey) -> List<Int> {
   var counts: List<Int> = [0]
   for done, index in indexes {
     unusual = few_unusual(index, facts) else break
-    if unusual > changes_in(facts.rows.column(index)) { counts.push(done + 1) }
+    if unusual > facts.changes[index] { counts.push(done + 1) }
     if counts.size > max_cuts { break }
   }
 
@@ -246,8 +246,6 @@ fn Found.wrong_frames(self, rows: Table) -> Int {
 
   count_differences(rows.column(@position), @check.expected(@position, rows))
 }
-
-fn changes_in(column: [u8]) -> Int { count_differences(column[1..], column[..column.size - 1]) }
 
 // The likeliest check for each byte that has one.
 fn candidates(facts: Survey) -> List<Found> {
@@ -277,11 +275,11 @@ fn best_check(position: Int, all_changes: [Changes]) -> Check? {
 // A byte may only leave its usual value for spells that the sample misses. This compares the frames
 // in those with the rest.
 fn check_for_rare_values(position: Int, facts: Survey) -> Check? {
-  if facts.flips(fields.byte(position)).sum() == 0 { return none }
+  if facts.changes[position] == 0 or not is_quiet(position, facts) { return none }
 
   rows = facts.rows
   column = rows.column(position)
-  if (try few_unusual(position, facts)) <= changes_in(column) { return none }
+  if (try few_unusual(position, facts)) <= facts.changes[position] { return none }
 
   usual = try guesses.constant(fields.byte(position).values(facts.pairs))
   rare = List.filled_by(rows.count, row => row).filter(row => column[row] != usual)

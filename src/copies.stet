@@ -2,7 +2,7 @@
 // do twin sensors, and either would pass for a sum of one byte.
 import ./derived { Derived }
 import ./fields
-import ./recording { Table }
+import ./recording { Table, count_differences }
 import ./rules { Rule }
 
 // A copy of the byte at `source` would be wrong in so many frames.
@@ -29,10 +29,11 @@ pub fn likenesses(rows: Table, position: Int) -> List<Likeness> {
 pub fn closest(position: Int, free: u8, all: [Likeness], leeway: Int, chosen: Derived) -> Rule? {
   claim if result is some(rule) { rule.pattern is :copy_of(_) }
 
-  if free == 0 { return none }
+  if free == 0 or chosen.has_byte(position) { return none }
   low = free.trailing_zeros()
   field = fields.byte(position).part(low, low + (~(Int(free) >> low)).trailing_zeros())
-  ranked = all.sorted_by(likeness => likeness.wrong)
+  var ranked = copy all
+  ranked.sort_by_int(likeness => likeness.wrong)
   for likeness in ranked {
     if likeness.wrong > ranked[0].wrong + leeway { break }
     rule = Rule { field, pattern: :copy_of(likeness.source) }
@@ -40,13 +41,4 @@ pub fn closest(position: Int, free: u8, all: [Likeness], leeway: Int, chosen: De
   }
 
   none
-}
-
-pub simd fn count_differences(column: [u8], other: [u8]) -> Int {
-  require other.size == column.size
-  claim result == range_list(0, column.size).count(row => column[row] != other[row])
-
-  var count = 0
-  for row in 0..column.size { count += Int(column[row] != other[row]) }
-  count
 }

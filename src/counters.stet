@@ -14,25 +14,30 @@ import ./recording { Table }
 import ./steps { Tally }
 import ./survey { Survey }
 
-// Looks among the `free` bits of each byte. No two of the counters share a bit.
+// For a search that's only made once.
 pub fn find(facts: Survey, take free: List<u8>) -> List<Fit> {
+  var search = Search(facts)
+  search.find(free)
+}
+
+// Looks among the `free` bits of each byte. No two of the counters share a bit.
+pub fn Search.find(edit self, take free: List<u8>) -> List<Fit> {
   claim every at: Size {
     result.count(fit => fit.field.has(at)) <= Int(is_set(old free, at))
   }
 
-  all_windows = windows(facts, free)
-  var search = Search { facts, free }
-  ranked = search.likeliest_first(all_windows)
-  var best = search.take_in_turn(ranked)
+  all_windows = windows(@facts, free)
+  @free = free
+  ranked = @likeliest_first(all_windows)
+  var best = @take_in_turn(ranked)
   if best.all(fit => fit.field.byte_count() == 1) { return best }
 
   // A counter can take the top byte of a neighbor that keeps pace with it, by reading the other
   // way. That leaves more unexplained than if they all had one byte order.
   for order in ByteOrder.all {
-    found = search.take_in_turn(
-      ranked.filter(window => window.order == order or window.byte_count() == 1)
-    )
-    if merit(found, facts) > merit(best, facts) { best = found }
+    found =
+      @take_in_turn(ranked.filter(window => window.order == order or window.byte_count() == 1))
+    if merit(found, @facts) > merit(best, @facts) { best = found }
   }
 
   best
@@ -75,7 +80,7 @@ fn explained_flips(fit: Fit, facts: Survey) -> Int {
 }
 
 // The same, when the `earlier` ones were found among more bits. They stand if they've lost none.
-pub fn find_again(facts: Survey, free: [u8], earlier: [Fit]) -> List<Fit> {
+pub fn Search.find_again(edit self, free: [u8], earlier: [Fit]) -> List<Fit> {
   proved require every at: Size { earlier.count(fit => fit.field.has(at)) <= 1 }
   claim every at: Size {
     result.count(fit => fit.field.has(at)) <= Int(is_set(free, at))
@@ -86,7 +91,7 @@ pub fn find_again(facts: Survey, free: [u8], earlier: [Fit]) -> List<Fit> {
       is_set(free, at) or earlier[..done].count(each => each.field.has(at)) == 0
     }
 
-    if not fit.field.is_within(free) { return find(facts, copy free) }
+    if not fit.field.is_within(free) { return @find(copy free) }
   }
 
   copy earlier
@@ -119,8 +124,10 @@ fn windows(facts: Survey, free: [u8]) -> List<Field> {
 
 // `free` has the bits of each byte that no counter has taken. Windows overlap, so fits are
 // remembered.
-type Search { facts: read Survey, free: List<u8>, known: Map<(Field, u32), Fit> = Map() }
+pub type Search { facts: read Survey, free: List<u8>, known: Map<(Field, u32), Fit> = Map() }
   claim every key, fit in @known { fit.field == key.0 }
+
+pub fn Search.new(facts: Survey) -> Search { Search { facts, free: [] } }
 
 spec fn is_free(field: Field, free: [u8]) -> Bool {
   every at: Size {

@@ -9,6 +9,8 @@ pub type Derived { pub readonly rules: List<Rule> }
 
 pub fn Derived.new() -> Derived { Derived { rules: [] } }
 
+pub fn Derived.has_byte(self, index: Int) -> Bool { @rules.any(rule => rule.field.first == index) }
+
 // Leaves the rule out if there's no place for it.
 pub fn Derived.add(edit self, rule: Rule) {
   require rule.field.byte_count() == 1
@@ -20,7 +22,7 @@ pub fn Derived.add(edit self, rule: Rule) {
 // Returns none if its byte has a rule already, or is read by one that has to come before it.
 pub fn Derived.place_for(self, rule: Rule) -> Int? {
   position = rule.field.first
-  if @rules.any(other => other.field.first == position) { return none }
+  if @has_byte(position) { return none }
 
   last = @rules.find_last_where(other => rule.pattern.reads(other.field.first)) else return 0
   if @rules[..=last].any(other => other.pattern.reads(position)) { none } else { last + 1 }

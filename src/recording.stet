@@ -67,3 +67,12 @@ pub fn Table.constant_at(self, index: Int) -> u8? {
   prove every row in 0..column.size { column[row] == column[0] }
   column[0]
 }
+
+pub simd fn count_differences(column: [u8], other: [u8]) -> Int {
+  require other.size == column.size
+  claim result == range_list(0, column.size).count(row => column[row] != other[row])
+
+  var count = 0
+  for row in 0..column.size { count += Int(column[row] != other[row]) }
+  count
+}

@@ -5,7 +5,7 @@ import ./columns
 import ./departures
 import ./fields { Field }
 import ./meter { Constants, Meter }
-import ./recording { Table }
+import ./recording { Table, count_differences }
 import ./rules { Rule }
 import ./series { Series }
 
@@ -16,14 +16,19 @@ const min_sampled_exceptions = 24
 
 pub type Survey {
   pub readonly rows: read Table,
-  pub readonly pairs: Table,  // Rows 2i and 2i + 1 were neighbors.
-  flip_counts: List<Int>,     // How often each bit differs from the row before, in all the rows.
+  pub readonly pairs: Table,        // Rows 2i and 2i + 1 were neighbors.
+  pub readonly changes: List<Int>,  // How often each byte differs from the row before.
+  flip_counts: List<Int>,           // The same, for each bit.
 }
 
 pub fn Survey.new(rows: Table) -> Survey {
   require rows.count >= 2
 
-  Survey { rows, pairs: sample_pairs(rows), flip_counts: count_flips(rows) }
+  changes = List.filled_by(rows.frame_type.size, index => {
+    count_differences(rows.column(index)[1..], rows.column(index)[..rows.count - 1])
+  })
+
+  Survey { rows, pairs: sample_pairs(rows), changes, flip_counts: count_flips(rows) }
 }
 
 // Takes a pair from a random place in each stretch, since a fixed stride could match a counter's.

@@ -1,0 +1,171 @@
+// Weighs whether a byte is really a check. Cost settles that for a byte that jumps about. But one
+// that's quiet or counts is cheap under any rule, and a few garbled frames make a check the
+// dearest. Such a byte has to follow the changes of the bytes that it covers.
+part of checks
+
+data Evidence {
+  is_convincing: Bool,        // It's a check even if another rule would cost less.
+  is_restless: Bool = false,  // It's neither quiet nor a steady counter.
+  spared_faults: Int = 0,     // Those that it would have as a counter, if it only echoes another.
+  followed: Int = 0,          // The changes in other bytes that it has kept up with.
+}
+
+// Returns none if the byte is a counter's.
+fn Found.evidence(self, facts: Survey, counting: [Fit]) -> Evidence? {
+  if @is_part_of_a_counter(facts, counting) { return none }
+  if counter_in(@position, facts, counting) is some(counter) {
+    return @evidence_against(counter, facts, counting)
+  }
+
+  if not is_quiet(@position, facts) {
+    // An XOR over a counter is cheap too, since its steps soon repeat.
+    uncounted = columns.plain_bits(facts.rows.frame_type.size, counting.map(fit => fit.rule()))
+    is_convincing = @covered().all(at => uncounted[at] != 0xff or is_quiet(at, facts))
+      and @is_plain_total(facts)
+      and 16 * @wrong_frames(facts.rows) <= facts.rows.count
+    return Evidence { is_convincing, is_restless: true }
+  }
+
+  if not @covered().all(at => is_quiet(at, facts)) { return Evidence { is_convincing: false } }
+
+  record = @record(facts.rows)
+  doubts = record.lasting_errors + record.lone_lags / 2
+  Evidence {
+    is_convincing: @outweighs(record.followed, doubts, facts),
+    followed: record.followed + record.lone_lags,
+  }
+}
+
+// Counters that keep pace with each other look like sums of each other, and a sum over a counter
+// and a reading looks like a counter. But a real sum also jumps when the reading changes.
+fn Found.evidence_against(self, counter: Fit, facts: Survey, counting: [Fit]) -> Evidence? {
+  moving = @covered().filter(at => not is_quiet(at, facts))
+  is_echo = not moving.is_empty() and moving.all(at => counter_in(at, facts, counting) is not none)
+  var followed = 0
+  for index in moving {
+    if followed == counter.jumps or (followed > 0 and not is_echo) { break }
+    covered = fields.byte(index)
+    step = steps.usual(covered, facts) else continue
+    followed = max(followed, counter.jumps - fits.best(covered, facts.rows, step).jumps)
+  }
+
+  if followed == 0 and not @is_plain_total(facts) {
+    only_counts = facts.flips(counter.field).sum() == facts.flips(fields.byte(@position)).sum()
+    return if only_counts { none } else { Evidence { is_convincing: false } }
+  }
+
+  if not is_echo {
+    return Evidence { is_convincing: false, is_restless: followed > 0 }
+  }
+
+  // Keeping pace with the counter is worth one change.
+  is_convincing = @outweighs(followed + 1, @record(facts.rows).lasting_errors, facts)
+  Evidence { is_convincing, spared_faults: counter.misses, followed }
+}
+
+// Two bytes may change together once by chance, but hardly twice, if they're never seen to part.
+// Each doubt takes several more changes, or a plain total, to make up for it.
+fn Found.outweighs(self, followed: Int, doubts: Int, facts: Survey) -> Bool {
+  followed > 0 and followed >= 2 + changes_per_doubt * (doubts - Int(@is_plain_total(facts)))
+}
+
+const changes_per_doubt = 4
+
+data Record {
+  followed: Int = 0,        // The byte changed, and the check was right before and after.
+  lone_lags: Int = 0,       // It changed while the check was wrong, which may be a garbled frame.
+  lasting_errors: Int = 0,  // The check was wrong for more frames in a row than garbling explains.
+}
+
+const max_garbled_in_a_row = 2
+
+fn Found.record(self, rows: Table) -> Record {
+  (column, expected) = (rows.column(@position), @check.expected(@position, rows))
+  var record = Record {}, last_right = -1
+  for row, byte in column {
+    if byte != expected[row] {
+      record.lasting_errors += Int(row - last_right == max_garbled_in_a_row + 1)
+      continue
+    }
+
+    if last_right >= 0 and byte != column[last_right] {
+      wrong_between = row - last_right - 1
+      record.followed += Int(wrong_between == 0)
+      record.lone_lags += Int(0 < wrong_between <= max_garbled_in_a_row)
+    }
+
+    last_right = row
+  }
+
+  record
+}
+
+fn Found.covered(self) -> List<Int> {
+  List.filled_by(@check.to - @check.from, i => i + @check.from).filter(at => at != @position)
+}
+
+fn is_quiet(index: Int, facts: Survey) -> Bool { 3 * facts.changes[index] <= facts.rows.count }
+
+// The counter that a byte is by itself, if no more than garbled frames change its other bits.
+fn counter_in(index: Int, facts: Survey, counting: [Fit]) -> Fit? {
+  var found = counting.filter(fit => fit.field.has_byte(index))
+  if found.any(fit => fit.field.byte_count() > 1) {
+    var own_bits = List.filled(facts.rows.frame_type.size, u8(0))
+    own_bits[index] = u8.max_value()
+    found = counters.find(facts, own_bits)
+  }
+
+  [counter] = found else return none
+  Field { shift, width, .. } = counter.field
+  for (low, high) in [(0, Int(shift)), (shift + width, 8)] {
+    if low == high { continue }
+    others = fields.byte(index).part(low, high)
+    flips = facts.flips(others).sum()
+    if 3 * flips > facts.rows.count
+        or (flips > 0 and fits.lasting_changes(others, facts.rows) > 0) {
+      return none
+    }
+  }
+
+  counter
+}
+
+// If two wide counters keep pace, each byte of one looks like a sum of the other's, give or take a
+// carry. It's the counter's, unless a check would leave fewer faults.
+fn Found.is_part_of_a_counter(self, facts: Survey, counting: [Fit]) -> Bool {
+  own = counting.first_where(fit => fit.field.has_byte(@position)) else return false
+  if own.field.byte_count() == 1 { return false }
+
+  wrong = @wrong_frames(facts.rows)
+  others = columns.plain_bits(facts.rows.frame_type.size, [own.rule()])[@position]
+  for bit, flips in facts.flips(fields.byte(@position)) {
+    if (others >> bit) & 1 == 1 and flips > 2 * wrong { return false }
+  }
+
+  is_sure = wrong == 0 and @is_plain_total(facts)
+  counting.any(fit => {
+    fit != own
+      and @covers_part_of(fit.field)
+      and own.misses <= fit.misses + wrong
+      and (fit.counter == own.counter or not is_sure)
+  })
+}
+
+fn Found.covers_part_of(self, field: Field) -> Bool {
+  @check.from < field.end() and field.first < @check.to
+}
+
+// A byte would be the total of several nonzero bytes, with no seed, only by chance.
+fn Found.is_plain_total(self, facts: Survey) -> Bool {
+  if @check.seed != 0 { return false }
+
+  var nonzero_bytes = 0
+  for index in Int(@check.from)..@check.to {
+    if index != @position and guesses.constant(fields.byte(index).values(facts.pairs)) != 0 {
+      nonzero_bytes += 1
+      if nonzero_bytes > 1 { return true }
+    }
+  }
+
+  false
+}
