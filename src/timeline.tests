@@ -122,6 +122,18 @@ test "an extra frame doesn't change what's learned of a short recording's cycle"
   expect (found.missed_polls, found.extra_frames, found.tick) == (0, 1, 1)
 }
 
+test "an extra frame doesn't make an exact bus seem rounded, if a gap is just a tick" {
+  (polls, time, id) = each(
+    (polls_of([(0, 3_400), (0, 100)], 1_000), 1_003_400, 0),
+    (polls_of([(0, 1_000), (1, 1_000)], 30), 1_025_000, 1),
+  )
+
+  var disturbed = copy polls
+  disturbed.insert(polls.partition_point(poll => poll.time <= time), Poll { time, id: u16(id) })
+  found = timeline_of(disturbed)
+  expect (found.missed_polls, found.extra_frames, found.tick) == (0, 1, 1)
+}
+
 test "on rounded times too, an extra frame adds no missed poll" (seed: Int) {
   set_time_limit(120s)
   var rng = random.new(seed)
