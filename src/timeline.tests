@@ -103,6 +103,21 @@ test "on a bus that's exactly on time, an extra frame adds no missed poll" (seed
   expect_harmless_extra_frame(seed)
 }
 
+// Round times and short gaps leave the most doubt, and are few enough to try them all.
+test "nor does it on any short cycle of whole ticks" {
+  set_time_limit(120s)
+  choices = [1_000, 2_000, 34_000].flat_map(gap => [(u16(0), gap), (u16(1), gap)])
+  cycle = List.filled_by(each(1..=3), _ => choices[each(0..6)])
+  polls = polls_of(cycle, 30)
+  for at in [1, 2, 3, 24, 25, 26, polls.size - 2, polls.size - 1] {
+    for time in [polls[at - 1].time, polls[at].time] {
+      for id in [u16(0), 1] {
+        expect timeline_of(polls[..at] + [Poll { time, id }] + polls[at..]).missed_polls == 0
+      }
+    }
+  }
+}
+
 fn with_extra(polls: [Poll], time: Time, id: u16) -> List<Poll> {
   at = polls.partition_point(poll => poll.time < time)
   polls[..at] + [Poll { time, id }] + polls[at..]
