@@ -143,20 +143,19 @@ fn varies_by(tick: Tick, starts: [u32], lap: Size, gaps: [i32]) -> Bool {
 }
 
 // Where the laps begin that have all of these types, and follow a frame of the last. That has to be
-// in turn too, or it may be an extra. Of a long block it only takes parts, from the first frames to
-// the last.
+// in turn too, or it may be an extra, as a block's first frame may always be. Of a long block it
+// only takes parts, from the first frames to the last.
 fn whole_laps(types: [u32], order: [u32]) -> List<u32> {
   (lap, last_type) = (types.size, types[types.size - 1])
   type_before = types[(lap - 2).floor_mod(lap)]
   part_size = min(laps_sampled / parts_sampled * lap, order.size)
-  var starts = List<u32>(), at = 1
+  var starts = List<u32>(), at = 2
   for part in 0..parts_sampled {
     from = (order.size - part_size) * part / (parts_sampled - 1)
     at = max(at, from)
     while at < from + part_size and at + lap <= order.size {
-      is_whole = order[at - 1] == last_type
-        and (at == 1 or order[at - 2] == type_before)
-        and order[at..at + lap] == types
+      is_whole =
+        order[at - 1] == last_type and order[at - 2] == type_before and order[at..at + lap] == types
       if is_whole { starts.push(u32(at)) }
       at += if is_whole { lap } else { 1 }
     }

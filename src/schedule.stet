@@ -609,7 +609,13 @@ fn Schedule.carries_on_without(
   }
 
   slot = @slots[@next]
-  if frames.order.get(current + 1) != slot.index { return false }
+  if current + 1 == frames.order.size {
+    // A block's last frame has none after it, but on an exact bus a mere repeat still shows.
+    is_repeat = elapsed == 0 and frames.order.get(current - 1) == frames.order[current]
+    return is_repeat and @slack == 0 and slot.gap > 0
+  }
+
+  if frames.order[current + 1] != slot.index { return false }
   error = elapsed + gap_between(frames.times[current], frames.times[current + 1]) - slot.gap
   if error.abs() > @slack { return false }
 

@@ -61,11 +61,23 @@ fn keep_if_it_pays(take with_cycle: Timeline, take without: Timeline) -> Timelin
   if with_cycle.bytes.size < without.bytes.size { with_cycle } else { without }
 }
 
-// Only the times say whether they were rounded, so both readings of them may be tried.
 fn with_best_cycle(frames: Recording, gaps: [i32]) -> Timeline? {
   proved require gap_samples.are_gaps(gaps, frames.times)
 
   candidates = cycles.candidates(frames, gaps)
+  found = try as_rounded_or_exact(candidates, frames, gaps)
+  if found.missed_polls == 0 and found.tick == 1 { return found }
+
+  // One extra frame can make an exact bus seem rounded. Or it can tip a close choice to part of the
+  // cycle, whose rarer types then seem missed.
+  (cycle, aligned) = schedule.exact_but_for_an_extra(candidates, frames, gaps) else return found
+  encode_cycle(cycle, aligned.codes, frames)
+}
+
+// Only the times say whether they were rounded, so both readings of them may be tried.
+fn as_rounded_or_exact(candidates: [Cycle], frames: Recording, gaps: [i32]) -> Timeline? {
+  proved require gap_samples.are_gaps(gaps, frames.times)
+
   fit = rounding.fit(candidates, frames, gaps) else return as_exact(candidates, frames, gaps)
   rounded = encode_cycle(fit.cycle, fit.aligned.codes, frames)
 
@@ -96,12 +108,7 @@ fn as_exact(candidates: [Cycle], frames: Recording, gaps: [i32]) -> Timeline? {
   proved require gap_samples.are_gaps(gaps, frames.times)
 
   (cycle, aligned) = try schedule.best_of(candidates, frames, gaps)
-  smallest = encode_cycle(cycle, aligned.codes, frames)
-  if smallest.missed_polls == 0 { return smallest }
-
-  // An extra frame can tip a close choice to part of the cycle, whose rarer types then seem missed.
-  (whole, steps) = schedule.exact_but_for_an_extra(candidates, frames, gaps) else return smallest
-  encode_cycle(whole, steps.codes, frames)
+  encode_cycle(cycle, aligned.codes, frames)
 }
 
 fn encode_cycle(cycle: Cycle, codes: Series, frames: Recording) -> Timeline {

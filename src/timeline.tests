@@ -95,8 +95,16 @@ fn expect_harmless_extra_frame(seed: Int) {
   found = timeline_of(polls)
   expect found.missed_polls <= undisturbed.missed_polls
   if undisturbed.missed_polls == 0 and undisturbed.extra_frames == 0 {
-    expect found.extra_frames == 1
+    expect found.extra_frames == Int(not is_steady(polls, cycle.size))
   }
+}
+
+// With a gap of 0, a repeat of the first frame may be just the poll that comes before it.
+fn is_steady(polls: [Poll], lap: Size) -> Bool {
+  period = polls[lap].time - polls[0].time
+  (polls.size - lap).all_below(i => {
+    polls[i + lap].id == polls[i].id and polls[i + lap].time - polls[i].time == period
+  })
 }
 
 test "on a bus that's exactly on time, an extra frame adds no missed poll" (seed: Int) {
@@ -147,6 +155,13 @@ test "an extra frame doesn't make an exact bus seem rounded, if a gap is just a 
   disturbed.insert(polls.partition_point(poll => poll.time <= time), Poll { time, id: u16(id) })
   found = timeline_of(disturbed)
   expect (found.missed_polls, found.extra_frames, found.tick) == (0, 1, 1)
+}
+
+test "a repeat of a block's first or last frame is an extra, even if its type is next in turn" {
+  polls = polls_of([(0, 700), (1, 300), (0, 500)], 100)
+  repeated = polls[each(0, polls.size - 1)]
+  found = timeline_of(with_extra(polls, repeated.time, repeated.id))
+  expect (found.missed_polls, found.extra_frames) == (0, 1)
 }
 
 test "on rounded times too, an extra frame adds no missed poll" (seed: Int) {
