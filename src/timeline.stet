@@ -66,7 +66,7 @@ fn with_best_cycle(frames: Recording, gaps: [i32]) -> Timeline? {
 
   candidates = cycles.candidates(frames, gaps)
   found = try as_rounded_or_exact(candidates, frames, gaps)
-  if found.missed_polls == 0 and found.tick == 1 { return found }
+  if found.missed_polls == 0 and (found.tick == 1 or found.extra_frames > 0) { return found }
 
   // One extra frame can make an exact bus seem rounded. Or it can tip a close choice to part of the
   // cycle, whose rarer types then seem missed.

@@ -164,6 +164,12 @@ test "a repeat of a block's first or last frame is an extra, even if its type is
   expect (found.missed_polls, found.extra_frames) == (0, 1)
 }
 
+test "an extra frame doesn't make a rounded bus seem exact" {
+  polls = with_extra(polls_of([(0, 5_000), (1, 5_500)], 1_000), 2_000_000, 1)
+  found = timeline_of(rounded_down(polls, 1_000))
+  expect (found.slots.size, found.extra_frames, found.tick) == (2, 1, 1_000)
+}
+
 test "on rounded times too, an extra frame adds no missed poll" (seed: Int) {
   set_time_limit(120s)
   var rng = random.new(seed)
