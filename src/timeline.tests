@@ -325,6 +325,19 @@ fn timetable(devices: [(Int, Int)], rounds: Size) -> List<Poll> {
   polls
 }
 
+test "an extra frame adds no missed poll to a few laps of a bus with many rates" (seed: Int) {
+  var rng = random.new(seed)
+  devices = List.filled_by(rng.between(2, 30), _ => {
+    rounds = [1, 1, 1, 2, 5, 10][rng.below(6)]
+    (rounds, rng.below(rounds))
+  })
+
+  polls = timetable(devices, rng.between(50, 120))
+  time = rng.between(polls[1].time, polls[polls.size - 1].time)
+  found = timeline_of(with_extra(polls, time, u16(rng.below(devices.size))))
+  expect found.missed_polls <= timeline_of(polls).missed_polls
+}
+
 test "a recording that begins far into a long cycle has no missed polls" {
   found = timeline_of(timetable([(1, 0), (100, 40), (100, 41), (100, 42)], 5_000))
   expect found.slots.size == 103 and found.missed_polls == 0 and found.extra_frames == 0
