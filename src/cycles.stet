@@ -67,6 +67,37 @@ pub fn candidates(frames: Recording, gaps: [i32]) -> List<Cycle> {
   best
 }
 
+// The cycles that either half of the block repeats exactly. One extra frame can change which laps
+// are the likeliest, but leaves a half as it was.
+pub fn exact_in_halves(frames: Recording, gaps: [i32]) -> List<Cycle> {
+  count = (frames.order.size - 1) / 2
+  [1, frames.order.size - count].filter_map(start => {
+    size = try shortest_repeat(frames.order[start..][..count], gaps[start..][..count])
+    laps = Laps { starts: [u32(start), u32(start + size)], size }
+    timed(laps, first_in_order(laps.types(frames.order), frames), frames, gaps)
+  })
+}
+
+// The fewest frames after which these types and gaps repeat, if that's at most half of them.
+fn shortest_repeat(order: [u32], gaps: [i32]) -> Int? {
+  if order.size < 2 { return none }
+
+  // As in Knuth, Morris and Pratt's search, the first overlaps[i] frames also end at frame i.
+  var overlaps: List<u32> = [0], overlap = 0
+  for at in 1..order.size {
+    while order[at] != order[overlap] or gaps[at] != gaps[overlap] {
+      overlap = if overlap == 0 { -1 } else { overlaps[overlap - 1] }
+      if overlap < 0 { break }
+    }
+
+    overlap += 1
+    if 2 * (at + 1 - overlap) > order.size { return none }
+    overlaps.push(u32(overlap))
+  }
+
+  order.size - overlap
+}
+
 // A lower score is better.
 fn scored_laps(frames: Recording, gaps: [i32]) -> List<(Int, Laps)> {
   hashes = Hashes(frames.order)

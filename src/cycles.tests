@@ -86,3 +86,11 @@ test "hashes find the lap that comparing them whole does" (seed: Int, polls_per_
     spread_over(ends.size - polls).map(poll => Span { start: ends[poll], end: ends[poll + polls] })
   expect commonest_lap(spans, Hashes(order)) == plain_commonest_lap(spans, order)
 }
+
+test "the shortest repeat is the first shift that changes nothing" (lap: List<Bool>, count: u8) {
+  bits = lap.repeat(4).first_items(count).map(bit => Int(bit))
+  shifts = List.filled_by(bits.size / 2, i => i + 1)
+  shortest = shifts.first_where(shift => bits[shift..] == bits[..bits.size - shift])
+  expect shortest_repeat(bits.map(bit => u32(bit)), List.filled(bits.size, i32(0))) == shortest
+  expect shortest_repeat(List.filled(bits.size, u32(0)), bits.map(bit => i32(bit))) == shortest
+}

@@ -257,8 +257,10 @@ pub fn exact_but_for_an_extra(
     // Only the first frame and the extra have a step and a time to pay for.
     budget = slot_bits * cycle.slots.size + 2 * (step_bits + 64) + 1
     aligned = align(cycle, frames, gaps, budget) else continue
-    steps = aligned.codes.small[1..]
-    if steps.filter(code => code != 0) == [u8(extra_code)] { return (cycle, aligned) }
+    polls = aligned.codes.small.filter(code => code != extra_code)
+    if polls.size + 1 == frames.order.size and polls[1..].all(code => code == 0) {
+      return (cycle, aligned)
+    }
   }
 
   none

@@ -70,7 +70,8 @@ fn with_best_cycle(frames: Recording, gaps: [i32]) -> Timeline? {
 
   // One extra frame can make an exact bus seem rounded. Or it can tip a close choice to part of the
   // cycle, whose rarer types then seem missed.
-  (cycle, aligned) = schedule.exact_but_for_an_extra(candidates, frames, gaps) else return found
+  tried = candidates + cycles.exact_in_halves(frames, gaps)
+  (cycle, aligned) = schedule.exact_but_for_an_extra(tried, frames, gaps) else return found
   encode_cycle(cycle, aligned.codes, frames)
 }
 
