@@ -357,3 +357,13 @@ test "counters with the same step have all the bits that they change, and no fau
 test "an XOR over two equal counters covers a top byte that only changes once" {
   expect_two_counters(-1_798_734_997_539_634, :big, :xor)
 }
+
+test "a counter's low byte isn't a sum because a quiet byte happens to equal its lead" {
+  (seed, order) = each((1_048_832, ByteOrder.big), (413, ByteOrder.big), (882, ByteOrder.little))
+  expect_two_counters(seed, order, none)
+}
+
+test "a counter doesn't take a neighbor's top byte for its lowest" {
+  (seed, order) = each((2_414, ByteOrder.big), (4_616, ByteOrder.big), (4_822, ByteOrder.little))
+  expect_two_counters(seed, order, none)
+}

@@ -115,6 +115,11 @@ test "under any check, a quiet device's faults are just its garbled frames" (
   expect_just_garbled_frames(seed, checksum, has_counter)
 }
 
+test "a lone counter has no faults, though its bytes resemble a sum or count the other way" {
+  (step, count) = each((4_335, 300), (4_097, 629))
+  expect faults_in([polled(count, j => bytes_of(step * j, 3, :little))]) == []
+}
+
 test "a signed reading near zero has no faults" {
   expect faults_in([polled(2_000, j => bytes_of(j * j % 601 - 300, 4, :little))]) == []
 }
