@@ -142,7 +142,11 @@ fn Found.is_part_of_a_counter(self, facts: Survey, counting: [Fit]) -> Bool {
     if (others >> bit) & 1 == 1 and flips > 2 * wrong { return false }
   }
 
-  is_sure = wrong == 0 and @is_plain_total(facts)
+  // With some steps, a counter's own bytes nearly keep one total.
+  if own.misses == 0 and wrong > 0 and @covers_part_of(own.field) { return true }
+
+  // Not even a plain total is a check if it carries into another byte.
+  is_sure = wrong == 0 and @is_plain_total(facts) and own.field.byte_at(0) != @position
   counting.any(fit => {
     fit != own
       and @covers_part_of(fit.field)

@@ -76,7 +76,9 @@ fn merit(found: [Fit], facts: Survey) -> Int {
 }
 
 fn explained_flips(fit: Fit, facts: Survey) -> Int {
-  facts.flips(fit.field).sum() - fit.misses - Int(fit.restarts > 0)
+  flips = facts.flips(fit.field).sum()
+  doubtful = if may_have_bytes_out_of_order(fit) { flips / 16 } else { 0 }
+  flips - doubtful - fit.misses - Int(fit.restarts > 0)
 }
 
 // The same, when the `earlier` ones were found among more bits. They stand if they've lost none.
@@ -206,12 +208,16 @@ fn uses_both_ends(fit: Fit, facts: Survey) -> Bool {
   uses_lowest and (counter.low ^ counter.high) > fit.field.mask() >> 1
 }
 
-// Two 16-bit counters in step can look like one whose top byte carries into its lowest. That leaves
-// it one value short.
+// Counters in step, or one that's read from its top byte, can look like a counter whose top byte
+// carries into its lowest. That leaves it one value short.
+fn may_have_bytes_out_of_order(fit: Fit) -> Bool {
+  fit.counter.modulus() == fit.field.mask() and fit.counter.signed_step().abs() > u8.max_value()
+}
+
+// A real counter that's one value short is unlikely to be so wide, or to take such steps.
 fn has_bytes_out_of_order(fit: Fit) -> Bool {
-  fit.field.width == 32
-    and fit.counter.modulus() == fit.field.mask()
-    and fit.counter.signed_step().abs() > u8.max_value()
+  may_have_bytes_out_of_order(fit)
+    and (fit.field.width == 32 or fit.counter.signed_step().abs() > u16.max_value())
 }
 
 // Whether the bits that `wider` adds above `core` belong to the counter. Each wrap that doesn't

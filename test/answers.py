@@ -13,13 +13,13 @@ import subprocess
 import sys
 
 DIGESTS = {
-    0: "8c82a51a92f298a6",
-    25: "39e75130c7d0ad55",
-    50: "5e44139afff57bb2",
-    75: "37ffccc516d14e8b",
-    100: "cd8efbcc8de2e6f3",
-    125: "ca1e3795f07e00c5",
-    150: "cbcae23354815330",
+    0: "b9717aa255edc715",
+    25: "c26014d08b5e8671",
+    50: "f26fb1749ced3b7f",
+    75: "12a3f108d2a33d13",
+    100: "a7ddd83f3f04e2f4",
+    125: "05f06a000ef954ca",
+    150: "746e81fbe8f522c4",
     175: "dcdffcf53ae6bc1a",
 }
 
