@@ -82,7 +82,10 @@
 - Missed polls are counted within each block, against the cycle that's listed. If that's shorter than
   the bus's own, a type that isn't in every lap of it counts as missed in the others.
 - A block's very first or last frame has no polls on one side to show that it's an extra. It may be taken
-  for a poll, and if it's on time for one, the slots between it and its neighbor count as missed.
+  for a poll, and if it's on time for one, the slots between it and its neighbor count as missed. On an
+  exact bus, one with its neighbor's type and time is an extra.
+- If a block would have missed polls, but is exact apart from one extra frame, it gets that exact cycle,
+  even if another would pack smaller. Any cycle is found that way if each half of the block has two laps.
 - A block is taken as rounded if three in four of its times are on a tick of 10, 100 or 1,000 us, and
   some gap varies by just that tick. One type that's polled at every tick is taken as exact.
 - With rounded times, a pause counts as whole laps if the 16 laps on each side of it keep to one

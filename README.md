@@ -154,7 +154,7 @@ exceptions aren't faults, and a counter is still listed as a counter. The rule h
 - **A real check that only ever repeats one byte gives no `check` lines.** That's so of a sum or an XOR whose
   other bytes stay zero, or cancel out.
 - **A byte that isn't a check can still beat every copy,** and then gets false `check` lines. That's been seen
-  of floats with two decimals, and of twin sensors whose high bytes sometimes differ.
+  of floats with two decimals or only a few values, and of twin sensors whose high bytes sometimes differ.
 
 ## Counters
 A field that takes the same nonzero step, allowing for its wrap, at least nine times in ten from one
@@ -180,6 +180,8 @@ The rule has these limits:
   follows another field's changes, or is the total of several nonzero bytes with no seed. Otherwise
   it can't be told from a second counter, and is listed as one.
 - **Counters with the same step are each listed,** though one's bytes look like sums of the other's.
+  With a step such as 3,073, whose low byte is small, they can be split into their bytes, and then a carry
+  is a false fault. That happened to 1 of 20,000 made-up pairs.
 - **A bit that toggles is a counter from 0 to 1,** unless it's the lowest bit of a reading that keeps
   going up and down by one amount.
 
@@ -191,7 +193,7 @@ On four cores, by `PROGRAM=tmp/cbr slow/load.sh FOLDER`:
 | A week of the sample plant, 3.3 GB | 6.7 s | 1.4 s | 4.4 s |
 | 30 million frames of 60 devices, 1.4 GB | 6.1 s | 1.1 s | 2.6 s |
 
-Packing those takes about 75 MB of memory, and unpacking about 50 MB. Memory goes by the number of
+Packing those takes about 80 MB of memory, and unpacking about 50 MB. Memory goes by the number of
 cores, and not by a recording's length: slow/weeks.sh streams three weeks (9.8 GB) through as little.
 Writing and syncing take about two thirds of the time to unpack to a file. One thread reads and writes
 all the text, which limits what more cores can add. Checking each block against its text takes about
@@ -318,6 +320,6 @@ beside the code, and most lemmas are in src/proofs.
 | Text and frames | lines, parsing, formatting, transpose, recording, fingerprint |
 | Order and times | cycles, gap_samples, schedule, bus_clock, timeline |
 | Rounded times | rounding, rhythm, rounded_steps |
-| Finding rules | survey, meter, checks, copies, derived, counters, steps, fits, guesses, layout, ledger |
+| Finding rules | survey, meter, checks, check_evidence, copies, derived, counters, steps, fits, guesses, layout, ledger |
 | Applying them | fields, rules, columns, payloads |
 | Coding | series, departures, decoding, range_coder, wire |
