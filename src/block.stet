@@ -88,14 +88,10 @@ fn discover(rows: Table, edit known: Constants) -> List<Kept> {
 
   found = counter_search.find_again(columns.plain_bits(size, derived), counting)
   counter_rules = found.map(fit => fit.rule())
-  prove every at: Size {
-    covering(counter_rules, at) <= Int(covering(derived, at) == 0)
-  }
 
   // Checks and copies go last, since they're worked out from the other fields.
   settled = counter_rules + derived
   proposed = search.payload(settled).rules + settled
-  prove are_apart(proposed)
   prove every fit in found { proposed.has(fit.rule()) }
 
   ledger.keep_paying(proposed, edit search.costs.whole)

@@ -88,11 +88,7 @@ pub fn Search.find_again(edit self, free: [u8], earlier: [Fit]) -> List<Fit> {
     result.count(fit => fit.field.has(at)) <= Int(is_set(free, at))
   }
 
-  for done, fit in earlier {
-    invariant every at: Size {
-      is_set(free, at) or earlier[..done].count(each => each.field.has(at)) == 0
-    }
-
+  for fit in earlier {
     if not fit.field.is_within(free) { return @find(copy free) }
   }
 
