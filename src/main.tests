@@ -33,6 +33,23 @@ test "a recording comes back byte for byte" with scenarios {
   })
 }
 
+test "an empty recording packs to 12 bytes, with no cycle" with scenarios {
+  with_tool(() => {
+    write_file("empty.txt", "")
+    expect run_command("pack empty.txt empty.cbr")
+      == CommandResult { stdout: "0 frames in 12 bytes\n\nNo polling cycle paid for itself.\n" }
+  })
+}
+
+test "a line that ends with CR LF is refused by its number" with scenarios {
+  with_tool(() => {
+    write_file("bus.txt", "0 0100 AB\n1000 0100 AC\r\n2000 0100 AD\n")
+    expect run_command("pack bus.txt bus.cbr")
+      == refusal(1, "line 2: the line ends with CR LF, and has to end with LF alone")
+    expect read_file("bus.cbr") is none
+  })
+}
+
 test "a torn last line is kept as text, and isn't a frame" with scenarios {
   text = "0 0100 AB\n1000 0100 AC\n2000 0100 A{each("", "D")}"
   with_tool(() => {
@@ -387,6 +404,77 @@ test "only faults takes a limit for silences, which has to be a whole number" wi
       refused = run_command("faults packed --silence={limit}")
       expect refused.exit_code == 2 and refused.stdout == ""
     }
+  })
+}
+
+// One device has a counter and an XOR, and another has two sensors that usually agree. There's one
+// garbled frame, and one extra.
+const twins_text: [u8] = embed "../test/golden/twins.txt"
+
+fn with_twins_packed(scene: fn(Str)) {
+  with_tool(() => {
+    write_file("bus.txt", twins_text)
+    done = run_command("pack bus.txt bus.cbr")
+    expect done.exit_code == 0
+    scene(done.stdout)
+  })
+}
+
+test "the list has the cycle, and a line for each kind of rule" with scenarios {
+  with_twins_packed(list => {
+    expect list == """
+      601 frames in 326 bytes, 4.34 bits a frame
+
+      Cycle of 3 polls every 10,000 us, over 601 frames
+        0 missed, 1 extra; costs 30 bytes, saves 961
+        at         0 us  0100/4
+        at     2,000 us  01A0/2
+        at     5,000 us  0200/0
+
+      Type 0100/4, 200 frames
+        field                    rule                                 frames  exceptions       costs       saves
+        byte 0                   counter 0..255, step 1                  200           0           9         202
+        byte 1                   slowly changing                         200           7          12          90
+        byte 2                   constant 0x35                           200           1           8          14
+        byte 3                   XOR of bytes 0-2                        200           1          11         202
+
+      Type 01A0/2, 200 frames
+        field                    rule                                 frames  exceptions       costs       saves
+        byte 1                   copy of byte 0                          200           5          12         202
+
+      Type 0200/0, 201 frames
+
+      """
+  })
+}
+
+test "the exceptions of a copy, a constant and a reading aren't faults" with scenarios {
+  with_twins_packed(_ => {
+    expect run_command("faults bus.cbr") == CommandResult {
+      stdout: "181 1600000 0100/4 check byte 3 is 4B, expected 43\n363 2204500 0200/0 extra\n",
+    }
+  })
+}
+
+test "a selection takes identifiers in lower case, and keeps an extra frame" with scenarios {
+  with_twins_packed(_ => {
+    expect run_command("unpack bus.cbr - --id 01a0,0200 --from 2202000 --to 2205000")
+      == CommandResult { stdout: "2202000 01A0 E0E0\n2204500 0200\n2205000 0200\n" }
+  })
+}
+
+test "a command that would lose frames keeps both files, and writes no other" with scenarios {
+  (command, message) = each(
+    ("unpack --remove bus.cbr part.txt --id 0100", "--remove would lose what isn't selected"),
+    ("unpack --remove bus.cbr -", "--remove needs an ordinary file as the output, and not \"-\""),
+    ("pack bus.txt ./bus.txt", "the output would replace the input"),
+  )
+
+  with_twins_packed(_ => {
+    packed = read_file_bytes("bus.cbr")
+    expect run_command(command) == refusal(2, message)
+    expect read_file_bytes("bus.cbr") == packed and read_file_bytes("bus.txt") == twins_text
+    expect read_file("part.txt") is none and read_file("-") is none
   })
 }
 
