@@ -8,6 +8,7 @@
 import ./checks
 import ./columns
 import ./counters
+import ./cycle_choice
 import ./fingerprint { Fingerprint }
 import ./layout
 import ./ledger { Kept }
@@ -56,7 +57,7 @@ pub fn pack(frames: Recording, text: Fingerprint, edit known: Constants) -> Pack
     types.push(PackedType { frame_type: rows.frame_type, frames: rows.count, rules: kept })
   }
 
-  found = timeline.discover(frames)
+  found = cycle_choice.discover(frames)
   out.extend(found.bytes)
   is_torn = not frames.torn_line.is_empty()
   if is_torn { wire.put_bytes(edit out, frames.torn_line) }

@@ -5,6 +5,7 @@
 // block, to the microsecond.
 import random
 import ./bus_clock { Tick, ticks }
+import ./cycle_choice
 import ./cycles { Cycle, Slot, max_gap }
 import ./gap_samples
 import ./recording { Recording, Table, Time }
@@ -46,13 +47,13 @@ pub fn fit(candidates: [Cycle], frames: Recording, gaps: [i32]) -> Fit? {
 
   rounded_gaps = gap_samples.short_gaps(rounded.times)
   tried = orders.map(cycle => on_tick(cycle, tick, cycle.slack))
-  (rough, first_try) = try schedule.best_of(tried, rounded, rounded_gaps)
+  (rough, first_try) = try cycle_choice.best_of(tried, rounded, rounded_gaps)
   round = refitted(rough, first_try.codes, rounded.times)
 
   starts = whole_laps(types_of(round), frames.order)
   rhythms = rhythm.find(starts, round.slots.size, rounded.times, tick)
   choices = cycles_for(rhythms, round, rounded, rounded_gaps)
-  (cycle, aligned) = try schedule.best_of(choices, rounded, rounded_gaps)
+  (cycle, aligned) = try cycle_choice.best_of(choices, rounded, rounded_gaps)
 
   look = if rhythms.first() is some(shortest) {
     look_of(cycle, shortest, round.slots.size, frames.times)

@@ -201,6 +201,11 @@ pub data Alignment { codes: Series, bits: Int }
 const slot_bits = 24
 const step_bits = 12
 
+// The most bits that an alignment has if all but so many frames are in turn and exactly on time.
+pub fn most_bits(cycle: Cycle, surprises: Int) -> Int {
+  slot_bits * cycle.slots.size + surprises * (step_bits + 64)
+}
+
 // The slot that's next in turn after so many frames' steps.
 spec fn next_after(codes: Series, slot_count: Int, frames: Int) -> Int {
   if frames <= 0 or slot_count <= 0 { return 0 }
@@ -227,43 +232,6 @@ spec fn are_well_placed(cycle: Cycle, frames: Recording, codes: Series, count: I
     codes.number(i - 1) == extra_code
       or is_well_placed(cycle, frames, i, next_after(codes, cycle.slots.size, i), codes.number(i))
   }
-}
-
-// The cycle that takes the fewest bits, or the first of those that do.
-pub fn best_of(candidates: [Cycle], frames: Recording, gaps: [i32]) -> (Cycle, Alignment)? {
-  proved require gap_samples.are_gaps(gaps, frames.times)
-
-  var best: (Cycle, Alignment)? = none, fewest_bits = Int.max_value()
-  for cycle in candidates {
-    aligned = align(cycle, frames, gaps, fewest_bits) else continue
-    fewest_bits = aligned.bits
-    best = (cycle, aligned)
-  }
-
-  best
-}
-
-// The first cycle with no jitter that has every frame in turn, apart from one extra.
-pub fn exact_but_for_an_extra(
-  candidates: [Cycle],
-  frames: Recording,
-  gaps: [i32],
-) -> (Cycle, Alignment)? {
-  proved require gap_samples.are_gaps(gaps, frames.times)
-
-  for cycle in candidates {
-    if cycle.slack > 0 { continue }
-
-    // Only the first frame and the extra have a step and a time to pay for.
-    budget = slot_bits * cycle.slots.size + 2 * (step_bits + 64) + 1
-    aligned = align(cycle, frames, gaps, budget) else continue
-    polls = aligned.codes.small.filter(code => code != extra_code)
-    if polls.size + 1 == frames.order.size and polls[1..].all(code => code == 0) {
-      return (cycle, aligned)
-    }
-  }
-
-  none
 }
 
 // Returns none if the bits would reach `budget`. `gaps` are the frames' `short_gaps`.

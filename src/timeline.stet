@@ -11,7 +11,6 @@ import ./cycles { Cycle, Slot }
 import ./departures { Coded }
 import ./gap_samples { max_short_gap }
 import ./recording { Recording, Table, Time }
-import ./rounding
 import ./schedule { each_stretch, extra_code, max_stretch, step_of }
 import ./series { Cursor, Series, escape }
 import ./wire { Malformed }
@@ -36,94 +35,13 @@ pub data Timeline {
   tick: Tick = 1,
 }
 
-pub fn discover(frames: Recording) -> Timeline {
-  spec without = encode_without_cycle(frames, gap_samples.short_gaps(frames.times))
-
-  // A cycle is only kept if the same frames really take more bytes without it.
-  claim result == without
-    or (result.spared == without.bytes.size and result.bytes.size < result.spared)
-
-  gaps = gap_samples.short_gaps(frames.times)
-  best = with_best_cycle(frames, gaps)
-  without_cycle = encode_without_cycle(frames, gaps)
-  with_cycle = best else return without_cycle
-  keep_if_it_pays(Timeline { ..with_cycle, spared: without_cycle.bytes.size }, without_cycle)
-}
-
-fn keep_if_it_pays(take with_cycle: Timeline, take without: Timeline) -> Timeline {
-  claim result
-    == if (old with_cycle).bytes.size < (old without).bytes.size {
-      old with_cycle
-    } else {
-      old without
-    }
-
-  if with_cycle.bytes.size < without.bytes.size { with_cycle } else { without }
-}
-
-fn with_best_cycle(frames: Recording, gaps: [i32]) -> Timeline? {
-  proved require gap_samples.are_gaps(gaps, frames.times)
-
-  candidates = cycles.candidates(frames, gaps)
-  found = try as_rounded_or_exact(candidates, frames, gaps)
-  if found.missed_polls == 0 and (found.tick == 1 or found.extra_frames > 0) { return found }
-
-  // One extra frame can make an exact bus seem rounded. Or it can tip a close choice to part of the
-  // cycle, whose rarer types then seem missed.
-  tried = candidates + cycles.exact_in_halves(frames, gaps)
-  (cycle, aligned) = schedule.exact_but_for_an_extra(tried, frames, gaps) else return found
-  encode_cycle(cycle, aligned.codes, frames)
-}
-
-// Only the times say whether they were rounded, so both readings of them may be tried.
-fn as_rounded_or_exact(candidates: [Cycle], frames: Recording, gaps: [i32]) -> Timeline? {
-  proved require gap_samples.are_gaps(gaps, frames.times)
-
-  fit = rounding.fit(candidates, frames, gaps) else return as_exact(candidates, frames, gaps)
-  rounded = encode_cycle(fit.cycle, fit.aligned.codes, frames)
-
-  // The rounding's own pattern may be smaller to code as a longer cycle, but it isn't the bus's.
-  if fit.look is :steady and not fit.can_hide_missed_polls() { return rounded }
-
-  // A poor cycle mustn't be kept for what the tick alone saves.
-  is_poor = fit.aligned.bits > frames.order.size
-  if is_poor and rounded.bytes.size >= size_without_cycle(frames, fit.cycle.tick) {
-    return as_exact(candidates, frames, gaps)
-  }
-
-  exact = as_exact(candidates, frames, gaps) else return rounded
-
-  // A few bytes aren't worth a worse count of missed polls.
-  is_better = if fit.can_hide_missed_polls() {
-    2 * rounded.bytes.size < exact.bytes.size
-  } else if fit.look is :exact and rounded.missed_polls > exact.missed_polls {
-    false
-  } else {
-    rounded.bytes.size < exact.bytes.size or 2 * rounded.missed_polls < exact.missed_polls
-  }
-
-  if is_better { rounded } else { exact }
-}
-
-fn as_exact(candidates: [Cycle], frames: Recording, gaps: [i32]) -> Timeline? {
-  proved require gap_samples.are_gaps(gaps, frames.times)
-
-  (cycle, aligned) = try schedule.best_of(candidates, frames, gaps)
-  encode_cycle(cycle, aligned.codes, frames)
-}
-
-fn encode_cycle(cycle: Cycle, codes: Series, frames: Recording) -> Timeline {
+// `codes` has each frame's step through the cycle.
+pub fn encode_cycle(cycle: Cycle, codes: Series, frames: Recording) -> Timeline {
   Timeline { ..encode(cycle.slots, codes, frames, cycle.tick), spacing: cycle.spacing }
 }
 
-// What it would be if the times were counted in ticks.
-fn size_without_cycle(frames: Recording, tick: Tick) -> Int {
-  in_ticks = Recording { order: frames.order, times: frames.times.map(time => time / tick) }
-  encode_without_cycle(in_ticks, gap_samples.short_gaps(in_ticks.times)).bytes.size
-}
-
 // Every frame is then an extra.
-simd fn encode_without_cycle(frames: Recording, gaps: [i32]) -> Timeline {
+pub simd fn encode_without_cycle(frames: Recording, gaps: [i32]) -> Timeline {
   (order, times) = (frames.order[..], frames.times[..])
   var out = List<u8>()
   wire.put_number(edit out, 0)

@@ -1,4 +1,6 @@
 import random
+import ./cycle_choice
+import ./gap_samples
 import ./helpers { Poll, evenly_polled, polls_of, rounded_down, recording_of, with_timeout }
 
 fn expect_to_come_back(frames: Recording, found: Timeline) {
@@ -12,9 +14,9 @@ fn expect_to_come_back(frames: Recording, found: Timeline) {
 }
 
 // Checks that the frames come back.
-fn timeline_of(polls: [Poll]) -> Timeline {
+pub fn timeline_of(polls: [Poll]) -> Timeline {
   frames = recording_of(polls)
-  found = discover(frames)
+  found = cycle_choice.discover(frames)
   expect_to_come_back(frames, found)
   found
 }
@@ -284,13 +286,6 @@ test "three bits of jitter cost little more, whether or not it adds up" {
   }
 }
 
-test "a cycle that doesn't pay for itself isn't kept" {
-  polls = polls_of([(1, 0)], 4)
-  frames = recording_of(polls)
-  expect cycles.candidates(frames, gap_samples.short_gaps(frames.times)).size == 1
-  expect timeline_of(polls).slots == []
-}
-
 test "heavy jitter doesn't make a missed poll look like many" {
   var cycle: List<(u16, Int)> = [(9, 1_000)], rng = random.new(1), polls = List<Poll>()
   for _ in 0..10 { cycle.extend([(1, 1_000), (2, 1_000), (3, 1_000)]) }
@@ -541,17 +536,6 @@ test "equal rounds with a rest between them are one cycle on rounded times too" 
   wait = if types == 1 { 0 } else { rng.below(2 * tick) }
   polls = with_timeout(all, rng.between(cycle.size, all.size - cycle.size), wait)
   expect_steady(polls, tick, cycle.size, cycle.sum(((_, each_gap)) => each_gap), missed: 1)
-}
-
-test "an exact bus in round numbers keeps a rhythm that rounding couldn't give" {
-  gaps: List<Int> =
-    each([3_000, 5_000], [4_000, 4_000, 5_000, 5_000], [1_000, 2_000, 5_000], [1_000, 2_000])
-  polls = with_timeout(polls_of(gaps.map(gap => (u16(1), gap)), 1_000), 701, 0)
-  frames = recording_of(polls)
-  short_gaps = gap_samples.short_gaps(frames.times)
-  found = timeline_of(polls)
-  expect found.slots.size == gaps.size and found.missed_polls == 1
-  expect found.bytes == as_exact(cycles.candidates(frames, short_gaps), frames, short_gaps)?.bytes
 }
 
 test "an exact bus that polls one type each millisecond still has its missed polls counted" {
