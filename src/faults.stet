@@ -1,7 +1,7 @@
 // Finds the frames at which the bus went wrong, from what a block already holds.
 import ./block { Contents }
 import ./fields { Field }
-import ./misses
+import ./missed_polls
 import ./recording { FrameType, Recording, Time }
 import ./report { field_name, hex, type_name }
 import ./rules { Exception }
@@ -57,8 +57,8 @@ fn add_cycle_faults(edit faults: List<Fault>, contents: Contents, positions: [Li
   // With no cycle, every frame is coded as an extra, but the list counts none.
   if slots.is_empty() { return }
 
-  skips = schedule.missed_polls(slots, codes, frames.times)
-  for absence in misses.absences(slots, skips, positions) {
+  skips = missed_polls.find(slots, codes, frames.times)
+  for absence in missed_polls.absences(slots, skips, positions) {
     faults.push(fault_at(frames, absence.frame, absence.index, :missed(absence.polls)))
   }
 

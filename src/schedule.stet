@@ -76,11 +76,17 @@ spec fn are_places(places: [Int], slots: [Slot], index: u32) -> Bool {
 }
 
 // offsets[i] is the sum of the first i gaps. A frame is on time if it's within `slack` of its slot.
-type Schedule { slots: List<Slot>, offsets: List<Int>, slack: Int, is_rounded: Bool, next: Size }
+pub type Schedule {
+  slots: List<Slot>,
+  offsets: List<Int>,
+  slack: Int,
+  is_rounded: Bool,
+  pub readonly next: Size,
+}
   claim @offsets.size == @slots.size + 1
   claim every count, total in @offsets { total == offset(@slots, count) }
 
-fn Schedule.new(take slots: List<Slot>, slack: Int = 0, is_rounded: Bool = false) -> Schedule {
+pub fn Schedule.new(take slots: List<Slot>, slack: Int = 0, is_rounded: Bool = false) -> Schedule {
   claim result.slots == old slots and result.slack == slack and result.next == 0
   claim result.is_rounded == is_rounded
 
@@ -94,7 +100,7 @@ fn Schedule.period(self) -> Int { @offsets[@slots.size] }
 
 // Fills a slot, and returns its type's index and how long after the last filled slot it's due. That
 // wraps around as all predictions of time do.
-inline fn Schedule.advance(edit self, skipped: Size) -> (u32, u64) {
+pub inline fn Schedule.advance(edit self, skipped: Size) -> (u32, u64) {
   spec number = old @next + skipped
   claim @slots == old @slots and @slack == old @slack and @is_rounded == old @is_rounded
   claim @slots.size > 0 and @next == (number + 1) % @slots.size
@@ -118,41 +124,6 @@ inline fn Schedule.advance(edit self, skipped: Size) -> (u32, u64) {
 
 fn Schedule.after(self, at: Size) -> Size {
   if at + 1 == @slots.size { 0 } else { at + 1 }
-}
-
-// So many polls, from the one in `first_slot` on, were missed before the frame at this position.
-pub data Skip { frame: Size, first_slot: Size, count: Size }
-
-pub fn count_missed(slots: [Slot], codes: Series, times: [Time]) -> i128 {
-  missed_polls(slots, codes, times).sum(skip => i128(skip.count))
-}
-
-// The slots that the frames' steps skip. The first step only says where in the cycle the block
-// begins. Nor does it count if a step passes more slots than there are types, in under half of
-// their time: that's only finding the right round again, after the bus has slipped or restarted.
-pub fn missed_polls(slots: [Slot], codes: Series, times: [Time]) -> List<Skip> {
-  type_count = Set.of(slots.map(slot => slot.index)).size
-  var schedule = Schedule(slots), missed = List<Skip>(), last_filled: Time? = none, done = 0
-  codes.each_nonzero((at, code) => {
-    if at > done {
-      _ = schedule.advance(at - done - 1)
-      last_filled = times[at - 1]
-    }
-
-    done = at + 1
-    if step_of(code) is some(:skip(count)) {
-      first_slot = schedule.next
-      (_, wait) = schedule.advance(count)
-      if last_filled is some(time)
-          and (count <= type_count or u64(gap_between(time, times[at])) >= wait / 2) {
-        missed.push(Skip { frame: at, first_slot, count })
-      }
-
-      last_filled = times[at]
-    }
-  })
-
-  missed
 }
 
 pub const max_stretch = 512

@@ -10,6 +10,7 @@ import ./bus_clock { BusClock, Tick, Tracking, max_smoothing, max_tolerance, tic
 import ./cycles { Cycle, Slot }
 import ./departures { Coded }
 import ./gap_samples { max_short_gap }
+import ./missed_polls
 import ./recording { Recording, Table, Time }
 import ./schedule { each_stretch, extra_code, max_stretch, step_of }
 import ./series { Cursor, Series, escape }
@@ -95,8 +96,8 @@ simd fn encode(slots: [Slot], codes: Series, frames: Recording, tick: Tick = 1) 
     wire.put_bytes(edit out, departures.encode(remainders))
   }
 
-  missed_polls = schedule.count_missed(slots, codes, frames.times)
-  Timeline { slots, missed_polls, extra_frames: extra_types.small.size, bytes: out, tick }
+  missed = missed_polls.total(slots, codes, frames.times)
+  Timeline { slots, missed_polls: missed, extra_frames: extra_types.small.size, bytes: out, tick }
 }
 
 // Codes those of the first frames' times, in ticks, that fill a slot. Each type has a series of its

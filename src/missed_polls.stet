@@ -1,6 +1,43 @@
-// Says whose polls were missed, where a block's steps only say how many slots were skipped.
-import ./cycles { Slot }
-import ./schedule { Skip }
+// Decides which of the slots that a block's frames skip count as missed polls, and whose they are.
+import ./cycles { Slot, gap_between }
+import ./recording { Time }
+import ./schedule { Schedule, step_of }
+import ./series { Series }
+
+// So many polls, from the one in `first_slot` on, were missed before the frame at this position.
+pub data Skip { frame: Size, first_slot: Size, count: Size }
+
+pub fn total(slots: [Slot], codes: Series, times: [Time]) -> i128 {
+  find(slots, codes, times).sum(skip => i128(skip.count))
+}
+
+// The slots that the frames' steps skip. The first step only says where in the cycle the block
+// begins. Nor does it count if a step passes more slots than there are types, in under half of
+// their time: that's only finding the right round again, after the bus has slipped or restarted.
+pub fn find(slots: [Slot], codes: Series, times: [Time]) -> List<Skip> {
+  type_count = Set.of(slots.map(slot => slot.index)).size
+  var schedule = Schedule(slots), missed = List<Skip>(), last_filled: Time? = none, done = 0
+  codes.each_nonzero((at, code) => {
+    if at > done {
+      _ = schedule.advance(at - done - 1)
+      last_filled = times[at - 1]
+    }
+
+    done = at + 1
+    if step_of(code) is some(:skip(count)) {
+      first_slot = schedule.next
+      (_, wait) = schedule.advance(count)
+      if last_filled is some(time)
+          and (count <= type_count or u64(gap_between(time, times[at])) >= wait / 2) {
+        missed.push(Skip { frame: at, first_slot, count })
+      }
+
+      last_filled = times[at]
+    }
+  })
+
+  missed
+}
 
 // The type with this index missed so many polls with no frame of its own between them. `frame` is
 // the next polled frame after the first.
