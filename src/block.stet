@@ -110,7 +110,7 @@ fn unpacks_to(packed: [u8], frames: Recording, text: Fingerprint) -> Bool {
 pub fn unpack(packed: [u8]) -> Recording fails Malformed { read(packed).frames }
 
 // A block's frames, and what they were predicted by. `rules` has those of each table.
-pub data Contents { frames: Recording, rules: List<List<Rule>>, steps: timeline.Steps }
+pub data Contents { frames: Recording, rules: List<List<Rule>>, placements: timeline.Placements }
 
 pub fn read(packed: [u8]) -> Contents fails Malformed {
   var input = wire.Reader(packed), frames = Recording {}
@@ -119,7 +119,7 @@ pub fn read(packed: [u8]) -> Contents fails Malformed {
   count = counts.sum(each => Int(each))
   frames.order.reserve_exact(count)
   frames.times.reserve_exact(count)
-  steps = timeline.read(edit input, counts, (order, times) => {
+  placements = timeline.read(edit input, counts, (order, times) => {
     frames.order.extend(order)
     frames.times.extend(times)
   })
@@ -130,7 +130,7 @@ pub fn read(packed: [u8]) -> Contents fails Malformed {
   }
 
   if input.remaining() > 0 { fail Malformed {} }
-  Contents { frames, rules: kept, steps }
+  Contents { frames, rules: kept, placements }
 }
 
 // Passes each table to `keep`, and returns how many frames each has, and its rules.

@@ -3,9 +3,10 @@
 import ./bus_clock { Tick }
 import ./cycles { Cycle }
 import ./gap_samples
+import ./placements { extra_code }
 import ./recording { Recording }
 import ./rounding
-import ./schedule { Alignment, extra_code }
+import ./schedule { Alignment }
 import ./timeline { Timeline, encode_cycle, encode_without_cycle }
 
 pub fn discover(frames: Recording) -> Timeline {
@@ -92,7 +93,7 @@ fn as_exact_but_for_an_extra(candidates: [Cycle], frames: Recording, gaps: [i32]
   for cycle in candidates {
     if cycle.slack > 0 { continue }
 
-    // Only the first frame and the extra have a step and a time to pay for.
+    // Only the first frame and the extra have a placement and a time to pay for.
     budget = schedule.most_bits(cycle, surprises: 2) + 1
     aligned = schedule.align(cycle, frames, gaps, budget) else continue
     polls = aligned.codes.small.filter(code => code != extra_code)

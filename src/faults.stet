@@ -2,13 +2,13 @@
 import ./block { Contents }
 import ./fields { Field }
 import ./missed_polls
+import ./placements { extra_code }
 import ./recording { FrameType, Recording, Time }
 import ./report { field_name, hex, type_name }
 import ./rules { Exception }
-import ./schedule
 import ./selection { Microseconds, Selection }
 import ./silences { Silence }
-import ./timeline { Steps }
+import ./timeline { Placements }
 
 // `frame` is a position in its block, and `time` is that frame's.
 pub data Fault { frame: Size, time: Time, frame_type: FrameType, kind: Kind }
@@ -52,7 +52,7 @@ fn arranged(take faults: List<Fault>, selection: Selection) -> List<Fault> {
 
 fn add_cycle_faults(edit faults: List<Fault>, contents: Contents, positions: [List<u32>]) {
   frames = contents.frames
-  Steps { slots, codes } = contents.steps
+  Placements { slots, codes } = contents.placements
 
   // With no cycle, every frame is coded as an extra, but the list counts none.
   if slots.is_empty() { return }
@@ -63,7 +63,7 @@ fn add_cycle_faults(edit faults: List<Fault>, contents: Contents, positions: [Li
   }
 
   codes.each_nonzero((at, code) => {
-    if code == schedule.extra_code { faults.push(fault_at(frames, at, frames.order[at], :extra)) }
+    if code == extra_code { faults.push(fault_at(frames, at, frames.order[at], :extra)) }
   })
 }
 

@@ -1,7 +1,8 @@
 // Decides which of the slots that a block's frames skip count as missed polls, and whose they are.
 import ./cycles { Slot, gap_between }
+import ./placements { placement_of }
 import ./recording { Time }
-import ./schedule { Schedule, step_of }
+import ./schedule { Schedule }
 import ./series { Series }
 
 // So many polls, from the one in `first_slot` on, were missed before the frame at this position.
@@ -11,8 +12,8 @@ pub fn total(slots: [Slot], codes: Series, times: [Time]) -> i128 {
   find(slots, codes, times).sum(skip => i128(skip.count))
 }
 
-// The slots that the frames' steps skip. The first step only says where in the cycle the block
-// begins. Nor does it count if a step passes more slots than there are types, in under half of
+// The slots that the frames skip. The first frame's skip only says where in the cycle the block
+// begins. Nor does a skip count if it passes more slots than there are types, in under half of
 // their time: that's only finding the right round again, after the bus has slipped or restarted.
 pub fn find(slots: [Slot], codes: Series, times: [Time]) -> List<Skip> {
   type_count = Set.of(slots.map(slot => slot.index)).size
@@ -24,7 +25,7 @@ pub fn find(slots: [Slot], codes: Series, times: [Time]) -> List<Skip> {
     }
 
     done = at + 1
-    if step_of(code) is some(:skip(count)) {
+    if placement_of(code) is some(:skip(count)) {
       first_slot = schedule.next
       (_, wait) = schedule.advance(count)
       if last_filled is some(time)

@@ -8,9 +8,10 @@ import ./bus_clock { Tick, ticks }
 import ./cycle_choice
 import ./cycles { Cycle, Slot, max_gap }
 import ./gap_samples
+import ./placements { extra_code, placement_of }
 import ./recording { Recording, Table, Time }
 import ./rhythm { Rhythm }
-import ./schedule { Alignment, extra_code, step_of }
+import ./schedule { Alignment }
 import ./series { Cursor, Series }
 
 // A tick is judged by this many times, of which three in four have to be on it.
@@ -172,10 +173,10 @@ data Run { start: Int, slot: Int, more: Int = 0 }
 fn runs_in(cycle: Cycle, codes: Series, times: [Time]) -> List<Run> {
   // Leaving out the longest of the usual gaps would make the period too short.
   leeway = cycle.slack + cycle.tick / 2
-  var runs = List<Run>(), steps = Cursor(codes), next = 0
+  var runs = List<Run>(), cursor = Cursor(codes), next = 0
   for at, time in times {
-    code = steps.next() else panic("each frame has a step")
-    some(:skip(skipped)) = step_of(code) else continue
+    code = cursor.next() else panic("each frame has a placement")
+    some(:skip(skipped)) = placement_of(code) else continue
     slot = if skipped == 0 { next } else { (next + skipped) % cycle.slots.size }
     next = if slot + 1 == cycle.slots.size { 0 } else { slot + 1 }
 
@@ -201,7 +202,7 @@ inline fn Run.each_gap(self, lap: Size, times: [Time], visit: fn(Int, F64)) {
   }
 }
 
-// The cycle with the gaps that fit the frames best, given their steps through it.
+// The cycle with the gaps that fit the frames best, given their placements in it.
 fn refitted(cycle: Cycle, codes: Series, times: [Time]) -> Cycle {
   (runs, lap) = (runs_in(cycle, codes, times), cycle.slots.size)
   var totals = List.filled(lap, 0.0), counts = List.filled(lap, 0)

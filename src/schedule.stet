@@ -1,36 +1,15 @@
 // Lines a recording's frames up with the slots of a cycle.
 //
 // Each frame is placed from the last one that filled a slot, and never by counting from the start.
-// So a missed poll is one step that skips a slot, and the frames after it are as predicted.
-part rounded_steps, proofs/schedule
+// So a missed poll is one skip, and the frames after it are as predicted.
+part rounded_slots, proofs/schedule
 
 import ./cycles { Cycle, Mark, Slot, gap_between }
 import ./departures
 import ./gap_samples { max_short_gap }
+import ./placements { Placement, code_of, extra_code, placement_of }
 import ./recording { Recording, Table, Time }
 import ./series { Cursor, Series, end_of_zeros, escape }
-
-// A frame fills a slot, after skipping this many, or is an extra that leaves the cycle where it
-// was.
-pub type Step = skip(Size) | extra
-
-// A step's code is 0 if the frame is next in turn.
-pub const extra_code: u64 = 1
-
-fn code_of(step: Step) -> u64 {
-  claim step_of(result) == step
-
-  match step {
-    :skip(0) => 0
-    :extra => extra_code
-    :skip(count) => u64(count) + 1
-  }
-}
-
-pub fn step_of(code: u64) -> Step? {
-  if code == 0 { return :skip(0) }
-  if code == extra_code { :extra } else { :skip(try Size.of(code - 1)) }
-}
 
 // The sum of the first so many gaps.
 spec fn offset(slots: [Slot], count: Int) -> Int {
@@ -128,7 +107,7 @@ fn Schedule.after(self, at: Size) -> Size {
 
 pub const max_stretch = 512
 
-// Follows the first `count` of the frames' steps through a cycle, a stretch of frames at a time.
+// Follows the first `count` of the frames through a cycle, a stretch of frames at a time.
 // `visit` gets the first one's position, the time for any slots that it skipped, and the slots that
 // they fill. An extra frame is a stretch by itself, with no slots.
 pub inline fn each_stretch<E>(
@@ -143,7 +122,7 @@ pub inline fn each_stretch<E>(
     code = if codes.small[at] < escape { u64(codes.small[at]) } else { codes.large[larges] }
     larges += Int(codes.small[at] == escape)
     var first = 0, size = 0, skipped_time = u64(0)
-    if (step_of(code) else panic("codes are checked as they're read")) is :skip(skipped) {
+    if (placement_of(code) else panic("codes are checked as they're read")) is :skip(skipped) {
       (_, wait) = schedule.advance(skipped)
       first = if schedule.next == 0 { slots.size - 1 } else { schedule.next - 1 }
       skipped_time = wait -% u64(slots[first].gap)
@@ -164,20 +143,20 @@ const lookahead = 256
 // Their types are compared for at least a lap, since nothing less may show which round it is.
 fn types_compared(lap: Size) -> Size { max(lap, lookahead) }
 
-// `codes` has each frame's step, and `bits` is a rough size for the cycle and the departures from
-// it.
+// `codes` has each frame's placement, and `bits` is a rough size for the cycle and the departures
+// from it.
 pub data Alignment { codes: Series, bits: Int }
 
 // Roughly what it takes to describe a slot, and to code a frame that's out of turn.
 const slot_bits = 24
-const step_bits = 12
+const placement_bits = 12
 
 // The most bits that an alignment has if all but so many frames are in turn and exactly on time.
 pub fn most_bits(cycle: Cycle, surprises: Int) -> Int {
-  slot_bits * cycle.slots.size + surprises * (step_bits + 64)
+  slot_bits * cycle.slots.size + surprises * (placement_bits + 64)
 }
 
-// The slot that's next in turn after so many frames' steps.
+// The slot that's next in turn after so many frames.
 spec fn next_after(codes: Series, slot_count: Int, frames: Int) -> Int {
   if frames <= 0 or slot_count <= 0 { return 0 }
   next = next_after(codes, slot_count, frames - 1)
@@ -185,7 +164,7 @@ spec fn next_after(codes: Series, slot_count: Int, frames: Int) -> Int {
   if code == extra_code { next } else { (next + max(code, 1)) % slot_count }
 }
 
-// If frame i is on time for some slot, counting from the frame before it, then its step is to that
+// If frame i is on time for some slot, counting from the frame before it, then it's placed in that
 // slot.
 spec fn is_well_placed(cycle: Cycle, frames: Recording, i: Int, next: Int, code: u64) -> Bool {
   opaque
@@ -193,7 +172,7 @@ spec fn is_well_placed(cycle: Cycle, frames: Recording, i: Int, next: Int, code:
   0 < i < min(frames.order.size, frames.times.size) and every missed: Size {
     elapsed = gap_between(frames.times[i - 1], frames.times[i])
     if is_on_time(cycle.slots, cycle.slack, next, missed, frames.order[i], elapsed) {
-      step_of(code) == :skip(missed)
+      placement_of(code) == :skip(missed)
     }
   }
 }
@@ -210,8 +189,8 @@ pub fn align(cycle: Cycle, frames: Recording, gaps: [i32], budget: Int) -> Align
   require frames.times.size == frames.order.size, cycle.slots.size > 0
   proved require gap_samples.are_gaps(gaps, frames.times)
 
-  // Missed polls are one step, at the frame after them, and every frame that's on time after that
-  // is simply next in turn. Rounded times can't settle that alone (rounded_steps.stet).
+  // Missed polls are one skip, at the frame after them, and every frame that's on time after that
+  // is simply next in turn. Rounded times can't settle that alone (rounded_slots.stet).
   claim if result is some(aligned)
       and cycle.tick == 1
       and is_well_spaced(cycle.slots, cycle.slack) {
@@ -246,7 +225,7 @@ fn earliest_mark(cycle: Cycle, frames: Recording, budget: Int) -> Mark? {
 
   var codes = Cursor(aligned.codes), earliest = mark, slot = mark.slot + 1
   for frame in reverse 0..=mark.frame {
-    if step_of(codes.next() else panic("each frame has a step")) is some(:skip(count)) {
+    if placement_of(codes.next() else panic("each frame has a placement")) is some(:skip(count)) {
       slot = (slot - 1 - count).floor_mod(size)
       earliest = Mark { frame, slot }
     }
@@ -287,17 +266,18 @@ fn align_from(
       are_well_placed(cycle, frames, codes, i)
     }
 
-    step = schedule.step_for(places[frames.order[i]], expected.types, frames, i, last_filled, start)
+    placement =
+      schedule.place(places[frames.order[i]], expected.types, frames, i, last_filled, start)
     spec (earlier, next) = (codes, schedule.next)
-    wait = if step is :skip(count) { schedule.advance(count).1 } else { 0 }
+    wait = if placement is :skip(count) { schedule.advance(count).1 } else { 0 }
     due = u64(last_filled else 0) +% wait
-    bits += schedule.error_bits(step, due, frames.times[i])
-    if step != :skip(0) {
-      bits += step_bits
-      codes.set(i, code_of(step))
+    bits += schedule.error_bits(placement, due, frames.times[i])
+    if placement != :skip(0) {
+      bits += placement_bits
+      codes.set(i, code_of(placement))
     }
 
-    prove step_of(codes.number(i)) == step
+    prove placement_of(codes.number(i)) == placement
     proof {
       if cycle.tick == 1
           and is_well_spaced(cycle.slots, cycle.slack)
@@ -308,11 +288,11 @@ fn align_from(
         }
       }
 
-      one_more_step(cycle, frames, earlier, codes, i)
+      one_more_placement(cycle, frames, earlier, codes, i)
     }
 
     i += 1
-    if step != :extra {
+    if placement != :extra {
       (count, error_bits) = expected.count_on_time(schedule.next, frames.order[i..], gaps[i..])
       proof a_run_in_turn(cycle, frames, gaps, codes, i, count, schedule.next)
       schedule.next = (schedule.next + count) % cycle.slots.size
@@ -328,9 +308,9 @@ fn align_from(
 }
 
 // Errors from rounding are left out, since the clock predicts them.
-inline fn Schedule.error_bits(self, step: Step, due: u64, time: Time) -> Int {
+inline fn Schedule.error_bits(self, placement: Placement, due: u64, time: Time) -> Int {
   departure = departures.between(due, u64(time), u64.max_value())
-  is_rounding = @is_rounded and step != :extra and departure / 2 <= u64(@slack)
+  is_rounding = @is_rounded and placement != :extra and departure / 2 <= u64(@slack)
   if is_rounding { 0 } else { departure.bit_width() }
 }
 
@@ -462,7 +442,7 @@ simd fn Timetable.count_on_time(self, start: Size, order: [u32], gaps: [i32]) ->
 }
 
 // `places` are the slots of frame `current`'s type, and `types` are a timetable's.
-inline fn Schedule.step_for(
+inline fn Schedule.place(
   self,
   places: [Int],
   types: [u32],
@@ -470,7 +450,7 @@ inline fn Schedule.step_for(
   current: Int,
   last_filled: Time?,
   start: Mark,
-) -> Step {
+) -> Placement {
   proved require 0 <= current < frames.order.size
 
   // However many polls were just missed, a frame that's on time gets its own slot.
@@ -514,7 +494,9 @@ inline fn Schedule.step_for(
   }
 
   if @is_rounded {
-    if @step_by_rounded_time(places, types, frames, current, elapsed) is some(step) { return step }
+    if @place_by_rounded_time(places, types, frames, current, elapsed) is some(placement) {
+      return placement
+    }
   } else if @carries_on_without(places, types, frames, current, elapsed) {
     return :extra
   } else if @skip_by_time(places, elapsed) is some(count) {

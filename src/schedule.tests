@@ -16,39 +16,44 @@ fn plain_alignment(polled: Cycle, frames: Recording) -> Alignment {
   )
   for i, index in frames.order {
     places = List.filled_by(polled.slots.size, at => at).filter(at => types[at] == index)
-    step = schedule.step_for(places, types, frames, i, last_filled, polled.mark)
-    wait = if step is :skip(count) { schedule.advance(count).1 } else { 0 }
+    placement = schedule.place(places, types, frames, i, last_filled, polled.mark)
+    wait = if placement is :skip(count) { schedule.advance(count).1 } else { 0 }
     error =
       departures.between(u64(last_filled else 0) +% wait, u64(frames.times[i]), u64.max_value())
-    is_rounding = polled.tick > 1 and step != :extra and error <= u64(2 * polled.slack + 1)
+    is_rounding = polled.tick > 1 and placement != :extra and error <= u64(2 * polled.slack + 1)
     if not is_rounding { found.bits += error.bit_width() }
-    if step != :skip(0) { found.bits += step_bits }
-    found.codes.push(code_of(step))
-    if step != :extra { last_filled = frames.times[i] }
+    if placement != :skip(0) { found.bits += placement_bits }
+    found.codes.push(code_of(placement))
+    if placement != :extra { last_filled = frames.times[i] }
   }
 
   found
 }
 
-fn steps_for(polled: Cycle, polls: [Poll]) -> List<(Int, Step)> {
+fn placements_for(polled: Cycle, polls: [Poll]) -> List<(Int, Placement)> {
   frames = recording_of(polls)
   plain = plain_alignment(polled, frames)
   expect align(polled, frames, short_gaps(frames.times), plain.bits + 1) == plain
   expect align(polled, frames, short_gaps(frames.times), plain.bits) is none
 
-  var found = List<(Int, Step)>()
-  plain.codes.each_nonzero((at, code) => found.push((at, step_of(code) else panic("it's a step"))))
+  var found = List<(Int, Placement)>()
+  plain.codes.each_nonzero(
+    (at, code) => found.push((at, placement_of(code) else panic("it's a placement")))
+  )
   found
 }
 
 // Each frame that isn't simply next in turn, by its position.
-fn surprises(polls: [Poll]) -> List<(Int, Step)> {
-  steps_for(Cycle { slots: cycle.map(((index, gap)) => Slot { index, gap }), slack: 20 }, polls)
+fn surprises(polls: [Poll]) -> List<(Int, Placement)> {
+  placements_for(
+    Cycle { slots: cycle.map(((index, gap)) => Slot { index, gap }), slack: 20 },
+    polls,
+  )
 }
 
 expect surprises(steady) == []
 
-test "a run of missed polls is one step, even if it's longer than the cycle" {
+test "a run of missed polls is one skip, even if it's longer than the cycle" {
   (at, missed) = (each(5..10), each(1..=12))
   expect surprises(steady[..at] + steady[at + missed..]) == [(at, :skip(missed))]
 }
@@ -64,10 +69,11 @@ test "after a restart at any slot, the order shows which" {
   expect surprises(steady[..7] + resumed).all(((at, _)) => at == 7)
 }
 
-test "a pause of more polls than a step can count is left to the clock" {
+test "a pause of more polls than a skip can count is left to the clock" {
   var slots = List.filled(100_000, Slot { index: 0, gap: 0 })
   slots[0].gap = 1
-  expect steps_for(Cycle { slots }, [Poll { time: 0, id: 0 }, Poll { time: 1 << 40, id: 0 }]) == []
+  expect placements_for(Cycle { slots }, [Poll { time: 0, id: 0 }, Poll { time: 1 << 40, id: 0 }])
+    == []
 }
 
 test "frames are aligned in vectors just as they are one at a time" (seed: Int) {
@@ -84,7 +90,7 @@ test "frames are aligned in vectors just as they are one at a time" (seed: Int) 
     if at > 3 and rng.below(60) == 0 { polls.push(Poll { time: poll.time, id: u16(rng.below(4)) }) }
   }
 
-  _ = steps_for(
+  _ = placements_for(
     Cycle {
       slots: polled.map(((index, gap)) => Slot { index, gap }),
       slack: rng.below(12),
@@ -97,22 +103,22 @@ test "frames are aligned in vectors just as they are one at a time" (seed: Int) 
 // Type 0 is polled three times within a millisecond.
 const crowded: List<(u16, Int)> = [(0, 2_417), (1, 200), (0, 200), (2, 200), (0, 200), (3, 200)]
 
-fn surprises_in_milliseconds(polls: [Poll]) -> List<(Int, Step)> {
+fn surprises_in_milliseconds(polls: [Poll]) -> List<(Int, Placement)> {
   slots = crowded.map(((index, gap)) => Slot { index, gap })
-  steps_for(Cycle { slots, slack: 1_125, tick: 1_000 }, rounded_down(polls, 1_000))
+  placements_for(Cycle { slots, slack: 1_125, tick: 1_000 }, rounded_down(polls, 1_000))
 }
 
-test "on rounded times, a missed poll is one step though the bus waits for it" {
+test "on rounded times, a missed poll is one skip though the bus waits for it" {
   (at, wait) = (each(60..72), each(0, 450, 1_500, 2_500))
   expect surprises_in_milliseconds(with_timeout(polls_of(crowded, 20), at, wait))
     == [(at, :skip(1))]
 }
 
-test "on rounded times, a run of missed polls is one step" {
+test "on rounded times, a run of missed polls is one skip" {
   (polls, at, missed) = (polls_of(crowded, 40), each(60..66), each(2, 5, 6, 7, 60))
   found = surprises_in_milliseconds(polls[..at] + polls[at + missed..])
 
-  // The step comes a frame later if the first one happens to be in turn and on time.
+  // The skip comes a frame later if the first one happens to be in turn and on time.
   expect found == [(at, :skip(missed))] or found == [(at + 1, :skip(missed))]
 }
 
@@ -124,7 +130,7 @@ test "on rounded times, a repeated frame is an extra" {
 test "on rounded times, two missed polls don't make the frame between them an extra" {
   (polls, at) = (polls_of(crowded, 20), each(60..72))
   found = surprises_in_milliseconds(polls[..at] + [polls[at + 1]] + polls[at + 3..])
-  expect found.map(((_, step)) => step) is [:skip(1), :skip(1)] | [:skip(2)]
+  expect found.map(((_, placement)) => placement) is [:skip(1), :skip(1)] | [:skip(2)]
 }
 
 test "on rounded times, whole laps that are missed soon after others still count" {

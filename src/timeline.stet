@@ -1,7 +1,7 @@
 // Codes which type of frame came when, as departures from the polling cycle.
 //
 //   the number of slots, which is 0 if no cycle paid for itself
-//   if there are any: each one's type and gap, how the clock tracks, and each frame's step
+//   if there are any: each one's type and gap, how the clock tracks, and each frame's placement
 //   the extra frames' types, and their times since the frame before
 //   for each type that filled a slot: how far each such frame was from its predicted time
 //   only if the clock has a tick, in which those times are counted: how far past one each frame is
@@ -11,8 +11,9 @@ import ./cycles { Cycle, Slot }
 import ./departures { Coded }
 import ./gap_samples { max_short_gap }
 import ./missed_polls
+import ./placements { extra_code, placement_of }
 import ./recording { Recording, Table, Time }
-import ./schedule { each_stretch, extra_code, max_stretch, step_of }
+import ./schedule { each_stretch, max_stretch }
 import ./series { Cursor, Series, escape }
 import ./wire { Malformed }
 
@@ -36,7 +37,7 @@ pub data Timeline {
   tick: Tick = 1,
 }
 
-// `codes` has each frame's step through the cycle.
+// `codes` has each frame's placement in the cycle.
 pub fn encode_cycle(cycle: Cycle, codes: Series, frames: Recording) -> Timeline {
   Timeline { ..encode(cycle.slots, codes, frames, cycle.tick), spacing: cycle.spacing }
 }
@@ -244,12 +245,12 @@ fn best_tracking(
     else panic("there are choices")
 }
 
-// A block's cycle, and each frame's step through it. With no cycle, there are no slots.
-pub data Steps { slots: List<Slot>, codes: Series }
+// A block's cycle, and each frame's placement in it. With no cycle, there are no slots.
+pub data Placements { slots: List<Slot>, codes: Series }
 
 // Passes `visit` the types' indexes and the times of some frames at a time. `counts` has the number
 // of frames of each type, and no type comes more often than that.
-pub fn read(edit input: wire.Reader, counts: [Size], visit: fn([u32], [Time])) -> Steps
+pub fn read(edit input: wire.Reader, counts: [Size], visit: fn([u32], [Time])) -> Placements
     fails Malformed {
   Parts { slots, tracking, codes, extra_types, extra_delays, lateness, remainders } =
     take read_parts(edit input, counts)
@@ -277,7 +278,7 @@ pub fn read(edit input: wire.Reader, counts: [Size], visit: fn([u32], [Time])) -
     visit(order[..size], times[..size])
   })
 
-  Steps { slots, codes }
+  Placements { slots, codes }
 }
 
 fn to_microseconds(edit times: [Time], tick: Tick, edit remainders: Cursor) fails Malformed {
@@ -393,7 +394,7 @@ simd fn read_parts(edit input: wire.Reader, counts: [Size]) -> Parts fails Malfo
     departures.decode(input.bytes(), count)
   }
 
-  if codes.large.any(code => step_of(code) is none) { fail Malformed {} }
+  if codes.large.any(code => placement_of(code) is none) { fail Malformed {} }
 
   extra_count = codes.small.count(code => code == extra_code)
   types = departures.decode(input.bytes(), extra_count)

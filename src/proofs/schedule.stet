@@ -90,7 +90,7 @@ proof fn turn_is_near(
   }
 }
 
-proof fn one_more_step(
+proof fn one_more_placement(
   cycle: Cycle,
   frames: Recording,
   earlier: Series,

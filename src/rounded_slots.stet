@@ -9,14 +9,14 @@ const min_times_compared = 32
 const laps_around_pause = 16
 
 // Returns none if it's for the order alone to decide.
-fn Schedule.step_by_rounded_time(
+fn Schedule.place_by_rounded_time(
   self,
   places: [Int],
   types: [u32],
   frames: Recording,
   current: Int,
   elapsed: Int,
-) -> Step? {
+) -> Placement? {
   // Whatever its own time says, a frame isn't put in a slot that throws the coming frames off, if
   // one of its type's nearest slots keeps them in step.
   claim if result is some(:skip(skip))
