@@ -1,5 +1,6 @@
-// Places a frame that's out of turn or late, when times are rounded. It can then be on time for
-// several slots, or for a wrong one after a short wait, so the frames around it have to agree.
+// Chooses a slot for a frame that's out of turn or late, when times are rounded. It can then be on
+// time for several slots, or for a wrong one after a short wait, so the frames around it have to
+// agree.
 part of schedule
 
 // The times of at least this many coming frames are compared, if the block has them.
@@ -9,19 +10,19 @@ const min_times_compared = 32
 const laps_around_pause = 16
 
 // Returns none if it's for the order alone to decide.
-fn Schedule.place_by_rounded_time(
+fn Schedule.choose_by_rounded_time(
   self,
   places: [Int],
   types: [u32],
   frames: Recording,
   current: Int,
   elapsed: Int,
-) -> Placement? {
+) -> SlotChoice? {
   // Whatever its own time says, a frame isn't put in a slot that throws the coming frames off, if
   // one of its type's nearest slots keeps them in step.
-  claim if result is some(:skip(skip))
+  claim if result is some(choice)
       and @nearest(places).any(at => @leads_on(@skip_to(at), types, frames, current)) {
-    @leads_on(skip, types, frames, current)
+    @leads_on(choice.skip, types, frames, current)
   }
 
   on_time = @skips_on_time(places, elapsed).filter(skip => {
@@ -29,32 +30,16 @@ fn Schedule.place_by_rounded_time(
   })
 
   if on_time.first_where(skip => @leads_on(skip, types, frames, current)) is some(skip) {
-    return :skip(skip)
+    return SlotChoice { skip, basis: :confirmed }
   }
 
-  if @carries_on_without(places, types, frames, current, elapsed)
-      or @is_too_soon(types, frames, current, elapsed) {
-    return :extra
+  // The bus may have waited.
+  for at in @nearest(places) {
+    skip = @skip_to(at)
+    if @leads_on(skip, types, frames, current) { return SlotChoice { skip, basis: :likely } }
   }
 
-  after_wait = @nearest(places).map(at => @skip_to(at))
-  likeliest = after_wait.first_where(skip => @leads_on(skip, types, frames, current))
-  :skip(try (likeliest else on_time.first()))
-}
-
-// Whether the frame is an extra, though the time of the one after it can't show that. A block's
-// last frame has none, so it's an extra if no poll is overdue. And of two frames that are close
-// enough to be on time for one slot, the first may have taken it from the real poll.
-fn Schedule.is_too_soon(self, types: [u32], frames: Recording, current: Int, elapsed: Int) -> Bool {
-  slot = @slots[@next]
-  if current + 1 == frames.order.size and frames.order[current] != slot.index {
-    return elapsed <= slot.gap + @slack
-  }
-
-  frames.order[current] == @slots[(@next - 1).floor_mod(@slots.size)].index
-    and elapsed <= min(2 * @slack, @period() - @slack - 1)
-    and @leads_on(@slots.size - 1, types, frames, current)
-    and not @leads_on(0, types, frames, current)
+  SlotChoice { skip: try on_time.first(), basis: :likely }
 }
 
 // The skips to these slots, in any lap, for which a frame is on time after `elapsed`, least first.

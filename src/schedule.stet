@@ -1,6 +1,6 @@
 // Keeps track of which slot of a cycle is next, and when it's due. The parts use that to place a
 // block's frames, starting from `align` in alignment.stet.
-part alignment, slot_choice, rounded_slots, proofs/schedule
+part alignment, slot_choice, rounded_slots, extras, proofs/schedule
 
 import ./cycles { Cycle, Mark, Slot, gap_between }
 import ./departures

@@ -1,5 +1,5 @@
 // Chooses a slot for one frame, from its time if that fits one, and otherwise from the order of the
-// frames after it.
+// frames after it. Whether the frame fills that slot or is an extra is for extras.stet to say.
 part of schedule
 
 // A frame that's out of turn is tried in this many of its type's slots, against the frames after
@@ -79,11 +79,8 @@ inline fn Schedule.place(
     }
   }
 
-  if places.is_empty() { return :extra }
-
-  some(last_time) = last_filled else {
-    return if current < start.frame { :extra } else { :skip(start.slot) }
-  }
+  if is_outside_cycle(places, current, last_filled, start) { return :extra }
+  some(last_time) = last_filled else return :skip(start.slot)
 
   elapsed = gap_between(last_time, frames.times[current])
   is_in_turn = @slots[@next].index == frames.order[current]
@@ -100,65 +97,45 @@ inline fn Schedule.place(
     return :skip(0)
   }
 
-  if @is_rounded {
-    if @place_by_rounded_time(places, types, frames, current, elapsed) is some(placement) {
-      return placement
-    }
-  } else if @carries_on_without(places, types, frames, current, elapsed) {
-    return :extra
-  } else if @skip_by_time(places, elapsed) is some(count) {
-    return :skip(count)
+  choice = @choose_slot(places, types, frames, current, elapsed)
+  if @is_extra(choice, places, types, frames, current, last_time) {
+    :extra
+  } else {
+    :skip(choice.skip)
   }
-
-  if is_in_turn {
-    return :skip(@skip_by_spacing(places, frames, current) else 0)
-  }
-
-  (count, if_moved) = @skip_by_order(places, types, frames, current)
-  if_stayed = @frames_in_turn(@next, types, frames, current)
-  if if_moved > if_stayed { return :skip(count) }
-  if if_moved < if_stayed or if_stayed == 0 { return :extra }
-
-  // The frame may be a repeat, or the last one may have taken its slot. The next one's time tells.
-  error = gap_between(last_time, frames.times[current + 1]) - @slots[@next].gap
-  if error.abs() <= @slack { :extra } else { :skip(count) }
 }
 
-// Whether the frame after `current` is on time for the next slot, and no slot for `current` would
-// keep more of the coming frames on time. If so, it's an extra, even if its type is next in turn.
-fn Schedule.carries_on_without(
+// The skip to the slot that a frame fills, unless it's an extra.
+data SlotChoice { skip: Size, basis: Basis }
+
+type Basis =
+  | confirmed            // The frame is on time for the slot, and so are the coming ones after it.
+  | likely               // Its time, its turn or the coming frames' times point to the slot.
+  | order(in_turn: Int)  // Nothing does but that so many of the coming frames are then in turn.
+
+// For a frame that's out of turn, or isn't on time for the next slot.
+inline fn Schedule.choose_slot(
   self,
   places: [Int],
   types: [u32],
   frames: Recording,
   current: Int,
   elapsed: Int,
-) -> Bool {
-  claim if result {
-    @next < @slots.size and elapsed - @slots[@next].gap <= @slack
+) -> SlotChoice {
+  if @is_rounded {
+    if @choose_by_rounded_time(places, types, frames, current, elapsed) is some(choice) {
+      return choice
+    }
+  } else if @skip_by_time(places, elapsed) is some(skip) {
+    return SlotChoice { skip, basis: :likely }
   }
 
-  slot = @slots[@next]
-  if current + 1 == frames.order.size {
-    // A block's last frame has none after it, but on an exact bus a mere repeat still shows.
-    is_repeat = elapsed == 0 and frames.order.get(current - 1) == frames.order[current]
-    return is_repeat and @slack == 0 and slot.gap > 0
+  if @slots[@next].index == frames.order[current] {
+    return SlotChoice { skip: @skip_by_spacing(places, frames, current) else 0, basis: :likely }
   }
 
-  if frames.order[current + 1] != slot.index { return false }
-  error = elapsed + gap_between(frames.times[current], frames.times[current + 1]) - slot.gap
-  if error.abs() > @slack { return false }
-
-  // With jitter or rounding, a few frames can be on time by chance.
-  on_time = min(1 + @frames_on_time(@after(@next), frames, current + 1), lookahead)
-  if @slack > 0 and on_time < min(min_times_compared, coming(frames, current).size) { return false }
-
-  // In a long cycle, only the types of a whole lap may show that the bus has slipped a round.
-  without = (on_time, @frames_in_turn(@next, types, frames, current))
-  @nearest(places).map(at => @after(at)).all(start => {
-    (@frames_on_time(start, frames, current), @frames_in_turn(start, types, frames, current))
-      <= without
-  })
+  (skip, in_turn) = @skip_by_order(places, types, frames, current)
+  SlotChoice { skip, basis: :order(in_turn) }
 }
 
 // The skip to whichever of these slots, in any lap, is due nearest to `elapsed`, if that's on time.
