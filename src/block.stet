@@ -9,7 +9,9 @@ import ./checks
 import ./columns
 import ./counters
 import ./cycle_choice
+import ./fields { is_set }
 import ./fingerprint { Fingerprint }
+import ./fits { Fit }
 import ./layout
 import ./ledger { Kept }
 import ./lines
@@ -71,7 +73,7 @@ fn discover(rows: Table, edit known: Constants) -> List<Kept> {
 
   // No other rule, such as a slowly changing one, has a bit of a counter that was found.
   claim rows.count < payloads.min_frames
-    or (last counters.Search.find_again(_, _, _) returned found and every fit in found {
+    or (last counters_among(_, _, _) returned found and every fit in found {
       every kept in result {
         kept.column.rule == fit.rule() or not kept.column.rule.field.overlaps(fit.field)
       }
@@ -87,7 +89,7 @@ fn discover(rows: Table, edit known: Constants) -> List<Kept> {
   counting = counter_search.find(columns.plain_bits(size, []))
   derived = checks.find(edit search, counting).rules
 
-  found = counter_search.find_again(columns.plain_bits(size, derived), counting)
+  found = counters_among(columns.plain_bits(size, derived), counting, edit counter_search)
   counter_rules = found.map(fit => fit.rule())
 
   // Checks and copies go last, since they're worked out from the other fields.
@@ -96,6 +98,21 @@ fn discover(rows: Table, edit known: Constants) -> List<Kept> {
   prove every fit in found { proposed.has(fit.rule()) }
 
   ledger.keep_paying(proposed, edit search.costs.whole)
+}
+
+// The counters in the bits that checks and copies leave `free`. The `earlier` ones were found among
+// all the bits, and stand if they've lost none.
+fn counters_among(free: [u8], earlier: [Fit], edit search: counters.Search) -> List<Fit> {
+  proved require every at: Size { earlier.count(fit => fit.field.has(at)) <= 1 }
+  claim every at: Size {
+    result.count(fit => fit.field.has(at)) <= Int(is_set(free, at))
+  }
+
+  for fit in earlier {
+    if not fit.field.is_within(free) { return search.find(copy free) }
+  }
+
+  copy earlier
 }
 
 // This runs the code that the `unpack` command does, so it covers reading and printing the text

@@ -19,7 +19,7 @@ fn Found.evidence(self, facts: Survey, counting: [Fit]) -> Evidence? {
 
   if not is_quiet(@position, facts) {
     // An XOR over a counter is cheap too, since its steps soon repeat.
-    uncounted = columns.plain_bits(facts.rows.frame_type.size, counting.map(fit => fit.rule()))
+    uncounted = counters.uncounted_bits(facts.rows.frame_type.size, counting)
     is_convincing = @covered().all(at => uncounted[at] != 0xff or is_quiet(at, facts))
       and @is_plain_total(facts)
       and 16 * @wrong_frames(facts.rows) <= facts.rows.count
@@ -112,7 +112,8 @@ fn counter_in(index: Int, facts: Survey, counting: [Fit]) -> Fit? {
   if found.any(fit => fit.field.byte_count() > 1) {
     var own_bits = List.filled(facts.rows.frame_type.size, u8(0))
     own_bits[index] = u8.max_value()
-    found = counters.find(facts, own_bits)
+    var search = counters.Search(facts)
+    found = search.find(own_bits)
   }
 
   [counter] = found else return none
@@ -137,7 +138,7 @@ fn Found.is_part_of_a_counter(self, facts: Survey, counting: [Fit]) -> Bool {
   if own.field.byte_count() == 1 { return false }
 
   wrong = @wrong_frames(facts.rows)
-  others = columns.plain_bits(facts.rows.frame_type.size, [own.rule()])[@position]
+  others = counters.uncounted_bits(facts.rows.frame_type.size, [own])[@position]
   for bit, flips in facts.flips(fields.byte(@position)) {
     if (others >> bit) & 1 == 1 and flips > 2 * wrong { return false }
   }

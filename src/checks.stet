@@ -5,7 +5,6 @@
 // of a vector, and gets the total of any range from two running totals.
 part check_evidence
 
-import ./columns
 import ./copies { Likeness }
 import ./counters
 import ./derived { Derived }
@@ -68,7 +67,7 @@ pub fn find(edit search: layout.Search, counting: [Fit]) -> Derived {
   // Of bytes that equal each other, the first is left over. It may then copy one that's nearly as
   // close.
   lookalikes.sort_by(((position, _)) => -position)
-  free = columns.plain_bits(search.facts.rows.frame_type.size, counting.map(fit => fit.rule()))
+  free = counters.uncounted_bits(search.facts.rows.frame_type.size, counting)
   for leeway in [0, search.facts.rows.count / 8] {
     for (position, likenesses) in lookalikes {
       rule = copies.closest(position, free[position], likenesses, leeway, chosen) else continue

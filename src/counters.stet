@@ -7,6 +7,7 @@
 //
 // Many overlapping fields may pass that test, such as a counter's low bits, or a counter with the
 // reading beside it. Carries show where it really ends.
+import ./columns
 import ./fields { ByteOrder, Field, is_set }
 import ./fits { Fit }
 import ./guesses
@@ -14,10 +15,16 @@ import ./recording { Table }
 import ./steps { Tally }
 import ./survey { Survey }
 
-// For a search that's only made once.
-pub fn find(facts: Survey, take free: List<u8>) -> List<Fit> {
-  var search = Search(facts)
-  search.find(free)
+// `free` has the bits of each byte that no counter has taken. Windows overlap, so fits are
+// remembered.
+pub type Search { facts: read Survey, free: List<u8>, known: Map<(Field, u32), Fit> = Map() }
+  claim every key, fit in @known { fit.field == key.0 }
+
+pub fn Search.new(facts: Survey) -> Search { Search { facts, free: [] } }
+
+// For each byte of a payload of this size, the bits that none of these counters has.
+pub fn uncounted_bits(size: Size, found: [Fit]) -> List<u8> {
+  columns.plain_bits(size, found.map(fit => fit.rule()))
 }
 
 // Looks among the `free` bits of each byte. No two of the counters share a bit.
@@ -81,20 +88,6 @@ fn explained_flips(fit: Fit, facts: Survey) -> Int {
   flips - doubtful - fit.misses - Int(fit.restarts > 0)
 }
 
-// The same, when the `earlier` ones were found among more bits. They stand if they've lost none.
-pub fn Search.find_again(edit self, free: [u8], earlier: [Fit]) -> List<Fit> {
-  proved require every at: Size { earlier.count(fit => fit.field.has(at)) <= 1 }
-  claim every at: Size {
-    result.count(fit => fit.field.has(at)) <= Int(is_set(free, at))
-  }
-
-  for fit in earlier {
-    if not fit.field.is_within(free) { return @find(copy free) }
-  }
-
-  copy earlier
-}
-
 // In a block with few of a counter's frames, such as a recording's last, a missed poll or two is
 // more than one step in ten. They're forgiven if the counter is too wide to be chance.
 fn is_counter_of_short_block(core: Fit, whole: Fit) -> Bool {
@@ -119,13 +112,6 @@ fn windows(facts: Survey, free: [u8]) -> List<Field> {
 
   found
 }
-
-// `free` has the bits of each byte that no counter has taken. Windows overlap, so fits are
-// remembered.
-pub type Search { facts: read Survey, free: List<u8>, known: Map<(Field, u32), Fit> = Map() }
-  claim every key, fit in @known { fit.field == key.0 }
-
-pub fn Search.new(facts: Survey) -> Search { Search { facts, free: [] } }
 
 spec fn is_free(field: Field, free: [u8]) -> Bool {
   every at: Size {

@@ -6,7 +6,9 @@ import ./rules { Counter, Rule }
 // The counters in so many polls, of which one in 97 is missed.
 fn counters_in(polls: Size, payload: fn(Int) -> List<Int>) -> List<Rule> {
   rows = table_of(polls, row => payload(row + row / 97))
-  found = find(Survey(rows), List.filled(rows.frame_type.size, u8.max_value()))
+  facts = Survey(rows)
+  var search = Search(facts)
+  found = search.find(List.filled(rows.frame_type.size, u8.max_value()))
   found.map(fit => fit.rule()).sorted_by(rule => (rule.field.first, rule.field.shift))
 }
 
