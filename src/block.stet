@@ -7,6 +7,7 @@
 //   only if the recording's last line is torn: its text
 import ./checks
 import ./columns
+import ./copies
 import ./counters
 import ./cycle_choice
 import ./fields { is_set }
@@ -87,7 +88,8 @@ fn discover(rows: Table, edit known: Constants) -> List<Kept> {
   size = rows.frame_type.size
   var counter_search = counters.Search(facts)
   counting = counter_search.find(columns.plain_bits(size, []))
-  derived = checks.find(edit search, counting).rules
+  (found_checks, lookalikes) = checks.find(edit search, counting)
+  derived = copies.added_to(found_checks, lookalikes, counting, edit search).rules
 
   found = counters_among(columns.plain_bits(size, derived), counting, edit counter_search)
   counter_rules = found.map(fit => fit.rule())

@@ -5,7 +5,7 @@
 // of a vector, and gets the total of any range from two running totals.
 part check_evidence
 
-import ./copies { Likeness }
+import ./copies { Lookalike }
 import ./counters
 import ./derived { Derived }
 import ./fields { Field }
@@ -40,17 +40,17 @@ spec fn Found.beats_every_copy(self, rows: Table) -> Bool {
   }
 }
 
-// Returns the checks, and the copies that only looked like checks. `counting` has the counters that
-// there would be with neither.
-pub fn find(edit search: layout.Search, counting: [Fit]) -> Derived {
-  claim every rule in result.rules {
+// Returns the checks, and the bytes that would be checks if a copy didn't explain them as well.
+// `counting` has the counters that there would be with no checks.
+pub fn find(edit search: layout.Search, counting: [Fit]) -> (Derived, List<Lookalike>) {
+  claim every rule in result.0.rules {
     if rule.pattern is :check(check) {
       Found { position: rule.field.first, check }.beats_every_copy((old search).facts.rows)
     }
   }
 
   ranked = likeliest_first(edit search, counting)
-  var chosen = Derived(), lookalikes = List<(Int, List<Likeness>)>()
+  var chosen = Derived(), lookalikes = List<Lookalike>()
   for rough in ranked {
     if chosen.place_for(rough.rule()) is none { continue }
 
@@ -60,22 +60,11 @@ pub fn find(edit search: layout.Search, counting: [Fit]) -> Derived {
     if likenesses.all(likeness => wrong < likeness.wrong) {
       chosen.add(found.rule())
     } else {
-      lookalikes.push((found.position, likenesses))
+      lookalikes.push(Lookalike { position: found.position, likenesses })
     }
   }
 
-  // Of bytes that equal each other, the first is left over. It may then copy one that's nearly as
-  // close.
-  lookalikes.sort_by(((position, _)) => -position)
-  free = counters.uncounted_bits(search.facts.rows.frame_type.size, counting)
-  for leeway in [0, search.facts.rows.count / 8] {
-    for (position, likenesses) in lookalikes {
-      rule = copies.closest(position, free[position], likenesses, leeway, chosen) else continue
-      if saving_of(rule, edit search) > 0 { chosen.add(rule) }
-    }
-  }
-
-  chosen
+  (chosen, lookalikes)
 }
 
 // The checks that are their bytes' cheapest rules, or that pay and are convincing. Any byte under a
@@ -91,7 +80,7 @@ fn likeliest_first(edit search: layout.Search, counting: [Fit]) -> List<Found> {
     found = if is_rough { rough.refined(search.facts, []) } else { rough }
     evidence = found.evidence(search.facts, counting) else continue
     rule = found.rule()
-    saving = saving_of(rule, edit search)
+    saving = search.saving_of(rule)
     if saving <= 0 and not (evidence.is_convincing and pays(rule, edit search)) { continue }
 
     is_last = found.position >= found.check.to
@@ -126,11 +115,6 @@ Rank is Ordered
 
 fn pays(rule: Rule, edit search: layout.Search) -> Bool {
   search.costs.whole.rule_size(rule) < search.costs.whole.plain_size(rule.field.first, 0xff)
-}
-
-// How much less it costs than the best rules that go by no other byte.
-fn saving_of(rule: Rule, edit search: layout.Search) -> Int {
-  search.word(rule.field).cost - search.costs.of_rule(rule)
 }
 
 // The frames that the search compares can't show whether a byte that seldom changes is covered, or

@@ -4,7 +4,9 @@ import ./helpers { bytes_of, table_of }
 fn rules_in(rows: Table) -> List<Rule> {
   facts = Survey(rows)
   var search = layout.Search(facts), counter_search = counters.Search(facts)
-  find(edit search, counter_search.find(List.filled(rows.frame_type.size, u8.max_value()))).rules
+  counting = counter_search.find(List.filled(rows.frame_type.size, u8.max_value()))
+  (found, lookalikes) = find(edit search, counting)
+  copies.added_to(found, lookalikes, counting, edit search).rules
 }
 
 // The checks in 100 payloads of six random bytes, each of which `seal` has then changed.

@@ -116,7 +116,12 @@ fn Search.free_parts(edit self, word: Field, free: [u8]) -> Layout {
   parts
 }
 
-pub fn Search.word(edit self, word: Field) -> Layout {
+// How much less it costs than the best rules for its field that go by no other byte.
+pub fn Search.saving_of(edit self, rule: Rule) -> Int {
+  @word(rule.field).cost - @costs.of_rule(rule)
+}
+
+fn Search.word(edit self, word: Field) -> Layout {
   claim result.is_inside(word)
 
   whole = @field(word)
