@@ -100,10 +100,6 @@ fn Found.record(self, rows: Table) -> Record {
   record
 }
 
-fn Found.covered(self) -> List<Int> {
-  List.filled_by(@check.to - @check.from, i => i + @check.from).filter(at => at != @position)
-}
-
 fn is_quiet(index: Int, facts: Survey) -> Bool { 3 * facts.changes[index] <= facts.rows.count }
 
 // The counter that a byte is by itself, if no more than garbled frames change its other bits.

@@ -1,0 +1,112 @@
+// Settles which bytes a check covers, and by what kind of checksum.
+part of checks
+
+// How many other places are tried for each end of a range.
+const max_cuts = 6
+
+// The frames that the search compares can't show whether a byte that seldom changes is covered, or
+// always tell a sum from an XOR. This tries other ranges and kinds on all the frames. It takes in
+// none of the `chosen` checks.
+fn Found.refined(self, facts: Survey, chosen: [Rule]) -> Found {
+  wrong_in_sample = @wrong_frames(facts.pairs)
+  var best = self, fewest = @wrong_frames(facts.rows)
+  ranges: List<(Int, Int)> = if fewest == 0 {
+    [(Int(@check.from), Int(@check.to))]
+  } else {
+    @ranges_to_try(facts, chosen)
+  }
+
+  for checksum in Checksum.all.sorted_by(each => each != @check.checksum) {
+    for (from, to) in ranges {
+      tried = @over(checksum, from, to, facts)
+      if tried == self { continue }
+
+      // Among many unrelated checks, one would be right in a few more frames by chance.
+      is_unrelated = checksum != @check.checksum or from < Int(@check.from) - max_skipped - 1
+      if is_unrelated and tried.wrong_frames(facts.pairs) > wrong_in_sample { continue }
+      wrong = tried.wrong_frames(facts.rows)
+      is_better = wrong < fewest and (not is_unrelated or 4 * wrong <= 3 * fewest)
+      if is_better or (wrong == fewest and tried.check.seed == 0 and best.check.seed != 0) {
+        (best, fewest) = (tried, wrong)
+      }
+    }
+  }
+
+  best.widened(facts, chosen, max(1, max(fewest, facts.rows.count / 256)))
+}
+
+fn Found.over(self, checksum: Checksum, from: Int, to: Int, facts: Survey) -> Found {
+  check = Check { checksum, from: u8(from), to: u8(to), seed: 0 }
+  with_commonest_seed(Found { ..self, check }, facts.pairs)
+}
+
+// Leaving out a constant byte also leaves out the frames in which it's garbled, and hides them.
+// This takes in those beside the range that differ in no more than so many lone frames.
+fn Found.widened(self, facts: Survey, chosen: [Rule], max_garbled: Int) -> Found {
+  var ends = [Int(@check.from), Int(@check.to) - 1]
+  for side, direction in [-1, 1] {
+    var index = ends[side] + direction
+    while @may_take_in(index, facts, chosen) {
+      if index != @position {
+        unusual = few_unusual(index, facts) else break
+        if unusual > min(max_garbled, facts.changes[index]) { break }
+        ends[side] = index
+      }
+
+      index += direction
+    }
+  }
+
+  @over(@check.checksum, ends[0], ends[1] + 1, facts)
+}
+
+fn Found.ranges_to_try(self, facts: Survey, chosen: [Rule]) -> List<(Int, Int)> {
+  var start = Int(@check.from), end = Int(@check.to)
+  for _ in 0..=max_skipped {
+    if @may_take_in(start - 1, facts, chosen) { start -= 1 }
+    if @may_take_in(end, facts, chosen) { end += 1 }
+  }
+
+  covered = List.filled_by(end - start, i => start + i).filter(at => at != @position)
+  cuts_from_end = cuts(covered.reversed(), facts)
+  var ranges = List<(Int, Int)>()
+  for first in cuts(covered, facts) {
+    for from_end in cuts_from_end {
+      if first + from_end >= covered.size { continue }
+      ranges.push((covered[first], covered[covered.size - 1 - from_end] + 1))
+    }
+  }
+
+  // Equal counters cancel out, and so hide any bytes that are covered beyond them.
+  if @check.to <= @position and not chosen.any(other => other.field.first < @position) {
+    ranges.push_unique((0, @position))
+  }
+
+  ranges
+}
+
+fn Found.may_take_in(self, index: Int, facts: Survey, chosen: [Rule]) -> Bool {
+  0 <= index < facts.rows.frame_type.size
+    and not chosen.any(other => other.field.first == index)
+    and (index == @position or few_unusual(index, facts) is not none)
+}
+
+// How many frames don't have the byte's usual value, if that's at most one in eight.
+fn few_unusual(index: Int, facts: Survey) -> Int? {
+  usual = try guesses.constant(fields.byte(index).values(facts.pairs))
+  unusual = facts.rows.column(index).count(byte => byte != usual)
+  if 8 * unusual <= facts.rows.count { unusual } else { none }
+}
+
+// How many of these bytes, from the first on, are worth leaving out. A byte that only differs in
+// lone frames is no reason to, since a covered byte that's garbled looks just like that.
+fn cuts(indexes: [Int], facts: Survey) -> List<Int> {
+  var counts: List<Int> = [0]
+  for done, index in indexes {
+    unusual = few_unusual(index, facts) else break
+    if unusual > facts.changes[index] { counts.push(done + 1) }
+    if counts.size > max_cuts { break }
+  }
+
+  counts
+}
