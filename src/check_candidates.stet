@@ -36,13 +36,13 @@ fn best_check(position: Int, all_changes: [Changes]) -> Check? {
 // A byte may only leave its usual value for spells that the sample misses. This compares the frames
 // in those with the rest.
 fn check_for_rare_values(position: Int, facts: Survey) -> Check? {
-  if facts.changes[position] == 0 or not is_quiet(position, facts) { return none }
+  if facts.changes[position] == 0 or not facts.is_quiet(position) { return none }
+
+  NearConstant { usual, has_spells, .. } = try facts.near_constant(position)
+  if not has_spells { return none }
 
   rows = facts.rows
   column = rows.column(position)
-  if (try few_unusual(position, facts)) <= facts.changes[position] { return none }
-
-  usual = try guesses.constant(fields.byte(position).values(facts.pairs))
   rare = List.filled_by(rows.count, row => row).filter(row => column[row] != usual)
   compared = List.filled_by(lane_count, lane => {
     (rare[lane * rare.size / lane_count], lane * rows.count / lane_count)

@@ -17,16 +17,16 @@ fn Found.evidence(self, facts: Survey, counting: [Fit]) -> Evidence? {
     return @evidence_against(counter, facts, counting)
   }
 
-  if not is_quiet(@position, facts) {
+  if not facts.is_quiet(@position) {
     // An XOR over a counter is cheap too, since its steps soon repeat.
     uncounted = counters.uncounted_bits(facts.rows.frame_type.size, counting)
-    is_convincing = @covered().all(at => uncounted[at] != 0xff or is_quiet(at, facts))
+    is_convincing = @covered().all(at => uncounted[at] != 0xff or facts.is_quiet(at))
       and @is_plain_total(facts)
       and 16 * @wrong_frames(facts.rows) <= facts.rows.count
     return Evidence { is_convincing, is_restless: true }
   }
 
-  if not @covered().all(at => is_quiet(at, facts)) { return Evidence { is_convincing: false } }
+  if not @covered().all(at => facts.is_quiet(at)) { return Evidence { is_convincing: false } }
 
   record = @record(facts.rows)
   doubts = record.lasting_errors + record.lone_lags / 2
@@ -39,7 +39,7 @@ fn Found.evidence(self, facts: Survey, counting: [Fit]) -> Evidence? {
 // Counters that keep pace with each other look like sums of each other, and a sum over a counter
 // and a reading looks like a counter. But a real sum also jumps when the reading changes.
 fn Found.evidence_against(self, counter: Fit, facts: Survey, counting: [Fit]) -> Evidence? {
-  moving = @covered().filter(at => not is_quiet(at, facts))
+  moving = @covered().filter(at => not facts.is_quiet(at))
   is_echo = not moving.is_empty() and moving.all(at => counter_in(at, facts, counting) is not none)
   var followed = 0
   for index in moving {
@@ -100,8 +100,6 @@ fn Found.record(self, rows: Table) -> Record {
   record
 }
 
-fn is_quiet(index: Int, facts: Survey) -> Bool { 3 * facts.changes[index] <= facts.rows.count }
-
 // The counter that a byte is by itself, if no more than garbled frames change its other bits.
 fn counter_in(index: Int, facts: Survey, counting: [Fit]) -> Fit? {
   var found = counting.filter(fit => fit.field.has_byte(index))
@@ -118,7 +116,7 @@ fn counter_in(index: Int, facts: Survey, counting: [Fit]) -> Fit? {
     if low == high { continue }
     others = fields.byte(index).part(low, high)
     flips = facts.flips(others).sum()
-    if 3 * flips > facts.rows.count
+    if not facts.are_few_changes(flips)
         or (flips > 0 and fits.lasting_changes(others, facts.rows) > 0) {
       return none
     }
@@ -161,11 +159,9 @@ fn Found.is_plain_total(self, facts: Survey) -> Bool {
   if @check.seed != 0 { return false }
 
   var nonzero_bytes = 0
-  for index in Int(@check.from)..@check.to {
-    if index != @position and guesses.constant(fields.byte(index).values(facts.pairs)) != 0 {
-      nonzero_bytes += 1
-      if nonzero_bytes > 1 { return true }
-    }
+  for index in @covered() {
+    if facts.usual_value(index) != 0 { nonzero_bytes += 1 }
+    if nonzero_bytes > 1 { return true }
   }
 
   false

@@ -48,8 +48,8 @@ fn Found.widened(self, facts: Survey, chosen: [Rule], max_garbled: Int) -> Found
     var index = ends[side] + direction
     while @may_take_in(index, facts, chosen) {
       if index != @position {
-        unusual = few_unusual(index, facts) else break
-        if unusual > min(max_garbled, facts.changes[index]) { break }
+        byte = facts.near_constant(index) else break
+        if byte.has_spells or byte.unusual > max_garbled { break }
         ends[side] = index
       }
 
@@ -67,7 +67,7 @@ fn Found.ranges_to_try(self, facts: Survey, chosen: [Rule]) -> List<(Int, Int)> 
     if @may_take_in(end, facts, chosen) { end += 1 }
   }
 
-  covered = List.filled_by(end - start, i => start + i).filter(at => at != @position)
+  covered = @covered_by_range(start, end)
   cuts_from_end = cuts(covered.reversed(), facts)
   var ranges = List<(Int, Int)>()
   for first in cuts(covered, facts) {
@@ -88,14 +88,7 @@ fn Found.ranges_to_try(self, facts: Survey, chosen: [Rule]) -> List<(Int, Int)> 
 fn Found.may_take_in(self, index: Int, facts: Survey, chosen: [Rule]) -> Bool {
   0 <= index < facts.rows.frame_type.size
     and not chosen.any(other => other.field.first == index)
-    and (index == @position or few_unusual(index, facts) is not none)
-}
-
-// How many frames don't have the byte's usual value, if that's at most one in eight.
-fn few_unusual(index: Int, facts: Survey) -> Int? {
-  usual = try guesses.constant(fields.byte(index).values(facts.pairs))
-  unusual = facts.rows.column(index).count(byte => byte != usual)
-  if 8 * unusual <= facts.rows.count { unusual } else { none }
+    and (index == @position or facts.near_constant(index) is not none)
 }
 
 // How many of these bytes, from the first on, are worth leaving out. A byte that only differs in
@@ -103,8 +96,8 @@ fn few_unusual(index: Int, facts: Survey) -> Int? {
 fn cuts(indexes: [Int], facts: Survey) -> List<Int> {
   var counts: List<Int> = [0]
   for done, index in indexes {
-    unusual = few_unusual(index, facts) else break
-    if unusual > facts.changes[index] { counts.push(done + 1) }
+    byte = facts.near_constant(index) else break
+    if byte.has_spells { counts.push(done + 1) }
     if counts.size > max_cuts { break }
   }
 

@@ -8,12 +8,11 @@ import ./counters
 import ./derived { Derived }
 import ./fields { Field }
 import ./fits { Fit }
-import ./guesses
 import ./layout
 import ./recording { Table, count_differences }
 import ./rules { Check, Checksum, Rule }
 import ./steps
-import ./survey { Survey }
+import ./survey { NearConstant, Survey }
 
 // A check may skip this many bytes, such as a counter, next to itself or at the payload's start.
 const max_skipped = 2
@@ -24,8 +23,11 @@ fn Found.rule(self) -> Rule {
   Rule { field: fields.byte(@position), pattern: :check(@check) }
 }
 
-fn Found.covered(self) -> List<Int> {
-  List.filled_by(@check.to - @check.from, i => i + @check.from).filter(at => at != @position)
+fn Found.covered(self) -> List<Int> { @covered_by_range(@check.from, @check.to) }
+
+// A check byte doesn't cover itself, even in a range that runs past it.
+fn Found.covered_by_range(self, from: Int, to: Int) -> List<Int> {
+  List.filled_by(to - from, i => from + i).filter(at => at != @position)
 }
 
 fn Found.wrong_frames(self, rows: Table) -> Int {
@@ -77,8 +79,8 @@ fn likeliest_first(edit search: layout.Search, counting: [Fit]) -> List<Found> {
   var ranked = List<(Rank, Found)>()
   for rough in candidates(search.facts) {
     // A quiet byte has too few changes in the sample to go by.
-    is_rough = is_quiet(rough.position, search.facts)
-      and rough.covered().all(at => is_quiet(at, search.facts))
+    is_rough =
+      search.facts.is_quiet(rough.position) and rough.covered().all(at => search.facts.is_quiet(at))
     found = if is_rough { rough.refined(search.facts, []) } else { rough }
     evidence = found.evidence(search.facts, counting) else continue
     rule = found.rule()

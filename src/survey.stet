@@ -4,6 +4,7 @@ import random
 import ./columns
 import ./departures
 import ./fields { Field }
+import ./guesses
 import ./meter { Constants, Meter }
 import ./recording { Table, count_differences }
 import ./rules { Rule }
@@ -106,6 +107,33 @@ pub fn Survey.flips(self, field: Field) -> List<Int> {
 pub inline fn Survey.flips_at(self, field: Field, bit: Int) -> Int {
   at = field.shift + bit
   @flip_counts[8 * field.byte_at(at / 8) + at % 8]
+}
+
+// A quiet byte changes in at most one frame in so many.
+const quiet_one_in = 3
+
+pub fn Survey.is_quiet(self, index: Int) -> Bool { @are_few_changes(@changes[index]) }
+
+// Whether a byte with this many changes would be quiet.
+pub fn Survey.are_few_changes(self, changes: Int) -> Bool { quiet_one_in * changes <= @rows.count }
+
+// The value that a byte has in most of the sample, if there is one.
+pub fn Survey.usual_value(self, index: Int) -> u32? {
+  guesses.constant(fields.byte(index).values(@pairs))
+}
+
+// A byte that's nearly constant lacks its usual value in at most one frame in so many.
+const unusual_one_in = 8
+
+// `unusual` counts the frames that lack the usual value. `has_spells` says that they come in runs,
+// and not as lone frames, which is how garbled ones come.
+pub data NearConstant { usual: u32, unusual: Int, has_spells: Bool }
+
+pub fn Survey.near_constant(self, index: Int) -> NearConstant? {
+  usual = try @usual_value(index)
+  unusual = @rows.column(index).count(byte => byte != usual)
+  if unusual_one_in * unusual > @rows.count { return none }
+  NearConstant { usual, unusual, has_spells: unusual > @changes[index] }
 }
 
 // The costs of a survey's columns. What `whole` has measured is of use to the ledger too.

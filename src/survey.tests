@@ -15,3 +15,11 @@ test "a sampled cost is close to the real one" {
   var costs = Costs(facts)
   expect (costs.of_rule(rule) - real).abs() < real / 4
 }
+
+test "a byte is nearly constant up to one frame in eight, whether alone or in a spell" {
+  rows = table_of(800, row => [7 + Int(row % 100 == 50), 7 + Int(row < 100), 7 + Int(row <= 100)])
+  facts = Survey(rows)
+  expect facts.near_constant(0) == NearConstant { usual: 7, unusual: 8, has_spells: false }
+  expect facts.near_constant(1) == NearConstant { usual: 7, unusual: 100, has_spells: true }
+  expect facts.near_constant(2) is none
+}
