@@ -30,7 +30,7 @@ fn candidates(facts: Survey) -> List<Found> {
 }
 
 fn best_check(position: Int, all_changes: [Changes]) -> Check? {
-  all_changes.filter_map(changes => changes.best_fit(position)).max_by(fit => fit.rank)?.check
+  all_changes.filter_map(changes => changes.best_match(position)).max_by(each => each.rank)?.check
 }
 
 // A byte may only leave its usual value for spells that the sample misses. This compares the frames
@@ -92,15 +92,20 @@ fn Changes.new(sample: Table, compared: [(Int, Int)], checksum: Checksum) -> Cha
   changes
 }
 
+// A range has to agree in as many lanes as the byte stayed the same in, and in more for the lanes
+// in which it changed: one in every so many of those, and never too few to rule out chance.
+const agreeing_one_in = 3
+const min_agreeing_changes = 2
+
 // A better range agrees in more lanes, then needs fewer moving bytes, and then is wider, since
 // bytes that seem constant are most often covered.
 data Match { check: Check, rank: (Int, Int, Int) }
 
-simd fn Changes.best_fit(self, position: Int) -> Match? {
+simd fn Changes.best_match(self, position: Int) -> Match? {
   size = @bytes.size
   wanted = @bytes[position]
   moved = wanted.count(step => step != 0)
-  if moved < 2 { return none }
+  if moved < min_agreeing_changes { return none }
 
   // A range around the check byte has the byte's own change in its total.
   var wanted_around = wanted
@@ -108,7 +113,8 @@ simd fn Changes.best_fit(self, position: Int) -> Match? {
     wanted_around[lane] = @checksum.add(wanted[lane], wanted[lane])
   }
 
-  var best: Match? = none, needed = lane_count - moved + max(2, moved / 3)
+  var best: Match? = none
+  var needed = lane_count - moved + max(min_agreeing_changes, moved / agreeing_one_in)
   for from in 0..min(size, position + max_skipped + 2) {
     (least_to, most_to) = ends_to_try(from, position, size)
     for to in least_to..=most_to {
@@ -117,7 +123,7 @@ simd fn Changes.best_fit(self, position: Int) -> Match? {
       if hits < needed or from == position or to == position + 1 { continue }
 
       rank = (hits, @moving[from] - @moving[to] + Int(from < position < to), to - from)
-      if best is some(fit) and fit.rank >= rank { continue }
+      if best is some(so_far) and so_far.rank >= rank { continue }
       best = Match {
         check: Check { checksum: @checksum, from: u8(from), to: u8(to), seed: 0 },
         rank,

@@ -10,48 +10,57 @@ data Evidence {
   followed: Int = 0,          // The changes in other bytes that it has kept up with.
 }
 
+const unconvincing = Evidence { is_convincing: false }
+
 // Returns none if the byte is a counter's.
 fn Found.evidence(self, facts: Survey, counting: [Fit]) -> Evidence? {
   if @is_part_of_a_counter(facts, counting) { return none }
-  if counter_in(@position, facts, counting) is some(counter) {
-    return @evidence_against(counter, facts, counting)
+  if counter_in(@position, facts, counting) is some(own) {
+    return @evidence_if_counting(own, facts, counting)
   }
 
-  if not facts.is_quiet(@position) {
-    // An XOR over a counter is cheap too, since its steps soon repeat.
-    uncounted = counters.uncounted_bits(facts.rows.frame_type.size, counting)
-    is_convincing = @covered().all(at => uncounted[at] != 0xff or facts.is_quiet(at))
-      and @is_plain_total(facts)
-      and 16 * @wrong_frames(facts.rows) <= facts.rows.count
-    return Evidence { is_convincing, is_restless: true }
+  if facts.is_quiet(@position) {
+    @evidence_if_quiet(facts)
+  } else {
+    @evidence_if_restless(facts, counting)
   }
+}
 
-  if not @covered().all(at => facts.is_quiet(at)) { return Evidence { is_convincing: false } }
+// Unless cost speaks for it, a restless byte's check may be wrong in one frame in so many.
+const restless_wrong_one_in = 16
+
+// An XOR over a counter is restless and yet cheap under other rules, since its steps soon repeat.
+fn Found.evidence_if_restless(self, facts: Survey, counting: [Fit]) -> Evidence {
+  uncounted = counters.uncounted_bits(facts.rows.frame_type.size, counting)
+  is_convincing = @covered().all(at => uncounted[at] != 0xff or facts.is_quiet(at))
+    and @is_plain_total(facts)
+    and restless_wrong_one_in * @wrong_frames(facts.rows) <= facts.rows.count
+  Evidence { is_convincing, is_restless: true }
+}
+
+fn Found.evidence_if_quiet(self, facts: Survey) -> Evidence {
+  if not @covers_only_quiet_bytes(facts) { return unconvincing }
 
   record = @record(facts.rows)
-  doubts = record.lasting_errors + record.lone_lags / 2
+  doubts = record.lasting_errors + record.lone_lags / lone_lags_per_doubt
   Evidence {
     is_convincing: @outweighs(record.followed, doubts, facts),
     followed: record.followed + record.lone_lags,
   }
 }
 
-// Counters that keep pace with each other look like sums of each other, and a sum over a counter
-// and a reading looks like a counter. But a real sum also jumps when the reading changes.
-fn Found.evidence_against(self, counter: Fit, facts: Survey, counting: [Fit]) -> Evidence? {
+// For a byte that passes for the counter `own`. Counters that keep pace with each other look like
+// sums of each other, and a sum over a counter and a reading looks like a counter. But a real sum
+// also jumps when the reading changes. Returns none if the byte is no more than that counter.
+fn Found.evidence_if_counting(self, own: Fit, facts: Survey, counting: [Fit]) -> Evidence? {
   moving = @covered().filter(at => not facts.is_quiet(at))
   is_echo = not moving.is_empty() and moving.all(at => counter_in(at, facts, counting) is not none)
-  var followed = 0
-  for index in moving {
-    if followed == counter.jumps or (followed > 0 and not is_echo) { break }
-    covered = fields.byte(index)
-    step = steps.usual(covered, facts) else continue
-    followed = max(followed, counter.jumps - fits.best(covered, facts.rows, step).jumps)
-  }
 
+  // The number only matters for an echo of other counters. Otherwise it's enough to find one.
+  followed = jumps_beyond(own, moving, facts, enough: if is_echo { own.jumps } else { 1 })
   if followed == 0 and not @is_plain_total(facts) {
-    only_counts = facts.flips(counter.field).sum() == facts.flips(fields.byte(@position)).sum()
-    return if only_counts { none } else { Evidence { is_convincing: false } }
+    has_other_flips = facts.flips(fields.byte(@position)).sum() != facts.flips(own.field).sum()
+    return if has_other_flips { unconvincing } else { none }
   }
 
   if not is_echo {
@@ -60,16 +69,37 @@ fn Found.evidence_against(self, counter: Fit, facts: Survey, counting: [Fit]) ->
 
   // Keeping pace with the counter is worth one change.
   is_convincing = @outweighs(followed + 1, @record(facts.rows).lasting_errors, facts)
-  Evidence { is_convincing, spared_faults: counter.misses, followed }
+  Evidence { is_convincing, spared_faults: own.misses, followed }
+}
+
+// How many more times `own` jumps than the steadiest counter in these bytes does. Each such jump
+// follows some other byte's change. It stops looking once it has found `enough`.
+fn jumps_beyond(own: Fit, indexes: [Int], facts: Survey, enough: Int) -> Int {
+  var most = 0
+  for index in indexes {
+    if most >= min(enough, own.jumps) { break }
+    byte = fields.byte(index)
+    step = steps.usual(byte, facts) else continue
+    most = max(most, own.jumps - fits.best(byte, facts.rows, step).jumps)
+  }
+
+  most
+}
+
+fn Found.covers_only_quiet_bytes(self, facts: Survey) -> Bool {
+  @covered().all(at => facts.is_quiet(at))
 }
 
 // Two bytes may change together once by chance, but hardly twice, if they're never seen to part.
 // Each doubt takes several more changes, or a plain total, to make up for it.
 fn Found.outweighs(self, followed: Int, doubts: Int, facts: Survey) -> Bool {
-  followed > 0 and followed >= 2 + changes_per_doubt * (doubts - Int(@is_plain_total(facts)))
+  followed > 0
+    and followed >= min_followed + changes_per_doubt * (doubts - Int(@is_plain_total(facts)))
 }
 
+const min_followed = 2
 const changes_per_doubt = 4
+const lone_lags_per_doubt = 2
 
 data Record {
   followed: Int = 0,        // The byte changed, and the check was right before and after.
@@ -125,6 +155,9 @@ fn counter_in(index: Int, facts: Survey, counting: [Fit]) -> Fit? {
   counter
 }
 
+// A garbled bit flips there and back.
+const flips_per_garbled_frame = 2
+
 // If two wide counters keep pace, each byte of one looks like a sum of the other's, give or take a
 // carry. It's the counter's, unless a check would leave fewer faults.
 fn Found.is_part_of_a_counter(self, facts: Survey, counting: [Fit]) -> Bool {
@@ -134,7 +167,7 @@ fn Found.is_part_of_a_counter(self, facts: Survey, counting: [Fit]) -> Bool {
   wrong = @wrong_frames(facts.rows)
   others = counters.uncounted_bits(facts.rows.frame_type.size, [own])[@position]
   for bit, flips in facts.flips(fields.byte(@position)) {
-    if (others >> bit) & 1 == 1 and flips > 2 * wrong { return false }
+    if (others >> bit) & 1 == 1 and flips > flips_per_garbled_frame * wrong { return false }
   }
 
   // With some steps, a counter's own bytes nearly keep one total.

@@ -4,14 +4,35 @@ part of checks
 // How many other places are tried for each end of a range.
 const max_cuts = 6
 
-// The frames that the search compares can't show whether a byte that seldom changes is covered, or
-// always tell a sum from an XOR. This tries other ranges and kinds on all the frames. It takes in
-// none of the `chosen` checks.
+// How far out each end of a rough range may be moved.
+const max_end_shift = max_skipped + 1
+
+// Among many unrelated checks, one would be right in a few more frames by chance. So to replace the
+// best so far, it may only be wrong this often, as a percentage of that one's wrong frames.
+const max_unrelated_wrong_percent = 75
+
+// A constant byte that differs in up to one frame in so many may only have been garbled.
+const garbled_one_in = 256
+
+// A check, and how many of all the frames it's wrong in.
+data Trial { found: Found, wrong: Int }
+
+// The frames that the rough search compares can't show whether a byte that seldom changes is
+// covered, or always tell a sum from an XOR. This settles both on all the frames. It takes in none
+// of the `chosen` checks.
 fn Found.refined(self, facts: Survey, chosen: [Rule]) -> Found {
+  best = @best_trial(facts, chosen)
+  max_garbled = max(1, max(best.wrong, facts.rows.count / garbled_one_in))
+  best.found.widened(facts, chosen, max_garbled)
+}
+
+// Tries each kind of checksum, its own first, on each range that's worth it.
+fn Found.best_trial(self, facts: Survey, chosen: [Rule]) -> Trial {
   wrong_in_sample = @wrong_frames(facts.pairs)
-  var best = self, fewest = @wrong_frames(facts.rows)
-  ranges: List<(Int, Int)> = if fewest == 0 {
-    [(Int(@check.from), Int(@check.to))]
+  var best = Trial { found: self, wrong: @wrong_frames(facts.rows) }
+  own_range = (Int(@check.from), Int(@check.to))
+  ranges: List<(Int, Int)> = if best.wrong == 0 {
+    [own_range]
   } else {
     @ranges_to_try(facts, chosen)
   }
@@ -21,18 +42,29 @@ fn Found.refined(self, facts: Survey, chosen: [Rule]) -> Found {
       tried = @over(checksum, from, to, facts)
       if tried == self { continue }
 
-      // Among many unrelated checks, one would be right in a few more frames by chance.
-      is_unrelated = checksum != @check.checksum or from < Int(@check.from) - max_skipped - 1
-      if is_unrelated and tried.wrong_frames(facts.pairs) > wrong_in_sample { continue }
-      wrong = tried.wrong_frames(facts.rows)
-      is_better = wrong < fewest and (not is_unrelated or 4 * wrong <= 3 * fewest)
-      if is_better or (wrong == fewest and tried.check.seed == 0 and best.check.seed != 0) {
-        (best, fewest) = (tried, wrong)
-      }
+      is_related = @is_related_to(tried)
+      if not is_related and tried.wrong_frames(facts.pairs) > wrong_in_sample { continue }
+      trial = Trial { found: tried, wrong: tried.wrong_frames(facts.rows) }
+      if trial.beats(best, is_related) { best = trial }
     }
   }
 
-  best.widened(facts, chosen, max(1, max(fewest, facts.rows.count / 256)))
+  best
+}
+
+// Whether the other has the same kind of checksum, and doesn't begin much earlier.
+fn Found.is_related_to(self, other: Found) -> Bool {
+  other.check.checksum == @check.checksum and other.check.from >= Int(@check.from) - max_end_shift
+}
+
+// `is_related` says whether its check is related to the rough one.
+fn Trial.beats(self, best: Trial, is_related: Bool) -> Bool {
+  if @wrong == best.wrong { return @found.check.seed == 0 and best.found.check.seed != 0 }
+  if is_related {
+    @wrong < best.wrong
+  } else {
+    100 * @wrong <= max_unrelated_wrong_percent * best.wrong
+  }
 }
 
 fn Found.over(self, checksum: Checksum, from: Int, to: Int, facts: Survey) -> Found {
@@ -60,9 +92,10 @@ fn Found.widened(self, facts: Survey, chosen: [Rule], max_garbled: Int) -> Found
   @over(@check.checksum, ends[0], ends[1] + 1, facts)
 }
 
+// Moves each end out over bytes that are nearly constant, and then in again by each of its cuts.
 fn Found.ranges_to_try(self, facts: Survey, chosen: [Rule]) -> List<(Int, Int)> {
   var start = Int(@check.from), end = Int(@check.to)
-  for _ in 0..=max_skipped {
+  for _ in 0..max_end_shift {
     if @may_take_in(start - 1, facts, chosen) { start -= 1 }
     if @may_take_in(end, facts, chosen) { end += 1 }
   }

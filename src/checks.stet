@@ -79,8 +79,7 @@ fn likeliest_first(edit search: layout.Search, counting: [Fit]) -> List<Found> {
   var ranked = List<(Rank, Found)>()
   for rough in candidates(search.facts) {
     // A quiet byte has too few changes in the sample to go by.
-    is_rough =
-      search.facts.is_quiet(rough.position) and rough.covered().all(at => search.facts.is_quiet(at))
+    is_rough = search.facts.is_quiet(rough.position) and rough.covers_only_quiet_bytes(search.facts)
     found = if is_rough { rough.refined(search.facts, []) } else { rough }
     evidence = found.evidence(search.facts, counting) else continue
     rule = found.rule()
@@ -88,7 +87,7 @@ fn likeliest_first(edit search: layout.Search, counting: [Fit]) -> List<Found> {
     if saving <= 0 and not (evidence.is_convincing and pays(rule, edit search)) { continue }
 
     is_last = found.position >= found.check.to
-    bonus = if is_last { saving / 8 } else { 0 }
+    bonus = if is_last { saving / near_tie_one_in } else { 0 }
     rank = Rank {
       spared_faults: evidence.spared_faults,
       saving: if evidence.is_restless { max(1, saving + bonus) } else { 0 },
@@ -103,6 +102,9 @@ fn likeliest_first(edit search: layout.Search, counting: [Fit]) -> List<Found> {
 
   ranked.sorted_by(((rank, _)) => rank).reversed().map(((_, found)) => found)
 }
+
+// Savings that differ by one part in so many are nearly tied.
+const near_tie_one_in = 8
 
 // Greater is likelier. Only a restless byte's saving says anything, and in a near tie it goes to
 // the last byte.
