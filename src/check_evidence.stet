@@ -79,7 +79,7 @@ fn jumps_beyond(own: Fit, indexes: [Int], facts: Survey, enough: Int) -> Int {
   for index in indexes {
     if most >= min(enough, own.jumps) { break }
     byte = fields.byte(index)
-    step = steps.usual(byte, facts) else continue
+    step = counter_steps.usual(byte, facts) else continue
     most = max(most, own.jumps - fits.best(byte, facts.rows, step).jumps)
   }
 

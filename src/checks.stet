@@ -11,7 +11,7 @@ import ./fits { Fit }
 import ./layout
 import ./recording { Table, count_differences }
 import ./rules { Check, Checksum, Rule }
-import ./steps
+import ./counter_steps
 import ./survey { NearConstant, Survey }
 
 // A check may skip this many bytes, such as a counter, next to itself or at the payload's start.

@@ -12,7 +12,7 @@ import ./fields { ByteOrder, Field, is_set }
 import ./fits { Fit }
 import ./guesses
 import ./recording { Table }
-import ./steps { Tally }
+import ./counter_steps { CommonSteps }
 import ./survey { Survey }
 
 // `free` has the bits of each byte that no counter has taken. Windows overlap, so fits are
@@ -157,11 +157,11 @@ fn Search.core_in(edit self, window: Field) -> Core? {
 
   if is_low_bit_of_reading(window, @facts) { return none }
 
-  var best: Fit? = none, has_counter = false, tally = Tally(window, @facts)
+  var best: Fit? = none, has_counter = false, common = CommonSteps(window, @facts)
   for width in 1..=window.width {
     field = window.part(0, width)
-    tally.add_bit()
-    if not tally.has_two_steps() or not field.is_within(@free) { break }
+    common.add_bit()
+    if not common.has_two_steps() or not field.is_within(@free) { break }
 
     // A counter's bit flips about half as often as the one below, so this one takes no carries.
     flips = @facts.flips_at(window, width - 1)
@@ -169,9 +169,9 @@ fn Search.core_in(edit self, window: Field) -> Core? {
     if is_next and 16 * (flips + 1) < @facts.flips_at(window, width - 2) { break }
 
     // A bit that never flips is only of use as room for a range, as in 0, 25, 50, 0.
-    if not tally.may_count() or (flips == 0 and tally.has_one_step()) { continue }
+    if not common.may_count() or (flips == 0 and common.has_one_step()) { continue }
 
-    fit = @fit(field, tally.usual.step)
+    fit = @fit(field, common.usual.step)
     if 4 * fit.misses > fit.steps or not uses_both_ends(fit, @facts) { continue }
     if has_bytes_out_of_order(fit) { continue }
     if best is some(narrower) and not @owns_top_bits(fit, narrower) { continue }
@@ -217,7 +217,7 @@ fn Search.owns_top_bits(edit self, wider: Fit, core: Fit) -> Bool {
   }
 
   // They may be a second counter, which keeps pace with the first.
-  step = steps.usual(top_bits, @facts) else return true
+  step = counter_steps.usual(top_bits, @facts) else return true
   alone = @fit(top_bits, step)
   alone.jumps > wider.jumps or alone.misses > wider.misses
 }
@@ -233,7 +233,7 @@ fn is_low_bit_of_reading(window: Field, facts: Survey) -> Bool {
   }
 
   reading = window.part(0, min(window.width, 8))
-  moves = steps.sampled(reading, facts)
+  moves = counter_steps.sampled(reading, facts)
   values = u32(reading.mask()) + 1
   size = guesses.constant(moves.map(step => min(step, values - step))) else return false
   rises = moves.count(step => step == size)
@@ -258,7 +258,7 @@ fn Search.with_low_bits(edit self, core: Fit) -> Fit {
 
       // Each carry from the byte below would flip the bit under the core.
       if more > shift and 4 * @facts.flips_at(field, more - 1) <= core.misses { continue }
-      wider = @fit(field, steps.median(field, @facts))
+      wider = @fit(field, counter_steps.median(field, @facts))
       if [core, best].all(top => owns_low_bits(wider, top, @facts.rows)) { best = wider }
     }
   }
@@ -297,6 +297,6 @@ fn Search.with_top_bits(edit self, core: Fit) -> Fit {
   field = Field { ..core.field, width: 8 * core.field.byte_count() }
   if field.shift > 0 or field == core.field or not field.is_within(@free) { return core }
 
-  whole = @fit(field, steps.median(field, @facts))
+  whole = @fit(field, counter_steps.median(field, @facts))
   if whole.counter.low <= 1 and whole.jumps <= core.jumps { whole } else { core }
 }

@@ -5,7 +5,7 @@ import ./cycles { Cycle }
 import ./gap_samples
 import ./placements { extra_code }
 import ./recording { Recording }
-import ./rounding
+import ./rounding { RoundedCycle }
 import ./schedule { Alignment }
 import ./timeline { Timeline, encode_cycle, encode_without_cycle }
 
@@ -51,26 +51,26 @@ fn with_best_cycle(frames: Recording, gaps: [i32]) -> Timeline? {
 fn as_rounded_or_exact(candidates: [Cycle], frames: Recording, gaps: [i32]) -> Timeline? {
   proved require gap_samples.are_gaps(gaps, frames.times)
 
-  fit = rounding.fit(candidates, frames, gaps) else return as_exact(candidates, frames, gaps)
-  rounded = encode_cycle(fit.cycle, fit.aligned.codes, frames)
+  learned = rounding.learn(candidates, frames, gaps) else return as_exact(candidates, frames, gaps)
+  rounded = encode_cycle(learned.cycle, learned.aligned.codes, frames)
 
   // The rounding's own pattern may be smaller to code as a longer cycle, but it isn't the bus's.
-  if fit.look is :steady and not fit.can_hide_missed_polls() { return rounded }
+  if learned.look is :steady and not learned.can_hide_missed_polls() { return rounded }
 
   // A poor cycle mustn't be kept for what the tick alone saves.
-  is_poor = fit.aligned.bits > frames.order.size
-  if is_poor and rounded.bytes.size >= size_in_ticks_without_cycle(frames, fit.cycle.tick) {
+  is_poor = learned.aligned.bits > frames.order.size
+  if is_poor and rounded.bytes.size >= size_in_ticks_without_cycle(frames, learned.cycle.tick) {
     return as_exact(candidates, frames, gaps)
   }
 
   exact = as_exact(candidates, frames, gaps) else return rounded
-  if is_rounded_better(fit, rounded, exact) { rounded } else { exact }
+  if is_rounded_better(learned, rounded, exact) { rounded } else { exact }
 }
 
 // A few bytes aren't worth a worse count of missed polls.
-fn is_rounded_better(fit: rounding.Fit, rounded: Timeline, exact: Timeline) -> Bool {
-  if fit.can_hide_missed_polls() { return 2 * rounded.bytes.size < exact.bytes.size }
-  if fit.look is :exact and rounded.missed_polls > exact.missed_polls { return false }
+fn is_rounded_better(learned: RoundedCycle, rounded: Timeline, exact: Timeline) -> Bool {
+  if learned.can_hide_missed_polls() { return 2 * rounded.bytes.size < exact.bytes.size }
+  if learned.look is :exact and rounded.missed_polls > exact.missed_polls { return false }
   rounded.bytes.size < exact.bytes.size or 2 * rounded.missed_polls < exact.missed_polls
 }
 

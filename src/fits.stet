@@ -344,7 +344,7 @@ simd fn restarting_counters(
 
   // The real restart is the one whose laps account for most of the counting.
   var change = 0, restarts = 0, rise = 0, modulus = 0
-  for (each, count) in tally(changes) {
+  for (each, count) in frequencies(changes) {
     (up, down, usual) = if each < 0 {
       (step, -each, step)
     } else {
@@ -387,7 +387,7 @@ simd fn restarting_counters(
 }
 
 // Each different number and how often it comes, in the order that they first do.
-fn tally(numbers: [Int]) -> List<(Int, Int)> {
+fn frequencies(numbers: [Int]) -> List<(Int, Int)> {
   var counts = List<(Int, Int)>(), places = Map<Int, Int>()
 
   // The place of the last number with each remainder saves most lookups.

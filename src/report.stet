@@ -7,10 +7,10 @@ import ./recording { FrameType }
 import ./rules { Check, Pattern, Rule }
 
 // `cost` is the bytes for a rule and its exceptions, and `spared` is what it took the place of.
-data Tally { frames: Int = 0, exceptions: Int = 0, cost: Int = 0, spared: Int = 0 }
+data Totals { frames: Int = 0, exceptions: Int = 0, cost: Int = 0, spared: Int = 0 }
 
 // `pattern` is none for a constant whose value differed between blocks.
-data RuleEntry { pattern: Pattern?, tally: Tally = Tally {} }
+data RuleEntry { pattern: Pattern?, totals: Totals = Totals {} }
 data TypeEntry { frames: Int = 0, rules: Map<Rule, RuleEntry> = Map() }
 
 // The gaps are those of the first block that had this cycle. Extra frames are its exceptions.
@@ -20,7 +20,7 @@ data CycleEntry {
   gaps: List<Int>,
   tick: Int = 1,
   missed_polls: i128 = 0,
-  tally: Tally = Tally {},
+  totals: Totals = Totals {},
 }
 
 pub type Report {
@@ -55,7 +55,7 @@ pub fn Report.add(edit self, packed: block.Packed) {
   edit cycle = @cycles[at]
   cycle.tick = max(cycle.tick, timeline.tick)
   cycle.missed_polls += timeline.missed_polls
-  cycle.tally.add(frames, timeline.extra_frames, timeline.bytes.size, timeline.spared)
+  cycle.totals.add(frames, timeline.extra_frames, timeline.bytes.size, timeline.spared)
 }
 
 // Whether each poll is within 2% of the period from where it's listed. If a cycle's rounds have the
@@ -85,10 +85,10 @@ fn TypeEntry.add(edit self, kept: Kept, frames: Int) {
   key = if rule.pattern is :constant(_) { Rule { ..rule, pattern: :constant(0) } } else { rule }
   edit entry = @rules.get_or_insert(key, RuleEntry { pattern: rule.pattern })
   if entry.pattern != rule.pattern { entry.pattern = none }
-  entry.tally.add(frames, kept.column.exceptions, kept.column.bytes.size, kept.spared)
+  entry.totals.add(frames, kept.column.exceptions, kept.column.bytes.size, kept.spared)
 }
 
-fn Tally.add(edit self, frames: Int, exceptions: Int, cost: Int, spared: Int) {
+fn Totals.add(edit self, frames: Int, exceptions: Int, cost: Int, spared: Int) {
   @frames += frames
   @exceptions += exceptions
   @cost += cost
@@ -117,9 +117,9 @@ pub fn Report.text(self, packed_size: Int) -> Text {
 
 fn CycleEntry.text(self) -> Text {
   var out = "\nCycle of {counted(@polled.size, "poll")} every {@gaps.sum().with_commas()} us,"
-  out += " over {counted(@tally.frames, "frame")}\n"
-  out += "  {"{@missed_polls}".with_commas()} missed, {@tally.exceptions.with_commas()} extra;"
-  out += " costs {counted(@tally.cost, "byte")}, saves {@tally.spared.with_commas()}\n"
+  out += " over {counted(@totals.frames, "frame")}\n"
+  out += "  {"{@missed_polls}".with_commas()} missed, {@totals.exceptions.with_commas()} extra;"
+  out += " costs {counted(@totals.cost, "byte")}, saves {@totals.spared.with_commas()}\n"
 
   var offset = -@gaps[0]
   for i, frame_type in @polled {
@@ -136,7 +136,7 @@ fn TypeEntry.text(self, frame_type: FrameType) -> Text {
 
   out += row("field", "rule", ["frames", "exceptions", "costs", "saves"])
   for each in @rules.entry_list().sorted_by(each => place_of(each.key.field)) {
-    Tally { frames, exceptions, cost, spared } = each.value.tally
+    Totals { frames, exceptions, cost, spared } = each.value.totals
     out += row(
       field_name(each.key.field),
       each.value.pattern.map(pattern => pattern_name(pattern))
@@ -161,20 +161,20 @@ fn counted(count: Int, noun: Str) -> Text {
 
 pub fn hex(number: Int, digits: Int) -> Text { number.hex(digits).upper_ascii() }
 
-fn span(noun: Str, start: Int, end: Int) -> Text {
+fn range_name(noun: Str, start: Int, end: Int) -> Text {
   if end == start + 1 { "{noun} {start}" } else { "{noun}s {start}-{end - 1}" }
 }
 
 pub fn type_name(frame_type: FrameType) -> Text { "{hex(frame_type.id, 4)}/{frame_type.size}" }
 
 pub fn field_name(field: Field) -> Text {
-  var name = span("byte", field.first, field.end())
+  var name = range_name("byte", field.first, field.end())
   if field.byte_count() > 1 {
     name += if field.order is :little { " LE" } else { " BE" }
   }
 
   if field.width < 8 * field.byte_count() {
-    name += " {span("bit", field.shift, field.shift + field.width)}"
+    name += " {range_name("bit", field.shift, field.shift + field.width)}"
   }
 
   name
@@ -193,7 +193,7 @@ fn pattern_name(pattern: Pattern) -> Text {
         :xor => "XOR"
       }
 
-      "{name} of {span("byte", from, to)}{if seed == 0 { "" } else { ", seed 0x{hex(seed, 2)}" }}"
+      "{name} of {range_name("byte", from, to)}{if seed == 0 { "" } else { ", seed 0x{hex(seed, 2)}" }}"
     }
   }
 }

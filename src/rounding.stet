@@ -28,14 +28,14 @@ const min_gap_ticks = 3
 // by the cycle alone.
 pub type Look = steady | exact | unsure
 
-pub data Fit { cycle: Cycle, aligned: Alignment, look: Look }
+pub data RoundedCycle { cycle: Cycle, aligned: Alignment, look: Look }
 
-pub fn Fit.can_hide_missed_polls(self) -> Bool {
+pub fn RoundedCycle.can_hide_missed_polls(self) -> Bool {
   @cycle.slots is [only] and only.gap < min_gap_ticks * @cycle.tick
 }
 
 // Returns none if the times don't look rounded. `gaps` are the frames' `short_gaps`.
-pub fn fit(candidates: [Cycle], frames: Recording, gaps: [i32]) -> Fit? {
+pub fn learn(candidates: [Cycle], frames: Recording, gaps: [i32]) -> RoundedCycle? {
   orders = candidates.filter(cycle => cycles.round_size(types_of(cycle)) is none)
   tick = try tick_of(orders, frames, gaps)
 
@@ -64,7 +64,7 @@ pub fn fit(candidates: [Cycle], frames: Recording, gaps: [i32]) -> Fit? {
     :unsure
   }
 
-  Fit { cycle, aligned, look }
+  RoundedCycle { cycle, aligned, look }
 }
 
 fn look_of(cycle: Cycle, shortest: Rhythm, round_size: Size, times: [Time]) -> Look {

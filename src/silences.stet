@@ -9,11 +9,11 @@ import ./selection { Microseconds }
 pub data Silence { frame: Size, time: Time, frame_type: FrameType, since: Time }
 
 // What a Watch needs of a block.
-pub type Outline { limit: Microseconds, frames: Size, peaks: Peaks, spans: List<Span> }
+pub type Outline { limit: Microseconds, frames: Size, peaks: Peaks, presences: List<Presence> }
 
 // `first` is the position of a type's first frame. `open_since` is the time of its last, unless the
 // block has already shown a silence after that.
-data Span { frame_type: FrameType, first: Size, open_since: Time? = none }
+data Presence { frame_type: FrameType, first: Size, open_since: Time? = none }
 
 // Passes `visit` each silence that begins and shows in this block, in no useful order.
 pub fn find(frames: Recording, limit: Microseconds, visit: fn(Silence)) -> Outline {
@@ -22,7 +22,7 @@ pub fn find(frames: Recording, limit: Microseconds, visit: fn(Silence)) -> Outli
 
   count = frames.order.size
   var peaks = Peaks { all: [] }
-  var spans = frames.tables.map(rows => Span { frame_type: rows.frame_type, first: count })
+  var presences = frames.tables.map(rows => Presence { frame_type: rows.frame_type, first: count })
   peaks.all.reserve_exact(count)
 
   // Going backward, a type's first frame so far is its next.
@@ -31,18 +31,19 @@ pub fn find(frames: Recording, limit: Microseconds, visit: fn(Silence)) -> Outli
     invariant peaks.are_of(frames.times, at)
 
     since = frames.times[at]
-    edit span = spans[frames.order[at]]
-    if peaks.first_late(since, limit, from: at + 1, to: span.first) is some(Peak { frame, time }) {
-      visit(Silence { frame, time, frame_type: span.frame_type, since })
-    } else if span.first == count {
-      span.open_since = since
+    edit presence = presences[frames.order[at]]
+    if peaks.first_late(since, limit, from: at + 1, to: presence.first)
+        is some(Peak { frame, time }) {
+      visit(Silence { frame, time, frame_type: presence.frame_type, since })
+    } else if presence.first == count {
+      presence.open_since = since
     }
 
-    span.first = at
+    presence.first = at
     peaks.add_before(Peak { frame: at, time: since })
   }
 
-  Outline { limit, frames: count, peaks, spans }
+  Outline { limit, frames: count, peaks, presences }
 }
 
 // Of the frames from some position on, those that are as late as all before them, the last one
@@ -120,9 +121,11 @@ pub fn Watch.new() -> Watch { Watch { open_since: Map() } }
 
 // Passes `visit` each silence that began in an earlier block and shows in this one.
 pub fn Watch.follow(edit self, block: Outline, visit: fn(Silence)) {
-  for span in block.spans {
-    since = @open_since.swap_remove(span.frame_type) else continue
-    if block.silence_of(span.frame_type, since, span.first) is some(silence) { visit(silence) }
+  for presence in block.presences {
+    since = @open_since.swap_remove(presence.frame_type) else continue
+    if block.silence_of(presence.frame_type, since, presence.first) is some(silence) {
+      visit(silence)
+    }
   }
 
   // The types that are left have no frame in this block.
@@ -131,8 +134,8 @@ pub fn Watch.follow(edit self, block: Outline, visit: fn(Silence)) {
     false
   })
 
-  for span in block.spans {
-    if span.open_since is some(since) { @open_since[span.frame_type] = since }
+  for presence in block.presences {
+    if presence.open_since is some(since) { @open_since[presence.frame_type] = since }
   }
 }
 

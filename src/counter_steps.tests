@@ -4,9 +4,9 @@ import ./helpers { table_of }
 
 fn may_count(value: fn(Int) -> Int) -> Bool {
   rows = table_of(1_000, row => [value(row)])
-  var tally = Tally(byte(0), Survey(rows))
-  for _ in 0..8 { tally.add_bit() }
-  tally.may_count()
+  var common = CommonSteps(byte(0), Survey(rows))
+  for _ in 0..8 { common.add_bit() }
+  common.may_count()
 }
 
 test "the sample lets counters through, however often they wrap" {

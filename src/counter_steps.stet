@@ -24,42 +24,51 @@ pub fn usual(field: Field, facts: Survey) -> u32? {
 
 // The two commonest steps of a field's lowest bits. Its tests ask for three steps in four, and not
 // nine in ten, so that chance in the sample doesn't hide a counter.
-pub type Tally { steps: List<u32>, odd: Int, width: Int, pub readonly usual: Share, second: Share }
-pub data Share { step: u32, count: Int }
-
-// It begins with none of the field's bits.
-pub fn Tally.new(field: Field, facts: Survey) -> Tally {
-  steps = sampled(field, facts)
-  odd = steps.count(step => step & 1 == 1)
-  usual = Share { step: 0, count: steps.size }
-  Tally { steps, odd, width: 0, usual, second: Share { step: 0, count: 0 } }
+pub type CommonSteps {
+  steps: List<u32>,
+  odd: Int,
+  width: Int,
+  pub readonly usual: StepCount,
+  second: StepCount,
 }
 
-pub simd fn Tally.add_bit(edit self) {
+pub data StepCount { step: u32, count: Int }
+
+// It begins with none of the field's bits.
+pub fn CommonSteps.new(field: Field, facts: Survey) -> CommonSteps {
+  steps = sampled(field, facts)
+  odd = steps.count(step => step & 1 == 1)
+  usual = StepCount { step: 0, count: steps.size }
+  CommonSteps { steps, odd, width: 0, usual, second: StepCount { step: 0, count: 0 } }
+}
+
+pub simd fn CommonSteps.add_bit(edit self) {
   bit = u32(1) << @width
   mask = bit | (bit - 1)
-  var shares = [@usual, @usual, @second, @second]
+  var counts = [@usual, @usual, @second, @second]
   for i in [1, 3] {
-    step = shares[i].step + bit
-    count = if shares[i].count == 0 { 0 } else { @steps.count(each => each & mask == step) }
+    step = counts[i].step + bit
+    count = if counts[i].count == 0 { 0 } else { @steps.count(each => each & mask == step) }
 
-    shares[i] = Share { step, count }
-    shares[i - 1].count -= count
+    counts[i] = StepCount { step, count }
+    counts[i - 1].count -= count
   }
 
-  shares.sort_by(share => -share.count)
-  (@usual, @second) = (shares[0], shares[1])
+  counts.sort_by(each => -each.count)
+  (@usual, @second) = (counts[0], counts[1])
   @width += 1
 }
 
 // Any number of a counter's low bits have just its usual step, and that of its wrap.
-pub fn Tally.has_two_steps(self) -> Bool { 4 * (@usual.count + @second.count) >= 3 * @steps.size }
+pub fn CommonSteps.has_two_steps(self) -> Bool {
+  4 * (@usual.count + @second.count) >= 3 * @steps.size
+}
 
-pub fn Tally.has_one_step(self) -> Bool { 10 * @usual.count >= 9 * @steps.size }
+pub fn CommonSteps.has_one_step(self) -> Bool { 10 * @usual.count >= 9 * @steps.size }
 
 // A counter never stands still, and one of its two steps is what changes its lowest bit.
-pub fn Tally.may_count(self) -> Bool {
-  moving = [@usual, @second].sum(share => if share.step == 0 { 0 } else { share.count })
+pub fn CommonSteps.may_count(self) -> Bool {
+  moving = [@usual, @second].sum(each => if each.step == 0 { 0 } else { each.count })
   4 * moving >= 3 * @steps.size
     and (@usual.step & 1 == 1 or (@second.step & 1 == 1 and 3 * @second.count > 2 * @odd))
 }
