@@ -69,7 +69,7 @@ fn Found.evidence_if_counting(self, own: Fit, facts: Survey, counting: [Fit]) ->
 
   // Keeping pace with the counter is worth one change.
   is_convincing = @outweighs(followed + 1, @record(facts.rows).lasting_errors, facts)
-  Evidence { is_convincing, spared_faults: own.misses, followed }
+  Evidence { is_convincing, spared_faults: own.wrong_steps, followed }
 }
 
 // How many more times `own` jumps than the steadiest counter in these bytes does. Each such jump
@@ -171,14 +171,14 @@ fn Found.is_part_of_a_counter(self, facts: Survey, counting: [Fit]) -> Bool {
   }
 
   // With some steps, a counter's own bytes nearly keep one total.
-  if own.misses == 0 and wrong > 0 and @covers_part_of(own.field) { return true }
+  if own.wrong_steps == 0 and wrong > 0 and @covers_part_of(own.field) { return true }
 
   // Not even a plain total is a check if it carries into another byte.
   is_sure = wrong == 0 and @is_plain_total(facts) and own.field.byte_at(0) != @position
   counting.any(fit => {
     fit != own
       and @covers_part_of(fit.field)
-      and own.misses <= fit.misses + wrong
+      and own.wrong_steps <= fit.wrong_steps + wrong
       and (fit.counter == own.counter or not is_sure)
   })
 }

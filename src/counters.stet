@@ -76,22 +76,23 @@ fn Search.take_in_turn(edit self, ranked: [Field]) -> List<Fit> {
   found
 }
 
-// A missed poll is a miss for each counter. It only counts once, or joining two would gain by it.
+// A missed poll is a wrong step for each counter. It only counts once, or joining two would gain
+// by it.
 fn merit(found: [Fit], facts: Survey) -> Int {
-  shared_misses = found.map(fit => fit.misses).min() else return 0
-  found.sum(fit => explained_flips(fit, facts)) + (found.size - 1) * shared_misses
+  shared_wrong_steps = found.map(fit => fit.wrong_steps).min() else return 0
+  found.sum(fit => explained_flips(fit, facts)) + (found.size - 1) * shared_wrong_steps
 }
 
 fn explained_flips(fit: Fit, facts: Survey) -> Int {
   flips = facts.flips(fit.field).sum()
   doubtful = if may_have_bytes_out_of_order(fit) { flips / 16 } else { 0 }
-  flips - doubtful - fit.misses - Int(fit.restarts > 0)
+  flips - doubtful - fit.wrong_steps - Int(fit.restarts > 0)
 }
 
 // In a block with few of a counter's frames, such as a recording's last, a missed poll or two is
 // more than one step in ten. They're forgiven if the counter is too wide to be chance.
 fn is_counter_of_short_block(core: Fit, whole: Fit) -> Bool {
-  core.field.width >= 3 and whole.misses <= 2
+  core.field.width >= 3 and whole.wrong_steps <= 2
 }
 
 // The widest field in each byte order from each bit that could begin a counter. A bit that flips
@@ -172,7 +173,7 @@ fn Search.core_in(edit self, window: Field) -> Core? {
     if not common.may_count() or (flips == 0 and common.has_one_step()) { continue }
 
     fit = @fit(field, common.usual.step)
-    if 4 * fit.misses > fit.steps or not uses_both_ends(fit, @facts) { continue }
+    if 4 * fit.wrong_steps > fit.steps or not uses_both_ends(fit, @facts) { continue }
     if has_bytes_out_of_order(fit) { continue }
     if best is some(narrower) and not @owns_top_bits(fit, narrower) { continue }
     has_counter = has_counter or fit.is_counter()
@@ -207,19 +208,21 @@ fn has_bytes_out_of_order(fit: Fit) -> Bool {
 fn Search.owns_top_bits(edit self, wider: Fit, core: Fit) -> Bool {
   top_bits = wider.field.part(core.field.width, wider.field.width)
   flips = @facts.flips(top_bits).sum()
-  if flips <= wider.misses - core.misses { return false }  // The counting explains none of them.
+
+  // The counting explains none of them.
+  if flips <= wider.wrong_steps - core.wrong_steps { return false }
 
   extra_jumps = wider.jumps - core.jumps - core.doubtful_restarts()
   if extra_jumps > 0 and 3 * extra_jumps >= core.wraps() {
     // Of many upsets that change the top bits, a few miss the low ones by chance.
-    is_chance = 8 * extra_jumps <= core.misses and 3 * extra_jumps < flips
+    is_chance = 8 * extra_jumps <= core.wrong_steps and 3 * extra_jumps < flips
     if not is_chance or wider.drops_a_carry(core, @facts.rows) { return false }
   }
 
   // They may be a second counter, which keeps pace with the first.
   step = counter_steps.usual(top_bits, @facts) else return true
   alone = @fit(top_bits, step)
-  alone.jumps > wider.jumps or alone.misses > wider.misses
+  alone.jumps > wider.jumps or alone.wrong_steps > wider.wrong_steps
 }
 
 // A reading that goes up and down by one odd amount flips its lowest bit every time, but that bit
@@ -257,7 +260,7 @@ fn Search.with_low_bits(edit self, core: Fit) -> Fit {
       if field.width == best.field.width or not field.is_within(@free) { continue }
 
       // Each carry from the byte below would flip the bit under the core.
-      if more > shift and 4 * @facts.flips_at(field, more - 1) <= core.misses { continue }
+      if more > shift and 4 * @facts.flips_at(field, more - 1) <= core.wrong_steps { continue }
       wider = @fit(field, counter_steps.median(field, @facts))
       if [core, best].all(top => owns_low_bits(wider, top, @facts.rows)) { best = wider }
     }
@@ -270,12 +273,12 @@ fn Search.with_low_bits(edit self, core: Fit) -> Fit {
 fn owns_low_bits(wider: Fit, core: Fit, rows: Table) -> Bool {
   low_bits = wider.field.part(0, wider.field.width - core.field.width)
   unit = 1 << low_bits.width
-  if wider.field.shift > 0 { return wider.misses < core.misses }
+  if wider.field.shift > 0 { return wider.wrong_steps < core.wrong_steps }
 
-  // A small slip in the whole number is a miss for its top part only if it carries.
-  carries = core.misses - wider.misses_beyond(unit.ceil_div(3), rows)
+  // A small slip in the whole number is a wrong step for its top part only if it carries.
+  carries = core.wrong_steps - wider.wrong_steps_beyond(unit.ceil_div(3), rows)
   if wider.field.byte_count() > core.field.byte_count() {
-    return carries > 1 and 4 * carries > core.misses and wider.restarts == 0
+    return carries > 1 and 4 * carries > core.wrong_steps and wider.restarts == 0
   }
 
   // A byte that goes up by 10 is likely, but one that goes up by 16 is a counter in its high half.

@@ -1,5 +1,5 @@
 // Measures how well a counter fits a field, and finds its range. It reads all of a type's frames,
-// since a sample would miss a rare wrap.
+// since a sample would overlook a rare wrap.
 part proofs/fits
 
 import ./fields { Field }
@@ -10,18 +10,18 @@ pub data Fit {
   field: Field,
   counter: Counter,
   steps: Int,
-  misses: Int,        // The steps that it got wrong, or that began outside its range.
-  jumps: Int,         // The misses that a single garbled frame doesn't explain.
+  wrong_steps: Int,   // They include any that began outside its range.
+  jumps: Int,         // The wrong steps that a single garbled frame doesn't explain.
   restarts: Int = 0,  // The wraps that its range was worked out from, unless it just overflows.
 }
 
 pub fn Fit.rule(self) -> Rule { Rule { field: @field, pattern: :counter(@counter) } }
 
-pub fn Fit.is_counter(self) -> Bool { @counter.step != 0 and 10 * @misses <= @steps }
+pub fn Fit.is_counter(self) -> Bool { @counter.step != 0 and 10 * @wrong_steps <= @steps }
 
 // About how often it started over.
 pub fn Fit.wraps(self) -> Int {
-  (@steps - @misses) * @counter.signed_step().abs() / @counter.modulus()
+  (@steps - @wrong_steps) * @counter.signed_step().abs() / @counter.modulus()
 }
 
 // The restarts that may as well have been jumps.
@@ -48,29 +48,33 @@ pub fn Fit.drops_a_carry(self, low_part: Fit, rows: Table) -> Bool {
 }
 
 // The steps that it got wrong by more than `slack`.
-pub fn Fit.misses_beyond(self, slack: Int, rows: Table) -> Int {
+pub fn Fit.wrong_steps_beyond(self, slack: Int, rows: Table) -> Int {
   @rule().departures_in(rows).words()[1..].count(departure => departure > 2 * slack)
 }
 
 // In how many of the rows up to `end` the field doesn't take the counter's step.
-pub spec fn true_misses(field: Field, counter: Counter, rows: Table, end: Int) -> Int {
+pub spec fn true_wrong_steps(field: Field, counter: Counter, rows: Table, end: Int) -> Int {
   range_list(1, end)
     .count(row => not counter.steps(field.value_in(rows, row - 1), field.value_in(rows, row)))
 }
 
 pub spec fn Fit.is_true_of(self, rows: Table) -> Bool {
-  @steps == rows.count - 1 and @misses == true_misses(@field, @counter, rows, rows.count)
+  @steps == rows.count - 1 and @wrong_steps == true_wrong_steps(@field, @counter, rows, rows.count)
 }
 
-// The counter with the fewest misses, of those that usually add `step` in the field's width.
+// The counter with the fewest wrong steps, of those that usually add `step` in the field's width.
 pub fn best(field: Field, rows: Table, step: u32) -> Fit {
   claim result.field == field
   claim if field.byte_count() <= fields.max_bytes { result.is_true_of(rows) }
 
   // It's never worse than the plain counter that uses all of the field's values.
   claim if field.byte_count() <= fields.max_bytes {
-    result.misses
-      <= true_misses(field, Counter { step, low: 0, high: u32(field.mask()) }, rows, rows.count)
+    result.wrong_steps <= true_wrong_steps(
+      field,
+      Counter { step, low: 0, high: u32(field.mask()) },
+      rows,
+      rows.count,
+    )
   }
 
   values = Values(field, rows)
@@ -83,7 +87,9 @@ pub fn best(field: Field, rows: Table, step: u32) -> Fit {
 
     // One restart isn't enough to go on, unless it's a typical one.
     is_fluke = restarts == 1 and (counter.low > 1 or fit.is_one_step_short())
-    if fit.misses < found.misses and not (is_fluke and can_do_without_range) { found = fit }
+    if fit.wrong_steps < found.wrong_steps and not (is_fluke and can_do_without_range) {
+      found = fit
+    }
   }
 
   found
@@ -141,22 +147,24 @@ simd fn Values.measure(self, counter: Counter, edit jump_rows: List<u32>) -> Fit
   }
 
   jump_rows.clear()
-  misses = if @field.byte_count() == 1 {
-    byte_misses(@column, @field, counter, edit jump_rows)
+  wrong_steps = if @field.byte_count() == 1 {
+    byte_wrong_steps(@column, @field, counter, edit jump_rows)
   } else {
-    word_misses(@words, counter, edit jump_rows)
+    word_wrong_steps(@words, counter, edit jump_rows)
   }
 
   prove every rows: Table {
-    if @are_from(rows) { misses == true_misses(@field, counter, rows, rows.count) }
+    if @are_from(rows) {
+      wrong_steps == true_wrong_steps(@field, counter, rows, rows.count)
+    }
   } by {
-    misses_agree(self, counter, rows)
+    wrong_steps_agree(self, counter, rows)
   }
 
-  Fit { field: @field, counter, steps: @count - 1, misses, jumps: jump_rows.size }
+  Fit { field: @field, counter, steps: @count - 1, wrong_steps, jumps: jump_rows.size }
 }
 
-inline fn byte_misses(
+inline fn byte_wrong_steps(
   bytes: [u8],
   field: Field,
   counter: Counter,
@@ -176,14 +184,22 @@ inline fn byte_misses(
     steps_in_place(in_place, counter, field, before, after)
   }
 
-  find_misses(bytes, edit jump_rows, (before, after, steps) => in_place.leads(before, after, steps))
+  find_wrong_steps(
+    bytes,
+    edit jump_rows,
+    (before, after, steps) => in_place.leads(before, after, steps),
+  )
 }
 
-inline fn word_misses(words: [u32], counter: Counter, edit jump_rows: List<u32>) -> Int {
+inline fn word_wrong_steps(words: [u32], counter: Counter, edit jump_rows: List<u32>) -> Int {
   claim result
     == range_list(1, words.size).count(row => not counter.steps(words[row - 1], words[row]))
 
-  find_misses(words, edit jump_rows, (before, after, steps) => leads(counter, before, after, steps))
+  find_wrong_steps(
+    words,
+    edit jump_rows,
+    (before, after, steps) => leads(counter, before, after, steps),
+  )
 }
 
 spec fn in_byte(field: Field, byte: u8) -> u32 { (u32(byte) >> field.shift) & u32(field.mask()) }
@@ -261,9 +277,10 @@ inline fn ByteCounter.leads(self, before: u8, after: u8, steps: Int) -> Bool {
     & (after & @bits == if steps == 1 { next } else { @after(next) })
 }
 
-// Returns the number of steps that a counter got wrong. A miss is a jump unless the frame at either
-// end was garbled, which means that the counter ran on from the row before it to the row after.
-inline fn find_misses<T: Plain>(
+// Returns the number of steps that a counter got wrong. A wrong step is a jump unless the frame at
+// either end was garbled, which means that the counter ran on from the row before it to the row
+// after.
+inline fn find_wrong_steps<T: Plain>(
   values: [T],
   edit jump_rows: List<u32>,
   leads_to: fn(T, T, Int) -> Bool,
@@ -271,25 +288,26 @@ inline fn find_misses<T: Plain>(
   claim result
     == range_list(1, values.size).count(at => not leads_to(values[at - 1], values[at], 1))
 
-  var misses = 0, row = 1
+  var wrong_steps = 0, row = 1
   while row < values.size {
     invariant 1 <= row <= max(1, values.size)
-    invariant misses == range_list(1, row).count(at => not leads_to(values[at - 1], values[at], 1))
+    invariant wrong_steps
+      == range_list(1, row).count(at => not leads_to(values[at - 1], values[at], 1))
 
-    var missed = u32(0), explained = u32(0), count = 1
+    var wrong = u32(0), explained = u32(0), count = 1
     if 2 <= row < values.size - 1 and values.size >= 35 {
       // The last run overlaps the one before.
       start = min(row, values.size - 33)
       near = values[start - 2..start + 33]
       for k in 0..32 {
-        missed |= if leads_to(near[k + 1], near[k + 2], 1) { 0 } else { u32(1) << k }
+        wrong |= if leads_to(near[k + 1], near[k + 2], 1) { 0 } else { u32(1) << k }
       }
 
       prove every at in start..start + 32 {
-        has_bit32(missed, at - start) == not leads_to(values[at - 1], values[at], 1)
+        has_bit32(wrong, at - start) == not leads_to(values[at - 1], values[at], 1)
       }
 
-      if missed == 0 {
+      if wrong == 0 {
         row = start + 32
         continue
       }
@@ -299,10 +317,10 @@ inline fn find_misses<T: Plain>(
         explained |= if is_explained { u32(1) << k } else { 0 }
       }
 
-      (missed, explained, count) =
-        (missed >> (row - start), explained >> (row - start), start + 32 - row)
+      (wrong, explained, count) =
+        (wrong >> (row - start), explained >> (row - start), start + 32 - row)
     } else {
-      missed = u32(not leads_to(values[row - 1], values[row], 1))
+      wrong = u32(not leads_to(values[row - 1], values[row], 1))
       explained = u32(
         (row >= 2 and leads_to(values[row - 2], values[row], 2))
           or (row + 1 < values.size and leads_to(values[row - 1], values[row + 1], 2))
@@ -310,15 +328,15 @@ inline fn find_misses<T: Plain>(
     }
 
     prove every at in row..row + 32 {
-      has_bit32(missed, at - row)
+      has_bit32(wrong, at - row)
         == (at < row + count and not leads_to(values[at - 1], values[at], 1))
     }
 
-    proof ones_are_bits(missed, row, count)
-    prove missed.count_ones()
+    proof ones_are_bits(wrong, row, count)
+    prove wrong.count_ones()
       == range_list(row, row + count).count(at => not leads_to(values[at - 1], values[at], 1))
-    misses += missed.count_ones()
-    var jumped = missed & ~explained
+    wrong_steps += wrong.count_ones()
+    var jumped = wrong & ~explained
     while jumped != 0 {
       jump_rows.push(u32(row + jumped.trailing_zeros()))
       jumped &= jumped - 1
@@ -327,7 +345,7 @@ inline fn find_misses<T: Plain>(
     row += count
   }
 
-  misses
+  wrong_steps
 }
 
 // A counter such as 0 to 14 always rises by one amount or falls by another, and the two add up to

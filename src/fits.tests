@@ -21,7 +21,7 @@ test range_in {
 
 test "a rare restart is found among many missed polls" {
   fit = fit_for(List.filled_by(500, row => (row + row / 30) % 200), 1)
-  expect fit.counter == Counter { step: 1, low: 0, high: 199 } and fit.misses == 16
+  expect fit.counter == Counter { step: 1, low: 0, high: 199 } and fit.wrong_steps == 16
 }
 
 test "one odd restart doesn't make a range" {
@@ -29,11 +29,11 @@ test "one odd restart doesn't make a range" {
   expect fit_for(List.filled_by(40, row => 50 + row % 30), 1).counter.high == 255
 }
 
-test "a garbled frame is two misses and no jump, and a missed poll is one of each" {
+test "a garbled frame is two wrong steps and no jump, and a missed poll is one of each" {
   garbled = fit_for([1, 2, 99, 4, 5], 1)
-  expect (garbled.misses, garbled.jumps) == (2, 0)
+  expect (garbled.wrong_steps, garbled.jumps) == (2, 0)
   missed = fit_for([1, 2, 4, 5, 6], 1)
-  expect (missed.misses, missed.jumps) == (1, 1)
+  expect (missed.wrong_steps, missed.jumps) == (1, 1)
 }
 
 test "nine steps in ten make a counter, and fewer don't" {
@@ -44,17 +44,17 @@ test "nine steps in ten make a counter, and fewer don't" {
 
 // The first version's measurements, a row at a time.
 fn plain_measure(field: Field, values: [u32], counter: Counter) -> (Fit, List<Int>) {
-  var misses = 0, jump_rows = List<Int>()
+  var wrong_steps = 0, jump_rows = List<Int>()
   for row in 1..values.size {
     before = values[row - 1]
     if counter.low <= before <= counter.high and values[row] == counter.after(before) { continue }
-    misses += 1
+    wrong_steps += 1
     if not is_garbled(values, row, counter) and not is_garbled(values, row - 1, counter) {
       jump_rows.push(row)
     }
   }
 
-  (Fit { field, counter, steps: values.size - 1, misses, jumps: jump_rows.size }, jump_rows)
+  (Fit { field, counter, steps: values.size - 1, wrong_steps, jumps: jump_rows.size }, jump_rows)
 }
 
 fn is_garbled(values: [u32], row: Int, counter: Counter) -> Bool {

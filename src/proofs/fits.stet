@@ -29,12 +29,12 @@ proof fn one_more_bit(word: u32, bit: Int) {
     == (u64(word) & ((u64(1) << bit) - 1)).count_ones() + Int(has_bit32(word, bit)) by bits
 }
 
-proof fn misses_agree(values: Values, counter: Counter, rows: Table) {
+proof fn wrong_steps_agree(values: Values, counter: Counter, rows: Table) {
   spec field = values.field
 
   require values.are_from(rows)
 
-  claim true_misses(field, counter, rows, rows.count)
+  claim true_wrong_steps(field, counter, rows, rows.count)
     == if field.byte_count() == 1 {
       range_list(1, rows.count).count(
         row => not counter.steps(
