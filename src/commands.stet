@@ -82,27 +82,22 @@ fn next_block(edit input: io.Reader, edit parser: lines.Parser, size: Size) -> w
   if text.size == 0 { none } else { :pack(parser.finish(), text) }
 }
 
-pub fn unpack(take input: io.Reader, selection: Selection, write: fn([u8]) fails io.Error) {
-  var reader = archive.Reader(input)
-  workers.in_order(
-    () => :unpack(try reader.next_block(), selection),
-    outcome => {
-      :unpacked(frames) = outcome else fail Damage.corrupt
-      lines.format_with(frames, write)
-    },
-  )
-}
-
 pub data LeftOut {}
 
-// For a packed file that's about to be deleted, so the selection has to keep all of it.
-pub fn unpack_whole(take input: io.Reader, selection: Selection, write: fn([u8]) fails io.Error) {
+// With `must_keep_all`, as for a packed file that's about to be deleted, it fails at the first
+// block that the selection would leave anything out of.
+pub fn unpack(
+  take input: io.Reader,
+  selection: Selection,
+  write: fn([u8]) fails io.Error,
+  must_keep_all: Bool = false,
+) {
   var reader = archive.Reader(input)
   workers.in_order(
-    () => :unpack(try reader.next_block(), Selection {}),
+    () => :unpack(try reader.next_block(), if must_keep_all { Selection {} } else { selection }),
     outcome => {
       :unpacked(frames) = outcome else fail Damage.corrupt
-      if not selection.keeps_all(frames) { fail LeftOut {} }
+      if must_keep_all and not selection.keeps_all(frames) { fail LeftOut {} }
       lines.format_with(frames, write)
     },
   )

@@ -52,16 +52,16 @@ claim never uses files except [
   removal.check_removable,
 ]
 
-// Only these two can delete a file, and their own claims say when.
-claim never uses io.remove except [pack, unpack]
+// Only this can delete a file, and its own claims say when.
+claim never uses io.remove except [convert]
 
 fn run(command: Command) {
   match command {
     :pack(recording, packed, options) => with workers.Work = workers.Queues() {
-      workers.standing_by(() => pack(recording, packed, options.remove))
+      workers.standing_by(() => convert(:pack, recording, packed, options.remove))
     }
     :unpack(packed, recording, selection, options) => with workers.Work = workers.Queues() {
-      workers.standing_by(() => unpack(packed, recording, selection, options.remove))
+      workers.standing_by(() => convert(:unpack(selection), packed, recording, options.remove))
     }
     :faults(packed, selection, FaultOptions { silence }) => with workers.Work = workers.Queues() {
       workers.standing_by(() => list_faults(packed, Query { selection, silence }))
@@ -73,26 +73,34 @@ fn run(command: Command) {
   }
 }
 
-fn pack(recording: cli.FileOrDash, packed: cli.FileOrDash, remove: Bool) {
+type Direction = pack | unpack(Selection)
+
+// Packs or unpacks the input into the output, and then deletes it if `remove` says to.
+fn convert(direction: Direction, input: cli.FileOrDash, output: cli.FileOrDash, remove: Bool) {
   claim if not remove { io.remove never called }
   claim before io.remove(path, _) {
-    recording.path() is some(given) and identical(path, given) and io.save_or_print returned _
+    input.path() is some(given) and identical(path, given) and io.save_or_print returned _
   }
 
   claim before io.remove(_, _) {
-    packed.path() is some(output) and last io.stat(output) returned some(now) and now.kind == :file
+    output.path() is some(saved) and last io.stat(saved) returned some(now) and now.kind == :file
   }
 
   claim if fails { io.remove never returned _ }
   claim if remove and succeeds { io.remove returned _ }
 
-  plan = if remove { removal.Plan(recording, packed) } else { none }
+  plan = if remove { removal.Plan(input, output) } else { none }
 
   // This is asked first, since saving makes the name lead to a new file.
-  stream = stream_for_list(packed)
+  stream: Stream = if direction is :pack { stream_for_list(output) } else { :neither }
   var list = ""
-  io.save_or_print(packed.path(), write => {
-    list = commands.pack(open_input(recording, packed.path()), block.max_text_size, write)
+  io.save_or_print(output.path(), write => {
+    reader = open_input(input, output.path())
+    match direction {
+      :pack => list = commands.pack(reader, block.max_text_size, write)
+      :unpack(selection) => commands.unpack(reader, selection, write, must_keep_all: remove)
+    }
+
     if plan is some(planned) { planned.check_unchanged() }
   })
 
@@ -102,37 +110,7 @@ fn pack(recording: cli.FileOrDash, packed: cli.FileOrDash, remove: Bool) {
     :neither => {}
   }
 
-  if plan is some(planned) { planned.carry_out(packed) }
-}
-
-fn unpack(packed: cli.FileOrDash, recording: cli.FileOrDash, selection: Selection, remove: Bool) {
-  claim if not remove { io.remove never called }
-  claim before io.remove(path, _) {
-    packed.path() is some(given) and identical(path, given) and io.save_or_print returned _
-  }
-
-  claim before io.remove(_, _) {
-    recording.path() is some(output)
-      and last io.stat(output) returned some(now)
-      and now.kind == :file
-  }
-
-  claim if fails { io.remove never returned _ }
-  claim if remove and succeeds { io.remove returned _ }
-
-  plan = if remove { removal.Plan(packed, recording) } else { none }
-  io.save_or_print(recording.path(), write => {
-    input = open_input(packed, recording.path())
-    if remove {
-      commands.unpack_whole(input, selection, write)
-    } else {
-      commands.unpack(input, selection, write)
-    }
-
-    if plan is some(planned) { planned.check_unchanged() }
-  })
-
-  if plan is some(planned) { planned.carry_out(recording) }
+  if plan is some(planned) { planned.carry_out() }
 }
 
 fn list_faults(packed: cli.FileOrDash, query: Query) {

@@ -20,21 +20,32 @@ pub fn Refusal.message(self) -> Text {
   }
 }
 
-pub type Plan { pub readonly path: Path, stat: io.Stat }
+// `stat` is the input's, from before it was read. `output_name` is for messages.
+pub type Plan {
+  pub readonly input: Path,
+  stat: io.Stat,
+  pub readonly output: Path,
+  output_name: Text,
+}
 
 pub fn Plan.new(input: cli.FileOrDash, output: cli.FileOrDash) -> Plan {
   claim if succeeds {
-    input.path() is some(given) and identical(result.path, given)
+    input.path() is some(given) and identical(result.input, given)
+  }
+
+  claim if succeeds {
+    output.path() is some(given) and identical(result.output, given)
   }
 
   path = input.path() else fail Refusal.standard_stream
-  if not can_keep_copy(output) { fail Refusal.unsafe_output(output.text()) }
+  output_path = output.path() else fail Refusal.unsafe_output(output.text())
+  if not can_keep_copy(output_path) { fail Refusal.unsafe_output(output.text()) }
   {
     stat = io.stat(path) else fail io.error(path, :missing)
     if stat.kind != :file { fail Refusal.not_ordinary(input.text()) }
     if names_a_stream(path) { fail Refusal.standard_stream }
     check_removable(path)
-    Plan { path, stat }
+    Plan { input: path, stat, output: output_path, output_name: output.text() }
   } catch io.Error(error) {
     fail Refusal.failed(error)
   }
@@ -49,8 +60,7 @@ fn names_a_stream(path: Path) -> Bool {
 }
 
 // Whether it names an ordinary file, new or existing, or a link to one.
-fn can_keep_copy(output: cli.FileOrDash) -> Bool {
-  path = output.path() else return false
+fn can_keep_copy(path: Path) -> Bool {
   file = file_details.metadata(path, follow: true) else return true
 
   // /dev/fd/3 may lead to a file that's been deleted, and goes when it's closed.
@@ -78,18 +88,19 @@ fn check_removable(path: Path) {
 
 // A logger may have added frames that weren't read, or given the name to its next recording.
 pub fn Plan.check_unchanged(self) {
-  now = io.stat(@path) catch error { fail Refusal.failed(error) }
-  if now != @stat { fail Refusal.failed(io.error(@path, :changed)) }
+  now = io.stat(@input) catch error { fail Refusal.failed(error) }
+  if now != @stat { fail Refusal.failed(io.error(@input, :changed)) }
 }
 
-pub fn Plan.carry_out(self, output: cli.FileOrDash) {
-  written = output.path() else fail Refusal.unsafe_output(output.text())
-  if io.stat(written)?.kind != :file { fail Refusal.unsafe_output(output.text()) }
+pub fn Plan.carry_out(self) {
+  // The plan only judged where the output's name would lead, and let it be missing. Another program
+  // may have removed or replaced the file since, so this makes sure that it's really there.
+  if io.stat(@output)?.kind != :file { fail Refusal.unsafe_output(@output_name) }
 
   // A save is durable already, but what's written through a descriptor such as /dev/fd/3 isn't.
-  io.sync(written)
+  io.sync(@output)
   @check_unchanged()
 
   // A sync here could fail the command after its input had gone.
-  io.remove(@path, durable: false) catch error { fail Refusal.failed(error) }
+  io.remove(@input, durable: false) catch error { fail Refusal.failed(error) }
 }
