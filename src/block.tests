@@ -1,6 +1,6 @@
 import random
 import ./fields { ByteOrder }
-import ./helpers { bytes_of, pack_alone, sealed, table_of }
+import ./helpers { bytes_of, pack_alone, rounded_text, sealed, table_of }
 import ./recording { Time }
 import ./rules { Checksum, Counter }
 import ./sample
@@ -131,8 +131,6 @@ test "payloads of any make-up come back" (recipes: Recipes, count: u8, seed: u8)
   expect lines.format(unpack(pack_alone(lines.parse(text)).bytes)) == text
 }
 
-const rounded_text: [u8] = embed "../test/golden/rounded.txt"
-
 // Someone could give a damaged block the right checksum.
 test "a damaged block is refused or decoded, and never panics" {
   // A block that has lost just its torn line is another good one, which only the checksum shows.
@@ -179,10 +177,7 @@ fn draw_device(edit rng: random.Rng, max_width: Int) -> Device {
   }
 }
 
-fn Device.payload(self, number: Int) -> List<Int> {
-  bytes = List.filled_by(@size, place => (number >> (8 * place)) % 256)
-  if @order is :little { bytes } else { bytes.reversed() }
-}
+fn Device.payload(self, number: Int) -> List<Int> { bytes_of(number, @size, @order) }
 
 // The rules that are kept for frames in which the counter takes these values.
 fn Device.rules_for(self, edit rng: random.Rng, values: [Int], sides: [Neighbor; 2]) -> List<Kept> {
@@ -293,17 +288,10 @@ test "counters of any step, side by side and under a check byte, aren't under sl
     for edit word in words {
       word.value += word.step * if row % one_missed_in == 0 { 2 } else { 1 }
       if word.step == 0 and rng.below(20) == 0 { word.value += rng.between(-3, 3) }
-      bytes = List.filled_by(word.size, place => (word.value >> (8 * place)) & 0xff)
-      payload.extend(if word.order is :little { bytes } else { bytes.reversed() })
+      payload.extend(bytes_of(word.value, word.size, word.order))
     }
 
-    if checksum is some(kind) {
-      var total = u8(0)
-      for byte in payload { total = kind.add(total, u8(byte)) }
-      payload.push(total)
-    }
-
-    payload
+    if checksum is some(kind) { sealed(payload, kind, 0) } else { payload }
   })
 
   var known = Constants(), not_slow = List.filled(rows.frame_type.size, u8.max_value()), first = 0

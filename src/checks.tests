@@ -1,5 +1,5 @@
 import random
-import ./helpers { bytes_of, table_of }
+import ./helpers { bytes_of, sealed, table_of }
 
 fn rules_in(rows: Table) -> List<Rule> {
   facts = Survey(rows)
@@ -96,14 +96,9 @@ test "a check that's right in every frame is found with a range that's right in 
   })
 
   rows = table_of(1_000, row => {
-    var payload = spells.map(((usual, start, end)) => u8.wrap(usual + Int(start <= row < end)))
-    payload[position] = 0
-    for at in before..position {
-      if at >= position - 2 { payload[at] = u8(rng.below(256)) }
-      payload[position] = checksum.add(payload[position], payload[at])
-    }
-
-    payload.map(byte => Int(byte))
+    var payload = spells.map(((usual, start, end)) => usual + Int(start <= row < end))
+    for at in position - 2..position { payload[at] = rng.below(256) }
+    payload[..before] + sealed(payload[before..position], checksum, 0) + payload[position + 1..]
   })
 
   found = rules_in(rows).filter(each => position - 2 <= each.field.first <= position)

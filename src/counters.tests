@@ -1,6 +1,6 @@
 import random
 import ./fields { byte, word }
-import ./helpers { table_of }
+import ./helpers { bytes_of, counting, table_of }
 import ./rules { Counter, Rule }
 
 // The counters in so many polls, of which one in 97 is missed.
@@ -10,10 +10,6 @@ fn counters_in(polls: Size, payload: fn(Int) -> List<Int>) -> List<Rule> {
   var search = Search(facts)
   found = search.find(List.filled(rows.frame_type.size, u8.max_value()))
   found.map(fit => fit.rule()).sorted_by(rule => (rule.field.first, rule.field.shift))
-}
-
-fn counting(field: Field, step: u32, low: u32, high: u32) -> Rule {
-  Rule { field, pattern: :counter(Counter { step, low, high }) }
 }
 
 test "a counter ends where its wraps stop carrying" {
@@ -33,7 +29,7 @@ test "a wide counter keeps a top byte that it reaches just once" {
 test "a wide counter keeps its top bytes when its device restarts" {
   expect counters_in(600, poll => {
     count = if poll < 300 { 0x4567_1234 + poll } else { poll - 300 }
-    [count, count >> 8, count >> 16, count >> 24]
+    bytes_of(count, 4, :little)
   }).map(rule => rule.field) == [word(0, 4, :little)]
 }
 

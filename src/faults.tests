@@ -1,6 +1,9 @@
 import random
 import ./fields { ByteOrder }
-import ./helpers { Poll, bytes_of, evenly_polled, pack_alone, polls_of, recording_of, sealed }
+import ./helpers {
+  Poll, bytes_of, evenly_polled, pack_alone, polled, polls_of, recording_of, sealed, troubled_text,
+  with_extra,
+}
 import ./lines
 import ./rules { Checksum, Rule }
 import ./selection { Ids }
@@ -14,16 +17,6 @@ fn faults_in(blocks: [Recording], query: Query = Query {}) -> List<Text> {
   }
 
   text.utf8_lossy().lines().map(line => copy line)
-}
-
-// One type is polled every 1,000 us.
-fn polled(polls: Size, payload: fn(Int) -> List<Int>) -> Recording {
-  var text = List<u8>()
-  for poll in 0..polls {
-    lines.put_line(edit text, 1_000 * poll, 0xab, payload(poll).map(number => u8.wrap(number)))
-  }
-
-  lines.parse(text)
 }
 
 fn noise(poll: Int) -> Int { poll * poll * poll % 251 }
@@ -176,9 +169,8 @@ test "a pause is shared among the types, by identifier and not by slot" {
 }
 
 test "a miss passes over an extra frame, and any frame of its own type ends its line" {
-  var polls = without(steady, 0x101, 50_000, 54_000)
-  polls.insert(151, Poll { time: 50_150, id: 0x7f0 })
-  polls.insert(155, Poll { time: 51_600, id: 0x101 })
+  missing = without(steady, 0x101, 50_000, 54_000)
+  polls = with_extra(with_extra(missing, 50_150, 0x7f0), 51_600, 0x101)
   expect faults_in([recording_of(polls)]) == [
     "152 50150 07F0/0 extra",
     "153 50200 0101/0 missed 2",
@@ -188,16 +180,15 @@ test "a miss passes over an extra frame, and any frame of its own type ends its 
 }
 
 test "a frame just before its own poll is an extra, and no other device misses one" {
-  var polls = evenly_polled(5, 2_000, 10_000, 200)
-  polls.insert(502, Poll { time: 1_003_500, id: 0x102 })
+  polls = with_extra(evenly_polled(5, 2_000, 10_000, 200), 1_003_500, 0x102)
   expect faults_in([recording_of(polls)]) == ["503 1003500 0102/0 extra"]
 }
 
 test "so is a repeat of a type that's polled twice a lap" {
-  var polls = polls_of([(0x100, 5_000), (0x110, 1_000), (0x100, 4_000)], 300)
+  polls = polls_of([(0x100, 5_000), (0x110, 1_000), (0x100, 4_000)], 300)
     .map(poll => Poll { ..poll, time: poll.time - 1_005_000 })
-  polls.insert(453, Poll { time: 1_505_300, id: 0x100 })
-  expect faults_in([recording_of(polls)]) == ["454 1505300 0100/0 extra"]
+  expect faults_in([recording_of(with_extra(polls, 1_505_300, 0x100))])
+    == ["454 1505300 0100/0 extra"]
 }
 
 test "silences from an earlier block take their places among a frame's other faults" {
@@ -284,8 +275,6 @@ test "a selection of faults is the matching lines of them all" (seed: Int) {
     from <= (words[1].to_int() else -1) <= to and words[2].starts_with("000{id}/")
   })
 }
-
-const troubled_text: [u8] = embed "../test/golden/troubled.txt"
 
 // Someone could give a damaged block the right checksum.
 test "a damaged block that still decodes has its faults printed, and never panics" {

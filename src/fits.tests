@@ -1,6 +1,6 @@
 import random
 import ./fields { byte }
-import ./helpers { table_of }
+import ./helpers { bytes_of, table_of }
 
 fn fit_for(values: [Int], step: u32) -> Fit {
   best(byte(0), table_of(values.size, row => [values[row]]), step)
@@ -118,7 +118,7 @@ test "a field of any shape is measured as it would be a row at a time" (seed: In
   rows = table_of(Int(count) + 2, _ => {
     position = (position + step * if rng.below(9) == 0 { rng.below(3) } else { 1 }) % modulus
     number = if rng.below(20) == 0 { rng.below(1 << 32) } else { (low + position) << shift }
-    [number, number >> 8, number >> 16, number >> 24]
+    bytes_of(number, 4, :little)
   })
 
   var jump_rows = List<u32>()

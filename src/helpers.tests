@@ -1,9 +1,9 @@
 import ./block { Packed }
-import ./fields { ByteOrder }
+import ./fields { ByteOrder, Field }
 import ./lines
 import ./meter { Constants }
 import ./recording { FrameType, Recording, Table, Time }
-import ./rules { Checksum }
+import ./rules { Checksum, Counter, Rule }
 
 // A table whose rows are the payloads that `payload` gives for 0..count.
 pub fn table_of(count: Size, payload: fn(Int) -> List<Int>) -> Table {
@@ -40,6 +40,12 @@ pub fn with_timeout(polls: [Poll], at: Int, wait: Int) -> List<Poll> {
   polls[..at] + polls[at + 1..].map(poll => Poll { ..poll, time: poll.time + wait })
 }
 
+// The extra frame goes before any polls that have its time, unless it's to come last.
+pub fn with_extra(polls: [Poll], time: Time, id: u16, comes_last: Bool = false) -> List<Poll> {
+  at = polls.partition_point(poll => poll.time < time or (comes_last and poll.time == time))
+  polls[..at] + [Poll { time, id }] + polls[at..]
+}
+
 // As they're logged by a clock that only moves once in `tick` us.
 pub fn rounded_down(polls: [Poll], tick: Int) -> List<Poll> {
   polls.map(poll => Poll { ..poll, time: poll.time / tick * tick })
@@ -48,6 +54,17 @@ pub fn rounded_down(polls: [Poll], tick: Int) -> List<Poll> {
 pub fn recording_of(polls: [Poll]) -> Recording {
   var text = List<u8>()
   for poll in polls { lines.put_line(edit text, poll.time, poll.id, []) }
+  lines.parse(text)
+}
+
+// Type 00AB is polled every 1,000 us, and answers all but the `missed` polls.
+pub fn polled(polls: Size, payload: fn(Int) -> List<Int>, missed: [Int] = []) -> Recording {
+  var text = List<u8>()
+  for poll in 0..polls {
+    if missed.has(poll) { continue }
+    lines.put_line(edit text, 1_000 * poll, 0xab, payload(poll).map(number => u8.wrap(number)))
+  }
+
   lines.parse(text)
 }
 
@@ -68,3 +85,13 @@ pub fn sealed(payload: [Int], checksum: Checksum, seed: u8) -> List<Int> {
   for byte in payload { total = checksum.add(total, u8.wrap(byte)) }
   payload + [Int(total)]
 }
+
+pub fn counting(field: Field, step: u32, low: u32, high: u32) -> Rule {
+  Rule { field, pattern: :counter(Counter { step, low, high }) }
+}
+
+// It's in milliseconds, with a missed poll, an extra frame, a stray time and a torn last line.
+pub const rounded_text: [u8] = embed "../test/golden/rounded.txt"
+
+// It has each kind of fault, a clock that's set back, and a torn last line.
+pub const troubled_text: [u8] = embed "../test/golden/troubled.txt"

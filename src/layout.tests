@@ -1,6 +1,6 @@
 import random
 import ./fields { byte, word }
-import ./helpers { table_of }
+import ./helpers { counting, table_of }
 import ./rules { Counter }
 
 // The smaller table is measured whole, and the larger one is sampled.
@@ -9,10 +9,6 @@ fn rules_for(payload: fn(Int) -> List<Int>) -> List<Rule> {
   facts = Survey(rows)
   var search = Search(facts)
   search.payload([]).rules
-}
-
-fn counting(field: Field, step: u32, low: u32, high: u32) -> Rule {
-  Rule { field, pattern: :counter(Counter { step, low, high }) }
 }
 
 fn slow(field: Field) -> Rule { Rule { field, pattern: :slow } }

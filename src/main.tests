@@ -5,7 +5,7 @@ import server/scenarios {
 }
 import file_details
 import sim
-import ./helpers { bytes_of }
+import ./helpers { bytes_of, polled, rounded_text, troubled_text }
 import ./lines
 
 const three_frames = "100 0010 01FF\n350 0020\n1100 0010 02FE\n"
@@ -192,12 +192,8 @@ test "the sample plant's rules are listed, and its recording comes back" with sc
 // Packs one type that's polled every 1,000 us, checks that it comes back, and returns each listed
 // field with its rule, frames and exceptions.
 fn listed_for(polls: Size, missed: [Int], payload: fn(Int) -> List<Int>) -> List<Text> {
-  var text = List<u8>(), listed = List<Text>()
-  for poll in 0..polls {
-    if missed.has(poll) { continue }
-    lines.put_line(edit text, 1_000 * poll, 0x100, payload(poll).map(number => u8.wrap(number)))
-  }
-
+  text = lines.format(polled(polls, payload, missed))
+  var listed = List<Text>()
   with_tool(() => {
     list = run_command("pack - packed", input: text).stdout
     expect run_command("unpack packed -").stdout.bytes == text
@@ -307,9 +303,7 @@ test "a file that the first version packed still unpacks" with scenarios {
   })
 }
 
-// It's in milliseconds, with a missed poll, an extra frame, a stray time and a torn last line.
 const rounded_packed: [u8] = embed "../test/golden/rounded.cbr"
-const rounded_text: [u8] = embed "../test/golden/rounded.txt"
 
 test "a file from the first version with ticks and torn lines still unpacks" with scenarios {
   with_tool(() => {
@@ -317,10 +311,7 @@ test "a file from the first version with ticks and torn lines still unpacks" wit
   })
 }
 
-// It has each kind of fault, a clock that's set back, and a torn last line.
-const troubled_text: [u8] = embed "../test/golden/troubled.txt"
-
-// What a command prints once that recording has been packed as "bus.cbr".
+// What a command prints once the troubled recording has been packed as "bus.cbr".
 fn for_troubled_bus(command: Str) -> Text {
   var printed = ""
   with_tool(() => {

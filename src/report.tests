@@ -87,10 +87,7 @@ test "blocks are listed together just when their buses have the same spacing" (s
 fn period_on_coarse_clock(size: Size, gap: Int, tick: Int) -> Int? {
   polls = polls_of(List.filled_by(size, id => (u16(id), gap)), 1_000)
   var found = Report()
-  found.add(pack_alone(recording_of(polls.map(poll => Poll {
-    ..poll,
-    time: poll.time / tick * tick,
-  }))))
+  found.add(pack_alone(recording_of(rounded_down(polls, tick))))
 
   [line] = cycle_lines(found) else return none
   words = line.replace(",", "").words().map(word => word.to_int() else 0)

@@ -1,7 +1,9 @@
 import random
 import ./cycle_choice
 import ./gap_samples
-import ./helpers { Poll, evenly_polled, polls_of, rounded_down, recording_of, with_timeout }
+import ./helpers {
+  Poll, evenly_polled, polls_of, rounded_down, recording_of, with_extra, with_timeout,
+}
 
 fn expect_to_come_back(frames: Recording, found: Timeline) {
   var input = wire.Reader(found.bytes), order = List<u32>(), times = List<Time>()
@@ -128,11 +130,6 @@ test "nor does it on any short cycle of whole ticks" {
   }
 }
 
-fn with_extra(polls: [Poll], time: Time, id: u16) -> List<Poll> {
-  at = polls.partition_point(poll => poll.time < time)
-  polls[..at] + [Poll { time, id }] + polls[at..]
-}
-
 test "an extra frame doesn't change what's learned of a short recording's cycle" {
   (polls, time, id) = each(
     // It could look like jitter, like rounding, or like the first lap.
@@ -153,9 +150,7 @@ test "an extra frame doesn't make an exact bus seem rounded, if a gap is just a 
     (polls_of([(0, 1_000), (1, 1_000)], 30), 1_025_000, 1),
   )
 
-  var disturbed = copy polls
-  disturbed.insert(polls.partition_point(poll => poll.time <= time), Poll { time, id: u16(id) })
-  found = timeline_of(disturbed)
+  found = timeline_of(with_extra(polls, time, u16(id), comes_last: true))
   expect (found.missed_polls, found.extra_frames, found.tick) == (0, 1, 1)
 }
 
