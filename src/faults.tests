@@ -117,7 +117,7 @@ test "a signed reading near zero has no faults" {
   expect faults_in([polled(2_000, j => bytes_of(j * j % 601 - 300, 4, :little))]) == []
 }
 
-test "nor have floats with one decimal, or two sensors that usually agree" {
+test "floats with one decimal, and two sensors that usually agree, have no faults" {
   expect faults_in([polled(2_000, j => bytes_of(Int((F64(noise(j)) / 10.0).bits()), 8, :big))])
     == []
   expect faults_in([polled(2_000, j => [noise(j), noise(j) + Int(j % 13 == 0)])]) == []
@@ -184,7 +184,7 @@ test "a frame just before its own poll is an extra, and no other device misses o
   expect faults_in([recording_of(polls)]) == ["503 1003500 0102/0 extra"]
 }
 
-test "so is a repeat of a type that's polled twice a lap" {
+test "a repeat of a type that's polled twice a lap is an extra, and no device misses a poll" {
   polls = polls_of([(0x100, 5_000), (0x110, 1_000), (0x100, 4_000)], 300)
     .map(poll => Poll { ..poll, time: poll.time - 1_005_000 })
   expect faults_in([recording_of(with_extra(polls, 1_505_300, 0x100))])

@@ -70,7 +70,7 @@ fn equally_long_rounds(edit rng: random.Rng) -> List<(u16, Int)> {
   cycle
 }
 
-test "a missed poll costs as little if the rounds are equally long" (seed: Int, position: u16) {
+test "a missed poll costs a few bytes amid equally long rounds" (seed: Int, position: u16) {
   var rng = random.new(seed)
   expect_cheap_missed_poll(equally_long_rounds(edit rng), position)
 }
@@ -116,7 +116,7 @@ test "on a bus that's exactly on time, an extra frame adds no missed poll" (seed
 }
 
 // Round times and short gaps leave the most doubt, and are few enough to try them all.
-test "nor does it on any short cycle of whole ticks" {
+test "an extra frame adds no missed poll to any short cycle of whole ticks" {
   set_time_limit(120s)
   choices = [1_000, 2_000, 34_000].flat_map(gap => [(u16(0), gap), (u16(1), gap)])
   cycle = List.filled_by(each(1..=3), _ => choices[each(0..6)])
@@ -167,7 +167,7 @@ test "an extra frame doesn't make a rounded bus seem exact" {
   expect (found.slots.size, found.extra_frames, found.tick) == (2, 1, 1_000)
 }
 
-test "on rounded times too, an extra frame adds no missed poll" (seed: Int) {
+test "on rounded times, an extra frame adds no missed poll" (seed: Int) {
   set_time_limit(120s)
   var rng = random.new(seed)
   tick = [10, 100, 1_000][rng.below(3)]
@@ -258,7 +258,7 @@ fn with_jitter(polls: [Poll]) -> List<Poll> {
   polls.map(poll => Poll { ..poll, time: poll.time + rng.below(8) })
 }
 
-test "amid jitter too, a missed poll or a pause costs a few bytes" {
+test "amid jitter, a missed poll or a pause costs a few bytes" {
   polls = with_jitter(polls_of(plant, 200))
   at = each(0, 1, 2, 500, 501, 502, 503, 504, 999)
   undisturbed = timeline_of(polls).bytes.size
@@ -293,7 +293,7 @@ test "heavy jitter doesn't make a missed poll look like many" {
   expect timeline_of(polls).missed_polls == 10
 }
 
-test "nor does it make a poll look like an extra, when two gaps add up to one" {
+test "heavy jitter doesn't make a poll look like an extra, when two gaps add up to one" {
   var rng = random.new(1)
   polls = polls_of(List.filled_by(2_000, _ => (u16(1), rng.between(50, 350) + rng.below(300))), 1)
   found = timeline_of(polls)
@@ -410,7 +410,8 @@ test "rounding costs next to nothing on a clock with its tick" {
   expect encode([Slot { index: 0, gap: 3_417 }], Series.zeros(5_000), frames, 1_000).bytes.size < 40
 }
 
-// The ticket's terms for a steady bus with rounded times.
+// What README.md promises of a steady bus with rounded times: its own cycle and missed polls, its
+// period to within 0.1%, and at most 1.5 bits a frame.
 fn expect_steady(polls: [Poll], tick: Int, lap: Int, period: Int, missed: Int) {
   found = timeline_of(rounded_down(polls, tick))
   expect (found.slots.size, found.missed_polls, found.extra_frames) == (lap, i128(missed), 0)
@@ -519,7 +520,7 @@ test "a rounded bus is listed with its shortest cycle, though the pattern would 
   expect_steady(evenly_polled(2, 300, 3_500, 1_000), 1_000, 2, 3_500, missed: 0)
 }
 
-test "equal rounds with a rest between them are one cycle on rounded times too" (seed: Int) {
+test "equal rounds with a rest between them are one cycle on rounded times" (seed: Int) {
   set_time_limit(120s)
   var rng = random.new(seed)
   (tick, types, rounds) = ([10, 100, 1_000][rng.below(3)], rng.between(1, 3), rng.between(2, 12))
@@ -565,7 +566,7 @@ test "on an exact bus in round numbers, a pause that's a tick from whole laps is
   expect timeline_of(polls).missed_polls == 4
 }
 
-test "in laps of under three ticks too, a missed poll counts once and costs a few bytes" {
+test "in laps of under three ticks, a missed poll counts once and costs a few bytes" {
   (period, wait) = (each(625, 1_000, 1_250, 2_800), each(0, 794))
   polls = evenly_polled(5, period / 5, period, 1_000)
   found = timeline_of(rounded_down(with_timeout(polls, 2_401, wait), 1_000))
@@ -611,7 +612,7 @@ test "a wait that's nearly a lap isn't one, if the rounding around it shows that
   expect_steady(with_timeout(slowly_changing, 222, 221), 100, 2, 399, missed: 1)
 }
 
-test "whole laps that are missed count, with jitter and drift too" {
+test "on rounded times with jitter and drift, whole laps that are missed count" {
   var rng = random.new(1)
   (tick, jitter) = (each(10, 100, 1_000), each(1, 30, 300))
   polls = evenly_polled(5, 1_500, 10_417, 1_000)
