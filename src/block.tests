@@ -309,13 +309,27 @@ test "counters of any step, side by side and under a check byte, aren't under sl
   }
 }
 
-fn expect_two_counters(seed: Int, order: ByteOrder, checksum: Checksum?) {
-  var rng = random.new(seed)
+// Two counters side by side, with these sizes in bytes. The second is `lead` ahead of the first.
+data CounterPair { step: Int, start: Int, lead: Int, sizes: (Int, Int), frames: Size }
+
+fn draw_counter_pair(edit rng: random.Rng) -> CounterPair {
   step = [1, -1, 10, 100, 1_000, 2 * rng.below(2_500) + 1][rng.below(6)]
   start = rng.below(2) * rng.below(1 << 32)
   lead = [0, 5, 256, 1_000, rng.below(1 << 32)][rng.below(5)]
-  (first_size, second_size) = (rng.between(1, 4), rng.between(1, 4))
-  rows = table_of(rng.between(600, 2_000), row => {
+  sizes = (rng.between(1, 4), rng.between(1, 4))
+  CounterPair { step, start, lead, sizes, frames: rng.between(600, 2_000) }
+}
+
+// With a checksum, they're followed by a byte of noise, and then by the check.
+fn expect_two_counters(
+  pair: CounterPair,
+  order: ByteOrder,
+  checksum: Checksum? = none,
+  noise_seed: Int = 1,
+) {
+  CounterPair { step, start, lead, sizes: (first_size, second_size), frames } = pair
+  var rng = random.new(noise_seed)
+  rows = table_of(frames, row => {
     count = start + step * row
     payload = bytes_of(count, first_size, order) + bytes_of(count + lead, second_size, order)
     if checksum is some(kind) { sealed(payload + [rng.below(256)], kind, 0) } else { payload }
@@ -339,19 +353,31 @@ test "counters with the same step have all the bits that they change, and no fau
   order: ByteOrder,
   checksum: Checksum?,
 ) {
-  expect_two_counters(seed, order, checksum)
+  var rng = random.new(seed)
+  expect_two_counters(draw_counter_pair(edit rng), order, checksum, noise_seed: seed)
 }
 
 test "an XOR over two equal counters covers a top byte that only changes once" {
-  expect_two_counters(-1_798_734_997_539_634, :big, :xor)
+  pair = CounterPair { step: -1, start: 0, lead: 0, sizes: (2, 3), frames: 671 }
+  expect_two_counters(pair, :big, :xor)
 }
 
 test "a counter's low byte isn't a sum because a quiet byte happens to equal its lead" {
-  (seed, order) = each((1_048_832, ByteOrder.big), (413, ByteOrder.big), (882, ByteOrder.little))
-  expect_two_counters(seed, order, none)
+  (step, start, lead, sizes, frames, order) = each(
+    (1_000, 0, 2_135_024_255, (2, 4), 1_062, ByteOrder.big),
+    (-1, 0, 1_216_521_674, (1, 4), 777, ByteOrder.big),
+    (479, 4_220_036_737, 5, (4, 2), 1_712, ByteOrder.little),
+  )
+
+  expect_two_counters(CounterPair { step, start, lead, sizes, frames }, order)
 }
 
 test "a counter doesn't take a neighbor's top byte for its lowest" {
-  (seed, order) = each((2_414, ByteOrder.big), (4_616, ByteOrder.big), (4_822, ByteOrder.little))
-  expect_two_counters(seed, order, none)
+  (step, start, lead, sizes, frames, order) = each(
+    (4_161, 0, 5, (4, 3), 1_960, ByteOrder.big),
+    (3_463, 3_640_406_284, 5, (2, 3), 818, ByteOrder.big),
+    (2_731, 0, 256, (3, 2), 617, ByteOrder.little),
+  )
+
+  expect_two_counters(CounterPair { step, start, lead, sizes, frames }, order)
 }

@@ -191,21 +191,31 @@ test "rounds that differ only in their inner gaps are one cycle, wherever a poll
   expect_cheap_missed_poll(cycle, each(4, 503, 613, 895))
 }
 
-fn expect_slots_kept_amid_jitter(seed: Int, position: u16) {
-  var rng = random.new(seed)
-  cycle = equally_long_rounds(edit rng)
+fn expect_slots_kept_amid_jitter(cycle: [(u16, Int)], missed: Int) {
   var polls = with_jitter(polls_of(cycle, 150))
-  _ = polls.remove(cycle.size + 1 + Int(position) % (polls.size - cycle.size - 2))
+  _ = polls.remove(missed)
   found = timeline_of(polls)
   expect found.missed_polls == 1 and found.extra_frames == 0
 }
 
 test "amid jitter, the frames after a missed poll stay in their slots" (seed: Int, position: u16) {
-  expect_slots_kept_amid_jitter(seed, position)
+  var rng = random.new(seed)
+  cycle = equally_long_rounds(edit rng)
+  expect_slots_kept_amid_jitter(cycle, cycle.size + 1 + Int(position) % (149 * cycle.size - 2))
 }
 
 test "a block doesn't begin at the wrong round though jitter makes its first lap look like one" {
-  expect_slots_kept_amid_jitter(1_417, 9_842)
+  cycle: List<(u16, Int)> = [
+    (1, 50),
+    (2, 50),
+    (0, 85),
+    (1, 115),
+    (1, 50),
+    (2, 57),
+    (0, 96),
+    (1, 97),
+  ]
+  expect_slots_kept_amid_jitter(cycle, missed: 331)
 }
 
 test "an early missed poll doesn't begin a block at a round that's only nearly right" {
@@ -256,6 +266,11 @@ test "a cycle wins over fragments of it that hold the types in the same proporti
 fn with_jitter(polls: [Poll]) -> List<Poll> {
   var rng = random.new(1)
   polls.map(poll => Poll { ..poll, time: poll.time + rng.below(8) })
+}
+
+test "the jitter is still the one that the cases of past bugs were found with" {
+  expect with_jitter(List.filled(12, Poll { time: 0, id: 0 })).map(poll => poll.time)
+    == [5, 4, 4, 3, 5, 1, 0, 3, 6, 4, 7, 7]
 }
 
 test "amid jitter, a missed poll or a pause costs a few bytes" {
