@@ -214,9 +214,13 @@ fn Schedule.skip_by_order(
   frames: Recording,
   current: Int,
 ) -> (Int, Int) {
-  best = @nearest(places).max_by(at => @frames_in_turn(@after(at), types, frames, current))
-    else panic("the type has a slot")
-  (@skip_to(best), @frames_in_turn(@after(best), types, frames, current))
+  var best = 0, most = -1
+  for at in @nearest(places) {
+    in_turn = @frames_in_turn(@after(at), types, frames, current)
+    if in_turn > most { (best, most) = (at, in_turn) }
+  }
+
+  (@skip_to(best), most)
 }
 
 // The first skip after which a whole lap of frames is on time.
@@ -234,7 +238,9 @@ fn Schedule.skip_to(self, at: Int) -> Int { (at - @next).floor_mod(@slots.size) 
 // The slots that are worth trying, in the order that they come up.
 fn Schedule.nearest(self, places: [Int]) -> List<Int> {
   first = places.partition_point(at => at < @next)
-  List.filled_by(min(places.size, max_slots_tried), i => places[(first + i) % places.size])
+  List.filled_by(min(places.size, max_slots_tried), i => {
+    places[if first + i < places.size { first + i } else { first + i - places.size }]
+  })
 }
 
 fn coming(frames: Recording, current: Int) -> [u32] {
