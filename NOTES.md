@@ -88,11 +88,12 @@
   differs in lone frames, which look garbled, if those are few enough: one frame, 1 in 256 of its type's
   frames in the block, or as many as the check is wrong in anyway, whichever is most. A byte that's garbled
   more often, as in 9 frames of 2,000, may be left out, and then its garbled frames aren't faults.
-- Of several bytes that could equally be the check, it's one that leaves the fewest faults. A counter only
-  competes that way if another byte would then be listed as the counter, since calling it the check would
-  always hide its jumps. So if a quiet device's counter is garbled more often than its negated sum is, the
-  two can change places in the list. In a tie, the check is the byte that saves most, if they jump about.
-  Otherwise it's one that needs no seed, then the one that changes most, and then the last.
+- Any byte under a check can be worked out from the others. Where several could equally be the check, it's
+  one that leaves the fewest faults. In a tie, it's the one that saves most, if they jump about. Otherwise
+  it's one that needs no seed, then the one that changes most, and then the last.
+- A counter only competes to be the check if another byte would then be listed as the counter, since calling
+  it the check would always hide its jumps. So if a quiet device's counter is garbled more often than its
+  negated sum is, the two can change places in the list.
 - A copy is only looked for where a byte resembles a check. If part of that byte is a counter, the copy
   is listed for other bits of it.
 
@@ -103,8 +104,3 @@
   the type's own frame still join the line.
 - If two counters' fields have the same first byte and lowest bit, their faults go in the order that
   their block would list them by itself.
-
-### Limits
-- An existing output file is replaced.
-- Cycles are looked for in which some type is polled at most 12 times. What isn't found costs space,
-  and still comes back exactly.
