@@ -129,7 +129,7 @@ fn align_from(
     }
 
     placement =
-      schedule.place(places[frames.order[i]], expected.types, frames, i, last_filled, start)
+      schedule.placement_for(places[frames.order[i]], expected.types, frames, i, last_filled, start)
     spec (earlier, next) = (codes, schedule.next)
     wait = if placement is :skip(count) { schedule.advance(count).1 } else { 0 }
     due = u64(last_filled else 0) +% wait

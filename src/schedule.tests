@@ -16,7 +16,7 @@ fn plain_alignment(polled: Cycle, frames: Recording) -> Alignment {
   )
   for i, index in frames.order {
     places = List.filled_by(polled.slots.size, at => at).filter(at => types[at] == index)
-    placement = schedule.place(places, types, frames, i, last_filled, polled.mark)
+    placement = schedule.placement_for(places, types, frames, i, last_filled, polled.mark)
     wait = if placement is :skip(count) { schedule.advance(count).1 } else { 0 }
     error =
       departures.between(u64(last_filled else 0) +% wait, u64(frames.times[i]), u64.max_value())

@@ -48,8 +48,8 @@ inline fn most_lateness(slack: Int, gap_after: Int, is_rounded: Bool) -> Int {
   if is_rounded { slack } else { min(slack, gap_after / 2) }
 }
 
-// `places` are the slots of frame `current`'s type, and `types` are a timetable's.
-inline fn Schedule.place(
+// Places frame `current`. `places` are the slots of its type, and `types` are a timetable's.
+inline fn Schedule.placement_for(
   self,
   places: [Int],
   types: [u32],
